@@ -1,0 +1,64 @@
+// What an author wrote, and how much of each work is printed in each edition.
+
+// A work's position in its catalog.
+pub type WorkId = Size
+
+// One way of cutting a work into parts. The name tells apart splits with the same number of parts.
+pub data Split { count: Int, name: Text = "" } where count >= 2
+
+pub type Extent = whole | abridged | part(number: Int, split: Split)
+
+// As much of a work as one edition prints.
+pub data Piece { work: WorkId, extent: Extent }
+
+// `splits` are the ways in which editions have divided the work.
+pub data Work { id: WorkId, title: Text, splits: List<Split> = [] }
+
+// `pieces` has the contents of included collections too.
+pub data Edition {
+  title: Text,
+  year: Int? = none,
+  publisher: Text = "",
+  pieces: Set<Piece> = Set(),
+  is_in_stock: Bool = false,
+}
+
+pub data Catalog { author: Text, works: List<Work>, editions: List<Frozen<Edition>> }
+
+pub fn Work.whole(self) -> Piece { Piece { work: @id, extent: :whole } }
+
+pub fn Work.part(self, number: Int, split: Split) -> Piece {
+  Piece { work: @id, extent: :part(number, split) }
+}
+
+// Someone who has these pieces can read all of the work.
+pub spec fn is_complete(work: Work, pieces: Set<Piece>) -> Bool {
+  pieces.has(Piece { work: work.id, extent: :whole }) or any split in work.splits {
+    every number in 1..=split.count {
+      pieces.has(Piece { work: work.id, extent: :part(number, split) })
+    }
+  }
+}
+
+pub fn Work.is_complete_in(self, pieces: Set<Piece>) -> Bool {
+  claim result == is_complete(self, pieces)
+
+  pieces.has(@whole()) or @splits.any(split => @has_every_part(split, pieces))
+}
+
+fn Work.has_every_part(self, split: Split, pieces: Set<Piece>) -> Bool {
+  for number in 1..=split.count {
+    if not pieces.has(@part(number, split)) { return false }
+  }
+
+  true
+}
+
+// However many abridgments and copies of one part someone has, she doesn't have the work.
+pub proof fn scraps_are_not_the_work(work: Work, pieces: Set<Piece>, only: Int) {
+  require every piece in pieces {
+    piece.extent is :abridged or (piece.extent is :part(number, _) and number == only)
+  }
+
+  claim not is_complete(work, pieces)
+}
