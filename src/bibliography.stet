@@ -1,4 +1,5 @@
 // Reads the bookseller's bibliography. README.md describes its format.
+import graph
 import unicode
 import ./catalog { Catalog, Edition, Extent, Piece, Split, Work, WorkId }
 import ./lines
@@ -17,8 +18,8 @@ fn Field.mistake(self, message: Str) -> Mistake { Mistake { line: @line, message
 // An author, a work or an edition, with the lines below it.
 data Entry { heading: Field, details: List<Field> = [] }
 
-// An edition that's still being read.
-data Draft { line: Int, edition: Edition }
+// An edition whose included collections haven't been opened yet.
+data Draft { line: Int, edition: Edition, includes: List<Field> = [] }
 
 type Reader {
   author: Text = "",
@@ -38,6 +39,7 @@ pub fn parse(file: Str) -> Catalog {
     reader.read_entry(entry) catch mistake { reader.mistakes.push(mistake) }
   }
 
+  reader.open_collections() catch mistake { reader.mistakes.push(mistake) }
   if reader.works.is_empty() and reader.mistakes.is_empty() {
     reader.mistakes.push(Mistake { line: 1, message: "the bibliography lists no works" })
   }
@@ -96,6 +98,7 @@ fn Reader.read_detail(edit self, kind: Str, detail: Field) {
       piece = @read_piece(detail)
       @drafts[@drafts.size - 1].edition.pieces.add(piece)
     }
+    ("edition", "includes") => @drafts[@drafts.size - 1].includes.push(detail)
     ("edition", "stock") => {
       copies = detail.value.parse_digits(10)
         else fail detail.mistake("expected a number of copies, as in \"stock: 1\"")
@@ -127,7 +130,7 @@ fn Reader.add_edition(edit self, entry: Entry) {
     fail heading.mistake("this edition is already on line {@drafts[other].line}")
   }
 
-  if not entry.details.any(detail => detail.name == "contains") {
+  if not entry.details.any(detail => detail.name is "contains" | "includes") {
     @mistakes.push(heading.mistake("this edition has no contents"))
   }
 
@@ -165,4 +168,36 @@ fn parse_extent(text: Str) -> Extent? {
   count = try second.to_int()
   if count < 2 or not 1 <= number <= count { return none }
   :part(number, Split { count, name: (name else "").trim() })
+}
+
+// Gives each edition the contents of those that it includes, at any depth.
+fn Reader.open_collections(edit self) {
+  var included = List.filled(@drafts.size, List<Int>())
+  for id, draft in @drafts {
+    for field in draft.includes {
+      inner = find_edition(@draft_ids, field) catch mistake {
+        @mistakes.push(mistake)
+        continue
+      }
+
+      included[id].push(inner)
+    }
+  }
+
+  innermost_first = graph.Graph.of_lists(included).reverse_toposort() catch cycle {
+    line = @drafts[cycle.nodes[0]].line
+    fail Mistake { line, message: "this edition includes itself, directly or through others" }
+  }
+
+  for id in innermost_first {
+    for inner in included[id] {
+      pieces = @drafts[inner].edition.pieces
+      @drafts[id].edition.pieces.add_all(pieces)
+    }
+  }
+}
+
+fn find_edition(draft_ids: Map<Text, Size>, field: Field) -> Size {
+  draft_ids.get(names.edition_key(parse_heading(field)))
+    else fail field.mistake("there is no edition \"{field.value}\"")
 }

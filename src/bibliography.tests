@@ -89,3 +89,41 @@ test "every mistake is named, with its line" {
 }
 
 expect mistakes_in("// nothing\n") == ["1: the bibliography lists no works"]
+
+test "an omnibus opens down to works, through the very editions that it includes" {
+  catalog = parse("""
+    work: A
+    work: B
+    work: C
+    edition: Everything | 1990 | Pan
+      includes: Omnibus | 1980 | Pan
+      includes: Tales | 1962 | Ace
+    edition: Omnibus | 1980 | Pan
+      includes: tales | 1962 | ace
+      contains: C [abridged]
+    edition: Tales | 1962 | Ace
+      contains: A
+    edition: Tales | 1962 | Pan
+      contains: A
+      contains: B
+    """)
+
+  expect catalog.editions[0].pieces
+    == Set.of([Piece { work: 0, extent: :whole }, Piece { work: 2, extent: :abridged }])
+}
+
+test "an included edition has to exist, and can't include its includer" {
+  file = """
+    work: A
+    edition: One | 1962 | Pan
+      includes: Two | 1962 | Pan
+      includes: Two | 1963 | Pan
+    edition: Two | 1962 | Pan
+      includes: One | 1962 | Pan
+    """
+
+  expect mistakes_in(file) == [
+    "2: this edition includes itself, directly or through others",
+    `4: there is no edition "Two | 1963 | Pan"`,
+  ]
+}
