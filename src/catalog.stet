@@ -31,6 +31,18 @@ pub fn Work.part(self, number: Int, split: Split) -> Piece {
   Piece { work: @id, extent: :part(number, split) }
 }
 
+// The numbers of the parts that this edition prints, of one split of a work.
+pub fn Edition.parts_of(self, work: Work, split: Split) -> Set<Int> {
+  var numbers = Set<Int>()
+  for piece in @pieces {
+    if piece.work == work.id and piece.extent is :part(number, its_split) and its_split == split {
+      numbers.add(number)
+    }
+  }
+
+  numbers
+}
+
 // Someone who has these pieces can read all of the work.
 pub spec fn is_complete(work: Work, pieces: Set<Piece>) -> Bool {
   pieces.has(Piece { work: work.id, extent: :whole }) or any split in work.splits {

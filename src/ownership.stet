@@ -1,5 +1,6 @@
 // What a collector has, given the editions that each of her books could be.
-import ./catalog { Edition, Piece, Work, is_complete }
+import ./catalog { Edition, Piece, Split, Work, is_complete }
+import ./volumes
 
 // A book that's sure is exactly one of its editions, though we may not know which. If it isn't
 // sure, its line may stand for any number of them, or for something else.
@@ -56,4 +57,40 @@ spec fn could_be_shelf(actual: Set<Piece>, books: [Book]) -> Bool {
 pub proof fn certain_works_are_there(books: [Book], actual: Set<Piece>, work: Work) {
   require could_be_shelf(actual, books)
   claim if is_complete(work, certain_pieces(books)) { is_complete(work, actual) }
+}
+
+pub type Status = owned | possible | lacking
+
+// `certain` is the `certain_pieces` of these books.
+pub fn status(work: Work, books: [Book], certain: Set<Piece>) -> Status {
+  claim (result is :owned) == is_complete(work, certain)
+
+  // She isn't sent to buy a work that one of her books may have whole.
+  claim if result is :lacking {
+    every book in books {
+      every edition in book.editions { not edition.pieces.has(work.whole()) }
+    }
+  }
+
+  if work.is_complete_in(certain) { return :owned }
+  whole = work.whole()
+  if books.any(book => book.editions.any(edition => edition.pieces.has(whole))) { return :possible }
+  if work.splits.any(split => could_have_every_part(books, work, split)) { return :possible }
+  :lacking
+}
+
+fn could_have_every_part(books: [Book], work: Work, split: Split) -> Bool {
+  var holders = List<volumes.Choices>()
+  for book in books {
+    var choices = volumes.Choices()
+    for edition in book.editions {
+      parts = edition.parts_of(work, split)
+      if not parts.is_empty() { choices.push_unique(parts) }
+    }
+
+    if choices.is_empty() { continue }
+    if book.is_sure { holders.push(choices) } else { holders.append(choices.map(parts => [parts])) }
+  }
+
+  volumes.could_hold_all(holders, split.count)
 }

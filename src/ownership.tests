@@ -1,4 +1,4 @@
-import ./samples { halves, one_of, printing }
+import ./samples { Portion, Printed, halves, one_of, printing }
 
 fn owns(books: [Book]) -> Bool { samples.work(0).is_complete_in(certain_pieces(books)) }
 
@@ -17,4 +17,38 @@ test "a book that's either the first half or the whole is enough, beside the sec
   either = one_of([printing([:part(1, halves)]), printing([:whole])])
   expect not owns([either])
   expect owns([either, one_of([printing([:part(2, halves)])])])
+}
+
+fn status_with(books: [Book]) -> Status { status(samples.work(0), books, certain_pieces(books)) }
+
+test "a book that could be either half isn't even possibly the whole" {
+  either = one_of([printing([:part(1, halves)]), printing([:part(2, halves)])])
+  expect status_with([either]) == :lacking
+  expect status_with([either, either]) == :possible
+}
+
+test "a line that isn't understood could stand for both halves" {
+  either = one_of([printing([:part(1, halves)]), printing([:part(2, halves)])])
+  expect status_with([Book { ..either, is_sure: false }]) == :possible
+}
+
+type Contents = List<Portion> where it.size <= 3
+type Candidates = List<Contents> where 1 <= it.size <= 3
+type Shelf = List<Candidates> where it.size <= 4
+
+test "agrees with trying every edition of every book" (shelf: Shelf) {
+  var books = List<Book>(), worlds: List<List<Printed>> = [[]]
+  for candidates in shelf {
+    editions = candidates.map(contents => contents.map(portion => Printed { work: 0, portion }))
+    worlds = worlds.flat_map(world => editions.map(contents => world + contents))
+    books.push(one_of(editions.map(contents => {
+      Frozen.of(Edition { title: "Book", pieces: samples.pieces(contents) })
+    })))
+  }
+
+  readable = worlds.count(world => samples.can_read(0, world))
+  found = status_with(books)
+  expect (found == :lacking) == (readable == 0)
+  if found == :owned { expect readable == worlds.size }
+  if worlds.size == 1 { expect found != :possible }
 }

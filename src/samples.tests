@@ -14,3 +14,29 @@ pub fn printing(extents: [Extent]) -> Frozen<Edition> {
 }
 
 pub fn one_of(editions: [Frozen<Edition>]) -> Book { Book { line: 1, editions, is_sure: true } }
+
+pub type Portion = whole | abridged | half_1 | half_2 | third_1 | third_2 | third_3
+pub type SmallId = Int where 0 <= it <= 3
+pub data Printed { work: SmallId, portion: Portion }
+
+table extent(portion: Portion) -> Extent {
+  :whole    => :whole
+  :abridged => :abridged
+  :half_1   => :part(1, halves)
+  :half_2   => :part(2, halves)
+  :third_1  => :part(1, thirds)
+  :third_2  => :part(2, thirds)
+  :third_3  => :part(3, thirds)
+}
+
+pub fn pieces(contents: [Printed]) -> Set<Piece> {
+  Set.of(contents.map(printed => Piece { work: printed.work, extent: extent(printed.portion) }))
+}
+
+// The plain rule, for models to use in place of the program's.
+pub fn can_read(work: Int, contents: [Printed]) -> Bool {
+  held = contents.filter(printed => printed.work == work).map(printed => printed.portion)
+  held.has(:whole)
+    or (held.has(:half_1) and held.has(:half_2))
+    or (held.has(:third_1) and held.has(:third_2) and held.has(:third_3))
+}
