@@ -32,6 +32,14 @@ pub fn certain_pieces(books: [Book]) -> Set<Piece> {
     any book in books { guarantees(book, piece) }
   }
 
+  claim every book in books {
+    every edition in book.editions {
+      every piece in edition.pieces {
+        if guarantees(book, piece) { result.has(piece) }
+      }
+    }
+  }
+
   var certain = Set<Piece>()
   for book in books {
     for edition in book.editions {
