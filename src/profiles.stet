@@ -1,0 +1,226 @@
+// How well one edition accounts for the clues on a shelf line.
+import ./catalog { Catalog, Edition }
+import ./clues { Clue, Volume }
+import ./typos
+
+// What a collector might type for an edition. Titles have their words run together, so that
+// "Night Fall" is "Nightfall".
+pub type Profile {
+  pub readonly edition: Frozen<Edition>,
+  titles: List<List<Char>>,     // short titles, any of which names the edition
+  subtitles: List<List<Char>>,  // these only name it on a line that fits in every other way
+  title_words: List<Text>,
+  other_words: List<Text>,  // from the publisher, the author and the year
+  volumes: List<Int>,
+  totals: List<Int>,
+  is_abridged: Bool,
+}
+
+pub fn Profile.new(edition: Frozen<Edition>, catalog: Catalog) -> Profile {
+  title = clues.read(edition.title)
+  segments = title_segments(edition.title)
+  var titles = List<List<Text>>(), part_numbers = List<Int>(), totals = List<Int>()
+  var volumes = title.filter_map(clue => if clue is :volume(v) { v.number } else { none })
+  if segments.first() is some(main) {
+    titles = [main, without_author(main, clues.words(catalog.author))]
+    if main.size > 1 and clues.small_number(main[main.size - 1]) is some(number) {
+      titles.push(main[..main.size - 1])
+      volumes.push(number)
+    }
+  }
+
+  title_words = clues.words(edition.title)
+  for piece in edition.pieces {
+    if piece.extent is :whole { continue }
+    if piece.extent is :part(number, split) {
+      part_numbers.push(number)
+      totals.push(split.count)
+    }
+
+    // "Salt Road" may be all that she types for "The Shorter Salt Road".
+    work_title = clues.words(catalog.works[piece.work].title)
+    if find_run(title_words, work_title) is not none { titles.push(work_title) }
+  }
+
+  // A title's own volume number is the one on the spine.
+  is_numbered = not volumes.is_empty()
+  Profile {
+    edition,
+    titles: run_together(titles),
+    subtitles: run_together(segments),
+    title_words,
+    other_words: other_words(edition.value, catalog.author),
+    volumes: if is_numbered { volumes } else { part_numbers },
+    totals,
+    is_abridged: edition.pieces.any(piece => piece.extent is :abridged),
+  }
+}
+
+// Cuts a title wherever someone might stop typing it.
+fn title_segments(title: Str) -> List<List<Text>> {
+  var marked = title.lower_ascii(), segments = List<List<Text>>()
+  for pause in [";", "(", "[", " - ", "–", "—", " and other ", " & other ", ", or "] {
+    marked = marked.replace(pause, ":")
+  }
+
+  for phrase in marked.split(':') {
+    segments.push([])
+    for clue in clues.read(phrase) {
+      if clue is :word(word) { segments[segments.size - 1].push(word) } else { segments.push([]) }
+    }
+  }
+
+  segments.filter(words => not words.is_empty())
+}
+
+// "The Collected Stories of Ada Marsh" is just "Collected Stories" on a list of Ada Marsh's books.
+fn without_author(title: [Text], author: [Text]) -> List<Text> {
+  at = find_run(title, author) else return copy title
+  title[..at] + title[at + author.size..]
+}
+
+fn find_run(words: [Text], run: [Text]) -> Size? {
+  for at in 0..=words.size - run.size {
+    if words[at..at + run.size] == run { return at }
+  }
+
+  none
+}
+
+fn run_together(titles: [List<Text>]) -> List<List<Char>> {
+  Set.of(titles.filter(words => not words.is_empty()).map(words => words.join("").char_list()))
+    .keys()
+}
+
+fn other_words(edition: Edition, author: Str) -> List<Text> {
+  publisher = clues.words(edition.publisher)
+  author_words = clues.words(author)
+  var words = publisher + author_words + initials(author_words)
+  if publisher.size > 1 { words.push(initials(publisher).join("")) }  // as in "NEL"
+  if edition.year is some(year) { words.extend([year.zero_pad(4), (year % 100).zero_pad(2)]) }
+  words
+}
+
+fn initials(words: [Text]) -> List<Text> { words.map(word => "{word.char_list()[0]}") }
+
+// A shelf line, prepared for comparing with many editions.
+pub type Typed {
+  pub readonly clues: List<Clue>,
+  letters: List<Char>,  // all of the words, run together
+  starts: List<Size>,   // where each clue starts in `letters`, and then their end
+}
+
+pub fn Typed.new(take clues: List<Clue>) -> Typed {
+  var letters = List<Char>(), starts: List<Size> = [0]
+  for clue in clues {
+    if clue is :word(word) { letters.extend(word.char_list()) }
+    starts.push(letters.size)
+  }
+
+  Typed { clues, letters, starts }
+}
+
+// The clues from `start` up to `end`, which spell a title.
+data Run { start: Size, end: Size, slips: Int }
+
+// Finds the run of words that spells one of the titles best, and of those the longest.
+fn Typed.find_title(self, titles: [List<Char>]) -> Run? {
+  var runs = List<Run>()
+  for title in titles {
+    longest = title.size + typos.allowance(title.size)
+    for start in 0..@clues.size {
+      for end in start + 1..=@clues.size {
+        letters = @letters[@starts[start]..@starts[end]]
+        if @clues[end - 1] is not :word(_) or letters.size > longest { break }
+        if typos.count(letters, title) is some(slips) { runs.push(Run { start, end, slips }) }
+      }
+    }
+  }
+
+  runs.min_by(run => (run.slips, run.start - run.end))
+}
+
+// How an edition accounts for one clue, from worst to best.
+pub type Fit = misfit | misspelled | exact
+
+// `has_title` is false if the line only has some of the title's words.
+pub data Match { has_title: Bool, fits: List<Fit> }
+
+// Returns none if the line doesn't seem to be about this edition at all.
+pub fn Profile.compare(self, typed: Typed) -> Match? {
+  if typed.find_title(@titles) is some(run) {
+    return Match { has_title: true, fits: @fits(typed, run) }
+  }
+
+  if not typed.clues.any(clue => clue is :word(word) and @is_telling(word)) { return none }
+  subtitle = typed.find_title(@subtitles)
+  fits = @fits(typed, subtitle)
+  if fits.has(:misfit) { none } else { Match { has_title: subtitle is not none, fits } }
+}
+
+fn Profile.is_telling(self, word: Str) -> Bool {
+  @title_words.has(word) and not is_filler(word) and not @other_words.has(word)
+}
+
+fn Profile.fits(self, typed: Typed, title: Run?) -> List<Fit> {
+  List.filled_by(typed.clues.size, at => {
+    clue = typed.clues[at]
+    if title is some(run) {
+      if run.start <= at < run.end {
+        return if run.slips == 0 { :exact } else { :misspelled }
+      }
+
+      // A bare number is only a volume's if it comes straight after the title.
+      if at == run.end and clue is :word(word) and clues.small_number(word) is some(number) {
+        if @volumes.has(number) { return :exact }
+      }
+    }
+
+    @fit(clue)
+  })
+}
+
+fn Profile.fit(self, clue: Clue) -> Fit {
+  is_right = match clue {
+    :word(word) => return @word_fit(word)
+    :volume(volume) => @has_volume(volume)
+    :abridged => @is_abridged
+    :unabridged => not @is_abridged
+    :question => @edition.title.contains("?")
+  }
+
+  if is_right { :exact } else { :misfit }
+}
+
+fn Profile.has_volume(self, volume: Volume) -> Bool {
+  if volume.total is some(total) and not @totals.is_empty() and not @totals.has(total) {
+    return false
+  }
+
+  @volumes.has(volume.number)
+}
+
+fn Profile.word_fit(self, word: Str) -> Fit {
+  if is_filler(word) or @title_words.has(word) or @other_words.has(word) { return :exact }
+
+  // An undated edition could be from any year.
+  if @edition.year is none and word.size == 4 and word.parse_digits(10) is not none {
+    return :exact
+  }
+
+  letters = word.char_list()
+  is_near = (@title_words + @other_words).any(known => {
+    typos.count(letters, known.char_list()) is not none
+  })
+
+  if is_near { :misspelled } else { :misfit }
+}
+
+// Words that people add to a list of books, and that say nothing about what's in one.
+const fillers: Set<Text> = Set.of(clues.words("""
+  paperback pb pbk hardback hardcover hb hbk hc softcover cloth signed inscribed copy used
+  edition ed edn first 1st reprint reprinted printing published publisher publishers pub
+  books press ltd inc co by in with dust jacket dj dustjacket fine good worn novel
+  """))
+
+fn is_filler(word: Str) -> Bool { fillers.has(word) }
