@@ -167,7 +167,8 @@ fn Profile.fits(self, typed: Typed, title: Run?) -> List<Fit> {
     clue = typed.clues[at]
     if title is some(run) {
       if run.start <= at < run.end {
-        return if run.slips == 0 { :exact } else { :misspelled }
+        is_right = run.slips == 0 or (clue is :word(word) and @title_words.has(word))
+        return if is_right { :exact } else { :misspelled }
       }
 
       // A bare number is only a volume's if it comes straight after the title.

@@ -21,7 +21,7 @@ const tales = "Winter Tales and Other Stories | 1962 | New English Library"
 test "a title, a year, a publisher and the author fit in any order" {
   expect compared("Marsh: 1962, Winter Tales (NEL pbk)", tales) == "++++++"
   expect compared("wintertales & other stories '62", tales) == "++++"
-  expect compared("Wniter Tales, New Englsh Library", tales) == "~~+~+"
+  expect compared("Wniter Tales, New Englsh Library", tales) == "~++~+"
   expect compared("Winter Tales, 1963?, Pan", tales) == "++---"
   expect compared("Winter Tales 1999", "Winter Tales | n.d. | Pan") == "+++"
 }

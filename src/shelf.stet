@@ -1,0 +1,96 @@
+// Identifies the books on a collector's shelf list.
+import ./catalog { Catalog, Edition }
+import ./clues { Clue }
+import ./lines { Line }
+import ./names
+import ./ownership { Book }
+import ./profiles { Match, Profile, Typed }
+
+// An edition that a line could mean, and the clues that speak against it.
+pub data Candidate {
+  edition: Frozen<Edition>,
+  has_title: Bool = true,
+  is_misspelled: Bool = false,
+  misfits: List<Clue> = [],
+}
+
+// One book on the shelf. If its line lists several volumes, `volume` says which of them this is.
+pub data Entry { line: Line, volume: Clue? = none, candidates: List<Candidate> }
+
+pub fn Entry.is_sure(self) -> Bool {
+  not @candidates.is_empty()
+    and @candidates.all(candidate => candidate.has_title and candidate.misfits.is_empty())
+}
+
+pub fn Entry.book(self) -> Book {
+  editions = @candidates.map(candidate => candidate.edition)
+  Book { line: @line.number, editions, is_sure: @is_sure() }
+}
+
+pub fn identify(file: Str, catalog: Catalog) -> List<Entry> {
+  editions = catalog.editions.map(edition => Profile(edition, catalog))
+  lines.meaningful(file).flat_map(line => identify_line(line, editions))
+}
+
+fn identify_line(line: Line, editions: [Profile]) -> List<Entry> {
+  claim not result.is_empty() and every entry in result { entry.line == line }
+
+  text = without_list_number(line.text)
+  if text.strip_prefix("=") is some(heading) {
+    return [Entry { line, candidates: named_exactly(heading, editions) }]
+  }
+
+  found = clues.read(text)
+  volumes = found.filter(clue => clue is :volume(_))
+  if volumes.size < 2 {
+    return [Entry { line, candidates: best_matches(Typed(found), editions) }]
+  }
+
+  volumes.map(volume => {
+    typed = Typed(found.filter(clue => clue is not :volume(_) or clue == volume))
+    Entry { line, volume, candidates: best_matches(typed, editions) }
+  })
+}
+
+// Drops the "12." or "12)" of a numbered list.
+fn without_list_number(text: Str) -> Str {
+  (first, some(rest)) = text.cut(' ') else return text
+  number = first.strip_suffix(".") else first.strip_suffix(")") else return text
+  if number.size <= 3 and number.parse_digits(10) is not none { rest.trim() } else { text }
+}
+
+fn named_exactly(heading: Str, editions: [Profile]) -> List<Candidate> {
+  key = names.edition_key(names.parse_heading(heading) else return [])
+  editions
+    .filter(profile => names.edition_key(profile.edition.value) == key)
+    .map(profile => Candidate { edition: profile.edition })
+}
+
+// An edition is only ruled out by one that fits the line better and nowhere worse. Clues are never
+// weighed against each other, so if the year says one edition and the publisher another, both stay.
+fn best_matches(typed: Typed, editions: [Profile]) -> List<Candidate> {
+  matches = editions.filter_map(profile => some((profile.edition, try profile.compare(typed))))
+  rivals = Set.of(matches.map(((_, found)) => found))
+  matches
+    .filter(((_, found)) => not rivals.any(rival => rules_out(rival, found)))
+    .map(((edition, found)) => candidate(edition, found, typed))
+}
+
+fn rules_out(rival: Match, found: Match) -> Bool {
+  if rival == found or (found.has_title and not rival.has_title) { return false }
+  for at, fit in found.fits {
+    if Int(rival.fits[at]) < Int(fit) { return false }
+  }
+
+  true
+}
+
+fn candidate(edition: Frozen<Edition>, found: Match, typed: Typed) -> Candidate {
+  var misfits = List<Clue>()
+  for at, fit in found.fits {
+    if fit is :misfit { misfits.push(typed.clues[at]) }
+  }
+
+  is_misspelled = found.fits.has(:misspelled)
+  Candidate { edition, has_title: found.has_title, is_misspelled, misfits }
+}

@@ -1,0 +1,105 @@
+import ./bibliography
+
+// Each edition has a year of its own, so that the tests can name it by that.
+const editions = """
+  author: Ada Marsh
+  work: Story
+  work: The Salt Road
+  edition: Winter Tales | 1951 | Gollancz
+    contains: Story
+  edition: Winter Tales | 1952 | Ace
+    contains: Story
+  edition: Winter Tales | 1953 | Ace (second printing)
+    contains: Story
+  edition: More Winter Tales | 1954 | Ace
+    contains: Story
+  edition: Night Tales | 1955 | Ace
+    contains: Story
+  edition: Light Tales | 1956 | Ace
+    contains: Story
+  edition: The Salt Road | 1961 | Gollancz
+    contains: The Salt Road
+  edition: The Salt Road, Volume One | 1962 | Pan
+    contains: The Salt Road [part 1 of 2]
+  edition: The Salt Road, Volume Two | 1963 | Pan
+    contains: The Salt Road [part 2 of 2]
+  edition: The Salt Road | 1964 | Digit
+    contains: The Salt Road [abridged]
+  """
+
+// Gives the years of each book's candidates, followed by "?" if it isn't sure.
+fn identified(file: Str) -> Text {
+  identify(file, bibliography.parse(editions))
+    .map(entry => {
+      years = entry.candidates.map(candidate => "{candidate.edition.year else 0}").join(" ")
+      if entry.is_sure() { years } else { "{years}?" }
+    })
+    .join("; ")
+}
+
+test "a year or a publisher narrows a title down" {
+  expect identified("winter tales") == "1951 1952 1953"
+  expect identified("Winter Tales (Ace)") == "1952 1953"
+  expect identified("Winter Tales, Ace, second printing") == "1953"
+  expect identified("MARSH - winter tales - golancz hb") == "1951"
+  expect identified("- Wintre Tales '52 // from Tom") == "1952"
+}
+
+test "a title isn't taken for a longer, a shorter or a similar one" {
+  expect identified("More Winter Tales") == "1954"
+  expect identified("Mroe Winter Tales") == "1954"
+  expect identified("Light Tales") == "1956"
+  expect identified("Fight Tales") == "1955 1956"
+}
+
+test "clues that disagree leave the book in doubt" {
+  expect identified("Winter Tales, Gollancz, 1952") == "1951 1952?"
+  expect identified("Winter Tales, 1999") == "1951 1952 1953?"
+  expect identified("Winter Tales, 1954") == "1951 1952 1953 1954?"
+  expect identified("Light Tales, 1955") == "1955 1956?"
+  expect identified("Return to Night Tales") == "1955?"
+  expect identified("Night") == "1955?"
+  expect identified("Moby-Dick\n...") == "?; ?"
+}
+
+test "a novel's bare title could be a volume or an abridgment of it" {
+  expect identified("The Salt Road") == "1961 1962 1963 1964"
+  expect identified("Salt Road, Pan") == "1962 1963"
+  expect identified("Salt Road (abridged)") == "1964"
+  expect identified("Salt Road II") == "1963"
+  expect identified("Salt Road vol 1, Gollancz") == "1961 1962?"
+}
+
+test "a line may list several volumes" {
+  expect identified("Salt Road vols 1 & 2, Pan") == "1962; 1963"
+  expect identified("Salt Road, Pan, 2 vols") == "1962 1963?"
+}
+
+test "a list's numbers aren't volumes" {
+  expect identified("1. Salt Road, Pan\n2) Salt Road, Pan") == "1962 1963; 1962 1963"
+}
+
+test "an equals sign names one edition exactly" {
+  expect identified("= the salt road | 1961 | gollancz") == "1961"
+  expect identified("= Salt Road | 1961 | Gollancz\n= Winter Tales") == "?; ?"
+}
+
+table Phrase | text: Str {
+  title      | "Salt Road"
+  misspelled | "Salt Raod"
+  year       | "1961"
+  publisher  | "Gollancz"
+  author     | "Marsh"
+  format     | "hardback"
+}
+
+test "a line that says it's a part or an abridgment is never surely the whole novel" (
+  before: List<Phrase>,
+  after: List<Phrase>,
+) {
+  warning = each("vol 1", "part two", "1 of 2", "first half", "#2", "abridged", "abr.")
+  line = (before.map(phrase => phrase.text) + [warning] + after.map(phrase => phrase.text))
+  for entry in identify(line.join(", "), bibliography.parse(editions)) {
+    expect not entry.book().surely_has(catalog.Piece { work: 1, extent: :whole })
+  }
+}
