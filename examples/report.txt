@@ -31,3 +31,16 @@ LACKING
   The Last Ferry
   The Salt Road: part 1 of 2 on line 2
   The Hollow Year: abridged on line 3
+
+SUGGESTED
+  1. The Ada Marsh Omnibus | 1990 | Penguin
+      adds An Inventory of Keys
+      adds Frost Fair
+      adds The Beekeeper's Widow
+      adds Low Water
+      adds The Hollow Year
+  2. The Salt Road, Volume Two | 1971 | Pan
+      adds The Salt Road [part 2 of 2], which completes it
+  This fills 6 of 7 gaps.
+  Not in stock in full:
+      The Last Ferry

@@ -1,4 +1,4 @@
-// shelfgaps BIBLIOGRAPHY SHELF
+// shelfgaps BIBLIOGRAPHY SHELF [--books N]
 //
 // This is the only module that reads or prints anything.
 import cli
@@ -8,10 +8,11 @@ import ./bibliography
 import ./report
 import ./shelf
 
-// Lists which of an author's works a collector owns, lacks or might own.
+// Lists which of an author's works a collector owns, lacks or might own, and what to buy next.
 data Options {
   bibliography: cli.File,  // the author's works, and what's in each edition
   shelf: cli.FileOrDash,   // her books, one on each line, or - for standard input
+  books: Size = 5,         // suggest at most N books
 }
 
 Options is cli.Cli { bibliography as "BIBLIOGRAPHY", shelf as "SHELF" }
@@ -35,7 +36,7 @@ fn main() -> u8 {
     return 1
   }
 
-  output = report.write(catalog, shelf.identify(shelf_list, catalog))
+  output = report.write(catalog, shelf.identify(shelf_list, catalog), options.books)
   io.with_stdout(print => print(output)) catch e {
     return complain(3, "the report is incomplete: {e.text()}")
   }

@@ -48,6 +48,44 @@ test "a line in doubt says why, and makes nothing certain" with scenarios {
   })
 }
 
+test "what she might own isn't a reason to buy a book" with scenarios {
+  with_tool(() => {
+    expect not report_for("Winter Tales").contains(". The Glass Orchard and Other Stories")
+    expect report_for("Winter Tales, Ace").contains("""
+        2. The Glass Orchard and Other Stories | 1974 | Penguin
+            adds Mrs Pym's Comet
+            repeats The Glass Orchard
+            repeats A Lamp for the Drowned
+      """)
+  })
+}
+
+test "volumes are suggested together, with a warning if she may have one" with scenarios {
+  with_tool(() => {
+    output = report_for("Salt Road, Pan")
+    expect output.contains("The Salt Road: perhaps part 1 of 2 on line 1; perhaps part 2 of 2")
+    expect output.contains(
+      "adds The Salt Road [part {each(1, 2)} of 2], if bought with the other parts suggested here"
+        + " (check line 1 first, which may have this part)"
+    )
+  })
+}
+
+test "--books limits the suggestions, and the report says what's left" with scenarios {
+  with_tool(() => {
+    expect run_command("books shelf --books 1").stdout.ends_with("""
+        This fills 5 of 7 gaps.
+        Not in stock in full:
+            The Last Ferry
+        In stock, but needing more books:
+            The Salt Road
+
+      """)
+    expect run_command("books shelf --books 0").stdout.contains("SUGGESTED\n  This fills 0 of 7")
+    expect run_command("books shelf --books=-1").exit_code == 2
+  })
+}
+
 test "an empty shelf lacks everything" with scenarios {
   with_tool(() => {
     expect report_for("").contains("0 owned, 0 might be owned, 12 lacking")
@@ -95,7 +133,7 @@ fn damaged(file: [u8], position: u16, new_byte: u8?) -> Text {
 test "damaged input is refused or reported on, without a crash" (position: u16, new_byte: u8?) {
   catalog = bibliography.parse(damaged(example_bibliography, position, new_byte)) catch _ { return }
   entries = shelf.identify(damaged(example_shelf, position, new_byte), catalog)
-  expect report.write(catalog, entries).starts_with("Of ")
+  expect report.write(catalog, entries, 5).starts_with("Of ")
 }
 
 test "a reader that goes away ends the tool with 141" with scenarios {
