@@ -55,8 +55,9 @@ fn section(title: Str, lines: [Text]) -> List<Text> {
 }
 
 fn summary(catalog: Catalog, statuses: [Status], entries: [Entry]) -> List<Text> {
-  [owned, possible, lacking] = Status.all.map(status => statuses.count(each => each == status))
-    else panic("there are three statuses")
+  [owned, possible, lacking] = Status.all.map(
+    status => statuses.count(each => each == status).with_commas()
+  ) else panic("there are three statuses")
   by_author = if catalog.author.is_empty() { "" } else { " by {catalog.author}" }
   works = catalog.works.size.with_noun("work", "works")
   var lines: List<Text> = [
@@ -166,7 +167,8 @@ fn Findings.suggestion_lines(self, editions: [Frozen<Edition>], max_books: Size)
   }
 
   left = lacking.filter(work => not basket.completes(work, @certain, books))
-  lines.push("This fills {lacking.size - left.size} of {lacking.size.with_noun("gap", "gaps")}.")
+  filled = (lacking.size - left.size).with_commas()
+  lines.push("This fills {filled} of {lacking.size.with_noun("gap", "gaps")}.")
 
   stock = editions.filter(edition => edition.is_in_stock)
   var reasons = Map<Text, List<Text>>()

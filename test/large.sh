@@ -1,0 +1,42 @@
+#!/bin/sh
+# Runs the built program, $PROGRAM, for an author more prolific than any real one: 6,000 stories in
+# 1,000 collections of three editions each, and 500 novels in two volumes.
+set -eu
+
+awk '
+  # Triples each letter, so that no title is a misspelling of another.
+  function name(n,    text, i, c) {
+    for (i = 0; i < 3; i++) { c = substr("bcdfghjklm", n % 10 + 1, 1); text = text c c c; n = int(n / 10) }
+    return text
+  }
+  BEGIN {
+    split("Gollancz Penguin Faber", publishers, " ")
+    for (book = 0; book < 1000; book++) {
+      for (story = 0; story < 6; story++) print "work: Story " book "." story > "books"
+      for (p = 1; p <= 3; p++) {
+        print "edition: Tales of " name(book) " | " 1950 + p " | " publishers[p] > "books"
+        for (story = 0; story < 3 + p; story++) print "contains: Story " book "." story > "books"
+        print "stock: 1" > "books"
+      }
+      if (book % 3 == 0) print "tales of " name(book) > "shelf"
+      if (book % 3 == 1) print "Tales of " name(book) ", Fabre pbk" > "shelf"
+    }
+    for (novel = 0; novel < 500; novel++) {
+      print "work: Road " novel > "books"
+      for (part = 1; part <= 2; part++) {
+        print "edition: Road to " name(novel) ", Volume " part " | 1960 | Pan" > "books"
+        print "contains: Road " novel " [part " part " of 2]\nstock: 1" > "books"
+      }
+      print "Road to " name(novel) " vol I" > "shelf"
+    }
+  }'
+
+# 334 collections give 4 stories for certain and perhaps 2 more, and 333 give all 6.
+"$PROGRAM" books shelf > few
+grep -qxF 'Of 6,500 works: 3,334 owned, 668 might be owned, 2,498 lacking.' few
+grep -qxF '  This fills 30 of 2,498 gaps.' few
+
+# It takes the other 333 collections and the 500 second volumes to fill every gap.
+"$PROGRAM" books shelf --books 5000 > all
+grep -qxF '  This fills 2,498 of 2,498 gaps.' all
+[ "$(grep -c '^  [0-9]*\. ' all)" = 833 ]
