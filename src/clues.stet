@@ -106,14 +106,17 @@ fn counts_volumes(tokens: [Text]) -> Bool {
     and read_volumes(tokens[1..]) is none
 }
 
-// Reads "vol 2", "part 1 of 3", "1 of 3", "second volume", "vol 1 & 2" or "vols 1-3, 5" at the
-// start of the tokens. Returns the volumes, and how many tokens they took.
+// Reads "vol 2", "part 1 of 3", "1 of 3", "second volume", "I & II" or "vols 1-3, 5" at the start
+// of the tokens. Returns the volumes, and how many tokens they took.
 fn read_volumes(tokens: [Text]) -> (List<Volume>, Size)? {
   [first, second, ..] = tokens else return none
   var numbers = List<Int>(), at = 2
-  if is_singular(first) or is_plural(first) {
-    numbers.push(try small_number(second))
-    while next_numbers(tokens[at..], numbers[numbers.size - 1], is_plural(first)) is some(more) {
+  is_bare_list = small_number(first) == 1 and starts_list(tokens[1..])
+  if is_singular(first) or is_plural(first) or is_bare_list {
+    if is_bare_list { at = 1 }
+    numbers.push(try small_number(tokens[at - 1]))
+    while next_numbers(tokens[at..], numbers[numbers.size - 1], not is_singular(first))
+        is some(more) {
       numbers.extend(more.0)
       at += more.1
     }
@@ -130,6 +133,10 @@ fn read_volumes(tokens: [Text]) -> (List<Volume>, Size)? {
   if total is not none { at += 2 }
   if total is not none and tokens.get(at) is some(next) and is_plural(next) { at += 1 }
   (numbers.map(number => Volume { number, total }), at)
+}
+
+fn starts_list(tokens: [Text]) -> Bool {
+  (number_after("and", tokens) else number_after("-", tokens)) is some(number) and number > 1
 }
 
 // Continues a list of volumes. After "vol 1", only "and" does, since "vol 1 - 2 copies" is no list.

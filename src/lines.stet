@@ -10,7 +10,7 @@ pub fn meaningful(file: Str) -> List<Line> {
       .replace("\r\n", "\n")
       .replace("\r", "\n")
       .lines() {
-    text = unicode.trim(line.cut_text("//").0)
+    text = unicode.trim(line.cut_text("//").0).replace("\t", " ")
     if not text.is_empty() { lines.push(Line { number: index + 1, text }) }
   }
 
@@ -20,4 +20,8 @@ pub fn meaningful(file: Str) -> List<Line> {
 test "lines keep their numbers, whatever ends them" {
   expect meaningful("\u{feff}a\r\n\n// note\r  b // note\n")
     == [Line { number: 1, text: "a" }, Line { number: 4, text: "b" }]
+}
+
+test "a row pasted from a spreadsheet has spaces for its tabs" {
+  expect meaningful("a\tb") == [Line { number: 1, text: "a b" }]
 }

@@ -171,14 +171,20 @@ fn Profile.fits(self, typed: Typed, title: Run?) -> List<Fit> {
         return if is_right { :exact } else { :misspelled }
       }
 
-      // A bare number is only a volume's if it comes straight after the title.
-      if at == run.end and clue is :word(word) and clues.small_number(word) is some(number) {
-        if @volumes.has(number) { return :exact }
+      // Bare numbers are only volumes if they come straight after the title.
+      if at >= run.end and bare_number(clue) is some(number) and @volumes.has(number) {
+        if typed.clues[run.end..at].all(earlier => bare_number(earlier) is not none) {
+          return :exact
+        }
       }
     }
 
     @fit(clue)
   })
+}
+
+fn bare_number(clue: Clue) -> Int? {
+  if clue is :word(word) { clues.small_number(word) } else { none }
 }
 
 fn Profile.fit(self, clue: Clue) -> Fit {
@@ -221,7 +227,7 @@ fn Profile.word_fit(self, word: Str) -> Fit {
 const fillers: Set<Text> = Set.of(clues.words("""
   paperback pb pbk hardback hardcover hb hbk hc softcover cloth signed inscribed copy used
   edition ed edn first 1st reprint reprinted printing published publisher publishers pub
-  books press ltd inc co by in with dust jacket dj dustjacket fine good worn novel
+  books press ltd inc co by in with dust jacket dj dustjacket fine good worn novel ex library only teh
   """))
 
 fn is_filler(word: Str) -> Bool { fillers.has(word) }

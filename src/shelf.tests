@@ -42,6 +42,7 @@ test "a year or a publisher narrows a title down" {
   expect identified("Winter Tales (Ace)") == "1952 1953"
   expect identified("Winter Tales, Ace, second printing") == "1953"
   expect identified("MARSH - winter tales - golancz hb") == "1951"
+  expect identified("Teh Winter Tales, Gollancz (ex-library)") == "1951"
   expect identified("- Wintre Tales '52 // from Tom") == "1952"
 }
 
@@ -72,6 +73,9 @@ test "a novel's bare title could be a volume or an abridgment of it" {
 
 test "a line may list several volumes" {
   expect identified("Salt Road vols 1 & 2, Pan") == "1962; 1963"
+  expect identified("Salt Road I & II") == "1962; 1963"
+  expect identified("Salt Road 1-2") == "1962; 1963"
+  expect identified("Salt Road 1/2") == "1962 1963?"
   expect identified("Salt Road, Pan, 2 vols") == "1962 1963?"
 }
 
