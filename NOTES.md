@@ -19,3 +19,24 @@
    wouldn't give me without it.
 5. No line of my shelf list is dropped or guessed at silently: the report says how each was read.
 6. A bibliography with a mistake in it gives no report, and the mistake is named with its line.
+
+## Other rules
+- A bare title could be any edition that it's a short title of, so "The Salt Road" could be "The Salt
+  Road, Volume One". A short title ends at a colon, a bracket, a dash, "and other" or a volume number.
+- If the year points to one edition and the publisher to another, the line is in doubt between both.
+- A question mark that isn't the title's puts a line in doubt, and so does giving only a few words of
+  a title, or "2 vols" without saying which.
+- A line in doubt may stand for several books, so it can make a divided novel "might own". A line
+  that could be either volume, and is otherwise clear, can't.
+- A title or a word of 5 to 11 letters may have one slip, and a longer one two. Numbers have to be
+  right. An exact spelling rules out a near one.
+- An undated edition fits any year.
+- A shelf line has to give a book's title. The title of a story inside it isn't recognized.
+- A title with no word but "the", "a" or a volume number can only be given with `=`.
+- A divided novel is only owned if each part of one split is certain. If the books would complete it
+  by one split or another, depending on their editions, she might own it.
+- A part that's also abridged, as in `[part 1 of 2, abridged]`, is just an abridgment.
+- No two works may share a title, so add something to one, as in "Homecoming (1958)". An edition's
+  title can't contain `|`.
+- Of books that fill equally many gaps, the one with the least else in it is suggested, and then the
+  one that's first in the bibliography.
