@@ -76,7 +76,9 @@ pub fn status(work: Work, books: [Book], certain: Set<Piece>) -> Status {
   // She isn't sent to buy a work that one of her books may have whole.
   claim if result is :lacking {
     every book in books {
-      every edition in book.editions { not edition.pieces.has(work.whole()) }
+      every edition in book.editions {
+        not edition.pieces.has(Piece { work: work.id, extent: :whole })
+      }
     }
   }
 

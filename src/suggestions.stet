@@ -24,6 +24,7 @@ pub fn choose(
 
   // Each round fills a gap, or drops a book and opens none, so this ends.
   loop {
+    // This is why the first two claims hold. The third is what ends the loop.
     invariant books.size <= limit and every book in books { stock.has(book) }
 
     for pick in next_picks(stock, held, gaps, books, limit - books.size) { books.push(stock[pick]) }
