@@ -1,15 +1,7 @@
 # Notes
 
 ## Open questions about the spec
-- **May two volumes of one novel be suggested together?** Neither adds the novel alone. We take
-  "adds a work that no other suggestion supplies" to mean that the other suggestions, without this
-  one, would leave the work missing. So both are suggested, marked to be bought together, or neither.
-- **Is a work that she might own a gap?** We say no: she should look at her book before she buys.
-- **What if a shelf line has a known title, but a year, a publisher or other words that fit no
-  edition?** We count nothing in it as certain, and list its works under "might own".
-- **Are two publishers' two-volume sets cut at the same place?** We assume so, unless the
-  bibliography gives the splits different names.
-- **How many is "a few"?** Five, unless the bookseller asks for another number.
+None.
 
 ## Rules that must always hold
 1. I'm only told that I own a work if I have it whichever editions my books turn out to be.
@@ -21,6 +13,13 @@
 6. A bibliography with a mistake in it gives no report, and the mistake is named with its line.
 
 ## Other rules
+- Volumes that complete a novel may be suggested together, though none adds it alone. They're marked
+  to be bought together.
+- A work that she might own isn't a gap.
+- A line with a known title, and a year, a publisher or other words that fit no edition, makes
+  nothing certain. Its works are listed under "might own".
+- Splits into equally many parts are the same, unless the bibliography names them apart.
+- "A few" books is five, unless the bookseller asks for another number.
 - A bare title could be any edition that it's a short title of, so "The Salt Road" could be "The Salt
   Road, Volume One". A short title ends at a colon, a bracket, a dash, "and other" or a volume number.
 - If the year points to one edition and the publisher to another, the line is in doubt between both.
