@@ -143,3 +143,50 @@ test "a reader that goes away ends the tool with 141" with scenarios {
     expect process.wait_for_exit(1m) == 141
   })
 }
+
+fn expect_report(books: Str, shelf_list: Str, expected: Str) {
+  with_tool(() => {
+    write_file("books", books)
+    expect run_command("books -", input: shelf_list) == CommandResult { stdout: "{expected}\n" }
+  })
+}
+
+const two_collections = """
+  author: Ada Marsh
+  work: The Glass Orchard
+  work: Low Water
+  edition: The Glass Orchard and Other Stories | 1974 | Penguin
+    contains: The Glass Orchard
+    stock: 1
+  edition: Late Stories | 1983 | Faber
+    contains: Low Water
+    stock: 1
+  """
+
+test "one common word leaves a book in doubt" with scenarios {
+  expect_report(
+    two_collections,
+    "Stories\n",
+    """
+      Of 2 works by Ada Marsh: 0 owned, 2 might be owned, 0 lacking.
+
+      SHELF
+        1: Stories
+            in doubt, perhaps The Glass Orchard and Other Stories | 1974 | Penguin (only part of the title is given)
+            in doubt, perhaps Late Stories | 1983 | Faber (only part of the title is given)
+
+      OWNED
+        (none)
+
+      MIGHT OWN
+        The Glass Orchard: perhaps whole on line 1
+        Low Water: perhaps whole on line 1
+
+      LACKING
+        (none)
+
+      SUGGESTED
+        (none)
+      """,
+  )
+}
