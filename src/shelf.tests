@@ -28,8 +28,8 @@ const editions = """
   """
 
 // Gives the years of each book's candidates, followed by "?" if it isn't sure.
-fn identified(file: Str) -> Text {
-  identify(file, bibliography.parse(editions))
+fn identified(file: Str, listing: Str = editions) -> Text {
+  identify(file, bibliography.parse(listing))
     .map(entry => {
       years = entry.candidates.map(candidate => "{candidate.edition.year else 0}").join(" ")
       if entry.is_sure() { years } else { "{years}?" }
@@ -106,4 +106,47 @@ test "a line that says it's a part or an abridgment is never surely the whole no
   for entry in identify(line.join(", "), bibliography.parse(editions)) {
     expect not entry.book().surely_has(catalog.Piece { work: 1, extent: :whole })
   }
+}
+
+// A bibliography in which each of these editions has the same story.
+fn listing_of(headings: [Text], story: Str = "Story") -> Text {
+  entries = headings.map(heading => "edition: {heading}\ncontains: {story}\n")
+  "author: Ada Marsh\nwork: {story}\n{entries.join("")}"
+}
+
+// Each stretch of the title that lacks a word of "Glass Orchard".
+fn fragments(title: Str) -> List<Text> {
+  words = clues.words(title)
+  var found = List<Text>()
+  for start in 0..words.size {
+    for end in start + 1..=words.size { found.push(words[start..end].join(" ")) }
+  }
+
+  found.filter(fragment => not fragment.contains("glass orchard"))
+}
+
+test "a few words of a title never make a book certain" {
+  set_time_limit(120s)
+  pause = each(" ", ", ", ": ", ":", "; ", " (", " [", " - ", "—", ", or ", ", Volume 1: ")
+  ending = each(
+    "and Other Stories",
+    "& other ghost stories",
+    "AND OTHER Tales of the Sea",
+    "and Other Unabridged Sketches",
+    "Stories",
+    "Tales",
+    "Poems",
+    "A Novel",
+    "Ada Marsh",
+    "Penguin",
+    "1974",
+    "First Edition",
+    "II",
+  )
+
+  title = "The Glass Orchard{pause}{ending}"
+  lines = fragments(title).map(fragment => "{fragment}\n{fragment}, Penguin 1974 pbk\n")
+  catalog = bibliography.parse(listing_of(["{title} | 1974 | Penguin"]))
+  sure = identify(lines.join(""), catalog).filter(entry => entry.is_sure())
+  expect sure.map(entry => entry.line.text) == []
 }
