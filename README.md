@@ -47,6 +47,15 @@ accents, punctuation, small misspellings, the author's name and words like "pape
     The Hollow Year - Digit '72  // a present from Tom
     = The Salt Road | 1961 | Gollancz
 
+A subtitle names a book too. It's a later part of the title that follows a colon, a semicolon, a
+bracket, a dash, ", or", a question mark or a volume number, as "Nightfall" does in "Collected
+Stories, Volume 1: Nightfall". These are no subtitles, so they never make a book certain:
+
+- What follows "and other" or "& other".
+- Just "Stories", "Tales", "Poems" or "A Novel". That's the whole list, so "Essays" is a subtitle.
+- Just a number, the author, the edition's publisher or year, or words like "first edition", unless
+  that's the title of a work in the book.
+
 A line that starts with `=` names one edition exactly. The report says how it read each line:
 
 | It says | Because | What counts |

@@ -21,7 +21,7 @@ pub fn Profile.new(edition: Frozen<Edition>, catalog: Catalog) -> Profile {
   segments = title_segments(edition.title)
   var titles = List<List<Text>>(), part_numbers = List<Int>(), totals = List<Int>()
   var volumes = title.filter_map(clue => if clue is :volume(v) { v.number } else { none })
-  if segments.first() is some(main) {
+  if segments.first() is some(Segment { words: main, .. }) {
     titles = [main, without_author(main, clues.words(catalog.author))]
     if main.size > 1 and clues.small_number(main[main.size - 1]) is some(number) {
       titles.push(main[..main.size - 1])
@@ -44,33 +44,59 @@ pub fn Profile.new(edition: Frozen<Edition>, catalog: Catalog) -> Profile {
 
   // A title's own volume number is the one on the spine.
   is_numbered = not volumes.is_empty()
-  Profile {
+  var profile = Profile {
     edition,
     titles: run_together(titles),
-    subtitles: run_together(segments),
+    subtitles: [],
     title_words,
     other_words: other_words(edition.value, catalog.author),
     volumes: if is_numbered { volumes } else { part_numbers },
     totals,
     is_abridged: edition.pieces.any(piece => piece.extent is :abridged),
   }
+
+  subtitles =
+    segments[min(1, segments.size)..].filter(segment => profile.is_subtitle(segment, catalog))
+  profile.subtitles = run_together(subtitles.map(segment => segment.words))
+  profile
 }
 
+data Segment { words: List<Text> = [], follows_and_other: Bool = false }
+
 // Cuts a title wherever someone might stop typing it.
-fn title_segments(title: Str) -> List<List<Text>> {
-  var marked = title.lower_ascii(), segments = List<List<Text>>()
-  for pause in [";", "(", "[", " - ", "–", "—", " and other ", " & other ", ", or "] {
-    marked = marked.replace(pause, ":")
+fn title_segments(title: Str) -> List<Segment> {
+  var marked = title.lower_ascii(), segments = List<Segment>()
+  for pause in [":", ";", "(", "[", " - ", "–", "—", ", or "] {
+    marked = marked.replace(pause, ": ")
   }
 
-  for phrase in marked.split(':') {
-    segments.push([])
-    for clue in clues.read(phrase) {
-      if clue is :word(word) { segments[segments.size - 1].push(word) } else { segments.push([]) }
+  for phrase in marked.replace(" & other ", " and other ").split(':') {
+    for at, stretch in phrase.split_text(" and other ") {
+      segments.push(Segment { follows_and_other: at > 0 })
+      for clue in clues.read(stretch) {
+        match clue {
+          :word(word) => segments[segments.size - 1].words.push(word)
+          :volume(_) => segments.push(Segment {})
+          else => segments.push(Segment { follows_and_other: at > 0 })
+        }
+      }
     }
   }
 
-  segments.filter(words => not words.is_empty())
+  segments.filter(segment => not segment.words.is_empty())
+}
+
+// Whether a segment that comes after the short title names the edition too.
+fn Profile.is_subtitle(self, segment: Segment, catalog: Catalog) -> Bool {
+  words = segment.words
+  if segment.follows_and_other or words is ["stories" | "tales" | "poems" | "novel"] {
+    return false
+  }
+
+  // "(Penguin)", "(First Edition)" and "(II)" could be said of any book. So could "Dust" or
+  // "Seven", unless this one is named after its story.
+  words.any(word => @is_telling(word) and clues.small_number(word) is none)
+    or @edition.pieces.any(piece => clues.words(catalog.works[piece.work].title) == words)
 }
 
 // "The Collected Stories of Ada Marsh" is just "Collected Stories" on a list of Ada Marsh's books.

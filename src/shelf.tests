@@ -150,3 +150,9 @@ test "a few words of a title never make a book certain" {
   sure = identify(lines.join(""), catalog).filter(entry => entry.is_sure())
   expect sure.map(entry => entry.line.text) == []
 }
+
+test "only the listed words are too common to be a subtitle" {
+  subtitle = each("Essays", "Ghost Stories", "Stories and Poems", "A Novel of the Sea")
+  title = each("Orchard: ", "Orchard and Other Tales: ", "Orchard & Other Tales, Vol. 1, ")
+  expect identified(subtitle, listing_of(["{title}{subtitle} | 1974 | Penguin"])) == "1974"
+}
