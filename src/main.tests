@@ -190,3 +190,148 @@ test "one common word leaves a book in doubt" with scenarios {
       """,
   )
 }
+
+const subtitled = """
+  author: Ada Marsh
+  work: Nightfall
+  work: Low Water
+  work: Frost Fair
+  work: The Last Ferry
+  edition: Collected Stories, Volume 1: Nightfall | 1989 | Gollancz
+    contains: Nightfall
+    contains: Low Water
+    stock: 1
+  edition: Collected Stories, Volume 2: The Last Ferry | 1990 | Gollancz
+    contains: The Last Ferry
+    stock: 1
+  edition: Nightfall | 1972 | Penguin
+    contains: Nightfall
+    contains: Frost Fair
+  """
+
+test "a subtitle may be misspelled or spaced out" with scenarios {
+  expect_report(
+    subtitled,
+    "Nightfal\nNight Fall\n",
+    """
+      Of 4 works by Ada Marsh: 1 owned, 2 might be owned, 1 lacking.
+
+      SHELF
+        1: Nightfal
+            could be Collected Stories, Volume 1: Nightfall | 1989 | Gollancz (allowing for spelling)
+            could be Nightfall | 1972 | Penguin (allowing for spelling)
+        2: Night Fall
+            could be Collected Stories, Volume 1: Nightfall | 1989 | Gollancz
+            could be Nightfall | 1972 | Penguin
+
+      OWNED
+        Nightfall: whole on lines 1, 2
+
+      MIGHT OWN
+        Low Water: perhaps whole on lines 1, 2
+        Frost Fair: perhaps whole on lines 1, 2
+
+      LACKING
+        The Last Ferry
+
+      SUGGESTED
+        1. Collected Stories, Volume 2: The Last Ferry | 1990 | Gollancz
+            adds The Last Ferry
+        This fills 1 of 1 gap.
+      """,
+  )
+}
+
+test "a subtitle with a year that fits no edition is in doubt" with scenarios {
+  expect_report(
+    subtitled,
+    "Nightfall, Gollancz, 1993\n",
+    """
+      Of 4 works by Ada Marsh: 0 owned, 2 might be owned, 2 lacking.
+
+      SHELF
+        1: Nightfall, Gollancz, 1993
+            in doubt, perhaps Collected Stories, Volume 1: Nightfall | 1989 | Gollancz (doesn't fit: 1993)
+
+      OWNED
+        (none)
+
+      MIGHT OWN
+        Nightfall: perhaps whole on line 1
+        Low Water: perhaps whole on line 1
+
+      LACKING
+        Frost Fair
+        The Last Ferry
+
+      SUGGESTED
+        1. Collected Stories, Volume 2: The Last Ferry | 1990 | Gollancz
+            adds The Last Ferry
+        This fills 1 of 2 gaps.
+        Not in stock in full:
+            Frost Fair
+      """,
+  )
+}
+
+test "a subtitle's publisher and a title's year leave both in doubt" with scenarios {
+  expect_report(
+    subtitled,
+    "Nightfall, Gollancz, 1972\n",
+    """
+      Of 4 works by Ada Marsh: 0 owned, 3 might be owned, 1 lacking.
+
+      SHELF
+        1: Nightfall, Gollancz, 1972
+            in doubt, perhaps Collected Stories, Volume 1: Nightfall | 1989 | Gollancz (doesn't fit: 1972)
+            in doubt, perhaps Nightfall | 1972 | Penguin (doesn't fit: gollancz)
+
+      OWNED
+        (none)
+
+      MIGHT OWN
+        Nightfall: perhaps whole on line 1
+        Low Water: perhaps whole on line 1
+        Frost Fair: perhaps whole on line 1
+
+      LACKING
+        The Last Ferry
+
+      SUGGESTED
+        1. Collected Stories, Volume 2: The Last Ferry | 1990 | Gollancz
+            adds The Last Ferry
+        This fills 1 of 1 gap.
+      """,
+  )
+}
+
+test "a subtitle is in doubt with a remark, and sure with its publisher" with scenarios {
+  expect_report(
+    subtitled,
+    "The Last Ferry (tatty)\nNightfal, Gollancz\n",
+    """
+      Of 4 works by Ada Marsh: 2 owned, 1 might be owned, 1 lacking.
+
+      SHELF
+        1: The Last Ferry (tatty)
+            in doubt, perhaps Collected Stories, Volume 2: The Last Ferry | 1990 | Gollancz (doesn't fit: tatty)
+        2: Nightfal, Gollancz
+            is Collected Stories, Volume 1: Nightfall | 1989 | Gollancz (allowing for spelling)
+
+      OWNED
+        Nightfall: whole on line 2
+        Low Water: whole on line 2
+
+      MIGHT OWN
+        The Last Ferry: perhaps whole on line 1
+
+      LACKING
+        Frost Fair
+
+      SUGGESTED
+        This fills 0 of 1 gap.
+        Not in stock in full:
+            Frost Fair
+      """,
+  )
+}
