@@ -156,3 +156,38 @@ test "only the listed words are too common to be a subtitle" {
   title = each("Orchard: ", "Orchard and Other Tales: ", "Orchard & Other Tales, Vol. 1, ")
   expect identified(subtitle, listing_of(["{title}{subtitle} | 1974 | Penguin"])) == "1974"
 }
+
+// The name, and the name with a letter dropped, changed or spaced out at each place.
+fn slips_in(name: Str) -> List<Text> {
+  var spellings: List<Text> = [name]
+  for at in 0..name.size {
+    for middle in ["", "q", " {name[at..at + 1]}"] {
+      spellings.push("{name[..at]}{middle}{name[at + 1..]}")
+    }
+  }
+
+  spellings
+}
+
+// All that the report would say of the line's candidates, but for their titles.
+fn findings(line: Str, catalog: Catalog) -> List<(Int?, Bool, Bool, List<Clue>)> {
+  identify(line, catalog)
+    .flat_map(entry => entry.candidates)
+    .map(found => (found.edition.year, found.has_title, found.is_misspelled, found.misfits))
+}
+
+test "a line reads the same whether its name is the book's title or its subtitle" {
+  set_time_limit(120s)
+  name = each("Nightfall", "The Last Ferry", "Dust", "Seven")
+  (opening, closing) = each((": ", ""), (", Volume 1: ", ""), (" (", ")"))
+  remark = each("", ", Gollancz", " 1993", ", Gollancz, 1972", " (tatty)", "?", " abridged", " pbk")
+  rival = "{name} | 1972 | Penguin"
+  titled = listing_of(["{name}{opening}Works{closing} | 1989 | Gollancz", rival], name)
+  subtitled = listing_of(["Works{opening}{name}{closing} | 1989 | Gollancz", rival], name)
+  by_title = bibliography.parse(titled)
+  by_subtitle = bibliography.parse(subtitled)
+  for spelling in slips_in(name) {
+    line = spelling + remark
+    expect (line, findings(line, by_subtitle)) == (line, findings(line, by_title))
+  }
+}
