@@ -47,9 +47,10 @@ accents, punctuation, small misspellings, the author's name and words like "pape
     The Hollow Year - Digit '72  // a present from Tom
     = The Salt Road | 1961 | Gollancz
 
-A subtitle names a book too. It's a later part of the title that follows a colon, a semicolon, a
-bracket, a dash, ", or", a question mark or a volume number, as "Nightfall" does in "Collected
-Stories, Volume 1: Nightfall". These are no subtitles, so they never make a book certain:
+A subtitle names a book just as its title does, with the same allowance for spelling and the same
+doubts. It's a later part of the title that follows a colon, a semicolon, a bracket, a dash, ", or",
+a question mark or a volume number, as "Nightfall" does in "Collected Stories, Volume 1: Nightfall".
+These are no subtitles, so they never make a book certain:
 
 - What follows "and other" or "& other".
 - Just "Stories", "Tales", "Poems" or "A Novel". That's the whole list, so "Essays" is a subtitle.

@@ -8,7 +8,7 @@ import ./typos
 pub type Profile {
   pub readonly edition: Frozen<Edition>,
   titles: List<List<Char>>,     // short titles, any of which names the edition
-  subtitles: List<List<Char>>,  // these only name it on a line that fits in every other way
+  subtitles: List<List<Char>>,  // these do too, and a line may have one beside a short title
   title_words: List<Text>,
   other_words: List<Text>,  // from the publisher, the author and the year
   volumes: List<Int>,
@@ -174,14 +174,22 @@ pub data Match { has_title: Bool, fits: List<Fit> }
 
 // Returns none if the line doesn't seem to be about this edition at all.
 pub fn Profile.compare(self, typed: Typed) -> Match? {
-  if typed.find_title(@titles) is some(run) {
-    return Match { has_title: true, fits: @fits(typed, run) }
+  title = typed.find_title(@titles)
+  subtitle = typed.find_title(@subtitles)
+  if title is not none or subtitle is not none {
+    var fits = @fits(typed, title)
+    if subtitle is not none {
+      for at, fit in @fits(typed, subtitle) {
+        if Int(fit) > Int(fits[at]) { fits[at] = fit }
+      }
+    }
+
+    return Match { has_title: true, fits }
   }
 
   if not typed.clues.any(clue => clue is :word(word) and @is_telling(word)) { return none }
-  subtitle = typed.find_title(@subtitles)
-  fits = @fits(typed, subtitle)
-  if fits.has(:misfit) { none } else { Match { has_title: subtitle is not none, fits } }
+  fits = @fits(typed, none)
+  if fits.has(:misfit) { none } else { Match { has_title: false, fits } }
 }
 
 fn Profile.is_telling(self, word: Str) -> Bool {

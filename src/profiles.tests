@@ -49,3 +49,13 @@ test "abridged is no misspelling of unabridged" {
   expect compared("Salt Road abridged", "Salt Road Unabridged | 1963 | Pan") == "++-"
   expect compared("Salt Road unabridged", "Salt Road | 1963 | Pan", "[abridged]") == "++-"
 }
+
+test "a line may give both the short title and the subtitle, each typed loosely" {
+  heading = "Collected Stories, Volume 1: Nightfall | 1989 | Pan"
+  expect compared("Colected Stories 1, Night Fall", heading) == "~++++"
+}
+
+test "a remark in a title doesn't draw in other books' lines" {
+  remark = each("Pan", "Ida Marsh", "1990", "First Edition", "II", "Stories")
+  expect compared("Moby-Dick, {remark}", "Salt Road ({remark}) | 1990 | Pan") == "no"
+}
