@@ -191,3 +191,9 @@ test "a line reads the same whether its name is the book's title or its subtitle
     expect (line, findings(line, by_subtitle)) == (line, findings(line, by_title))
   }
 }
+
+test "a short year or a count of copies isn't the other volume" {
+  expect identified("Salt Road vol 1, Pan Books '02") == "1962?"
+  expect identified("Salt Road, Pan, 1 copy") == "1962 1963?"
+  expect identified("Pan: Salt Road, 1 copy") == "1962 1963?"
+}
