@@ -197,3 +197,32 @@ test "a short year or a count of copies isn't the other volume" {
   expect identified("Salt Road, Pan, 1 copy") == "1962 1963?"
   expect identified("Pan: Salt Road, 1 copy") == "1962 1963?"
 }
+
+// A novel in as many volumes as asked for, each titled with `label` and its number.
+fn divided_novel(count: Int, label: Str = ", Volume") -> Catalog {
+  entries = List.filled_by(count, index => """
+    edition: The Salt Road{label} {index + 1} | 1971 | Pan
+    contains: The Salt Road [part {index + 1} of {count}]
+    """)
+  bibliography.parse("author: Ida Marsh\nwork: The Salt Road\n{entries.join("\n")}")
+}
+
+fn novel_status(file: Str, catalog: Catalog) -> ownership.Status {
+  books = identify(file, catalog).map(entry => entry.book())
+  ownership.status(catalog.works[0], books, ownership.certain_pieces(books))
+}
+
+test "no year or count of copies supplies a missing volume" {
+  set_time_limit(120s)
+  catalog = divided_novel(2, each(", Volume", ""))
+  figure = each("1971", "'71", "'02", "’02", "'12", "2 copies", "two copies", "x2", "x 2", "×2")
+  for link in [" ", ", ", "-", " - ", " (", " & ", " to ", ", Pan Books, "] {
+    for volume in ["vol 1", "vols 1", "part one", "I"] {
+      line = "Salt Road {volume}{link}{figure}"
+      expect (line, novel_status(line, catalog)) == (line, :lacking)
+    }
+
+    file = "Salt Road vol 1\nSalt Road{link}{figure}"
+    expect (file, novel_status(file, catalog)) != (file, :owned)
+  }
+}
