@@ -39,3 +39,5 @@ None.
   title can't contain `|`.
 - Of books that fill equally many gaps, the one with the least else in it is suggested, and then the
   one that's first in the bibliography.
+- A year with an apostrophe, like '02, and a count, like "2 copies", "1 copy" or "x2", are never
+  volumes, wherever they are on the line. A count puts the line in doubt.

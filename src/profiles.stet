@@ -1,6 +1,7 @@
 // How well one edition accounts for the clues on a shelf line.
 import ./catalog { Catalog, Edition }
 import ./clues { Clue, Volume }
+import ./tokens
 import ./typos
 
 // What a collector might type for an edition. Titles have their words run together, so that
@@ -23,7 +24,7 @@ pub fn Profile.new(edition: Frozen<Edition>, catalog: Catalog) -> Profile {
   var volumes = title.filter_map(clue => if clue is :volume(v) { v.number } else { none })
   if segments.first() is some(Segment { words: main, .. }) {
     titles = [main, without_author(main, clues.words(catalog.author))]
-    if main.size > 1 and clues.small_number(main[main.size - 1]) is some(number) {
+    if main.size > 1 and tokens.small_number(main[main.size - 1]) is some(number) {
       titles.push(main[..main.size - 1])
       volumes.push(number)
     }
@@ -75,7 +76,7 @@ fn title_segments(title: Str) -> List<Segment> {
       segments.push(Segment { follows_and_other: at > 0 })
       for clue in clues.read(stretch) {
         match clue {
-          :word(word) => segments[segments.size - 1].words.push(word)
+          :word(word) | :year_or_count(word) => segments[segments.size - 1].words.push(word)
           :volume(_) => segments.push(Segment {})
           else => segments.push(Segment { follows_and_other: at > 0 })
         }
@@ -95,7 +96,7 @@ fn Profile.is_subtitle(self, segment: Segment, catalog: Catalog) -> Bool {
 
   // "(Penguin)", "(First Edition)" and "(II)" could be said of any book. So could "Dust" or
   // "Seven", unless this one is named after its story.
-  words.any(word => @is_telling(word) and clues.small_number(word) is none)
+  words.any(word => @is_telling(word) and tokens.small_number(word) is none)
     or @edition.pieces.any(piece => clues.words(catalog.works[piece.work].title) == words)
 }
 
@@ -139,7 +140,7 @@ pub type Typed {
 pub fn Typed.new(take clues: List<Clue>) -> Typed {
   var letters = List<Char>(), starts: List<Size> = [0]
   for clue in clues {
-    if clue is :word(word) { letters.extend(word.char_list()) }
+    if clue.spelling() is some(word) { letters.extend(word.char_list()) }
     starts.push(letters.size)
   }
 
@@ -157,7 +158,7 @@ fn Typed.find_title(self, titles: [List<Char>]) -> Run? {
     for start in 0..@clues.size {
       for end in start + 1..=@clues.size {
         letters = @letters[@starts[start]..@starts[end]]
-        if @clues[end - 1] is not :word(_) or letters.size > longest { break }
+        if @clues[end - 1].spelling() is none or letters.size > longest { break }
         if typos.count(letters, title) is some(slips) { runs.push(Run { start, end, slips }) }
       }
     }
@@ -187,7 +188,10 @@ pub fn Profile.compare(self, typed: Typed) -> Match? {
     return Match { has_title: true, fits }
   }
 
-  if not typed.clues.any(clue => clue is :word(word) and @is_telling(word)) { return none }
+  if not typed.clues.any(clue => clue.spelling() is some(word) and @is_telling(word)) {
+    return none
+  }
+
   fits = @fits(typed, none)
   if fits.has(:misfit) { none } else { Match { has_title: false, fits } }
 }
@@ -199,9 +203,10 @@ fn Profile.is_telling(self, word: Str) -> Bool {
 fn Profile.fits(self, typed: Typed, title: Run?) -> List<Fit> {
   List.filled_by(typed.clues.size, at => {
     clue = typed.clues[at]
+    if @passes_for_volume(clue) { return :misfit }
     if title is some(run) {
       if run.start <= at < run.end {
-        is_right = run.slips == 0 or (clue is :word(word) and @title_words.has(word))
+        is_right = run.slips == 0 or (clue.spelling() is some(word) and @title_words.has(word))
         return if is_right { :exact } else { :misspelled }
       }
 
@@ -217,13 +222,21 @@ fn Profile.fits(self, typed: Typed, title: Run?) -> List<Fit> {
   })
 }
 
+// "Salt Road, 1 copy" and "Salt Road '01" both spell the title "Salt Road I", but only by accident.
+fn Profile.passes_for_volume(self, clue: Clue) -> Bool {
+  :year_or_count(word) = clue else return false
+  @volumes.any(number => "{number}" == word)
+    and not @other_words.has(word)
+    and not clues.read(@edition.title).has(clue)
+}
+
 fn bare_number(clue: Clue) -> Int? {
-  if clue is :word(word) { clues.small_number(word) } else { none }
+  if clue is :word(word) { tokens.small_number(word) } else { none }
 }
 
 fn Profile.fit(self, clue: Clue) -> Fit {
   is_right = match clue {
-    :word(word) => return @word_fit(word)
+    :word(word) | :year_or_count(word) => return @word_fit(word)
     :volume(volume) => @has_volume(volume)
     :abridged => @is_abridged
     :unabridged => not @is_abridged

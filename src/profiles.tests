@@ -59,3 +59,8 @@ test "a remark in a title doesn't draw in other books' lines" {
   remark = each("Pan", "Ida Marsh", "1990", "First Edition", "II", "Stories")
   expect compared("Moby-Dick, {remark}", "Salt Road ({remark}) | 1990 | Pan") == "no"
 }
+
+test "a title may have a short year or a count of its own" {
+  title = each("Summer of '42", "Two Copies")
+  expect compared(each(title, title.replace("'", "")), "{title} | 1990 | Pan") == "++"
+}

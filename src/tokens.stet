@@ -1,0 +1,100 @@
+// Cuts loosely typed text into words, and says which of them are numbers, and of what kind.
+import text_search
+import unicode
+
+// A word in lower case with no accents, or one of the few signs that mean something.
+pub data Token {
+  text: Text,
+  marks: Text,  // the spaces and other punctuation before it
+  is_year_or_count: Bool = false,
+}
+
+pub fn tokenize(text: Str) -> List<Token> {
+  var tokens = List<Token>(), marks = "", is_in_word = false, follows_letter = false
+  for c in text_search.fold(text).chars {
+    if sign(c) is some(name) {
+      tokens.push(Token { text: name, marks: replace(edit marks, "") })
+      is_in_word = false
+    } else if unicode.is_letter(c) or unicode.is_digit(c) {
+      // "vol2" is two words.
+      if not is_in_word or (follows_letter and c.is_digit()) {
+        tokens.push(Token { text: "", marks })
+      }
+
+      tokens[tokens.size - 1].text.push_char(c)
+      marks = ""
+      is_in_word = true
+    } else {
+      marks.push_char(c)
+      if c is not '\'' | '’' { is_in_word = false }
+    }
+
+    follows_letter = unicode.is_letter(c)
+  }
+
+  for at in 0..tokens.size {
+    tokens[at].is_year_or_count = is_short_year(tokens[at]) or counts_copies(tokens, at)
+  }
+
+  tokens
+}
+
+fn sign(c: Char) -> Str? {
+  match c {
+    '&' | '+' => "and"
+    '-' | '–' | '—' => "-"
+    '?' => "?"
+    '#' => "no"
+    '×' => "×"
+    else => none
+  }
+}
+
+fn is_short_year(token: Token) -> Bool {
+  token.text.size == 2
+    and is_digits(token.text)
+    and ["'", "’", "‘"].any(apostrophe => token.marks.ends_with(apostrophe))
+}
+
+// Whether this is the number in "2 copies", "one copy" or "2 x", or either half of "x2".
+fn counts_copies(tokens: [Token], at: Size) -> Bool {
+  if is_multiplier(tokens[at..]) or (at > 0 and is_multiplier(tokens[at - 1..])) { return true }
+  [count, noun, ..] = tokens[at..] else return false
+  noun.marks.is_blank() and match noun.text {
+    "copies" => quantity(count.text) is not none
+    "copy" => quantity(count.text) == 1
+    "x" | "×" => quantity(count.text) is not none and not is_multiplier(tokens[at + 1..])
+    else => false
+  }
+}
+
+// The number has one digit, since "X 71" is a volume and a year.
+fn is_multiplier(tokens: [Token]) -> Bool {
+  [times, count, ..] = tokens else return false
+  times.text is "x" | "×" and count.marks.is_blank() and quantity(count.text) is some(1..=9)
+}
+
+const cardinals = "one two three four five six seven eight nine ten eleven twelve thirteen"
+  + " fourteen fifteen sixteen seventeen eighteen nineteen twenty"
+
+const numerals = "i ii iii iv v vi vii viii ix x xi xii xiii xiv xv xvi xvii xviii xix xx"
+
+// A number that could be a volume's, and so isn't a year.
+pub fn small_number(token: Str) -> Int? {
+  if token.size <= 3 and token.parse_digits(10) is some(number) { return Int(number) }
+  position_in(cardinals, token) else position_in(numerals, token)
+}
+
+fn position_in(series: Str, token: Str) -> Int? { 1 + try series.words().list().find(token) }
+
+pub fn ordinal(token: Str) -> Int? {
+  position_in("first second third fourth fifth sixth", token)
+    else position_in("1st 2nd 3rd 4th 5th 6th", token)
+}
+
+// Nobody counts copies in Roman numerals.
+fn quantity(token: Str) -> Int? {
+  if position_in(numerals, token) is none { small_number(token) } else { none }
+}
+
+pub fn is_digits(token: Str) -> Bool { token.parse_digits(10) is not none }
