@@ -335,3 +335,100 @@ test "a subtitle is in doubt with a remark, and sure with its publisher" with sc
       """,
   )
 }
+
+const two_volumes = """
+  author: Ada Marsh
+  work: The Salt Road
+  edition: The Salt Road, Volume One | 1971 | Pan
+    contains: The Salt Road [part 1 of 2]
+    stock: 1
+  edition: The Salt Road, Volume Two | 1971 | Pan
+    contains: The Salt Road [part 2 of 2]
+    stock: 1
+  """
+
+test "a range after vol. gives both volumes" with scenarios {
+  expect_report(
+    two_volumes,
+    "Salt Road vol. 1-2\n",
+    """
+      Of 1 work by Ada Marsh: 1 owned, 0 might be owned, 0 lacking.
+
+      SHELF
+        1: Salt Road vol. 1-2 [volume 1]
+            is The Salt Road, Volume One | 1971 | Pan
+        1: Salt Road vol. 1-2 [volume 2]
+            is The Salt Road, Volume Two | 1971 | Pan
+
+      OWNED
+        The Salt Road: part 1 of 2 on line 1; part 2 of 2 on line 1
+
+      MIGHT OWN
+        (none)
+
+      LACKING
+        (none)
+
+      SUGGESTED
+        (none)
+      """,
+  )
+}
+
+test "a list after part gives both volumes" with scenarios {
+  expect_report(
+    two_volumes,
+    "Salt Road part 1, 2 (Pan)\n",
+    """
+      Of 1 work by Ada Marsh: 1 owned, 0 might be owned, 0 lacking.
+
+      SHELF
+        1: Salt Road part 1, 2 (Pan) [volume 1]
+            is The Salt Road, Volume One | 1971 | Pan
+        1: Salt Road part 1, 2 (Pan) [volume 2]
+            is The Salt Road, Volume Two | 1971 | Pan
+
+      OWNED
+        The Salt Road: part 1 of 2 on line 1; part 2 of 2 on line 1
+
+      MIGHT OWN
+        (none)
+
+      LACKING
+        (none)
+
+      SUGGESTED
+        (none)
+      """,
+  )
+}
+
+test "a year or a count of copies after vol 1 is no volume" with scenarios {
+  expect_report(
+    two_volumes,
+    "Salt Road vol 1, '71\nSalt Road vol 1 - 2 copies\n",
+    """
+      Of 1 work by Ada Marsh: 0 owned, 0 might be owned, 1 lacking.
+
+      SHELF
+        1: Salt Road vol 1, '71
+            is The Salt Road, Volume One | 1971 | Pan
+        2: Salt Road vol 1 - 2 copies
+            in doubt, perhaps The Salt Road, Volume One | 1971 | Pan (doesn't fit: 2 copies)
+
+      OWNED
+        (none)
+
+      MIGHT OWN
+        (none)
+
+      LACKING
+        The Salt Road: part 1 of 2 on line 1; perhaps part 1 of 2 on line 2
+
+      SUGGESTED
+        1. The Salt Road, Volume Two | 1971 | Pan
+            adds The Salt Road [part 2 of 2], which completes it
+        This fills 1 of 1 gap.
+      """,
+  )
+}
