@@ -226,3 +226,68 @@ test "no year or count of copies supplies a missing volume" {
     expect (file, novel_status(file, catalog)) != (file, :owned)
   }
 }
+
+test "each listed volume counts, whichever word comes before the list" {
+  set_time_limit(120s)
+  catalog = divided_novel(12)
+  lists: List<(Str, List<Int>)> = [
+    ("1-2", [1, 2]),
+    ("1, 2", [1, 2]),
+    ("2,1", [2, 1]),
+    ("1 2 4", [1, 2, 4]),
+    ("1 – 3, 5 & 7", [1, 2, 3, 5, 7]),
+    ("1 and 3-4 of 12", [1, 3, 4]),
+    ("III-V", [3, 4, 5]),
+    ("I, II, X", [1, 2, 10]),
+    ("one, two", [1, 2]),
+    ("two to four", [2, 3, 4]),
+    ("01-02", [1, 2]),
+    ("9-12", [9, 10, 11, 12]),
+    ("1, 12", [1, 12]),
+  ]
+
+  (list, numbers) = lists[each(0..lists.size)]
+  ending = each("", " Pan", " (Pan pbk)", ", 1971", ", '71", " 71", " - 71", " signed copy")
+  for word in ["vols", "volume", "vol", "Vol.", "v", "part", "pt", "book", "bk", "no.", "#"] {
+    line = "Salt Road {word} {list}{ending}"
+    books = identify(line, catalog).map(entry => entry.book())
+    parts = ownership.certain_pieces(books)
+      .filter_map(piece => if piece.extent is :part(number, _) { number } else { none })
+    expect (line, books.size, parts) == (line, numbers.size, numbers)
+  }
+}
+
+test "other numbers after a volume's don't make a list" {
+  ending = each(
+    ", 71",
+    " - 71",
+    "-73",
+    " - 12",
+    ", 02",
+    " (2)",
+    "/2",
+    ".2",
+    ": 2",
+    ", £2",
+    ", 2.50",
+    ", 2/6",
+    ", 2×",
+    ", 2 copy",
+    " - 2 signed copies",
+    ", 2 vols",
+    " - 250 pages",
+    ", V. Gollancz",
+  )
+
+  catalog = divided_novel(2)
+  expect identify("Salt Road vol 1{ending}", catalog).size == 1
+  expect novel_status("Salt Road vol 1{ending}", catalog) == :lacking
+}
+
+test "a subtitle that starts with a number doesn't make a list" {
+  volume = each("Volume 1", "Volume One") + each(": ", ", ", " - ", " ")
+  subtitle = each("Two Sisters", "3 Novellas", "Two of a Kind")
+  listing = listing_of(["Works, {volume}{subtitle} | 1989 | Pan", "Works, Volume 2 | 1990 | Pan"])
+  expect identified("Works {volume}{subtitle}\n{subtitle}\nWorks vol 2\nWorks vol 1-2", listing)
+    == "1989; 1989; 1990; 1989; 1990"
+}
