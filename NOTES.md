@@ -41,3 +41,8 @@ None.
   one that's first in the bibliography.
 - A year with an apostrophe, like '02, and a count, like "2 copies", "1 copy" or "x2", are never
   volumes, wherever they are on the line. A count puts the line in doubt.
+- After "vol 1", a number in brackets, or after a slash, a colon or a point, isn't another volume.
+  Nor is one that starts the book's title or subtitle, as in "vol 1, Two Sisters".
+- A list that jumps to a number like 12 or 71 only takes it for a volume if the book has that volume.
+  Straight after "vols 1", "and" or "to", or in a range like "1-12" that ends by 20, it's also a
+  volume if it isn't the book's year. The 02 in "vol 1, 02" is always a year.

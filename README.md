@@ -57,6 +57,9 @@ These are no subtitles, so they never make a book certain:
 - Just a number, the author, the edition's publisher or year, or words like "first edition", unless
   that's the title of a work in the book.
 
+A line may list several volumes, as in `vol. 1-3`, `part 1, 2` or `vols I & II`, and each of them
+counts. A year or a count of copies is no volume, so `vol 1, '71` and `vol 1 - 2 copies` list one.
+
 A line that starts with `=` names one edition exactly. The report says how it read each line:
 
 | It says | Because | What counts |

@@ -1,6 +1,7 @@
 // Turns loosely typed text into the clues that identify a book. Titles are read in the same way, so
 // that "Vol. II" on a shelf list meets "Volume Two" in a bibliography.
-import ./tokens { Token, ordinal, small_number, tokenize }
+import unicode
+import ./tokens { Token, is_digits, ordinal, small_number, tokenize }
 
 pub data Volume { number: Int, total: Int? = none }
 
@@ -26,11 +27,20 @@ pub fn Clue.label(self) -> Text {
   }
 }
 
-pub fn read(text: Str) -> List<Clue> {
+// A number that may continue a list of volumes, where the text alone can't tell.
+pub type Unclear =
+  | stray(Int)         // perhaps a year or a name, as in "vol 1 - 12" or "vol 1, V. Gollancz"
+  | expected(Int)      // the same, where a volume is likelier, as in "vols 1 - 71" or "vol 1-12"
+  | before_word(Text)  // perhaps a title's, as "2sisters" is for "vol 1, Two Sisters"
+
+// Reads a title or a name. In one of those, a number goes with any word that follows it.
+pub fn read(text: Str) -> List<Clue> { read_with(text, unclear => unclear is not :before_word(_)) }
+
+pub fn read_with(text: Str, is_volume: fn(Unclear) -> Bool) -> List<Clue> {
   tokens = tokenize(text)
   var clues = List<Clue>(), at = 0
   while at < tokens.size {
-    if read_volumes(tokens[at..]) is some((volumes, used)) {
+    if read_volumes(tokens[at..], is_volume) is some((volumes, used)) {
       for volume in volumes { clues.push_unique(:volume(volume)) }
       at += used
     } else if counts_volumes(tokens[at..]) {
@@ -76,16 +86,22 @@ fn counts_volumes(tokens: [Token]) -> Bool {
 
 // Reads "vol 2", "part 1 of 3", "1 of 3", "second volume", "I & II" or "vols 1-3, 5" at the start
 // of the tokens. Returns the volumes, and how many tokens they took.
-fn read_volumes(tokens: [Token]) -> (List<Volume>, Size)? {
+fn read_volumes(tokens: [Token], is_volume: fn(Unclear) -> Bool) -> (List<Volume>, Size)? {
   [first, second, ..] = tokens else return none
   var numbers = List<Int>(), at = 2
   is_bare_list = volume_number(first) == 1 and starts_list(tokens[1..])
   if is_singular(first.text) or is_plural(first.text) or is_bare_list {
     if is_bare_list { at = 1 }
     numbers.push(if is_bare_list { 1 } else { try labeled_number(tokens) })
-    while next_numbers(tokens[at..], numbers[numbers.size - 1], not is_singular(first.text))
-        is some((more, used)) {
-      if tokens[at + used - 1].is_year_or_count { break }
+    if is_plural(first.text) and numbers[0] >= 10 and not is_volume(:expected(numbers[0])) {
+      return none  // as in "Pan Books, 71"
+    }
+
+    while next_numbers(tokens[at..], numbers[numbers.size - 1]) is some((more, used)) {
+      if not continues_list(tokens[..at], tokens[at].text, tokens[at + used - 1..], is_volume) {
+        break
+      }
+
       numbers.extend(more)
       at += used
     }
@@ -104,8 +120,7 @@ fn read_volumes(tokens: [Token]) -> (List<Volume>, Size)? {
   (numbers.map(number => Volume { number, total }), at)
 }
 
-// The number after a word like "vol". There's one in "vol. 1 copy", and none in "Pan Books, 1
-// copy".
+// The number after a word like "vol". "Vol. 1 copy" has one, and "Pan Books, 1 copy" has none.
 fn labeled_number(tokens: [Token]) -> Int? {
   [label, number, ..] = tokens else return none
   is_attached = is_singular(label.text) and number.marks.trim() is "" | "."
@@ -120,10 +135,9 @@ fn starts_list(tokens: [Token]) -> Bool {
   (number_after("and", tokens) else number_after("-", tokens)) is some(number) and number > 1
 }
 
-// Continues a list of volumes. After "vol 1", only "and" does, since "vol 1 - 2 copies" is no list.
-fn next_numbers(tokens: [Token], previous: Int, is_list: Bool) -> (List<Int>, Size)? {
+// The volumes that these tokens would add to a list, and how many tokens that takes.
+fn next_numbers(tokens: [Token], previous: Int) -> (List<Int>, Size)? {
   if number_after("and", tokens) is some(number) { return ([number], 2) }
-  if not is_list { return none }
   if (number_after("-", tokens) else number_after("to", tokens)) is some(last) and last > previous {
     return (List.filled_by(last - previous, step => previous + step + 1), 2)
   }
@@ -134,4 +148,74 @@ fn next_numbers(tokens: [Token], previous: Int, is_list: Bool) -> (List<Int>, Si
 fn number_after(link: Str, tokens: [Token]) -> Int? {
   [first, second, ..] = tokens else return none
   if first.text == link { small_number(second.text) } else { none }
+}
+
+// Whether the number that starts `rest` belongs to the list so far, which is followed by `link`.
+fn continues_list(list: [Token], link: Str, rest: [Token], is_volume: fn(Unclear) -> Bool) -> Bool {
+  number = volume_number(rest[0]) else return false
+  previous = list[list.size - 1].text
+  if rest[0].text.starts_with("0") and not previous.starts_with("0") { return false }  // a year
+
+  says_one = is_singular(list[0].text)
+  if says_one and v_means_volume(rest) { return false }
+
+  is_promised = link is "and" | "to" or (is_plural(list[0].text) and list.size == 2)
+  may_be_year = number >= 10 and is_digits(rest[0].text)
+  may_be_name = (rest[0].text is "v" | "x" and link != "-")
+    or (is_digits(previous) and not is_digits(rest[0].text))
+  if (may_be_year or may_be_name) and small_number(previous) != number - 1 {
+    is_short_range = link == "-" and rest[0].marks.is_empty() and number <= 20
+    is_likely = is_promised or is_short_range
+    if not is_volume(if is_likely { :expected(number) } else { :stray(number) }) { return false }
+  }
+
+  if is_promised { return true }
+  if may_be_count(rest) { return false }
+  if not says_one { return true }
+
+  // After "vol 1", she may well have gone on to something else, like "I think" or "Two Sisters".
+  if is_aside(rest) { return false }
+  word = next_word(rest) else return true
+  rest[0].text != "i" and is_volume(:before_word("{number}{word}"))
+}
+
+// The second "v" in "v1, v2" isn't five, but the one in "I-V 71" is.
+fn v_means_volume(tokens: [Token]) -> Bool {
+  [first, next, ..] = tokens else return false
+  number = volume_number(next) else return false
+  first.text == "v" and (next.marks is "" | "." | ". " or (next.marks == " " and number <= 20))
+}
+
+// As in "vol 1, 2 vols" or "vol 1 - 2 signed copies", but not "vol 1-2 signed copies".
+fn may_be_count(tokens: [Token]) -> Bool {
+  if tokens[0].marks.is_empty() { return false }
+  after = rest_of_phrase(tokens)
+  counts_volumes(tokens)
+    or (after.first() is some(noun) and noun.text == "copy")
+    or after.any(token => token.text is "copies" | "paperbacks" | "hardbacks")
+}
+
+// As in "vol 1 (2)", "vol 1/2" or "vol 1, 2.50", whose punctuation isn't a list's.
+fn is_aside(tokens: [Token]) -> Bool {
+  marks = unicode.trim(tokens[0].marks)
+  not (marks.is_empty() or marks.ends_with(",") or marks.ends_with(";"))
+    or (tokens.get(1) is some(next) and next.marks is "." | "/" and is_digits(next.text))
+}
+
+// The words that follow the first token, up to a number or any punctuation but an initial's.
+fn rest_of_phrase(tokens: [Token]) -> [Token] {
+  after = tokens[1..]
+  end = after.find_where(token => {
+    token.marks.trim() is not "" | "." or token.text == "-" or small_number(token.text) is not none
+  })
+
+  after[..end else after.size]
+}
+
+fn next_word(tokens: [Token]) -> Text? {
+  for token in rest_of_phrase(tokens) {
+    if read_token(token) is some(:word(word)) { return word }
+  }
+
+  none
 }

@@ -17,7 +17,14 @@ test "a volume may say how many there are" {
 }
 
 test "several volumes may be listed" {
-  mark = each("vols 1-3", "volumes 1, 2 & 3", "vol 1 and 2 and 3", "vol 1, vol 2, vol 3")
+  mark = each(
+    "vols 1-3",
+    "volumes 1, 2 & 3",
+    "vol 1 and 2 and 3",
+    "vol 1, vol 2, vol 3",
+    "v1, v2, v3",
+    "v. I, v II & v3",
+  )
   expect shown("Road {mark} 1963") == "road|volume 1|volume 2|volume 3|1963"
 }
 

@@ -246,7 +246,18 @@ fn Profile.fit(self, clue: Clue) -> Fit {
   if is_right { :exact } else { :misfit }
 }
 
-fn Profile.has_volume(self, volume: Volume) -> Bool {
+// Whether the title has these two words in a row, allowing for spelling. They're run together.
+pub fn Profile.has_word_pair(self, pair: Str) -> Bool {
+  for at in 1..@title_words.size {
+    if not pair.starts_with(@title_words[at - 1]) { continue }
+    known = @title_words[at - 1] + @title_words[at]
+    if typos.count(pair.char_list(), known.char_list()) is not none { return true }
+  }
+
+  false
+}
+
+pub fn Profile.has_volume(self, volume: Volume) -> Bool {
   if volume.total is some(total) and not @totals.is_empty() and not @totals.has(total) {
     return false
   }

@@ -1,6 +1,6 @@
 // Identifies the books on a collector's shelf list.
 import ./catalog { Catalog, Edition }
-import ./clues { Clue }
+import ./clues { Clue, Unclear }
 import ./lines { Line }
 import ./names
 import ./ownership { Book }
@@ -40,7 +40,8 @@ fn identify_line(line: Line, editions: [Profile]) -> List<Entry> {
     return [Entry { line, candidates: named_exactly(heading, editions) }]
   }
 
-  found = clues.read(text)
+  cautious = Typed(clues.read_with(text, _ => false))
+  found = clues.read_with(text, unclear => is_volume(unclear, cautious, editions))
   volumes = found.filter(clue => clue is :volume(_))
   if volumes.size < 2 {
     return [Entry { line, candidates: best_matches(Typed(found), editions) }]
@@ -50,6 +51,21 @@ fn identify_line(line: Line, editions: [Profile]) -> List<Entry> {
     typed = Typed(found.filter(clue => clue is not :volume(_) or clue == volume))
     Entry { line, volume, candidates: best_matches(typed, editions) }
   })
+}
+
+// Settles an unclear number by the editions that the line could be about.
+fn is_volume(unclear: Unclear, typed: Typed, editions: [Profile]) -> Bool {
+  match unclear {
+    :stray(number) => editions.any(profile => {
+      profile.has_volume(clues.Volume { number }) and profile.compare(typed) is not none
+    })
+    :expected(number) => is_volume(:stray(number), typed, editions) or not editions.any(profile => {
+      profile.edition.year.map(year => year % 100) == number and profile.compare(typed) is not none
+    })
+    :before_word(pair) => not editions.any(profile => {
+      profile.has_word_pair(pair) and profile.compare(typed) is not none
+    })
+  }
 }
 
 // Drops the "12." or "12)" of a numbered list.

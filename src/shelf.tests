@@ -215,7 +215,8 @@ fn novel_status(file: Str, catalog: Catalog) -> ownership.Status {
 test "no year or count of copies supplies a missing volume" {
   set_time_limit(120s)
   catalog = divided_novel(2, each(", Volume", ""))
-  figure = each("1971", "'71", "'02", "’02", "'12", "2 copies", "two copies", "x2", "x 2", "×2")
+  figure =
+    each("1971", "71", "'71", "'02", "’02", "'12", "2 copies", "two copies", "x2", "x 2", "×2")
   for link in [" ", ", ", "-", " - ", " (", " & ", " to ", ", Pan Books, "] {
     for volume in ["vol 1", "vols 1", "part one", "I"] {
       line = "Salt Road {volume}{link}{figure}"
@@ -277,6 +278,7 @@ test "other numbers after a volume's don't make a list" {
     ", 2 vols",
     " - 250 pages",
     ", V. Gollancz",
+    " - Seven",
   )
 
   catalog = divided_novel(2)
@@ -290,4 +292,11 @@ test "a subtitle that starts with a number doesn't make a list" {
   listing = listing_of(["Works, {volume}{subtitle} | 1989 | Pan", "Works, Volume 2 | 1990 | Pan"])
   expect identified("Works {volume}{subtitle}\n{subtitle}\nWorks vol 2\nWorks vol 1-2", listing)
     == "1989; 1989; 1990; 1989; 1990"
+}
+
+test "a range may run past the last volume, and a publisher's year is no volume" {
+  catalog = divided_novel(2)
+  expect novel_status("Salt Road {each("vol I-V", "I-V", "vol 1-10", "vols 1-30")}", catalog)
+    == :owned
+  expect novel_status("Salt Road vol 1, Pan Books, 71", catalog) == :lacking
 }
