@@ -1,7 +1,11 @@
 # Notes
 
 ## Open questions about the spec
-None.
+- **May a subtitle be shortened?** A short title may lose the author's name or a final number. We
+  take that for only a few words of a subtitle, so "Early Stories" is in doubt for "Nightfall: The
+  Early Stories of Ada Marsh".
+- **Is a short title ever just "a few words of a title"?** We say no, however plain it is. So the
+  line "Stories" is "Stories, Volume 1", and "Ada Marsh" is "Ada Marsh: Collected Stories".
 
 ## Rules that must always hold
 1. I'm only told that I own a work if I have it whichever editions my books turn out to be.
@@ -11,6 +15,11 @@ None.
    wouldn't give me without it.
 5. No line of my shelf list is dropped or guessed at silently: the report says how each was read.
 6. A bibliography with a mistake in it gives no report, and the mistake is named with its line.
+7. Whether I list a book by its title or by its subtitle, a small slip, a remark or a year that fits
+   no edition has the same effect.
+8. Giving only a few words of a title never makes a work certainly mine.
+9. When my line lists several volumes, each of them counts, and a year or a number of copies never
+   completes a novel.
 
 ## Other rules
 - Volumes that complete a novel may be suggested together, though none adds it alone. They're marked
@@ -40,7 +49,7 @@ None.
 - Of books that fill equally many gaps, the one with the least else in it is suggested, and then the
   one that's first in the bibliography.
 - A year with an apostrophe, like '02, and a count, like "2 copies", "1 copy" or "x2", are never
-  volumes, wherever they are on the line. A count puts the line in doubt.
+  volumes, wherever they are on the line.
 - After "vol 1", a number in brackets, or after a slash, a colon or a point, isn't another volume.
   Nor is one that starts the book's title or subtitle, as in "vol 1, Two Sisters".
 - A list that jumps to a number like 12 or 71 only takes it for a volume if the book has that volume.

@@ -82,7 +82,8 @@ Proved, given the editions that each book could be and what each edition contain
 
 Only tested:
 
-- Reading the bibliography, opening omnibuses, and identifying the books from the shelf's lines.
+- Reading the bibliography, opening omnibuses, and identifying the books from the shelf's lines,
+  which includes subtitles, and telling volumes from years and counts of copies.
 - Whether uncertain volumes could add up to a novel, which is compared with trying every case.
 - That the gaps given to the suggestions are the works that she lacks, and that the suggestions fill
   every gap that the stock can, if enough books are allowed. With fewer, the book that fills most is
