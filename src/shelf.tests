@@ -300,3 +300,137 @@ test "a range may run past the last volume, and a publisher's year is no volume"
     == :owned
   expect novel_status("Salt Road vol 1, Pan Books, 71", catalog) == :lacking
 }
+
+// Titles in which `name` is all that comes before the first pause.
+fn titles_headed_by(name: Str) -> List<Text> {
+  endings = [
+    "",
+    "?",
+    ": Early Novels",
+    ": Stories",
+    ": A Novel",
+    "; Poems",
+    " (Early Novels)",
+    " [Tales]",
+    " - Early Novels",
+    "—Stories",
+    ", or Early Novels",
+    " and Other Stories",
+    ", Volume 2",
+    ", Volume 2: Stories",
+    " II",
+    " II: Early Novels",
+  ]
+
+  endings.map(ending => "{name}{ending}")
+}
+
+test "a line with only the author's name gives her nothing, whatever the books are called" {
+  set_time_limit(120s)
+  (author, last, variants) = each(
+    ("Ada Marsh", "Marsh", "A. Marsh\nMarsh, Ada\nAdaMarsh\nADA MARSH:\n-- Ada Marsh --"),
+    ("Ida Marsh-Lee", "Marsh-Lee", "I. Marsh-Lee\nMarsh-Lee, I.\nIda Marsh Lee?"),
+    ("Zoë K. Le Marsh", "Marsh", "Zoe Le Marsh\nZ. K. Le Marsh\nLe Marsh, Zoë"),
+  )
+
+  var titles = titles_headed_by(author) + titles_headed_by(last)
+  for word in ["Ada", "Ida", "Lee", "Le Marsh", "March", "Marsh, Ada", author, last] {
+    titles.extend(["The {word}", "{word}: Essays", "Essays: {word}", "{word} by {author}"])
+  }
+
+  for title in titles {
+    for contents in ["Story", last, "{last} [abridged]", "{author} [part 1 of 2]"] {
+      heading = "{title} | 2007 | {last} Press"
+      work = contents.cut('[').0
+      listing = "author: {author}\nwork: {work}\nedition: {heading}\ncontains: {contents}"
+      entries = identify("{author}\n{last}\n{variants}\n= {heading}", bibliography.parse(listing))
+      known = entries.filter(entry => not entry.candidates.is_empty())
+      expect known.map(entry => entry.line.text) == ["= {heading}"]
+    }
+  }
+}
+
+test "the author's name says no more for a book than it would if the title had another word" {
+  set_time_limit(120s)
+  name = each("Ada Marsh", "Marsh")
+  rival = "Winter Tales | 1960 | Faber"
+  remarks = [
+    "novels",
+    "early, Faber",
+    "books",
+    "Books pb",
+    "Low Tide",
+    "Low Tide, Faber 1972",
+    "Low Tide 2",
+    "Low Tide vol 2",
+    "Winter Tales",
+    "Winter Tales, Faber, 1972",
+    "1999",
+    "Faber 1999",
+    "Faber (tatty)",
+    "Penguin",
+    "2 copies",
+    "vol 3",
+  ]
+
+  for at, title in titles_headed_by(name) {
+    // "Ada Marsh novels" is a slip for this one.
+    if title.ends_with("A Novel") { continue }
+    other = titles_headed_by("Zzyzx")[at]
+    named = bibliography.parse(listing_of(["{title} | 1972 | Faber Books", rival]))
+    unnamed = bibliography.parse(listing_of(["{other} | 1972 | Faber Books", rival]))
+    for remark in remarks {
+      for typed in ["Ada Marsh", "Marsh", "Ada Mrash"] {
+        line = "{typed}, {remark}"
+        expect (title, line, findings(line, named)) == (title, line, findings(line, unnamed))
+      }
+    }
+  }
+}
+
+test "the author's name with a book's year or publisher is only part of its title" {
+  set_time_limit(120s)
+  for title in titles_headed_by(each("Ada Marsh", "Marsh")) {
+    catalog = bibliography.parse(listing_of(["{title} | 1972 | New English Library"]))
+    for detail in ["1972", "'72", "NEL", "New English Library", "New Englsh pbk, 72"] {
+      for line in ["Ada Marsh, {detail}", "{detail}: Marsh", "Marsh, Ada ({detail})"] {
+        expected = [(some(1972), false, detail.contains("Englsh"), List<Clue>())]
+        expect (title, line, findings(line, catalog)) == (title, line, expected)
+      }
+    }
+  }
+}
+
+test "a title that starts with the author's name still names its book, if it's given in full" {
+  name = each("Ada Marsh", "Marsh")
+  for title in titles_headed_by(name)[2..] {
+    listing = listing_of(["{title} | 1972 | Faber"])
+    file = "{title}\nAda Marsh - {title}, Faber\n{title.replace("Marsh", "Mrash")}\n{title}, tatty"
+    expect (title, identified(file, listing)) == (title, "1972; 1972; 1972; 1972?")
+  }
+}
+
+test "volumes that are named for their author are told apart by their numbers" {
+  (label, ending) = each((", Volume", ""), ("", ""), (", Volume", ": Stories"))
+  listing = listing_of([1, 2, 12].map(n => "Ada Marsh{label} {n}{ending} | {1970 + n} | Pan"))
+  for volume in ["vol 2", "II", "(second volume)"] {
+    expect identified("Ada Marsh {volume}{ending}", listing) == "1972"
+  }
+
+  expect identified("Ada Marsh vols 1, 2, 12{ending}", listing) == "1971; 1972; 1982"
+  expect identified("Ada Marsh{ending}, Pan, vol 2", listing) == "1972"
+  expect identified("Ada Marsh, Pan", listing) == "1971 1972 1982?"
+}
+
+test "a subtitle or any other short title names its book, however plain it is" {
+  headings: List<Text> = [
+    "Ada Marsh: Early Novels | 1971 | Pan",
+    "Stories, Volume 1 | 1972 | Pan",
+    "Ada: Poems | 1973 | Pan",
+    "March | 1974 | Pan",
+    "Nightfall: The Late Essays of Ada Marsh | 1975 | Pan",
+  ]
+
+  file = "Early Novels\nStories\nAda\nAda, by Ada Marsh\nMarch\nLate Essays"
+  expect identified(file, listing_of(headings)) == "1971; 1972; 1973; 1973; 1974; 1975?"
+}
