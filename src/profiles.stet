@@ -1,8 +1,11 @@
 // How well one edition accounts for the clues on a shelf line.
+import ./author
 import ./catalog { Catalog, Edition }
 import ./clues { Clue, Volume }
 import ./tokens
 import ./typos
+
+part bylines
 
 // What a collector might type for an edition. Titles have their words run together, so that
 // "Night Fall" is "Nightfall".
@@ -10,6 +13,7 @@ pub type Profile {
   pub readonly edition: Frozen<Edition>,
   titles: List<List<Char>>,     // short titles, any of which names the edition
   subtitles: List<List<Char>>,  // these do too, and a line may have one beside a short title
+  byline: Byline?,              // there if one of those would have been the author's name
   title_words: List<Text>,
   other_words: List<Text>,  // from the publisher, the author and the year
   volumes: List<Int>,
@@ -47,8 +51,9 @@ pub fn Profile.new(edition: Frozen<Edition>, catalog: Catalog) -> Profile {
   is_numbered = not volumes.is_empty()
   var profile = Profile {
     edition,
-    titles: run_together(titles),
+    titles: [],
     subtitles: [],
+    byline: none,
     title_words,
     other_words: other_words(edition.value, catalog.author),
     volumes: if is_numbered { volumes } else { part_numbers },
@@ -56,9 +61,18 @@ pub fn Profile.new(edition: Frozen<Edition>, catalog: Catalog) -> Profile {
     is_abridged: edition.pieces.any(piece => piece.extent is :abridged),
   }
 
-  subtitles =
-    segments[min(1, segments.size)..].filter(segment => profile.is_subtitle(segment, catalog))
-  profile.subtitles = run_together(subtitles.map(segment => segment.words))
+  [main, ..] = segments else return profile
+  subtitles = segments[1..]
+    .filter(segment => profile.is_subtitle(segment, catalog))
+    .map(segment => segment.words)
+  names = author.names(catalog.author)
+  profile.titles = run_together(titles.filter(words => not is_byline(words, main.words, names)))
+  profile.subtitles = run_together(subtitles.filter(words => not is_name(words, names)))
+  bylines = (titles + subtitles).filter(words => is_byline(words, main.words, names))
+  if not bylines.is_empty() {
+    profile.byline = Byline(edition.value, main.words, bylines, names)
+  }
+
   profile
 }
 
@@ -101,9 +115,9 @@ fn Profile.is_subtitle(self, segment: Segment, catalog: Catalog) -> Bool {
 }
 
 // "The Collected Stories of Ada Marsh" is just "Collected Stories" on a list of Ada Marsh's books.
-fn without_author(title: [Text], author: [Text]) -> List<Text> {
-  at = find_run(title, author) else return copy title
-  title[..at] + title[at + author.size..]
+fn without_author(title: [Text], name: [Text]) -> List<Text> {
+  at = find_run(title, name) else return copy title
+  title[..at] + title[at + name.size..]
 }
 
 fn find_run(words: [Text], run: [Text]) -> Size? {
@@ -119,13 +133,20 @@ fn run_together(titles: [List<Text>]) -> List<List<Char>> {
     .keys()
 }
 
-fn other_words(edition: Edition, author: Str) -> List<Text> {
-  publisher = clues.words(edition.publisher)
-  author_words = clues.words(author)
-  var words = publisher + author_words + initials(author_words)
-  if publisher.size > 1 { words.push(initials(publisher).join("")) }  // as in "NEL"
-  if edition.year is some(year) { words.extend([year.zero_pad(4), (year % 100).zero_pad(2)]) }
+fn other_words(edition: Edition, author_name: Str) -> List<Text> {
+  author_words = clues.words(author_name)
+  publisher_words(edition) + year_words(edition) + author_words + initials(author_words)
+}
+
+fn publisher_words(edition: Edition) -> List<Text> {
+  var words = clues.words(edition.publisher)
+  if words.size > 1 { words.push(initials(words).join("")) }  // as in "NEL"
   words
+}
+
+fn year_words(edition: Edition) -> List<Text> {
+  year = edition.year else return []
+  [year.zero_pad(4), (year % 100).zero_pad(2)]
 }
 
 fn initials(words: [Text]) -> List<Text> { words.map(word => "{word.char_list()[0]}") }
@@ -177,10 +198,12 @@ pub data Match { has_title: Bool, fits: List<Fit> }
 pub fn Profile.compare(self, typed: Typed) -> Match? {
   title = typed.find_title(@titles)
   subtitle = typed.find_title(@subtitles)
-  if title is not none or subtitle is not none {
-    var fits = @fits(typed, title)
-    if subtitle is not none {
-      for at, fit in @fits(typed, subtitle) {
+  byline = if @byline is some(known) { typed.find_title(known.titles) } else { none }
+  if title is not none or subtitle is not none or (byline is not none and @has_full_title(typed)) {
+    var fits = @fits(typed, title else byline)
+    for run in [subtitle, byline] {
+      if run is none { continue }
+      for at, fit in @fits(typed, run) {
         if Int(fit) > Int(fits[at]) { fits[at] = fit }
       }
     }
@@ -188,11 +211,11 @@ pub fn Profile.compare(self, typed: Typed) -> Match? {
     return Match { has_title: true, fits }
   }
 
-  if not typed.clues.any(clue => clue.spelling() is some(word) and @is_telling(word)) {
-    return none
-  }
+  name = @name_with_imprint(typed)
+  is_hinted = typed.clues.any(clue => clue.spelling() is some(word) and @is_telling(word))
+  if name is none and not is_hinted { return none }
 
-  fits = @fits(typed, none)
+  fits = @fits(typed, name)
   if fits.has(:misfit) { none } else { Match { has_title: false, fits } }
 }
 

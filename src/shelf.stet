@@ -1,4 +1,5 @@
 // Identifies the books on a collector's shelf list.
+import ./author
 import ./catalog { Catalog, Edition }
 import ./clues { Clue, Unclear }
 import ./lines { Line }
@@ -29,16 +30,19 @@ pub fn Entry.book(self) -> Book {
 
 pub fn identify(file: Str, catalog: Catalog) -> List<Entry> {
   editions = catalog.editions.map(edition => Profile(edition, catalog))
-  lines.meaningful(file).flat_map(line => identify_line(line, editions))
+  lines.meaningful(file).flat_map(line => identify_line(line, editions, catalog.author))
 }
 
-fn identify_line(line: Line, editions: [Profile]) -> List<Entry> {
+fn identify_line(line: Line, editions: [Profile], author_name: Str) -> List<Entry> {
   claim not result.is_empty() and every entry in result { entry.line == line }
 
   text = without_list_number(line.text)
   if text.strip_prefix("=") is some(heading) {
     return [Entry { line, candidates: named_exactly(heading, editions) }]
   }
+
+  // A heading is no book, even if it happens to spell a title like "Ada" or "March".
+  if author.is_whole_line(author_name, text) { return [Entry { line, candidates: [] }] }
 
   cautious = Typed(clues.read_with(text, _ => false))
   found = clues.read_with(text, unclear => is_volume(unclear, cautious, editions))

@@ -434,3 +434,9 @@ test "a subtitle or any other short title names its book, however plain it is" {
   file = "Early Novels\nStories\nAda\nAda, by Ada Marsh\nMarch\nLate Essays"
   expect identified(file, listing_of(headings)) == "1971; 1972; 1973; 1973; 1974; 1975?"
 }
+
+test "a publisher or a harmless word after the name is no slip for the rest of a title" {
+  headings: List<Text> = ["Ada Marsh: A Novel | 1971 | NEL", "Ada Marsh: Poems | 1972 | Pan"]
+  expect identified("Ada Marsh, NEL\nAda Marsh Press\nAda Marsh: Peoms", listing_of(headings))
+    == "1971?; ?; 1972"
+}
