@@ -593,3 +593,146 @@ test "a book that's named for its author needs its full title or an equals sign"
       """,
   )
 }
+
+test "'07 fits a book of 2007, and a lone 7 doesn't" with scenarios {
+  expect_report(
+    early_novels,
+    "Ada Marsh: Early Novels\nEarly Novels '07\nEarly Novels 7\n",
+    """
+      Of 3 works by Ada Marsh: 2 owned, 0 might be owned, 1 lacking.
+
+      SHELF
+        1: Ada Marsh: Early Novels
+            is Ada Marsh: Early Novels | 2007 | Faber
+        2: Early Novels '07
+            is Ada Marsh: Early Novels | 2007 | Faber
+        3: Early Novels 7
+            in doubt, perhaps Ada Marsh: Early Novels | 2007 | Faber (doesn't fit: 7)
+
+      OWNED
+        The Salt Road: whole on lines 1, 2
+        The Hollow Year: whole on lines 1, 2
+
+      MIGHT OWN
+        (none)
+
+      LACKING
+        Frost Fair
+
+      SUGGESTED
+        1. Winter Tales | 1960 | Ace
+            adds Frost Fair
+        This fills 1 of 1 gap.
+      """,
+  )
+}
+
+const two_printings = """
+  author: Ada Marsh
+  work: Frost Fair
+  work: Low Water
+  edition: Winter Tales | 2000 | Ace
+    contains: Frost Fair
+  edition: Winter Tales | 2009 | Ace
+    contains: Low Water
+    stock: 1
+  """
+
+test "'00 and 00 tell editions apart" with scenarios {
+  expect_report(
+    two_printings,
+    "Winter Tales '00\nWinter Tales, Ace 00\n",
+    """
+      Of 2 works by Ada Marsh: 1 owned, 0 might be owned, 1 lacking.
+
+      SHELF
+        1: Winter Tales '00
+            is Winter Tales | 2000 | Ace
+        2: Winter Tales, Ace 00
+            is Winter Tales | 2000 | Ace
+
+      OWNED
+        Frost Fair: whole on lines 1, 2
+
+      MIGHT OWN
+        (none)
+
+      LACKING
+        Low Water
+
+      SUGGESTED
+        1. Winter Tales | 2009 | Ace
+            adds Low Water
+        This fills 1 of 1 gap.
+      """,
+  )
+}
+
+const volumes_of_2002 = """
+  author: Ada Marsh
+  work: The Salt Road
+  edition: The Salt Road, Volume One | 2002 | Pan
+    contains: The Salt Road [part 1 of 2]
+    stock: 1
+  edition: The Salt Road, Volume Two | 2002 | Pan
+    contains: The Salt Road [part 2 of 2]
+    stock: 1
+  """
+
+test "'02 fits both volumes in a range" with scenarios {
+  expect_report(
+    volumes_of_2002,
+    "Salt Road vols 1-2, Pan '02\n",
+    """
+      Of 1 work by Ada Marsh: 1 owned, 0 might be owned, 0 lacking.
+
+      SHELF
+        1: Salt Road vols 1-2, Pan '02 [volume 1]
+            is The Salt Road, Volume One | 2002 | Pan
+        1: Salt Road vols 1-2, Pan '02 [volume 2]
+            is The Salt Road, Volume Two | 2002 | Pan
+
+      OWNED
+        The Salt Road: part 1 of 2 on line 1; part 2 of 2 on line 1
+
+      MIGHT OWN
+        (none)
+
+      LACKING
+        (none)
+
+      SUGGESTED
+        (none)
+      """,
+  )
+}
+
+test "'02 and 02 fit one volume, and aren't the other" with scenarios {
+  expect_report(
+    volumes_of_2002,
+    "Salt Road vol 1, '02\nSalt Road vol 1, 02\n",
+    """
+      Of 1 work by Ada Marsh: 0 owned, 0 might be owned, 1 lacking.
+
+      SHELF
+        1: Salt Road vol 1, '02
+            is The Salt Road, Volume One | 2002 | Pan
+        2: Salt Road vol 1, 02
+            is The Salt Road, Volume One | 2002 | Pan
+
+      OWNED
+        (none)
+
+      MIGHT OWN
+        (none)
+
+      LACKING
+        The Salt Road: part 1 of 2 on lines 1, 2
+
+      SUGGESTED
+        1. The Salt Road, Volume Two | 2002 | Pan
+            adds The Salt Road [part 2 of 2], which completes it
+        This fills 1 of 1 gap.
+      """,
+  )
+}
