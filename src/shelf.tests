@@ -440,3 +440,79 @@ test "a publisher or a harmless word after the name is no slip for the rest of a
   expect identified("Ada Marsh, NEL\nAda Marsh Press\nAda Marsh: Peoms", listing_of(headings))
     == "1971?; ?; 1972"
 }
+
+test "the last two digits of a year say just what all four do" {
+  set_time_limit(120s)
+  year = each(1900, 2000, 2001, 2002, 2003, 2007, 2009, 2010, 1972)
+  (first, second, lines) = each(
+    ("Winter Tales", "Seven", "Winter Tales @\n@ Winter Tales\nWinter, Pan Books, @\nMarsh @"),
+    ("Seven Keys: Dawn", "Two Sisters", "Seven Keys @\n@ Seven Keys\nDawn @\nTwo Sisters @\nPan @"),
+    ("Ada Marsh: Early Novels", "Ada Marsh", "Early Novels @\nAda Marsh @\n@ Marsh, Pan"),
+    ("The Winter Book", "Henry V", "Winter Book @\nWinter Book, @ (tatty)\nHenry V @"),
+    ("Works I", "Works II", "Works II @\nWorks 2, @\nWorks vol 2 @\nWorks I, Pan Books @"),
+    ("Works, Volume 5", "Works, Volume 10", "Works V @\nWorks X @\nWorks vols 05, 10, @"),
+    ("Road, Volume 1", "Road, Volume 2", "Road vols 1-2, Pan @\nRoad I & II @\nRoad, 2 vols @"),
+    ("Road, Volume 1", "Road, Volume 2", "Road vol 1, @\nRoad vol 1 - @\nRoad vol 1, Pan Books, @"),
+  )
+
+  headings = [first, second].flat_map(title => {
+    ["{title} | {year} | Pan Books", "{title} | 1955 | Pan Books"]
+  })
+
+  catalog = bibliography.parse(listing_of(headings))
+  for line in lines.lines() {
+    expected = findings(line.replace("@", "{year}"), catalog)
+    for apostrophe in ["'", "’", ""] {
+      short = line.replace("@", apostrophe + (year % 100).zero_pad(2))
+
+      // A bare 10 may be that volume.
+      if second.ends_with("10") and short.ends_with(" 10") { continue }
+      expect (short, findings(short, catalog)) == (short, expected)
+    }
+  }
+}
+
+test "every year fits by its last two digits, and never by one" {
+  year = each(1950..2050)
+  listing = listing_of(["Tales | {year} | Pan", "Tales | {year + 1} | Pan"])
+  digits = (year % 100).zero_pad(2)
+  expect identified("Tales '{digits}\nTales {digits}", listing) == "{year}; {year}"
+  for other in ["{year % 10}", "'{year % 10}"] {
+    expect identified("Tales {other}", listing) == "{year} {year + 1}?"
+  }
+}
+
+test "a leading zero may still be a volume's or a title's" {
+  headings: List<Text> = [
+    "Road, Volume 1 | 1971 | Pan",
+    "Road, Volume 2 | 1972 | Pan",
+    "Flight 07 Home | 1973 | Studio 04",
+    "Works (II) | 1974 | Pan",
+    "07 | 1975 | Pan",
+  ]
+
+  listing = listing_of(headings)
+  expect identified("Road 02\nRoad vol 02\nRoad book 02\nRoad 01 & 02", listing)
+    == "1972; 1972; 1972; 1971; 1972"
+  expect identified("Flight {each("7", "07")} Home, Studio {each("4", "04")}", listing) == "1973"
+  expect identified("Works 02\n07", listing) == "1974; 1975"
+}
+
+test "a number that may be the year or a volume never completes a novel" {
+  listing = """
+    author: Ada Marsh
+    work: The Salt Road
+    edition: The Salt Road{each(", Volume", "")} 1 | 2002 | Pan Books
+    contains: The Salt Road [part 1 of 2]
+    edition: The Salt Road{each(", Volume", "")} 2 | 2002 | Pan Books
+    contains: The Salt Road [part 2 of 2]
+    """
+
+  catalog = bibliography.parse(listing)
+  for ending in [" 02", " '02", ", Pan Books 02", ", 02 (Pan)"] {
+    expect (ending, novel_status("Salt Road vol 1{ending}", catalog)) == (ending, :lacking)
+    expect (ending, novel_status("Salt Road I\nSalt Road{ending}", catalog)) == (ending, :possible)
+  }
+
+  expect novel_status("Salt Road vols 01-02", catalog) == :owned
+}
