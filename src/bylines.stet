@@ -68,28 +68,33 @@ fn Profile.has_full_title(self, typed: Typed) -> Bool {
     if clue is :volume(volume) { @volumes.has(volume.number) } else { not @passes_for_volume(clue) }
   })
 
-  // A long name allows for many slips, but "Ada Marsh, NEL" isn't "Ada Marsh: A Novel".
-  stretches = spelled_out(own).split_where(word => {
-    not @title_words.has(word) and (is_filler(word) or byline.is_publisher(word))
+  // A long name allows for many slips, but "Ada Marsh, NEL" isn't "Ada Marsh: A Novel", and a year
+  // is no volume.
+  stretches = own.split_where(clue => {
+    word = @word_in(clue) else return false
+    not @title_words.has(word) and (is_filler(word) or byline.is_publisher(word) or @is_year(clue))
   })
 
-  for words in stretches {
-    stretch = Typed(words.map(word => Clue.word(word)))
-    if stretch.find_title(byline.full_titles) is not none { return true }
+  for found in stretches {
+    stretch = Typed(spelled_out(found).map(word => Clue.word(word)))
+    if @find_title(stretch, byline.full_titles) is not none { return true }
   }
 
   // The volume may come later, as in "Ada Marsh, Faber, vol 2", but not after another book's title.
   byline.is_numbered
     and own.any(clue => clue is :volume(_))
-    and not @fits(typed, typed.find_title(byline.titles)).has(:misfit)
+    and not @fits(typed, @find_title(typed, byline.titles)).has(:misfit)
 }
 
 // Finds the name, if the line also has the edition's year or publisher.
 fn Profile.name_with_imprint(self, typed: Typed) -> Run? {
   byline = try @byline
-  name = try typed.find_title(byline.names)
+  name = try @find_title(typed, byline.names)
   rest = Typed(typed.clues[..name.start] + typed.clues[name.end..])
-  years = year_words(@edition.value)
-  has_year = rest.clues.any(clue => clue.spelling() is some(word) and years.has(word))
-  if has_year or rest.find_title(byline.publishers) is not none { name } else { none }
+  has_year = rest.clues.any(clue => @is_year(clue))
+  if has_year or @find_title(rest, byline.publishers) is not none { name } else { none }
+}
+
+fn Profile.is_year(self, clue: Clue) -> Bool {
+  (clue.padded() else clue.spelling()) is some(word) and year_words(@edition.value).has(word)
 }

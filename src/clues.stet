@@ -1,24 +1,37 @@
 // Turns loosely typed text into the clues that identify a book. Titles are read in the same way, so
 // that "Vol. II" on a shelf list meets "Volume Two" in a bibliography.
 import unicode
-import ./tokens { Token, is_digits, ordinal, small_number, tokenize }
+import ./tokens { Token, is_digits, is_padded, is_two_digits, ordinal, small_number, tokenize }
 
 pub data Volume { number: Int, total: Int? = none }
 
 // A word is in lower case with no accents, and a small number is a word in digits. A short
-// year or a count of copies is a word too, except that it can never be a volume's number.
+// year or a count of copies is a word too, except that it can never be a volume's number. A number
+// like 07 keeps its zero here, but is spelled without it.
 pub type Clue = word(Text) | year_or_count(Text) | volume(Volume) | abridged | unabridged | question
 
 pub fn Clue.spelling(self) -> Str? {
   match self {
-    :word(word) | :year_or_count(word) => word
+    :word(word) | :year_or_count(word) => unpadded(word)
     else => none
   }
 }
 
+// The two digits of a number like 07.
+pub fn Clue.padded(self) -> Str? {
+  match self {
+    :word(word) | :year_or_count(word) if is_padded(word) => word
+    else => none
+  }
+}
+
+fn unpadded(word: Str) -> Str {
+  if is_padded(word) { word[1..] } else { word }
+}
+
 pub fn Clue.label(self) -> Text {
   match self {
-    :word(word) | :year_or_count(word) => word
+    :word(word) | :year_or_count(word) => unpadded(word)
     :volume(Volume { number, total: some(total) }) => "volume {number} of {total}"
     :volume(volume) => "volume {volume.number}"
     :abridged => "abridged"
@@ -27,11 +40,12 @@ pub fn Clue.label(self) -> Text {
   }
 }
 
-// A number that may continue a list of volumes, where the text alone can't tell.
+// A number that may start or continue a list of volumes, where the text alone can't tell.
 pub type Unclear =
-  | stray(Int)         // perhaps a year or a name, as in "vol 1 - 12" or "vol 1, V. Gollancz"
-  | expected(Int)      // the same, where a volume is likelier, as in "vols 1 - 71" or "vol 1-12"
+  | stray(Int)  // perhaps a year or a name, as in "vol 1 - 12" or "vol 1, V. Gollancz"
+  | expected(Int)  // the same, where a volume is likelier, as in "vols 1 - 71" or "vol 1-12"
   | before_word(Text)  // perhaps a title's, as "2sisters" is for "vol 1, Two Sisters"
+  | after_word(Text, Int)  // perhaps a title's last word and a year, as in "Jungle Book 94"
 
 // Reads a title or a name. In one of those, a number goes with any word that follows it.
 pub fn read(text: Str) -> List<Clue> { read_with(text, unclear => unclear is not :before_word(_)) }
@@ -65,10 +79,14 @@ fn read_token(token: Token) -> Clue? {
     "unabridged" => :unabridged
     "?" => :question
     else => {
-      word = if small_number(token.text) is some(number) { "{number}" } else { token.text }
+      word = word_for(token.text)
       if token.is_year_or_count { :year_or_count(word) } else { :word(word) }
     }
   }
+}
+
+fn word_for(token: Str) -> Text {
+  if small_number(token) is some(number) and not is_padded(token) { "{number}" } else { copy token }
 }
 
 fn is_singular(token: Str) -> Bool {
@@ -81,7 +99,14 @@ fn counts_volumes(tokens: [Token]) -> Bool {
   [first, second, ..] = tokens else return false
   small_number(first.text) is not none
     and (is_plural(second.text) or second.text is "vol" | "volume")
-    and labeled_number(tokens[1..]) is none
+    and (labeled_number(tokens[1..]) is none
+      or (is_plural(second.text) and is_lone_pair(tokens[2..])))
+}
+
+// Two digits that start no list, like the year in "2 vols, 72".
+fn is_lone_pair(tokens: [Token]) -> Bool {
+  number = small_number(tokens[0].text) else return false
+  is_two_digits(tokens[0].text) and next_numbers(tokens[1..], number) is none
 }
 
 // Reads "vol 2", "part 1 of 3", "1 of 3", "second volume", "I & II" or "vols 1-3, 5" at the start
@@ -97,6 +122,11 @@ fn read_volumes(tokens: [Token], is_volume: fn(Unclear) -> Bool) -> (List<Volume
       return none  // as in "Pan Books, 71"
     }
 
+    if may_end_title(first, second)
+        and not is_volume(:after_word(word_for(first.text), numbers[0])) {
+      return none
+    }
+
     while next_numbers(tokens[at..], numbers[numbers.size - 1]) is some((more, used)) {
       if not continues_list(tokens[..at], tokens[at].text, tokens[at + used - 1..], is_volume) {
         break
@@ -105,6 +135,9 @@ fn read_volumes(tokens: [Token], is_volume: fn(Unclear) -> Bool) -> (List<Volume
       numbers.extend(more)
       at += used
     }
+
+    // A year, as in "Pan Books, 02", but not "vols 01-02".
+    if is_plural(first.text) and is_padded(second.text) and at == 2 { return none }
   } else if second.text is "volume" | "vol" | "part" | "half" {
     numbers.push(try ordinal(first.text))
   } else if number_after("of", tokens[1..]) is not none {
@@ -118,6 +151,13 @@ fn read_volumes(tokens: [Token], is_volume: fn(Unclear) -> Bool) -> (List<Volume
   if total is not none { at += 2 }
   if total is not none and tokens.get(at) is some(next) and is_plural(next.text) { at += 1 }
   (numbers.map(number => Volume { number, total }), at)
+}
+
+// As in "The Jungle Book, 94" or "Henry V 07".
+fn may_end_title(label: Token, number: Token) -> Bool {
+  label.text is "book" | "part" | "no" | "v"
+    and is_two_digits(number.text)
+    and not number.marks.is_empty()
 }
 
 // The number after a word like "vol". "Vol. 1 copy" has one, and "Pan Books, 1 copy" has none.
@@ -160,7 +200,7 @@ fn continues_list(list: [Token], link: Str, rest: [Token], is_volume: fn(Unclear
   if says_one and v_means_volume(rest) { return false }
 
   is_promised = link is "and" | "to" or (is_plural(list[0].text) and list.size == 2)
-  may_be_year = number >= 10 and is_digits(rest[0].text)
+  may_be_year = (number >= 10 and is_digits(rest[0].text)) or is_padded(rest[0].text)
   may_be_name = (rest[0].text is "v" | "x" and link != "-")
     or (is_digits(previous) and not is_digits(rest[0].text))
   if (may_be_year or may_be_name) and small_number(previous) != number - 1 {

@@ -16,6 +16,7 @@ pub type Profile {
   byline: Byline?,              // there if one of those would have been the author's name
   title_words: List<Text>,
   other_words: List<Text>,  // from the publisher, the author and the year
+  padded: List<Text>,       // numbers like 07 in the title or the publisher
   volumes: List<Int>,
   totals: List<Int>,
   is_abridged: Bool,
@@ -56,6 +57,7 @@ pub fn Profile.new(edition: Frozen<Edition>, catalog: Catalog) -> Profile {
     byline: none,
     title_words,
     other_words: other_words(edition.value, catalog.author),
+    padded: (title + clues.read(edition.publisher)).filter_map(clue => copy try clue.padded()),
     volumes: if is_numbered { volumes } else { part_numbers },
     totals,
     is_abridged: edition.pieces.any(piece => piece.extent is :abridged),
@@ -90,7 +92,7 @@ fn title_segments(title: Str) -> List<Segment> {
       segments.push(Segment { follows_and_other: at > 0 })
       for clue in clues.read(stretch) {
         match clue {
-          :word(word) | :year_or_count(word) => segments[segments.size - 1].words.push(word)
+          :word(_) | :year_or_count(_) => segments[segments.size - 1].words.push(clue.label())
           :volume(_) => segments.push(Segment {})
           else => segments.push(Segment { follows_and_other: at > 0 })
         }
@@ -172,15 +174,18 @@ pub fn Typed.new(take clues: List<Clue>) -> Typed {
 data Run { start: Size, end: Size, slips: Int }
 
 // Finds the run of words that spells one of the titles best, and of those the longest.
-fn Typed.find_title(self, titles: [List<Char>]) -> Run? {
+fn Profile.find_title(self, typed: Typed, titles: [List<Char>]) -> Run? {
   var runs = List<Run>()
   for title in titles {
     longest = title.size + typos.allowance(title.size)
-    for start in 0..@clues.size {
-      for end in start + 1..=@clues.size {
-        letters = @letters[@starts[start]..@starts[end]]
-        if @clues[end - 1].spelling() is none or letters.size > longest { break }
-        if typos.count(letters, title) is some(slips) { runs.push(Run { start, end, slips }) }
+    for start in 0..typed.clues.size {
+      for end in start + 1..=typed.clues.size {
+        letters = typed.letters[typed.starts[start]..typed.starts[end]]
+        if typed.clues[end - 1].spelling() is none or letters.size > longest { break }
+        slips = typos.count(letters, title) else continue
+
+        // '07 doesn't spell "Seven".
+        if @short_year(typed.clues[start]) is none { runs.push(Run { start, end, slips }) }
       }
     }
   }
@@ -196,9 +201,9 @@ pub data Match { has_title: Bool, fits: List<Fit> }
 
 // Returns none if the line doesn't seem to be about this edition at all.
 pub fn Profile.compare(self, typed: Typed) -> Match? {
-  title = typed.find_title(@titles)
-  subtitle = typed.find_title(@subtitles)
-  byline = if @byline is some(known) { typed.find_title(known.titles) } else { none }
+  title = @find_title(typed, @titles)
+  subtitle = @find_title(typed, @subtitles)
+  byline = if @byline is some(known) { @find_title(typed, known.titles) } else { none }
   if title is not none or subtitle is not none or (byline is not none and @has_full_title(typed)) {
     var fits = @fits(typed, title else byline)
     for run in [subtitle, byline] {
@@ -212,12 +217,20 @@ pub fn Profile.compare(self, typed: Typed) -> Match? {
   }
 
   name = @name_with_imprint(typed)
-  is_hinted = typed.clues.any(clue => clue.spelling() is some(word) and @is_telling(word))
+  is_hinted = typed.clues.any(clue => @word_in(clue) is some(word) and @is_telling(word))
   if name is none and not is_hinted { return none }
 
   fits = @fits(typed, name)
   if fits.has(:misfit) { none } else { Match { has_title: false, fits } }
 }
+
+// A number like 07 is a year and no 7, unless this edition has it written that way too.
+fn Profile.short_year(self, clue: Clue) -> Str? {
+  digits = try clue.padded()
+  if @padded.has(digits) { none } else { digits }
+}
+
+fn Profile.word_in(self, clue: Clue) -> Str? { @short_year(clue) else clue.spelling() }
 
 fn Profile.is_telling(self, word: Str) -> Bool {
   @title_words.has(word) and not is_filler(word) and not @other_words.has(word)
@@ -234,7 +247,7 @@ fn Profile.fits(self, typed: Typed, title: Run?) -> List<Fit> {
       }
 
       // Bare numbers are only volumes if they come straight after the title.
-      if at >= run.end and bare_number(clue) is some(number) and @volumes.has(number) {
+      if at >= run.end and @is_own_number(clue, typed) {
         if typed.clues[run.end..at].all(earlier => bare_number(earlier) is not none) {
           return :exact
         }
@@ -248,9 +261,18 @@ fn Profile.fits(self, typed: Typed, title: Run?) -> List<Fit> {
 // "Salt Road, 1 copy" and "Salt Road '01" both spell the title "Salt Road I", but only by accident.
 fn Profile.passes_for_volume(self, clue: Clue) -> Bool {
   :year_or_count(word) = clue else return false
-  @volumes.any(number => "{number}" == word)
+  @volumes.any(number => "{number}" == clue.label())
     and not @other_words.has(word)
     and not clues.read(@edition.title).has(clue)
+}
+
+// Whether a bare number is this edition's. The 02 in "Works II 02" can only be a year.
+fn Profile.is_own_number(self, clue: Clue, typed: Typed) -> Bool {
+  number = bare_number(clue) else return false
+  is_repeated = typed.clues.has(:word("{number}"))
+    or typed.clues.any(other => other is :volume(volume) and volume.number == number)
+  if clue.padded() is not none and is_repeated { return false }
+  @volumes.has(number) or @title_words.last() == "{number}"
 }
 
 fn bare_number(clue: Clue) -> Int? {
@@ -259,7 +281,7 @@ fn bare_number(clue: Clue) -> Int? {
 
 fn Profile.fit(self, clue: Clue) -> Fit {
   is_right = match clue {
-    :word(word) | :year_or_count(word) => return @word_fit(word)
+    :word(word) | :year_or_count(word) => return @word_fit(@word_in(clue) else word)
     :volume(volume) => @has_volume(volume)
     :abridged => @is_abridged
     :unabridged => not @is_abridged
@@ -278,6 +300,15 @@ pub fn Profile.has_word_pair(self, pair: Str) -> Bool {
   }
 
   false
+}
+
+// Whether the title has this word, or a volume has it for its number.
+pub fn Profile.has_word(self, word: Str) -> Bool {
+  @title_words.has(word) or @volumes.any(number => "{number}" == word)
+}
+
+pub fn Profile.has_short_year(self, number: Int) -> Bool {
+  @edition.year.map(year => year % 100) == number
 }
 
 pub fn Profile.has_volume(self, volume: Volume) -> Bool {

@@ -64,8 +64,14 @@ fn is_volume(unclear: Unclear, typed: Typed, editions: [Profile]) -> Bool {
       profile.has_volume(clues.Volume { number }) and profile.compare(typed) is not none
     })
     :expected(number) => is_volume(:stray(number), typed, editions) or not editions.any(profile => {
-      profile.edition.year.map(year => year % 100) == number and profile.compare(typed) is not none
+      profile.has_short_year(number) and profile.compare(typed) is not none
     })
+    :after_word(word, number) => is_volume(:stray(number), typed, editions)
+      or not editions.any(profile => {
+        profile.has_short_year(number)
+          and profile.has_word(word)
+          and profile.compare(typed) is not none
+      })
     :before_word(pair) => not editions.any(profile => {
       profile.has_word_pair(pair) and profile.compare(typed) is not none
     })

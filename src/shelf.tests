@@ -215,8 +215,20 @@ fn novel_status(file: Str, catalog: Catalog) -> ownership.Status {
 test "no year or count of copies supplies a missing volume" {
   set_time_limit(120s)
   catalog = divided_novel(2, each(", Volume", ""))
-  figure =
-    each("1971", "71", "'71", "'02", "’02", "'12", "2 copies", "two copies", "x2", "x 2", "×2")
+  figure = each(
+    "1971",
+    "71",
+    "'71",
+    "'02",
+    "’02",
+    "'12",
+    "2 copies",
+    "two copies",
+    "x2",
+    "x 2",
+    "×2",
+    "×02",
+  )
   for link in [" ", ", ", "-", " - ", " (", " & ", " to ", ", Pan Books, "] {
     for volume in ["vol 1", "vols 1", "part one", "I"] {
       line = "Salt Road {volume}{link}{figure}"
@@ -448,6 +460,7 @@ test "the last two digits of a year say just what all four do" {
     ("Winter Tales", "Seven", "Winter Tales @\n@ Winter Tales\nWinter, Pan Books, @\nMarsh @"),
     ("Seven Keys: Dawn", "Two Sisters", "Seven Keys @\n@ Seven Keys\nDawn @\nTwo Sisters @\nPan @"),
     ("Ada Marsh: Early Novels", "Ada Marsh", "Early Novels @\nAda Marsh @\n@ Marsh, Pan"),
+    ("Ada Marsh, Volume 1", "Ada Marsh II", "Ada Marsh vol 1 @\nAda Marsh II, @\nMarsh, Pan @"),
     ("The Winter Book", "Henry V", "Winter Book @\nWinter Book, @ (tatty)\nHenry V @"),
     ("Works I", "Works II", "Works II @\nWorks 2, @\nWorks vol 2 @\nWorks I, Pan Books @"),
     ("Works, Volume 5", "Works, Volume 10", "Works V @\nWorks X @\nWorks vols 05, 10, @"),
@@ -515,4 +528,9 @@ test "a number that may be the year or a volume never completes a novel" {
   }
 
   expect novel_status("Salt Road vols 01-02", catalog) == :owned
+}
+
+test "a short year after the author's name is no volume" {
+  listing = listing_of([1, 2].map(n => "Ada Marsh, Volume {n} | 2002 | Pan"))
+  expect identified("Ada Marsh {each("'02", "02", "2002")}", listing) == "2002 2002?"
 }

@@ -51,9 +51,7 @@ fn sign(c: Char) -> Str? {
 }
 
 fn is_short_year(token: Token) -> Bool {
-  token.text.size == 2
-    and is_digits(token.text)
-    and ["'", "’", "‘"].any(apostrophe => token.marks.ends_with(apostrophe))
+  is_two_digits(token.text) and ["'", "’", "‘"].any(apostrophe => token.marks.ends_with(apostrophe))
 }
 
 // Whether this is the number in "2 copies", "one copy" or "2 x", or either half of "x2".
@@ -68,9 +66,10 @@ fn counts_copies(tokens: [Token], at: Size) -> Bool {
   }
 }
 
-// The number has one digit, since "X 71" is a volume and a year.
+// The number has one digit, since "X 71" and "X 07" are a volume and a year.
 fn is_multiplier(tokens: [Token]) -> Bool {
   [times, count, ..] = tokens else return false
+  if times.text == "x" and not count.marks.is_empty() and is_padded(count.text) { return false }
   times.text is "x" | "×" and count.marks.is_blank() and quantity(count.text) is some(1..=9)
 }
 
@@ -98,3 +97,8 @@ fn quantity(token: Str) -> Int? {
 }
 
 pub fn is_digits(token: Str) -> Bool { token.parse_digits(10) is not none }
+
+pub fn is_two_digits(token: Str) -> Bool { token.size == 2 and is_digits(token) }
+
+// As in "07", which may be a year where "7" can't.
+pub fn is_padded(token: Str) -> Bool { is_two_digits(token) and token.starts_with("0") }
