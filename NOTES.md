@@ -1,11 +1,12 @@
 # Notes
 
 ## Open questions about the spec
-- **May a subtitle be shortened?** A short title may lose the author's name or a final number. We
-  take that for only a few words of a subtitle, so "Early Stories" is in doubt for "Nightfall: The
-  Early Stories of Ada Marsh".
-- **Is a short title ever just "a few words of a title"?** We say no, however plain it is. So the
-  line "Stories" is "Stories, Volume 1", and "Ada Marsh" is "Ada Marsh: Collected Stories".
+- **Is "The Marsh" the author's name?** "The", "a", "and" and "of" never matter in a title, so we say
+  yes, and Ada Marsh's book of that title can only be certain with `=`.
+- **Is a surname of two words the author's name?** We take only the last word, so "Le Guin" is still
+  a short title of "Le Guin: Stories". A hyphenated "Marsh-Lee" is one word.
+- **Is `vol 01, 02` two volumes if the book is from 2002?** We say yes, as `vol 11, 12` is for a book
+  of 2012. She can write `'02` for the year.
 
 ## Rules that must always hold
 1. I'm only told that I own a work if I have it whichever editions my books turn out to be.
@@ -20,6 +21,9 @@
 8. Giving only a few words of a title never makes a work certainly mine.
 9. When my line lists several volumes, each of them counts, and a year or a number of copies never
    completes a novel.
+10. A line with only the author's name never makes a work mine, or possibly mine, unless it names an
+    edition with `=`.
+11. An edition's own year fits it, whether I write all four digits or the last two.
 
 ## Other rules
 - Volumes that complete a novel may be suggested together, though none adds it alone. They're marked
@@ -31,6 +35,19 @@
 - "A few" books is five, unless the bookseller asks for another number.
 - A bare title could be any edition that it's a short title of, so "The Salt Road" could be "The Salt
   Road, Volume One". A short title ends at a colon, a bracket, a dash, "and other" or a volume number.
+- A short title may lose the author's name or a final number, but a subtitle may not be shortened. So
+  "Early Stories" is in doubt for "Nightfall: The Early Stories of Ada Marsh".
+- Any short title but the author's name names its book however plain it is, so "Stories" is "Stories,
+  Volume 1".
+- A line is only the author's name even if it's turned round, has initials or lacks a middle name. It
+  isn't recognized, though it may spell a title like "Ada" or "March".
+- A title that starts with the author's name is given in full if all of its words are there in order.
+  So "Stories by Ada Marsh" is in doubt for "Ada Marsh: Stories". "Ada Marsh, Volume 2" and "Ada Marsh
+  II" need their number.
+- Either form of the name will do beside a year or a publisher, so "Marsh, Faber" is in doubt for "Ada
+  Marsh: Early Novels". A word like "Books" isn't the publisher, and an undated edition has no year
+  for this.
+- A story's title that's just the author's name counts as the name when it's a subtitle too.
 - If the year points to one edition and the publisher to another, the line is in doubt between both.
 - A question mark that isn't the title's puts a line in doubt, and so does giving only a few words of
   a title, or "2 vols" without saying which.
@@ -54,4 +71,9 @@
   Nor is one that starts the book's title or subtitle, as in "vol 1, Two Sisters".
 - A list that jumps to a number like 12 or 71 only takes it for a volume if the book has that volume.
   Straight after "vols 1", "and" or "to", or in a range like "1-12" that ends by 20, it's also a
-  volume if it isn't the book's year. The 02 in "vol 1, 02" is always a year.
+  volume if it isn't the book's year. The 02 in "vol 1, 02", "Works II 02" or "Pan Books 02" is
+  always a year, and after "vols 01-02", a 07 is judged as a 12 would be.
+- A bare 02 straight after a title may be volume 2 or the year, so "Salt Road 02" could be either
+  volume if both are from 2002. A short year that doesn't fit is reported without its zero.
+- Two digits after a title's own "Book", "Part", "No" or "V", as in "The Jungle Book 94", are the year
+  if they're that book's year and it has no such volume.

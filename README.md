@@ -57,6 +57,18 @@ These are no subtitles, so they never make a book certain:
 - Just a number, the author, the edition's publisher or year, or words like "first edition", unless
   that's the title of a work in the book.
 
+The author's name, or just its last word, is no short title. Where it's all that a title has before
+its first pause, as in "Ada Marsh: Early Novels", or all of the title:
+
+- The subtitle or the title in full names the book, so `Ada Marsh: Stories` is the book of that title.
+- But a book whose whole title is the name can only be certain with `=`.
+- The name with the edition's year or publisher, and nothing that doesn't fit, is in doubt, as in
+  `Ada Marsh, Faber`.
+- On any other line, the name says nothing for that book. `Ada Marsh` and `Ada Marsh, Low Tide` aren't
+  recognized, and `Ada Marsh novels` is in doubt, just as `novels` is.
+
+A year may be all four digits or the last two, as in `2007`, `'07` or `07`. A lone `7` is no year.
+
 A line may list several volumes, as in `vol. 1-3`, `part 1, 2` or `vols I & II`, and each of them
 counts. A year or a count of copies is no volume, so `vol 1, '71` and `vol 1 - 2 copies` list one.
 
@@ -83,7 +95,8 @@ Proved, given the editions that each book could be and what each edition contain
 Only tested:
 
 - Reading the bibliography, opening omnibuses, and identifying the books from the shelf's lines,
-  which includes subtitles, and telling volumes from years and counts of copies.
+  which includes subtitles, the author's name, short years, and telling volumes from years and counts
+  of copies.
 - Whether uncertain volumes could add up to a novel, which is compared with trying every case.
 - That the gaps given to the suggestions are the works that she lacks, and that the suggestions fill
   every gap that the stock can, if enough books are allowed. With fewer, the book that fills most is
