@@ -1,3 +1,6 @@
+import random
+import ./samples { Printed }
+
 fn mistakes_in(file: Str) -> List<Text> {
   _ = parse(file) catch invalid {
     return invalid.mistakes.map(mistake => "{mistake.line}: {mistake.message}")
@@ -126,4 +129,124 @@ test "an included edition has to exist, and can't include its includer" {
     "2: this edition includes itself, directly or through others",
     `4: there is no edition "Two | 1963 | Pan"`,
   ]
+}
+
+type Pick = Int where 0 <= it <= 7
+type Picks = List<Pick> where it.size <= 3
+type Contents = List<Printed> where 1 <= it.size <= 2
+
+// An edition, which includes those at some positions in its list.
+data Listed { contents: Contents, includes: Picks }
+
+type Listing = List<Listed> where 1 <= it.size <= 8
+
+// Neighbors share a title, a year or a publisher, so it takes all three to tell them apart.
+fn heading_at(at: Int) -> Text {
+  "Tales {at % 2} | {1960 + at / 2 % 2} | {if at < 4 { "Ace" } else { "Pan" }}"
+}
+
+// The lines of a bibliography, with its editions and their details in an order set by the seed.
+fn written(listing: [Listed], seed: u64) -> List<Text> {
+  var rng = random.new(seed), entries = List<List<Text>>()
+  for at, listed in listing {
+    var details = listed.includes.map(inner => "includes: {heading_at(inner)}")
+    for printed in listed.contents {
+      title = if rng.below(2) == 0 { "Work" } else { "Retitled" }
+      details.push("contains: {title} {printed.work}{printed.portion.brackets}")
+    }
+
+    rng.shuffle(edit details)
+    entries.push(["edition: {heading_at(at)}"] + details)
+  }
+
+  rng.shuffle(edit entries)
+  works = List.filled_by(4, id => "work: Work {id}\nalso: Retitled {id}")
+  cut = rng.below(entries.size + 1)
+  text = (entries[..cut].flat_map(entry => entry) + works + entries[cut..].flat_map(entry => entry))
+  text.join("\n").lines().map(line => copy line)
+}
+
+// Lets each edition include only earlier ones, so that none includes itself.
+fn without_cycles(listing: [Listed]) -> List<Listed> {
+  List.filled_by(listing.size, at => {
+    includes: List<Pick> = if at == 0 {
+      []
+    } else {
+      listing[at].includes.map(pick => Pick(at - 1 - pick % at))
+    }
+
+    Listed { ..listing[at], includes }
+  })
+}
+
+// The positions of the editions inside the one at `outer`, at any depth.
+fn nested_in(outer: Int, listing: [Listed]) -> Set<Pick> {
+  var found = Set.of(listing[outer].includes)
+  for _ in listing {
+    for inner in found.keys() { found.extend(listing[inner].includes) }
+  }
+
+  found
+}
+
+test "an omnibus has what's nested in it at any depth, and no more" (drawn: Listing, seed: u64) {
+  listing = without_cycles(drawn)
+  catalog = parse(written(listing, seed).join("\n"))
+  expect catalog.editions.size == listing.size
+  for at, listed in listing {
+    edition =
+      catalog.editions.first_where(edition => names.heading(edition.value) == heading_at(at))
+    nested = nested_in(at, listing).keys().flat_map(inner => listing[inner].contents)
+    expect edition?.pieces == samples.pieces(listed.contents + nested)
+  }
+
+  // Volumes only add up to a work that knows of their split.
+  for piece in samples.pieces(listing.flat_map(listed => listed.contents)) {
+    if piece.extent is :part(_, split) { expect catalog.works[piece.work].splits.has(split) }
+  }
+}
+
+test "a listing is refused just if an edition is nested in itself" (drawn: Listing, seed: u64) {
+  listing = drawn.map(listed => {
+    Listed { ..listed, includes: listed.includes.map(pick => Pick(pick % drawn.size)) }
+  })
+
+  file = written(listing, seed)
+  culprits = List
+    .filled_by(listing.size, at => at)
+    .filter(at => nested_in(at, listing).has(Pick(at)))
+    .filter_map(at => file.find("edition: {heading_at(at)}"))
+    .map(index => "{index + 1}: this edition includes itself, directly or through others")
+
+  found = mistakes_in(file.join("\n"))
+  expect found.is_empty() == culprits.is_empty()
+  expect found.all(mistake => culprits.has(mistake))
+}
+
+test "a wrong line is named, wherever it's put" (drawn: Listing, seed: u64, position: u8) {
+  file = written(without_cycles(drawn), seed)
+  at = Int(position) % (file.size + 1)
+  wrong_lines = [
+    "Work 1",
+    "contains:",
+    "contians: Work 1",
+    "contains: Work 4",
+    "contains: Work 1 [part 3 of 2]",
+    "includes: Tales 0 | 1960 | Faber",
+    "includes: Tales 0",
+    "stock: -1",
+    "edition: Tales | 60 | Ace",
+  ]
+
+  for wrong in wrong_lines {
+    text = (file[..at] + ["// a note", "", wrong] + file[at..]).join("\n")
+    expect (wrong, mistakes_in(text).any(found => found.starts_with("{at + 3}: "))) == (wrong, true)
+  }
+}
+
+test "omnibuses may be nested very deeply" {
+  outer =
+    List.filled_by(2000, at => "edition: {at} | n.d. | Pan\nincludes: {at + 1} | n.d. | Pan\n")
+  catalog = parse("work: A\n{outer.join("")}edition: 2000 | n.d. | Pan\ncontains: A")
+  expect catalog.editions.all(edition => edition.pieces.keys() == [catalog.works[0].whole()])
 }

@@ -15,7 +15,17 @@ pub fn printing(extents: [Extent]) -> Frozen<Edition> {
 
 pub fn one_of(editions: [Frozen<Edition>]) -> Book { Book { line: 1, editions, is_sure: true } }
 
-pub type Portion = whole | abridged | half_1 | half_2 | third_1 | third_2 | third_3
+// `brackets` is what a bibliography has after the work's title.
+pub table Portion | brackets: Str {
+  whole           | ""
+  abridged        | " [abridged]"
+  half_1          | " [part 1 of 2]"
+  half_2          | " [part 2 of 2]"
+  third_1         | " [part 1 of 3]"
+  third_2         | " [part 2 of 3]"
+  third_3         | " [part 3 of 3]"
+}
+
 pub type SmallId = Int where 0 <= it <= 3
 pub data Printed { work: SmallId, portion: Portion }
 
