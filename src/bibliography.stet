@@ -1,9 +1,9 @@
 // Reads the bookseller's bibliography. README.md describes its format.
-import graph
 import unicode
 import ./catalog { Catalog, Edition, Extent, Piece, Split, Work, WorkId }
 import ./lines
 import ./names
+import ./omnibuses
 
 pub data Mistake { line: Int, message: Text }
 
@@ -172,29 +172,25 @@ fn parse_extent(text: Str) -> Extent? {
 
 // Gives each edition the contents of those that it includes, at any depth.
 fn Reader.open_collections(edit self) {
-  var included = List.filled(@drafts.size, List<Int>())
-  for id, draft in @drafts {
+  var listings = List<omnibuses.Listing>()
+  for draft in @drafts {
+    var includes = List<Size>()
     for field in draft.includes {
-      inner = find_edition(@draft_ids, field) catch mistake {
+      includes.push(find_edition(@draft_ids, field) catch mistake {
         @mistakes.push(mistake)
         continue
-      }
-
-      included[id].push(inner)
+      })
     }
+
+    listings.push(omnibuses.Listing { contains: draft.edition.pieces, includes })
   }
 
-  innermost_first = graph.Graph.of_lists(included).reverse_toposort() catch cycle {
+  contents = omnibuses.opened(listings) catch cycle {
     line = @drafts[cycle.nodes[0]].line
     fail Mistake { line, message: "this edition includes itself, directly or through others" }
   }
 
-  for id in innermost_first {
-    for inner in included[id] {
-      pieces = @drafts[inner].edition.pieces
-      @drafts[id].edition.pieces.add_all(pieces)
-    }
-  }
+  for id, pieces in take contents { @drafts[id].edition.pieces = pieces }
 }
 
 fn find_edition(draft_ids: Map<Text, Size>, field: Field) -> Size {
