@@ -26,19 +26,22 @@ pub fn Book.surely_has(self, piece: Piece) -> Bool {
     and @editions.all(edition => edition.pieces.has(piece) or edition.pieces.has(whole))
 }
 
-// The pieces that are on the shelf whichever editions the books are.
-pub fn certain_pieces(books: [Book]) -> Set<Piece> {
-  claim every piece in result {
-    any book in books { guarantees(book, piece) }
+// Her books, and the pieces that are on the shelf whichever editions they are.
+pub type Holdings { pub readonly books: List<Book>, pub readonly certain: Set<Piece> }
+  claim every piece in @certain {
+    any book in @books { guarantees(book, piece) }
   }
 
-  claim every book in books {
+  claim every book in @books {
     every edition in book.editions {
       every piece in edition.pieces {
-        if guarantees(book, piece) { result.has(piece) }
+        if guarantees(book, piece) { @certain.has(piece) }
       }
     }
   }
+
+pub fn Holdings.new(take books: List<Book>) -> Holdings {
+  claim identical(result.books, old books)
 
   var certain = Set<Piece>()
   for book in books {
@@ -49,7 +52,7 @@ pub fn certain_pieces(books: [Book]) -> Set<Piece> {
     }
   }
 
-  certain
+  Holdings { books, certain }
 }
 
 // `actual` could be what's really on the shelf: it has all of one edition of each sure book.
@@ -61,31 +64,65 @@ spec fn could_be_shelf(actual: Set<Piece>, books: [Book]) -> Bool {
   }
 }
 
-// She's never told that she owns a work, only to find that her copies don't have all of it.
-pub proof fn certain_works_are_there(books: [Book], actual: Set<Piece>, work: Work) {
-  require could_be_shelf(actual, books)
-  claim if is_complete(work, certain_pieces(books)) { is_complete(work, actual) }
+// She has all of the work, whichever editions her books turn out to be.
+pub spec fn always_has(work: Work, books: [Book]) -> Bool {
+  every actual: Set<Piece> {
+    if could_be_shelf(actual, books) { is_complete(work, actual) }
+  }
+}
+
+// One of her books is sure to have the work whole, or each part of one split has such a book.
+pub spec fn plainly_has(work: Work, books: [Book]) -> Bool {
+  (any book in books { guarantees(book, Piece { work: work.id, extent: :whole }) })
+    or any split in work.splits {
+      every number in 1..=split.count {
+        any book in books {
+          guarantees(book, Piece { work: work.id, extent: :part(number, split) })
+        }
+      }
+    }
+}
+
+proof fn certain_works_are_there(holdings: Holdings, actual: Set<Piece>, work: Work) {
+  require could_be_shelf(actual, holdings.books)
+  claim if is_complete(work, holdings.certain) { is_complete(work, actual) }
+
+  prove every piece in holdings.certain {
+    actual.has(piece) or actual.has(Piece { work: piece.work, extent: :whole })
+  }
 }
 
 pub type Status = owned | possible | lacking
 
-// `certain` is the `certain_pieces` of these books.
-pub fn status(work: Work, books: [Book], certain: Set<Piece>) -> Status {
-  claim (result is :owned) == is_complete(work, certain)
+pub fn Holdings.status(self, work: Work) -> Status {
+  claim (result is :owned) == is_complete(work, @certain)
+  claim (result is :owned) == plainly_has(work, @books)
+
+  // She's never told that she owns a work, only to find that her copies don't have all of it.
+  claim if result is :owned { always_has(work, @books) }
 
   // She isn't sent to buy a work that one of her books may have whole.
   claim if result is :lacking {
-    every book in books {
+    every book in @books {
       every edition in book.editions {
         not edition.pieces.has(Piece { work: work.id, extent: :whole })
       }
     }
   }
 
-  if work.is_complete_in(certain) { return :owned }
+  prove every actual: Set<Piece> {
+    if could_be_shelf(actual, @books) and is_complete(work, @certain) { is_complete(work, actual) }
+  } by {
+    certain_works_are_there(self, actual, work)
+  }
+
+  if work.is_complete_in(@certain) { return :owned }
   whole = work.whole()
-  if books.any(book => book.editions.any(edition => edition.pieces.has(whole))) { return :possible }
-  if work.splits.any(split => could_have_every_part(books, work, split)) { return :possible }
+  if @books.any(book => book.editions.any(edition => edition.pieces.has(whole))) {
+    return :possible
+  }
+
+  if work.splits.any(split => could_have_every_part(@books, work, split)) { return :possible }
   :lacking
 }
 

@@ -1,6 +1,8 @@
 import ./samples { Portion, Printed, halves, one_of, printing }
 
-fn owns(books: [Book]) -> Bool { samples.work(0).is_complete_in(certain_pieces(books)) }
+fn status_with(books: [Book]) -> Status { Holdings(books).status(samples.work(0)) }
+
+fn owns(books: [Book]) -> Bool { status_with(books) == :owned }
 
 test "only what's common to a book's possible editions is certain" {
   expect owns([one_of([printing([:whole]), printing([:whole, :abridged])])])
@@ -18,8 +20,6 @@ test "a book that's either the first half or the whole is enough, beside the sec
   expect not owns([either])
   expect owns([either, one_of([printing([:part(2, halves)])])])
 }
-
-fn status_with(books: [Book]) -> Status { status(samples.work(0), books, certain_pieces(books)) }
 
 test "a book that could be either half isn't even possibly the whole" {
   either = one_of([printing([:part(1, halves)]), printing([:part(2, halves)])])

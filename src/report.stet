@@ -16,9 +16,14 @@ data Findings {
 }
 
 fn Findings.new(works: [Work], books: [Book]) -> Findings {
-  certain = ownership.certain_pieces(books)
-  statuses = works.map(work => ownership.status(work, books, certain))
-  Findings { works, certain, statuses, sightings: sightings_by_work(works, books) }
+  holdings = ownership.Holdings(books)
+  statuses = works.map(work => holdings.status(work))
+  Findings {
+    works,
+    certain: holdings.certain,
+    statuses,
+    sightings: sightings_by_work(works, books),
+  }
 }
 
 fn Findings.works_that_are(self, status: Status) -> List<Work> {

@@ -209,7 +209,7 @@ fn divided_novel(count: Int, label: Str = ", Volume") -> Catalog {
 
 fn novel_status(file: Str, catalog: Catalog) -> ownership.Status {
   books = identify(file, catalog).map(entry => entry.book())
-  ownership.status(catalog.works[0], books, ownership.certain_pieces(books))
+  ownership.Holdings(books).status(catalog.works[0])
 }
 
 test "no year or count of copies supplies a missing volume" {
@@ -264,7 +264,7 @@ test "each listed volume counts, whichever word comes before the list" {
   for word in ["vols", "volume", "vol", "Vol.", "v", "part", "pt", "book", "bk", "no.", "#"] {
     line = "Salt Road {word} {list}{ending}"
     books = identify(line, catalog).map(entry => entry.book())
-    parts = ownership.certain_pieces(books)
+    parts = ownership.Holdings(books).certain
       .filter_map(piece => if piece.extent is :part(number, _) { number } else { none })
     expect (line, books.size, parts) == (line, numbers.size, numbers)
   }
