@@ -33,8 +33,18 @@ pub fn Work.part(self, number: Int, split: Split) -> Piece {
 
 // The numbers of the parts that this edition prints, of one split of a work.
 pub fn Edition.parts_of(self, work: Work, split: Split) -> Set<Int> {
+  claim every number: Int {
+    result.has(number) == @pieces.has(Piece { work: work.id, extent: :part(number, split) })
+  }
+
   var numbers = Set<Int>()
   for piece in @pieces {
+    invariant every number: Int {
+      numbers.has(number)
+        == (@pieces.has(Piece { work: work.id, extent: :part(number, split) })
+          and not _rest.has(Piece { work: work.id, extent: :part(number, split) }))
+    }
+
     if piece.work == work.id and piece.extent is :part(number, its_split) and its_split == split {
       numbers.add(number)
     }

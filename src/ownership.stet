@@ -2,6 +2,8 @@
 import ./catalog { Edition, Piece, Split, Work, is_complete }
 import ./volumes
 
+part proofs/ownership
+
 // A book that's sure is exactly one of its editions, though we may not know which. If it isn't
 // sure, its line may stand for any number of them, or for something else.
 pub data Book { line: Int, editions: List<Frozen<Edition>>, is_sure: Bool }
@@ -83,12 +85,29 @@ pub spec fn plainly_has(work: Work, books: [Book]) -> Bool {
     }
 }
 
-proof fn certain_works_are_there(holdings: Holdings, actual: Set<Piece>, work: Work) {
-  require could_be_shelf(actual, holdings.books)
-  claim if is_complete(work, holdings.certain) { is_complete(work, actual) }
+// For each book that's sure, the position of the edition that it turns out to be.
+pub spec data Guess { picks: List<Int> }
 
-  prove every piece in holdings.certain {
-    actual.has(piece) or actual.has(Piece { work: piece.work, extent: :whole })
+spec fn book_has(book: Book, pick: Int?, piece: Piece) -> Bool {
+  any at, edition in book.editions {
+    (pick == at or not book.is_sure) and edition.pieces.has(piece)
+  }
+}
+
+spec fn shelf_has(books: [Book], guess: Guess, piece: Piece) -> Bool {
+  any at, book in books { book_has(book, guess.picks.get(at), piece) }
+}
+
+// She has neither the whole work nor all of its volumes, whichever editions her books turn out to
+// be.
+pub spec fn never_has(work: Work, books: [Book]) -> Bool {
+  every guess: Guess {
+    not shelf_has(books, guess, Piece { work: work.id, extent: :whole })
+      and every split in work.splits {
+        not every number in 1..=split.count {
+          shelf_has(books, guess, Piece { work: work.id, extent: :part(number, split) })
+        }
+      }
   }
 }
 
@@ -101,7 +120,8 @@ pub fn Holdings.status(self, work: Work) -> Status {
   // She's never told that she owns a work, only to find that her copies don't have all of it.
   claim if result is :owned { always_has(work, @books) }
 
-  // She isn't sent to buy a work that one of her books may have whole.
+  // She isn't sent to buy a work that her books may have, whole or in volumes.
+  claim if result is :lacking { never_has(work, @books) }
   claim if result is :lacking {
     every book in @books {
       every edition in book.editions {
@@ -127,17 +147,45 @@ pub fn Holdings.status(self, work: Work) -> Status {
 }
 
 fn could_have_every_part(books: [Book], work: Work, split: Split) -> Bool {
-  var holders = List<volumes.Choices>()
-  for book in books {
-    var choices = volumes.Choices()
-    for edition in book.editions {
-      parts = edition.parts_of(work, split)
-      if not parts.is_empty() { choices.push_unique(parts) }
+  claim result or every guess: Guess {
+    not every number in 1..=split.count {
+      shelf_has(books, guess, Piece { work: work.id, extent: :part(number, split) })
     }
+  }
 
-    if choices.is_empty() { continue }
-    if book.is_sure { holders.push(choices) } else { holders.append(choices.map(parts => [parts])) }
+  holders = books.map(book => book.choices(work, split))
+  prove every guess: Guess {
+    if every number in 1..=split.count {
+      shelf_has(books, guess, Piece { work: work.id, extent: :part(number, split) })
+    } {
+      volumes.gives_all(holders, split.count, reading_of(books, guess, work, split))
+    }
+  } by {
+    guess_is_a_reading(books, holders, guess, work, split)
   }
 
   volumes.could_hold_all(holders, split.count)
+}
+
+// The parts of one split that the book may have together.
+fn Book.choices(self, work: Work, split: Split) -> volumes.Choices {
+  claim stands_for(result, self, work, split)
+
+  var choices = volumes.Choices(), pooled = Set<Int>()
+  for at, edition in @editions {
+    invariant every earlier in @editions[..at] {
+      if @is_sure {
+        (any parts in choices { has_parts_of(parts, earlier.value, work, split) })
+          or has_no_part(earlier.value, work, split)
+      } else {
+        has_parts_of(pooled, earlier.value, work, split)
+      }
+    }
+
+    parts = edition.parts_of(work, split)
+    if parts.is_empty() { continue }
+    if @is_sure { choices.push_unique(parts) } else { pooled.add_all(parts) }
+  }
+
+  if pooled.is_empty() or @is_sure { choices } else { [pooled] }
 }

@@ -36,14 +36,21 @@ type Contents = List<Portion> where it.size <= 3
 type Candidates = List<Contents> where 1 <= it.size <= 3
 type Shelf = List<Candidates> where it.size <= 4
 
+fn of_work_0(contents: [Portion]) -> List<Printed> {
+  contents.map(portion => Printed { work: 0, portion })
+}
+
+fn book_of(candidates: [Contents]) -> Book {
+  one_of(candidates.map(contents => {
+    Frozen.of(Edition { title: "Book", pieces: samples.pieces(of_work_0(contents)) })
+  }))
+}
+
 test "agrees with trying every edition of every book" (shelf: Shelf) {
   var books = List<Book>(), worlds: List<List<Printed>> = [[]]
   for candidates in shelf {
-    editions = candidates.map(contents => contents.map(portion => Printed { work: 0, portion }))
-    worlds = worlds.flat_map(world => editions.map(contents => world + contents))
-    books.push(one_of(editions.map(contents => {
-      Frozen.of(Edition { title: "Book", pieces: samples.pieces(contents) })
-    })))
+    worlds = worlds.flat_map(world => candidates.map(contents => world + of_work_0(contents)))
+    books.push(book_of(candidates))
   }
 
   readable = worlds.count(world => samples.can_read(0, world))
@@ -51,4 +58,19 @@ test "agrees with trying every edition of every book" (shelf: Shelf) {
   expect (found == :lacking) == (readable == 0)
   if found == :owned { expect readable == worlds.size }
   if worlds.size == 1 { expect found != :possible }
+}
+
+test "a book in doubt may supply anything that its editions have, and nothing for certain" (
+  shelf: Shelf,
+  doubtful: Candidates,
+) {
+  var books = List<Book>(), worlds: List<List<Portion>> = [doubtful.flat_map(contents => contents)]
+  for candidates in shelf {
+    worlds = worlds.flat_map(world => candidates.map(contents => world + contents))
+    books.push(book_of(candidates))
+  }
+
+  found = status_with(books + [Book { ..book_of(doubtful), is_sure: false }])
+  expect (found == :lacking) == not worlds.any(world => samples.can_read(0, of_work_0(world)))
+  expect (found == :owned) == owns(books)
 }

@@ -2,26 +2,109 @@
 // enough that each part could be there, since a book that's either volume one or two isn't both.
 import graph
 
+part proofs/volumes
+
 // For each edition that a book could be, the numbers of the parts that it prints.
 pub type Choices = List<Set<Int>>
 
+// For each book, the numbers of the parts that she reads in it.
+pub spec data Reading { parts: List<List<Int>> }
+
+// She reads nothing in the book, or only what one of its editions has.
+pub spec fn offers(choices: Choices, numbers: [Int]) -> Bool {
+  numbers.size == 0 or any parts in choices {
+    every number in numbers { parts.has(number) }
+  }
+}
+
+pub spec fn gives_all(books: [Choices], count: Int, reading: Reading) -> Bool {
+  reading.parts.size == books.size
+    and (every at, choices in books { offers(choices, reading.parts[at]) })
+    and every number in 1..=count {
+      any numbers in reading.parts { numbers.has(number) }
+    }
+}
+
 // The parts are numbered from 1 to `count`.
 pub fn could_hold_all(books: [Choices], count: Int) -> Bool {
-  if most_parts_held(books) < count { return false }
+  claim result or every reading: Reading { not gives_all(books, count, reading) }
+
+  relevant = books.filter(choices => choices.size > 0)
+  prove every reading: Reading {
+    if gives_all(books, count, reading) {
+      gives_all(relevant, count, Reading { parts: in_relevant_books(books, reading.parts) })
+    }
+  } by {
+    other_books_give_nothing(books, reading.parts)
+  }
+
+  search(relevant, count)
+}
+
+fn search(books: [Choices], count: Int) -> Bool {
+  claim result or every reading: Reading { not gives_all(books, count, reading) }
+
+  plentiful = plentiful_parts(books)
+  most = most_parts_held(books, plentiful)
+  prove every reading: Reading {
+    if gives_all(books, count, reading) { count <= most }
+  } by {
+    no_reading_has_more(books, count, reading, plentiful)
+  }
+
+  if most < count { return false }
 
   // That estimate was exact, unless it mixed parts from two editions of one book.
   mixed = books.find_where(choices => choices.size > 1 and choices.any(parts => parts.size > 1))
     else return true
-  books[mixed].any(parts => {
+  for tried, parts in books[mixed] {
+    invariant every reading: Reading {
+      if gives_all(books, count, reading) {
+        every k in 0..tried {
+          not every number in reading.parts[mixed] { books[mixed][k].has(number) }
+        }
+      }
+    }
+
     var decided = copy books
     decided[mixed] = [parts]
-    could_hold_all(decided, count)
-  })
+    prove every reading: Reading {
+      if gives_all(books, count, reading)
+          and every number in reading.parts[mixed] { parts.has(number) } {
+        gives_all(decided, count, reading)
+      }
+    }
+
+    if search(decided, count) { return true }
+  }
+
+  false
 }
 
-// An upper bound, in which each book supplies as many parts as its largest edition has, from any of
-// its editions. It's the flow from a source, through books and then parts, to a sink.
-fn most_parts_held(books: [Choices]) -> Int {
+// An upper bound, whichever parts are called plentiful: all of those, and from each book as many
+// others as one of its editions has.
+fn most_parts_held(books: [Choices], plentiful: Set<Int>) -> Int {
+  claim result == plentiful.size + books.sum(choices => most_scarce(choices, plentiful))
+
+  var total = plentiful.size
+  for choices in books {
+    var most = 0
+    for at, parts in choices {
+      invariant most == most_scarce(choices[..at], plentiful)
+
+      most = max(most, parts.keys().filter(number => not plentiful.has(number)).size)
+    }
+
+    total += most
+  }
+
+  total
+}
+
+// The parts that make that bound tight. They're on the source's side of the narrowest cut in a flow
+// from a source, through books and then parts, to a sink. In it, each book supplies as many parts
+// as its largest edition has, from any of its editions.
+fn plentiful_parts(books: [Choices]) -> Set<Int> {
   source = books.size
   sink = source + 1
   var edges = List<(Int, Int)>(), capacities = List<u32>(), part_nodes = Map<Int, Int>()
@@ -44,7 +127,8 @@ fn most_parts_held(books: [Choices]) -> Int {
 
   network = graph.Network.from_edges(sink + 1 + part_nodes.size, edges)
     else panic("every edge joins two of the nodes")
-  network.max_flow(source, sink, capacities).total
+  flow = network.max_flow(source, sink, capacities)
+  Set.of(part_nodes.keys().filter(part => flow.is_source_side[part_nodes[part]]))
 }
 
 test "one book can't be both volumes, but two can" {
