@@ -4,8 +4,12 @@ import ./catalog { Edition, Piece, Split, Work, WorkId }
 // The works that she lacks.
 pub type Gaps = Map<WorkId, Work>
 
+pub spec fn is_keyed_by_id(gaps: Gaps) -> Bool {
+  every id, work in gaps { id == work.id }
+}
+
 // These suppose that she buys all of the books, apart from any at the position `skipped`.
-spec fn would_hold(
+pub spec fn would_hold(
   piece: Piece,
   held: Set<Piece>,
   books: [Frozen<Edition>],
