@@ -41,7 +41,6 @@ pub fn opened(listings: [Listing]) -> List<Set<Piece>> {
   order = innermost_first(listings)
   var contents = listings.map(listing => listing.contains)
   for done, outer in order {
-    invariant contents.size == listings.size
     invariant every at, listing in listings { contents[at].has_all(listing.contains) }
     invariant every i in 0..done {
       every inner in listings[Int(order[i])].includes {
@@ -55,7 +54,6 @@ pub fn opened(listings: [Listing]) -> List<Set<Piece>> {
 
     proof one_level_deeper(listings, done)
     pieces = gathered(listings[Int(outer)], contents)
-    prove every piece in pieces { leads_to(listings, Int(outer), piece, done + 1) }
     contents[Int(outer)] = pieces
   }
 

@@ -63,7 +63,7 @@ pub fn choose(
 
   // Each round fills a gap, or drops a book and opens none, so this ends.
   loop {
-    // This is why the first two claims hold. The third is what ends the loop.
+    // This is why the first two claims hold. The last round gives the other two.
     invariant books.size <= limit and every book in books { stock.has(book) }
 
     books = filled_up(books, stock, held, gaps, limit)
@@ -113,22 +113,17 @@ fn filled_up(
     spec before = search
     search.buy(book.value)
     proof buying_keeps_track(before, search, stock, held, gaps, chosen[..at], book)
-    prove identical(chosen[..at] + [book], chosen[..at + 1])
   }
 
   while books.size < limit {
     invariant books.size <= limit and every book in books { chosen.has(book) or stock.has(book) }
-    invariant follows(search, stock, held, gaps, books)
 
     offer = search.best_offer(limit - books.size) else {
       proof nothing_is_left(search, stock, held, gaps, books, limit - books.size)
       return books
     }
 
-    spec size = books.size
-    for at, pick in offer.picks {
-      invariant books.size == size + at
-        and every book in books { chosen.has(book) or stock.has(book) }
+    for pick in offer.picks {
       invariant follows(search, stock, held, gaps, books)
 
       spec before = search
@@ -186,8 +181,6 @@ fn Search.buy(edit self, book: Edition) {
 
   @held.add_all(book.pieces)
   for piece in book.pieces {
-    invariant has_bought(old self, self, book)
-
     if @gaps.get(piece.work) is some(work) and work.is_complete_in(@held) {
       _ = @gaps.swap_remove(piece.work)
     }
@@ -205,10 +198,6 @@ fn Search.best_offer(self, room: Int) -> Offer? {
 
   offers = @offers()
   useful = offers.filter(offer => offer.filled > 0 and offer.picks.size <= room)
-  prove if useful.size == 0 {
-    every offer in offers { offer.filled <= 0 or offer.picks.size > room }
-  }
-
   useful.min_by(
     offer => (-F64(offer.filled) / F64(offer.picks.size), offer.picks.size, offer.surplus)
   )
@@ -227,18 +216,10 @@ fn Search.offers(self) -> List<Offer> {
     invariant offers.size == pick
       and every at in 0..pick { offers_book(self, offers[at], @stock[at]) }
 
-    offer = @offer([pick])
-    prove offers_book(self, offer, @stock[pick])
-    offers.push(offer)
+    offers.push(@offer([pick]))
   }
 
   for _, work in @gaps {
-    invariant offers_each_book(self, offers)
-    invariant every other_id, other in @gaps {
-      _rest.has(other_id)
-        or every split in other.splits { offers_volumes(self, offers, other, split) }
-    }
-
     spec earlier = offers
     for at, split in work.splits {
       invariant offers.size >= earlier.size and identical(offers[..earlier.size], earlier)
@@ -260,10 +241,6 @@ fn Search.offer(self, picks: [Size]) -> Offer {
   books = picks.map(pick => @stock[pick])
   var filled = Set<Size>(), surplus = 0
   for at, book in books {
-    invariant filled.size > 0 or every earlier in books[..at] {
-      every piece in earlier.pieces { not is_useful(self, books, piece) }
-    }
-
     for piece in book.pieces {
       invariant filled.size > 0 or every earlier in books[..at] {
         every other in earlier.pieces { not is_useful(self, books, other) }

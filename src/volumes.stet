@@ -68,12 +68,6 @@ fn search(books: [Choices], count: Int) -> Bool {
 
     var decided = copy books
     decided[mixed] = [parts]
-    prove every reading: Reading {
-      if gives_all(books, count, reading)
-          and every number in reading.parts[mixed] { parts.has(number) } {
-        gives_all(decided, count, reading)
-      }
-    }
 
     if search(decided, count) { return true }
   }

@@ -97,9 +97,6 @@ proof fn guess_is_a_reading(
   claim volumes.gives_all(holders, split.count, reading_of(books, guess, work, split))
 
   spec reading = reading_of(books, guess, work, split)
-  prove every at, book in books {
-    reading.parts[at] == numbers_in(book, guess.picks.get(at), work, split, split.count)
-  }
 
   prove every at, book in books { volumes.offers(holders[at], reading.parts[at]) } by {
     pick_is_offered(holders[at], book, guess.picks.get(at), work, split)

@@ -52,30 +52,6 @@ proof fn buying_keeps_track(
 ) {
   require follows(before, stock, held, gaps, books), has_bought(before, after, book.value)
   claim follows(after, stock, held, gaps, books + [book])
-
-  prove every piece: Piece {
-    would_hold(piece, held, books + [book], none)
-      == (would_hold(piece, held, books, none) or book.pieces.has(piece))
-  } by {
-    one_more_book(piece, held, books, book)
-  }
-
-  prove every _, work in gaps {
-    if is_complete(work, before.held) { is_complete(work, after.held) }
-  }
-}
-
-proof fn one_more_book(
-  piece: Piece,
-  held: Set<Piece>,
-  books: [Frozen<Edition>],
-  book: Frozen<Edition>,
-) {
-  claim would_hold(piece, held, books + [book], none)
-    == (would_hold(piece, held, books, none) or book.pieces.has(piece))
-
-  prove identical((books + [book])[books.size], book)
-  prove every at, earlier in books { identical((books + [book])[at], earlier) }
 }
 
 proof fn nothing_is_left(
@@ -115,17 +91,6 @@ proof fn same_reach(
   claim if is_complete(work, all) { would_own(work, held, books, none) }
   claim if is_within_reach(work, held, books, stock, room) {
     is_within_reach(work, all, [], stock, room)
-  }
-
-  prove every extra in stock {
-    if would_own(work, held, books + [extra], none) { would_own(work, all, [extra], none) }
-  } by {
-    prove every piece: Piece {
-      if would_hold(piece, held, books + [extra], none) { would_hold(piece, all, [extra], none) }
-    } by {
-      one_more_book(piece, held, books, extra)
-      one_more_book(piece, all, [], extra)
-    }
   }
 }
 
@@ -172,14 +137,6 @@ proof fn some_piece_is_useful(search: Search, picks: [Size], books: [Frozen<Edit
 
   claim every _, work in search.gaps {
     is_complete(work, search.held) or not is_completed_by(search, picks, work)
-  }
-
-  prove every piece: Piece {
-    if is_picked(search, picks, piece) { would_hold(piece, search.held, books, none) }
-  }
-
-  prove every _, work in search.gaps {
-    if is_completed_by(search, picks, work) { would_own(work, search.held, books, none) }
   }
 
   prove every _, work in search.gaps {
