@@ -24,6 +24,7 @@ pub data Edition {
 }
 
 pub data Catalog { author: Text, works: List<Work>, editions: List<Frozen<Edition>> }
+  where every at, work in works { work.id == at }
 
 pub fn Work.whole(self) -> Piece { Piece { work: @id, extent: :whole } }
 

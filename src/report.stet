@@ -1,46 +1,24 @@
 // Words the findings for the collector and her bookseller.
 import printf
-import ./basket { Gaps }
+import ./basket
 import ./catalog { Catalog, Edition, Extent, Piece, Work }
+import ./findings { Findings }
 import ./names
 import ./ownership { Book, Status }
 import ./shelf { Candidate, Entry }
-import ./suggestions
-
-// What's known of each work. The lists are indexed by its id.
-data Findings {
-  works: [Work],
-  certain: Set<Piece>,
-  statuses: List<Status>,
-  sightings: List<List<Sighting>>,
-}
-
-fn Findings.new(works: [Work], books: [Book]) -> Findings {
-  holdings = ownership.Holdings(books)
-  statuses = works.map(work => holdings.status(work))
-  Findings {
-    works,
-    certain: holdings.certain,
-    statuses,
-    sightings: sightings_by_work(works, books),
-  }
-}
-
-fn Findings.works_that_are(self, status: Status) -> List<Work> {
-  @works.filter(work => @statuses[work.id] == status)
-}
 
 pub fn write(catalog: Catalog, entries: [Entry], max_books: Size) -> Text {
-  findings = Findings(catalog.works, entries.map(entry => entry.book()))
+  findings = Findings(catalog, entries, max_books)
+  sightings = sightings_by_work(catalog.works, findings.holdings.books)
   var lines = summary(catalog, findings.statuses, entries)
   lines.append(section("SHELF", entries.flat_map(entry => entry_lines(entry))))
   for status in Status.all {
     works = findings.works_that_are(status)
-    listed = works.map(work => work_line(work, status, findings.sightings[work.id]))
+    listed = works.map(work => work_line(work, status, sightings[work.id]))
     lines.append(section(title(status), listed))
   }
 
-  lines.append(section("SUGGESTED", findings.suggestion_lines(catalog.editions, max_books)))
+  lines.append(section("SUGGESTED", suggestion_lines(findings, sightings, catalog.editions)))
 
   // Both files may come from someone else, so their text mustn't control the terminal.
   lines.map(line => printf.replace_control_chars(line) + "\n").join("")
@@ -116,7 +94,10 @@ fn caveat(candidate: Candidate) -> Text {
 // A book that has some of a work, or may have.
 data Sighting { line: Int, extent: Extent, is_certain: Bool }
 
-fn sightings_by_work(works: [Work], books: [Book]) -> List<List<Sighting>> {
+// Indexed by a work's id.
+type Sightings = List<List<Sighting>>
+
+fn sightings_by_work(works: [Work], books: [Book]) -> Sightings {
   var sightings = List.filled(works.size, List<Sighting>())
   for book in books {
     var pieces = Set<Piece>()
@@ -159,26 +140,30 @@ fn extent_label(extent: Extent) -> Text {
   }
 }
 
-fn Findings.suggestion_lines(self, editions: [Frozen<Edition>], max_books: Size) -> List<Text> {
-  lacking = @works_that_are(:lacking)
+fn suggestion_lines(
+  findings: Findings,
+  sightings: Sightings,
+  editions: [Frozen<Edition>],
+) -> List<Text> {
+  lacking = findings.works_that_are(:lacking)
   if lacking.is_empty() { return [] }
 
-  gaps: Gaps = Map.of(lacking, work => (work.id, work))
-  books = suggestions.choose(editions, @certain, gaps, max_books)
+  books = findings.suggested
+  certain = findings.holdings.certain
   var lines = List<Text>()
   for at, book in books {
     lines.push("{at + 1}. {names.heading(book.value)}")
-    for line in @purchase_lines(at, books, gaps) { lines.push("    {line}") }
+    for line in purchase_lines(at, findings, sightings) { lines.push("    {line}") }
   }
 
-  left = lacking.filter(work => not basket.completes(work, @certain, books))
+  left = lacking.filter(work => not basket.completes(work, certain, books))
   filled = (lacking.size - left.size).with_commas()
   lines.push("This fills {filled} of {lacking.size.with_noun("gap", "gaps")}.")
 
   stock = editions.filter(edition => edition.is_in_stock)
   var reasons = Map<Text, List<Text>>()
   for work in left {
-    is_on_sale = basket.completes(work, @certain, stock)
+    is_on_sale = basket.completes(work, certain, stock)
     reason = if is_on_sale { "In stock, but needing more books" } else { "Not in stock in full" }
     reasons.get_or_insert(reason, []).push(work.title)
   }
@@ -192,19 +177,21 @@ fn Findings.suggestion_lines(self, editions: [Frozen<Edition>], max_books: Size)
 }
 
 // Says what one suggested book adds, and then what else she'd be paying for.
-fn Findings.purchase_lines(self, at: Size, books: [Frozen<Edition>], gaps: Gaps) -> List<Text> {
-  added = basket.added_by(at, books, @certain, gaps)
+fn purchase_lines(at: Size, findings: Findings, sightings: Sightings) -> List<Text> {
+  books = findings.suggested
+  certain = findings.holdings.certain
+  added = basket.added_by(at, books, certain, findings.gaps)
   var adds = List<Text>(), others = List<Text>()
   for piece in books[at].pieces {
-    work = @works[piece.work]
+    work = findings.works[piece.work]
     label = if piece.extent is :whole {
       work.title
     } else {
       "{work.title} [{extent_label(piece.extent)}]"
     }
 
-    if added.has(work) and piece.extent is not :abridged and not @certain.has(piece) {
-      is_enough = basket.completes(work, @certain, books[at..at + 1])
+    if added.has(work) and piece.extent is not :abridged and not certain.has(piece) {
+      is_enough = basket.completes(work, certain, books[at..at + 1])
       company = if piece.extent is :whole {
         ""
       } else if is_enough {
@@ -213,9 +200,9 @@ fn Findings.purchase_lines(self, at: Size, books: [Frozen<Edition>], gaps: Gaps)
         ", if bought with the other parts suggested here"
       }
 
-      adds.push("adds {label}{company}{@warning(piece)}")
+      adds.push("adds {label}{company}{warning(piece, sightings)}")
     } else {
-      others.push(match @statuses[work.id] {
+      others.push(match findings.statuses[work.id] {
         :owned => "repeats {label}"
         :possible => "may repeat {label}"
         :lacking => "also has {label}"
@@ -227,8 +214,8 @@ fn Findings.purchase_lines(self, at: Size, books: [Frozen<Edition>], gaps: Gaps)
 }
 
 // She may lack a novel and still have this very part, in a book that could be either volume.
-fn Findings.warning(self, piece: Piece) -> Text {
-  seen = @sightings[piece.work].filter(sighting => sighting.extent == piece.extent)
+fn warning(piece: Piece, sightings: Sightings) -> Text {
+  seen = sightings[piece.work].filter(sighting => sighting.extent == piece.extent)
   if seen.is_empty() { return "" }
   " (check {line_numbers(seen.map(sighting => sighting.line))} first, which may have this part)"
 }

@@ -24,6 +24,14 @@ pub fn Entry.is_sure(self) -> Bool {
 }
 
 pub fn Entry.book(self) -> Book {
+  claim result.editions.size == @candidates.size
+    and every at, candidate in @candidates { identical(result.editions[at], candidate.edition) }
+
+  // A few words of a title, or a clue that doesn't fit, make nothing certain.
+  claim result.is_sure
+    == (@candidates.size > 0
+      and every candidate in @candidates { candidate.has_title and candidate.misfits.size == 0 })
+
   editions = @candidates.map(candidate => candidate.edition)
   Book { line: @line.number, editions, is_sure: @is_sure() }
 }
