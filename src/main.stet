@@ -23,6 +23,26 @@ fn complain(exit_code: u8, message: Str) -> u8 {
 }
 
 fn main() -> u8 {
+  // A bibliography with a mistake in it gives no report.
+  claim bibliography.parse never failed or (result == 1 and io.with_stdout never called)
+
+  // The report is on all of the shelf list that was read, and it's printed as it was written.
+  claim before report.write(catalog, entries, _) {
+    any bibliography.parse(_) returned parsed {
+      any io.Reader.read_all(_, _) returned typed {
+        any shelf.identify(list, known) returned identified {
+          list.bytes == typed
+            and identical(known, parsed)
+            and identical(catalog, parsed)
+            and identical(entries, identified)
+        }
+      }
+    }
+  }
+
+  claim result != 0 or bibliography.parse never called or report.write called
+  claim every report.write(_, _, _) returned text { result != 0 or io.printed() == text.bytes }
+
   options = cli.read<Options>("shelfgaps") catch e { return cli.report(e) }
   listing = io.read_text(options.bibliography.path()) catch e { return complain(2, "{e}") }
   typed = io.reader_or_stdin(options.shelf.path()).read_all() catch e { return complain(2, "{e}") }

@@ -4,37 +4,70 @@ import ./basket
 import ./catalog { Catalog, Edition, Extent, Piece, Work }
 import ./findings { Findings }
 import ./names
-import ./ownership { Book, Status }
+import ./ownership { Status }
 import ./shelf { Candidate, Entry }
 
 pub fn write(catalog: Catalog, entries: [Entry], max_books: Size) -> Text {
-  findings = Findings(catalog, entries, max_books)
-  sightings = sightings_by_work(catalog.works, findings.holdings.books)
+  safe_text(report_lines(catalog, entries, Findings(catalog, entries, max_books)))
+}
+
+// Both files may come from someone else, so their text mustn't control the terminal.
+fn safe_text(lines: [Text]) -> Text {
+  claim result.bytes == lines.flat_map(line => printf.replace_control_chars(line).bytes + ['\n'])
+
+  var text = ""
+  for line in lines { text.add(printf.replace_control_chars(line) + "\n") }
+  text
+}
+
+// Somewhere in `lines` is this title, then just these rows, and then a blank line or the end.
+spec fn has_section(lines: [Text], title: Str, rows: [Text]) -> Bool {
+  any at in 0..lines.size { is_section_at(at, lines, title, rows) }
+}
+
+spec fn is_section_at(at: Int, lines: [Text], title: Str, rows: [Text]) -> Bool {
+  end = at + 1 + max(rows.size, 1)
+  0 <= at
+    and end <= lines.size
+    and lines[at] == title
+    and (rows.size > 0 or lines[at + 1] == "  (none)")
+    and (every k, row in rows { lines[at + 1 + k] == "  " + row })
+    and (end == lines.size or lines[end] == "")
+}
+
+fn report_lines(catalog: Catalog, entries: [Entry], findings: Findings) -> List<Text> {
+  claim has_section(result, "SHELF", shelf_rows(entries))
+  claim has_section(result, "OWNED", work_rows(:owned, findings, sightings_by_work(findings)))
+  claim has_section(
+    result,
+    "MIGHT OWN",
+    work_rows(:possible, findings, sightings_by_work(findings)),
+  )
+  claim has_section(result, "LACKING", work_rows(:lacking, findings, sightings_by_work(findings)))
+  claim has_section(
+    result,
+    "SUGGESTED",
+    suggestion_rows(findings, sightings_by_work(findings), catalog.editions),
+  )
+
+  sightings = sightings_by_work(findings)
   var lines = summary(catalog, findings.statuses, entries)
-  lines.append(section("SHELF", entries.flat_map(entry => entry_lines(entry))))
-  for status in Status.all {
-    works = findings.works_that_are(status)
-    listed = works.map(work => work_line(work, status, sightings[work.id]))
-    lines.append(section(title(status), listed))
-  }
-
-  lines.append(section("SUGGESTED", suggestion_lines(findings, sightings, catalog.editions)))
-
-  // Both files may come from someone else, so their text mustn't control the terminal.
-  lines.map(line => printf.replace_control_chars(line) + "\n").join("")
+  add_section(edit lines, "SHELF", shelf_rows(entries))
+  add_section(edit lines, "OWNED", work_rows(:owned, findings, sightings))
+  add_section(edit lines, "MIGHT OWN", work_rows(:possible, findings, sightings))
+  add_section(edit lines, "LACKING", work_rows(:lacking, findings, sightings))
+  add_section(edit lines, "SUGGESTED", suggestion_rows(findings, sightings, catalog.editions))
+  lines
 }
 
-table title(status: Status) -> Str {
-  :owned    => "OWNED"
-  :possible => "MIGHT OWN"
-  :lacking  => "LACKING"
-}
+fn add_section(edit lines: List<Text>, title: Str, rows: [Text]) {
+  claim is_section_at(old lines.size + 1, lines, title, rows)
+  claim lines.size > old lines.size and lines[old lines.size] == ""
+  claim every at, line in old lines { lines[at] == line }
 
-fn section(title: Str, lines: [Text]) -> List<Text> {
-  var all: List<Text> = ["", title]
-  for line in lines { all.push("  {line}") }
-  if lines.is_empty() { all.push("  (none)") }
-  all
+  lines.extend(["", title])
+  for row in rows { lines.push("  {row}") }
+  if rows.is_empty() { lines.push("  (none)") }
 }
 
 fn summary(catalog: Catalog, statuses: [Status], entries: [Entry]) -> List<Text> {
@@ -60,7 +93,42 @@ fn line_numbers(numbers: [Int]) -> Text {
   "{if distinct.size == 1 { "line" } else { "lines" }} {distinct.join(", ")}"
 }
 
+fn shelf_rows(entries: [Entry]) -> List<Text> {
+  claim every entry in entries {
+    any at in 0..result.size { accounts_for(entry, result, at) }
+  }
+
+  var rows = List<Text>()
+  for entry in entries { rows.append(entry_lines(entry)) }
+  rows
+}
+
+// The row at `at` quotes the entry's line, and the next ones say how it was read.
+spec fn accounts_for(entry: Entry, rows: [Text], at: Int) -> Bool {
+  0 <= at
+    and at + max(entry.candidates.size, 1) < rows.size
+    and rows[at].starts_with(signed_decimal(entry.line.number) + ": " + entry.line.text)
+    and (entry.candidates.size > 0 or rows[at + 1] == "    not recognized")
+    and every k, candidate in entry.candidates {
+      names_candidate(rows[at + 1 + k], entry, candidate)
+    }
+}
+
+spec fn names_candidate(row: Str, entry: Entry, candidate: Candidate) -> Bool {
+  verb = if any each in entry.candidates { not each.has_title or each.misfits.size > 0 } {
+    "in doubt, perhaps"
+  } else if entry.candidates.size > 1 {
+    "could be"
+  } else {
+    "is"
+  }
+
+  row.starts_with("    " + verb + " " + candidate.edition.title)
+}
+
 fn entry_lines(entry: Entry) -> List<Text> {
+  claim accounts_for(entry, result, 0)
+
   volume = if entry.volume is some(clue) { " [{clue.label()}]" } else { "" }
   var lines: List<Text> = ["{entry.line.number}: {entry.line.text}{volume}"]
   if entry.candidates.is_empty() { lines.push("    not recognized") }
@@ -97,9 +165,9 @@ data Sighting { line: Int, extent: Extent, is_certain: Bool }
 // Indexed by a work's id.
 type Sightings = List<List<Sighting>>
 
-fn sightings_by_work(works: [Work], books: [Book]) -> Sightings {
-  var sightings = List.filled(works.size, List<Sighting>())
-  for book in books {
+fn sightings_by_work(findings: Findings) -> Sightings {
+  var sightings = List.filled(findings.works.size, List<Sighting>())
+  for book in findings.holdings.books {
     var pieces = Set<Piece>()
     for edition in book.editions { pieces.add_all(edition.pieces) }
     for piece in pieces {
@@ -111,8 +179,18 @@ fn sightings_by_work(works: [Work], books: [Book]) -> Sightings {
   sightings
 }
 
+fn work_rows(status: Status, findings: Findings, sightings: Sightings) -> List<Text> {
+  spec listed = findings.works_that_are(status)
+  claim result.size == listed.size
+    and every at, work in listed { result[at].starts_with(work.title) }
+
+  findings.works_that_are(status).map(work => work_line(work, status, sightings[work.id]))
+}
+
 // Says where a work is, or else what there is of it and which books to look in.
 fn work_line(work: Work, status: Status, sightings: [Sighting]) -> Text {
+  claim result.starts_with(work.title)
+
   var relevant = copy sightings
   if status is :owned {
     relevant.retain(seen => seen.is_certain and seen.extent is not :abridged)
@@ -140,11 +218,13 @@ fn extent_label(extent: Extent) -> Text {
   }
 }
 
-fn suggestion_lines(
+fn suggestion_rows(
   findings: Findings,
   sightings: Sightings,
   editions: [Frozen<Edition>],
 ) -> List<Text> {
+  claim every at, book in findings.suggested { result.has("{at + 1}. {names.heading(book.value)}") }
+
   lacking = findings.works_that_are(:lacking)
   if lacking.is_empty() { return [] }
 

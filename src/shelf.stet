@@ -37,6 +37,13 @@ pub fn Entry.book(self) -> Book {
 }
 
 pub fn identify(file: Str, catalog: Catalog) -> List<Entry> {
+  // No line is dropped, and none is made up.
+  claim every line in lines.meaningful(file) {
+    any entry in result { entry.line == line }
+  }
+
+  claim every entry in result { lines.meaningful(file).has(entry.line) }
+
   editions = catalog.editions.map(edition => Profile(edition, catalog))
   lines.meaningful(file).flat_map(line => identify_line(line, editions, catalog.author))
 }

@@ -220,11 +220,7 @@ fn Search.offers(self) -> List<Offer> {
   }
 
   for _, work in @gaps {
-    spec earlier = offers
-    for at, split in work.splits {
-      invariant offers.size >= earlier.size and identical(offers[..earlier.size], earlier)
-      invariant every done in work.splits[..at] { offers_volumes(self, offers, work, done) }
-
+    for split in work.splits {
       if @missing_volumes(work, split) is some(picks) { offers.push(@offer(picks)) }
     }
   }
