@@ -69,6 +69,12 @@
   volumes, wherever they are on the line.
 - After "vol 1", a number in brackets, or after a slash, a colon or a point, isn't another volume.
   Nor is one that starts the book's title or subtitle, as in "vol 1, Two Sisters".
+- A number that starts a title, a subtitle or a publisher in the bibliography is no volume in a list,
+  or after "Book", "Books", "Part", "No" or "V". So "vols 1-3, Four Square" lists three volumes, and
+  "Pan Books, Seven Keys" lists none. For a name that's only a number, like "Seven", the rest of the
+  line has to fit that book. In the same way, "72, Books of Blood" is no count of books.
+- An "x" and a number from one to nine, with only a space between them, are a count of copies. So
+  "Malcolm X Four Square" is in doubt without its comma.
 - A list that jumps to a number like 12 or 71 only takes it for a volume if the book has that volume.
   Straight after "vols 1", "and" or "to", or in a range like "1-12" that ends by 20, it's also a
   volume if it isn't the book's year. The 02 in "vol 1, 02", "Works II 02" or "Pan Books 02" is

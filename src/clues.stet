@@ -46,6 +46,7 @@ pub type Unclear =
   | expected(Int)  // the same, where a volume is likelier, as in "vols 1 - 71" or "vol 1-12"
   | before_word(Text)  // perhaps a title's, as "2sisters" is for "vol 1, Two Sisters"
   | after_word(Text, Int)  // perhaps a title's last word and a year, as in "Jungle Book 94"
+  | opening(Text)  // the rest of a line, which may start with a name, as in "vol 3, Four Square"
 
 // Reads a title or a name. In one of those, a number goes with any word that follows it.
 pub fn read(text: Str) -> List<Clue> { read_with(text, unclear => unclear is not :before_word(_)) }
@@ -57,7 +58,7 @@ pub fn read_with(text: Str, is_volume: fn(Unclear) -> Bool) -> List<Clue> {
     if read_volumes(tokens[at..], is_volume) is some((volumes, used)) {
       for volume in volumes { clues.push_unique(:volume(volume)) }
       at += used
-    } else if counts_volumes(tokens[at..]) {
+    } else if counts_volumes(tokens[at..], is_volume) {
       // "2 vols" doesn't say which volumes, and mustn't be taken for volume 2.
       clues.push(:word("{tokens[at].text} {tokens[at + 1].text}"))
       at += 2
@@ -95,18 +96,23 @@ fn is_singular(token: Str) -> Bool {
 
 fn is_plural(token: Str) -> Bool { token is "volumes" | "vols" | "parts" | "pts" | "books" }
 
-fn counts_volumes(tokens: [Token]) -> Bool {
+fn counts_volumes(tokens: [Token], is_volume: fn(Unclear) -> Bool) -> Bool {
   [first, second, ..] = tokens else return false
-  small_number(first.text) is not none
-    and (is_plural(second.text) or second.text is "vol" | "volume")
-    and (labeled_number(tokens[1..]) is none
-      or (is_plural(second.text) and is_lone_pair(tokens[2..])))
+  if small_number(first.text) is none { return false }
+  if not (is_plural(second.text) or second.text is "vol" | "volume") { return false }
+
+  // "'72, Books of Blood" counts nothing.
+  if second.text == "books" and starts_name(tokens[1..], is_volume) { return false }
+  labeled_number(tokens[1..]) is none
+    or (is_plural(second.text)
+      and (is_lone_pair(tokens[2..], is_volume) or starts_name(tokens[2..], is_volume)))
 }
 
 // Two digits that start no list, like the year in "2 vols, 72".
-fn is_lone_pair(tokens: [Token]) -> Bool {
+fn is_lone_pair(tokens: [Token], is_volume: fn(Unclear) -> Bool) -> Bool {
   number = small_number(tokens[0].text) else return false
-  is_two_digits(tokens[0].text) and next_numbers(tokens[1..], number) is none
+  is_two_digits(tokens[0].text)
+    and (next_numbers(tokens[1..], number) is none or starts_name(tokens[1..], is_volume))
 }
 
 // Reads "vol 2", "part 1 of 3", "1 of 3", "second volume", "I & II" or "vols 1-3, 5" at the start
@@ -126,6 +132,8 @@ fn read_volumes(tokens: [Token], is_volume: fn(Unclear) -> Bool) -> (List<Volume
         and not is_volume(:after_word(word_for(first.text), numbers[0])) {
       return none
     }
+
+    if may_end_name(first.text) and starts_name(tokens[1..], is_volume) { return none }
 
     while next_numbers(tokens[at..], numbers[numbers.size - 1]) is some((more, used)) {
       if not continues_list(tokens[..at], tokens[at].text, tokens[at + used - 1..], is_volume) {
@@ -158,6 +166,15 @@ fn may_end_title(label: Token, number: Token) -> Bool {
   label.text is "book" | "part" | "no" | "v"
     and is_two_digits(number.text)
     and not number.marks.is_empty()
+}
+
+// As in "Pan Books, Seven Keys" or "The Jungle Book, Four Square".
+fn may_end_name(label: Str) -> Bool { label is "book" | "books" | "part" | "parts" | "no" | "v" }
+
+// Whether a title or a publisher starts here. None starts at the 2 in "1-2" or "v2".
+fn starts_name(tokens: [Token], is_volume: fn(Unclear) -> Bool) -> Bool {
+  not tokens[0].marks.is_empty()
+    and not is_volume(:opening(tokens.map(token => token.marks + token.text).join("")))
 }
 
 // The number after a word like "vol". "Vol. 1 copy" has one, and "Pan Books, 1 copy" has none.
@@ -209,8 +226,9 @@ fn continues_list(list: [Token], link: Str, rest: [Token], is_volume: fn(Unclear
     if not is_volume(if is_likely { :expected(number) } else { :stray(number) }) { return false }
   }
 
+  if link is not "and" | "to" and starts_name(rest, is_volume) { return false }
   if is_promised { return true }
-  if may_be_count(rest) { return false }
+  if may_be_count(rest, is_volume) { return false }
   if not says_one { return true }
 
   // After "vol 1", she may well have gone on to something else, like "I think" or "Two Sisters".
@@ -227,10 +245,10 @@ fn v_means_volume(tokens: [Token]) -> Bool {
 }
 
 // As in "vol 1, 2 vols" or "vol 1 - 2 signed copies", but not "vol 1-2 signed copies".
-fn may_be_count(tokens: [Token]) -> Bool {
+fn may_be_count(tokens: [Token], is_volume: fn(Unclear) -> Bool) -> Bool {
   if tokens[0].marks.is_empty() { return false }
   after = rest_of_phrase(tokens)
-  counts_volumes(tokens)
+  counts_volumes(tokens, is_volume)
     or (after.first() is some(noun) and noun.text == "copy")
     or after.any(token => token.text is "copies" | "paperbacks" | "hardbacks")
 }

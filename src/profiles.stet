@@ -14,6 +14,7 @@ pub type Profile {
   titles: List<List<Char>>,     // short titles, any of which names the edition
   subtitles: List<List<Char>>,  // these do too, and a line may have one beside a short title
   byline: Byline?,              // there if one of those would have been the author's name
+  imprint: List<Char>,          // the first two words of the publisher
   title_words: List<Text>,
   other_words: List<Text>,  // from the publisher, the author and the year
   padded: List<Text>,       // numbers like 07 in the title or the publisher
@@ -55,6 +56,7 @@ pub fn Profile.new(edition: Frozen<Edition>, catalog: Catalog) -> Profile {
     titles: [],
     subtitles: [],
     byline: none,
+    imprint: clues.words(edition.publisher).first_items(2).join("").char_list(),
     title_words,
     other_words: other_words(edition.value, catalog.author),
     padded: (title + clues.read(edition.publisher)).filter_map(clue => copy try clue.padded()),
@@ -175,6 +177,10 @@ data Run { start: Size, end: Size, slips: Int }
 
 // Finds the run of words that spells one of the titles best, and of those the longest.
 fn Profile.find_title(self, typed: Typed, titles: [List<Char>]) -> Run? {
+  @runs_spelling(typed, titles).min_by(run => (run.slips, run.start - run.end))
+}
+
+fn Profile.runs_spelling(self, typed: Typed, titles: [List<Char>]) -> List<Run> {
   var runs = List<Run>()
   for title in titles {
     longest = title.size + typos.allowance(title.size)
@@ -190,7 +196,7 @@ fn Profile.find_title(self, typed: Typed, titles: [List<Char>]) -> Run? {
     }
   }
 
-  runs.min_by(run => (run.slips, run.start - run.end))
+  runs
 }
 
 // How an edition accounts for one clue, from worst to best.
@@ -300,6 +306,23 @@ pub fn Profile.has_word_pair(self, pair: Str) -> Bool {
   }
 
   false
+}
+
+// Whether `rest`, which is the end of `line`, starts with a title of this edition or its publisher.
+pub fn Profile.has_name_starting(self, rest: Typed, line: Typed) -> Bool {
+  @titles.any(name => @opens(name, rest, line))
+    or @subtitles.any(name => @opens(name, rest, line))
+    or @opens(@imprint, rest, line)
+}
+
+fn Profile.opens(self, name: List<Char>, rest: Typed, line: Typed) -> Bool {
+  first = rest.letters[..rest.starts.get(1) else 0]
+  if first.is_empty() or not name.starts_with(first) { return false }
+  if not @runs_spelling(rest, [name]).any(run => run.start == 0) { return false }
+
+  // Any "book 7" spells the title "Seven", and any "2 books" spells "Books".
+  is_accident_prone = name.all(c => c.is_digit()) or name == "books".char_list()
+  not is_accident_prone or (@compare(line) is some(found) and not found.fits.has(:misfit))
 }
 
 // Whether the title has this word, or a volume has it for its number.

@@ -59,8 +59,16 @@ fn identify_line(line: Line, editions: [Profile], author_name: Str) -> List<Entr
   // A heading is no book, even if it happens to spell a title like "Ada" or "March".
   if author.is_whole_line(author_name, text) { return [Entry { line, candidates: [] }] }
 
-  cautious = Typed(clues.read_with(text, _ => false))
-  found = clues.read_with(text, unclear => is_volume(unclear, cautious, editions))
+  // Where names start is settled first, since it takes them to know what the line is about.
+  plain = Typed(clues.read_with(text, _ => false))
+  cautious = Typed(clues.read_with(text, unclear => {
+    unclear is :opening(_) and is_volume(unclear, plain, editions)
+  }))
+
+  found = clues.read_with(text, unclear => {
+    is_volume(unclear, if unclear is :opening(_) { plain } else { cautious }, editions)
+  })
+
   volumes = found.filter(clue => clue is :volume(_))
   if volumes.size < 2 {
     return [Entry { line, candidates: best_matches(Typed(found), editions) }]
@@ -90,6 +98,10 @@ fn is_volume(unclear: Unclear, typed: Typed, editions: [Profile]) -> Bool {
     :before_word(pair) => not editions.any(profile => {
       profile.has_word_pair(pair) and profile.compare(typed) is not none
     })
+    :opening(text) => {
+      rest = Typed(clues.read_with(text, inner => inner is :opening(_)))
+      not editions.any(profile => profile.has_name_starting(rest, typed))
+    }
   }
 }
 

@@ -534,3 +534,75 @@ test "a short year after the author's name is no volume" {
   listing = listing_of([1, 2].map(n => "Ada Marsh, Volume {n} | 2002 | Pan"))
   expect identified("Ada Marsh {each("'02", "02", "2002")}", listing) == "2002 2002?"
 }
+
+test "a publisher that starts with a number never supplies a missing volume" {
+  (publisher, count) = each(("Two Continents", 2), ("Four Square Books", 4), ("V. Gollancz", 5))
+  entries = List.filled_by(count, index => """
+    edition: The Salt Road, Volume {index + 1} | 1971 | {publisher}
+    contains: The Salt Road [part {index + 1} of {count}]
+    """)
+  catalog = bibliography.parse("work: The Salt Road\n{entries.join("\n")}")
+  for link in [" ", ", ", " - ", " ("] {
+    for typed in [publisher, publisher.trim_suffix(" Books"), publisher.replace("a", "o")] {
+      some_volumes = if count == 2 { "vol 1" } else { "vols 1-{count - 1}" }
+      line = "Salt Road {some_volumes}{link}{typed}"
+      expect (line, novel_status(line, catalog)) == (line, :lacking)
+
+      full_set = "Salt Road vols 1-{count}{link}{typed}"
+      expect (full_set, novel_status(full_set, catalog)) == (full_set, :owned)
+    }
+  }
+}
+
+test "a number that starts a title or a publisher is no volume, whatever word comes before it" {
+  (title, publisher, line) = each(
+    ("Seven Keys", "Pan Books", "Pan Books, Seven Keys"),
+    ("I, Robot", "Pan Books", "Pan Books I, Robot"),
+    ("Seven", "Pan Books", "Pan Books, Seven"),
+    ("Works: Two Sisters", "Pan Books", "Pan Books, Two Sisters"),
+    ("Seven Keys", "Four Square Books", "Books: Seven Keys, Four Square"),
+    ("Ten Books on Architecture", "Pan Books", "Pan Books, Ten Books on Architecture"),
+    ("The Four Books", "Pan Books", "Pan Books, The Four Books"),
+    ("The Four Books", "Pan Books", "Pan Books, Four Books"),
+    ("The Four Books", "V. Gollancz", "The Four Books, V. Gollancz"),
+    ("The Four Books", "V. Gollancz", "The Four Books, 72, V. Gollancz"),
+    ("Books of Blood", "Pan Books", "Pan Books, 72, Books of Blood"),
+    ("The Jungle Book", "V. Gollancz", "The Jungle Book, V. Gollancz"),
+    ("Dr. No", "Four Square", "Dr. No Four Square"),
+    ("Henry V", "Seven Stories Press", "Henry V, Seven Stories"),
+    ("The Story of One", "Four Square", "The Story of One - Four Square"),
+  )
+
+  listing = listing_of(["{title} | 1972 | {publisher}"])
+  expect identified("{line}\n{line}, '72", listing) == "1972; 1972"
+}
+
+test "a volume's number is still one if a title or a subtitle only starts like the rest" {
+  headings: List<Text> = [
+    "Works, Volume 1: Two by Sea | 1971 | Pan",
+    "Works II: The Return | 1972 | Pan",
+    "Two | 1973 | Pan",
+    "Twelve | 1974 | Pan",
+  ]
+
+  listing = listing_of(headings)
+  expect identified("Works {each("book two", "Book 2 The Return", "part 2, Pan")}", listing)
+    == "1972"
+  expect identified(
+    "Works {each("vol 1, 2", "book 1, 2", "vols 1-2", "I - II")}, by Ada Marsh",
+    listing,
+  ) == "1971; 1972"
+}
+
+test "a short year beside the word Books neither counts volumes nor starts a list of them" {
+  listing = listing_of(["Books of Blood | 2002 | Sphere", "Seven Keys | 2005 | Pan Books"])
+  expect identified("{each("'02", "02", "Sphere 02")}, Books of Blood", listing) == "2002"
+  expect identified("Pan Books, 05, Seven Keys", listing) == "2005"
+}
+
+test "a count of volumes stays one before a publisher that starts with a number" {
+  volumes = [1, 2].map(n => "Road, Volume {n} | {1970 + n} | Two Continents")
+  listing = listing_of(volumes + ["Books: A Memoir | 1973 | Pan"])
+  expect identified("Road, 2 {each("vols", "books")}, Two Continents", listing) == "1971 1972?"
+  expect identified("Road, 2 books", listing) == "1971 1972?"
+}
