@@ -60,6 +60,8 @@
 - A title with no word but "the", "a" or a volume number can only be given with `=`.
 - A divided novel is only owned if each part of one split is certain. If the books would complete it
   by one split or another, depending on their editions, she might own it.
+- "Condensed" or "Abridged" is part of a title that starts with it, if nothing in the book is
+  abridged. Anywhere else it's a remark, which only fits a book that has an abridgment.
 - A part that's also abridged, as in `[part 1 of 2, abridged]`, is just an abridgment.
 - No two works may share a title, so add something to one, as in "Homecoming (1958)". An edition's
   title can't contain `|`.

@@ -21,6 +21,7 @@ pub type Profile {
   volumes: List<Int>,
   totals: List<Int>,
   is_abridged: Bool,
+  starts_with_remark: Bool,  // as "Condensed Novels" does, though nothing in it is abridged
 }
 
 pub fn Profile.new(edition: Frozen<Edition>, catalog: Catalog) -> Profile {
@@ -51,6 +52,7 @@ pub fn Profile.new(edition: Frozen<Edition>, catalog: Catalog) -> Profile {
 
   // A title's own volume number is the one on the spine.
   is_numbered = not volumes.is_empty()
+  is_abridged = edition.pieces.any(piece => piece.extent is :abridged)
   var profile = Profile {
     edition,
     titles: [],
@@ -62,7 +64,8 @@ pub fn Profile.new(edition: Frozen<Edition>, catalog: Catalog) -> Profile {
     padded: (title + clues.read(edition.publisher)).filter_map(clue => copy try clue.padded()),
     volumes: if is_numbered { volumes } else { part_numbers },
     totals,
-    is_abridged: edition.pieces.any(piece => piece.extent is :abridged),
+    is_abridged,
+    starts_with_remark: title.first() is some(:abridged) and not is_abridged,
   }
 
   [main, ..] = segments else return profile
@@ -180,6 +183,14 @@ fn Profile.find_title(self, typed: Typed, titles: [List<Char>]) -> Run? {
   @runs_spelling(typed, titles).min_by(run => (run.slips, run.start - run.end))
 }
 
+// A remark that starts the title is read as one on the line too, and has to be there.
+fn Profile.find_short_title(self, typed: Typed) -> Run? {
+  run = try @find_title(typed, @titles)
+  if not @starts_with_remark { return run }
+  if typed.clues.get(run.start - 1) is not some(:abridged) { return none }
+  Run { ..run, start: run.start - 1 }
+}
+
 fn Profile.runs_spelling(self, typed: Typed, titles: [List<Char>]) -> List<Run> {
   var runs = List<Run>()
   for title in titles {
@@ -207,7 +218,7 @@ pub data Match { has_title: Bool, fits: List<Fit> }
 
 // Returns none if the line doesn't seem to be about this edition at all.
 pub fn Profile.compare(self, typed: Typed) -> Match? {
-  title = @find_title(typed, @titles)
+  title = @find_short_title(typed)
   subtitle = @find_title(typed, @subtitles)
   byline = if @byline is some(known) { @find_title(typed, known.titles) } else { none }
   if title is not none or subtitle is not none or (byline is not none and @has_full_title(typed)) {

@@ -606,3 +606,11 @@ test "a count of volumes stays one before a publisher that starts with a number"
   expect identified("Road, 2 {each("vols", "books")}, Two Continents", listing) == "1971 1972?"
   expect identified("Road, 2 books", listing) == "1971 1972?"
 }
+
+test "a whole book's title may start with a word for an abridgment" {
+  listing = listing_of(["Condensed Novels: New Burlesques | 1902 | Pan"])
+  expect identified("Condensed Novels\nPan, condensed novles\nNew Burlesques", listing)
+    == "1902; 1902; 1902"
+  expect identified("Novels\nCondensed Novels (abridged)\nNew Burlesques, abridged", listing)
+    == "1902?; 1902?; 1902?"
+}
