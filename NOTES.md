@@ -84,4 +84,4 @@
 - A bare 02 straight after a title may be volume 2 or the year, so "Salt Road 02" could be either
   volume if both are from 2002. A short year that doesn't fit is reported without its zero.
 - Two digits after a title's own "Book", "Part", "No" or "V", as in "The Jungle Book 94", are the year
-  if they're that book's year and it has no such volume.
+  if they're that book's year, unless the line could be about that volume of another title.

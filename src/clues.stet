@@ -120,7 +120,9 @@ fn is_lone_pair(tokens: [Token], is_volume: fn(Unclear) -> Bool) -> Bool {
 fn read_volumes(tokens: [Token], is_volume: fn(Unclear) -> Bool) -> (List<Volume>, Size)? {
   [first, second, ..] = tokens else return none
   var numbers = List<Int>(), at = 2
-  is_bare_list = volume_number(first) == 1 and starts_list(tokens[1..])
+  is_bare_list = volume_number(first) == 1
+    and starts_list(tokens[1..])
+    and not (second.text == "-" and starts_name(tokens[2..], is_volume))
   if is_singular(first.text) or is_plural(first.text) or is_bare_list {
     if is_bare_list { at = 1 }
     numbers.push(if is_bare_list { 1 } else { try labeled_number(tokens) })

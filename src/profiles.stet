@@ -259,7 +259,8 @@ fn Profile.fits(self, typed: Typed, title: Run?) -> List<Fit> {
     if @passes_for_volume(clue) { return :misfit }
     if title is some(run) {
       if run.start <= at < run.end {
-        is_right = run.slips == 0 or (clue.spelling() is some(word) and @title_words.has(word))
+        word = clue.spelling() else return :exact
+        is_right = run.slips == 0 or @title_words.has(word)
         return if is_right { :exact } else { :misspelled }
       }
 

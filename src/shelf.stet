@@ -89,7 +89,11 @@ fn is_volume(unclear: Unclear, typed: Typed, editions: [Profile]) -> Bool {
     :expected(number) => is_volume(:stray(number), typed, editions) or not editions.any(profile => {
       profile.has_short_year(number) and profile.compare(typed) is not none
     })
-    :after_word(word, number) => is_volume(:stray(number), typed, editions)
+    :after_word(word, number) => editions.any(profile => {
+      profile.has_volume(clues.Volume { number })
+        and not profile.has_word(word)
+        and profile.compare(typed) is not none
+    })
       or not editions.any(profile => {
         profile.has_short_year(number)
           and profile.has_word(word)

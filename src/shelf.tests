@@ -1,4 +1,6 @@
+import random
 import ./bibliography
+import ./collectors { Printings }
 
 // Each edition has a year of its own, so that the tests can name it by that.
 const editions = """
@@ -613,4 +615,47 @@ test "a whole book's title may start with a word for an abridgment" {
     == "1902; 1902; 1902"
   expect identified("Novels\nCondensed Novels (abridged)\nNew Burlesques, abridged", listing)
     == "1902?; 1902?; 1902?"
+}
+
+test "a slip in such a title doesn't favor an edition that has an abridgment" {
+  listing = """
+    work: A
+    edition: Condensed Novels | 1901 | Pan
+    contains: A
+    edition: Condensed Novels | 1902 | Ace
+    contains: A [abridged]
+    """
+
+  expect identified("Condensed Novles", listing) == "1901 1902"
+}
+
+test "the year 01 starts no range before a name that starts with a number" {
+  listing = listing_of(["Seven Keys | 2001 | Pan", "Winter Tales | 1901 | Four Square"])
+  expect identified("01 - Seven Keys\nWinter Tales (01) - Four Square", listing) == "2001; 1901"
+}
+
+test "a title keeps its last word before its year, even if it has a volume of that number" {
+  listing = listing_of([1, 2].map(n => "The Jungle Book, Volume {n} | {2003 - n} | Pan"))
+  expect identified("Jungle Book 02\nThe Jungle Book (01), Pan", listing) == "2002 2001; 2002 2001"
+}
+
+test "a line of an edition's true details is one sure book, which could be that edition" (
+  drawn: Printings,
+  seed: u64,
+) {
+  set_time_limit(120s)
+  printings = collectors.with_namesakes(drawn)
+  catalog = bibliography.parse(collectors.listing_of(printings))
+  var rng = random.new(seed)
+  for printing in printings {
+    typed = List.filled_by(4, _ => printing.loose_line(edit rng))
+    entries = identify(typed.join("\n"), catalog)
+    expect entries.map(entry => entry.line.number) == [1, 2, 3, 4]
+    misread = entries.filter(entry => {
+      headings = entry.candidates.map(candidate => names.heading(candidate.edition.value))
+      not entry.is_sure() or not headings.has(printing.heading())
+    })
+
+    expect misread.map(entry => entry.line.text) == []
+  }
 }
