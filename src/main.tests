@@ -1,5 +1,8 @@
 // These tests run the real main on a simulated machine.
+import random
 import server/scenarios { CommandResult, run_command, start_command, write_file }
+import ./collectors { Printing, Printings }
+import ./samples { Printed }
 
 const example_bibliography: [u8] = embed "../examples/bibliography.txt"
 const example_shelf: [u8] = embed "../examples/shelf.txt"
@@ -115,6 +118,8 @@ test "a bibliography with mistakes gives no report" with scenarios {
 test "input that can't be read, and a wrong command line, exit with 2" with scenarios {
   with_tool(() => {
     expect run_command("books x")
+      == CommandResult { exit_code: 2, stderr: "shelfgaps: \"x\": no such file or folder\n" }
+    expect run_command("x shelf")
       == CommandResult { exit_code: 2, stderr: "shelfgaps: \"x\": no such file or folder\n" }
     expect run_command("books -", input: [0xff]).exit_code == 2
     expect run_command("books").exit_code == 2
@@ -735,4 +740,129 @@ test "'02 and 02 fit one volume, and aren't the other" with scenarios {
         This fills 1 of 1 gap.
       """,
   )
+}
+
+test "a suggestion names its split, and the scraps of other gaps that it has" with scenarios {
+  expect_report(
+    """
+      work: Road
+      work: Tide
+      work: Keys
+      edition: Road I | 1971 | Ace
+        contains: Road [part 1 of 2, Ace]
+      edition: Sampler | 1972 | Ace
+        contains: Road [part 2 of 2, Ace]
+        contains: Tide [abridged]
+        contains: Keys
+        stock: 1
+      edition: Keys | 1973 | Pan
+        contains: Keys
+      """,
+    "Road I\nKeys?",
+    """
+      Of 3 works: 0 owned, 1 might be owned, 2 lacking.
+
+      SHELF
+        1: Road I
+            is Road I | 1971 | Ace
+        2: Keys?
+            in doubt, perhaps Keys | 1973 | Pan (doesn't fit: ?)
+
+      OWNED
+        (none)
+
+      MIGHT OWN
+        Keys: perhaps whole on line 2
+
+      LACKING
+        Road: part 1 of 2 (ace) on line 1
+        Tide
+
+      SUGGESTED
+        1. Sampler | 1972 | Ace
+            adds Road [part 2 of 2 (ace)], which completes it
+            also has Tide [abridged]
+            may repeat Keys
+        This fills 1 of 2 gaps.
+        Not in stock in full:
+            Tide
+      """,
+  )
+}
+
+// The rows under a title of the report, without those that are indented below them.
+fn rows_under(title: Str, output: Str) -> List<Text> {
+  section = (output.cut_text("\n\n{title}\n").1 else panic("no such section")).cut_text("\n\n").0
+  section.lines()
+    .filter(row => not row.starts_with("   ") and row != "  (none)")
+    .map(row => copy row.trim())
+}
+
+fn works_under(title: Str, output: Str) -> List<Int> {
+  rows_under(title, output).map(row => {
+    row.trim_prefix("Work ").cut(':').0.to_int() else panic("the row isn't a work")
+  })
+}
+
+fn readable_in(books: [Printing]) -> List<Int> {
+  [0, 1, 2, 3].filter(work => samples.can_read(work, books.flat_map(book => book.contents)))
+}
+
+// A book that she really has, and whether she names it with an equals sign.
+data Shelved { pick: u8, is_exact: Bool }
+
+type Copies = List<Shelved> where it.size <= 5
+
+test "the printed report is true of the books that she really has" (
+  drawn: Printings,
+  copies: Copies,
+  seed: u64,
+) with scenarios {
+  set_time_limit(120s)
+  printings = collectors.with_namesakes(drawn)
+  hers = copies.map(book => printings[Int(book.pick) % printings.size])
+  var rng = random.new(seed), typed = List<Text>()
+  for at, book in hers {
+    typed.push(if copies[at].is_exact { "= {book.heading()}" } else { book.loose_line(edit rng) })
+  }
+
+  with_tool(() => {
+    write_file("books", collectors.listing_of(printings))
+    output = run_command("books - --books 12", input: (typed + ["Moby-Dick"]).join("\n")).stdout
+    quoted = List.filled_by(typed.size, at => "{at + 1}: {typed[at].cut_text("//").0.trim()}")
+    expect rows_under("SHELF", output) == quoted + ["{typed.size + 1}: Moby-Dick"]
+    expect output.contains("Not recognized, so not counted: line {typed.size + 1}.")
+
+    owned = works_under("OWNED", output)
+    possible = works_under("MIGHT OWN", output)
+    lacking = works_under("LACKING", output)
+    expect (owned + possible + lacking).sorted() == [0, 1, 2, 3]
+    expect output.starts_with(
+      "Of 4 works by Ada Marsh: {owned.size} owned, {possible.size} might be owned, {lacking.size}"
+    )
+
+    readable = readable_in(hers)
+    expect owned.all(work => readable.has(work)) and lacking.all(work => not readable.has(work))
+
+    bought = rows_under("SUGGESTED", output).filter_map(row => {
+      copy try printings.first_where(book => row.cut_text(". ").1 == book.heading())
+    })
+
+    gained = readable_in(hers + bought).filter(work => lacking.has(work))
+    expect bought.all(book => book.is_in_stock)
+    if not lacking.is_empty() {
+      // Her books may turn out to have more than is certain, but never less.
+      filled = output.cut_text("This fills ").1?.cut(' ').0.to_int() else panic("no count")
+      expect filled <= gained.size and (filled == 0) == bought.is_empty()
+    }
+
+    if copies.all(book => book.is_exact) {
+      expect owned == readable and possible.is_empty()
+      expect readable_in(hers + bought)
+        == readable_in(hers + printings.filter(book => book.is_in_stock))
+      for at in 0..bought.size {
+        expect readable_in(hers + bought[..at] + bought[at + 1..]) != readable_in(hers + bought)
+      }
+    }
+  })
 }
