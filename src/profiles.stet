@@ -218,6 +218,8 @@ pub data Match { has_title: Bool, fits: List<Fit> }
 
 // Returns none if the line doesn't seem to be about this edition at all.
 pub fn Profile.compare(self, typed: Typed) -> Match? {
+  claim if result is some(found) { found.fits.size == typed.clues.size }
+
   title = @find_short_title(typed)
   subtitle = @find_title(typed, @subtitles)
   byline = if @byline is some(known) { @find_title(typed, known.titles) } else { none }

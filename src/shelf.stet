@@ -126,14 +126,29 @@ fn named_exactly(heading: Str, editions: [Profile]) -> List<Candidate> {
 // An edition is only ruled out by one that fits the line better and nowhere worse. Clues are never
 // weighed against each other, so if the year says one edition and the publisher another, both stay.
 fn best_matches(typed: Typed, editions: [Profile]) -> List<Candidate> {
+  // An edition that has the title, and that accounts exactly for every clue, is never ruled out.
+  claim every profile in editions {
+    if profile.compare(typed) is some(found) and is_perfect(found) {
+      any kept in result {
+        identical(kept.edition, profile.edition) and kept.has_title and kept.misfits.size == 0
+      }
+    }
+  }
+
   matches = editions.filter_map(profile => some((profile.edition, try profile.compare(typed))))
   rivals = Set.of(matches.map(((_, found)) => found))
-  matches
-    .filter(((_, found)) => not rivals.any(rival => rules_out(rival, found)))
-    .map(((edition, found)) => candidate(edition, found, typed))
+  prove every rival in rivals { rival.fits.size == typed.clues.size }
+  best = matches.filter(((_, found)) => not rivals.any(rival => rules_out(rival, found)))
+  best.map(((edition, found)) => candidate(edition, found, typed))
+}
+
+spec fn is_perfect(found: Match) -> Bool {
+  found.has_title and every fit in found.fits { fit is :exact }
 }
 
 fn rules_out(rival: Match, found: Match) -> Bool {
+  claim if is_perfect(found) and rival.fits.size == found.fits.size { not result }
+
   if rival == found or (found.has_title and not rival.has_title) { return false }
   for at, fit in found.fits {
     if Int(rival.fits[at]) < Int(fit) { return false }
@@ -143,6 +158,9 @@ fn rules_out(rival: Match, found: Match) -> Bool {
 }
 
 fn candidate(edition: Frozen<Edition>, found: Match, typed: Typed) -> Candidate {
+  claim identical(result.edition, edition) and result.has_title == found.has_title
+  claim (result.misfits.size == 0) == every fit in found.fits { fit is not :misfit }
+
   var misfits = List<Clue>()
   for at, fit in found.fits {
     if fit is :misfit { misfits.push(typed.clues[at]) }
