@@ -790,6 +790,51 @@ test "a suggestion names its split, and the scraps of other gaps that it has" wi
   )
 }
 
+const mixed_volumes = """
+  work: Road
+  edition: Road I | 1971 | Pan
+    contains: Road [part 1 of 3]
+  edition: Road | 1972 | Ace
+    contains: Road
+  edition: Sampler | 1973 | Pan
+    contains: Road [part 1 of 3]
+    contains: Road [abridged]
+    contains: Road [part 2 of 3]
+    stock: 1
+  edition: Road III | 1974 | Pan
+    contains: Road [part 3 of 3]
+    stock: 1
+  """
+
+test "an abridgment, or a part that she has, is never what a book adds" with scenarios {
+  with_tool(() => {
+    write_file("books", mixed_volumes)
+    expect report_for("Road I").contains("""
+        1. Sampler | 1973 | Pan
+            adds Road [part 2 of 3], if bought with the other parts suggested here
+            also has Road [part 1 of 3]
+            also has Road [abridged]
+        2. Road III | 1974 | Pan
+      """)
+  })
+}
+
+test "a novel is in stock if the volumes that she lacks are" with scenarios {
+  with_tool(() => {
+    write_file("books", mixed_volumes.replace("2 of 3]\n  stock: 1", "2 of 3]"))
+    expect run_command("books - --books 0", input: each("Sampler", "Road I\nSampler")).stdout
+      .ends_with("In stock, but needing more books:\n      Road\n")
+    expect report_for("Road I").ends_with("Not in stock in full:\n      Road\n")
+  })
+}
+
+test "a work that she has whole isn't also listed by its parts" with scenarios {
+  with_tool(() => {
+    write_file("books", mixed_volumes)
+    expect report_for("Sampler\nRoad, Ace").contains("OWNED\n  Road: whole on line 2\n")
+  })
+}
+
 // The rows under a title of the report, without those that are indented below them.
 fn rows_under(title: Str, output: Str) -> List<Text> {
   section = (output.cut_text("\n\n{title}\n").1 else panic("no such section")).cut_text("\n\n").0

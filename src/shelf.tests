@@ -85,6 +85,15 @@ test "a list's numbers aren't volumes" {
   expect identified("1. Salt Road, Pan\n2) Salt Road, Pan") == "1962 1963; 1962 1963"
 }
 
+test "a year at the start of a line isn't a list's number" {
+  expect identified("1952. Winter Tales\n1999) Winter Tales") == "1952; 1951 1952 1953?"
+}
+
+test "a collection is abridged if anything in it is" {
+  listing = "work: A\nwork: B\nedition: Tales | 1960 | Pan\ncontains: A\ncontains: B [abridged]"
+  expect identified("Tales, abridged\nTales, unabridged", listing) == "1960; 1960?"
+}
+
 test "an equals sign names one edition exactly" {
   expect identified("= the salt road | 1961 | gollancz") == "1961"
   expect identified("= Salt Road | 1961 | Gollancz\n= Winter Tales") == "?; ?"

@@ -13,3 +13,11 @@ code=0
 "$PROGRAM" "$examples/shelf.txt" "$examples/bibliography.txt" > out 2> err || code=$?
 [ "$code" = 1 ] && [ ! -s out ] || { echo "swapped files gave exit code $code"; exit 1; }
 grep -q 'shelf.txt:1: expected' err
+
+# A report that can't be written mustn't pass for a whole one.
+if [ -c /dev/full ]; then
+  code=0
+  "$PROGRAM" "$examples/bibliography.txt" "$examples/shelf.txt" > /dev/full 2> err || code=$?
+  [ "$code" = 3 ] || { echo "a full disk gave exit code $code"; exit 1; }
+  grep -q 'the report is incomplete' err
+fi
