@@ -1,7 +1,7 @@
 // All that the report says of her works and of what to buy, before it's put into words.
 import ./basket { Gaps, would_own }
 import ./catalog { Catalog, Edition, Work }
-import ./ownership { Holdings, Status, always_has, never_has, plainly_has }
+import ./ownership { Holdings, Status, always_has, may_have_some, never_has, plainly_has }
 import ./shelf { Entry }
 import ./suggestions { is_within_reach }
 
@@ -36,6 +36,7 @@ pub spec fn is_fair(status: Status, work: Work, holdings: Holdings) -> Bool {
   match status {
     :owned => always_has(work, holdings.books) and plainly_has(work, holdings.books)
     :possible => not plainly_has(work, holdings.books)
+      and any book in holdings.books { may_have_some(book, work) }
     :lacking => never_has(work, holdings.books) and not plainly_has(work, holdings.books)
   }
 }

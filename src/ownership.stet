@@ -111,6 +111,13 @@ pub spec fn never_has(work: Work, books: [Book]) -> Bool {
   }
 }
 
+// One of the editions that the book could be has the work whole, or a part of it.
+pub spec fn may_have_some(book: Book, work: Work) -> Bool {
+  any edition in book.editions {
+    any piece in edition.pieces { piece.work == work.id and piece.extent is not :abridged }
+  }
+}
+
 pub type Status = owned | possible | lacking
 
 pub fn Holdings.status(self, work: Work) -> Status {
@@ -128,6 +135,11 @@ pub fn Holdings.status(self, work: Work) -> Status {
         not edition.pieces.has(Piece { work: work.id, extent: :whole })
       }
     }
+  }
+
+  // Nor is she put off one of which they can only have abridgments, or nothing.
+  claim if result is :possible {
+    any book in @books { may_have_some(book, work) }
   }
 
   prove every actual: Set<Piece> {
@@ -153,6 +165,10 @@ fn could_have_every_part(books: [Book], work: Work, split: Split) -> Bool {
     }
   }
 
+  claim if result {
+    any book in books { may_have_some(book, work) }
+  }
+
   holders = books.map(book => book.choices(work, split))
   prove every guess: Guess {
     if every number in 1..=split.count {
@@ -170,6 +186,7 @@ fn could_have_every_part(books: [Book], work: Work, split: Split) -> Bool {
 // The parts of one split that the book may have together.
 fn Book.choices(self, work: Work, split: Split) -> volumes.Choices {
   claim stands_for(result, self, work, split)
+  claim result.size == 0 or may_have_some(self, work)
 
   var choices = volumes.Choices(), pooled = Set<Int>()
   for at, edition in @editions {
@@ -184,6 +201,7 @@ fn Book.choices(self, work: Work, split: Split) -> volumes.Choices {
 
     parts = edition.parts_of(work, split)
     if parts.is_empty() { continue }
+    prove edition.pieces.has(Piece { work: work.id, extent: :part(parts.keys()[0], split) })
     if @is_sure { choices.push_unique(parts) } else { pooled.add_all(parts) }
   }
 

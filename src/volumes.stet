@@ -28,6 +28,9 @@ pub spec fn gives_all(books: [Choices], count: Int, reading: Reading) -> Bool {
 // The parts are numbered from 1 to `count`.
 pub fn could_hold_all(books: [Choices], count: Int) -> Bool {
   claim result or every reading: Reading { not gives_all(books, count, reading) }
+  claim if result and count > 0 {
+    any choices in books { choices.size > 0 }
+  }
 
   relevant = books.filter(choices => choices.size > 0)
   prove every reading: Reading {
@@ -38,7 +41,7 @@ pub fn could_hold_all(books: [Choices], count: Int) -> Bool {
     other_books_give_nothing(books, reading.parts)
   }
 
-  search(relevant, count)
+  if relevant.is_empty() { count < 1 } else { search(relevant, count) }
 }
 
 fn search(books: [Choices], count: Int) -> Bool {
