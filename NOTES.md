@@ -7,6 +7,8 @@
   a short title of "Le Guin: Stories". A hyphenated "Marsh-Lee" is one word.
 - **Is `vol 01, 02` two volumes if the book is from 2002?** We say yes, as `vol 11, 12` is for a book
   of 2012. She can write `'02` for the year.
+- **Is "vol 1, 2 Stories" two volumes if some book is called "Two Stories"?** We say no, since one
+  volume too few can't make a novel hers. She can write `vols 1-2` or `vols 1 & 2`.
 
 ## Rules that must always hold
 1. I'm only told that I own a work if I have it whichever editions my books turn out to be.
@@ -71,10 +73,12 @@
   volumes, wherever they are on the line.
 - After "vol 1", a number in brackets, or after a slash, a colon or a point, isn't another volume.
   Nor is one that starts the book's title or subtitle, as in "vol 1, Two Sisters".
-- A number that starts a title, a subtitle or a publisher in the bibliography is no volume in a list,
-  or after "Book", "Books", "Part", "No" or "V". So "vols 1-3, Four Square" lists three volumes, and
-  "Pan Books, Seven Keys" lists none. For a name that's only a number, like "Seven", the rest of the
-  line has to fit that book. In the same way, "72, Books of Blood" is no count of books.
+- A number that starts a title, a subtitle or a publisher in the bibliography is no volume after
+  "Book", "Books", "Part", "No" or "V", so "Pan Books, Seven Keys" lists none. Nor does it continue a
+  list, unless it follows "and" or "to", or has no space before it, as in "1-2". In the same way,
+  "72, Books of Blood" is no count of books.
+- That only holds for a name that's all numbers, like "Seven", if the rest of the line fits its book.
+  "The Four Books, 10/18" is read as two volumes, even if 10/18 published it.
 - An "x" and a number from one to nine, with only a space between them, are a count of copies. So
   "Malcolm X Four Square" is in doubt without its comma.
 - A list that jumps to a number like 12 or 71 only takes it for a volume if the book has that volume.

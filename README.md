@@ -71,6 +71,7 @@ A year may be all four digits or the last two, as in `2007`, `'07` or `07`. A lo
 
 A line may list several volumes, as in `vol. 1-3`, `part 1, 2` or `vols I & II`, and each of them
 counts. A year or a count of copies is no volume, so `vol 1, '71` and `vol 1 - 2 copies` list one.
+Nor is the start of a title or a publisher, so `vols 1-3, Four Square` lists three.
 
 A line that starts with `=` names one edition exactly. The report says how it read each line:
 
@@ -83,24 +84,61 @@ A line that starts with `=` names one edition exactly. The report says how it re
 
 ## What's proved, and what's only tested
 
-Proved, given the editions that each book could be and what each edition contains:
+### Proved
 
-- A work that counts as owned is all there, whichever of those editions the books turn out to be.
+These are proved of the lines that the report prints, given the editions that each book could be,
+what each edition contains, and the ways in which each work has been split:
+
+- A work under OWNED is all there, whichever of those editions the books turn out to be. A work is
+  listed there if one book is sure to have it whole, or if each part of one split has such a book.
 - A work is only complete if it's there whole, or in every part of one split. No number of
   abridgments and copies of a single part makes it so.
-- A work that's whole in any edition that one of her books could be never counts as lacking.
-- There are no more suggestions than were asked for, and each is in stock. Leaving out any one of
-  them would leave a gap open that they fill together.
+- No choice of those editions gives her a work under LACKING, whole or in volumes that add up.
+- A work is only under MIGHT OWN if one of those editions has it whole, or has a part of it. Every
+  work is under one of the three titles.
+- Each book that's chosen for her is listed under SUGGESTED, and is in stock. Leaving out any one of
+  them would leave open a gap that they fill together. The gaps are just the works under LACKING,
+  and the books are added to what she certainly has.
+- The suggestions keep to their limit. While there's room for another, no one book in stock would
+  fill another gap. While there's room for all of a novel's volumes, it's only left a gap if she'd
+  lack a volume that isn't in stock.
+- Each line that's found on the shelf list is quoted under SHELF with its number, and then has
+  "not recognized" or the title of each edition that it could be.
 
-Only tested:
+These are proved too:
 
-- Reading the bibliography, opening omnibuses, and identifying the books from the shelf's lines,
-  which includes subtitles, the author's name, short years, and telling volumes from years and counts
-  of copies.
-- Whether uncertain volumes could add up to a novel, which is compared with trying every case.
-- That the gaps given to the suggestions are the works that she lacks, and that the suggestions fill
-  every gap that the stock can, if enough books are allowed. With fewer, the book that fills most is
-  taken first, which isn't always the best possible set.
-- The wording of the report.
+- An omnibus has all that's in the editions that it includes, at any depth, and nothing from any
+  other. This starts from the editions that its `includes` lines were found to name.
+- An edition that's found to have a line's title, and to fit all of its clues exactly, is never
+  ruled out by another. A book isn't sure if one of its editions lacks the title or has a misfit.
+- If a mistake is found in the bibliography, no report is printed and the exit code is 1. A run that
+  reads the bibliography and exits with 0 has printed the whole report, on all of the shelf list.
+
+The proofs are about runs that finish, and don't rule out a crash or an endless loop.
+
+### Checked on every run
+
+- Each work's id is its position in the catalog, and each included edition is in the list. The
+  program would stop if they weren't.
+
+### Only tested
+
+- Reading the bibliography, which includes finding its mistakes and their lines, the splits of each
+  work, and the edition that an `includes` line names. Drawn nests of omnibuses are compared with a
+  plain model.
+- Cutting the shelf list into lines, and leaving out blanks and notes.
+- Finding a line's title and fitting its clues, which includes subtitles, the author's name, short
+  years, and telling volumes from years, counts of copies and names. Loose lines are made from the
+  true details of drawn editions, and each has to be a sure book that could be its edition.
+- That a novel is only under MIGHT OWN if her volumes really could add up to it, which is compared
+  with trying every case.
+- That `--books` is the limit, and that the suggestions fill every gap that the stock can if enough
+  books are allowed. With fewer, the book that fills most is taken first, which isn't always the
+  best possible set.
+- The one line of `report.write` that hands the findings to the wording, and that to the escaping of
+  control characters.
+- The rest of the report: its counts, the lines on which it finds each work, what each suggestion
+  adds or repeats, and the gaps that are left. Whole reports are compared with the real books of
+  drawn collectors.
 
 A bibliography of 6,500 works in 4,000 editions, with a shelf of 1,200 books, takes a few seconds.
