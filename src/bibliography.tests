@@ -250,3 +250,25 @@ test "omnibuses may be nested very deeply" {
   catalog = parse("work: A\n{outer.join("")}edition: 2000 | n.d. | Pan\ncontains: A")
   expect catalog.editions.all(edition => edition.pieces.keys() == [catalog.works[0].whole()])
 }
+
+test "the halves of an abridged edition don't make the novel" {
+  catalog = parse("""
+    work: Road
+    edition: Road | 1971 | Ace
+      contains: Road [part 1 of 2, Ace abridged]
+      contains: Road [part 2 of 2, Ace abridged]
+    """)
+
+  expect not catalog.works[0].is_complete_in(catalog.editions[0].pieces)
+}
+
+test "an abridgment can't be another title of the whole work" {
+  file = """
+    work: Road
+      also: Caravan [abridged]
+    edition: Road | 1963 | Ace
+      contains: Road
+    """
+
+  expect mistakes_in(file) == [`2: "[abridged]" belongs on a "contains:" line, and not in a title`]
+}
