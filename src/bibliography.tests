@@ -272,3 +272,33 @@ test "an abridgment can't be another title of the whole work" {
 
   expect mistakes_in(file) == [`2: "[abridged]" belongs on a "contains:" line, and not in a title`]
 }
+
+test "an edition that's marked as abridged or as one part never has the whole work" {
+  word = each("abridged", "Abr.", "abridgment", "abridgement", "CONDENSED")
+  form = each(
+    "[@]",
+    "[part 1 of 2]",
+    "[@, part # of 2]",
+    "[part # of 2 @]",
+    "[part # of 2, @]",
+    "[part # of 2, @ edition]",
+    "[part # of 2, Ace @]",
+    "[part # of 2, Ace, @]",
+    "[part # of 2, Ace (@)]",
+    "[part # of 2, Ace; @]",
+  ).replace("@", word)
+
+  marked = ["1", "2"].map(number => "Caravan {form.replace("#", number)}")
+  contents = marked.map(title => "contains: {title}").join("\n")
+  headings = [
+    "work: Caravan",
+    "work: Caravan\nalso: {marked[0]}\nalso: {marked[1]}",
+    "work: {marked[0]}\nalso: Caravan",
+  ]
+
+  for heading in headings {
+    file = "{heading}\nedition: Caravan | 1963 | Ace\n{contents}"
+    catalog = parse(file) catch _ { continue }
+    expect (file, catalog.works[0].is_complete_in(catalog.editions[0].pieces)) == (file, false)
+  }
+}
