@@ -64,7 +64,9 @@
   by one split or another, depending on their editions, she might own it.
 - "Condensed" or "Abridged" is part of a title that starts with it, if nothing in the book is
   abridged. Anywhere else it's a remark, which only fits a book that has an abridgment.
-- A part that's also abridged, as in `[part 1 of 2, abridged]`, is just an abridgment.
+- A part that's also abridged, as in `[part 1 of 2, abridged]`, is just an abridgment. So is one whose
+  split has "abridged", "abr.", "abridgment" or "condensed" in its name.
+- A work's title, or an `also`, can't end in `[abridged]` or `[part 1 of 2]`.
 - No two works may share a title, so add something to one, as in "Homecoming (1958)". An edition's
   title can't contain `|`.
 - Of books that fill equally many gaps, the one with the least else in it is suggested, and then the

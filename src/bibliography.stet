@@ -1,6 +1,7 @@
 // Reads the bookseller's bibliography. README.md describes its format.
 import unicode
 import ./catalog { Catalog, Edition, Extent, Piece, Split, Work, WorkId }
+import ./clues
 import ./lines
 import ./names
 import ./omnibuses
@@ -109,6 +110,12 @@ fn Reader.read_detail(edit self, kind: Str, detail: Field) {
 }
 
 fn Reader.add_title(edit self, field: Field, id: WorkId) {
+  // Otherwise a "contains:" line with these brackets would name the whole work.
+  if field.value.cut_last('[').1 is some(bracketed)
+      and (parse_extent(bracketed) is not none or clues.read(bracketed).has(:abridged)) {
+    fail field.mistake("\"[{bracketed}\" belongs on a \"contains:\" line, and not in a title")
+  }
+
   key = names.key(field.value)
   if @work_ids.get(key) is some(other) and other != id {
     fail field.mistake("\"{field.value}\" is already a title of the work \"{@works[other].title}\"")
@@ -167,6 +174,7 @@ fn parse_extent(text: Str) -> Extent? {
   number = try first.to_int()
   count = try second.to_int()
   if count < 2 or not 1 <= number <= count { return none }
+  if clues.read(name else "").has(:abridged) { return :abridged }
   :part(number, Split { count, name: (name else "").trim() })
 }
 
