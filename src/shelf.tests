@@ -668,3 +668,16 @@ test "a line of an edition's true details is one sure book, which could be that 
     expect misread.map(entry => entry.line.text) == []
   }
 }
+
+test "a price after two volumes isn't the third" {
+  expect novel_status("Salt Road vols 1-2, £3", divided_novel(3)) == :lacking
+}
+
+test "a price is neither a volume nor a year" {
+  expect identified("Salt Road, £2\nWinter Tales, $52") == "1961 1962 1963 1964?; 1951 1952 1953?"
+}
+
+test "a total or a remark after a list of volumes isn't one more" {
+  list = each("1-2/3", "1-2 (3)", "1-2, 3 ed.", "2-3, one signed")
+  expect novel_status("Salt Road vols {list}", divided_novel(3)) == :lacking
+}
