@@ -681,3 +681,55 @@ test "a total or a remark after a list of volumes isn't one more" {
   list = each("1-2/3", "1-2 (3)", "1-2, 3 ed.", "2-3, one signed")
   expect novel_status("Salt Road vols {list}", divided_novel(3)) == :lacking
 }
+
+// The editions that each book on the line could be.
+fn editions_for(line: Str, catalog: Catalog) -> List<List<Text>> {
+  identify(line, catalog).map(entry => {
+    entry.candidates.map(candidate => names.heading(candidate.edition.value))
+  })
+}
+
+test "a price puts a line in doubt, and changes nothing about which books it could be" {
+  set_time_limit(120s)
+  label = each(", Volume", "")
+  volumes = [1, 2, 3].map(n => "Road{label} {n} | {2000 + n} | Pan Books")
+  catalog = bibliography.parse(listing_of(volumes + ["Road | 1950 | Pan Books"]))
+  price = each("£3", "$ 2", "€1", "3€", "2 €", "£50", "£1.50", "$4.02", "4,50 €", "¥3")
+  for book in ["", " vol 1", " vols 1", " vols 1-2", " I & II", " parts 2, 3", ", Pan Books"] {
+    expected = editions_for("Road{book}", catalog)
+    for link in [" ", ", ", " - ", " (", " & "] {
+      for line in ["Road{book}{link}{price}", "{price}{link}Road{book}"] {
+        expect (line, editions_for(line, catalog)) == (line, expected)
+        expect (line, identify(line, catalog).any(entry => entry.is_sure())) == (line, false)
+      }
+    }
+  }
+}
+
+test "a title may have a price of its own" {
+  listing =
+    listing_of(["The $30,000 Bequest | 1906 | Pan", "Tales and Other £5 Notes | 1907 | Pan"])
+  expect identified("$30,000 Bequest\n30,000 Bequest\nTales & other £5 notes", listing)
+    == "1906; 1906; 1907"
+}
+
+test "no aside adds to a list of volumes, however the list is written" {
+  catalog = divided_novel(4)
+  word = each("vol", "vols", "Volumes", "parts", "books", "#")
+  for list in ["2-3", "2, 3", "2 & 3", "II and III", "two to three"] {
+    for aside in [
+      "/4", " (4)", " [4]", ": 4", ", 4/6", ", 4.50", ", 4 ed.", ", 1 signed", ", I think",
+    ] {
+      // The 3/4 in "vol 2, 3/4" is a price, as the 2/6 in "vol 1, 2/6" is.
+      if list == "2, 3" and aside == "/4" { continue }
+      line = "Salt Road {word} {list}{aside}"
+      listed = identify(line, catalog).filter_map(entry => entry.volume?.label())
+      expect (line, listed) == (line, ["volume 2", "volume 3"])
+    }
+  }
+}
+
+test "a list may have any punctuation that it keeps to" {
+  list = each("1/2/3", "1. 2. 3.", "(1) (2) (3)", "1; 2; 3", "3, 2, 1", "2, 3, 1 Pan")
+  expect novel_status("Salt Road vols {list}", divided_novel(3)) == :owned
+}
