@@ -73,8 +73,11 @@
   one that's first in the bibliography.
 - A year with an apostrophe, like '02, and a count, like "2 copies", "1 copy" or "x2", are never
   volumes, wherever they are on the line.
-- After "vol 1", a number in brackets, or after a slash, a colon or a point, isn't another volume.
-  Nor is one that starts the book's title or subtitle, as in "vol 1, Two Sisters".
+- A price in £, $, € or ¥ is never a volume or a year. It puts the line in doubt, as any remark does.
+- After "vol 1" or "vols 1-2", a number in brackets, or after a slash, a colon or a point, isn't
+  another volume, unless the whole list is written that way, as in "vols 1/2/3". Nor is the last
+  number in "vol 1, 2 ed.", "vols 2-3, 1 signed" or "vols 2-3, I think", or one that starts the
+  book's title or subtitle, as in "vol 1, Two Sisters".
 - A number that starts a title, a subtitle or a publisher in the bibliography is no volume after
   "Book", "Books", "Part", "No" or "V", so "Pan Books, Seven Keys" lists none. Nor does it continue a
   list, unless it follows "and" or "to", or has no space before it, as in "1-2". In the same way,

@@ -5,14 +5,21 @@ import ./tokens { Token, is_digits, is_padded, is_two_digits, ordinal, small_num
 
 pub data Volume { number: Int, total: Int? = none }
 
-// A word is in lower case with no accents, and a small number is a word in digits. A short
-// year or a count of copies is a word too, except that it can never be a volume's number. A number
+// A word is in lower case with no accents, and a small number is a word in digits. A short year, a
+// count of copies or a price is a word too, except that it can never be a volume's number. A number
 // like 07 keeps its zero here, but is spelled without it.
-pub type Clue = word(Text) | year_or_count(Text) | volume(Volume) | abridged | unabridged | question
+pub type Clue =
+  | word(Text)
+  | year_or_count(Text)
+  | price(Text)
+  | volume(Volume)
+  | abridged
+  | unabridged
+  | question
 
 pub fn Clue.spelling(self) -> Str? {
   match self {
-    :word(word) | :year_or_count(word) => unpadded(word)
+    :word(word) | :year_or_count(word) | :price(word) => unpadded(word)
     else => none
   }
 }
@@ -31,7 +38,7 @@ fn unpadded(word: Str) -> Str {
 
 pub fn Clue.label(self) -> Text {
   match self {
-    :word(word) | :year_or_count(word) => unpadded(word)
+    :word(word) | :year_or_count(word) | :price(word) => unpadded(word)
     :volume(Volume { number, total: some(total) }) => "volume {number} of {total}"
     :volume(volume) => "volume {volume.number}"
     :abridged => "abridged"
@@ -79,9 +86,10 @@ fn read_token(token: Token) -> Clue? {
     "abridged" | "abridgment" | "abridgement" | "abr" | "condensed" => :abridged
     "unabridged" => :unabridged
     "?" => :question
-    else => {
-      word = word_for(token.text)
-      if token.is_year_or_count { :year_or_count(word) } else { :word(word) }
+    else => match token.role {
+      :plain => :word(word_for(token.text))
+      :year_or_count => :year_or_count(word_for(token.text))
+      :price => :price(word_for(token.text))
     }
   }
 }
@@ -187,7 +195,7 @@ fn labeled_number(tokens: [Token]) -> Int? {
 }
 
 fn volume_number(token: Token) -> Int? {
-  if token.is_year_or_count { none } else { small_number(token.text) }
+  if token.role is :plain { small_number(token.text) } else { none }
 }
 
 fn starts_list(tokens: [Token]) -> Bool {
@@ -231,12 +239,16 @@ fn continues_list(list: [Token], link: Str, rest: [Token], is_volume: fn(Unclear
   if link is not "and" | "to" and starts_name(rest, is_volume) { return false }
   if is_promised { return true }
   if may_be_count(rest, is_volume) { return false }
-  if not says_one { return true }
 
-  // After "vol 1", she may well have gone on to something else, like "I think" or "Two Sisters".
-  if is_aside(rest) { return false }
+  // "vols 1/2/3" keeps to its punctuation, and "vols 1-2/3" doesn't.
+  is_uniform = rest[0].marks == list[list.size - 1].marks and not has_list_marks(rest[0])
+  if is_aside(rest) and (says_one or not is_uniform) { return false }
+
+  // She may well have gone on to something else, like "I think", "one signed" or "Two Sisters".
   word = next_word(rest) else return true
-  rest[0].text != "i" and is_volume(:before_word("{number}{word}"))
+  if rest[0].text == "i" { return false }
+  is_count = list.size > 2 and number < (small_number(previous) else 0) and is_filler(word)
+  not is_count and (not says_one or is_volume(:before_word("{number}{word}")))
 }
 
 // The second "v" in "v1, v2" isn't five, but the one in "I-V 71" is.
@@ -246,20 +258,28 @@ fn v_means_volume(tokens: [Token]) -> Bool {
   first.text == "v" and (next.marks is "" | "." | ". " or (next.marks == " " and number <= 20))
 }
 
-// As in "vol 1, 2 vols" or "vol 1 - 2 signed copies", but not "vol 1-2 signed copies".
+// As in "vol 1, 2 vols", "vol 1, 2 ed." or "vol 1 - 2 signed copies", but not "vol 1-2 signed
+// copies".
 fn may_be_count(tokens: [Token], is_volume: fn(Unclear) -> Bool) -> Bool {
   if tokens[0].marks.is_empty() { return false }
   after = rest_of_phrase(tokens)
   counts_volumes(tokens, is_volume)
-    or (after.first() is some(noun) and noun.text == "copy")
+    or (after.first() is some(noun) and noun.text is "copy" | "ed" | "edn" | "edition")
     or after.any(token => token.text is "copies" | "paperbacks" | "hardbacks")
 }
 
 // As in "vol 1 (2)", "vol 1/2" or "vol 1, 2.50", whose punctuation isn't a list's.
 fn is_aside(tokens: [Token]) -> Bool {
-  marks = unicode.trim(tokens[0].marks)
-  not (marks.is_empty() or marks.ends_with(",") or marks.ends_with(";"))
-    or (tokens.get(1) is some(next) and next.marks is "." | "/" and is_digits(next.text))
+  if not has_list_marks(tokens[0]) { return true }
+  next = tokens.get(1) else return false
+
+  // The 2 in "vol 1-2/3" ends a range.
+  is_digits(next.text) and (next.marks == "." or (next.marks == "/" and tokens[0].marks != ""))
+}
+
+fn has_list_marks(token: Token) -> Bool {
+  marks = unicode.trim(token.marks)
+  marks.is_empty() or marks.ends_with(",") or marks.ends_with(";")
 }
 
 // The words that follow the first token, up to a number or any punctuation but an initial's.
@@ -279,3 +299,14 @@ fn next_word(tokens: [Token]) -> Text? {
 
   none
 }
+
+// Words that people add to a list of books, and that say nothing about what's in one.
+const filler_list = """
+  paperback pb pbk hardback hardcover hb hbk hc softcover cloth signed inscribed copy used
+  edition ed edn first 1st reprint reprinted printing published publisher publishers pub
+  books press ltd inc co by in with dust jacket dj dustjacket fine good worn novel ex library only teh
+  """
+
+const fillers: Set<Text> = Set.of(filler_list.words().map(word => copy word))
+
+pub fn is_filler(word: Str) -> Bool { fillers.has(word) }

@@ -1,7 +1,7 @@
 // How well one edition accounts for the clues on a shelf line.
 import ./author
 import ./catalog { Catalog, Edition }
-import ./clues { Clue, Volume }
+import ./clues { Clue, Volume, is_filler }
 import ./tokens
 import ./typos
 
@@ -97,7 +97,9 @@ fn title_segments(title: Str) -> List<Segment> {
       segments.push(Segment { follows_and_other: at > 0 })
       for clue in clues.read(stretch) {
         match clue {
-          :word(_) | :year_or_count(_) => segments[segments.size - 1].words.push(clue.label())
+          :word(_) | :year_or_count(_) | :price(_) => {
+            segments[segments.size - 1].words.push(clue.label())
+          }
           :volume(_) => segments.push(Segment {})
           else => segments.push(Segment { follows_and_other: at > 0 })
         }
@@ -278,11 +280,11 @@ fn Profile.fits(self, typed: Typed, title: Run?) -> List<Fit> {
   })
 }
 
-// "Salt Road, 1 copy" and "Salt Road '01" both spell the title "Salt Road I", but only by accident.
+// "Salt Road, 1 copy", "Salt Road '01" and "Salt Road £1" all spell the title "Salt Road I", but
+// only by accident.
 fn Profile.passes_for_volume(self, clue: Clue) -> Bool {
-  :year_or_count(word) = clue else return false
-  @volumes.any(number => "{number}" == clue.label())
-    and not @other_words.has(word)
+  (clue is :price(_) or (clue is :year_or_count(word) and not @other_words.has(word)))
+    and @volumes.any(number => "{number}" == clue.label())
     and not clues.read(@edition.title).has(clue)
 }
 
@@ -302,6 +304,7 @@ fn bare_number(clue: Clue) -> Int? {
 fn Profile.fit(self, clue: Clue) -> Fit {
   is_right = match clue {
     :word(word) | :year_or_count(word) => return @word_fit(@word_in(clue) else word)
+    :price(_) => clues.read(@edition.title).has(clue)
     :volume(volume) => @has_volume(volume)
     :abridged => @is_abridged
     :unabridged => not @is_abridged
@@ -371,12 +374,3 @@ fn Profile.word_fit(self, word: Str) -> Fit {
 
   if is_near { :misspelled } else { :misfit }
 }
-
-// Words that people add to a list of books, and that say nothing about what's in one.
-const fillers: Set<Text> = Set.of(clues.words("""
-  paperback pb pbk hardback hardcover hb hbk hc softcover cloth signed inscribed copy used
-  edition ed edn first 1st reprint reprinted printing published publisher publishers pub
-  books press ltd inc co by in with dust jacket dj dustjacket fine good worn novel ex library only teh
-  """))
-
-fn is_filler(word: Str) -> Bool { fillers.has(word) }

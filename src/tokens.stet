@@ -6,8 +6,11 @@ import unicode
 pub data Token {
   text: Text,
   marks: Text,  // the spaces and other punctuation before it
-  is_year_or_count: Bool = false,
+  role: Role = :plain,
 }
+
+// What the text around a token says that it is. Only a plain number can be a volume's.
+pub type Role = plain | year_or_count | price
 
 pub fn tokenize(text: Str) -> List<Token> {
   var tokens = List<Token>(), marks = "", is_in_word = false, follows_letter = false
@@ -33,10 +36,46 @@ pub fn tokenize(text: Str) -> List<Token> {
   }
 
   for at in 0..tokens.size {
-    tokens[at].is_year_or_count = is_short_year(tokens[at]) or counts_copies(tokens, at)
+    if is_short_year(tokens[at]) or counts_copies(tokens, at) { tokens[at].role = :year_or_count }
   }
 
+  mark_prices(edit tokens, marks)
   tokens
+}
+
+// Marks the figures in "£3", "$1.50" and "4,50 €". `ending` is the marks after the last token.
+fn mark_prices(edit tokens: [Token], ending: Str) {
+  var start = 0
+  for end in 1..=tokens.size {
+    marks = tokens.get(end)?.marks else ending
+    if is_between_figures(tokens, end) and marks is "." | "," { continue }
+
+    has_sign = currencies.any(sign => {
+      is_before = unicode.trim(tokens[start].marks).ends_with(sign)
+        and not (is_between_figures(tokens, start) and leans_back(sign, tokens[start].marks))
+      is_after = unicode.trim(marks).starts_with(sign)
+        and (not is_between_figures(tokens, end) or leans_back(sign, marks))
+      is_before or is_after
+    })
+
+    if has_sign and is_digits(tokens[start].text) {
+      for at in start..end { tokens[at].role = :price }
+    }
+
+    start = end
+  }
+}
+
+const currencies: List<Text> = ["£", "$", "€", "¥"]
+
+// Whether the token at `at` and the one before it are both in digits.
+fn is_between_figures(tokens: [Token], at: Size) -> Bool {
+  0 < at < tokens.size and is_digits(tokens[at - 1].text) and is_digits(tokens[at].text)
+}
+
+// A sign between two figures goes with the second, unless it's as in "3€ 1972" or "3 €, 1972".
+fn leans_back(sign: Str, marks: Str) -> Bool {
+  (marks.starts_with(sign) and marks != sign) or not unicode.trim(marks).ends_with(sign)
 }
 
 fn sign(c: Char) -> Str? {
