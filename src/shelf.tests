@@ -733,3 +733,17 @@ test "a list may have any punctuation that it keeps to" {
   list = each("1/2/3", "1. 2. 3.", "(1) (2) (3)", "1; 2; 3", "3, 2, 1", "2, 3, 1 Pan")
   expect novel_status("Salt Road vols {list}", divided_novel(3)) == :owned
 }
+
+// A bibliography of this author, with one book of this title.
+fn one_book(author: Str, title: Str) -> Text {
+  "author: {author}\nwork: Story\nedition: {title} | 1990 | Pan\ncontains: Story"
+}
+
+test "a surname is no book, even if it isn't just the last word of the name" {
+  (author, surname) = each(
+    ("Kurt Vonnegut Jr.", "Vonnegut"),
+    ("Ursula K. Le Guin", "Le Guin"),
+    ("Marsh, Ada", "Marsh"),
+  )
+  expect identified(surname, one_book(author, "{surname}: Stories")) == "?"
+}
