@@ -747,3 +747,28 @@ test "a surname is no book, even if it isn't just the last word of the name" {
   )
   expect identified(surname, one_book(author, "{surname}: Stories")) == "?"
 }
+
+test "no form of the author's name gives her a book that's headed by any other" {
+  set_time_limit(120s)
+  (authors, forms) = each(
+    (
+      "Kurt Vonnegut Jr.|Kurt Vonnegut, Jr.|Vonnegut, Kurt, Jr|Kurt Vonnegut (1922-2007)",
+      "Vonnegut|Kurt Vonnegut|Kurt Vonnegut, Jr.|Vonnegut Jr",
+    ),
+    ("Ursula K. Le Guin|Le Guin, Ursula K.", "Le Guin|LeGuin|Ursula Le Guin|Ursula K. Le Guin"),
+    ("Walter de la Mare|de la Mare, Walter, 1873-1956", "Mare|de la Mare|Walter de la Mare"),
+    ("Ada Marsh|Marsh, Ada", "Marsh|Ada Marsh"),
+  )
+
+  for author in authors.split('|') {
+    for heading in forms.split('|') {
+      listing = one_book(author, "{heading}: Stories")
+      for line in forms.split('|').list() + [author] {
+        expect (listing, line, identified("{line}\n{line} books", listing))
+          == (listing, line, "?; ?")
+      }
+
+      expect (listing, identified("{heading}: Stories", listing)) == (listing, "1990")
+    }
+  }
+}
