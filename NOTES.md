@@ -3,8 +3,9 @@
 ## Open questions about the spec
 - **Is "The Marsh" the author's name?** "The", "a", "and" and "of" never matter in a title, so we say
   yes, and Ada Marsh's book of that title can only be certain with `=`.
-- **Is a surname of two words the author's name?** We take only the last word, so "Le Guin" is still
-  a short title of "Le Guin: Stories". A hyphenated "Marsh-Lee" is one word.
+- **Is a surname of two full words the author's name?** We can't tell it from a middle name, so the
+  line "Conan Doyle" is still the book "Conan Doyle: Stories". It isn't if the bibliography says
+  `author: Conan Doyle, Arthur`.
 - **Is `vol 01, 02` two volumes if the book is from 2002?** We say yes, as `vol 11, 12` is for a book
   of 2012. She can write `'02` for the year.
 - **Is "vol 1, 2 Stories" two volumes if some book is called "Two Stories"?** We say no, since one
@@ -41,6 +42,8 @@
   "Early Stories" is in doubt for "Nightfall: The Early Stories of Ada Marsh".
 - Any short title but the author's name names its book however plain it is, so "Stories" is "Stories,
   Volume 1".
+- The surname takes in words like "Le", "de la" and "van", and leaves out "Jr." and dates. The
+  bibliography may give it first, as in "Marsh, Ada". A hyphenated "Marsh-Lee" is one word.
 - A line is only the author's name even if it's turned round, has initials or lacks a middle name. It
   isn't recognized, though it may spell a title like "Ada" or "March".
 - A title that starts with the author's name is given in full if all of its words are there in order.

@@ -57,7 +57,7 @@ These are no subtitles, so they never make a book certain:
 - Just a number, the author, the edition's publisher or year, or words like "first edition", unless
   that's the title of a work in the book.
 
-The author's name, or just its last word, is no short title. Where it's all that a title has before
+The author's name, or just the surname, is no short title. Where it's all that a title has before
 its first pause, as in "Ada Marsh: Early Novels", or all of the title:
 
 - The subtitle or the title in full names the book, so `Ada Marsh: Stories` is the book of that title.

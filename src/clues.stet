@@ -302,7 +302,7 @@ fn next_word(tokens: [Token]) -> Text? {
 
 // Words that people add to a list of books, and that say nothing about what's in one.
 const filler_list = """
-  paperback pb pbk hardback hardcover hb hbk hc softcover cloth signed inscribed copy used
+  paperback pb pbk hardback hardcover hb hbk hc softcover cloth signed inscribed copy used jr
   edition ed edn first 1st reprint reprinted printing published publisher publishers pub
   books press ltd inc co by in with dust jacket dj dustjacket fine good worn novel ex library only teh
   """

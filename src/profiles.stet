@@ -53,6 +53,7 @@ pub fn Profile.new(edition: Frozen<Edition>, catalog: Catalog) -> Profile {
   // A title's own volume number is the one on the spine.
   is_numbered = not volumes.is_empty()
   is_abridged = edition.pieces.any(piece => piece.extent is :abridged)
+  names = author.Name(catalog.author).forms
   var profile = Profile {
     edition,
     titles: [],
@@ -60,7 +61,7 @@ pub fn Profile.new(edition: Frozen<Edition>, catalog: Catalog) -> Profile {
     byline: none,
     imprint: clues.words(edition.publisher).first_items(2).join("").char_list(),
     title_words,
-    other_words: other_words(edition.value, catalog.author),
+    other_words: other_words(edition.value, catalog.author) + names.map(name => name.join("")),
     padded: (title + clues.read(edition.publisher)).filter_map(clue => copy try clue.padded()),
     volumes: if is_numbered { volumes } else { part_numbers },
     totals,
@@ -72,7 +73,6 @@ pub fn Profile.new(edition: Frozen<Edition>, catalog: Catalog) -> Profile {
   subtitles = segments[1..]
     .filter(segment => profile.is_subtitle(segment, catalog))
     .map(segment => segment.words)
-  names = author.names(catalog.author)
   profile.titles = run_together(titles.filter(words => not is_byline(words, main.words, names)))
   profile.subtitles = run_together(subtitles.filter(words => not is_name(words, names)))
   bylines = (titles + subtitles).filter(words => is_byline(words, main.words, names))

@@ -1,5 +1,5 @@
 // Identifies the books on a collector's shelf list.
-import ./author
+import ./author { Name }
 import ./catalog { Catalog, Edition }
 import ./clues { Clue, Unclear }
 import ./lines { Line }
@@ -45,10 +45,11 @@ pub fn identify(file: Str, catalog: Catalog) -> List<Entry> {
   claim every entry in result { lines.meaningful(file).has(entry.line) }
 
   editions = catalog.editions.map(edition => Profile(edition, catalog))
-  lines.meaningful(file).flat_map(line => identify_line(line, editions, catalog.author))
+  name = Name(catalog.author)
+  lines.meaningful(file).flat_map(line => identify_line(line, editions, name))
 }
 
-fn identify_line(line: Line, editions: [Profile], author_name: Str) -> List<Entry> {
+fn identify_line(line: Line, editions: [Profile], name: Name) -> List<Entry> {
   claim not result.is_empty() and every entry in result { entry.line == line }
 
   text = without_list_number(line.text)
@@ -57,7 +58,7 @@ fn identify_line(line: Line, editions: [Profile], author_name: Str) -> List<Entr
   }
 
   // A heading is no book, even if it happens to spell a title like "Ada" or "March".
-  if author.is_whole_line(author_name, text) { return [Entry { line, candidates: [] }] }
+  if name.is_whole_line(text) { return [Entry { line, candidates: [] }] }
 
   // Where names start is settled first, since it takes them to know what the line is about.
   plain = Typed(clues.read_with(text, _ => false))
