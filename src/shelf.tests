@@ -772,3 +772,14 @@ test "no form of the author's name gives her a book that's headed by any other" 
     }
   }
 }
+
+test "a heading that has the author's name doesn't spell a title with it" {
+  listing = listing_of(["Ada | 1974 | Pan", "March | 1975 | Pan"])
+  expect identified("Books by Ada Marsh\nMarsh books", listing) == "?; ?"
+}
+
+test "the author's initial is no volume" {
+  catalog = divided_novel(2)
+  expect novel_status("Salt Road, I. Marsh\nSalt Road vol 2", catalog) == :possible
+  expect novel_status("Marsh, I. - Salt Road vols 1-2", catalog) == :owned
+}
