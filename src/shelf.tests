@@ -783,3 +783,39 @@ test "the author's initial is no volume" {
   expect novel_status("Salt Road, I. Marsh\nSalt Road vol 2", catalog) == :possible
   expect novel_status("Marsh, I. - Salt Road vols 1-2", catalog) == :owned
 }
+
+test "adding the author's name to a line changes nothing about its books" {
+  set_time_limit(120s)
+  (author, forms) = each(
+    ("Ida Marsh", "Ida Marsh|Marsh|I. Marsh|Marsh, I.|Marsh, Ida|Ida Mrash"),
+    ("Vera Marsh", "V. Marsh|V.Marsh|Marsh, V."),
+    ("Vera I. Marsh", "V. I. Marsh|Vera I. Marsh|Marsh, V. I."),
+    ("H. G. Marsh-Lee", "HG Marsh-Lee|H.G. Marsh-Lee|Marsh-Lee, HG"),
+  )
+
+  volumes = [1, 2, 3, 4, 5].map(n => "Road{if n < 3 { ", Volume" } else { "" }} {n}")
+  titles = volumes + ["Road", "Ida", "Vera", "March", "I, Robot", "The Marsh King"]
+  catalog = bibliography.parse(
+    listing_of(titles.map(title => "{title} | 1972 | Pan Books")).replace("Ada Marsh", author)
+  )
+
+  books = "Road|Road vol 2|Road vols 2-4|Road II|Road, Pan Books|Ida|Vera 1972|I, Robot|Marsh King"
+    + "|Low Tide|books|Pan"
+  for book in books.split('|') {
+    expected = identify(book, catalog).map(entry => entry.is_sure())
+    for form in forms.split('|') {
+      for line in ["{book}, {form}", "{book} by {form}", "{book} ({form})", "{form} - {book}"] {
+        // This is the name itself, turned round.
+        if (book, form) == ("Ida", "Marsh") and not line.contains(" by ") { continue }
+        expect (line, editions_for(line, catalog)) == (line, editions_for(book, catalog))
+        expect (line, identify(line, catalog).map(entry => entry.is_sure())) == (line, expected)
+      }
+    }
+  }
+}
+
+test "a numeral that's plainly a volume's stays one beside the surname" {
+  expect novel_status("Salt Road vol I. Marsh\nSalt Road II", divided_novel(2)) == :owned
+  expect novel_status("Salt Road, Marsh, I & II", divided_novel(2)) == :owned
+  expect novel_status("Salt Road vols II & I. Marsh", divided_novel(2)) == :owned
+}
