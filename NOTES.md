@@ -45,7 +45,10 @@
 - The surname takes in words like "Le", "de la" and "van", and leaves out "Jr." and dates. The
   bibliography may give it first, as in "Marsh, Ada". A hyphenated "Marsh-Lee" is one word.
 - A line is only the author's name even if it's turned round, has initials or lacks a middle name. It
-  isn't recognized, though it may spell a title like "Ada" or "March".
+  isn't recognized, though it may spell a title like "Ada" or "March". Nor does the name spell such a
+  title on a longer line, like "Books by Ada Marsh". Beside the first name, the surname may have a slip.
+- The author's initial is no volume, so "Salt Road, I. Marsh" could be any of Ida Marsh's volumes. It
+  is one in "vol I. Marsh", "vols II & I. Marsh" and "Marsh, I & II".
 - A title that starts with the author's name is given in full if all of its words are there in order.
   So "Stories by Ada Marsh" is in doubt for "Ada Marsh: Stories". "Ada Marsh, Volume 2" and "Ada Marsh
   II" need their number.

@@ -6,12 +6,13 @@ import ./tokens { Token, is_digits, is_padded, is_two_digits, ordinal, small_num
 pub data Volume { number: Int, total: Int? = none }
 
 // A word is in lower case with no accents, and a small number is a word in digits. A short year, a
-// count of copies or a price is a word too, except that it can never be a volume's number. A number
-// like 07 keeps its zero here, but is spelled without it.
+// count of copies, a price or a part of the author's name is a word too, except that it can never
+// be a volume's number. A number like 07 keeps its zero here, but is spelled without it.
 pub type Clue =
   | word(Text)
   | year_or_count(Text)
   | price(Text)
+  | name(Text)
   | volume(Volume)
   | abridged
   | unabridged
@@ -19,7 +20,7 @@ pub type Clue =
 
 pub fn Clue.spelling(self) -> Str? {
   match self {
-    :word(word) | :year_or_count(word) | :price(word) => unpadded(word)
+    :word(word) | :year_or_count(word) | :price(word) | :name(word) => unpadded(word)
     else => none
   }
 }
@@ -38,7 +39,7 @@ fn unpadded(word: Str) -> Str {
 
 pub fn Clue.label(self) -> Text {
   match self {
-    :word(word) | :year_or_count(word) | :price(word) => unpadded(word)
+    :word(word) | :year_or_count(word) | :price(word) | :name(word) => unpadded(word)
     :volume(Volume { number, total: some(total) }) => "volume {number} of {total}"
     :volume(volume) => "volume {volume.number}"
     :abridged => "abridged"
@@ -56,10 +57,11 @@ pub type Unclear =
   | opening(Text)  // the rest of a line, which may start with a name, as in "vol 3, Four Square"
 
 // Reads a title or a name. In one of those, a number goes with any word that follows it.
-pub fn read(text: Str) -> List<Clue> { read_with(text, unclear => unclear is not :before_word(_)) }
+pub fn read(text: Str) -> List<Clue> {
+  read_with(tokenize(text), unclear => unclear is not :before_word(_))
+}
 
-pub fn read_with(text: Str, is_volume: fn(Unclear) -> Bool) -> List<Clue> {
-  tokens = tokenize(text)
+pub fn read_with(tokens: [Token], is_volume: fn(Unclear) -> Bool) -> List<Clue> {
   var clues = List<Clue>(), at = 0
   while at < tokens.size {
     if read_volumes(tokens[at..], is_volume) is some((volumes, used)) {
@@ -90,6 +92,7 @@ fn read_token(token: Token) -> Clue? {
       :plain => :word(word_for(token.text))
       :year_or_count => :year_or_count(word_for(token.text))
       :price => :price(word_for(token.text))
+      :name => :name(word_for(token.text))
     }
   }
 }
@@ -106,7 +109,7 @@ fn is_plural(token: Str) -> Bool { token is "volumes" | "vols" | "parts" | "pts"
 
 fn counts_volumes(tokens: [Token], is_volume: fn(Unclear) -> Bool) -> Bool {
   [first, second, ..] = tokens else return false
-  if small_number(first.text) is none { return false }
+  if small_number(first.text) is none or first.role is :name { return false }
   if not (is_plural(second.text) or second.text is "vol" | "volume") { return false }
 
   // "'72, Books of Blood" counts nothing.
@@ -127,6 +130,8 @@ fn is_lone_pair(tokens: [Token], is_volume: fn(Unclear) -> Bool) -> Bool {
 // of the tokens. Returns the volumes, and how many tokens they took.
 fn read_volumes(tokens: [Token], is_volume: fn(Unclear) -> Bool) -> (List<Volume>, Size)? {
   [first, second, ..] = tokens else return none
+  if first.role is :name and second.role is :name { return none }  // as in "V. I. Lenin"
+
   var numbers = List<Int>(), at = 2
   is_bare_list = volume_number(first) == 1
     and starts_list(tokens[1..])

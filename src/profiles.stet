@@ -53,7 +53,7 @@ pub fn Profile.new(edition: Frozen<Edition>, catalog: Catalog) -> Profile {
   // A title's own volume number is the one on the spine.
   is_numbered = not volumes.is_empty()
   is_abridged = edition.pieces.any(piece => piece.extent is :abridged)
-  names = author.Name(catalog.author).forms
+  names = author.Name(catalog.author).forms_with(edition.title)
   var profile = Profile {
     edition,
     titles: [],
@@ -97,7 +97,7 @@ fn title_segments(title: Str) -> List<Segment> {
       segments.push(Segment { follows_and_other: at > 0 })
       for clue in clues.read(stretch) {
         match clue {
-          :word(_) | :year_or_count(_) | :price(_) => {
+          :word(_) | :year_or_count(_) | :price(_) | :name(_) => {
             segments[segments.size - 1].words.push(clue.label())
           }
           :volume(_) => segments.push(Segment {})
@@ -182,12 +182,21 @@ data Run { start: Size, end: Size, slips: Int }
 
 // Finds the run of words that spells one of the titles best, and of those the longest.
 fn Profile.find_title(self, typed: Typed, titles: [List<Char>]) -> Run? {
-  @runs_spelling(typed, titles).min_by(run => (run.slips, run.start - run.end))
+  @runs_spelling(typed, titles).min_by(run => run.rank())
 }
+
+// The same, but the author's name doesn't spell a title like "Ada" or "March".
+fn Profile.find_own_title(self, typed: Typed, titles: [List<Char>]) -> Run? {
+  @runs_spelling(typed, titles)
+    .filter(run => typed.clues[run.start..run.end].any(clue => clue is not :name(_)))
+    .min_by(run => run.rank())
+}
+
+fn Run.rank(self) -> (Int, Int) { (@slips, @start - @end) }
 
 // A remark that starts the title is read as one on the line too, and has to be there.
 fn Profile.find_short_title(self, typed: Typed) -> Run? {
-  run = try @find_title(typed, @titles)
+  run = try @find_own_title(typed, @titles)
   if not @starts_with_remark { return run }
   if typed.clues.get(run.start - 1) is not some(:abridged) { return none }
   Run { ..run, start: run.start - 1 }
@@ -223,7 +232,7 @@ pub fn Profile.compare(self, typed: Typed) -> Match? {
   claim if result is some(found) { found.fits.size == typed.clues.size }
 
   title = @find_short_title(typed)
-  subtitle = @find_title(typed, @subtitles)
+  subtitle = @find_own_title(typed, @subtitles)
   byline = if @byline is some(known) { @find_title(typed, known.titles) } else { none }
   if title is not none or subtitle is not none or (byline is not none and @has_full_title(typed)) {
     var fits = @fits(typed, title else byline)
@@ -238,7 +247,10 @@ pub fn Profile.compare(self, typed: Typed) -> Match? {
   }
 
   name = @name_with_imprint(typed)
-  is_hinted = typed.clues.any(clue => @word_in(clue) is some(word) and @is_telling(word))
+  is_hinted = typed.clues.any(clue => {
+    clue is not :name(_) and @word_in(clue) is some(word) and @is_telling(word)
+  })
+
   if name is none and not is_hinted { return none }
 
   fits = @fits(typed, name)
@@ -304,6 +316,7 @@ fn bare_number(clue: Clue) -> Int? {
 fn Profile.fit(self, clue: Clue) -> Fit {
   is_right = match clue {
     :word(word) | :year_or_count(word) => return @word_fit(@word_in(clue) else word)
+    :name(word) => return if @word_fit(word) is :misspelled { :misspelled } else { :exact }
     :price(_) => clues.read(@edition.title).has(clue)
     :volume(volume) => @has_volume(volume)
     :abridged => @is_abridged

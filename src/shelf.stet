@@ -6,6 +6,7 @@ import ./lines { Line }
 import ./names
 import ./ownership { Book }
 import ./profiles { Match, Profile, Typed }
+import ./tokens
 
 // An edition that a line could mean, and the clues that speak against it.
 pub data Candidate {
@@ -61,12 +62,13 @@ fn identify_line(line: Line, editions: [Profile], name: Name) -> List<Entry> {
   if name.is_whole_line(text) { return [Entry { line, candidates: [] }] }
 
   // Where names start is settled first, since it takes them to know what the line is about.
-  plain = Typed(clues.read_with(text, _ => false))
-  cautious = Typed(clues.read_with(text, unclear => {
+  marked = name.marked_in(text)
+  plain = Typed(clues.read_with(marked, _ => false))
+  cautious = Typed(clues.read_with(marked, unclear => {
     unclear is :opening(_) and is_volume(unclear, plain, editions)
   }))
 
-  found = clues.read_with(text, unclear => {
+  found = clues.read_with(marked, unclear => {
     is_volume(unclear, if unclear is :opening(_) { plain } else { cautious }, editions)
   })
 
@@ -104,7 +106,7 @@ fn is_volume(unclear: Unclear, typed: Typed, editions: [Profile]) -> Bool {
       profile.has_word_pair(pair) and profile.compare(typed) is not none
     })
     :opening(text) => {
-      rest = Typed(clues.read_with(text, inner => inner is :opening(_)))
+      rest = Typed(clues.read_with(tokens.tokenize(text), inner => inner is :opening(_)))
       not editions.any(profile => profile.has_name_starting(rest, typed))
     }
   }
