@@ -819,3 +819,9 @@ test "a numeral that's plainly a volume's stays one beside the surname" {
   expect novel_status("Salt Road, Marsh, I & II", divided_novel(2)) == :owned
   expect novel_status("Salt Road vols II & I. Marsh", divided_novel(2)) == :owned
 }
+
+test "a short year fits an undated edition" {
+  listing = listing_of(["Winter Tales | 1972 | Ace", "Winter Tales | n.d. | Ace"])
+  expect identified("Winter Tales '72\nWinter Tales 72\nWinter Tales '65", listing)
+    == "1972 0; 1972 0; 0"
+}
