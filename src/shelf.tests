@@ -496,6 +496,32 @@ test "the last two digits of a year say just what all four do" {
   }
 }
 
+test "a short year says what a full one does when some editions are undated" {
+  set_time_limit(120s)
+  year = each(1900, 2003, 2012, 1922, 1972)
+  dates = each("{year}|n.d.", "n.d.", "1955|n.d.")
+  titles = ["Winter Tales", "Road, Volume 1", "Road, Volume 2", "Works II"]
+  headings = titles.flat_map(title => dates.split('|').map(date => "{title} | {date} | Pan Books"))
+  catalog = bibliography.parse(listing_of(headings))
+  for line in [
+    "Winter Tales @", "@, Winter Tales", "Winter, Pan @", "Road vols 1-2, @", "Works II @",
+  ] {
+    expected = findings(line.replace("@", "{year}"), catalog)
+    for apostrophe in ["'", ""] {
+      short = line.replace("@", apostrophe + (year % 100).zero_pad(2))
+      expect (short, findings(short, catalog)) == (short, expected)
+    }
+  }
+}
+
+test "a volume's number is no year for the other undated volumes" {
+  label = each(", Volume", "")
+  catalog = bibliography.parse(listing_of([2, 12].map(n => "Works{label} {n} | n.d. | Pan")))
+  expect editions_for("Works {each("12", "XII")}", catalog) == [["Works{label} 12 | n.d. | Pan"]]
+  expect editions_for("Works 02", catalog) == [["Works{label} 2 | n.d. | Pan"]]
+  expect not identify("Works XIII", catalog)[0].is_sure()
+}
+
 test "every year fits by its last two digits, and never by one" {
   year = each(1950..2050)
   listing = listing_of(["Tales | {year} | Pan", "Tales | {year + 1} | Pan"])
