@@ -63,7 +63,8 @@
   that could be either volume, and is otherwise clear, can't.
 - A title or a word of 5 to 11 letters may have one slip, and a longer one two. Numbers have to be
   right. An exact spelling rules out a near one.
-- An undated edition fits any year.
+- An undated edition fits any year, long or short. But two bare digits are a volume's number if the
+  title has that volume, or if they're below 50 and stand where a volume's would, as in "vols 1-12".
 - A shelf line has to give a book's title. The title of a story inside it isn't recognized.
 - A title with no word but "the", "a" or a volume number can only be given with `=`.
 - A divided novel is only owned if each part of one split is certain. If the books would complete it

@@ -55,6 +55,7 @@ pub type Unclear =
   | before_word(Text)  // perhaps a title's, as "2sisters" is for "vol 1, Two Sisters"
   | after_word(Text, Int)  // perhaps a title's last word and a year, as in "Jungle Book 94"
   | opening(Text)  // the rest of a line, which may start with a name, as in "vol 3, Four Square"
+  | lone(Int)  // two digits by themselves, which are a year unless they're as in "Works 12"
 
 // Reads a title or a name. In one of those, a number goes with any word that follows it.
 pub fn read(text: Str) -> List<Clue> {
@@ -72,7 +73,13 @@ pub fn read_with(tokens: [Token], is_volume: fn(Unclear) -> Bool) -> List<Clue> 
       clues.push(:word("{tokens[at].text} {tokens[at + 1].text}"))
       at += 2
     } else {
-      if read_token(tokens[at]) is some(clue) { clues.push(clue) }
+      clue = read_token(tokens[at])
+      if is_bare_year(tokens[at], is_volume) {
+        clues.push(:year_or_count(tokens[at].text))
+      } else if clue is some(found) {
+        clues.push(found)
+      }
+
       at += 1
     }
   }
@@ -95,6 +102,12 @@ fn read_token(token: Token) -> Clue? {
       :name => :name(word_for(token.text))
     }
   }
+}
+
+fn is_bare_year(token: Token, is_volume: fn(Unclear) -> Bool) -> Bool {
+  is_two_digits(token.text)
+    and volume_number(token) is some(number)
+    and not is_volume(:lone(number))
 }
 
 fn word_for(token: Str) -> Text {

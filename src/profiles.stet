@@ -296,6 +296,7 @@ fn Profile.fits(self, typed: Typed, title: Run?) -> List<Fit> {
 // only by accident.
 fn Profile.passes_for_volume(self, clue: Clue) -> Bool {
   (clue is :price(_) or (clue is :year_or_count(word) and not @other_words.has(word)))
+    and not @could_be_missing_year(clue)
     and @volumes.any(number => "{number}" == clue.label())
     and not clues.read(@edition.title).has(clue)
 }
@@ -314,6 +315,8 @@ fn bare_number(clue: Clue) -> Int? {
 }
 
 fn Profile.fit(self, clue: Clue) -> Fit {
+  if @could_be_missing_year(clue) { return :exact }
+
   is_right = match clue {
     :word(word) | :year_or_count(word) => return @word_fit(@word_in(clue) else word)
     :name(word) => return if @word_fit(word) is :misspelled { :misspelled } else { :exact }
@@ -325,6 +328,15 @@ fn Profile.fit(self, clue: Clue) -> Fit {
   }
 
   if is_right { :exact } else { :misfit }
+}
+
+// An undated edition could be from any year.
+fn Profile.could_be_missing_year(self, clue: Clue) -> Bool {
+  @edition.year is none and match clue {
+    :word(word) => word.size == 4 and tokens.is_digits(word)
+    :year_or_count(word) => tokens.is_two_digits(word)
+    else => false
+  }
 }
 
 // Whether the title has these two words in a row, allowing for spelling. They're run together.
@@ -360,8 +372,9 @@ pub fn Profile.has_word(self, word: Str) -> Bool {
   @title_words.has(word) or @volumes.any(number => "{number}" == word)
 }
 
+// With an undated edition, a low number is likelier to be a volume's, as in "vols 1-12".
 pub fn Profile.has_short_year(self, number: Int) -> Bool {
-  @edition.year.map(year => year % 100) == number
+  if @edition.year is some(year) { year % 100 == number } else { 50 <= number <= 99 }
 }
 
 pub fn Profile.has_volume(self, volume: Volume) -> Bool {
@@ -374,11 +387,6 @@ pub fn Profile.has_volume(self, volume: Volume) -> Bool {
 
 fn Profile.word_fit(self, word: Str) -> Fit {
   if is_filler(word) or @title_words.has(word) or @other_words.has(word) { return :exact }
-
-  // An undated edition could be from any year.
-  if @edition.year is none and word.size == 4 and word.parse_digits(10) is not none {
-    return :exact
-  }
 
   letters = word.char_list()
   is_near = (@title_words + @other_words).any(known => {

@@ -63,9 +63,9 @@ fn identify_line(line: Line, editions: [Profile], name: Name) -> List<Entry> {
 
   // Where names start is settled first, since it takes them to know what the line is about.
   marked = name.marked_in(text)
-  plain = Typed(clues.read_with(marked, _ => false))
+  plain = Typed(clues.read_with(marked, unclear => unclear is :lone(_)))
   cautious = Typed(clues.read_with(marked, unclear => {
-    unclear is :opening(_) and is_volume(unclear, plain, editions)
+    unclear is :lone(_) or (unclear is :opening(_) and is_volume(unclear, plain, editions))
   }))
 
   found = clues.read_with(marked, unclear => {
@@ -105,8 +105,11 @@ fn is_volume(unclear: Unclear, typed: Typed, editions: [Profile]) -> Bool {
     :before_word(pair) => not editions.any(profile => {
       profile.has_word_pair(pair) and profile.compare(typed) is not none
     })
+    :lone(number) => editions.any(profile => {
+      profile.has_word("{number}") and profile.compare(typed) is not none
+    })
     :opening(text) => {
-      rest = Typed(clues.read_with(tokens.tokenize(text), inner => inner is :opening(_)))
+      rest = Typed(clues.read_with(tokens.tokenize(text), inner => inner is :opening(_) | :lone(_)))
       not editions.any(profile => profile.has_name_starting(rest, typed))
     }
   }

@@ -851,3 +851,8 @@ test "a short year fits an undated edition" {
   expect identified("Winter Tales '72\nWinter Tales 72\nWinter Tales '65", listing)
     == "1972 0; 1972 0; 0"
 }
+
+test "a short year after the word Book fits an undated edition" {
+  listing = listing_of(["The Jungle Book | n.d. | Pan Books"])
+  expect identified("Jungle Book 94\nThe Jungle Book, Pan Books, 72", listing) == "0; 0"
+}
