@@ -856,3 +856,13 @@ test "a short year after the word Book fits an undated edition" {
   listing = listing_of(["The Jungle Book | n.d. | Pan Books"])
   expect identified("Jungle Book 94\nThe Jungle Book, Pan Books, 72", listing) == "0; 0"
 }
+
+test "her own question mark puts a line in doubt, though the title has one too" {
+  listing = listing_of(["Why Me? | 1950 | Ace", "Why Me? | 1951 | Pan"])
+  expect identified("Why Me? (Ace?)", listing) == "1950?"
+}
+
+test "a title's question mark doesn't rule out an edition that's printed without it" {
+  listing = listing_of(["Who Goes There | 1948 | Shasta", "Who Goes There? | 1955 | Dell"])
+  expect identified("Who Goes There?\nWho Goes There? Shasta", listing) == "1948 1955; 1948"
+}
