@@ -866,3 +866,32 @@ test "a title's question mark doesn't rule out an edition that's printed without
   listing = listing_of(["Who Goes There | 1948 | Shasta", "Who Goes There? | 1955 | Dell"])
   expect identified("Who Goes There?\nWho Goes There? Shasta", listing) == "1948 1955; 1948"
 }
+
+test "a line reads the same whether or not titles and the line have the title's question mark" {
+  set_time_limit(120s)
+  (title, typed) = each(
+    ("Who Goes There@", "Who Goes There@"),
+    ("Who Goes There@", "WhoGoes Ther@"),
+    ("Who Goes There@", "Goes There@"),
+    ("Why Me@ and Other Stories", "Why Me@ & other stories"),
+    ("Works: Why Me@", "Why Mee@"),
+    ("Works: Why Me@", "Works, Why Me@"),
+    ("Who Is No. 6@", "Who is no 6@"),
+  )
+
+  printings = ["{title} | 1955 | Dell", "{title} | 1948 | Shasta"]
+  plain = bibliography.parse(listing_of(printings).replace("@", ""))
+  other_mark = each("", "?")
+  asking = bibliography.parse(listing_of([
+    printings[0].replace("@", "?"),
+    printings[1].replace("@", other_mark),
+  ]))
+
+  // Only a title in full shows whose mark it is.
+  if typed == "Goes There@" and other_mark == "" { return }
+  for form in ["#", "#, Dell", "Shasta: #", "# (Dell?)", "# 1948?", "? #", "Shasta? #", "# tatty"] {
+    expected = findings(form.replace("#", typed).replace("@", ""), plain)
+    line = form.replace("#", typed).replace("@", "?")
+    expect (line, findings(line, asking)) == (line, expected)
+  }
+}
