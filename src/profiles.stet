@@ -273,6 +273,7 @@ fn Profile.fits(self, typed: Typed, title: Run?) -> List<Fit> {
   List.filled_by(typed.clues.size, at => {
     clue = typed.clues[at]
     if @passes_for_volume(clue) { return :misfit }
+    if @has_question_at(typed, at) { return :exact }
     if title is some(run) {
       if run.start <= at < run.end {
         word = clue.spelling() else return :exact
@@ -301,6 +302,26 @@ fn Profile.passes_for_volume(self, clue: Clue) -> Bool {
     and not clues.read(@edition.title).has(clue)
 }
 
+// Whether the clue at `at` is a question mark that stands where the title has one.
+pub fn Profile.has_question_at(self, typed: Typed, at: Size) -> Bool {
+  if at == 0 or typed.clues[at] is not :question or not @edition.title.contains("?") {
+    return false
+  }
+
+  title = clues.read(@edition.title)
+  for mark in 1..title.size {
+    if title[mark] is not :question { continue }
+    if title[mark - 1].label() == typed.clues[at - 1].label() { return true }
+
+    // She may have misspelled the word before it.
+    word = title[mark - 1].spelling() else continue
+    names = (@titles + @subtitles).filter(name => name.ends_with(word.char_list()))
+    if @runs_spelling(typed, names).any(run => run.end == at) { return true }
+  }
+
+  false
+}
+
 // Whether a bare number is this edition's. The 02 in "Works II 02" can only be a year.
 fn Profile.is_own_number(self, clue: Clue, typed: Typed) -> Bool {
   number = bare_number(clue) else return false
@@ -324,7 +345,7 @@ fn Profile.fit(self, clue: Clue) -> Fit {
     :volume(volume) => @has_volume(volume)
     :abridged => @is_abridged
     :unabridged => not @is_abridged
-    :question => @edition.title.contains("?")
+    :question => false
   }
 
   if is_right { :exact } else { :misfit }

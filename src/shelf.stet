@@ -68,10 +68,11 @@ fn identify_line(line: Line, editions: [Profile], name: Name) -> List<Entry> {
     unclear is :lone(_) or (unclear is :opening(_) and is_volume(unclear, plain, editions))
   }))
 
-  found = clues.read_with(marked, unclear => {
+  settled = Typed(clues.read_with(marked, unclear => {
     is_volume(unclear, if unclear is :opening(_) { plain } else { cautious }, editions)
-  })
+  }))
 
+  found = without_title_questions(settled, editions)
   volumes = found.filter(clue => clue is :volume(_))
   if volumes.size < 2 {
     return [Entry { line, candidates: best_matches(Typed(found), editions) }]
@@ -113,6 +114,20 @@ fn is_volume(unclear: Unclear, typed: Typed, editions: [Profile]) -> Bool {
       not editions.any(profile => profile.has_name_starting(rest, typed))
     }
   }
+}
+
+// A title's question mark is only punctuation, and says nothing against a printing without it.
+fn without_title_questions(typed: Typed, editions: [Profile]) -> List<Clue> {
+  var kept = List<Clue>()
+  for at, clue in typed.clues {
+    is_in_title = clue is :question and editions.any(profile => {
+      profile.has_question_at(typed, at) and profile.compare(typed)?.has_title == true
+    })
+
+    if not is_in_title { kept.push(clue) }
+  }
+
+  kept
 }
 
 // Drops the "12." or "12)" of a numbered list.
