@@ -895,3 +895,12 @@ test "a line reads the same whether or not titles and the line have the title's 
     expect (line, findings(line, asking)) == (line, expected)
   }
 }
+
+test "the number that ends a title doesn't stand in for a volume's" {
+  whole =
+    "work: R\nedition: The Power of One | 1989 | Pan\ncontains: R".replace("R", "The Power of One")
+  expect novel_status("The Power of One, part 1 of 2", bibliography.parse(whole)) == :possible
+
+  listing = listing_of([1, 2].map(n => "The Power of One, Volume {n} | {1990 + n} | Pan"))
+  expect identified("The Power of One, Volume 1", listing) == "1991"
+}
