@@ -904,3 +904,26 @@ test "the number that ends a title doesn't stand in for a volume's" {
   listing = listing_of([1, 2].map(n => "The Power of One, Volume {n} | {1990 + n} | Pan"))
   expect identified("The Power of One, Volume 1", listing) == "1991"
 }
+
+test "a novel's volumes are read alike, whether or not its title ends in a number" {
+  set_time_limit(120s)
+  title = each("The Power of One", "Henry II", "Catch-22")
+  label = each(", Volume #", " (Part #)", "")
+  divided = [1, 2].map(n => {
+    "edition: @{label.replace("#", "{n}")} | {1990 + n} | Pan\ncontains: @ [part {n} of 2]\n"
+  })
+
+  whole = "edition: @ | 1989 | Ace\ncontains: @\n"
+  for printed in [whole, divided.join(""), whole + divided.join("")] {
+    listing = "work: @\n{printed}"
+    for ending in ["", " vol 1", ", part 2 of 2", " vols 1-2", " I", " (II)", " Ace, vol 1"] {
+      expect (printed, ending, identified(title + ending, listing.replace("@", title)))
+        == (printed, ending, identified("Salt Road{ending}", listing.replace("@", "Salt Road")))
+    }
+  }
+}
+
+test "a title's last number is still a volume's if the line gives it as one" {
+  listing = listing_of(["Rama II | 1989 | Pan", "Rama | 1973 | Pan"], "Rama II")
+  expect identified("Rama vol 2\nRama, book two", listing) == "1989; 1989"
+}
