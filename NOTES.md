@@ -40,6 +40,8 @@
   Road, Volume One". A short title ends at a colon, a bracket, a dash, "and other" or a volume number.
 - A short title may lose the author's name or a final number, but a subtitle may not be shortened. So
   "Early Stories" is in doubt for "Nightfall: The Early Stories of Ada Marsh".
+- Once a line has spelled out a title like "The Power of One", its number isn't a volume's too. That
+  goes for a work's title, and for one that has a volume number after it.
 - Any short title but the author's name names its book however plain it is, so "Stories" is "Stories,
   Volume 1".
 - The surname takes in words like "Le", "de la" and "van", and leaves out "Jr." and dates. The

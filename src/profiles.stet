@@ -19,16 +19,22 @@ pub type Profile {
   other_words: List<Text>,  // from the publisher, the author and the year
   padded: List<Text>,       // numbers like 07 in the title or the publisher
   volumes: List<Int>,
+  numbered_title: NumberedTitle?,
   totals: List<Int>,
   is_abridged: Bool,
   starts_with_remark: Bool,  // as "Condensed Novels" does, though nothing in it is abridged
 }
 
+// A title like "The Power of One". Once a line has spelled it out, its last number is used up, and
+// only `volumes` are left to fit the line's.
+data NumberedTitle { letters: List<Char>, number: Int, volumes: List<Int> }
+
 pub fn Profile.new(edition: Frozen<Edition>, catalog: Catalog) -> Profile {
   title = clues.read(edition.title)
   segments = title_segments(edition.title)
   var titles = List<List<Text>>(), part_numbers = List<Int>(), totals = List<Int>()
-  var volumes = title.filter_map(clue => if clue is :volume(v) { v.number } else { none })
+  labeled = title.filter_map(clue => if clue is :volume(v) { v.number } else { none })
+  var volumes = copy labeled
   if segments.first() is some(Segment { words: main, .. }) {
     titles = [main, without_author(main, clues.words(catalog.author))]
     if main.size > 1 and tokens.small_number(main[main.size - 1]) is some(number) {
@@ -52,6 +58,7 @@ pub fn Profile.new(edition: Frozen<Edition>, catalog: Catalog) -> Profile {
 
   // A title's own volume number is the one on the spine.
   is_numbered = not volumes.is_empty()
+  own_volumes = if labeled.is_empty() { part_numbers } else { labeled }
   is_abridged = edition.pieces.any(piece => piece.extent is :abridged)
   names = author.Name(catalog.author).forms_with(edition.title)
   var profile = Profile {
@@ -64,12 +71,22 @@ pub fn Profile.new(edition: Frozen<Edition>, catalog: Catalog) -> Profile {
     other_words: other_words(edition.value, catalog.author) + names.map(name => name.join("")),
     padded: (title + clues.read(edition.publisher)).filter_map(clue => copy try clue.padded()),
     volumes: if is_numbered { volumes } else { part_numbers },
+    numbered_title: none,
     totals,
     is_abridged,
     starts_with_remark: title.first() is some(:abridged) and not is_abridged,
   }
 
   [main, ..] = segments else return profile
+  is_a_work = edition.pieces.any(piece => {
+    volumes.size > labeled.size and clues.words(catalog.works[piece.work].title) == main.words
+  })
+
+  if volumes.get(labeled.size) is some(number) and (is_a_work or not labeled.is_empty()) {
+    letters = main.words.join("").char_list()
+    profile.numbered_title = NumberedTitle { letters, number, volumes: own_volumes }
+  }
+
   subtitles = segments[1..]
     .filter(segment => profile.is_subtitle(segment, catalog))
     .map(segment => segment.words)
@@ -270,8 +287,19 @@ fn Profile.is_telling(self, word: Str) -> Bool {
 }
 
 fn Profile.fits(self, typed: Typed, title: Run?) -> List<Fit> {
+  spent = @spent_number(typed)
+  volumes = if spent is some((numbered, _)) { numbered.volumes[..] } else { @volumes[..] }
   List.filled_by(typed.clues.size, at => {
     clue = typed.clues[at]
+    if spent is some((numbered, end)) and at == end and bare_number(clue) is some(number) {
+      if volumes.has(number) { return :exact }
+      if number == numbered.number and not @other_words.has("{number}") { return :misfit }
+    }
+
+    if clue is :volume(volume) and spent is not none {
+      return if @has_total(volume) and volumes.has(volume.number) { :exact } else { :misfit }
+    }
+
     if @passes_for_volume(clue) { return :misfit }
     if @has_question_at(typed, at) { return :exact }
     if title is some(run) {
@@ -293,6 +321,12 @@ fn Profile.fits(self, typed: Typed, title: Run?) -> List<Fit> {
   })
 }
 
+// The numbered title and where it ends on the line, if the line spells it out.
+fn Profile.spent_number(self, typed: Typed) -> (NumberedTitle, Size)? {
+  numbered = try @numbered_title
+  (numbered, (try @find_title(typed, [numbered.letters])).end)
+}
+
 // "Salt Road, 1 copy", "Salt Road '01" and "Salt Road £1" all spell the title "Salt Road I", but
 // only by accident.
 fn Profile.passes_for_volume(self, clue: Clue) -> Bool {
@@ -309,13 +343,14 @@ pub fn Profile.has_question_at(self, typed: Typed, at: Size) -> Bool {
   }
 
   title = clues.read(@edition.title)
+  short_titles = @titles + @subtitles
   for mark in 1..title.size {
     if title[mark] is not :question { continue }
     if title[mark - 1].label() == typed.clues[at - 1].label() { return true }
 
     // She may have misspelled the word before it.
     word = title[mark - 1].spelling() else continue
-    names = (@titles + @subtitles).filter(name => name.ends_with(word.char_list()))
+    names = short_titles.filter(name => name.ends_with(word.char_list()))
     if @runs_spelling(typed, names).any(run => run.end == at) { return true }
   }
 
@@ -399,11 +434,12 @@ pub fn Profile.has_short_year(self, number: Int) -> Bool {
 }
 
 pub fn Profile.has_volume(self, volume: Volume) -> Bool {
-  if volume.total is some(total) and not @totals.is_empty() and not @totals.has(total) {
-    return false
-  }
+  @has_total(volume) and @volumes.has(volume.number)
+}
 
-  @volumes.has(volume.number)
+fn Profile.has_total(self, volume: Volume) -> Bool {
+  total = volume.total else return true
+  @totals.is_empty() or @totals.has(total)
 }
 
 fn Profile.word_fit(self, word: Str) -> Fit {
