@@ -927,3 +927,12 @@ test "a title's last number is still a volume's if the line gives it as one" {
   listing = listing_of(["Rama II | 1989 | Pan", "Rama | 1973 | Pan"], "Rama II")
   expect identified("Rama vol 2\nRama, book two", listing) == "1989; 1989"
 }
+
+test "part 2 of volume 1 isn't both volumes" {
+  expect novel_status("Salt Road, Volume 1, Part 2", divided_novel(2)) == :possible
+}
+
+test "a title with a volume and a part names one book" {
+  listing = listing_of([1, 2].map(n => "Letters, Volume {n}, Part {3 - n} | {1990 + n} | Pan"))
+  expect identified("Letters, Volume 1, Part 2", listing) == "1991"
+}
