@@ -936,3 +936,26 @@ test "a title with a volume and a part names one book" {
   listing = listing_of([1, 2].map(n => "Letters, Volume {n}, Part {3 - n} | {1990 + n} | Pan"))
   expect identified("Letters, Volume 1, Part 2", listing) == "1991"
 }
+
+test "numbers under two different words name one book between them" {
+  set_time_limit(120s)
+  (outer, inner) = each(("Volume", "Part"), ("Book", "Part"), ("Vol.", "No."), ("Volume", "Book"))
+  form = each("Letters, @, #", "Letters, @: At Sea, #", "Letters (#; @)")
+  titles = [1, 2, 3].flat_map(a => {
+    [1, 2, 3].map(b => form.replace("@", "{outer} {a}").replace("#", "{inner} {b}"))
+  })
+
+  catalog = bibliography.parse(listing_of(titles.map(title => "{title} | 1990 | Pan")))
+  for title in titles {
+    expect editions_for(title, catalog) == [["{title} | 1990 | Pan"]]
+    expect (title, novel_status(title.replace("Letters", "Salt Road"), divided_novel(2)))
+      != (title, :owned)
+  }
+
+  listed = editions_for("Letters, {outer} 2, {inner} 1-3", catalog)
+  expect listed == titles[3..6].map(title => List.filled(1, "{title} | 1990 | Pan"))
+
+  // It would be a guess to pair these up, and most pairs would be wrong.
+  paired = identify("Letters, {outer} 1 {inner} 1, {outer} 2 {inner} 2", catalog)
+  expect paired.all(entry => not entry.is_sure())
+}
