@@ -3,7 +3,21 @@
 import unicode
 import ./tokens { Token, is_digits, is_padded, is_two_digits, ordinal, small_number, tokenize }
 
-pub data Volume { number: Int, total: Int? = none }
+pub data Volume { number: Int, total: Int? = none, level: Level = :volume }
+
+// What a number counts. Any of these will do for another, unless a line has two of them.
+pub type Level = volume | part | book | issue
+
+table level_for(label: Str) -> Level {
+  "part" or "pt" or "parts" or "pts" or "half" => :part
+  "book" or "bk" or "books"                    => :book
+  "no"                                         => :issue
+  else                                         => :volume
+}
+
+pub fn volumes_in(found: [Clue]) -> List<Volume> {
+  found.filter_map(clue => if clue is :volume(volume) { volume } else { none })
+}
 
 // A word is in lower case with no accents, and a small number is a word in digits. A short year, a
 // count of copies, a price or a part of the author's name is a word too, except that it can never
@@ -40,7 +54,7 @@ fn unpadded(word: Str) -> Str {
 pub fn Clue.label(self) -> Text {
   match self {
     :word(word) | :year_or_count(word) | :price(word) | :name(word) => unpadded(word)
-    :volume(Volume { number, total: some(total) }) => "volume {number} of {total}"
+    :volume(Volume { number, total: some(total), .. }) => "volume {number} of {total}"
     :volume(volume) => "volume {volume.number}"
     :abridged => "abridged"
     :unabridged => "unabridged"
@@ -145,7 +159,7 @@ fn read_volumes(tokens: [Token], is_volume: fn(Unclear) -> Bool) -> (List<Volume
   [first, second, ..] = tokens else return none
   if first.role is :name and second.role is :name { return none }  // as in "V. I. Lenin"
 
-  var numbers = List<Int>(), at = 2
+  var numbers = List<Int>(), at = 2, level = level_for(first.text)
   is_bare_list = volume_number(first) == 1
     and starts_list(tokens[1..])
     and not (second.text == "-" and starts_name(tokens[2..], is_volume))
@@ -176,6 +190,7 @@ fn read_volumes(tokens: [Token], is_volume: fn(Unclear) -> Bool) -> (List<Volume
     if is_plural(first.text) and is_padded(second.text) and at == 2 { return none }
   } else if second.text is "volume" | "vol" | "part" | "half" {
     numbers.push(try ordinal(first.text))
+    level = level_for(second.text)
   } else if number_after("of", tokens[1..]) is not none {
     numbers.push(try small_number(first.text))
     at = 1
@@ -186,7 +201,7 @@ fn read_volumes(tokens: [Token], is_volume: fn(Unclear) -> Bool) -> (List<Volume
   total = number_after("of", tokens[at..])
   if total is not none { at += 2 }
   if total is not none and tokens.get(at) is some(next) and is_plural(next.text) { at += 1 }
-  (numbers.map(number => Volume { number, total }), at)
+  (numbers.map(number => Volume { number, total, level }), at)
 }
 
 // As in "The Jungle Book, 94" or "Henry V 07".

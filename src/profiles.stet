@@ -19,6 +19,7 @@ pub type Profile {
   other_words: List<Text>,  // from the publisher, the author and the year
   padded: List<Text>,       // numbers like 07 in the title or the publisher
   volumes: List<Int>,
+  labeled: List<Volume>,  // those that the title calls a volume, a part or the like
   numbered_title: NumberedTitle?,
   totals: List<Int>,
   is_abridged: Bool,
@@ -33,7 +34,7 @@ pub fn Profile.new(edition: Frozen<Edition>, catalog: Catalog) -> Profile {
   title = clues.read(edition.title)
   segments = title_segments(edition.title)
   var titles = List<List<Text>>(), part_numbers = List<Int>(), totals = List<Int>()
-  labeled = title.filter_map(clue => if clue is :volume(v) { v.number } else { none })
+  labeled = clues.volumes_in(title).map(volume => volume.number)
   var volumes = copy labeled
   if segments.first() is some(Segment { words: main, .. }) {
     titles = [main, without_author(main, clues.words(catalog.author))]
@@ -71,6 +72,7 @@ pub fn Profile.new(edition: Frozen<Edition>, catalog: Catalog) -> Profile {
     other_words: other_words(edition.value, catalog.author) + names.map(name => name.join("")),
     padded: (title + clues.read(edition.publisher)).filter_map(clue => copy try clue.padded()),
     volumes: if is_numbered { volumes } else { part_numbers },
+    labeled: clues.volumes_in(title),
     numbered_title: none,
     totals,
     is_abridged,
@@ -296,8 +298,9 @@ fn Profile.fits(self, typed: Typed, title: Run?) -> List<Fit> {
       if number == numbered.number and not @other_words.has("{number}") { return :misfit }
     }
 
-    if clue is :volume(volume) and spent is not none {
-      return if @has_total(volume) and volumes.has(volume.number) { :exact } else { :misfit }
+    if clue is :volume(volume) {
+      is_right = @has_total(volume) and volumes.has(volume.number) and @has_level(volume, typed)
+      return if is_right { :exact } else { :misfit }
     }
 
     if @passes_for_volume(clue) { return :misfit }
@@ -435,6 +438,20 @@ pub fn Profile.has_short_year(self, number: Int) -> Bool {
 
 pub fn Profile.has_volume(self, volume: Volume) -> Bool {
   @has_total(volume) and @volumes.has(volume.number)
+}
+
+// If a line has "Volume 1, Part 2", each of its words takes the title's number for that word. So
+// there's none left for the part in "Volume 1, Part 1", unless the book is one.
+fn Profile.has_level(self, volume: Volume, typed: Typed) -> Bool {
+  others =
+    clues.volumes_in(typed.clues).map(other => other.level).filter(level => level != volume.level)
+  if others.is_empty() { return true }
+  own = @labeled.filter(known => known.level == volume.level)
+  if not own.is_empty() { return own.any(known => known.number == volume.number) }
+
+  is_taken = @labeled.any(known => known.number == volume.number and others.has(known.level))
+  not is_taken
+    or @edition.pieces.any(piece => piece.extent is :part(number, _) and number == volume.number)
 }
 
 fn Profile.has_total(self, volume: Volume) -> Bool {

@@ -73,15 +73,24 @@ fn identify_line(line: Line, editions: [Profile], name: Name) -> List<Entry> {
   }))
 
   found = without_title_questions(settled, editions)
-  volumes = found.filter(clue => clue is :volume(_))
-  if volumes.size < 2 {
+  volumes = listed_volumes(found)
+  if volumes.is_empty() {
     return [Entry { line, candidates: best_matches(Typed(found), editions) }]
   }
 
   volumes.map(volume => {
-    typed = Typed(found.filter(clue => clue is not :volume(_) or clue == volume))
+    typed = Typed(found.filter(clue => clue == volume or not volumes.has(clue)))
     Entry { line, volume, candidates: best_matches(typed, editions) }
   })
+}
+
+// The volumes that are each a book, if there are several. "Volume 1, Part 2" is one book, and
+// "Volume 1, Parts 1-2" is two. With two lists, there's no telling which numbers go together.
+fn listed_volumes(found: [Clue]) -> List<Clue> {
+  volumes = clues.volumes_in(found)
+  listed = volumes.filter(volume => volumes.count(other => other.level == volume.level) > 1)
+  if listed.any(volume => volume.level != listed[0].level) { return [] }
+  listed.map(volume => Clue.volume(volume))
 }
 
 // Settles an unclear number by the editions that the line could be about.

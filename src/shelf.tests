@@ -959,3 +959,9 @@ test "numbers under two different words name one book between them" {
   paired = identify("Letters, {outer} 1 {inner} 1, {outer} 2 {inner} 2", catalog)
   expect paired.all(entry => not entry.is_sure())
 }
+
+test "a series' number doesn't stand in for a part's" {
+  listing = listing_of(["Salt Road, Book 1 | 1990 | Pan"])
+  expect identified("Salt Road, Book 1, Part 1", listing) == "1990?"
+  expect identified("Salt Road, vol 1, part 1") == "1962"
+}
