@@ -965,3 +965,18 @@ test "a series' number doesn't stand in for a part's" {
   expect identified("Salt Road, Book 1, Part 1", listing) == "1990?"
   expect identified("Salt Road, vol 1, part 1") == "1962"
 }
+
+test "volume XXI is volume 21, and no slip for XXII" {
+  listing = listing_of(["Works, Volume XX | 1920 | Pan", "Works, Volume XXII | 1923 | Pan"])
+  expect identified("Works vol 22\nWorks, Volume XXI", listing) == "1923; 1920 1923?"
+}
+
+test "volume twenty one isn't volumes 20 and 1" {
+  listing = listing_of([1, 20, 21].map(n => "Works, Volume {n} | {1950 + n} | Pan"))
+  expect identified("Works vol twenty one", listing) == "1971"
+}
+
+test "the fifth book is no slip for the sixth" {
+  expect identified("The Fifth Ghost Book", listing_of(["The Sixth Ghost Book | 1970 | Pan"]))
+    == "?"
+}
