@@ -980,3 +980,43 @@ test "the fifth book is no slip for the sixth" {
   expect identified("The Fifth Ghost Book", listing_of(["The Sixth Ghost Book | 1970 | Pan"]))
     == "?"
 }
+
+// The number in digits, in Roman numerals and in words.
+fn ways_to_write(number: Int) -> List<Text> {
+  (tens, units) = (number / 10, number % 10)
+  roman = ["", "X", "XX", "XXX", "XL"][tens]
+    + ["", "I", "II", "III", "IV", "V", "VI", "VII", "VIII", "IX"][units]
+  unit = ["", "One", "Two", "Three", "Four", "Five", "Six", "Seven", "Eight", "Nine"][units]
+  ten = ["", "", "Twenty", "Thirty", "Forty"][tens]
+  var ways: List<Text> = ["{number}", roman]
+  if tens >= 2 {
+    ways.extend(["{ten} {unit}", if units == 0 { "{ten}" } else { "{ten}-{unit}" }])
+  }
+
+  ways
+}
+
+test "a volume is found by its number and by no other, however each is written" {
+  set_time_limit(120s)
+  number = each(1..=49)
+  for printed in ways_to_write(number) {
+    catalog = bibliography.parse(listing_of(["Collected Works, Volume {printed} | 1890 | Pan"]))
+    for typed in 1..=49 {
+      lines = ways_to_write(typed).map(way => "Collected Works, Volume {way}")
+      sure = identify(lines.join("\n"), catalog).filter(entry => entry.is_sure())
+      expected = if typed == number { lines } else { [] }
+      expect (printed, sure.map(entry => entry.line.text)) == (printed, expected)
+    }
+  }
+}
+
+test "no ordinal is a slip for another" {
+  ordinals = "First Second Third Fourth Fifth Sixth Seventh Eighth Ninth Tenth Eleventh Twelfth"
+    + " Thirteenth Fourteenth Fifteenth Sixteenth Seventeenth Eighteenth Nineteenth Twentieth"
+  titles = ordinals.words().map(word => "The {word} Book of Ghosts")
+  title = titles[each(0..20)]
+  catalog = bibliography.parse(listing_of(["{title} | 1970 | Pan"]))
+  misspelled = title.replace("Ghosts", "Gosts")
+  sure = identify((titles + [misspelled]).join("\n"), catalog).filter(entry => entry.is_sure())
+  expect sure.map(entry => entry.line.text) == [title, misspelled]
+}
