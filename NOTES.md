@@ -64,7 +64,8 @@
 - A line in doubt may stand for several books, so it can make a divided novel "might own". A line
   that could be either volume, and is otherwise clear, can't.
 - A title or a word of 5 to 11 letters may have one slip, and a longer one two. Numbers have to be
-  right. An exact spelling rules out a near one.
+  right, and so do "first" to "twentieth". An exact spelling rules out a near one.
+- A number in words or in Roman numerals is understood up to 49. Beyond that it's an ordinary word.
 - An undated edition fits any year, long or short. But two bare digits are a volume's number if the
   title has that volume, or if they're below 50 and stand where a volume's would, as in "vols 1-12".
 - A shelf line has to give a book's title. The title of a story inside it isn't recognized.

@@ -230,6 +230,7 @@ fn Profile.runs_spelling(self, typed: Typed, titles: [List<Char>]) -> List<Run> 
         letters = typed.letters[typed.starts[start]..typed.starts[end]]
         if typed.clues[end - 1].spelling() is none or letters.size > longest { break }
         slips = typos.count(letters, title) else continue
+        if slips > 0 and typed.clues[start..end].any(clue => @has_other_ordinal(clue)) { continue }
 
         // '07 doesn't spell "Seven".
         if @short_year(typed.clues[start]) is none { runs.push(Run { start, end, slips }) }
@@ -238,6 +239,13 @@ fn Profile.runs_spelling(self, typed: Typed, titles: [List<Char>]) -> List<Run> 
   }
 
   runs
+}
+
+// "Fifth" is no slip for "Sixth", just as 5 is none for 6.
+fn Profile.has_other_ordinal(self, clue: Clue) -> Bool {
+  typed = tokens.ordinal(clue.spelling() else "") else return false
+  own = @title_words.filter_map(word => tokens.ordinal(word))
+  not own.is_empty() and not own.has(typed)
 }
 
 // How an edition accounts for one clue, from worst to best.

@@ -989,10 +989,8 @@ fn ways_to_write(number: Int) -> List<Text> {
   unit = ["", "One", "Two", "Three", "Four", "Five", "Six", "Seven", "Eight", "Nine"][units]
   ten = ["", "", "Twenty", "Thirty", "Forty"][tens]
   var ways: List<Text> = ["{number}", roman]
-  if tens >= 2 {
-    ways.extend(["{ten} {unit}", if units == 0 { "{ten}" } else { "{ten}-{unit}" }])
-  }
-
+  if tens >= 2 and units == 0 { ways.push(ten) }
+  if tens >= 2 and units > 0 { ways.extend(["{ten} {unit}", "{ten}-{unit}"]) }
   ways
 }
 

@@ -35,12 +35,33 @@ pub fn tokenize(text: Str) -> List<Token> {
     follows_letter = unicode.is_letter(c)
   }
 
+  tokens = with_compounds(tokens)
   for at in 0..tokens.size {
     if is_short_year(tokens[at]) or counts_copies(tokens, at) { tokens[at].role = :year_or_count }
   }
 
   mark_prices(edit tokens, marks)
   tokens
+}
+
+// Makes one token of "twenty one" or "twenty-one".
+fn with_compounds(tokens: [Token]) -> List<Token> {
+  var joined = List<Token>(), at = 0
+  while at < tokens.size {
+    has_hyphen = tokens.get(at + 1) is some(next) and next.text == "-" and next.marks.is_empty()
+    end = if has_hyphen { at + 2 } else { at + 1 }
+    if tokens.get(end) is some(unit)
+        and unit.marks.is_blank()
+        and cardinals.has("{tokens[at].text} {unit.text}") {
+      joined.push(Token { ..tokens[at], text: "{tokens[at].text} {unit.text}" })
+      at = end + 1
+    } else {
+      joined.push(tokens[at])
+      at += 1
+    }
+  }
+
+  joined
 }
 
 // Marks the figures in "£3", "$1.50" and "4,50 €". `ending` is the marks after the last token.
@@ -112,27 +133,43 @@ fn is_multiplier(tokens: [Token]) -> Bool {
   times.text is "x" | "×" and count.marks.is_blank() and quantity(count.text) is some(1..=9)
 }
 
-const cardinals = "one two three four five six seven eight nine ten eleven twelve thirteen"
-  + " fourteen fifteen sixteen seventeen eighteen nineteen twenty"
+const units = "one two three four five six seven eight nine"
+const teens = "ten eleven twelve thirteen fourteen fifteen sixteen seventeen eighteen nineteen"
+const tens = "twenty thirty forty"
 
-const numerals = "i ii iii iv v vi vii viii ix x xi xii xiii xiv xv xvi xvii xviii xix xx"
+// Both stop at 49, since "L" is an initial, and "Li" and "Liv" are names.
+const cardinals: Map<Text, Int> = numbered(
+  "{units} {teens}".words().map(word => copy word)
+    + tens.words().list().flat_map(ten => [copy ten] + units.words().map(unit => "{ten} {unit}"))
+)
+
+const numerals: Map<Text, Int> = numbered(List.filled_by(49, index => {
+  ["", "x", "xx", "xxx", "xl"][(index + 1) / 10]
+    + ["", "i", "ii", "iii", "iv", "v", "vi", "vii", "viii", "ix"][(index + 1) % 10]
+}))
+
+const ordinals = "first second third fourth fifth sixth seventh eighth ninth tenth eleventh twelfth"
+  + " thirteenth fourteenth fifteenth sixteenth seventeenth eighteenth nineteenth twentieth"
+
+fn numbered(names: [Text]) -> Map<Text, Int> {
+  Map.of_pairs(List.filled_by(names.size, index => (names[index], index + 1)))
+}
 
 // A number that could be a volume's, and so isn't a year.
 pub fn small_number(token: Str) -> Int? {
   if token.size <= 3 and token.parse_digits(10) is some(number) { return Int(number) }
-  position_in(cardinals, token) else position_in(numerals, token)
+  cardinals.get(token) else numerals.get(token)
 }
 
 fn position_in(series: Str, token: Str) -> Int? { 1 + try series.words().list().find(token) }
 
 pub fn ordinal(token: Str) -> Int? {
-  position_in("first second third fourth fifth sixth", token)
-    else position_in("1st 2nd 3rd 4th 5th 6th", token)
+  position_in(ordinals, token) else position_in("1st 2nd 3rd 4th 5th 6th", token)
 }
 
 // Nobody counts copies in Roman numerals.
 fn quantity(token: Str) -> Int? {
-  if position_in(numerals, token) is none { small_number(token) } else { none }
+  if numerals.has(token) { none } else { small_number(token) }
 }
 
 pub fn is_digits(token: Str) -> Bool { token.parse_digits(10) is not none }
