@@ -1018,3 +1018,7 @@ test "no ordinal is a slip for another" {
   sure = identify((titles + [misspelled]).join("\n"), catalog).filter(entry => entry.is_sure())
   expect sure.map(entry => entry.line.text) == [title, misspelled]
 }
+
+test "a range with dots or two hyphens keeps its middle volume" {
+  expect novel_status("Salt Road vols 1{each("..", "--")}3", divided_novel(3)) == :owned
+}
