@@ -1022,3 +1022,16 @@ test "no ordinal is a slip for another" {
 test "a range with dots or two hyphens keeps its middle volume" {
   expect novel_status("Salt Road vols 1{each("..", "--")}3", divided_novel(3)) == :owned
 }
+
+test "a range lists the same volumes, whatever joins its ends" {
+  catalog = divided_novel(5)
+  (usual, others) =
+    each(("-", "--|---|..|...|…|~|‐|−"), (" - ", " -- | ~ | ... "), (" to ", " through | thru "))
+  for form in ["vols 1@4", "vol 2@5, Pan", "I@IV", "parts 1, 3@5", "vol 1@'71", "vol 1@2 copies"] {
+    expected = editions_for("Salt Road {form}".replace("@", usual), catalog)
+    for link in others.split('|') {
+      line = "Salt Road {form}".replace("@", link)
+      expect (line, editions_for(line, catalog)) == (line, expected)
+    }
+  }
+}
