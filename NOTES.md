@@ -83,6 +83,7 @@
   one that's first in the bibliography.
 - A year with an apostrophe, like '02, and a count, like "2 copies", "1 copy" or "x2", are never
   volumes, wherever they are on the line.
+- A range may be written with a dash, "--", "..", "~", "to" or "through".
 - "Volume", "Part", "Book" and "No." mean the same, unless a line has two of them. Then they describe
   one book, so "vol 1, part 2" is in doubt for a novel in two plain volumes.
 - A price in £, $, € or ¥ is never a volume or a year. It puts the line in doubt, as any remark does.

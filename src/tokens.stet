@@ -35,7 +35,7 @@ pub fn tokenize(text: Str) -> List<Token> {
     follows_letter = unicode.is_letter(c)
   }
 
-  tokens = with_compounds(tokens)
+  tokens = with_plain_ranges(with_compounds(tokens))
   for at in 0..tokens.size {
     if is_short_year(tokens[at]) or counts_copies(tokens, at) { tokens[at].role = :year_or_count }
   }
@@ -62,6 +62,30 @@ fn with_compounds(tokens: [Token]) -> List<Token> {
   }
 
   joined
+}
+
+// Makes "1-3" of "1--3", "1..3" and "1~3", and "1 to 3" of "1 through 3".
+fn with_plain_ranges(tokens: [Token]) -> List<Token> {
+  var plain = List<Token>()
+  for at, token in tokens {
+    previous = plain.last()?.text else ""
+    if token.text == "-" and previous == "-" and token.marks.is_empty() { continue }
+
+    follows_number = small_number(previous) is not none
+    is_before_number = tokens.get(at + 1) is some(next) and small_number(next.text) is not none
+    if follows_number and is_before_number and token.text is "through" | "thru" {
+      plain.push(Token { ..token, text: "to" })
+    } else if follows_number
+        and small_number(token.text) is not none
+        and token.marks.trim() is ".." | "..." | "…" | "~" {
+      space = if token.marks.ends_with(" ") { " " } else { "" }
+      plain.extend([Token { text: "-", marks: space }, Token { ..token, marks: space }])
+    } else {
+      plain.push(token)
+    }
+  }
+
+  plain
 }
 
 // Marks the figures in "£3", "$1.50" and "4,50 €". `ending` is the marks after the last token.
