@@ -1035,3 +1035,7 @@ test "a range lists the same volumes, whatever joins its ends" {
     }
   }
 }
+
+test "a book that's not abridged isn't the abridgment" {
+  expect identified("Salt Road (not abridged)") == "1961 1962 1963"
+}
