@@ -41,3 +41,10 @@ test "remarks are kept apart from words" {
 }
 
 test "any text can be read" (text: Text) { _ = read(text) }
+
+test "every way of denying an abridgment says what unabridged does" {
+  denial = each("not ", "NOT ", "non-", "non ", "un-", "un ", "not an ", "not the ")
+  word = each("abridged", "abr.", "abridgment", "condensed")
+  expect read("Road ({denial}{word}), Pan") == read("Road (unabridged), Pan")
+  expect read("Forget Me Not{each(" (", ", ", " - ")}{word}").last() == :abridged
+}
