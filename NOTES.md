@@ -74,6 +74,7 @@
   by one split or another, depending on their editions, she might own it.
 - "Condensed" or "Abridged" is part of a title that starts with it, if nothing in the book is
   abridged. Anywhere else it's a remark, which only fits a book that has an abridgment.
+- "Not abridged", "non-abridged" and "un-abridged" say what "unabridged" does.
 - A part that's also abridged, as in `[part 1 of 2, abridged]`, is just an abridgment. So is one whose
   split has "abridged", "abr.", "abridgment" or "condensed" in its name.
 - A work's title, or an `also`, can't end in `[abridged]` or `[part 1 of 2]`.

@@ -86,6 +86,9 @@ pub fn read_with(tokens: [Token], is_volume: fn(Unclear) -> Bool) -> List<Clue> 
       // "2 vols" doesn't say which volumes, and mustn't be taken for volume 2.
       clues.push(:word("{tokens[at].text} {tokens[at + 1].text}"))
       at += 2
+    } else if denies_abridgment(tokens[at..]) is some(used) {
+      clues.push(:unabridged)
+      at += used
     } else {
       clue = read_token(tokens[at])
       if is_bare_year(tokens[at], is_volume) {
@@ -116,6 +119,15 @@ fn read_token(token: Token) -> Clue? {
       :name => :name(word_for(token.text))
     }
   }
+}
+
+// Reads "not abridged", "un-abridged" or "not an abridgment". Returns how many tokens it took.
+fn denies_abridgment(tokens: [Token]) -> Size? {
+  [denial, next, ..] = tokens else return none
+  if denial.text is not "not" | "non" | "un" or not next.marks.is_blank() { return none }
+  is_link = next.text is "an" | "the" or (next.text == "-" and next.marks.is_empty())
+  at: Size = if is_link { 2 } else { 1 }
+  if read_token(try tokens.get(at)) is some(:abridged) { at + 1 } else { none }
 }
 
 fn is_bare_year(token: Token, is_volume: fn(Unclear) -> Bool) -> Bool {
