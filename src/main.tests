@@ -911,3 +911,32 @@ test "the printed report is true of the books that she really has" (
     }
   })
 }
+
+test "a part of another split isn't said to complete a novel" with scenarios {
+  with_tool(() => {
+    write_file(
+      "books",
+      """
+        work: Road
+        edition: Road I | 1971 | Pan
+          contains: Road [part 1 of 2]
+        edition: Sampler | 1972 | Pan
+          contains: Road [part 2 of 2]
+          contains: Road [part 1 of 3]
+          stock: 1
+        """,
+    )
+    expect report_for("Road I").contains("""
+        1. Sampler | 1972 | Pan
+            adds Road [part 2 of 2], which completes it
+            also has Road [part 1 of 3]
+      """)
+  })
+}
+
+test "a book that may be whole isn't said to be abridged" with scenarios {
+  with_tool(() => {
+    expect report_for("The Hollow Year")
+      .contains("The Hollow Year: perhaps whole on line 1; perhaps abridged on line 1\n")
+  })
+}
