@@ -2,7 +2,7 @@
 import random
 import server/scenarios { CommandResult, run_command, start_command, write_file }
 import ./collectors { Printing, Printings }
-import ./samples { Printed }
+import ./samples { Portion, Printed }
 
 const example_bibliography: [u8] = embed "../examples/bibliography.txt"
 const example_shelf: [u8] = embed "../examples/shelf.txt"
@@ -939,4 +939,62 @@ test "a book that may be whole isn't said to be abridged" with scenarios {
     expect report_for("The Hollow Year")
       .contains("The Hollow Year: perhaps whole on line 1; perhaps abridged on line 1\n")
   })
+}
+
+// Work 0 in some portions, as a bibliography has them.
+fn edition_of(heading: Str, portions: [Portion], stock: Int) -> Text {
+  contents = portions.map(portion => "contains: Work 0{portion.brackets}\n").join("")
+  "edition: {heading}\nstock: {stock}\n{contents}"
+}
+
+type Portions = List<Portion> where 1 <= it.size <= 3
+
+fn report_on(listing: Str, shelf_list: Str) -> Text {
+  catalog = bibliography.parse("work: Work 0\n{listing}")
+  report.write(catalog, shelf.identify(shelf_list, catalog), 5)
+}
+
+test "what a book is said to have, with no perhaps, is in each edition that it could be" (
+  first: Portions,
+  second: Portions,
+) {
+  listing = edition_of("Tales | 1960 | Ace", first, 0) + edition_of("Tales | 1961 | Ace", second, 0)
+  notes = report_on(listing, "Tales").cut_text("Work 0: ").1 else panic("the work has no notes")
+  for note in notes.cut('\n').0.split_text("; ") {
+    if note.starts_with("perhaps") { continue }
+    label = note.trim_suffix(" on line 1")
+    for contents in [first, second] {
+      is_there = contents.any(portion => portion.brackets == " [{label}]")
+        or (contents.has(:whole) and label != "abridged")
+      expect (note, is_there) == (note, true)
+    }
+  }
+}
+
+test "she needs every part that a suggestion is said to add" (
+  hers: Portions,
+  first: Portions,
+  second: Portions,
+) {
+  listing = edition_of("Tales | 1960 | Ace", hers, 0)
+    + edition_of("First | 1961 | Ace", first, 1)
+    + edition_of("Second | 1962 | Ace", second, 1)
+  var book = List<Portion>(), all = copy hers
+  rows = report_on(listing, "Tales").cut_text("SUGGESTED\n").1 else panic("no suggestions")
+  if rows.contains(". First") { all.extend(first) }
+  if rows.contains(". Second") { all.extend(second) }
+  for row in rows.lines() {
+    if row.contains(" | Ace") {
+      book = if row.contains("First") { first } else { second }
+    }
+
+    if not row.contains("adds Work 0 [") { continue }
+
+    // The parts of that split are enough without any other, and she isn't getting it whole.
+    count = if row.contains("of 2]") { "of 2]" } else { "of 3]" }
+    at_hand = if row.ends_with("which completes it") { hers + book } else { all }
+    parts = at_hand.filter(portion => portion.brackets.ends_with(count))
+    is_enough = samples.can_read(0, parts.map(portion => Printed { work: 0, portion }))
+    expect (row, is_enough and not all.has(:whole)) == (row, true)
+  }
 }
