@@ -171,7 +171,10 @@ fn sightings_by_work(findings: Findings) -> Sightings {
     var pieces = Set<Piece>()
     for edition in book.editions { pieces.add_all(edition.pieces) }
     for piece in pieces {
+      // A whole edition has each part in it, but it isn't an abridgment.
       is_certain = book.surely_has(piece)
+        and (piece.extent is not :abridged
+          or book.editions.all(edition => edition.pieces.has(piece)))
       sightings[piece.work].push(Sighting { line: book.line, extent: piece.extent, is_certain })
     }
   }
@@ -270,8 +273,8 @@ fn purchase_lines(at: Size, findings: Findings, sightings: Sightings) -> List<Te
       "{work.title} [{extent_label(piece.extent)}]"
     }
 
-    if added.has(work) and piece.extent is not :abridged and not certain.has(piece) {
-      is_enough = basket.completes(work, certain, books[at..at + 1])
+    if added.has(work) and not certain.has(piece) and helps(piece, work, at, findings) {
+      is_enough = basket.completes(cut_as(piece, work), certain, books[at..at + 1])
       company = if piece.extent is :whole {
         ""
       } else if is_enough {
@@ -291,6 +294,21 @@ fn purchase_lines(at: Size, findings: Findings, sightings: Sightings) -> List<Te
   }
 
   adds + others
+}
+
+// Whether a piece of the suggestion at `at` goes to make up the work.
+fn helps(piece: Piece, work: Work, at: Size, findings: Findings) -> Bool {
+  match piece.extent {
+    :whole => true
+    :abridged => false
+    :part(_, _) => not findings.suggested[at].pieces.has(work.whole())
+      and basket.completes(cut_as(piece, work), findings.holdings.certain, findings.suggested)
+  }
+}
+
+// The work with only the split that this piece belongs to.
+fn cut_as(piece: Piece, work: Work) -> Work {
+  Work { ..work, splits: if piece.extent is :part(_, split) { [split] } else { [] } }
 }
 
 // She may lack a novel and still have this very part, in a book that could be either volume.
