@@ -145,3 +145,9 @@ test "a long serial is settled without trying every order" {
   expect not could_hold_all(List.filled(39, any_issue), 40)
   expect could_hold_all(List.filled(40, any_issue), 40)
 }
+
+test "a serial that ends in a double number is settled quickly too" {
+  any_issue = List.filled_by(18, index => Set.of([index + 1])) + [Set.of([19, 20])]
+  expect not could_hold_all(List.filled(18, any_issue), 20)
+  expect could_hold_all(List.filled(19, any_issue), 20)
+}
