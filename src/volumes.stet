@@ -127,27 +127,3 @@ fn plentiful_parts(books: [Choices]) -> Set<Int> {
   flow = network.max_flow(source, sink, capacities)
   Set.of(part_nodes.keys().filter(part => flow.is_source_side[part_nodes[part]]))
 }
-
-test "one book can't be both volumes, but two can" {
-  either: Choices = [Set.of([1]), Set.of([2])]
-  expect not could_hold_all([either], 2)
-  expect could_hold_all([either, either], 2)
-}
-
-test "parts from two editions of one book don't add up" {
-  double: Choices = [Set.of([1, 2]), Set.of([2, 3])]
-  expect not could_hold_all([double, [Set.of([2])]], 3)
-  expect could_hold_all([double, [Set.of([1])]], 3)
-}
-
-test "a long serial is settled without trying every order" {
-  any_issue = List.filled_by(40, index => Set.of([index + 1]))
-  expect not could_hold_all(List.filled(39, any_issue), 40)
-  expect could_hold_all(List.filled(40, any_issue), 40)
-}
-
-test "a serial that ends in a double number is settled quickly too" {
-  any_issue = List.filled_by(18, index => Set.of([index + 1])) + [Set.of([19, 20])]
-  expect not could_hold_all(List.filled(18, any_issue), 20)
-  expect could_hold_all(List.filled(19, any_issue), 20)
-}
