@@ -58,24 +58,88 @@ fn search(books: [Choices], count: Int) -> Bool {
   if most < count { return false }
 
   // That estimate was exact, unless it mixed parts from two editions of one book.
-  mixed = books.find_where(choices => choices.size > 1 and choices.any(parts => parts.size > 1))
-    else return true
-  for tried, parts in books[mixed] {
-    invariant every reading: Reading {
-      if gives_all(books, count, reading) {
-        every k in 0..tried {
-          not every number in reading.parts[mixed] { books[mixed][k].has(number) }
-        }
-      }
+  number = contested_part(books, count) else return true
+  suppliers = suppliers_of(number, books)
+  for tried, supplier in suppliers {
+    invariant every earlier in suppliers[..tried] {
+      every reading: Reading { not gives_all(decided(books, earlier), count, reading) }
     }
 
-    var decided = copy books
-    decided[mixed] = [parts]
+    if search(decided(books, supplier), count) { return true }
+  }
 
-    if search(decided, count) { return true }
+  prove every reading: Reading { not gives_all(books, count, reading) } by {
+    some_supplier_will_do(books, count, reading, number, suppliers)
   }
 
   false
+}
+
+// A part that comes with others in one edition of a book that could be several.
+fn contested_part(books: [Choices], count: Int) -> Int? {
+  claim if result is some(number) { 1 <= number <= count }
+
+  for number in 1..=count {
+    is_contested = books.any(choices => {
+      choices.size > 1 and choices.any(parts => parts.size > 1 and parts.has(number))
+    })
+
+    if is_contested { return number }
+  }
+
+  none
+}
+
+// The position of a book, and the parts in one of its editions.
+data Supplier { at: Size, parts: Set<Int> }
+
+// The ways of having this part that are worth trying. Of books that look alike, the first stands
+// for all, or else a dozen issues of a serial would be tried in every order.
+fn suppliers_of(number: Int, books: [Choices]) -> List<Supplier> {
+  claim every choices in books { is_covered(choices, number, books, result) }
+
+  var suppliers = List<Supplier>()
+  for at, choices in books {
+    invariant every earlier in books[..at] { is_covered(earlier, number, books, suppliers) }
+
+    if books[..at].has(choices) { continue }
+    suppliers.extend(fullest_with(number, choices).map(parts => Supplier { at, parts }))
+  }
+
+  suppliers
+}
+
+// The editions that have this part, leaving out any that has no more than another.
+fn fullest_with(number: Int, choices: Choices) -> Choices {
+  claim every parts in choices {
+    not parts.has(number) or any fuller in result { fuller.has_all(parts) }
+  }
+
+  var fullest = Choices()
+  for parts in choices {
+    if not parts.has(number) or fullest.any(fuller => fuller.has_all(parts)) { continue }
+    fullest.retain(lesser => not parts.has_all(lesser))
+    fullest.push(parts)
+  }
+
+  fullest
+}
+
+// The supplier's book is that edition, and so the others only matter for their other parts.
+fn decided(books: [Choices], supplier: Supplier) -> List<Choices> {
+  claim is_decided(result, books, supplier)
+
+  List.filled_by(books.size, at => if at == supplier.at {
+    [supplier.parts]
+  } else {
+    without(supplier.parts, books[at])
+  })
+}
+
+fn without(taken: Set<Int>, choices: Choices) -> Choices {
+  claim is_rest_of(result, choices, taken)
+
+  choices.map(parts => parts.difference(taken))
 }
 
 // An upper bound, whichever parts are called plentiful: all of those, and from each book as many

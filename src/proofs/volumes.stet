@@ -66,3 +66,162 @@ proof fn other_books_give_nothing(books: [Choices], wanted: [List<Int>]) {
     other_books_give_nothing(books[..books.size - 1], wanted[..wanted.size - 1])
   }
 }
+
+// Whichever edition with this part the book is, a supplier has as much in a book that's just like
+// it.
+spec fn is_covered(choices: Choices, number: Int, books: [Choices], suppliers: [Supplier]) -> Bool {
+  every parts in choices {
+    not parts.has(number) or any supplier in suppliers {
+      supplier.at < books.size and books[supplier.at] == choices and supplier.parts.has_all(parts)
+    }
+  }
+}
+
+spec fn is_rest_of(rest: Choices, choices: Choices, taken: Set<Int>) -> Bool {
+  rest.size == choices.size and every at, parts in choices {
+    every number in parts { taken.has(number) or rest[at].has(number) }
+  }
+}
+
+spec fn is_decided(after: [Choices], books: [Choices], supplier: Supplier) -> Bool {
+  after.size == books.size and every at, choices in after {
+    if at == supplier.at {
+      choices.size == 1 and identical(choices[0], supplier.parts)
+    } else {
+      is_rest_of(choices, books[at], supplier.parts)
+    }
+  }
+}
+
+spec fn left_to_read(numbers: [Int], taken: Set<Int>) -> [Int] {
+  claim every number: Int {
+    result.has(number) == (numbers.has(number) and not taken.has(number))
+  }
+
+  numbers.filter(number => not taken.has(number))
+}
+
+// She reads all of the supplier's parts in its book, and what she read there in the `twin` instead.
+spec fn read_instead(at: Int, reading: Reading, supplier: Supplier, twin: Int) -> [Int] {
+  if at == supplier.at { return supplier.parts.keys() }
+  source = if at == twin { supplier.at } else { at }
+  if 0 <= source < reading.parts.size {
+    left_to_read(reading.parts[source], supplier.parts)
+  } else {
+    []
+  }
+}
+
+spec fn rearranged(reading: Reading, supplier: Supplier, twin: Int) -> Reading {
+  Reading {
+    parts: range_list(0, reading.parts.size).map(at => read_instead(at, reading, supplier, twin)),
+  }
+}
+
+proof fn rest_is_offered(rest: Choices, choices: Choices, numbers: [Int], taken: Set<Int>) {
+  require offers(choices, numbers), is_rest_of(rest, choices, taken)
+  claim offers(rest, left_to_read(numbers, taken))
+
+  at = choices.find_where(parts => every number in numbers { parts.has(number) }) else return
+  prove every number in left_to_read(numbers, taken) { rest[at].has(number) }
+}
+
+proof fn twin_offers_it(choices: Choices, twin: Choices, numbers: [Int]) {
+  require choices == twin, offers(choices, numbers)
+  claim offers(twin, numbers)
+}
+
+proof fn each_is_offered(
+  after: [Choices],
+  books: [Choices],
+  reading: Reading,
+  supplier: Supplier,
+  twin: Int,
+  at: Int,
+) {
+  require reading.parts.size == books.size,
+    every k, choices in books { offers(choices, reading.parts[k]) }
+  require is_decided(after, books, supplier), 0 <= at < books.size
+  require 0 <= twin < books.size, supplier.at < books.size, books[supplier.at] == books[twin]
+  claim offers(after[at], read_instead(at, reading, supplier, twin))
+
+  if at == supplier.at {
+    prove every number in supplier.parts.keys() { after[at][0].has(number) }
+  } else if at == twin {
+    twin_offers_it(books[supplier.at], books[twin], reading.parts[supplier.at])
+    rest_is_offered(after[at], books[at], reading.parts[supplier.at], supplier.parts)
+  } else {
+    rest_is_offered(after[at], books[at], reading.parts[at], supplier.parts)
+  }
+}
+
+proof fn each_is_read(reading: Reading, supplier: Supplier, twin: Int, number: Int) {
+  require 0 <= twin < reading.parts.size, supplier.at < reading.parts.size
+  require every part in reading.parts[twin] { supplier.parts.has(part) }
+  require any numbers in reading.parts { numbers.has(number) }
+  claim any numbers in rearranged(reading, supplier, twin).parts { numbers.has(number) }
+
+  source = reading.parts.find_where(numbers => numbers.has(number)) else return
+  at = if supplier.parts.has(number) {
+    supplier.at
+  } else if source == supplier.at {
+    twin
+  } else {
+    source
+  }
+
+  prove read_instead(at, reading, supplier, twin).has(number)
+  prove rearranged(reading, supplier, twin).parts[at].has(number)
+}
+
+proof fn twin_will_do(
+  after: [Choices],
+  books: [Choices],
+  count: Int,
+  reading: Reading,
+  supplier: Supplier,
+  twin: Int,
+) {
+  require gives_all(books, count, reading), is_decided(after, books, supplier)
+  require 0 <= twin < books.size, supplier.at < books.size, books[supplier.at] == books[twin]
+  require every number in reading.parts[twin] { supplier.parts.has(number) }
+  claim gives_all(after, count, rearranged(reading, supplier, twin))
+
+  spec moved = rearranged(reading, supplier, twin)
+  prove every at, choices in after { offers(choices, moved.parts[at]) } by {
+    each_is_offered(after, books, reading, supplier, twin, at)
+  }
+
+  prove every number in 1..=count {
+    any numbers in moved.parts { numbers.has(number) }
+  } by {
+    each_is_read(reading, supplier, twin, number)
+  }
+}
+
+proof fn some_supplier_will_do(
+  books: [Choices],
+  count: Int,
+  reading: Reading,
+  number: Int,
+  suppliers: [Supplier],
+) {
+  require 1 <= number <= count, books.size <= Size.max_items()
+  require every choices in books { is_covered(choices, number, books, suppliers) }
+  require every supplier in suppliers {
+    every other: Reading { not gives_all(decided(books, supplier), count, other) }
+  }
+
+  claim not gives_all(books, count, reading)
+
+  if gives_all(books, count, reading) {
+    twin = reading.parts.find_where(numbers => numbers.has(number)) else return
+    supplier = suppliers.first_where(supplier => {
+      supplier.at < books.size
+        and books[supplier.at] == books[twin]
+        and every part in reading.parts[twin] { supplier.parts.has(part) }
+    }) else return
+
+    twin_will_do(decided(books, supplier), books, count, reading, supplier, twin)
+  }
+}
