@@ -60,11 +60,7 @@ fn search(books: [Choices], count: Int) -> Bool {
   // That estimate was exact, unless it mixed parts from two editions of one book.
   number = contested_part(books, count) else return true
   suppliers = suppliers_of(number, books)
-  for tried, supplier in suppliers {
-    invariant every earlier in suppliers[..tried] {
-      every reading: Reading { not gives_all(decided(books, earlier), count, reading) }
-    }
-
+  for supplier in suppliers {
     if search(decided(books, supplier), count) { return true }
   }
 

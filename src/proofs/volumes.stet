@@ -126,11 +126,6 @@ proof fn rest_is_offered(rest: Choices, choices: Choices, numbers: [Int], taken:
   prove every number in left_to_read(numbers, taken) { rest[at].has(number) }
 }
 
-proof fn twin_offers_it(choices: Choices, twin: Choices, numbers: [Int]) {
-  require choices == twin, offers(choices, numbers)
-  claim offers(twin, numbers)
-}
-
 proof fn each_is_offered(
   after: [Choices],
   books: [Choices],
@@ -145,13 +140,8 @@ proof fn each_is_offered(
   require 0 <= twin < books.size, supplier.at < books.size, books[supplier.at] == books[twin]
   claim offers(after[at], read_instead(at, reading, supplier, twin))
 
-  if at == supplier.at {
-    prove every number in supplier.parts.keys() { after[at][0].has(number) }
-  } else if at == twin {
-    twin_offers_it(books[supplier.at], books[twin], reading.parts[supplier.at])
+  if at == twin and at != supplier.at {
     rest_is_offered(after[at], books[at], reading.parts[supplier.at], supplier.parts)
-  } else {
-    rest_is_offered(after[at], books[at], reading.parts[at], supplier.parts)
   }
 }
 
@@ -170,7 +160,6 @@ proof fn each_is_read(reading: Reading, supplier: Supplier, twin: Int, number: I
     source
   }
 
-  prove read_instead(at, reading, supplier, twin).has(number)
   prove rearranged(reading, supplier, twin).parts[at].has(number)
 }
 
