@@ -5,7 +5,7 @@ import ./clues { Clue, Volume, is_filler }
 import ./tokens
 import ./typos
 
-part bylines
+part bylines, numbering
 
 // What a collector might type for an edition. Titles have their words run together, so that
 // "Night Fall" is "Nightfall".
@@ -26,16 +26,12 @@ pub type Profile {
   starts_with_remark: Bool,  // as "Condensed Novels" does, though nothing in it is abridged
 }
 
-// A title like "The Power of One". Once a line has spelled it out, its last number is used up, and
-// only `volumes` are left to fit the line's.
-data NumberedTitle { letters: List<Char>, number: Int, volumes: List<Int> }
-
 pub fn Profile.new(edition: Frozen<Edition>, catalog: Catalog) -> Profile {
   title = clues.read(edition.title)
   segments = title_segments(edition.title)
   var titles = List<List<Text>>(), part_numbers = List<Int>(), totals = List<Int>()
-  labeled = clues.volumes_in(title).map(volume => volume.number)
-  var volumes = copy labeled
+  labeled = clues.volumes_in(title)
+  var volumes = labeled.map(volume => volume.number)
   if segments.first() is some(Segment { words: main, .. }) {
     titles = [main, without_author(main, clues.words(catalog.author))]
     if main.size > 1 and tokens.small_number(main[main.size - 1]) is some(number) {
@@ -59,7 +55,6 @@ pub fn Profile.new(edition: Frozen<Edition>, catalog: Catalog) -> Profile {
 
   // A title's own volume number is the one on the spine.
   is_numbered = not volumes.is_empty()
-  own_volumes = if labeled.is_empty() { part_numbers } else { labeled }
   is_abridged = edition.pieces.any(piece => piece.extent is :abridged)
   names = author.Name(catalog.author).forms_with(edition.title)
   var profile = Profile {
@@ -72,7 +67,7 @@ pub fn Profile.new(edition: Frozen<Edition>, catalog: Catalog) -> Profile {
     other_words: other_words(edition.value, catalog.author) + names.map(name => name.join("")),
     padded: (title + clues.read(edition.publisher)).filter_map(clue => copy try clue.padded()),
     volumes: if is_numbered { volumes } else { part_numbers },
-    labeled: clues.volumes_in(title),
+    labeled,
     numbered_title: none,
     totals,
     is_abridged,
@@ -80,15 +75,7 @@ pub fn Profile.new(edition: Frozen<Edition>, catalog: Catalog) -> Profile {
   }
 
   [main, ..] = segments else return profile
-  is_a_work = edition.pieces.any(piece => {
-    volumes.size > labeled.size and clues.words(catalog.works[piece.work].title) == main.words
-  })
-
-  if volumes.get(labeled.size) is some(number) and (is_a_work or not labeled.is_empty()) {
-    letters = main.words.join("").char_list()
-    profile.numbered_title = NumberedTitle { letters, number, volumes: own_volumes }
-  }
-
+  profile.numbered_title = profile.numbered_title_in(main.words, part_numbers, catalog)
   subtitles = segments[1..]
     .filter(segment => profile.is_subtitle(segment, catalog))
     .map(segment => segment.words)
@@ -297,22 +284,10 @@ fn Profile.is_telling(self, word: Str) -> Bool {
 }
 
 fn Profile.fits(self, typed: Typed, title: Run?) -> List<Fit> {
-  spent = @spent_number(typed)
-  volumes = if spent is some((numbered, _)) { numbered.volumes[..] } else { @volumes[..] }
   List.filled_by(typed.clues.size, at => {
     clue = typed.clues[at]
-    if spent is some((numbered, end)) and at == end and bare_number(clue) is some(number) {
-      if volumes.has(number) { return :exact }
-      if number == numbered.number and not @other_words.has("{number}") { return :misfit }
-    }
-
-    if clue is :volume(volume) {
-      is_right = @has_total(volume) and volumes.has(volume.number) and @has_level(volume, typed)
-      return if is_right { :exact } else { :misfit }
-    }
-
     if @passes_for_volume(clue) { return :misfit }
-    if @has_question_at(typed, at) { return :exact }
+    if @fit_after_numbered_title(typed, at) is some(fit) { return fit }
     if title is some(run) {
       if run.start <= at < run.end {
         word = clue.spelling() else return :exact
@@ -328,23 +303,8 @@ fn Profile.fits(self, typed: Typed, title: Run?) -> List<Fit> {
       }
     }
 
-    @fit(clue)
+    @fit(typed, at)
   })
-}
-
-// The numbered title and where it ends on the line, if the line spells it out.
-fn Profile.spent_number(self, typed: Typed) -> (NumberedTitle, Size)? {
-  numbered = try @numbered_title
-  (numbered, (try @find_title(typed, [numbered.letters])).end)
-}
-
-// "Salt Road, 1 copy", "Salt Road '01" and "Salt Road £1" all spell the title "Salt Road I", but
-// only by accident.
-fn Profile.passes_for_volume(self, clue: Clue) -> Bool {
-  (clue is :price(_) or (clue is :year_or_count(word) and not @other_words.has(word)))
-    and not @could_be_missing_year(clue)
-    and @volumes.any(number => "{number}" == clue.label())
-    and not clues.read(@edition.title).has(clue)
 }
 
 // Whether the clue at `at` is a question mark that stands where the title has one.
@@ -368,30 +328,18 @@ pub fn Profile.has_question_at(self, typed: Typed, at: Size) -> Bool {
   false
 }
 
-// Whether a bare number is this edition's. The 02 in "Works II 02" can only be a year.
-fn Profile.is_own_number(self, clue: Clue, typed: Typed) -> Bool {
-  number = bare_number(clue) else return false
-  is_repeated = typed.clues.has(:word("{number}"))
-    or typed.clues.any(other => other is :volume(volume) and volume.number == number)
-  if clue.padded() is not none and is_repeated { return false }
-  @volumes.has(number) or @title_words.last() == "{number}"
-}
-
-fn bare_number(clue: Clue) -> Int? {
-  if clue is :word(word) { tokens.small_number(word) } else { none }
-}
-
-fn Profile.fit(self, clue: Clue) -> Fit {
+fn Profile.fit(self, typed: Typed, at: Size) -> Fit {
+  clue = typed.clues[at]
   if @could_be_missing_year(clue) { return :exact }
 
   is_right = match clue {
     :word(word) | :year_or_count(word) => return @word_fit(@word_in(clue) else word)
     :name(word) => return if @word_fit(word) is :misspelled { :misspelled } else { :exact }
     :price(_) => clues.read(@edition.title).has(clue)
-    :volume(volume) => @has_volume(volume)
+    :volume(volume) => @fits_volume(volume, typed)
     :abridged => @is_abridged
     :unabridged => not @is_abridged
-    :question => false
+    :question => @has_question_at(typed, at)
   }
 
   if is_right { :exact } else { :misfit }
@@ -442,29 +390,6 @@ pub fn Profile.has_word(self, word: Str) -> Bool {
 // With an undated edition, a low number is likelier to be a volume's, as in "vols 1-12".
 pub fn Profile.has_short_year(self, number: Int) -> Bool {
   if @edition.year is some(year) { year % 100 == number } else { 50 <= number <= 99 }
-}
-
-pub fn Profile.has_volume(self, volume: Volume) -> Bool {
-  @has_total(volume) and @volumes.has(volume.number)
-}
-
-// If a line has "Volume 1, Part 2", each of its words takes the title's number for that word. So
-// there's none left for the part in "Volume 1, Part 1", unless the book is one.
-fn Profile.has_level(self, volume: Volume, typed: Typed) -> Bool {
-  others =
-    clues.volumes_in(typed.clues).map(other => other.level).filter(level => level != volume.level)
-  if others.is_empty() { return true }
-  own = @labeled.filter(known => known.level == volume.level)
-  if not own.is_empty() { return own.any(known => known.number == volume.number) }
-
-  is_taken = @labeled.any(known => known.number == volume.number and others.has(known.level))
-  not is_taken
-    or @edition.pieces.any(piece => piece.extent is :part(number, _) and number == volume.number)
-}
-
-fn Profile.has_total(self, volume: Volume) -> Bool {
-  total = volume.total else return true
-  @totals.is_empty() or @totals.has(total)
 }
 
 fn Profile.word_fit(self, word: Str) -> Fit {

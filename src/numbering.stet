@@ -1,0 +1,83 @@
+// Whether the numbers on a line are those of an edition's volumes.
+part of profiles
+
+// A title like "The Power of One". Once a line has spelled it out, its last number is used up, and
+// only `volumes` are left to fit the line's.
+data NumberedTitle { letters: List<Char>, number: Int, volumes: List<Int> }
+
+// `main` is what the title has before its first pause. Its last number may still be a volume's, as
+// in "Works II, vol 2", unless it ends a work's title or the title has a volume number besides.
+fn Profile.numbered_title_in(self, main: [Text], parts: [Int], catalog: Catalog) -> NumberedTitle? {
+  [_, .., last] = main else return none
+  number = try tokens.small_number(last)
+  is_a_work = @edition.pieces.any(piece => clues.words(catalog.works[piece.work].title) == main)
+  if @labeled.is_empty() and not is_a_work { return none }
+
+  volumes = if @labeled.is_empty() { copy parts } else { @labeled.map(volume => volume.number) }
+  NumberedTitle { letters: main.join("").char_list(), number, volumes }
+}
+
+// How a bare number fits, if it comes straight after a title like "The Power of One".
+fn Profile.fit_after_numbered_title(self, typed: Typed, at: Size) -> Fit? {
+  title = try @numbered_title
+  number = try bare_number(typed.clues[at])
+  if @find_title(typed, [title.letters])?.end != at { return none }
+  if title.volumes.has(number) { return :exact }
+  if number == title.number and not @other_words.has("{number}") { :misfit } else { none }
+}
+
+fn Profile.fits_volume(self, volume: Volume, typed: Typed) -> Bool {
+  has_number = if @numbered_title is some(title)
+      and @find_title(typed, [title.letters]) is not none {
+    title.volumes.has(volume.number)
+  } else {
+    @volumes.has(volume.number)
+  }
+
+  has_number and @has_total(volume) and @has_level(volume, typed)
+}
+
+pub fn Profile.has_volume(self, volume: Volume) -> Bool {
+  @has_total(volume) and @volumes.has(volume.number)
+}
+
+// If a line has "Volume 1, Part 2", each of its words takes the title's number for that word. So
+// there's none left for the part in "Volume 1, Part 1", unless the book is one.
+fn Profile.has_level(self, volume: Volume, typed: Typed) -> Bool {
+  others =
+    clues.volumes_in(typed.clues).map(other => other.level).filter(level => level != volume.level)
+  if others.is_empty() { return true }
+  own = @labeled.filter(known => known.level == volume.level)
+  if not own.is_empty() { return own.any(known => known.number == volume.number) }
+
+  is_taken = @labeled.any(known => known.number == volume.number and others.has(known.level))
+  not is_taken
+    or @edition.pieces.any(piece => piece.extent is :part(number, _) and number == volume.number)
+}
+
+fn Profile.has_total(self, volume: Volume) -> Bool {
+  total = volume.total else return true
+  @totals.is_empty() or @totals.has(total)
+}
+
+// "Salt Road, 1 copy", "Salt Road '01" and "Salt Road £1" all spell the title "Salt Road I", but
+// only by accident.
+fn Profile.passes_for_volume(self, clue: Clue) -> Bool {
+  (clue is :price(_) or (clue is :year_or_count(word) and not @other_words.has(word)))
+    and not @could_be_missing_year(clue)
+    and @volumes.any(number => "{number}" == clue.label())
+    and not clues.read(@edition.title).has(clue)
+}
+
+// Whether a bare number is this edition's. The 02 in "Works II 02" can only be a year.
+fn Profile.is_own_number(self, clue: Clue, typed: Typed) -> Bool {
+  number = bare_number(clue) else return false
+  is_repeated = typed.clues.has(:word("{number}"))
+    or typed.clues.any(other => other is :volume(volume) and volume.number == number)
+  if clue.padded() is not none and is_repeated { return false }
+  @volumes.has(number) or @title_words.last() == "{number}"
+}
+
+fn bare_number(clue: Clue) -> Int? {
+  if clue is :word(word) { tokens.small_number(word) } else { none }
+}
