@@ -10,6 +10,17 @@
   of 2012. She can write `'02` for the year.
 - **Is "vol 1, 2 Stories" two volumes if some book is called "Two Stories"?** We say no, since one
   volume too few can't make a novel hers. She can write `vols 1-2` or `vols 1 & 2`.
+- **Is "Salt Road (2)" volume 2, or two copies?** We say volume 2, so beside a line for volume 1 it
+  makes the novel hers. A price with no sign, like "2/-", is read in the same way.
+- **Should a guess rule editions out?** "Hollow Year, abridged?" is in doubt, but only for the
+  abridgment, so the novel is lacking and may be suggested. It could be under "might own" instead.
+- **May a final number be left off any title?** We say yes, for "Works II", so "Power" is surely "The
+  Power of One". That's hard to square with rule 8.
+- **Is "Salt Road II-IV" a list?** With no "vols", a list has to start at 1. This line is in doubt
+  for volumes 2 and 4, and volume 3 may be suggested.
+- **Is "First Love" just that book, if there's also a "Love"?** We say that it could be either, since
+  "first" may describe her copy. Neither book's stories are then certain without a year or `=`.
+- **Does "n.d." on a shelf line pick the undated edition?** We say no, and the line is in doubt.
 
 ## Rules that must always hold
 1. I'm only told that I own a work if I have it whichever editions my books turn out to be.

@@ -70,8 +70,9 @@ its first pause, as in "Ada Marsh: Early Novels", or all of the title:
 A year may be all four digits or the last two, as in `2007`, `'07` or `07`. A lone `7` is no year.
 
 A line may list several volumes, as in `vol. 1-3`, `part 1, 2` or `vols I & II`, and each of them
-counts. A year or a count of copies is no volume, so `vol 1, '71` and `vol 1 - 2 copies` list one.
-Nor is the start of a title or a publisher, so `vols 1-3, Four Square` lists three.
+counts. A year, a count of copies or a price is no volume, so `vol 1, '71`, `vol 1 - 2 copies` and
+`vol 1, £2` list one. Nor is the start of a title or a publisher, so `vols 1-3, Four Square` lists
+three. `Volume 1, Part 2` is one book.
 
 A line that starts with `=` names one edition exactly. The report says how it read each line:
 
@@ -123,13 +124,14 @@ The proofs are about runs that finish, and don't rule out a crash or an endless 
 
 ### Only tested
 
-- Reading the bibliography, which includes finding its mistakes and their lines, the splits of each
-  work, and the edition that an `includes` line names. Drawn nests of omnibuses are compared with a
-  plain model.
+- Reading the bibliography, which includes finding its mistakes and their lines, which contents are
+  abridged, the splits of each work, and the edition that an `includes` line names. Drawn nests of
+  omnibuses are compared with a plain model.
 - Cutting the shelf list into lines, and leaving out blanks and notes.
 - Finding a line's title and fitting its clues, which includes subtitles, the author's name, short
-  years, and telling volumes from years, counts of copies and names. Loose lines are made from the
-  true details of drawn editions, and each has to be a sure book that could be its edition.
+  years, question marks, and telling volumes from years, counts of copies, prices and names. Loose
+  lines are made from the true details of drawn editions, and each has to be a sure book that could
+  be its edition.
 - That a novel is only under MIGHT OWN if her volumes really could add up to it, which is compared
   with trying every case.
 - That `--books` is the limit, and that the suggestions fill every gap that the stock can if enough
@@ -142,3 +144,5 @@ The proofs are about runs that finish, and don't rule out a crash or an endless 
   drawn collectors.
 
 A bibliography of 6,500 works in 4,000 editions, with a shelf of 1,200 books, takes a few seconds.
+It can take far longer if a serial of some 40 parts was bound in several different ways, and many
+lines don't say which issue they are. Giving the issues' numbers avoids that.
