@@ -998,3 +998,118 @@ test "she needs every part that a suggestion is said to add" (
     expect (row, is_enough and not all.has(:whole)) == (row, true)
   }
 }
+
+const printed_twice = """
+  author: Ada Marsh
+  work: The Glass Orchard
+  work: Mrs Pym's Comet
+  work: The Ninth Stair
+  work: The Hollow Year
+  edition: Winter Tales | 1958 | Gollancz
+    contains: The Glass Orchard
+    contains: Mrs Pym's Comet
+    stock: 1
+  edition: Winter Tales | 1960 | Ace
+    contains: The Glass Orchard
+    contains: The Ninth Stair
+  edition: The Hollow Year | 1969 | Gollancz
+    contains: The Hollow Year
+    stock: 1
+  edition: The Hollow Year | 1972 | Digit
+    contains: The Hollow Year [abridged]
+  """
+
+test "a guess at the publisher or an abridgment suggests no other edition" with scenarios {
+  expect_report(
+    printed_twice,
+    "Winter Tales (Ace?)\nHollow Year, abridged?\n",
+    """
+      Of 4 works by Ada Marsh: 0 owned, 4 might be owned, 0 lacking.
+
+      SHELF
+        1: Winter Tales (Ace?)
+            in doubt, perhaps Winter Tales | 1958 | Gollancz (doesn't fit: ace ?)
+            in doubt, perhaps Winter Tales | 1960 | Ace (doesn't fit: ?)
+        2: Hollow Year, abridged?
+            in doubt, perhaps The Hollow Year | 1969 | Gollancz (doesn't fit: abridged ?)
+            in doubt, perhaps The Hollow Year | 1972 | Digit (doesn't fit: ?)
+
+      OWNED
+        (none)
+
+      MIGHT OWN
+        The Glass Orchard: perhaps whole on line 1
+        Mrs Pym's Comet: perhaps whole on line 1
+        The Ninth Stair: perhaps whole on line 1
+        The Hollow Year: perhaps whole on line 2; perhaps abridged on line 2
+
+      LACKING
+        (none)
+
+      SUGGESTED
+        (none)
+      """,
+  )
+}
+
+test "maybe makes a line a guess, and tatty doesn't" with scenarios {
+  expect_report(
+    printed_twice,
+    "Winter Tales, maybe 1960\nHollow Year, Digit, tatty\n",
+    """
+      Of 4 works by Ada Marsh: 0 owned, 3 might be owned, 1 lacking.
+
+      SHELF
+        1: Winter Tales, maybe 1960
+            in doubt, perhaps Winter Tales | 1958 | Gollancz (doesn't fit: maybe 1960)
+            in doubt, perhaps Winter Tales | 1960 | Ace (doesn't fit: maybe)
+        2: Hollow Year, Digit, tatty
+            in doubt, perhaps The Hollow Year | 1972 | Digit (doesn't fit: tatty)
+
+      OWNED
+        (none)
+
+      MIGHT OWN
+        The Glass Orchard: perhaps whole on line 1
+        Mrs Pym's Comet: perhaps whole on line 1
+        The Ninth Stair: perhaps whole on line 1
+
+      LACKING
+        The Hollow Year: perhaps abridged on line 2
+
+      SUGGESTED
+        1. The Hollow Year | 1969 | Gollancz
+            adds The Hollow Year
+        This fills 1 of 1 gap.
+      """,
+  )
+}
+
+test "a guess keeps to its volume, unless the number is what's asked" with scenarios {
+  expect_report(
+    two_volumes,
+    "Salt Road vol 1 (Pan?)\nSalt Road vol 1?\n",
+    """
+      Of 1 work by Ada Marsh: 0 owned, 1 might be owned, 0 lacking.
+
+      SHELF
+        1: Salt Road vol 1 (Pan?)
+            in doubt, perhaps The Salt Road, Volume One | 1971 | Pan (doesn't fit: ?)
+        2: Salt Road vol 1?
+            in doubt, perhaps The Salt Road, Volume One | 1971 | Pan (doesn't fit: ?)
+            in doubt, perhaps The Salt Road, Volume Two | 1971 | Pan (doesn't fit: volume 1 ?)
+
+      OWNED
+        (none)
+
+      MIGHT OWN
+        The Salt Road: perhaps part 1 of 2 on lines 1, 2; perhaps part 2 of 2 on line 2
+
+      LACKING
+        (none)
+
+      SUGGESTED
+        (none)
+      """,
+  )
+}
