@@ -859,7 +859,7 @@ test "a short year after the word Book fits an undated edition" {
 
 test "her own question mark puts a line in doubt, though the title has one too" {
   listing = listing_of(["Why Me? | 1950 | Ace", "Why Me? | 1951 | Pan"])
-  expect identified("Why Me? (Ace?)", listing) == "1950?"
+  expect identified("Why Me? (Ace?)", listing) == "1950 1951?"
 }
 
 test "a title's question mark doesn't rule out an edition that's printed without it" {
@@ -1038,4 +1038,112 @@ test "a range lists the same volumes, whatever joins its ends" {
 
 test "a book that's not abridged isn't the abridgment" {
   expect identified("Salt Road (not abridged)") == "1961 1962 1963"
+}
+
+// Ways to mark the @ as a guess.
+const guess_marks: List<Text> = [
+  "@?", "@ (?)", "maybe @", "Perhaps @", "@, possibly", "probably @", "@ I think", "I think @",
+]
+
+test "a guess keeps each edition that the line allows without its mark, or without what's guessed" (
+  drawn: Printings,
+  seed: u64,
+) {
+  set_time_limit(120s)
+  printings = collectors.with_namesakes(drawn)
+  catalog = bibliography.parse(collectors.listing_of(printings))
+  var rng = random.new(seed), details: List<Text> = ["abridged", "unabridged", "1899", "'99"]
+  for printing in printings {
+    details.extend([printing.publisher.full, printing.publisher.loose, "{printing.year else 1950}"])
+  }
+
+  for printing in printings {
+    first_word = printing.title.full.trim_prefix("The ").cut(' ').0
+    for known in [printing.loose_line(edit rng).cut_text("//").0, printing.title.full, first_word] {
+      detail = details[rng.below(details.size)]
+      link = [", ", " - ", " ("][rng.below(3)]
+      line = known + link + guess_marks[rng.below(guess_marks.size)].replace("@", detail)
+      allowed = editions_for("{known}\n{known}{link}{detail}", catalog).join([])
+      kept = editions_for(line, catalog).join([])
+      expect (line, allowed.filter(heading => not kept.has(heading))) == (line, [])
+      expect (line, identify(line, catalog).any(entry => entry.is_sure())) == (line, false)
+    }
+  }
+}
+
+test "a guess is in doubt for just the editions that its title and its volume could be" {
+  (book, years) = each(
+    ("Winter Tales", "1951 1952 1953?"),
+    ("Wintre Tales, second printing", "1951 1952 1953?"),
+    ("More Winter Tales", "1954?"),
+    ("Light Tales", "1956?"),
+    ("Winter", "1951 1952 1953 1954?"),
+    ("Winter, tatty", "1951 1952 1953 1954?"),
+    ("Salt Road, Pan", "1961 1962 1963 1964?"),
+    ("Salt Road II", "1963?"),
+    ("Salt vol 1", "1962?"),
+    ("Salt Road vols 1-2", "1962?; 1963?"),
+    ("Summer Tales", "?"),
+    ("Moby-Dick", "?"),
+    ("Ada Marsh", "?"),
+  )
+
+  for mark in guess_marks {
+    for detail in ["Ace", "1999", "'99", "Corgi", "tatty"] {
+      line = "{book} ({mark.replace("@", detail)})"
+      expect (line, identified(line)) == (line, years)
+    }
+  }
+}
+
+test "a volume's number is only a guess if it's the only one, and is followed by the question mark" {
+  (first, second) = each(
+    ("Works, Volume 1", "Works, Volume 2"),
+    ("Works I", "Works II"),
+    ("Ada Marsh, Volume 1", "Ada Marsh, Volume 2"),
+  )
+
+  listing = listing_of(["{first} | 1971 | Pan", "{second} | 1972 | Pan"])
+  title = first.cut(',').0.trim_suffix(" I")
+  for number in ["vol 2", "II", "(second volume)"] {
+    expect identified("{title} {number}?\n{title} {number}, Pan?\n{title} {number} maybe", listing)
+      == "1971 1972?; 1972?; 1972?"
+  }
+
+  expect identified("{title} vols 1-2?", listing) == "1971?; 1972?"
+}
+
+test "the I of \"I think\" is no volume, and nor is the start of a guessed publisher" {
+  expect identified("Salt Road{each(" ", ", ", " (", ", Pan Book ")}I think")
+    == "1961 1962 1963 1964?"
+  listing = listing_of(["Works I | 1971 | Pan", "Works II | 1972 | Pan", "X | 1973 | Two Cities"])
+  expect identified("Works I think\nWorks Two Cities?", listing) == "1971 1972?; 1971 1972?"
+}
+
+test "a title's own maybe is no guess, but another one beside it is" {
+  (title, words) = each(
+    ("Maybe", "Maybe"),
+    ("Perhaps Love Tomorrow", "Perhaps Love"),
+    ("Call Me Maybe", "Me Maybe"),
+    ("I Think, Therefore", "I Think"),
+    ("Works: Probably Not Today", "Probably"),
+    ("Tales and Other Possibly True Stories", "Possibly True"),
+  )
+
+  listing = listing_of(["{title} | 1960 | Ace", "{title} | 1961 | Pan", "Tides | 1962 | Pan"])
+  expect identified("{title}, Ace", listing) == "1960"
+  expect identified("{words}, Ace", listing).trim_suffix("?") == "1960"
+  for mark in guess_marks {
+    for known in [title, words] {
+      line = "{known}, 1960, {mark.replace("@", "Ace")}"
+      expect (line, identified(line, listing)) == (line, "1960 1961?")
+    }
+  }
+}
+
+test "a guess doesn't make the author's name a book, or hide that it has a book's publisher" {
+  listing = listing_of(["Ada Marsh: Early Novels | 1972 | Faber"])
+  expect identified("Ada Marsh, Faber?\nMarsh, 1972, maybe Corgi", listing) == "1972?; 1972?"
+  expect identified("Ada Marsh?\nAda Marsh, maybe\nAda Marsh, Low Tide, Faber?", listing)
+    == "?; ?; ?"
 }
