@@ -12,8 +12,6 @@
   volume too few can't make a novel hers. She can write `vols 1-2` or `vols 1 & 2`.
 - **Is "Salt Road (2)" volume 2, or two copies?** We say volume 2, so beside a line for volume 1 it
   makes the novel hers. A price with no sign, like "2/-", is read in the same way.
-- **Should a guess rule editions out?** "Hollow Year, abridged?" is in doubt, but only for the
-  abridgment, so the novel is lacking and may be suggested. It could be under "might own" instead.
 - **May a final number be left off any title?** We say yes, for "Works II", so "Power" is surely "The
   Power of One". That's hard to square with rule 8.
 - **Is "Salt Road II-IV" a list?** With no "vols", a list has to start at 1. This line is in doubt
@@ -38,6 +36,8 @@
 10. A line with only the author's name never makes a work mine, or possibly mine, unless it names an
     edition with `=`.
 11. An edition's own year fits it, whether I write all four digits or the last two.
+12. Marking a year, a publisher or "abridged" as a guess never rules out an edition that the line
+    would allow without it.
 
 ## Other rules
 - Volumes that complete a novel may be suggested together, though none adds it alone. They're marked
@@ -70,8 +70,13 @@
   for this.
 - A story's title that's just the author's name counts as the name when it's a subtitle too.
 - If the year points to one edition and the publisher to another, the line is in doubt between both.
-- A question mark that isn't the title's puts a line in doubt, and so does giving only a few words of
-  a title, or "2 vols" without saying which.
+- Giving only a few words of a title puts a line in doubt, and so does "2 vols" without saying which.
+- A guess keeps each edition that the line allows without its mark. So "Salt Road vol 1, Gollancz?" may
+  be the whole novel from Gollancz, though that's no volume 1.
+- A guess may have only a few words of a title, as in "Winter (Ace?)". A remark, or a publisher that
+  the bibliography lacks, then has to be set off by punctuation, since "Winter Journey?" is some other
+  book, and isn't recognized.
+- The "I" of "I think" is no volume.
 - A line in doubt may stand for several books, so it can make a divided novel "might own". A line
   that could be either volume, and is otherwise clear, can't.
 - A title or a word of 5 to 11 letters may have one slip, and a longer one two. Numbers have to be

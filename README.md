@@ -74,6 +74,12 @@ counts. A year, a count of copies or a price is no volume, so `vol 1, '71`, `vol
 `vol 1, £2` list one. Nor is the start of a title or a publisher, so `vols 1-3, Four Square` lists
 three. `Volume 1, Part 2` is one book.
 
+A line is a guess if it has a question mark, "maybe", "perhaps", "possibly", "probably" or "I think"
+that isn't the title's own. It's in doubt for every edition that its title could be, whatever its
+year, publisher or remarks say, so `Winter Tales (Ace?)` may be the Gollancz. A volume's number still
+rules editions out, unless it's the line's only one and the question mark is straight after it, as in
+`Salt Road vol 1?`.
+
 A line that starts with `=` names one edition exactly. The report says how it read each line:
 
 | It says | Because | What counts |
@@ -132,6 +138,8 @@ The proofs are about runs that finish, and don't rule out a crash or an endless 
   years, question marks, and telling volumes from years, counts of copies, prices and names. Loose
   lines are made from the true details of drawn editions, and each has to be a sure book that could
   be its edition.
+- That a guess keeps each edition that its line allows without the mark, or without what's guessed.
+  Drawn guesses are compared with both of those lines.
 - That a novel is only under MIGHT OWN if her volumes really could add up to it, which is compared
   with trying every case.
 - That `--books` is the limit, and that the suggestions fill every gap that the stock can if enough

@@ -67,8 +67,8 @@ fn Name.is_spelled_by(self, words: [Text]) -> Bool {
 }
 
 // The line's tokens, with those of the name marked wherever it stands.
-pub fn Name.marked_in(self, line: Str) -> List<Token> {
-  var found = tokens.tokenize(line)
+pub fn Name.marked_in(self, line: [Token]) -> List<Token> {
+  var found = copy line
   for (start, end) in @places_in(found) {
     for at in start..end { found[at].role = :name }
   }

@@ -82,8 +82,9 @@ fn Profile.has_full_title(self, typed: Typed) -> Bool {
 
   // The volume may come later, as in "Ada Marsh, Faber, vol 2", but not after another book's title.
   byline.is_numbered
-    and own.any(clue => clue is :volume(_))
-    and not @fits(typed, @find_title(typed, byline.titles)).has(:misfit)
+    and (own.any(clue => clue is :volume(_))
+      or typed.positions().any(at => typed.asks_number_at(at)))
+    and not typed.is_at_odds(@fits(typed, @find_title(typed, byline.titles)))
 }
 
 // Finds the name, if the line also has the edition's year or publisher.

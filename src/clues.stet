@@ -27,6 +27,7 @@ pub type Clue =
   | year_or_count(Text)
   | price(Text)
   | name(Text)
+  | guess(Text)  // a word like "maybe", which only a shelf line has
   | volume(Volume)
   | abridged
   | unabridged
@@ -35,9 +36,12 @@ pub type Clue =
 pub fn Clue.spelling(self) -> Str? {
   match self {
     :word(word) | :year_or_count(word) | :price(word) | :name(word) => unpadded(word)
+    :guess(word) => if word == "i think" { "1think" } else { word }  // as a title spells it
     else => none
   }
 }
+
+pub fn Clue.is_guess_mark(self) -> Bool { self is :guess(_) | :question }
 
 // The two digits of a number like 07.
 pub fn Clue.padded(self) -> Str? {
@@ -54,6 +58,7 @@ fn unpadded(word: Str) -> Str {
 pub fn Clue.label(self) -> Text {
   match self {
     :word(word) | :year_or_count(word) | :price(word) | :name(word) => unpadded(word)
+    :guess(word) => word
     :volume(Volume { number, total: some(total), .. }) => "volume {number} of {total}"
     :volume(volume) => "volume {volume.number}"
     :abridged => "abridged"
@@ -70,10 +75,16 @@ pub type Unclear =
   | after_word(Text, Int)  // perhaps a title's last word and a year, as in "Jungle Book 94"
   | opening(Text)  // the rest of a line, which may start with a name, as in "vol 3, Four Square"
   | lone(Int)  // two digits by themselves, which are a year unless they're as in "Works 12"
+  | bare_one  // perhaps a title's word, since no list follows it in "One - '72"
 
 // Reads a title or a name. In one of those, a number goes with any word that follows it.
 pub fn read(text: Str) -> List<Clue> {
   read_with(tokenize(text), unclear => unclear is not :before_word(_))
+}
+
+// Reads a shelf line as far as that can be done without knowing the editions.
+pub fn read_plainly(tokens: [Token]) -> List<Clue> {
+  read_with(tokens, unclear => unclear is :lone(_))
 }
 
 pub fn read_with(tokens: [Token], is_volume: fn(Unclear) -> Bool) -> List<Clue> {
@@ -117,6 +128,7 @@ fn read_token(token: Token) -> Clue? {
       :year_or_count => :year_or_count(word_for(token.text))
       :price => :price(word_for(token.text))
       :name => :name(word_for(token.text))
+      :guess => :guess(token.text)
     }
   }
 }
@@ -197,6 +209,8 @@ fn read_volumes(tokens: [Token], is_volume: fn(Unclear) -> Bool) -> (List<Volume
       numbers.extend(more)
       at += used
     }
+
+    if is_bare_list and at == 1 and not is_volume(:bare_one) { return none }
 
     // A year, as in "Pan Books, 02", but not "vols 01-02".
     if is_plural(first.text) and is_padded(second.text) and at == 2 { return none }

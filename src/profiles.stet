@@ -2,10 +2,10 @@
 import ./author
 import ./catalog { Catalog, Edition }
 import ./clues { Clue, Volume, is_filler }
-import ./tokens
+import ./tokens { Token }
 import ./typos
 
-part bylines, numbering
+part bylines, guesses, numbering
 
 // What a collector might type for an edition. Titles have their words run together, so that
 // "Night Fall" is "Nightfall".
@@ -171,16 +171,29 @@ pub type Typed {
   pub readonly clues: List<Clue>,
   letters: List<Char>,  // all of the words, run together
   starts: List<Size>,   // where each clue starts in `letters`, and then their end
+  guess: Guess?,        // there if the line is being read as one
+  is_from_list: Bool = false,
 }
 
-pub fn Typed.new(take clues: List<Clue>) -> Typed {
+pub fn Typed.new(take clues: List<Clue>, take guess: Guess? = none) -> Typed {
   var letters = List<Char>(), starts: List<Size> = [0]
   for clue in clues {
     if clue.spelling() is some(word) { letters.extend(word.char_list()) }
     starts.push(letters.size)
   }
 
-  Typed { clues, letters, starts }
+  Typed { clues, letters, starts, guess }
+}
+
+fn Typed.positions(self) -> List<Size> { List.filled_by(@clues.size, at => at) }
+
+// Another reading of the same line.
+pub fn Typed.with_clues(self, take clues: List<Clue>) -> Typed { Typed(clues, @guess) }
+
+// What the line says of one of the volumes that it lists.
+pub fn Typed.for_volume(self, volume: Clue, listed: [Clue]) -> Typed {
+  own = @clues.filter(clue => clue == volume or not listed.has(clue))
+  Typed { ..@with_clues(own), is_from_list: true }
 }
 
 // The clues from `start` up to `end`, which spell a title.
@@ -238,8 +251,9 @@ fn Profile.has_other_ordinal(self, clue: Clue) -> Bool {
 // How an edition accounts for one clue, from worst to best.
 pub type Fit = misfit | misspelled | exact
 
-// `has_title` is false if the line only has some of the title's words.
-pub data Match { has_title: Bool, fits: List<Fit> }
+// `has_title` is false if the line only has some of the title's words. `guessed` has the positions
+// in `fits` that rule no other edition out.
+pub data Match { has_title: Bool, fits: List<Fit>, guessed: List<Size> }
 
 // Returns none if the line doesn't seem to be about this edition at all.
 pub fn Profile.compare(self, typed: Typed) -> Match? {
@@ -257,18 +271,30 @@ pub fn Profile.compare(self, typed: Typed) -> Match? {
       }
     }
 
-    return Match { has_title: true, fits }
+    return Match { has_title: true, fits, guessed: @guessed_details(typed) }
   }
 
   name = @name_with_imprint(typed)
-  is_hinted = typed.clues.any(clue => {
-    clue is not :name(_) and @word_in(clue) is some(word) and @is_telling(word)
-  })
-
-  if name is none and not is_hinted { return none }
+  if name is none and not @is_hinted_at(typed) { return none }
 
   fits = @fits(typed, name)
-  if fits.has(:misfit) { none } else { Match { has_title: false, fits } }
+  if typed.is_at_odds(fits) { return none }
+  Match { has_title: false, fits, guessed: @guessed_details(typed) }
+}
+
+// Whether the line has a word of the title that couldn't be said of any book.
+fn Profile.is_hinted_at(self, typed: Typed) -> Bool {
+  for at, clue in typed.clues {
+    is_hint = match clue {
+      :name(_) => false
+      :guess(_) => @has_guess_word_at(typed, at)
+      else => @word_in(clue) is some(word) and @is_telling(word)
+    }
+
+    if is_hint { return true }
+  }
+
+  false
 }
 
 // A number like 07 is a year and no 7, unless this edition has it written that way too.
@@ -279,7 +305,7 @@ fn Profile.short_year(self, clue: Clue) -> Str? {
 
 fn Profile.word_in(self, clue: Clue) -> Str? { @short_year(clue) else clue.spelling() }
 
-fn Profile.is_telling(self, word: Str) -> Bool {
+pub fn Profile.is_telling(self, word: Str) -> Bool {
   @title_words.has(word) and not is_filler(word) and not @other_words.has(word)
 }
 
@@ -297,7 +323,8 @@ fn Profile.fits(self, typed: Typed, title: Run?) -> List<Fit> {
 
       // Bare numbers are only volumes if they come straight after the title.
       if at >= run.end and @is_own_number(clue, typed) {
-        if typed.clues[run.end..at].all(earlier => bare_number(earlier) is not none) {
+        between = typed.clues[run.end..at]
+        if between.all(earlier => bare_number(earlier) is not none or earlier.is_guess_mark()) {
           return :exact
         }
       }
@@ -339,6 +366,7 @@ fn Profile.fit(self, typed: Typed, at: Size) -> Fit {
     :volume(volume) => @fits_volume(volume, typed)
     :abridged => @is_abridged
     :unabridged => not @is_abridged
+    :guess(_) => @has_guess_word_at(typed, at)
     :question => @has_question_at(typed, at)
   }
 
@@ -379,7 +407,7 @@ fn Profile.opens(self, name: List<Char>, rest: Typed, line: Typed) -> Bool {
 
   // Any "book 7" spells the title "Seven", and any "2 books" spells "Books".
   is_accident_prone = name.all(c => c.is_digit()) or name == "books".char_list()
-  not is_accident_prone or (@compare(line) is some(found) and not found.fits.has(:misfit))
+  not is_accident_prone or (@compare(line) is some(found) and not line.is_at_odds(found.fits))
 }
 
 // Whether the title has this word, or a volume has it for its number.

@@ -5,8 +5,8 @@ import ./clues { Clue, Unclear }
 import ./lines { Line }
 import ./names
 import ./ownership { Book }
-import ./profiles { Match, Profile, Typed }
-import ./tokens
+import ./profiles { Guess, Match, Profile, Typed }
+import ./tokens { Token }
 
 // An edition that a line could mean, and the clues that speak against it.
 pub data Candidate {
@@ -61,26 +61,41 @@ fn identify_line(line: Line, editions: [Profile], name: Name) -> List<Entry> {
   // A heading is no book, even if it happens to spell a title like "Ada" or "March".
   if name.is_whole_line(text) { return [Entry { line, candidates: [] }] }
 
+  marked = name.marked_in(tokens.with_guesses(tokens.tokenize(text)))
+  if marked.any(token => token.role is :guess or token.text == "?") {
+    // It's no guess after all if each of its marks is the title's own.
+    books = books_on(line, marked, Guess(marked, editions), editions)
+    if books.any(entry => entry.has_guess_mark()) { return books }
+  }
+
+  books_on(line, marked, none, editions)
+}
+
+fn Entry.has_guess_mark(self) -> Bool {
+  @candidates.any(candidate => candidate.misfits.any(clue => clue.is_guess_mark()))
+}
+
+fn books_on(line: Line, marked: [Token], guess: Guess?, editions: [Profile]) -> List<Entry> {
+  claim not result.is_empty() and every entry in result { entry.line == line }
+
   // Where names start is settled first, since it takes them to know what the line is about.
-  marked = name.marked_in(text)
-  plain = Typed(clues.read_with(marked, unclear => unclear is :lone(_)))
-  cautious = Typed(clues.read_with(marked, unclear => {
+  plain = Typed(clues.read_plainly(marked), guess)
+  cautious = plain.with_clues(clues.read_with(marked, unclear => {
     unclear is :lone(_) or (unclear is :opening(_) and is_volume(unclear, plain, editions))
   }))
 
-  settled = Typed(clues.read_with(marked, unclear => {
+  settled = plain.with_clues(clues.read_with(marked, unclear => {
     is_volume(unclear, if unclear is :opening(_) { plain } else { cautious }, editions)
   }))
 
-  found = without_title_questions(settled, editions)
-  volumes = listed_volumes(found)
+  typed = settled.with_clues(without_title_questions(settled, editions))
+  volumes = listed_volumes(typed.clues)
   if volumes.is_empty() {
-    return [Entry { line, candidates: best_matches(Typed(found), editions) }]
+    return [Entry { line, candidates: best_matches(typed, editions) }]
   }
 
   volumes.map(volume => {
-    typed = Typed(found.filter(clue => clue == volume or not volumes.has(clue)))
-    Entry { line, volume, candidates: best_matches(typed, editions) }
+    Entry { line, volume, candidates: best_matches(typed.for_volume(volume, volumes), editions) }
   })
 }
 
@@ -117,6 +132,9 @@ fn is_volume(unclear: Unclear, typed: Typed, editions: [Profile]) -> Bool {
     })
     :lone(number) => editions.any(profile => {
       profile.has_word("{number}") and profile.compare(typed) is not none
+    })
+    :bare_one => not editions.any(profile => {
+      profile.is_telling("1") and profile.compare(typed)?.has_title == false
     })
     :opening(text) => {
       rest = Typed(clues.read_with(tokens.tokenize(text), inner => inner is :opening(_) | :lone(_)))
@@ -179,12 +197,14 @@ spec fn is_perfect(found: Match) -> Bool {
 fn rules_out(rival: Match, found: Match) -> Bool {
   claim if is_perfect(found) and rival.fits.size == found.fits.size { not result }
 
-  if rival == found or (found.has_title and not rival.has_title) { return false }
+  if found.has_title and not rival.has_title { return false }
+  var is_better = rival.has_title and not found.has_title
   for at, fit in found.fits {
     if Int(rival.fits[at]) < Int(fit) { return false }
+    if Int(rival.fits[at]) > Int(fit) and not rival.guessed.has(at) { is_better = true }
   }
 
-  true
+  is_better
 }
 
 fn candidate(edition: Frozen<Edition>, found: Match, typed: Typed) -> Candidate {

@@ -1065,7 +1065,8 @@ test "a guess keeps each edition that the line allows without its mark, or witho
       line = known + link + guess_marks[rng.below(guess_marks.size)].replace("@", detail)
       allowed = editions_for("{known}\n{known}{link}{detail}", catalog).join([])
       kept = editions_for(line, catalog).join([])
-      expect (line, allowed.filter(heading => not kept.has(heading))) == (line, [])
+      lost = allowed.filter(heading => not kept.has(heading))
+      expect lost.map(heading => "{line} loses {heading}") == []
       expect (line, identify(line, catalog).any(entry => entry.is_sure())) == (line, false)
     }
   }
@@ -1146,4 +1147,18 @@ test "a guess doesn't make the author's name a book, or hide that it has a book'
   expect identified("Ada Marsh, Faber?\nMarsh, 1972, maybe Corgi", listing) == "1972?; 1972?"
   expect identified("Ada Marsh?\nAda Marsh, maybe\nAda Marsh, Low Tide, Faber?", listing)
     == "?; ?; ?"
+}
+
+test "a guess doesn't turn a title that's all numbers into a volume" {
+  listing = listing_of(["Seven | 1971 | Pan Books"])
+  expect identified("Pan Books, Seven, probably 1972", listing) == "1971?"
+}
+
+test "a guessed year after a dash doesn't turn a title's word into a volume" {
+  expect identified("One - '72?\nOne - maybe 72", listing_of(["One Summer | 1971 | Pan"]))
+    == "1971?; 1971?"
+}
+
+test "a guess's mark doesn't part a bare volume number from its title" {
+  expect identified("Salt Road, maybe II\nSalt Road 1, maybe 2") == "1963?; 1962 1963?"
 }

@@ -10,7 +10,7 @@ pub data Token {
 }
 
 // What the text around a token says that it is. Only a plain number can be a volume's.
-pub type Role = plain | year_or_count | price | name
+pub type Role = plain | year_or_count | price | name | guess
 
 pub fn tokenize(text: Str) -> List<Token> {
   var tokens = List<Token>(), marks = "", is_in_word = false, follows_letter = false
@@ -42,6 +42,37 @@ pub fn tokenize(text: Str) -> List<Token> {
 
   mark_prices(edit tokens, marks)
   tokens
+}
+
+// Marks the words that may make a shelf line a guess. "I think" is one token, and has no numeral.
+pub fn with_guesses(tokens: [Token]) -> List<Token> {
+  var marked = List<Token>()
+  for token in tokens {
+    if token.text == "think" and token.marks.is_blank() and marked.last()?.text == "i" {
+      edit last = marked[marked.size - 1]
+      last.text = "i think"
+      last.role = :guess
+    } else if token.text is "maybe" | "perhaps" | "possibly" | "probably" {
+      marked.push(Token { ..token, role: :guess })
+    } else {
+      marked.push(token)
+    }
+  }
+
+  marked
+}
+
+// Cuts a shelf line at its pauses, and before each word like "maybe".
+pub fn phrases(tokens: [Token]) -> List<List<Token>> {
+  var found = List<List<Token>>()
+  for token in tokens {
+    is_pause = token.marks.chars.any(c => c is ',' | ';' | ':' | '(' | ')' | '[' | ']')
+      or (token.text == "-" and not token.marks.is_empty())
+    if found.is_empty() or is_pause or token.role is :guess { found.push([]) }
+    found[found.size - 1].push(token)
+  }
+
+  found
 }
 
 // Makes one token of "twenty one" or "twenty-one".
