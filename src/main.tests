@@ -1113,3 +1113,63 @@ test "a guess keeps to its volume, unless the number is what's asked" with scena
       """,
   )
 }
+
+test "a digit in brackets, or shillings, don't complete a novel" with scenarios {
+  expect_report(
+    two_volumes,
+    "Salt Road vol 1\nSalt Road (2)\nSalt Road 2/-\n",
+    """
+      Of 1 work by Ada Marsh: 0 owned, 1 might be owned, 0 lacking.
+
+      SHELF
+        1: Salt Road vol 1
+            is The Salt Road, Volume One | 1971 | Pan
+        2: Salt Road (2)
+            in doubt, perhaps The Salt Road, Volume One | 1971 | Pan (doesn't fit: 2)
+            in doubt, perhaps The Salt Road, Volume Two | 1971 | Pan (doesn't fit: 2)
+        3: Salt Road 2/-
+            in doubt, perhaps The Salt Road, Volume One | 1971 | Pan (doesn't fit: 2)
+            in doubt, perhaps The Salt Road, Volume Two | 1971 | Pan (doesn't fit: 2)
+
+      OWNED
+        (none)
+
+      MIGHT OWN
+        The Salt Road: part 1 of 2 on line 1; perhaps part 1 of 2 on lines 2, 3; perhaps part 2 of 2 on lines 2, 3
+
+      LACKING
+        (none)
+
+      SUGGESTED
+        (none)
+      """,
+  )
+}
+
+test "a volume or a numeral in brackets does" with scenarios {
+  expect_report(
+    two_volumes,
+    "Salt Road (vol 1)\nSalt Road (II)\n",
+    """
+      Of 1 work by Ada Marsh: 1 owned, 0 might be owned, 0 lacking.
+
+      SHELF
+        1: Salt Road (vol 1)
+            is The Salt Road, Volume One | 1971 | Pan
+        2: Salt Road (II)
+            is The Salt Road, Volume Two | 1971 | Pan
+
+      OWNED
+        The Salt Road: part 1 of 2 on line 1; part 2 of 2 on line 2
+
+      MIGHT OWN
+        (none)
+
+      LACKING
+        (none)
+
+      SUGGESTED
+        (none)
+      """,
+  )
+}
