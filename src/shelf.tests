@@ -1162,3 +1162,63 @@ test "a guessed year after a dash doesn't turn a title's word into a volume" {
 test "a guess's mark doesn't part a bare volume number from its title" {
   expect identified("Salt Road, maybe II\nSalt Road 1, maybe 2") == "1963?; 1962 1963?"
 }
+
+// The year of each candidate, and what the report says doesn't fit it.
+fn doubts(line: Str, catalog: Catalog) -> List<(Int?, List<Text>)> {
+  findings(line, catalog).map(((year, _, _, misfits)) => (year, misfits.map(clue => clue.label())))
+}
+
+const counts_and_prices: List<Text> = [
+  "(#)", "[#]", "( # )", "#/-", "(#/-)", "# /-", "#/–", "0#/-", "£#",
+]
+
+test "a digit in brackets or a price in shillings reads just as a price in pounds does" {
+  set_time_limit(120s)
+  label = each(", Volume", "")
+  volumes = [1, 2, 3].map(n => "Road{label} {n} | {2000 + n} | Pan Books")
+  catalog = bibliography.parse(listing_of(volumes + ["Road | 1950 | Pan Books"]))
+  digit = each("1", "2", "3", "7")
+  for book in ["", " vol 1", " vols 1-2", " I &", " vols 1 to", ", Pan Books", " vol", " no."] {
+    for form in ["Road{book} @", "Road{book}, @, Pan", "Road{book} @ of 3", "@ Road{book}"] {
+      pounds = form.replace("@", "£{digit}")
+      for figure in counts_and_prices {
+        line = form.replace("@", figure.replace("#", digit))
+        expect (line, doubts(line, catalog)) == (line, doubts(pounds, catalog))
+      }
+    }
+  }
+}
+
+test "no count or price completes a novel, wherever it stands and however the volumes are titled" {
+  set_time_limit(120s)
+  title = each("Road, Volume 2", "Road II", "Road", "Road (2)", "Road: Two Sisters", "Two Roads")
+  catalog = bibliography.parse("""
+    work: Road
+    edition: Setting Out | 1971 | Pan
+    contains: Road [part 1 of 2]
+    edition: Road | 1970 | Pan
+    contains: Road [abridged]
+    edition: {title} | 1971 | Pan
+    contains: Road [part 2 of 2]
+    """)
+
+  for figure in counts_and_prices + ["two/-", "II/-", "1.2/-"] {
+    if title == "Road (2)" and figure is "(#)" | "[#]" | "( # )" { continue }
+    for form in ["Road @", "Road vol @", "Road @ of 2", "Road 1-@", "@ Sisters", "@ Roads"] {
+      file = "Setting Out\n{form.replace("@", figure.replace("#", "2"))}"
+      expect (file, novel_status(file, catalog)) != (file, :owned)
+    }
+  }
+}
+
+test "a title may have a digit in brackets, or shillings, of its own" {
+  title = each("Works (#)", "Works [#]", "Works (#): At Sea", "Tales for #/-", "The #/- Novels")
+  listing = listing_of([1, 2].map(n => "{title.replace("#", "{n}")} | {1970 + n} | Pan"))
+  expect identified(title.replace("#", "2"), listing) == "1972"
+}
+
+test "other numbers in brackets are still volumes and years" {
+  expect identified("Salt Road {each("(vol 2)", "(II)", "[two]", "(2, Pan)", "(#2)", "2")}")
+    == "1963"
+  expect identified("Winter Tales (52)\nWinter Tales ['52]") == "1952; 1952"
+}
