@@ -10,8 +10,6 @@
   of 2012. She can write `'02` for the year.
 - **Is "vol 1, 2 Stories" two volumes if some book is called "Two Stories"?** We say no, since one
   volume too few can't make a novel hers. She can write `vols 1-2` or `vols 1 & 2`.
-- **Is "Salt Road (2)" volume 2, or two copies?** We say volume 2, so beside a line for volume 1 it
-  makes the novel hers. A price with no sign, like "2/-", is read in the same way.
 - **May a final number be left off any title?** We say yes, for "Works II", so "Power" is surely "The
   Power of One". That's hard to square with rule 8.
 - **Is "Salt Road II-IV" a list?** With no "vols", a list has to start at 1. This line is in doubt
@@ -38,6 +36,7 @@
 11. An edition's own year fits it, whether I write all four digits or the last two.
 12. Marking a year, a publisher or "abridged" as a guess never rules out an edition that the line
     would allow without it.
+13. A count of copies or a price never completes a novel.
 
 ## Other rules
 - Volumes that complete a novel may be suggested together, though none adds it alone. They're marked
@@ -103,7 +102,9 @@
 - A range may be written with a dash, "--", "..", "~", "to" or "through".
 - "Volume", "Part", "Book" and "No." mean the same, unless a line has two of them. Then they describe
   one book, so "vol 1, part 2" is in doubt for a novel in two plain volumes.
-- A price in £, $, € or ¥ is never a volume or a year. It puts the line in doubt, as any remark does.
+- A price in £, $, € or ¥, or in shillings, is never a volume or a year, even straight after "vol". It
+  puts the line in doubt, as any remark does, unless the title has it as a price too.
+- A title's own "(2)" may be typed as "[2]", and its own price in another currency.
 - After "vol 1" or "vols 1-2", a number in brackets, or after a slash, a colon or a point, isn't
   another volume, unless the whole list is written that way, as in "vols 1/2/3". Nor is the last
   number in "vol 1, 2 ed.", "vols 2-3, 1 signed" or "vols 2-3, I think", or one that starts the

@@ -74,6 +74,10 @@ counts. A year, a count of copies or a price is no volume, so `vol 1, '71`, `vol
 `vol 1, £2` list one. Nor is the start of a title or a publisher, so `vols 1-3, Four Square` lists
 three. `Volume 1, Part 2` is one book.
 
+A single digit alone in brackets, as in `Salt Road (2)`, is never a volume, and nor is a number before
+"/-". Each puts the line in doubt as `£2` does, unless the edition's own title is written that way.
+`(vol 2)`, `(II)` and `Salt Road 2` are volumes.
+
 A line is a guess if it has a question mark, "maybe", "perhaps", "possibly", "probably" or "I think"
 that isn't the title's own. It's in doubt for every edition that its title could be, whatever its
 year, publisher or remarks say, so `Winter Tales (Ace?)` may be the Gollancz. A volume's number still

@@ -65,7 +65,7 @@ fn spelled_out(found: [Clue]) -> List<Text> {
 fn Profile.has_full_title(self, typed: Typed) -> Bool {
   byline = @byline else return false
   own = typed.clues.filter(clue => {
-    if clue is :volume(volume) { @volumes.has(volume.number) } else { not @passes_for_volume(clue) }
+    if clue is :volume(volume) { @volumes.has(volume.number) } else { not @is_false_number(clue) }
   })
 
   // A long name allows for many slips, but "Ada Marsh, NEL" isn't "Ada Marsh: A Novel", and a year

@@ -26,6 +26,7 @@ pub type Clue =
   | word(Text)
   | year_or_count(Text)
   | price(Text)
+  | bracketed(Text)  // a digit like "(2)"
   | name(Text)
   | guess(Text)  // a word like "maybe", which only a shelf line has
   | volume(Volume)
@@ -35,7 +36,8 @@ pub type Clue =
 
 pub fn Clue.spelling(self) -> Str? {
   match self {
-    :word(word) | :year_or_count(word) | :price(word) | :name(word) => unpadded(word)
+    :word(word) | :year_or_count(word) | :price(word) | :bracketed(word) | :name(word) =>
+      unpadded(word)
     :guess(word) => if word == "i think" { "1think" } else { word }  // as a title spells it
     else => none
   }
@@ -57,7 +59,8 @@ fn unpadded(word: Str) -> Str {
 
 pub fn Clue.label(self) -> Text {
   match self {
-    :word(word) | :year_or_count(word) | :price(word) | :name(word) => unpadded(word)
+    :word(word) | :year_or_count(word) | :price(word) | :bracketed(word) | :name(word) =>
+      unpadded(word)
     :guess(word) => word
     :volume(Volume { number, total: some(total), .. }) => "volume {number} of {total}"
     :volume(volume) => "volume {volume.number}"
@@ -127,6 +130,7 @@ fn read_token(token: Token) -> Clue? {
       :plain => :word(word_for(token.text))
       :year_or_count => :year_or_count(word_for(token.text))
       :price => :price(word_for(token.text))
+      :bracketed => :bracketed(token.text)
       :name => :name(word_for(token.text))
       :guess => :guess(token.text)
     }
@@ -218,7 +222,7 @@ fn read_volumes(tokens: [Token], is_volume: fn(Unclear) -> Bool) -> (List<Volume
     numbers.push(try ordinal(first.text))
     level = level_for(second.text)
   } else if number_after("of", tokens[1..]) is not none {
-    numbers.push(try small_number(first.text))
+    numbers.push(try named_number(first))
     at = 1
   } else {
     return none
@@ -250,11 +254,16 @@ fn starts_name(tokens: [Token], is_volume: fn(Unclear) -> Bool) -> Bool {
 fn labeled_number(tokens: [Token]) -> Int? {
   [label, number, ..] = tokens else return none
   is_attached = is_singular(label.text) and number.marks.trim() is "" | "."
-  if is_attached { small_number(number.text) } else { volume_number(number) }
+  if is_attached { named_number(number) } else { volume_number(number) }
 }
 
 fn volume_number(token: Token) -> Int? {
   if token.role is :plain { small_number(token.text) } else { none }
+}
+
+// Where the words around a number call it a volume, only a price or a digit like "(2)" isn't one.
+fn named_number(token: Token) -> Int? {
+  if token.role is :price | :bracketed { none } else { small_number(token.text) }
 }
 
 fn starts_list(tokens: [Token]) -> Bool {

@@ -60,12 +60,14 @@ fn Profile.has_total(self, volume: Volume) -> Bool {
   @totals.is_empty() or @totals.has(total)
 }
 
-// "Salt Road, 1 copy", "Salt Road '01" and "Salt Road £1" all spell the title "Salt Road I", but
-// only by accident.
-fn Profile.passes_for_volume(self, clue: Clue) -> Bool {
-  (clue is :price(_) or (clue is :year_or_count(word) and not @other_words.has(word)))
+// "Salt Road, 1 copy", "Salt Road '01" and "Salt Road (1)" all spell the title "Salt Road I", and
+// "£2 Sisters" spells "Two Sisters", but only by accident.
+fn Profile.is_false_number(self, clue: Clue) -> Bool {
+  passes_for_volume = clue is :year_or_count(word)
+    and not @other_words.has(word)
     and not @could_be_missing_year(clue)
     and @volumes.any(number => "{number}" == clue.label())
+  (passes_for_volume or clue is :price(_) | :bracketed(_))
     and not clues.read(@edition.title).has(clue)
 }
 

@@ -103,7 +103,7 @@ fn title_segments(title: Str) -> List<Segment> {
       segments.push(Segment { follows_and_other: at > 0 })
       for clue in clues.read(stretch) {
         match clue {
-          :word(_) | :year_or_count(_) | :price(_) | :name(_) => {
+          :word(_) | :year_or_count(_) | :price(_) | :bracketed(_) | :name(_) => {
             segments[segments.size - 1].words.push(clue.label())
           }
           :volume(_) => segments.push(Segment {})
@@ -312,7 +312,7 @@ pub fn Profile.is_telling(self, word: Str) -> Bool {
 fn Profile.fits(self, typed: Typed, title: Run?) -> List<Fit> {
   List.filled_by(typed.clues.size, at => {
     clue = typed.clues[at]
-    if @passes_for_volume(clue) { return :misfit }
+    if @is_false_number(clue) { return :misfit }
     if @fit_after_numbered_title(typed, at) is some(fit) { return fit }
     if title is some(run) {
       if run.start <= at < run.end {
@@ -362,7 +362,7 @@ fn Profile.fit(self, typed: Typed, at: Size) -> Fit {
   is_right = match clue {
     :word(word) | :year_or_count(word) => return @word_fit(@word_in(clue) else word)
     :name(word) => return if @word_fit(word) is :misspelled { :misspelled } else { :exact }
-    :price(_) => clues.read(@edition.title).has(clue)
+    :price(_) | :bracketed(_) => clues.read(@edition.title).has(clue)
     :volume(volume) => @fits_volume(volume, typed)
     :abridged => @is_abridged
     :unabridged => not @is_abridged

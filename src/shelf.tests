@@ -756,7 +756,7 @@ test "no aside adds to a list of volumes, however the list is written" {
 }
 
 test "a list may have any punctuation that it keeps to" {
-  list = each("1/2/3", "1. 2. 3.", "(1) (2) (3)", "1; 2; 3", "3, 2, 1", "2, 3, 1 Pan")
+  list = each("1/2/3", "1. 2. 3.", "(I) (II) (III)", "1; 2; 3", "3, 2, 1", "2, 3, 1 Pan")
   expect novel_status("Salt Road vols {list}", divided_novel(3)) == :owned
 }
 
@@ -1215,6 +1215,10 @@ test "a title may have a digit in brackets, or shillings, of its own" {
   title = each("Works (#)", "Works [#]", "Works (#): At Sea", "Tales for #/-", "The #/- Novels")
   listing = listing_of([1, 2].map(n => "{title.replace("#", "{n}")} | {1970 + n} | Pan"))
   expect identified(title.replace("#", "2"), listing) == "1972"
+}
+
+test "digits that each have their own brackets are no list of volumes" {
+  expect novel_status("Salt Road vols (1) (2) (3)", divided_novel(3)) == :possible
 }
 
 test "other numbers in brackets are still volumes and years" {

@@ -10,7 +10,7 @@ pub data Token {
 }
 
 // What the text around a token says that it is. Only a plain number can be a volume's.
-pub type Role = plain | year_or_count | price | name | guess
+pub type Role = plain | year_or_count | price | bracketed | name | guess
 
 pub fn tokenize(text: Str) -> List<Token> {
   var tokens = List<Token>(), marks = "", is_in_word = false, follows_letter = false
@@ -38,6 +38,9 @@ pub fn tokenize(text: Str) -> List<Token> {
   tokens = with_plain_ranges(with_compounds(tokens))
   for at in 0..tokens.size {
     if is_short_year(tokens[at]) or counts_copies(tokens, at) { tokens[at].role = :year_or_count }
+    if is_bracketed_digit(tokens[at], tokens.get(at + 1)?.marks else marks) {
+      tokens[at].role = :bracketed
+    }
   }
 
   mark_prices(edit tokens, marks)
@@ -119,7 +122,8 @@ fn with_plain_ranges(tokens: [Token]) -> List<Token> {
   plain
 }
 
-// Marks the figures in "£3", "$1.50" and "4,50 €". `ending` is the marks after the last token.
+// Marks the figures in "£3", "$1.50", "4,50 €" and "2/-". `ending` is the marks after the last
+// token.
 fn mark_prices(edit tokens: [Token], ending: Str) {
   var start = 0
   for end in 1..=tokens.size {
@@ -134,7 +138,9 @@ fn mark_prices(edit tokens: [Token], ending: Str) {
       is_before or is_after
     })
 
-    if has_sign and is_digits(tokens[start].text) {
+    is_shillings = unicode.trim(marks) == "/" and tokens.get(end)?.text == "-"
+    if (is_digits(tokens[start].text) and (has_sign or is_shillings))
+        or (small_number(tokens[start].text) is not none and is_shillings) {
       for at in start..end { tokens[at].role = :price }
     }
 
@@ -167,6 +173,14 @@ fn sign(c: Char) -> Str? {
 
 fn is_short_year(token: Token) -> Bool {
   is_two_digits(token.text) and ["'", "’", "‘"].any(apostrophe => token.marks.ends_with(apostrophe))
+}
+
+// As in "(2)" or "[2]", which is often a count of copies. `after` is the marks that follow it.
+fn is_bracketed_digit(token: Token, after: Str) -> Bool {
+  token.text.size == 1
+    and is_digits(token.text)
+    and unicode.trim(token.marks).last_bytes(1) is "(" | "["
+    and unicode.trim(after).first_bytes(1) is ")" | "]"
 }
 
 // Whether this is the number in "2 copies", "one copy" or "2 x", or either half of "x2".
