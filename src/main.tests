@@ -1173,3 +1173,59 @@ test "a volume or a numeral in brackets does" with scenarios {
       """,
   )
 }
+
+const sequels = """
+  author: Ada Marsh
+  work: Return to Varna
+  work: Varna II
+  work: The Power of One
+  work: Frost Fair
+  work: Low Water
+  edition: Return to Varna | 1973 | Gollancz
+    contains: Return to Varna
+    stock: 1
+  edition: Varna II | 1989 | Gollancz
+    contains: Varna II
+  edition: The Power of One | 1980 | Faber
+    contains: The Power of One
+  edition: Works I | 1990 | Penguin
+    contains: Frost Fair
+  edition: Works II | 1990 | Penguin
+    contains: Low Water
+  """
+
+test "a sequel's number can't be left off, though a set's can" with scenarios {
+  expect_report(
+    sequels,
+    "Varna\nPower\nWorks\n",
+    """
+      Of 5 works by Ada Marsh: 0 owned, 5 might be owned, 0 lacking.
+
+      SHELF
+        1: Varna
+            in doubt, perhaps Return to Varna | 1973 | Gollancz (only part of the title is given)
+            in doubt, perhaps Varna II | 1989 | Gollancz (only part of the title is given)
+        2: Power
+            in doubt, perhaps The Power of One | 1980 | Faber (only part of the title is given)
+        3: Works
+            could be Works I | 1990 | Penguin
+            could be Works II | 1990 | Penguin
+
+      OWNED
+        (none)
+
+      MIGHT OWN
+        Return to Varna: perhaps whole on line 1
+        Varna II: perhaps whole on line 1
+        The Power of One: perhaps whole on line 2
+        Frost Fair: perhaps whole on line 3
+        Low Water: perhaps whole on line 3
+
+      LACKING
+        (none)
+
+      SUGGESTED
+        (none)
+      """,
+  )
+}
