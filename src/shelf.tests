@@ -1226,3 +1226,65 @@ test "other numbers in brackets are still volumes and years" {
     == "1963"
   expect identified("Winter Tales (52)\nWinter Tales ['52]") == "1952; 1952"
 }
+
+test "a title with no fellow is never certain without its final number, whatever else the line has" {
+  set_time_limit(120s)
+  (title, stem) = each(
+    ("Varna II", "Varna"),
+    ("Varna 2: The Return", "Varna"),
+    ("Varna (II)", "Varna"),
+    ("Varna - 2", "Varna"),
+    ("Varna II, Volume 2", "Varna"),
+    ("The Power of One", "Power"),
+    ("The Power of One, Volume 1", "The Power"),
+    ("Slaughterhouse-Four", "Slaughterhouse"),
+    ("Fahrenheit 451", "Fahrenheit"),
+  )
+
+  date = each("2001", "2002", "n.d.")
+  headings: List<Text> = [
+    "{title} | {date} | Four Square",
+    "{title.replace("II", "Two")} | {date} | Pan",
+    "Return to {stem} | {date} | Pan",
+  ]
+
+  catalog = bibliography.parse(listing_of(headings).replace("Ada", "Ida") + "work: {stem}")
+  var endings: List<Text> = ["", " '01", " '02", " 2002", ", Four Square", ", I. Marsh", " ×2"]
+  if date != "n.d." { endings.push(" {date[2..]}") }
+  if title.cut_text(", Volume").1 is some(number) { endings.push(", Volume{number}") }
+  for line in endings.map(ending => stem + ending) {
+    expect (line, identify(line, catalog).any(entry => entry.is_sure())) == (line, false)
+  }
+
+  expect identify(stem, catalog)[0].candidates.map(found => found.has_title)
+    == [false, false, false]
+  expect identify(title, catalog).all(entry => entry.is_sure())
+}
+
+test "a final number may be left off beside a fellow title, and the line could then be either" {
+  title = each("Works II", "Works 2: At Sea", "Works (II)")
+  fellow = each(
+    "Works I",
+    "The Works 3: On Land",
+    "Works (I)",
+    "Works",
+    "Works, Volume 1",
+    "Works and Other Days",
+    "Omnibus: Works",
+  )
+
+  expect identified("Works", listing_of(["{title} | 1972 | Pan", "{fellow} | 1971 | Pan"]))
+    == "1972 1971"
+}
+
+test "a final number that's given in another way isn't left off" {
+  listing = listing_of(["Varna II | 1989 | Pan"])
+  expect identified("Varna{each(" 2", " Two", " vol 2", ", book two", ", Pan, II")}", listing)
+    == "1989"
+  expect identified("Varna (2)\nVarna II?", listing) == "1989?; 1989?"
+}
+
+test "a novel's title still names a part of it that has a final number" {
+  listing = "work: Salt Road\nedition: Salt Road II | 1972 | Pan\ncontains: Salt Road [part 2 of 2]"
+  expect identified("Salt Road", listing) == "1972"
+}
