@@ -10,8 +10,6 @@
   of 2012. She can write `'02` for the year.
 - **Is "vol 1, 2 Stories" two volumes if some book is called "Two Stories"?** We say no, since one
   volume too few can't make a novel hers. She can write `vols 1-2` or `vols 1 & 2`.
-- **May a final number be left off any title?** We say yes, for "Works II", so "Power" is surely "The
-  Power of One". That's hard to square with rule 8.
 - **Is "Salt Road II-IV" a list?** With no "vols", a list has to start at 1. This line is in doubt
   for volumes 2 and 4, and volume 3 may be suggested.
 - **Is "First Love" just that book, if there's also a "Love"?** We say that it could be either, since
@@ -48,8 +46,12 @@
 - "A few" books is five, unless the bookseller asks for another number.
 - A bare title could be any edition that it's a short title of, so "The Salt Road" could be "The Salt
   Road, Volume One". A short title ends at a colon, a bracket, a dash, "and other" or a volume number.
-- A short title may lose the author's name or a final number, but a subtitle may not be shortened. So
-  "Early Stories" is in doubt for "Nightfall: The Early Stories of Ada Marsh".
+- A short title may lose the author's name, but a subtitle may not be shortened. So "Early Stories" is
+  in doubt for "Nightfall: The Early Stories of Ada Marsh".
+- To see if a final number may be left off, editions' short titles and subtitles are compared. So
+  "Works I: At Sea" will do beside "Works II", but a reprint won't, and nor will a story called "Works".
+- The number in "Varna (II)" or "Varna - 2" is a final number too. "Varna vol 2" doesn't leave it off.
+- A novel's title needs no number to name a part or an abridgment of it, like "Salt Road II".
 - Once a line has spelled out a title like "The Power of One", its number isn't a volume's too. That
   goes for a work's title, and for one that has a volume number after it.
 - Any short title but the author's name names its book however plain it is, so "Stories" is "Stories,

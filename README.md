@@ -57,6 +57,10 @@ These are no subtitles, so they never make a book certain:
 - Just a number, the author, the edition's publisher or year, or words like "first edition", unless
   that's the title of a work in the book.
 
+A final number with no word like "Volume" before it may only be left off if the bibliography has
+another title that's the same but for that number, or the same without it. So `Works` could be "Works
+I" or "Works II", but `Power` is only a few words of "The Power of One", and is in doubt.
+
 The author's name, or just the surname, is no short title. Where it's all that a title has before
 its first pause, as in "Ada Marsh: Early Novels", or all of the title:
 

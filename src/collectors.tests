@@ -13,7 +13,7 @@ pub table Title | full: Str                                | forms: Str {
   volume_1      | "The Salt Road, Volume One"              | "Salt Road;Salt Road vol. 1;Salt Road I"
   volume_2      | "The Salt Road, Volume Two"              | "Salt Road;Salt Road #2;Salt Road (second volume)"
   subtitled     | "Collected Stories, Volume 3: Nightfall" | "Collected Stories;Night Fall;Nightfal"
-  numbered      | "Works II"                               | "Works;Works 2;Works vol 2"
+  numbered      | "Works II"                               | "Works 2;Works vol 2"
   byline        | "Ada Marsh: Early Novels"                | "Early Novels"
   of_author     | "The Best Essays of Ada Marsh"           | "Best Essays"
   number_first  | "Seven Keys"                             | "7 Keys"

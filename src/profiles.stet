@@ -5,7 +5,7 @@ import ./clues { Clue, Volume, is_filler }
 import ./tokens { Token }
 import ./typos
 
-part bylines, guesses, numbering
+part bylines, guesses, numbering, sequels
 
 // What a collector might type for an edition. Titles have their words run together, so that
 // "Night Fall" is "Nightfall".
@@ -21,12 +21,13 @@ pub type Profile {
   volumes: List<Int>,
   labeled: List<Volume>,  // those that the title calls a volume, a part or the like
   numbered_title: NumberedTitle?,
+  needed_numbers: List<FinalNumber>,  // those that can't be left off
   totals: List<Int>,
   is_abridged: Bool,
   starts_with_remark: Bool,  // as "Condensed Novels" does, though nothing in it is abridged
 }
 
-pub fn Profile.new(edition: Frozen<Edition>, catalog: Catalog) -> Profile {
+fn Profile.new(edition: Frozen<Edition>, catalog: Catalog) -> Profile {
   title = clues.read(edition.title)
   segments = title_segments(edition.title)
   var titles = List<List<Text>>(), part_numbers = List<Int>(), totals = List<Int>()
@@ -41,6 +42,7 @@ pub fn Profile.new(edition: Frozen<Edition>, catalog: Catalog) -> Profile {
   }
 
   title_words = clues.words(edition.title)
+  var work_titles = List<List<Text>>()
   for piece in edition.pieces {
     if piece.extent is :whole { continue }
     if piece.extent is :part(number, split) {
@@ -50,8 +52,10 @@ pub fn Profile.new(edition: Frozen<Edition>, catalog: Catalog) -> Profile {
 
     // "Salt Road" may be all that she types for "The Shorter Salt Road".
     work_title = clues.words(catalog.works[piece.work].title)
-    if find_run(title_words, work_title) is not none { titles.push(work_title) }
+    if find_run(title_words, work_title) is not none { work_titles.push(work_title) }
   }
+
+  titles.extend(work_titles)
 
   // A title's own volume number is the one on the spine.
   is_numbered = not volumes.is_empty()
@@ -69,6 +73,7 @@ pub fn Profile.new(edition: Frozen<Edition>, catalog: Catalog) -> Profile {
     volumes: if is_numbered { volumes } else { part_numbers },
     labeled,
     numbered_title: none,
+    needed_numbers: [],
     totals,
     is_abridged,
     starts_with_remark: title.first() is some(:abridged) and not is_abridged,
@@ -81,6 +86,7 @@ pub fn Profile.new(edition: Frozen<Edition>, catalog: Catalog) -> Profile {
     .map(segment => segment.words)
   profile.titles = run_together(titles.filter(words => not is_byline(words, main.words, names)))
   profile.subtitles = run_together(subtitles.filter(words => not is_name(words, names)))
+  profile.needed_numbers = profile.final_numbers(segments, work_titles, catalog)
   bylines = (titles + subtitles).filter(words => is_byline(words, main.words, names))
   if not bylines.is_empty() {
     profile.byline = Byline(edition.value, main.words, bylines, names)
@@ -215,7 +221,8 @@ fn Run.rank(self) -> (Int, Int) { (@slips, @start - @end) }
 
 // A remark that starts the title is read as one on the line too, and has to be there.
 fn Profile.find_short_title(self, typed: Typed) -> Run? {
-  run = try @find_own_title(typed, @titles)
+  var run = try @find_own_title(typed, @titles)
+  if @number_left_off(typed) is some(last) { run = try @find_own_title(typed, last.other_titles) }
   if not @starts_with_remark { return run }
   if typed.clues.get(run.start - 1) is not some(:abridged) { return none }
   Run { ..run, start: run.start - 1 }

@@ -45,7 +45,7 @@ pub fn identify(file: Str, catalog: Catalog) -> List<Entry> {
 
   claim every entry in result { lines.meaningful(file).has(entry.line) }
 
-  editions = catalog.editions.map(edition => Profile(edition, catalog))
+  editions = profiles.of(catalog)
   name = Name(catalog.author)
   lines.meaningful(file).flat_map(line => identify_line(line, editions, name))
 }
@@ -134,7 +134,7 @@ fn is_volume(unclear: Unclear, typed: Typed, editions: [Profile]) -> Bool {
       profile.has_word("{number}") and profile.compare(typed) is not none
     })
     :bare_one => not editions.any(profile => {
-      profile.is_telling("1") and profile.compare(typed)?.has_title == false
+      profile.is_telling("1") and profile.compare(typed) is not none
     })
     :opening(text) => {
       rest = Typed(clues.read_with(tokens.tokenize(text), inner => inner is :opening(_) | :lone(_)))

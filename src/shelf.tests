@@ -1288,3 +1288,17 @@ test "a novel's title still names a part of it that has a final number" {
   listing = "work: Salt Road\nedition: Salt Road II | 1972 | Pan\ncontains: Salt Road [part 2 of 2]"
   expect identified("Salt Road", listing) == "1972"
 }
+
+test "a divided novel's own final number is given by its word, and not by a year" {
+  entries = [1, 2].map(n => """
+    edition: The Power of One, Volume {n} | {2000 + n} | Pan
+    contains: The Power of One [part {n} of 2]
+    """)
+  listing = "work: The Power of One\n{entries.join("\n")}"
+  expect identified("Power '01\nThe Power of One - '02", listing) == "2001?; 2002"
+}
+
+test "a guessed year or publisher isn't a sequel's number" {
+  listing = listing_of(["Varna II | 1989 | Pan", "Return to Varna | 1973 | Two Continents"])
+  expect identified("Varna, {each("'02", "02", "Two Continents")}?", listing) == "1989 1973?"
+}
