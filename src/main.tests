@@ -1229,3 +1229,45 @@ test "a sequel's number can't be left off, though a set's can" with scenarios {
       """,
   )
 }
+
+const conan_doyle = """
+  author: Arthur Conan Doyle
+  work: The Lost Special
+  work: Lot No. 249
+  edition: Conan Doyle: Stories | 1980 | Faber
+    contains: The Lost Special
+    stock: 1
+  edition: Round the Red Lamp | 1894 | Methuen
+    contains: Lot No. 249
+  """
+
+test "the author's name without its first word is no book" with scenarios {
+  expect_report(
+    conan_doyle,
+    "Conan Doyle\nConan Doyle, Faber\nConan Doyle, Round the Red Lamp\n",
+    """
+      Of 2 works by Arthur Conan Doyle: 1 owned, 1 might be owned, 0 lacking.
+      Not recognized, so not counted: line 1. Check before buying.
+
+      SHELF
+        1: Conan Doyle
+            not recognized
+        2: Conan Doyle, Faber
+            in doubt, perhaps Conan Doyle: Stories | 1980 | Faber (only part of the title is given)
+        3: Conan Doyle, Round the Red Lamp
+            is Round the Red Lamp | 1894 | Methuen
+
+      OWNED
+        Lot No. 249: whole on line 3
+
+      MIGHT OWN
+        The Lost Special: perhaps whole on line 2
+
+      LACKING
+        (none)
+
+      SUGGESTED
+        (none)
+      """,
+  )
+}
