@@ -1302,3 +1302,27 @@ test "a guessed year or publisher isn't a sequel's number" {
   listing = listing_of(["Varna II | 1989 | Pan", "Return to Varna | 1973 | Two Continents"])
   expect identified("Varna, {each("'02", "02", "Two Continents")}?", listing) == "1989 1973?"
 }
+
+test "each ending of the author's name counts just as its last word does" {
+  set_time_limit(120s)
+  (author, ending) = each(
+    ("Arthur Conan Doyle", "Conan Doyle"),
+    ("Doyle, Arthur Conan", "Conan Doyle"),
+    ("Gabriel José García Márquez", "García Márquez"),
+    ("Gabriel José García Márquez", "Jose Garcia Marquez"),
+    ("Martin Luther King, Jr. (1929-1968)", "Luther King"),
+    ("Ursula K. Le Guin", "K. Le Guin"),
+  )
+
+  (first, last) = (ending.cut(' ').0, ending.cut_last(' ').1 else panic("it's one word"))
+  for title in titles_headed_by("@") + ["Essays: @", first] {
+    by_ending = bibliography.parse(one_book(author, title.replace("@", ending)))
+    by_last = bibliography.parse(one_book(author, title.replace("@", last)))
+    expect (title, findings("{ending}\n{last}\n{author}", by_ending)) == (title, [])
+    for form in ["@ books", "@, Pan", "1990, @", "@, Low Tide", "@: Stories", "@ II", title] {
+      line = form.replace("@", ending)
+      expected = findings(form.replace("@", last), by_last)
+      expect (title, line, findings(line, by_ending)) == (title, line, expected)
+    }
+  }
+}
