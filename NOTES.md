@@ -3,9 +3,6 @@
 ## Open questions about the spec
 - **Is "The Marsh" the author's name?** "The", "a", "and" and "of" never matter in a title, so we say
   yes, and Ada Marsh's book of that title can only be certain with `=`.
-- **Is a surname of two full words the author's name?** We can't tell it from a middle name, so the
-  line "Conan Doyle" is still the book "Conan Doyle: Stories". It isn't if the bibliography says
-  `author: Conan Doyle, Arthur`.
 - **Is `vol 01, 02` two volumes if the book is from 2002?** We say yes, as `vol 11, 12` is for a book
   of 2012. She can write `'02` for the year.
 - **Is "vol 1, 2 Stories" two volumes if some book is called "Two Stories"?** We say no, since one
@@ -35,6 +32,7 @@
 12. Marking a year, a publisher or "abridged" as a guess never rules out an edition that the line
     would allow without it.
 13. A count of copies or a price never completes a novel.
+14. The author's name alone, even without its first words, never makes a work certainly mine.
 
 ## Other rules
 - Volumes that complete a novel may be suggested together, though none adds it alone. They're marked

@@ -61,8 +61,9 @@ A final number with no word like "Volume" before it may only be left off if the 
 another title that's the same but for that number, or the same without it. So `Works` could be "Works
 I" or "Works II", but `Power` is only a few words of "The Power of One", and is in doubt.
 
-The author's name, or just the surname, is no short title. Where it's all that a title has before
-its first pause, as in "Ada Marsh: Early Novels", or all of the title:
+The author's name is no short title, and nor is the name without its first word or words, like "Conan
+Doyle" or "Doyle". Where it's all that a title has before its first pause, as in "Ada Marsh: Early
+Novels", or all of the title:
 
 - The subtitle or the title in full names the book, so `Ada Marsh: Stories` is the book of that title.
 - But a book whose whole title is the name can only be certain with `=`.

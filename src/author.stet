@@ -17,7 +17,8 @@ pub fn Name.new(author: Str) -> Name {
   last = words[words.size - 1]
   last_given = words[..words.size - 1].find_last_where(word => not is_particle(word))
   surname = words[(last_given else -1) + 1..].join(" ")
-  bare: List<Text> = [words.join(" "), "{first} {surname}", surname, last, author.cut(',').0]
+  endings = List.filled_by(words.size, at => words[at..].join(" "))
+  bare = endings + ["{first} {surname}", copy author.cut(',').0]
   forms = bare + bare.map(form => "{form} Jr") + [author]
   Name {
     forms: Set.of(forms.map(form => clues.words(form))).filter(form => not form.is_empty()).keys(),
@@ -156,8 +157,8 @@ expect Name("Ada Marsh-Lee").forms.map(form => form.join(" "))
 
 expect Name("").forms.is_empty() and not Name("").is_whole_line("Marsh")
 
-expect not Name("Ada Low Marsh")
-  .is_whole_line(each("Ada", "Low Marsh", "Ada Low", "Ada Marsh, Pan"))
+expect not Name("Ada Low Marsh").is_whole_line(each("Ada", "Low", "Ada Low", "Ada Marsh, Pan"))
+expect Name("Ada Low Marsh").is_whole_line("Low Marsh")
 
 expect Name("William Williams").is_whole_line("Williams, William")
 expect not Name("Ada Low Marsh").is_whole_line("March, Ada Marsh")
