@@ -1271,3 +1271,52 @@ test "the author's name without its first word is no book" with scenarios {
       """,
   )
 }
+
+const four_volumes = """
+  author: Ada Marsh
+  work: The Long Tide
+  edition: The Long Tide, Volume 1 | 1975 | Pan
+    contains: The Long Tide [part 1 of 4]
+    stock: 1
+  edition: The Long Tide, Volume 2 | 1975 | Pan
+    contains: The Long Tide [part 2 of 4]
+    stock: 1
+  edition: The Long Tide, Volume 3 | 1975 | Pan
+    contains: The Long Tide [part 3 of 4]
+    stock: 1
+  edition: The Long Tide, Volume 4 | 1975 | Pan
+    contains: The Long Tide [part 4 of 4]
+    stock: 1
+  """
+
+test "a range straight after a title keeps its middle" with scenarios {
+  expect_report(
+    four_volumes,
+    "Long Tide II-IV\n",
+    """
+      Of 1 work by Ada Marsh: 0 owned, 0 might be owned, 1 lacking.
+
+      SHELF
+        1: Long Tide II-IV [volume 2]
+            is The Long Tide, Volume 2 | 1975 | Pan
+        1: Long Tide II-IV [volume 3]
+            is The Long Tide, Volume 3 | 1975 | Pan
+        1: Long Tide II-IV [volume 4]
+            is The Long Tide, Volume 4 | 1975 | Pan
+
+      OWNED
+        (none)
+
+      MIGHT OWN
+        (none)
+
+      LACKING
+        The Long Tide: part 2 of 4 on line 1; part 3 of 4 on line 1; part 4 of 4 on line 1
+
+      SUGGESTED
+        1. The Long Tide, Volume 1 | 1975 | Pan
+            adds The Long Tide [part 1 of 4], which completes it
+        This fills 1 of 1 gap.
+      """,
+  )
+}
