@@ -1326,3 +1326,50 @@ test "each ending of the author's name counts just as its last word does" {
     }
   }
 }
+
+test "a rising range straight after a title that has its volumes reads as it would after vols" {
+  set_time_limit(120s)
+  (printed, title) = each(
+    ("Long Tide, Volume #", "Long Tide"),
+    ("Long Tide #", "Lnog Tide"),
+    ("Tides and Other Stories, Part #", "Tides & other stories"),
+    ("Works: At Sea, Volume #", "At Sea"),
+    ("Why Me?, Volume #", "Why Me?"),
+    ("The Jungle Book, Volume #", "Jungle Book"),
+    ("The Power of One, Volume #", "The Power of One"),
+    ("Ada Marsh, Volume #", "Ada Marsh"),
+  )
+
+  headings = List.filled_by(12, at => "{printed.replace("#", "{at + 1}")} | {1971 + at} | Pan")
+  catalog = bibliography.parse(listing_of(headings))
+  for range in [
+    "II-IV", "1 to 3", "2 - 3", "V..VII", "two through five", "9-12", "03-05", "2-4, 7",
+  ] {
+    for form in ["@ #", "Pan: @ (#)", "@, #, tatty", "@ #?", "@, maybe #"] {
+      line = form.replace("@", title).replace("#", range)
+      expected = editions_for(form.replace("@", title).replace("#", "vols {range}"), catalog)
+      expect (line, editions_for(line, catalog)) == (line, expected)
+      expect (line, expected.size >= 2) == (line, true)
+    }
+  }
+}
+
+test "any other range is no list of volumes" {
+  volumes = [1, 2, 3, 4, 6].map(n => "Long Tide, Volume {n} | {1970 + n} | Pan")
+  others = [2, 4].map(n => "More Long Tide, Volume {n} | 1980 | Four Square")
+  catalog = bibliography.parse(listing_of(volumes + others))
+  ending =
+    each(" IV-II", " 4-6", " 6-7", " 71-72", ", Pan, II-IV", " 2-3/-", " 2 - 3 copies", " 2-04")
+  for line in ["Long Tide{ending}", "More Long Tide II-IV", "Long Tide II - Four Square"] {
+    expect (line, identify(line, catalog).map(entry => entry.volume)) == (line, [none])
+  }
+}
+
+test "a range that's a title's own isn't cut from it" {
+  volumes = [2, 3, 4].map(n => "Long Tide, Volume {n} | {1970 + n} | Pan")
+  listing = listing_of(volumes + ["Long Tide II-IV | 1980 | Pan"])
+  expect identified("Long Tide II-IV\nLong Tide II-III", listing) == "1980; 1972; 1973"
+
+  parts = [1, 2].flat_map(n => [2, 3].map(part => "Henry {n}, Part {part} | {1970 + part} | Pan"))
+  expect identify("Henry II - 3", bibliography.parse(listing_of(parts))).size == 1
+}
