@@ -7,8 +7,6 @@
   of 2012. She can write `'02` for the year.
 - **Is "vol 1, 2 Stories" two volumes if some book is called "Two Stories"?** We say no, since one
   volume too few can't make a novel hers. She can write `vols 1-2` or `vols 1 & 2`.
-- **Is "Salt Road II-IV" a list?** With no "vols", a list has to start at 1. This line is in doubt
-  for volumes 2 and 4, and volume 3 may be suggested.
 - **Is "First Love" just that book, if there's also a "Love"?** We say that it could be either, since
   "first" may describe her copy. Neither book's stories are then certain without a year or `=`.
 - **Does "n.d." on a shelf line pick the undated edition?** We say no, and the line is in doubt.
@@ -100,6 +98,8 @@
 - A year with an apostrophe, like '02, and a count, like "2 copies", "1 copy" or "x2", are never
   volumes, wherever they are on the line.
 - A range may be written with a dash, "--", "..", "~", "to" or "through".
+- A list with no word like "vols" has to start at 1, unless it's a range straight after a title that has
+  all of its volumes. Even then, an edition that's called "Long Tide II-IV" is still given by that.
 - "Volume", "Part", "Book" and "No." mean the same, unless a line has two of them. Then they describe
   one book, so "vol 1, part 2" is in doubt for a novel in two plain volumes.
 - A price in £, $, € or ¥, or in shillings, is never a volume or a year, even straight after "vol". It

@@ -77,7 +77,8 @@ A year may be all four digits or the last two, as in `2007`, `'07` or `07`. A lo
 A line may list several volumes, as in `vol. 1-3`, `part 1, 2` or `vols I & II`, and each of them
 counts. A year, a count of copies or a price is no volume, so `vol 1, '71`, `vol 1 - 2 copies` and
 `vol 1, £2` list one. Nor is the start of a title or a publisher, so `vols 1-3, Four Square` lists
-three. `Volume 1, Part 2` is one book.
+three. `Volume 1, Part 2` is one book. Straight after a title, a rising range like `Long Tide II-IV`
+needs no "vols", so long as that title has every volume in it.
 
 A single digit alone in brackets, as in `Salt Road (2)`, is never a volume, and nor is a number before
 "/-". Each puts the line in doubt as `£2` does, unless the edition's own title is written that way.

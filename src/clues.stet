@@ -266,6 +266,17 @@ fn named_number(token: Token) -> Int? {
   if token.role is :price | :bracketed { none } else { small_number(token.text) }
 }
 
+// The ends of a range like "II-IV" or "2 to 4" at the start of the tokens. In "2-04" and "02 - IV",
+// one of the numbers is a year.
+pub fn rising_range(tokens: [Token]) -> (Int, Int)? {
+  [from, link, to, ..] = tokens else return none
+  if link.text is not "-" | "to" { return none }
+  if is_padded(from.text) and not is_two_digits(to.text) { return none }
+  if is_padded(to.text) and not is_padded(from.text) { return none }
+  (first, last) = (try volume_number(from), try volume_number(to))
+  if first < last { (first, last) } else { none }
+}
+
 fn starts_list(tokens: [Token]) -> Bool {
   (number_after("and", tokens) else number_after("-", tokens)) is some(number) and number > 1
 }

@@ -5,7 +5,7 @@ import ./clues { Clue, Volume, is_filler }
 import ./tokens { Token }
 import ./typos
 
-part bylines, guesses, numbering, sequels
+part bylines, guesses, numbering, ranges, sequels
 
 // What a collector might type for an edition. Titles have their words run together, so that
 // "Night Fall" is "Nightfall".

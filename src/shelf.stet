@@ -61,7 +61,8 @@ fn identify_line(line: Line, editions: [Profile], name: Name) -> List<Entry> {
   // A heading is no book, even if it happens to spell a title like "Ada" or "March".
   if name.is_whole_line(text) { return [Entry { line, candidates: [] }] }
 
-  marked = name.marked_in(tokens.with_guesses(tokens.tokenize(text)))
+  words = name.marked_in(tokens.with_guesses(tokens.tokenize(text)))
+  marked = profiles.with_labeled_ranges(words, editions)
   if marked.any(token => token.role is :guess or token.text == "?") {
     // It's no guess after all if each of its marks is the title's own.
     books = books_on(line, marked, Guess(marked, editions), editions)

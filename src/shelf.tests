@@ -1369,6 +1369,8 @@ test "a range that's a title's own isn't cut from it" {
   volumes = [2, 3, 4].map(n => "Long Tide, Volume {n} | {1970 + n} | Pan")
   listing = listing_of(volumes + ["Long Tide II-IV | 1980 | Pan"])
   expect identified("Long Tide II-IV\nLong Tide II-III", listing) == "1980; 1972; 1973"
+  expect identified("Long Tide II-III", listing_of(volumes + ["Three | 1990 | Pan"]))
+    == "1972; 1973"
 
   parts = [1, 2].flat_map(n => [2, 3].map(part => "Henry {n}, Part {part} | {1970 + part} | Pan"))
   expect identify("Henry II - 3", bibliography.parse(listing_of(parts))).size == 1
