@@ -1,15 +1,7 @@
 # Notes
 
 ## Open questions about the spec
-- **Is "The Marsh" the author's name?** "The", "a", "and" and "of" never matter in a title, so we say
-  yes, and Ada Marsh's book of that title can only be certain with `=`.
-- **Is `vol 01, 02` two volumes if the book is from 2002?** We say yes, as `vol 11, 12` is for a book
-  of 2012. She can write `'02` for the year.
-- **Is "vol 1, 2 Stories" two volumes if some book is called "Two Stories"?** We say no, since one
-  volume too few can't make a novel hers. She can write `vols 1-2` or `vols 1 & 2`.
-- **Is "First Love" just that book, if there's also a "Love"?** We say that it could be either, since
-  "first" may describe her copy. Neither book's stories are then certain without a year or `=`.
-- **Does "n.d." on a shelf line pick the undated edition?** We say no, and the line is in doubt.
+None.
 
 ## Rules that must always hold
 1. I'm only told that I own a work if I have it whichever editions my books turn out to be.
@@ -22,15 +14,13 @@
 7. Whether I list a book by its title or by its subtitle, a small slip, a remark or a year that fits
    no edition has the same effect.
 8. Giving only a few words of a title never makes a work certainly mine.
-9. When my line lists several volumes, each of them counts, and a year or a number of copies never
+9. When my line lists several volumes, each of them counts. A year, a count of copies or a price never
    completes a novel.
-10. A line with only the author's name never makes a work mine, or possibly mine, unless it names an
-    edition with `=`.
+10. A line with only the author's name, even without its first words, never makes a work mine, or
+    possibly mine, unless it names an edition with `=`.
 11. An edition's own year fits it, whether I write all four digits or the last two.
 12. Marking a year, a publisher or "abridged" as a guess never rules out an edition that the line
     would allow without it.
-13. A count of copies or a price never completes a novel.
-14. The author's name alone, even without its first words, never makes a work certainly mine.
 
 ## Other rules
 - Volumes that complete a novel may be suggested together, though none adds it alone. They're marked
@@ -125,3 +115,11 @@
   volume if both are from 2002. A short year that doesn't fit is reported without its zero.
 - Two digits after a title's own "Book", "Part", "No" or "V", as in "The Jungle Book 94", are the year
   if they're that book's year, unless the line could be about that volume of another title.
+- "The", "a", "and" and "of" never matter in a title, so "The Marsh" is Ada Marsh's name, and her book
+  of that title can only be certain with `=`.
+- `vol 01, 02` is two volumes even if the book is from 2002, as `vol 11, 12` is for a book of 2012. She
+  can write `'02` for the year.
+- "vol 1, 2 Stories" is one volume if some book is called "Two Stories". She can write `vols 1-2` or
+  `vols 1 & 2`.
+- If there's also a "Love", "First Love" could be either book, since "first" may describe her copy.
+- "n.d." on a shelf line doesn't pick the undated edition, and puts the line in doubt.
