@@ -1375,3 +1375,8 @@ test "a range that's a title's own isn't cut from it" {
   parts = [1, 2].flat_map(n => [2, 3].map(part => "Henry {n}, Part {part} | {1970 + part} | Pan"))
   expect identify("Henry II - 3", bibliography.parse(listing_of(parts))).size == 1
 }
+
+test "a year that doesn't fit leaves a title that ends in V in doubt" {
+  expect identified("Henry V 89\nHenry V 2 copies", listing_of(["Henry V | 2007 | Pan"]))
+    == "2007?; 2007?"
+}
