@@ -23,7 +23,7 @@ fn asides_in(line: [Token], typed: Typed, editions: [Profile]) -> List<Clue> {
   var asides =
     typed.clues.filter(clue => is_known_detail(clue, editions) and not hints([clue], titled))
   phrases = tokens.phrases(line).map(phrase => clues.read_plainly(phrase))
-  has_hint = hints(typed.clues, editions)
+  has_hint = hints(typed.clues.filter(clue => bare_number(clue) is none), editions)
   for at, phrase in phrases {
     is_marked = phrase.any(clue => clue.is_guess_mark())
       or (phrases.get(at + 1) is some([only]) and only.is_guess_mark())
@@ -85,7 +85,9 @@ fn Typed.asks_number_at(self, at: Size) -> Bool {
 fn Typed.is_at_odds(self, fits: [Fit]) -> Bool {
   misfits = @positions().filter(at => fits[at] is :misfit)
   guess = @guess else return not misfits.is_empty()
-  is_guess = misfits.any(at => @clues[at].is_guess_mark())
+
+  // "Moby-Dick, maybe" is no guess at "Maybe Tomorrow".
+  is_guess = @clues.has(:question) or misfits.any(at => @clues[at].is_guess_mark())
   misfits.any(at => {
     clue = @clues[at]
     is_aside = match clue {

@@ -295,7 +295,7 @@ fn Profile.is_hinted_at(self, typed: Typed) -> Bool {
     is_hint = match clue {
       :name(_) => false
       :guess(_) => @has_guess_word_at(typed, at)
-      else => @word_in(clue) is some(word) and @is_telling(word)
+      else => @word_in(clue) is some(word) and @is_telling(word) and not @is_false_number(clue)
     }
 
     if is_hint { return true }

@@ -1380,3 +1380,14 @@ test "a year that doesn't fit leaves a title that ends in V in doubt" {
   expect identified("Henry V 89\nHenry V 2 copies", listing_of(["Henry V | 2007 | Pan"]))
     == "2007?; 2007?"
 }
+
+test "a guess at another book isn't one at each title that has its number or its mark" {
+  listing = listing_of(["Varna II | 1989 | Pan", "Maybe Tomorrow | 1990 | Pan"])
+  expect identified("Moby-Dick, II, Ace?\nMoby-Dick (2)?\nMoby-Dick, maybe", listing) == "?; ?; ?"
+}
+
+test "a question mark that one printing's title has is no guess, beside a few words of it" {
+  listing = listing_of(["Who Goes There | 1948 | Shasta", "Who Goes There? | 1955 | Dell"])
+  expect identified("Goes There? Ace\nGoes There? Dell\nGoes? Ace", listing)
+    == "?; 1955?; 1948 1955?"
+}

@@ -65,12 +65,13 @@ pub fn with_guesses(tokens: [Token]) -> List<Token> {
   marked
 }
 
-// Cuts a shelf line at its pauses, and before each word like "maybe".
+// Cuts a shelf line at its pauses, after each question mark, and before each word like "maybe".
 pub fn phrases(tokens: [Token]) -> List<List<Token>> {
   var found = List<List<Token>>()
-  for token in tokens {
+  for at, token in tokens {
     is_pause = token.marks.chars.any(c => c is ',' | ';' | ':' | '(' | ')' | '[' | ']')
       or (token.text == "-" and not token.marks.is_empty())
+      or tokens.get(at - 1)?.text == "?"
     if found.is_empty() or is_pause or token.role is :guess { found.push([]) }
     found[found.size - 1].push(token)
   }
