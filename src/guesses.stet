@@ -19,9 +19,12 @@ pub fn Guess.new(line: [Token], editions: [Profile]) -> Guess {
 // "Journey" is an aside in "Winter, Journey?", but "Winter Journey?" is some other book. Where no
 // title is hinted at, as in "Ada Marsh, Low Tide, Faber?", an unknown phrase is likelier a title.
 fn asides_in(line: [Token], typed: Typed, editions: [Profile]) -> List<Clue> {
-  titled = editions.filter(profile => profile.compare(typed)?.has_title == true)
-  var asides =
-    typed.clues.filter(clue => is_known_detail(clue, editions) and not hints([clue], titled))
+  var asides = typed.clues.filter(clue => {
+    is_known_detail(clue, editions) and not editions.any(profile => {
+      clue is :word(word) and profile.is_telling(word) and profile.compare(typed)?.has_title == true
+    })
+  })
+
   phrases = tokens.phrases(line).map(phrase => clues.read_plainly(phrase))
   has_hint = hints(typed.clues.filter(clue => bare_number(clue) is none), editions)
   for at, phrase in phrases {

@@ -6,6 +6,7 @@ pub fn with_labeled_ranges(line: [Token], editions: [Profile]) -> List<Token> {
   var labeled = List<Token>()
   for at, token in line {
     if clues.rising_range(line[at..]) is some((first, last))
+        and (line.get(at - 1)?.text else "") is not "vol" | "vols" | "volume" | "volumes"
         and is_range_of_title(clues.read_plainly(labeled), first, last, editions)
         and not ends_at_name(line, at, editions) {
       labeled.push(Token { text: "vols", marks: token.marks })
@@ -35,7 +36,9 @@ fn is_range_of_title(before: [Clue], first: Int, last: Int, editions: [Profile])
 
   // An edition may be called "Long Tide II-IV".
   whole = Typed(title.clues + [:word("{first}"), :word("{last}")])
-  not editions.any(profile => profile.title_ending(whole) is some((start, _)) and start <= end)
+  not editions.any(profile => {
+    profile.has_word("{last}") and profile.title_ending(whole) is some((start, _)) and start <= end
+  })
 }
 
 // If the line ends with a title of this edition, where that starts and how many slips it has.
