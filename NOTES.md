@@ -1,7 +1,10 @@
 # Notes
 
 ## Open questions about the spec
-None.
+- **Does a volume's number rule out an edition that only the guess points to?** We say no, by rule 12.
+  "Salt Road vol 1, Gollancz?" may be the whole novel from Gollancz, as it may with no question mark.
+- **Does "Varna vol 2" leave off the number of "Varna II"?** We say no, so it's surely that book. But
+  then "Power vol 1" is surely "The Power of One".
 
 ## Rules that must always hold
 1. I'm only told that I own a work if I have it whichever editions my books turn out to be.
@@ -36,7 +39,7 @@ None.
   in doubt for "Nightfall: The Early Stories of Ada Marsh".
 - To see if a final number may be left off, editions' short titles and subtitles are compared. So
   "Works I: At Sea" will do beside "Works II", but a reprint won't, and nor will a story called "Works".
-- The number in "Varna (II)" or "Varna - 2" is a final number too. "Varna vol 2" doesn't leave it off.
+- The number in "Varna (II)" or "Varna - 2" is a final number too.
 - A novel's title needs no number to name a part or an abridgment of it, like "Salt Road II".
 - Once a line has spelled out a title like "The Power of One", its number isn't a volume's too. That
   goes for a work's title, and for one that has a volume number after it.
@@ -58,12 +61,10 @@ None.
 - A story's title that's just the author's name counts as the name when it's a subtitle too.
 - If the year points to one edition and the publisher to another, the line is in doubt between both.
 - Giving only a few words of a title puts a line in doubt, and so does "2 vols" without saying which.
-- A guess keeps each edition that the line allows without its mark. So "Salt Road vol 1, Gollancz?" may
-  be the whole novel from Gollancz, though that's no volume 1.
 - A guess may have only a few words of a title, as in "Winter (Ace?)". A remark, or a publisher that
   the bibliography lacks, then has to be set off by punctuation, since "Winter Journey?" is some other
   book, and isn't recognized.
-- The "I" of "I think" is no volume.
+- The "I" of "I think" is no volume. "Salt Road, maybe II" is in doubt for volume 2 alone.
 - A line in doubt may stand for several books, so it can make a divided novel "might own". A line
   that could be either volume, and is otherwise clear, can't.
 - A title or a word of 5 to 11 letters may have one slip, and a longer one two. Numbers have to be
@@ -96,9 +97,9 @@ None.
   puts the line in doubt, as any remark does, unless the title has it as a price too.
 - A title's own "(2)" may be typed as "[2]", and its own price in another currency.
 - After "vol 1" or "vols 1-2", a number in brackets, or after a slash, a colon or a point, isn't
-  another volume, unless the whole list is written that way, as in "vols 1/2/3". Nor is the last
-  number in "vol 1, 2 ed.", "vols 2-3, 1 signed" or "vols 2-3, I think", or one that starts the
-  book's title or subtitle, as in "vol 1, Two Sisters".
+  another volume, unless the whole list is written that way, as in "vols 1/2/3". Even so,
+  "vols (1) (2)" lists none. Nor is the last number in "vol 1, 2 ed." or "vols 2-3, 1 signed" a volume,
+  or one that starts the book's title or subtitle, as in "vol 1, Two Sisters".
 - A number that starts a title, a subtitle or a publisher in the bibliography is no volume after
   "Book", "Books", "Part", "No" or "V", so "Pan Books, Seven Keys" lists none. Nor does it continue a
   list, unless it follows "and" or "to", or has no space before it, as in "1-2". In the same way,

@@ -145,9 +145,9 @@ The proofs are about runs that finish, and don't rule out a crash or an endless 
   omnibuses are compared with a plain model.
 - Cutting the shelf list into lines, and leaving out blanks and notes.
 - Finding a line's title and fitting its clues, which includes subtitles, the author's name, short
-  years, question marks, and telling volumes from years, counts of copies, prices and names. Loose
-  lines are made from the true details of drawn editions, and each has to be a sure book that could
-  be its edition.
+  years, guesses, final numbers, ranges, and telling volumes from years, counts of copies, prices and
+  names. Loose lines are made from the true details of drawn editions, and each has to be a sure book
+  that could be its edition.
 - That a guess keeps each edition that its line allows without the mark, or without what's guessed.
   Drawn guesses are compared with both of those lines.
 - That a novel is only under MIGHT OWN if her volumes really could add up to it, which is compared
