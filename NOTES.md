@@ -39,7 +39,8 @@
   in doubt for "Nightfall: The Early Stories of Ada Marsh".
 - To see if a final number may be left off, editions' short titles and subtitles are compared. So
   "Works I: At Sea" will do beside "Works II", but a reprint won't, and nor will a story called "Works".
-- The number in "Varna (II)" or "Varna - 2" is a final number too.
+- The number in "Varna (II)" or "Varna - 2" is a final number too. A year, the author's initial or the
+  "Four" of "Four Square" doesn't give one, but the V in "Henry V. Gollancz" does.
 - A novel's title needs no number to name a part or an abridgment of it, like "Salt Road II".
 - Once a line has spelled out a title like "The Power of One", its number isn't a volume's too. That
   goes for a work's title, and for one that has a volume number after it.

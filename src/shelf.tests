@@ -1391,3 +1391,9 @@ test "a question mark that one printing's title has is no guess, beside a few wo
   expect identified("Goes There? Ace\nGoes There? Dell\nGoes? Ace", listing)
     == "?; 1955?; 1948 1955?"
 }
+
+test "a title's final numeral isn't taken for its publisher's initial" {
+  listing = listing_of(["Henry V | 1972 | V. Gollancz"])
+  expect identified("HENRY V (GOLANCZ)\nHenry V, V. Gollancz\nHenry, Gollancz", listing)
+    == "1972; 1972; 1972?"
+}
