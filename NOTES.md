@@ -1,15 +1,17 @@
 # Notes
 
 ## Open questions about the spec
-- **Does a volume's number rule out an edition that only the guess points to?** We say no, by rule 12.
-  "Salt Road vol 1, Gollancz?" may be the whole novel from Gollancz, as it may with no question mark.
-- **Does "Varna vol 2" leave off the number of "Varna II"?** We say no, so it's surely that book. But
-  then "Power vol 1" is surely "The Power of One".
+- **Is an abridgment "known" if only her line says so?** We say yes, by rule 2. Under "Harbour Lights
+  (abridged)" or "Harbour Lights vol 1", `has: Harbour Lights` is only "perhaps whole", even if the
+  bibliography has no such edition.
+- **May "look for" name a work that has both a `has:` and a `lacks:` under that book?** We say yes. She
+  answers it by taking out the wrong one, since a third answer isn't recognized either.
 
 ## Rules that must always hold
 1. I'm only told that I own a work if I have it whichever editions my books turn out to be.
 2. An abridgment, or some of the volumes of a divided novel, never counts as the whole work.
-3. I'm never told that I lack a work that the books identified on my shelf could give me whole.
+3. I'm never told that I lack a work that the books identified on my shelf could give me whole,
+   unless I've answered that they lack it.
 4. Every suggested book is in stock, and adds a work that I lack and that the other suggestions
    wouldn't give me without it.
 5. No line of my shelf list is dropped or guessed at silently: the report says how each was read.
@@ -24,6 +26,9 @@
 11. An edition's own year fits it, whether I write all four digits or the last two.
 12. Marking a year, a publisher or "abridged" as a guess never rules out an edition that the line
     would allow without it.
+13. True answers never rule out the edition that I really have.
+14. Whichever way I answer a "look for", it rules out an edition and leaves one.
+15. An answer never makes a known abridgment or part count as the whole work.
 
 ## Other rules
 - Volumes that complete a novel may be suggested together, though none adds it alone. They're marked
@@ -125,3 +130,18 @@
   `vols 1 & 2`.
 - If there's also a "Love", "First Love" could be either book, since "first" may describe her copy.
 - "n.d." on a shelf line doesn't pick the undated edition, and puts the line in doubt.
+- A volume's number doesn't rule out an edition that only a guess points to. "Salt Road vol 1,
+  Gollancz?" may be the whole novel from Gollancz, as it may with no question mark.
+- "Varna vol 2" doesn't leave off the number of "Varna II", so it's surely that book. In the same way,
+  "Power vol 1" is surely "The Power of One".
+- Any line that starts with `has:` or `lacks:` is an answer, even after a list's number or with a space
+  before the colon. A book whose title starts that way has to be given with `=`.
+- Every other line is a book's line, even a heading, so an answer never reaches past it.
+- An answer gives just a title, so `has: The Salt Road [abridged]` names no work.
+- An answer may be given twice. But if one book has both answers for a work, none of them counts.
+- "vols 1-2, parts 1-2" lists several volumes, so it takes no answers. "2 vols" lists none, so an answer
+  under it is about both.
+- Under a line in doubt, `has:` doesn't take away what the line may give of that work. So a row may say
+  "perhaps whole on lines 1, 2", and the work is still at stake on line 1.
+- An answer's own line is never under TO CHECK.
+- "look for" leaves out a title that differs from an earlier one only in case, accents or spacing.
