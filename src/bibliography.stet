@@ -50,7 +50,7 @@ pub fn parse(file: Str) -> Catalog {
   }
 
   editions = reader.drafts.map(draft => Frozen.of(draft.edition))
-  Catalog { author: reader.author, works: reader.works, editions }
+  Catalog { author: reader.author, works: reader.works, work_ids: reader.work_ids, editions }
 }
 
 fn Reader.split_into_entries(edit self, file: Str) -> List<Entry> {

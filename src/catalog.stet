@@ -23,8 +23,12 @@ pub data Edition {
   is_in_stock: Bool = false,
 }
 
-pub data Catalog { author: Text, works: List<Work>, editions: List<Frozen<Edition>> }
-  where every at, work in works { work.id == at }
+pub data Catalog {
+  author: Text,
+  works: List<Work>,
+  work_ids: Map<Text, WorkId>,  // by the key of each title that a work has had
+  editions: List<Frozen<Edition>>,
+} where every at, work in works { work.id == at }
 
 pub fn Work.whole(self) -> Piece { Piece { work: @id, extent: :whole } }
 

@@ -5,7 +5,7 @@ import ./catalog { Catalog, Edition, Extent, Piece, Work }
 import ./findings { Findings }
 import ./names
 import ./ownership { Status }
-import ./shelf { Candidate, Entry }
+import ./shelf { Candidate, Entry, Reply }
 
 pub fn write(catalog: Catalog, entries: [Entry], max_books: Size) -> Text {
   safe_text(report_lines(catalog, entries, Findings(catalog, entries, max_books)))
@@ -36,7 +36,7 @@ spec fn is_section_at(at: Int, lines: [Text], title: Str, rows: [Text]) -> Bool 
 }
 
 fn report_lines(catalog: Catalog, entries: [Entry], findings: Findings) -> List<Text> {
-  claim has_section(result, "SHELF", shelf_rows(entries))
+  claim has_section(result, "SHELF", shelf_rows(entries, catalog.works))
   claim has_section(result, "OWNED", work_rows(:owned, findings, sightings_by_work(findings)))
   claim has_section(
     result,
@@ -52,7 +52,7 @@ fn report_lines(catalog: Catalog, entries: [Entry], findings: Findings) -> List<
 
   sightings = sightings_by_work(findings)
   var lines = summary(catalog, findings.statuses, entries)
-  add_section(edit lines, "SHELF", shelf_rows(entries))
+  add_section(edit lines, "SHELF", shelf_rows(entries, catalog.works))
   add_section(edit lines, "OWNED", work_rows(:owned, findings, sightings))
   add_section(edit lines, "MIGHT OWN", work_rows(:possible, findings, sightings))
   add_section(edit lines, "LACKING", work_rows(:lacking, findings, sightings))
@@ -80,7 +80,7 @@ fn summary(catalog: Catalog, statuses: [Status], entries: [Entry]) -> List<Text>
     "Of {works}{by_author}: {owned} owned, {possible} might be owned, {lacking} lacking.",
   ]
 
-  unknown = entries.filter(entry => entry.candidates.is_empty()).map(entry => entry.line.number)
+  unknown = entries.filter(entry => not entry.is_recognized()).map(entry => entry.line.number)
   if not unknown.is_empty() {
     lines.push("Not recognized, so not counted: {line_numbers(unknown)}. Check before buying.")
   }
@@ -93,22 +93,24 @@ fn line_numbers(numbers: [Int]) -> Text {
   "{if distinct.size == 1 { "line" } else { "lines" }} {distinct.join(", ")}"
 }
 
-fn shelf_rows(entries: [Entry]) -> List<Text> {
+fn shelf_rows(entries: [Entry], works: [Work]) -> List<Text> {
   claim every entry in entries {
-    any at in 0..result.size { accounts_for(entry, result, at) }
+    any at in 0..result.size { accounts_for(entry, works, result, at) }
   }
 
   var rows = List<Text>()
-  for entry in entries { rows.append(entry_lines(entry)) }
+  for entry in entries { rows.append(entry_lines(entry, works)) }
   rows
 }
 
 // The row at `at` quotes the entry's line, and the next ones say how it was read.
-spec fn accounts_for(entry: Entry, rows: [Text], at: Int) -> Bool {
+spec fn accounts_for(entry: Entry, works: [Work], rows: [Text], at: Int) -> Bool {
   0 <= at
     and at + max(entry.candidates.size, 1) < rows.size
     and rows[at].starts_with(signed_decimal(entry.line.number) + ": " + entry.line.text)
-    and (entry.candidates.size > 0 or rows[at + 1] == "    not recognized")
+    and (entry.candidates.size > 0
+      or rows[at + 1]
+        == if entry.reply is some(reply) { reply_row(reply, works) } else { "    not recognized" })
     and every k, candidate in entry.candidates {
       names_candidate(rows[at + 1 + k], entry, candidate)
     }
@@ -126,12 +128,17 @@ spec fn names_candidate(row: Str, entry: Entry, candidate: Candidate) -> Bool {
   row.starts_with("    " + verb + " " + candidate.edition.title)
 }
 
-fn entry_lines(entry: Entry) -> List<Text> {
-  claim accounts_for(entry, result, 0)
+fn entry_lines(entry: Entry, works: [Work]) -> List<Text> {
+  claim accounts_for(entry, works, result, 0)
 
   volume = if entry.volume is some(clue) { " [{clue.label()}]" } else { "" }
   var lines: List<Text> = ["{entry.line.number}: {entry.line.text}{volume}"]
-  if entry.candidates.is_empty() { lines.push("    not recognized") }
+  if entry.candidates.is_empty() {
+    lines.push(
+      if entry.reply is some(reply) { reply_row(reply, works) } else { "    not recognized" }
+    )
+  }
+
   verb = if not entry.is_sure() {
     "in doubt, perhaps"
   } else if entry.candidates.size > 1 {
@@ -145,6 +152,11 @@ fn entry_lines(entry: Entry) -> List<Text> {
   }
 
   lines
+}
+
+fn reply_row(reply: Reply, works: [Work]) -> Text {
+  verb = if reply.answer.is_there { "has" } else { "lacks" }
+  "    line {reply.book_line} {verb} {works[reply.answer.work].title}"
 }
 
 fn caveat(candidate: Candidate) -> Text {

@@ -1,4 +1,5 @@
 // Identifies the books on a collector's shelf list.
+import ./answers { Answer }
 import ./author { Name }
 import ./catalog { Catalog, Edition }
 import ./clues { Clue, Unclear }
@@ -16,8 +17,19 @@ pub data Candidate {
   misfits: List<Clue> = [],
 }
 
-// One book on the shelf. If its line lists several volumes, `volume` says which of them this is.
-pub data Entry { line: Line, volume: Clue? = none, candidates: List<Candidate> }
+// One book on the shelf, or one answer about a book. An answer has no candidates.
+pub data Entry {
+  line: Line,
+  lists_volumes: Bool = false,  // the line lists several
+  volume: Clue? = none,         // which of those this is, if they can be told apart
+  candidates: List<Candidate>,
+  reply: Reply? = none,
+}
+
+// An answer that counts, and the line of the book that it's about.
+pub data Reply { book_line: Int, answer: Answer }
+
+pub fn Entry.is_recognized(self) -> Bool { not @candidates.is_empty() or @reply is not none }
 
 pub fn Entry.is_sure(self) -> Bool {
   not @candidates.is_empty()
@@ -47,7 +59,47 @@ pub fn identify(file: Str, catalog: Catalog) -> List<Entry> {
 
   editions = profiles.of(catalog)
   name = Name(catalog.author)
-  lines.meaningful(file).flat_map(line => identify_line(line, editions, name))
+  passages(lines.meaningful(file)).flat_map(passage => {
+    books = if passage.book is some(line) { identify_line(line, editions, name) } else { [] }
+    if books is [book] and not book.lists_volumes {
+      with_answers(book, passage.answers, catalog)
+    } else {
+      books + passage.answers.map(line => Entry { line, candidates: [] })
+    }
+  })
+}
+
+// A book's line, and the answers below it. Those at the top of the list have no book.
+data Passage { book: Line? = none, answers: List<Line> = [] }
+
+fn passages(typed: [Line]) -> List<Passage> {
+  var found = List<Passage>(), passage = Passage {}
+  for line in typed {
+    if answers.has_keyword(without_list_number(line.text)) {
+      passage.answers.push(line)
+    } else {
+      found.push(passage)
+      passage = Passage { book: line }
+    }
+  }
+
+  found + [passage]
+}
+
+// The book, and then an entry for each of the lines below it.
+fn with_answers(book: Entry, below: [Line], catalog: Catalog) -> List<Entry> {
+  heeded = answers.undisputed(below.filter_map(line => answer_on(line, catalog)))
+  [book] + below.map(line => {
+    if answer_on(line, catalog) is some(answer) and heeded.has(answer) {
+      Entry { line, candidates: [], reply: Reply { book_line: book.line.number, answer } }
+    } else {
+      Entry { line, candidates: [] }
+    }
+  })
+}
+
+fn answer_on(line: Line, catalog: Catalog) -> Answer? {
+  answers.parse(without_list_number(line.text), catalog)
 }
 
 fn identify_line(line: Line, editions: [Profile], name: Name) -> List<Entry> {
@@ -90,23 +142,26 @@ fn books_on(line: Line, marked: [Token], guess: Guess?, editions: [Profile]) -> 
   }))
 
   typed = settled.with_clues(without_title_questions(settled, editions))
-  volumes = listed_volumes(typed.clues)
-  if volumes.is_empty() {
-    return [Entry { line, candidates: best_matches(typed, editions) }]
+  listed = listed_volumes(typed.clues)
+  lists_volumes = not listed.is_empty()
+
+  // With two lists, there's no telling which numbers go together.
+  if not lists_volumes or listed.any(volume => volume.level != listed[0].level) {
+    return [Entry { line, lists_volumes, candidates: best_matches(typed, editions) }]
   }
 
+  volumes = listed.map(volume => Clue.volume(volume))
   volumes.map(volume => {
-    Entry { line, volume, candidates: best_matches(typed.for_volume(volume, volumes), editions) }
+    candidates = best_matches(typed.for_volume(volume, volumes), editions)
+    Entry { line, lists_volumes, volume, candidates }
   })
 }
 
 // The volumes that are each a book, if there are several. "Volume 1, Part 2" is one book, and
-// "Volume 1, Parts 1-2" is two. With two lists, there's no telling which numbers go together.
-fn listed_volumes(found: [Clue]) -> List<Clue> {
+// "Volume 1, Parts 1-2" is two.
+fn listed_volumes(found: [Clue]) -> List<clues.Volume> {
   volumes = clues.volumes_in(found)
-  listed = volumes.filter(volume => volumes.count(other => other.level == volume.level) > 1)
-  if listed.any(volume => volume.level != listed[0].level) { return [] }
-  listed.map(volume => Clue.volume(volume))
+  volumes.filter(volume => volumes.count(other => other.level == volume.level) > 1)
 }
 
 // Settles an unclear number by the editions that the line could be about.

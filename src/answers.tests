@@ -1,0 +1,111 @@
+import ./bibliography
+import ./report
+import ./shelf
+
+const listing = """
+  author: Ada Marsh
+  work: The Glass Orchard
+  work: A Lamp for the Drowned
+    also: Sea Light
+  work: Mrs Pym's Comet
+  work: The Ninth Stair
+  work: Ferry: A Fragment [draft]
+  work: The Hollow Year
+  work: The Salt Road
+  work: Harbour Lights
+  edition: Winter Tales | 1958 | Gollancz
+    contains: The Glass Orchard
+    contains: A Lamp for the Drowned
+    contains: Mrs Pym's Comet
+  edition: Winter Tales | 1960 | Ace
+    contains: The Glass Orchard
+    contains: Sea Light
+    contains: The Ninth Stair
+  edition: The Hollow Year | 1969 | Gollancz
+    contains: The Hollow Year
+  edition: The Hollow Year | 1972 | Digit
+    contains: The Hollow Year [abridged]
+  edition: The Salt Road, Volume One | 1971 | Pan
+    contains: The Salt Road [part 1 of 2]
+  edition: The Salt Road, Volume Two | 1971 | Pan
+    contains: The Salt Road [part 2 of 2]
+  edition: Harbour Lights | 1977 | Faber
+    contains: Harbour Lights
+  """
+
+fn report_for(shelf_list: Str) -> Text {
+  known = bibliography.parse(listing)
+  report.write(known, shelf.identify(shelf_list, known), 5)
+}
+
+// What SHELF says below each line that it quotes.
+fn readings(shelf_list: Str) -> List<Text> {
+  output = report_for(shelf_list)
+  section = (output.cut_text("SHELF\n").1 else panic("no shelf")).cut_text("\n\n").0
+  section.lines().filter(row => row.starts_with("   ")).map(row => copy row.trim())
+}
+
+fn last_reading(shelf_list: Str) -> Text { readings(shelf_list).last() else panic("no lines") }
+
+test "an answer may use any of a work's titles, and the report gives the main one" {
+  title = each("A Lamp for the Drowned", "Sea Light", "  SÉA   light // on page 9")
+  expect last_reading("Winter Tales\n{each("has:", "  HAS: ", "Has :", "2. has: ")}{title}")
+    == "line 1 has A Lamp for the Drowned"
+}
+
+test "a title's own colon and brackets are part of it" {
+  expect last_reading("Moby-Dick\nLacks: Ferry: A Fragment [draft]")
+    == "line 1 lacks Ferry: A Fragment [draft]"
+}
+
+test "an answer is about the nearest book's line, past blanks, notes and other answers" {
+  book = each("Harbour Lights", "Moby-Dick", "Ada Marsh", "has Sea Light")
+  expect last_reading("Winter Tales\n{book}\n\n// note\nhas: Nothing\nhas:\nlacks: Sea Light")
+    == "line 2 lacks A Lamp for the Drowned"
+}
+
+// The answers are quoted and warned of, and the report is otherwise that of the book alone.
+fn expect_ignored(book: Str, below: [Str]) {
+  output = report_for("{book}\n{below.join("\n")}")
+  expect readings("{book}\n{below.join("\n")}") == readings(book) + below.map(_ => "not recognized")
+  expect output.contains(" {below.size + 1}. Check before buying.")
+  alone = report_for(book)
+  expect output.cut_text("OWNED").1 == alone.cut_text("OWNED").1
+}
+
+test "an answer that names no work changes nothing" {
+  title = each("", "Ninth Stair", "The Ninth Stair?", "Winter Tales", "The Hollow Year [abridged]")
+  expect_ignored(each("Winter Tales", "Moby-Dick"), ["{each("has", "lacks")}: {title}"])
+}
+
+test "nor does one with no book above it" {
+  expect readings("has: Harbour Lights\nHarbour Lights")
+    == ["not recognized", "is Harbour Lights | 1977 | Faber"]
+  expect report_for("has: Harbour Lights").starts_with("""
+    Of 8 works by Ada Marsh: 0 owned, 0 might be owned, 8 lacking.
+    Not recognized, so not counted: line 1.
+    """)
+}
+
+test "nor does one under several volumes" {
+  book = each("Salt Road I & II", "Salt Road vols 1-2, parts 1-2", "Ghost Stories vols 1-2")
+  expect_ignored(book, [each("lacks: The Salt Road", "has: Harbour Lights")])
+}
+
+test "nor do answers that deny each other, however many there are" {
+  expect_ignored(each("Winter Tales", "Winter Tales, tatty", "Moby-Dick"), [
+    "has: Sea Light",
+    "lacks: A Lamp for the Drowned",
+    "has: Sea Light",
+  ])
+}
+
+test "answers may differ from book to book, and may be repeated" {
+  expect readings("Moby-Dick\nhas: Sea Light\nhas: Sea Light\nEmma\nlacks: Sea Light") == [
+    "not recognized",
+    "line 1 has A Lamp for the Drowned",
+    "line 1 has A Lamp for the Drowned",
+    "not recognized",
+    "line 4 lacks A Lamp for the Drowned",
+  ]
+}
