@@ -1,5 +1,5 @@
 // What a collector read on a book's contents page, as in "has: The Ninth Stair".
-import ./catalog { Catalog, WorkId }
+import ./catalog { Catalog, Edition, WorkId }
 import ./names
 
 // The book has some of the work, or else has none of it.
@@ -27,4 +27,9 @@ pub fn parse(text: Str, catalog: Catalog) -> Answer? {
 pub fn undisputed(given: [Answer]) -> Set<Answer> {
   all = Set.of(given)
   Set.of(given.filter(answer => not all.has(Answer { ..answer, is_there: not answer.is_there })))
+}
+
+pub fn agree_with(given: Set<Answer>, edition: Edition) -> Bool {
+  works = edition.works()
+  given.all(answer => works.has(answer.work) == answer.is_there)
 }

@@ -109,3 +109,34 @@ test "answers may differ from book to book, and may be repeated" {
     "line 4 lacks A Lamp for the Drowned",
   ]
 }
+
+test "an answer rules out the editions that contradict it" {
+  answer = each("has: The Ninth Stair", "lacks: Mrs Pym's Comet")
+  expect readings("Winter Tales\n{answer}")[0] == "is Winter Tales | 1960 | Ace"
+  expect readings("Wniter Tales\n{answer}")[0]
+    == "is Winter Tales | 1960 | Ace (allowing for spelling)"
+  expect report_for("Winter Tales\n{answer}").contains("The Ninth Stair: whole on line 1\n")
+}
+
+test "an abridgment or a part is enough for an edition to have a work" {
+  (book, title) = each(("Hollow Year", "The Hollow Year"), ("Salt Road", "The Salt Road"))
+  output = report_for("{book}\nhas: {title}")
+  expect readings("{book}\nhas: {title}")[..2] == readings(book)
+  expect output.cut_text("OWNED").1 == report_for(book).cut_text("OWNED").1
+}
+
+test "answers that leave no edition put the line in doubt for all of them" {
+  expect readings("Wniter Tales\nhas: The Ninth Stair\nhas: Mrs Pym's Comet")[..2] == [
+    "in doubt, perhaps Winter Tales | 1958 | Gollancz (doesn't fit: contents)",
+    "in doubt, perhaps Winter Tales | 1960 | Ace (doesn't fit: contents)",
+  ]
+
+  expect readings("= Winter Tales | 1960 | Ace\nlacks: Sea Light")[0]
+    == "in doubt, perhaps Winter Tales | 1960 | Ace (doesn't fit: contents)"
+}
+
+test "answers don't change how a line in doubt is shown" {
+  book = each("Winter Tales, tatty", "Winter", "Winter Tales (Ace?)")
+  answer = each("has: The Ninth Stair", "lacks: Sea Light", "has: Harbour Lights")
+  expect readings("{book}\n{answer}")[..2] == readings(book)
+}

@@ -36,6 +36,9 @@ pub fn Work.part(self, number: Int, split: Split) -> Piece {
   Piece { work: @id, extent: :part(number, split) }
 }
 
+// The works that this edition has any of, even abridged or in part.
+pub fn Edition.works(self) -> Set<WorkId> { Set.of(@pieces.map(piece => piece.work)) }
+
 // The numbers of the parts that this edition prints, of one split of a work.
 pub fn Edition.parts_of(self, work: Work, split: Split) -> Set<Int> {
   claim every number: Int {

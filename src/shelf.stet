@@ -89,13 +89,22 @@ fn passages(typed: [Line]) -> List<Passage> {
 // The book, and then an entry for each of the lines below it.
 fn with_answers(book: Entry, below: [Line], catalog: Catalog) -> List<Entry> {
   heeded = answers.undisputed(below.filter_map(line => answer_on(line, catalog)))
-  [book] + below.map(line => {
+  [book.narrowed_by(heeded)] + below.map(line => {
     if answer_on(line, catalog) is some(answer) and heeded.has(answer) {
       Entry { line, candidates: [], reply: Reply { book_line: book.line.number, answer } }
     } else {
       Entry { line, candidates: [] }
     }
   })
+}
+
+// Rules out a sure book's editions that contradict the answers, or puts it in doubt if all do.
+fn Entry.narrowed_by(self, given: Set<Answer>) -> Entry {
+  if given.is_empty() or not @is_sure() { return self }
+  left = @candidates.filter(candidate => answers.agree_with(given, candidate.edition.value))
+  if not left.is_empty() { return Entry { ..self, candidates: left } }
+  doubtful = @candidates.map(candidate => Candidate { ..candidate, misfits: [:word("contents")] })
+  Entry { ..self, candidates: doubtful }
 }
 
 fn answer_on(line: Line, catalog: Catalog) -> Answer? {
