@@ -140,3 +140,36 @@ test "answers don't change how a line in doubt is shown" {
   answer = each("has: The Ninth Stair", "lacks: Sea Light", "has: Harbour Lights")
   expect readings("{book}\n{answer}")[..2] == readings(book)
 }
+
+// The title of the section that a work is under, and what its row says.
+fn standing(title: Str, shelf_list: Str) -> Text {
+  (before, some(after)) = report_for(shelf_list).cut_text("\n  {title}") else panic("no such work")
+  section = before.lines().last_where(row => not row.starts_with(" ")) else panic("no section")
+  "{section}{after.cut('\n').0}"
+}
+
+test "has: makes a work hers in a book that's in doubt or not recognized" {
+  book = each("Moby-Dick", "Ghost Stories vol 2", "Winter Tales, tatty", "Harbour Lights")
+  expect standing("The Ninth Stair", "{book}\nhas: the ninth stair") == "OWNED: whole on line 2"
+}
+
+test "but only perhaps, if some edition has it abridged or in parts" {
+  title = each("The Hollow Year", "The Salt Road")
+  expect standing(title, "Moby-Dick\nhas: {title}") == "MIGHT OWN: perhaps whole on line 2"
+  expect standing("The Hollow Year", "Hollow Year, Digit\nhas: The Hollow Year\nhas: Sea Light")
+    == "MIGHT OWN: perhaps abridged on line 1; perhaps whole on line 2"
+}
+
+test "under a book in doubt, an answer settles only its own work" {
+  shelf_list = "Winter Tales, tatty\nhas: The Ninth Stair\nlacks: Sea Light"
+  expect standing("A Lamp for the Drowned", shelf_list) == "LACKING"
+  expect standing(each("Mrs Pym's Comet", "The Glass Orchard"), shelf_list)
+    == "MIGHT OWN: perhaps whole on line 1"
+}
+
+test "lacks: takes away that book's abridgments and parts too, and nothing of another book's" {
+  expect standing("The Hollow Year", "Hollow Year, tatty\nlacks: The Hollow Year") == "LACKING"
+  expect standing("The Salt Road", "Salt Road, 2 vols\nlacks: The Salt Road") == "LACKING"
+  expect standing("Harbour Lights", "Harbour Lights\nlacks: Harbour Lights\nHarbour Lights")
+    == "OWNED: whole on line 3"
+}

@@ -39,6 +39,22 @@ pub fn Work.part(self, number: Int, split: Split) -> Piece {
 // The works that this edition has any of, even abridged or in part.
 pub fn Edition.works(self) -> Set<WorkId> { Set.of(@pieces.map(piece => piece.work)) }
 
+pub fn Edition.without(self, works: Set<WorkId>) -> Edition {
+  Edition { ..self, pieces: @pieces.filter(piece => not works.has(piece.work)) }
+}
+
+// The works that some edition has abridged or in parts.
+pub fn Catalog.cut_works(self) -> Set<WorkId> {
+  var cut = Set<WorkId>()
+  for edition in @editions {
+    for piece in edition.pieces {
+      if piece.extent is not :whole { cut.add(piece.work) }
+    }
+  }
+
+  cut
+}
+
 // The numbers of the parts that this edition prints, of one split of a work.
 pub fn Edition.parts_of(self, work: Work, split: Split) -> Set<Int> {
   claim every number: Int {

@@ -1320,3 +1320,71 @@ test "a range straight after a title keeps its middle" with scenarios {
       """,
   )
 }
+
+const with_contents = """
+  author: Ada Marsh
+  work: The Glass Orchard
+  work: A Lamp for the Drowned
+    also: Sea Light
+  work: Mrs Pym's Comet
+  work: The Ninth Stair
+  work: The Last Ferry
+  work: The Hollow Year
+  edition: Winter Tales | 1958 | Gollancz
+    contains: The Glass Orchard
+    contains: A Lamp for the Drowned
+    contains: Mrs Pym's Comet
+  edition: Winter Tales | 1960 | Ace
+    contains: The Glass Orchard
+    contains: Sea Light
+    contains: The Ninth Stair
+  edition: Late Stories | 1983 | Faber
+    contains: Mrs Pym's Comet
+    contains: The Last Ferry
+    stock: 1
+  edition: The Hollow Year | 1969 | Gollancz
+    contains: The Hollow Year
+    stock: 1
+  edition: The Hollow Year | 1972 | Digit
+    contains: The Hollow Year [abridged]
+  """
+
+test "answers that fit no edition settle just their own works" with scenarios {
+  expect_report(
+    with_contents,
+    "Winter Tales, Ace\n  has: Mrs Pym's Comet\n  lacks: Sea Light\n",
+    """
+      Of 6 works by Ada Marsh: 1 owned, 2 might be owned, 3 lacking.
+
+      SHELF
+        1: Winter Tales, Ace
+            in doubt, perhaps Winter Tales | 1960 | Ace (doesn't fit: contents)
+        2: has: Mrs Pym's Comet
+            line 1 has Mrs Pym's Comet
+        3: lacks: Sea Light
+            line 1 lacks A Lamp for the Drowned
+
+      OWNED
+        Mrs Pym's Comet: whole on line 2
+
+      MIGHT OWN
+        The Glass Orchard: perhaps whole on line 1
+        The Ninth Stair: perhaps whole on line 1
+
+      LACKING
+        A Lamp for the Drowned
+        The Last Ferry
+        The Hollow Year
+
+      SUGGESTED
+        1. The Hollow Year | 1969 | Gollancz
+            adds The Hollow Year
+        2. Late Stories | 1983 | Faber
+            adds The Last Ferry
+            repeats Mrs Pym's Comet
+        This fills 2 of 3 gaps.
+        Not in stock in full:
+            A Lamp for the Drowned
+      """,
+  )
+}

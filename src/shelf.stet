@@ -1,7 +1,7 @@
 // Identifies the books on a collector's shelf list.
 import ./answers { Answer }
 import ./author { Name }
-import ./catalog { Catalog, Edition }
+import ./catalog { Catalog, Edition, Piece, WorkId }
 import ./clues { Clue, Unclear }
 import ./lines { Line }
 import ./names
@@ -9,7 +9,8 @@ import ./ownership { Book }
 import ./profiles { Guess, Match, Profile, Typed }
 import ./tokens { Token }
 
-// An edition that a line could mean, and the clues that speak against it.
+// An edition that a line could mean, and the clues that speak against it. If the line is in doubt,
+// this is a copy of the edition without the works that she has answered that it lacks.
 pub data Candidate {
   edition: Frozen<Edition>,
   has_title: Bool = true,
@@ -27,7 +28,10 @@ pub data Entry {
 }
 
 // An answer that counts, and the line of the book that it's about.
-pub data Reply { book_line: Int, answer: Answer }
+pub data Reply { book_line: Int, answer: Answer, gives: Yield }
+
+// How much of its work an answer gives her by itself, apart from the book's editions.
+pub type Yield = nothing | perhaps_whole | whole
 
 pub fn Entry.is_recognized(self) -> Bool { not @candidates.is_empty() or @reply is not none }
 
@@ -36,14 +40,23 @@ pub fn Entry.is_sure(self) -> Bool {
     and @candidates.all(candidate => candidate.has_title and candidate.misfits.is_empty())
 }
 
+// An answer that gives her a work counts as a book with just that in it, on the answer's own line.
 pub fn Entry.book(self) -> Book {
-  claim result.editions.size == @candidates.size
-    and every at, candidate in @candidates { identical(result.editions[at], candidate.edition) }
+  claim @reply is not none
+    or (result.editions.size == @candidates.size
+      and every at, candidate in @candidates { identical(result.editions[at], candidate.edition) })
 
   // A few words of a title, or a clue that doesn't fit, make nothing certain.
-  claim result.is_sure
-    == (@candidates.size > 0
-      and every candidate in @candidates { candidate.has_title and candidate.misfits.size == 0 })
+  claim @reply is not none
+    or result.is_sure
+      == (@candidates.size > 0
+        and every candidate in @candidates { candidate.has_title and candidate.misfits.size == 0 })
+
+  if @reply is some(reply) and reply.gives is not :nothing {
+    pieces = Set.of([Piece { work: reply.answer.work, extent: :whole }])
+    edition = Frozen.of(Edition { title: @line.text, pieces })
+    return Book { line: @line.number, editions: [edition], is_sure: reply.gives is :whole }
+  }
 
   editions = @candidates.map(candidate => candidate.edition)
   Book { line: @line.number, editions, is_sure: @is_sure() }
@@ -59,10 +72,11 @@ pub fn identify(file: Str, catalog: Catalog) -> List<Entry> {
 
   editions = profiles.of(catalog)
   name = Name(catalog.author)
+  cut = catalog.cut_works()
   passages(lines.meaningful(file)).flat_map(passage => {
     books = if passage.book is some(line) { identify_line(line, editions, name) } else { [] }
     if books is [book] and not book.lists_volumes {
-      with_answers(book, passage.answers, catalog)
+      with_answers(book, passage.answers, catalog, cut)
     } else {
       books + passage.answers.map(line => Entry { line, candidates: [] })
     }
@@ -87,11 +101,12 @@ fn passages(typed: [Line]) -> List<Passage> {
 }
 
 // The book, and then an entry for each of the lines below it.
-fn with_answers(book: Entry, below: [Line], catalog: Catalog) -> List<Entry> {
+fn with_answers(book: Entry, below: [Line], catalog: Catalog, cut: Set<WorkId>) -> List<Entry> {
   heeded = answers.undisputed(below.filter_map(line => answer_on(line, catalog)))
-  [book.narrowed_by(heeded)] + below.map(line => {
+  settled = book.narrowed_by(heeded).without_what_it_lacks(heeded)
+  [settled] + below.map(line => {
     if answer_on(line, catalog) is some(answer) and heeded.has(answer) {
-      Entry { line, candidates: [], reply: Reply { book_line: book.line.number, answer } }
+      Entry { line, candidates: [], reply: settled.reply_for(answer, cut) }
     } else {
       Entry { line, candidates: [] }
     }
@@ -105,6 +120,31 @@ fn Entry.narrowed_by(self, given: Set<Answer>) -> Entry {
   if not left.is_empty() { return Entry { ..self, candidates: left } }
   doubtful = @candidates.map(candidate => Candidate { ..candidate, misfits: [:word("contents")] })
   Entry { ..self, candidates: doubtful }
+}
+
+// A book in doubt keeps all of its editions, but none of them gives her a work that it lacks.
+fn Entry.without_what_it_lacks(self, given: Set<Answer>) -> Entry {
+  lacked = Set.of(given.filter(answer => not answer.is_there).map(answer => answer.work))
+  if lacked.is_empty() or @is_sure() { return self }
+  candidates = @candidates.map(candidate => {
+    Candidate { ..candidate, edition: Frozen.of(candidate.edition.without(lacked)) }
+  })
+
+  Entry { ..self, candidates }
+}
+
+// A sure book's editions say how much it has. In any other, a contents page may not say that a
+// work is abridged or in parts, so it's only whole if it isn't among those that have been `cut`.
+fn Entry.reply_for(self, answer: Answer, cut: Set<WorkId>) -> Reply {
+  gives: Yield = if @is_sure() or not answer.is_there {
+    :nothing
+  } else if cut.has(answer.work) {
+    :perhaps_whole
+  } else {
+    :whole
+  }
+
+  Reply { book_line: @line.number, answer, gives }
 }
 
 fn answer_on(line: Line, catalog: Catalog) -> Answer? {
