@@ -173,3 +173,16 @@ test "lacks: takes away that book's abridgments and parts too, and nothing of an
   expect standing("Harbour Lights", "Harbour Lights\nlacks: Harbour Lights\nHarbour Lights")
     == "OWNED: whole on line 3"
 }
+
+test "an answer doesn't make whole what her own line calls an abridgment or a part" {
+  remark = each("(abridged)", "abr.?", "vol 1", "part 2 of 2", "first half")
+  expect standing("Harbour Lights", "Harbour Lights {remark}\nhas: Harbour Lights")
+    == "MIGHT OWN: perhaps whole on lines 1, 2"
+  expect standing("Harbour Lights", "Reader's Digest Condensed Books\nhas: Harbour Lights")
+    == "MIGHT OWN: perhaps whole on line 2"
+}
+
+test "a collection's volume, or an unabridged book, has its works whole" {
+  book = each("Winter Tales vol 1", "Ghost Stories, not abridged", "Harbour Lights vol 1")
+  expect standing("The Ninth Stair", "{book}\nhas: The Ninth Stair") == "OWNED: whole on line 2"
+}

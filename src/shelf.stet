@@ -138,13 +138,24 @@ fn Entry.without_what_it_lacks(self, given: Set<Answer>) -> Entry {
 fn Entry.reply_for(self, answer: Answer, cut: Set<WorkId>) -> Reply {
   gives: Yield = if @is_sure() or not answer.is_there {
     :nothing
-  } else if cut.has(answer.work) {
+  } else if cut.has(answer.work) or @is_typed_as_cut(answer.work) {
     :perhaps_whole
   } else {
     :whole
   }
 
   Reply { book_line: @line.number, answer, gives }
+}
+
+// Her line may tell of an abridgment or a part that the bibliography lacks. A volume's number only
+// does so for a book of that one work, since a collection's volumes have whole stories.
+fn Entry.is_typed_as_cut(self, work: WorkId) -> Bool {
+  if @candidates.is_empty() { return clues.read(@line.text).has(:abridged) }
+  @candidates.any(candidate => {
+    candidate.misfits.any(clue => {
+      clue is :abridged or (clue is :volume(_) and candidate.edition.works().keys() == [work])
+    })
+  })
 }
 
 fn answer_on(line: Line, catalog: Catalog) -> Answer? {
