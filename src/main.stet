@@ -1,4 +1,4 @@
-// shelfgaps BIBLIOGRAPHY SHELF [--books N]
+// shelfgaps BIBLIOGRAPHY SHELF [--books N] [--checks N]
 //
 // This is the only module that reads or prints anything.
 import cli
@@ -13,6 +13,7 @@ data Options {
   bibliography: cli.File,  // the author's works, and what's in each edition
   shelf: cli.FileOrDash,   // her books, one on each line, or - for standard input
   books: Size = 5,         // suggest at most N books
+  checks: Size?,           // say what to check in at most N of her books
 }
 
 Options is cli.Cli { bibliography as "BIBLIOGRAPHY", shelf as "SHELF" }
@@ -27,7 +28,7 @@ fn main() -> u8 {
   claim bibliography.parse never failed or (result == 1 and io.with_stdout never called)
 
   // The report is on all of the shelf list that was read, and it's printed as it was written.
-  claim before report.write(catalog, entries, _) {
+  claim before report.write(catalog, entries, _, _) {
     any bibliography.parse(_) returned parsed {
       any io.Reader.read_all(_, _) returned typed {
         any shelf.identify(list, known) returned identified {
@@ -41,7 +42,7 @@ fn main() -> u8 {
   }
 
   claim result != 0 or bibliography.parse never called or report.write called
-  claim every report.write(_, _, _) returned text { result != 0 or io.printed() == text.bytes }
+  claim every report.write(_, _, _, _) returned text { result != 0 or io.printed() == text.bytes }
 
   options = cli.read<Options>("shelfgaps") catch e { return cli.report(e) }
   listing = io.read_text(options.bibliography.path()) catch e { return complain(2, "{e}") }
@@ -56,7 +57,7 @@ fn main() -> u8 {
     return 1
   }
 
-  output = report.write(catalog, shelf.identify(shelf_list, catalog), options.books)
+  output = report.write(catalog, shelf.identify(shelf_list, catalog), options.books, options.checks)
   io.with_stdout(print => print(output)) catch e {
     return complain(3, "the report is incomplete: {e.text()}")
   }

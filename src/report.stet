@@ -2,13 +2,20 @@
 import printf
 import ./basket
 import ./catalog { Catalog, Edition, Extent, Piece, Work }
+import ./checks { Stakes }
 import ./findings { Findings }
 import ./names
 import ./ownership { Status }
 import ./shelf { Candidate, Entry, Reply }
 
-pub fn write(catalog: Catalog, entries: [Entry], max_books: Size) -> Text {
-  safe_text(report_lines(catalog, entries, Findings(catalog, entries, max_books)))
+// There's only a section TO CHECK if `max_checks` is given.
+pub fn write(
+  catalog: Catalog,
+  entries: [Entry],
+  max_books: Size,
+  max_checks: Size? = none,
+) -> Text {
+  safe_text(report_lines(catalog, entries, Findings(catalog, entries, max_books), max_checks))
 }
 
 // Both files may come from someone else, so their text mustn't control the terminal.
@@ -35,7 +42,12 @@ spec fn is_section_at(at: Int, lines: [Text], title: Str, rows: [Text]) -> Bool 
     and (end == lines.size or lines[end] == "")
 }
 
-fn report_lines(catalog: Catalog, entries: [Entry], findings: Findings) -> List<Text> {
+fn report_lines(
+  catalog: Catalog,
+  entries: [Entry],
+  findings: Findings,
+  max_checks: Size?,
+) -> List<Text> {
   claim has_section(result, "SHELF", shelf_rows(entries, catalog.works))
   claim has_section(result, "OWNED", work_rows(:owned, findings, sightings_by_work(findings)))
   claim has_section(
@@ -57,6 +69,10 @@ fn report_lines(catalog: Catalog, entries: [Entry], findings: Findings) -> List<
   add_section(edit lines, "MIGHT OWN", work_rows(:possible, findings, sightings))
   add_section(edit lines, "LACKING", work_rows(:lacking, findings, sightings))
   add_section(edit lines, "SUGGESTED", suggestion_rows(findings, sightings, catalog.editions))
+  if max_checks is some(limit) {
+    add_section(edit lines, "TO CHECK", check_rows(entries, findings, sightings, limit))
+  }
+
   lines
 }
 
@@ -328,4 +344,39 @@ fn warning(piece: Piece, sightings: Sightings) -> Text {
   seen = sightings[piece.work].filter(sighting => sighting.extent == piece.extent)
   if seen.is_empty() { return "" }
   " (check {line_numbers(seen.map(sighting => sighting.line))} first, which may have this part)"
+}
+
+fn check_rows(
+  entries: [Entry],
+  findings: Findings,
+  sightings: Sightings,
+  limit: Size,
+) -> List<Text> {
+  ranked = checks.ranked(entries, stakes_by_line(findings, sightings))
+  asked = ranked.first_items(limit)
+  var rows = List<Text>()
+  for check in asked {
+    rows.push("{check.entry.line.number}: {check.entry.line.text}")
+    rows.push(
+      "    find out its edition ({check.at_stake.size.with_noun("work", "works")} at stake)"
+    )
+  }
+
+  left = ranked[asked.size..].map(check => check.entry.line.number).sorted()
+  if not left.is_empty() { rows.push("Also worth checking: {line_numbers(left)}.") }
+  rows
+}
+
+// The lines that each row under MIGHT OWN gives for "perhaps whole" or "perhaps part".
+fn stakes_by_line(findings: Findings, sightings: Sightings) -> Stakes {
+  var stakes = Stakes()
+  for work in findings.works_that_are(:possible) {
+    for seen in sightings[work.id] {
+      if not seen.is_certain and seen.extent is not :abridged {
+        stakes.get_or_insert(seen.line, Set()).add(work.id)
+      }
+    }
+  }
+
+  stakes
 }
