@@ -94,7 +94,11 @@ fn Reader.read_entry(edit self, entry: Entry) {
 // A detail belongs to the work or the edition that was added last.
 fn Reader.read_detail(edit self, kind: Str, detail: Field) {
   match (kind, detail.name[..]) {
-    ("work", "also") => @add_title(detail, @works.size - 1)
+    ("work", "also") => {
+      is_new = not @work_ids.has(names.key(detail.value))
+      @add_title(detail, @works.size - 1)
+      if is_new { @works[@works.size - 1].other_titles.push(detail.value) }
+    }
     ("edition", "contains") => {
       piece = @read_piece(detail)
       @drafts[@drafts.size - 1].edition.pieces.add(piece)

@@ -26,7 +26,7 @@ test "reads works, their other titles, and editions, in any order" {
 
   split = Split { count: 3, name: "ace" }
   orchard = Work { id: 0, title: "The Orchard" }
-  road = Work { id: 1, title: "Salt Road", splits: [split] }
+  road = Work { id: 1, title: "Salt Road", other_titles: ["Caravan"], splits: [split] }
   expect catalog.author == "Ada Marsh" and catalog.works == [orchard, road]
   expect catalog.editions.map(edition => edition.value) == [
     Edition {

@@ -12,7 +12,7 @@ pub type Extent = whole | abridged | part(number: Int, split: Split)
 pub data Piece { work: WorkId, extent: Extent }
 
 // `splits` are the ways in which editions have divided the work.
-pub data Work { id: WorkId, title: Text, splits: List<Split> = [] }
+pub data Work { id: WorkId, title: Text, other_titles: List<Text> = [], splits: List<Split> = [] }
 
 // `pieces` has the contents of included collections too.
 pub data Edition {

@@ -17,3 +17,17 @@ pub fn ranked(entries: [Entry], stakes: Stakes) -> List<Check> {
   found.dedup_by(check => check.entry.line.number)
   found.sorted_by(check => -check.at_stake.size)
 }
+
+// The work at stake that divides the book's editions most evenly, and then the first of those. Only
+// a sure line of one book has any, since an answer rules out no edition of another.
+pub fn Check.work_to_look_for(self) -> WorkId? {
+  if @entry.lists_volumes or not @entry.is_sure() { return none }
+  contents = @entry.candidates.map(candidate => candidate.edition.works())
+  dividing = @at_stake.keys().filter(work => smaller_side(work, contents) > 0)
+  dividing.min_by(work => (-smaller_side(work, contents), work))
+}
+
+// How many of the editions have the work, or how many lack it if those are fewer.
+fn smaller_side(work: WorkId, contents: [Set<WorkId>]) -> Int {
+  min(contents.count(works => works.has(work)), contents.count(works => not works.has(work)))
+}

@@ -2,7 +2,7 @@
 import printf
 import ./basket
 import ./catalog { Catalog, Edition, Extent, Piece, Work }
-import ./checks { Stakes }
+import ./checks { Check, Stakes }
 import ./findings { Findings }
 import ./names
 import ./ownership { Status }
@@ -357,14 +357,19 @@ fn check_rows(
   var rows = List<Text>()
   for check in asked {
     rows.push("{check.entry.line.number}: {check.entry.line.text}")
-    rows.push(
-      "    find out its edition ({check.at_stake.size.with_noun("work", "works")} at stake)"
-    )
+    stake = check.at_stake.size.with_noun("work", "works")
+    rows.push("    {errand(check, findings.works)} ({stake} at stake)")
   }
 
   left = ranked[asked.size..].map(check => check.entry.line.number).sorted()
   if not left.is_empty() { rows.push("Also worth checking: {line_numbers(left)}.") }
   rows
+}
+
+fn errand(check: Check, works: [Work]) -> Text {
+  id = check.work_to_look_for() else return "find out its edition"
+  titles = [works[id].title] + works[id].other_titles
+  "look for {titles.join(" / ")}"
 }
 
 // The lines that each row under MIGHT OWN gives for "perhaps whole" or "perhaps part".
