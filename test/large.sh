@@ -40,3 +40,17 @@ grep -qxF '  This fills 30 of 2,498 gaps.' few
 "$PROGRAM" books shelf --books 5000 > all
 grep -qxF '  This fills 2,498 of 2,498 gaps.' all
 [ "$(grep -c '^  [0-9]*\. ' all)" = 833 ]
+
+# Those 334 collections each have two works at stake, and either one tells the editions apart.
+"$PROGRAM" books shelf --checks 300 > asked
+[ "$(grep -c '^      look for Story [0-9]*\.4 (2 works at stake)$' asked)" = 300 ]
+grep -q '^  Also worth checking: lines 601, 603, .*, 667\.$' asked
+
+# She finds the last story in each of them, and then lists every story in one anthology.
+awk '{ print } /^tales/ { print "has: Story " 3 * found++ ".5" }' shelf > answered
+echo 'Best Ghost Stories' >> answered
+sed -n 's/^work:/has:/p' books >> answered
+"$PROGRAM" books answered --checks 5000 > settled
+grep -qxF 'Of 6,500 works: 6,000 owned, 500 might be owned, 0 lacking.' settled
+[ "$(grep -c '^      is Tales of .* | 1953 | Faber$' settled)" = 334 ]
+[ "$(tail -n 1 settled)" = '  (none)' ]
