@@ -1,5 +1,5 @@
 // What a collector read on a book's contents page, as in "has: The Ninth Stair".
-import ./catalog { Catalog, Edition, WorkId }
+import ./catalog { Catalog, Edition, WorkId, has_any_of }
 import ./names
 
 // The book has some of the work, or else has none of it.
@@ -25,11 +25,19 @@ pub fn parse(text: Str, catalog: Catalog) -> Answer? {
 
 // Leaves out each of one book's answers that another denies, since either could be the wrong one.
 pub fn undisputed(given: [Answer]) -> Set<Answer> {
+  claim every answer in result { given.has(answer) }
+
   all = Set.of(given)
   Set.of(given.filter(answer => not all.has(Answer { ..answer, is_there: not answer.is_there })))
 }
 
+pub spec fn are_true_of(given: Set<Answer>, edition: Edition) -> Bool {
+  every answer in given { answer.is_there == has_any_of(edition, answer.work) }
+}
+
 pub fn agree_with(given: Set<Answer>, edition: Edition) -> Bool {
+  claim result == are_true_of(given, edition)
+
   works = edition.works()
   given.all(answer => works.has(answer.work) == answer.is_there)
 }

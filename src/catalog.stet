@@ -36,15 +36,31 @@ pub fn Work.part(self, number: Int, split: Split) -> Piece {
   Piece { work: @id, extent: :part(number, split) }
 }
 
-// The works that this edition has any of, even abridged or in part.
-pub fn Edition.works(self) -> Set<WorkId> { Set.of(@pieces.map(piece => piece.work)) }
+// The edition has the work, even if it's abridged or only a part.
+pub spec fn has_any_of(edition: Edition, work: WorkId) -> Bool {
+  any piece in edition.pieces { piece.work == work }
+}
+
+pub fn Edition.works(self) -> Set<WorkId> {
+  claim every work: WorkId { result.has(work) == has_any_of(self, work) }
+
+  Set.of(@pieces.map(piece => piece.work))
+}
 
 pub fn Edition.without(self, works: Set<WorkId>) -> Edition {
+  claim every piece: Piece {
+    result.pieces.has(piece) == (@pieces.has(piece) and not works.has(piece.work))
+  }
+
   Edition { ..self, pieces: @pieces.filter(piece => not works.has(piece.work)) }
 }
 
 // The works that some edition has abridged or in parts.
 pub fn Catalog.cut_works(self) -> Set<WorkId> {
+  claim every edition in @editions {
+    every piece in edition.pieces { piece.extent is :whole or result.has(piece.work) }
+  }
+
   var cut = Set<WorkId>()
   for edition in @editions {
     for piece in edition.pieces {

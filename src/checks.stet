@@ -1,5 +1,6 @@
 // Chooses which of a collector's books to ask her about.
-import ./catalog { WorkId }
+import ./answers { Answer }
+import ./catalog { WorkId, has_any_of }
 import ./shelf { Entry }
 
 // By a line's number, the works that she might own and that it may have whole or in part.
@@ -21,13 +22,42 @@ pub fn ranked(entries: [Entry], stakes: Stakes) -> List<Check> {
 // The work at stake that divides the book's editions most evenly, and then the first of those. Only
 // a sure line of one book has any, since an answer rules out no edition of another.
 pub fn Check.work_to_look_for(self) -> WorkId? {
+  claim if result is some(work) {
+    @at_stake.has(work)
+      and @entry.is_sure()
+      and not @entry.lists_volumes
+      and (any candidate in @entry.candidates { has_any_of(candidate.edition.value, work) })
+      and any candidate in @entry.candidates { not has_any_of(candidate.edition.value, work) }
+  }
+
   if @entry.lists_volumes or not @entry.is_sure() { return none }
   contents = @entry.candidates.map(candidate => candidate.edition.works())
+  prove every at, candidate in @entry.candidates {
+    every work: WorkId {
+      contents[at].has(work) == has_any_of(candidate.edition.value, work)
+    }
+  }
+
   dividing = @at_stake.keys().filter(work => smaller_side(work, contents) > 0)
   dividing.min_by(work => (-smaller_side(work, contents), work))
 }
 
 // How many of the editions have the work, or how many lack it if those are fewer.
 fn smaller_side(work: WorkId, contents: [Set<WorkId>]) -> Int {
+  claim if result > 0 {
+    (any works in contents { works.has(work) }) and any works in contents { not works.has(work) }
+  }
+
   min(contents.count(works => works.has(work)), contents.count(works => not works.has(work)))
+}
+
+// Whichever way she answers a "look for", it rules out an edition and leaves one.
+pub proof fn either_answer_helps(check: Check, answer: Answer, given: Set<Answer>) {
+  require check.work_to_look_for() == answer.work
+  require given.has(answer), every other in given { other == answer }
+  claim if check.entry.narrowed_by(given) returns after {
+    after.is_sure() and any candidate in check.entry.candidates {
+      every kept in after.candidates { not identical(kept, candidate) }
+    }
+  }
 }

@@ -1,5 +1,5 @@
 // Identifies the books on a collector's shelf list.
-import ./answers { Answer }
+import ./answers { Answer, are_true_of }
 import ./author { Name }
 import ./catalog { Catalog, Edition, Piece, WorkId }
 import ./clues { Clue, Unclear }
@@ -52,6 +52,13 @@ pub fn Entry.book(self) -> Book {
       == (@candidates.size > 0
         and every candidate in @candidates { candidate.has_title and candidate.misfits.size == 0 })
 
+  // An answer gives her no work but its own, and that's only certain if it's given whole.
+  claim if @reply is some(reply) and @candidates.size == 0 {
+    result.is_sure == (reply.gives is :whole) and every edition in result.editions {
+      every piece in edition.pieces { piece.work == reply.answer.work }
+    }
+  }
+
   if @reply is some(reply) and reply.gives is not :nothing {
     pieces = Set.of([Piece { work: reply.answer.work, extent: :whole }])
     edition = Frozen.of(Edition { title: @line.text, pieces })
@@ -70,25 +77,76 @@ pub fn identify(file: Str, catalog: Catalog) -> List<Entry> {
 
   claim every entry in result { lines.meaningful(file).has(entry.line) }
 
+  // An answer never gives her whole a work that some edition has abridged or in parts.
+  claim every entry in result {
+    if entry.reply is some(reply) and reply.gives is :whole {
+      every edition in catalog.editions {
+        every piece in edition.pieces { piece.work != reply.answer.work or piece.extent is :whole }
+      }
+    }
+  }
+
+  claim every entry in result { entry.reply is none or entry.candidates.size == 0 }
+
   editions = profiles.of(catalog)
   name = Name(catalog.author)
   cut = catalog.cut_works()
-  passages(lines.meaningful(file)).flat_map(passage => {
-    books = if passage.book is some(line) { identify_line(line, editions, name) } else { [] }
-    if books is [book] and not book.lists_volumes {
-      with_answers(book, passage.answers, catalog, cut)
-    } else {
-      books + passage.answers.map(line => Entry { line, candidates: [] })
+  passages(lines.meaningful(file))
+    .flat_map(passage => { identify_passage(passage, editions, name, catalog, cut) })
+}
+
+fn identify_passage(
+  passage: Passage,
+  editions: [Profile],
+  name: Name,
+  catalog: Catalog,
+  cut: Set<WorkId>,
+) -> List<Entry> {
+  claim every line: Line {
+    is_in(line, passage) == any entry in result { entry.line == line }
+  }
+
+  claim every entry in result {
+    if entry.reply is some(reply) {
+      entry.candidates.size == 0 and (reply.gives is not :whole or not cut.has(reply.answer.work))
     }
-  })
+  }
+
+  books = if passage.book is some(line) { identify_line(line, editions, name) } else { [] }
+  if books is [book] and not book.lists_volumes {
+    with_answers(book, passage.answers, catalog, cut)
+  } else {
+    books + passage.answers.map(line => Entry { line, candidates: [] })
+  }
 }
 
 // A book's line, and the answers below it. Those at the top of the list have no book.
 data Passage { book: Line? = none, answers: List<Line> = [] }
 
+spec fn is_in(line: Line, passage: Passage) -> Bool {
+  passage.book == line or passage.answers.has(line)
+}
+
+spec fn is_from(passage: Passage, typed: [Line]) -> Bool {
+  (if passage.book is some(line) { typed.has(line) })
+    and every line in passage.answers { typed.has(line) }
+}
+
 fn passages(typed: [Line]) -> List<Passage> {
+  claim every line in typed {
+    any passage in result { is_in(line, passage) }
+  }
+
+  claim every passage in result { is_from(passage, typed) }
+
   var found = List<Passage>(), passage = Passage {}
-  for line in typed {
+  for at, line in typed {
+    invariant every earlier in typed[..at] {
+      is_in(earlier, passage) or any done in found { is_in(earlier, done) }
+    }
+
+    invariant is_from(passage, typed) and every done in found { is_from(done, typed) }
+
     if answers.has_keyword(without_list_number(line.text)) {
       passage.answers.push(line)
     } else {
@@ -102,6 +160,18 @@ fn passages(typed: [Line]) -> List<Passage> {
 
 // The book, and then an entry for each of the lines below it.
 fn with_answers(book: Entry, below: [Line], catalog: Catalog, cut: Set<WorkId>) -> List<Entry> {
+  claim result.size == below.size + 1
+    and result[0].line == book.line
+    and result[0].reply == book.reply
+  claim every at, line in below {
+    entry = result[at + 1]
+    entry.line == line
+      and entry.candidates.size == 0
+      and if entry.reply is some(reply) {
+        reply.gives is not :whole or not cut.has(reply.answer.work)
+      }
+  }
+
   heeded = answers.undisputed(below.filter_map(line => answer_on(line, catalog)))
   settled = book.narrowed_by(heeded).without_what_it_lacks(heeded)
   [settled] + below.map(line => {
@@ -114,7 +184,21 @@ fn with_answers(book: Entry, below: [Line], catalog: Catalog, cut: Set<WorkId>) 
 }
 
 // Rules out a sure book's editions that contradict the answers, or puts it in doubt if all do.
-fn Entry.narrowed_by(self, given: Set<Answer>) -> Entry {
+pub fn Entry.narrowed_by(self, given: Set<Answer>) -> Entry {
+  // True answers never rule out the edition that she has, or put it in doubt.
+  claim every hers in @candidates {
+    if are_true_of(given, hers.edition.value) {
+      result.is_sure() == @is_sure() and any kept in result.candidates { identical(kept, hers) }
+    }
+  }
+
+  // A book is only sure if it was before, and then just as editions that agree with every answer.
+  claim if result.is_sure() {
+    @is_sure() and every kept in result.candidates {
+      are_true_of(given, kept.edition.value) and any known in @candidates { identical(kept, known) }
+    }
+  }
+
   if given.is_empty() or not @is_sure() { return self }
   left = @candidates.filter(candidate => answers.agree_with(given, candidate.edition.value))
   if not left.is_empty() { return Entry { ..self, candidates: left } }
@@ -124,6 +208,16 @@ fn Entry.narrowed_by(self, given: Set<Answer>) -> Entry {
 
 // A book in doubt keeps all of its editions, but none of them gives her a work that it lacks.
 fn Entry.without_what_it_lacks(self, given: Set<Answer>) -> Entry {
+  claim if @is_sure() { identical(result, self) }
+  claim result.is_sure() == @is_sure() and result.candidates.size == @candidates.size
+  claim @is_sure() or every at, before in @candidates {
+    every piece: Piece {
+      result.candidates[at].edition.pieces.has(piece)
+        == (before.edition.pieces.has(piece)
+          and not given.has(Answer { work: piece.work, is_there: false }))
+    }
+  }
+
   lacked = Set.of(given.filter(answer => not answer.is_there).map(answer => answer.work))
   if lacked.is_empty() or @is_sure() { return self }
   candidates = @candidates.map(candidate => {
@@ -163,7 +257,8 @@ fn answer_on(line: Line, catalog: Catalog) -> Answer? {
 }
 
 fn identify_line(line: Line, editions: [Profile], name: Name) -> List<Entry> {
-  claim not result.is_empty() and every entry in result { entry.line == line }
+  claim not result.is_empty()
+    and every entry in result { entry.line == line and entry.reply is none }
 
   text = without_list_number(line.text)
   if text.strip_prefix("=") is some(heading) {
@@ -189,7 +284,8 @@ fn Entry.has_guess_mark(self) -> Bool {
 }
 
 fn books_on(line: Line, marked: [Token], guess: Guess?, editions: [Profile]) -> List<Entry> {
-  claim not result.is_empty() and every entry in result { entry.line == line }
+  claim not result.is_empty()
+    and every entry in result { entry.line == line and entry.reply is none }
 
   // Where names start is settled first, since it takes them to know what the line is about.
   plain = Typed(clues.read_plainly(marked), guess)
