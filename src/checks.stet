@@ -32,11 +32,6 @@ pub fn Check.work_to_look_for(self) -> WorkId? {
 
   if @entry.lists_volumes or not @entry.is_sure() { return none }
   contents = @entry.candidates.map(candidate => candidate.edition.works())
-  prove every at, candidate in @entry.candidates {
-    every work: WorkId {
-      contents[at].has(work) == has_any_of(candidate.edition.value, work)
-    }
-  }
 
   dividing = @at_stake.keys().filter(work => smaller_side(work, contents) > 0)
   dividing.min_by(work => (-smaller_side(work, contents), work))

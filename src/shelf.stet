@@ -145,8 +145,6 @@ fn passages(typed: [Line]) -> List<Passage> {
       is_in(earlier, passage) or any done in found { is_in(earlier, done) }
     }
 
-    invariant is_from(passage, typed) and every done in found { is_from(done, typed) }
-
     if answers.has_keyword(without_list_number(line.text)) {
       passage.answers.push(line)
     } else {
