@@ -9,8 +9,9 @@ might own, and suggests a few in-stock books that would fill the gaps.
     echo 'Winter Tales (Ace)' | out/shelfgaps examples/bibliography.txt - --books 2
 
 The first run prints [examples/report.txt](examples/report.txt). `--books` is the most books to
-suggest, which is 5 by default. The exit code is 0 for a report, 1 for mistakes in the bibliography,
-2 for a wrong command line or a file that can't be read, and 3 if the report couldn't be written.
+suggest, which is 5 by default. `--checks N` adds [what to ask her](#asking-and-answering) about up to
+N of her books. The exit code is 0 for a report, 1 for mistakes in the bibliography, 2 for a wrong
+command line or a file that can't be read, and 3 if the report couldn't be written.
 
 Both files are UTF-8 text. Blank lines are skipped, and `//` starts a note.
 
@@ -39,8 +40,9 @@ printings differ, tell them apart by the publisher, as in `Ace (second printing)
 
 ## The shelf list
 
-Each line is one book: its title, and perhaps a year, a publisher or a volume, in any order. Case,
-accents, punctuation, small misspellings, the author's name and words like "paperback" don't matter.
+Each line that isn't an answer is one book: its title, and perhaps a year, a publisher or a volume, in
+any order. Case, accents, punctuation, small misspellings, the author's name and words like
+"paperback" don't matter.
 
     winter tales
     Salt Road vols I & II (Pan pbk)
@@ -99,12 +101,57 @@ A line that starts with `=` names one edition exactly. The report says how it re
 | in doubt | a title fits, but something else doesn't | its contents might be owned |
 | not recognized | no title fits | nothing |
 
+## Asking and answering
+
+What she might own is never suggested, so it pays to settle it. Ask what to check:
+
+    out/shelfgaps examples/bibliography.txt examples/shelf.txt --checks 3
+
+The report then ends with:
+
+    TO CHECK
+      1: winter tales
+          look for Mrs Pym's Comet (2 works at stake)
+
+She reads that book's contents page, and doesn't find the story. Put her answer under its line:
+
+    winter tales
+      lacks: Mrs Pym's Comet
+
+The next report knows the edition. "The Ninth Stair" is hers, a book with "Mrs Pym's Comet" is
+suggested, and there's nothing left to check.
+
+    SHELF
+      1: winter tales
+          is Winter Tales | 1960 | Ace
+      2: lacks: Mrs Pym's Comet
+          line 1 lacks Mrs Pym's Comet
+
+An answer is `has:` or `lacks:`, in any case, and one of a work's titles, spelled as for `contains:`.
+It's about the nearest book's line above it. A book has a work even if it's abridged or only a part.
+
+- Under "is" or "could be", answers rule out the editions that contradict them. If none is left, the
+  line is in doubt for all of them, with `(doesn't fit: contents)`.
+- Under a line that's in doubt or not recognized, an answer settles only its own work, so she can record
+  a story in an anthology that the bibliography lacks. After `lacks:`, that book gives her none of it.
+  After `has:`, it's hers, on the answer's own line. But it's only "perhaps whole" if some edition has
+  it abridged or in parts, or if her line says so, as `Harbour Lights (abridged)` does.
+- An answer is "not recognized", and changes nothing, if it names no work, has no book above it, or is
+  under a line that lists several volumes. So are a `has:` and a `lacks:` of one work under one book.
+
+A work is at stake on a book's line if MIGHT OWN gives that line for "perhaps whole" or "perhaps part".
+TO CHECK quotes up to N lines, those with most at stake first, and gives the numbers of the rest. For one
+book that could be several editions, it names the work at stake that divides them most evenly, by all of
+its titles. Otherwise it says "find out its edition".
+
 ## What's proved, and what's only tested
 
 ### Proved
 
 These are proved of the lines that the report prints, given the editions that each book could be,
-what each edition contains, and the ways in which each work has been split:
+what each edition contains, and the ways in which each work has been split. That's after her answers,
+so a book in doubt is without the works that it lacks, and a `has:` that gives her a work counts as a
+book of just that work:
 
 - A work under OWNED is all there, whichever of those editions the books turn out to be. A work is
   listed there if one book is sure to have it whole, or if each part of one split has such a book.
@@ -120,7 +167,7 @@ what each edition contains, and the ways in which each work has been split:
   fill another gap. While there's room for all of a novel's volumes, it's only left a gap if she'd
   lack a volume that isn't in stock.
 - Each line that's found on the shelf list is quoted under SHELF with its number, and then has
-  "not recognized" or the title of each edition that it could be.
+  "not recognized", the title of each edition that it could be, or the row for its answer.
 
 These are proved too:
 
@@ -128,6 +175,12 @@ These are proved too:
   other. This starts from the editions that its `includes` lines were found to name.
 - An edition that's found to have a line's title, and to fit all of its clues exactly, is never
   ruled out by another. A book isn't sure if one of its editions lacks the title or has a misfit.
+- The step that rules out editions keeps each one that a book's answers are true of, and doesn't then
+  put the book in doubt. If the book is still sure, it was before, and each edition that's left agrees
+  with every answer. A book in doubt loses just the works that it's said to lack.
+- A work that's chosen to look for is in one of a sure book's editions and not in another. Given to that
+  step, either answer rules out an edition and leaves the book sure.
+- A `has:` never by itself makes a work certain if some edition has it abridged or in parts.
 - If a mistake is found in the bibliography, no report is printed and the exit code is 1. A run that
   reads the bibliography and exits with 0 has printed the whole report, on all of the shelf list.
 
@@ -150,6 +203,11 @@ The proofs are about runs that finish, and don't rule out a crash or an endless 
   that could be its edition.
 - That a guess keeps each edition that its line allows without the mark, or without what's guessed.
   Drawn guesses are compared with both of those lines.
+- Reading answers, finding the book that each is about, which of them count, and the wording of their
+  rows. So is that `has:` does give her a work, and only perhaps if her own line calls it abridged or a
+  part. Drawn collectors give true answers, and the report is compared with their real books.
+- The rest of TO CHECK: what's at stake, the order, the limit, the most even work and the wording. It's
+  compared with a plain reading of the other sections, and each "look for" is answered both ways.
 - That a novel is only under MIGHT OWN if her volumes really could add up to it, which is compared
   with trying every case.
 - That `--books` is the limit, and that the suggestions fill every gap that the stock can if enough

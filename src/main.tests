@@ -1775,3 +1775,24 @@ test "she isn't asked to look for a work that's owned, or in a line of several v
       == "  1: Sea Tales vols 1-2\n      find out its edition (4 works at stake)\n"
   })
 }
+
+test "README.md's round of asking and answering settles the example" with scenarios {
+  with_tool(() => {
+    asked = example_shelf.utf8_lossy()
+    expect checks_for(asked, 3)
+      == "  1: winter tales\n      look for Mrs Pym's Comet (2 works at stake)\n"
+
+    answered = asked.replace("winter tales\n", "winter tales\n  lacks: Mrs Pym's Comet\n")
+    output = report_for(answered)
+    expect output.contains("""
+      SHELF
+        1: winter tales
+            is Winter Tales | 1960 | Ace
+        2: lacks: Mrs Pym's Comet
+            line 1 lacks Mrs Pym's Comet
+      """)
+    expect output.contains("The Ninth Stair: whole on line 1")
+    expect output.contains("adds Mrs Pym's Comet")
+    expect checks_for(answered, 3) == "  (none)\n"
+  })
+}
