@@ -143,5 +143,8 @@
   under it is about both.
 - Under a line in doubt, `has:` doesn't take away what the line may give of that work. So a row may say
   "perhaps whole on lines 1, 2", and the work is still at stake on line 1.
+- If "abridged" or "condensed" is on a line that isn't recognized, or doesn't fit one of its editions,
+  every `has:` below it is only "perhaps whole". A volume's number that doesn't fit only does that for
+  a book of that one work, and the bare number in "Harbour Lights II" doesn't.
 - An answer's own line is never under TO CHECK.
 - "look for" leaves out a title that differs from an earlier one only in case, accents or spacing.
