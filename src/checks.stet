@@ -13,7 +13,7 @@ pub data Check { entry: Entry, at_stake: Set<WorkId> }
 pub fn ranked(entries: [Entry], stakes: Stakes) -> List<Check> {
   var found = entries
     .filter(entry => entry.reply is none)
-    .filter_map(entry => { Check { entry, at_stake: try stakes.get(entry.line.number) } })
+    .filter_map(entry => Check { entry, at_stake: try stakes.get(entry.line.number) })
 
   found.dedup_by(check => check.entry.line.number)
   found.sorted_by(check => -check.at_stake.size)

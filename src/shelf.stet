@@ -92,7 +92,7 @@ pub fn identify(file: Str, catalog: Catalog) -> List<Entry> {
   name = Name(catalog.author)
   cut = catalog.cut_works()
   passages(lines.meaningful(file))
-    .flat_map(passage => { identify_passage(passage, editions, name, catalog, cut) })
+    .flat_map(passage => identify_passage(passage, editions, name, catalog, cut))
 }
 
 fn identify_passage(
