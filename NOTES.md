@@ -1,11 +1,18 @@
 # Notes
 
 ## Open questions about the spec
-- **Is an abridgment "known" if only her line says so?** We say yes, by rule 2. Under "Harbour Lights
-  (abridged)" or "Harbour Lights vol 1", `has: Harbour Lights` is only "perhaps whole", even if the
-  bibliography has no such edition.
-- **May "look for" name a work that has both a `has:` and a `lacks:` under that book?** We say yes. She
-  answers it by taking out the wrong one, since a third answer isn't recognized either.
+- **May `--ignore` overrule rules 2, 9, 10 and 15?** We say no. A remark stays on a line, and isn't
+  shown as ignored, in these cases:
+  - The line would no longer say "abridged", and could be an edition with nothing abridged.
+  - It would no longer give a volume or a part, and could be a book of one whole work. A number after
+    "no" or "#" doesn't count here, since it may be a shelf mark.
+  - The remark is only a number or a volume, and is one of several that the line lists.
+  - A count or a price would be left as a bare number, as "copies" would leave "vol 1, 2 copies", and
+    the line could be a part of a novel.
+  - The line is only the author's name, and what's left of it would be taken for a title.
+- **May a word like "probably" be ignored?** We say yes, and the line is then no guess. So ignoring it
+  makes "Winter Tales, probably Ace" surely the Ace. That keeps rule 12 only if its "without it" means
+  without the mark.
 
 ## Rules that must always hold
 1. I'm only told that I own a work if I have it whichever editions my books turn out to be.
@@ -29,6 +36,8 @@
 13. True answers never rule out the edition that I really have.
 14. Whichever way I answer a "look for", it rules out an edition and leaves one.
 15. An answer never makes a known abridgment or part count as the whole work.
+16. Every remark that's ignored is shown under its line.
+17. A line with none of the bookseller's remarks on it is read just as it is without `--ignore`.
 
 ## Other rules
 - Volumes that complete a novel may be suggested together, though none adds it alone. They're marked
@@ -148,3 +157,19 @@
   a book of that one work, and the bare number in "Harbour Lights II" doesn't.
 - An answer's own line is never under TO CHECK.
 - "look for" leaves out a title that differs from an earlier one only in case, accents or spacing.
+- An abridgment or a part is "known" even if only her line says so. Under "Harbour Lights (abridged)" or
+  "Harbour Lights vol 1", `has: Harbour Lights` is only "perhaps whole".
+- "look for" may name a work that has both a `has:` and a `lacks:` under that book. She answers it by
+  taking out the wrong one, since a third answer isn't recognized either.
+- A remark's words are cut as a title's are, so "Tom's" is one word and "box2" is two. But "the" and
+  "and" count, "&" is punctuation, and "2" isn't "two". Words aren't run together, so "tiein" isn't
+  "tie-in".
+- A remark takes with it the brackets or quotes that hold nothing else, and the comma or dash that set
+  it off. It leaves no range behind, so "vol 1 - tatty - 3" lists two volumes.
+- A question mark after a remark stays, and makes the line a guess, unless the remark was given with it,
+  as in `--ignore "signed?"`. A price is only found with its sign, so "£2" isn't in "vol 2".
+- Whether a line is an answer or a `=` line goes by how it's typed, and a list's number is no remark.
+- An edition that her answers rule out keeps no remark on a line. One that any of a line's volumes is
+  shown with keeps it for all of them.
+- A word that's in two overlapping remarks goes if either of them is ignored.
+- If `--ignore` is given twice, the last one counts, as with the other options.
