@@ -38,21 +38,25 @@ fn Remark.is_same_as(self, other: Remark) -> Bool {
   @words == other.words and (has_same_marks or not (@is_price or other.is_price))
 }
 
-// Text in lower case with no accents. `gaps` has what's before each word, and then after the last.
-data Worded { words: List<Text>, gaps: List<Text> }
+// Text in lower case with no accents.
+data Worded {
+  words: List<Text>,
+  spellings: List<Text>,  // the same, with their apostrophes
+  gaps: List<Text>,       // what's before each word, and then after the last
+}
 
-// Words end where tokens do, but each is kept as it's spelled, and no sign is one.
+// Words end where tokens do, but no number is reworded, and no sign is a word.
 fn Worded.new(text: Str) -> Worded {
-  var words = List<Text>(), gaps = List<Text>(), gap = "", follows_letter = false
+  var spellings = List<Text>(), gaps = List<Text>(), gap = "", follows_letter = false
   for c in text_search.fold(text).chars {
     if unicode.is_letter(c) or unicode.is_digit(c) {
-      is_in_word = not words.is_empty() and gap is "" | "'" | "’"
+      is_in_word = not spellings.is_empty() and gap is "" | "'" | "’"
       if not is_in_word or (follows_letter and c.is_digit()) {
-        words.push("")
-        gaps.push(gap)
+        spellings.push("")
+        gaps.push(replace(edit gap, ""))
       }
 
-      words[words.size - 1].push_char(c)
+      spellings[spellings.size - 1].add("{gap}{c}")
       gap = ""
     } else {
       gap.push_char(c)
@@ -61,7 +65,8 @@ fn Worded.new(text: Str) -> Worded {
     follows_letter = unicode.is_letter(c)
   }
 
-  Worded { words, gaps: gaps + [gap] }
+  words = spellings.map(word => word.replace("'", "").replace("’", ""))
+  Worded { words, spellings, gaps: gaps + [gap] }
 }
 
 // Those of the remarks that the text has, in their own order.
@@ -84,4 +89,90 @@ fn Remark.places_in(self, text: Worded) -> List<Size> {
 
 fn Remark.has_own_marks_at(self, at: Size, text: Worded) -> Bool {
   text.gaps[at].ends_with(@opening) and text.gaps[at + @words.size].starts_with(@closing)
+}
+
+// The text in lower case with no accents, as it would be with the remarks struck out by hand.
+pub fn struck_from(text: Str, remarks: [Remark]) -> Text {
+  typed = Worded(text)
+  var words = copy typed.spellings, gaps = copy typed.gaps
+  for remark in remarks {
+    for start in remark.places_in(typed) {
+      end = start + remark.words.size
+      if remark.has_own_marks_at(start, typed) {
+        gaps[start] = gaps[start].trim_suffix(remark.opening)
+        gaps[end] = gaps[end].trim_prefix(remark.closing)
+      }
+
+      for at in start..end { words[at] = "" }
+      for at in start + 1..end { gaps[at] = "" }
+    }
+  }
+
+  var rest = "", gap = gaps[0]
+  for at, word in words {
+    if word.is_empty() {
+      gap = closed_up(gap, gaps[at + 1])
+    } else {
+      rest.add(gap + word)
+      gap = gaps[at + 1]
+    }
+  }
+
+  without_first_pause(without_last_pause(rest + gap))
+}
+
+const brackets: List<(Text, Text)> = [
+  ("(", ")"),
+  ("[", "]"),
+  ("\"", "\""),
+  ("'", "'"),
+  ("“", "”"),
+  ("‘", "’"),
+]
+
+const dashes: List<Text> = ["-", "–", "—"]
+const pauses: List<Text> = dashes + [",", ";", ":", "."]
+
+// Joins the punctuation on the two sides of a word that's gone. What's left over could change how a
+// number is read, since "(2, )" is a volume where "(2)" isn't, and "1 - , 3" is a range.
+fn closed_up(before: Str, after: Str) -> Text {
+  (left, right) = (before.trim_end(), after.trim_start())
+  for (open, close) in brackets {
+    if left.strip_suffix(open) is some(outer) and right.strip_prefix(close) is some(rest) {
+      return closed_up(outer, rest)
+    }
+  }
+
+  if left.last_bytes(1) is "(" | "[" { return left + without_first_pause(right) }
+
+  // A pause that led up to the word goes with it, if another one follows.
+  bare = without_last_pause(left)
+  if bare != left and dashes.any(dash => right.starts_with(dash)) {
+    "{bare}, {without_first_pause(right)}"
+  } else if without_first_pause(right) != right or right.first_bytes(1) is ")" | "]" | "?" | "&" {
+    "{bare} {right}"
+  } else {
+    "{left} {right}"
+  }
+}
+
+fn without_first_pause(text: Str) -> Str {
+  var rest = text.trim_start()
+  while pauses.first_where(pause => rest.starts_with(pause)) is some(pause) {
+    rest = rest.trim_prefix(pause).trim_start()
+  }
+
+  rest
+}
+
+// The dash of a price like "2/-" is no pause.
+fn without_last_pause(text: Str) -> Str {
+  var rest = text.trim_end()
+  while pauses.first_where(pause => rest.ends_with(pause)) is some(pause) {
+    shorter = rest.trim_suffix(pause).trim_end()
+    if dashes.has(pause) and shorter.ends_with("/") { break }
+    rest = shorter
+  }
+
+  rest
 }

@@ -41,3 +41,62 @@ test "a price is only found with its sign" {
   expect names_in("Salt Road, £2", "£2, 2/-, 2€") == ["£2"]
   expect names_in("Salt Road 2/-", "£2, 2/-, 2€") == ["2/-"]
 }
+
+// Spaces before punctuation make no difference to a reading, so they're left out here.
+fn struck(text: Str, list: Str = "tatty, spine cracked") -> Text {
+  var rest = struck_from(text, listed(list))
+  for mark in [",", ".", ":", ")", "?"] { rest = rest.replace(" {mark}", mark) }
+  rest
+}
+
+test "a remark is struck out wherever it stands, and the rest is left as it was" {
+  expect struck("Tatty Winter tatty Tales TATTY") == "winter tales"
+  expect struck("Mrs Pym's Café'83 & co, spine? cracked") == "mrs pym's cafe'83 & co"
+  expect struck("Winter(tatty)Tales (tatty)'83") == "winter tales '83"
+  expect struck("tatty") == ""
+}
+
+test "overlapping remarks all go, and striking one out doesn't make another" {
+  expect struck("Tales spine cracked badly", "spine cracked, cracked badly") == "tales"
+  expect struck("Tales very very very", "very very") == "tales"
+  expect struck("Tales spine tatty cracked") == "tales spine cracked"
+}
+
+test "a remark takes its own brackets, quotes and pause with it" {
+  remark = each("(tatty)", "[ tatty ]", "'tatty'", "(“spine cracked”)", "(tatty, spine-cracked)")
+  expect struck("vol 1 {remark} 2") == "vol 1 2"
+  expect struck("vol 1, {remark}, 2") == "vol 1, 2"
+  expect struck("{remark}: vol 1 - {remark}") == "vol 1"
+}
+
+test "a digit that shared its brackets with a remark is alone in them" {
+  inside = each("2, tatty", "tatty, 2", "2 - spine cracked", "spine cracked; 2", "tatty 2 tatty")
+  expect struck("Road ({inside})") == "road (2)"
+}
+
+test "a remark leaves no range behind, and doesn't break one or a price" {
+  expect struck("vol 1{each(" - tatty, ", " - tatty - ", ", tatty – ", " -- (tatty), ")}3")
+    == "vol 1, 3"
+  expect struck("vol 1. tatty. 3") == "vol 1. 3"
+  expect struck("vols 1 (tatty) - 3") == "vols 1 - 3"
+  expect struck("vols 1 - tatty & 3") == "vols 1 & 3"
+  expect struck("2/- tatty, Pan 3/-, tatty") == "2/-, pan 3/-"
+}
+
+test "the punctuation that a remark was given with goes too, and no other" {
+  expect struck("Tales, tatty?") == "tales?"
+  expect struck("Tales, tatty? spine cracked") == "tales?"
+  expect struck("Tales, tatty?", "tatty, tatty?") == "tales"
+  expect struck("vol 1 {each("£2", "2/-", "#12", "12")} 1971", "£2, 2/-, #12") == "vol 1 1971"
+}
+
+test "any text can have any remarks struck out, and keeps its other words" (
+  text: Text,
+  list: Text,
+) {
+  remarks = parse(list) else listed("a")
+  words = Worded(text).words
+  left = Worded(struck_from(text, remarks)).words
+  expect left.all(word => words.has(word))
+  expect (left == words) == found_in(text, remarks).is_empty()
+}
