@@ -1,10 +1,11 @@
-// shelfgaps BIBLIOGRAPHY SHELF [--books N] [--checks N]
+// shelfgaps BIBLIOGRAPHY SHELF [--books N] [--checks N] [--ignore REMARKS]
 //
 // This is the only module that reads or prints anything.
 import cli
 import io
 import system
 import ./bibliography
+import ./remarks
 import ./report
 import ./shelf
 
@@ -14,9 +15,12 @@ data Options {
   shelf: cli.FileOrDash,   // her books, one on each line, or - for standard input
   books: Size = 5,         // suggest at most N books
   checks: Size?,           // say what to check in at most N of her books
+  ignore: Text?,           // read her lines without these remarks, which have commas between them
 }
 
-Options is cli.Cli { bibliography as "BIBLIOGRAPHY", shelf as "SHELF" }
+Options is cli.Cli {
+  bibliography as "BIBLIOGRAPHY", shelf as "SHELF", ignore as "--ignore REMARKS"
+}
 
 // Prints the message on standard error, with any control characters escaped, and returns the code.
 fn complain(exit_code: u8, message: Str) -> u8 {
@@ -31,7 +35,7 @@ fn main() -> u8 {
   claim before report.write(catalog, entries, _, _) {
     any bibliography.parse(_) returned parsed {
       any io.Reader.read_all(_, _) returned typed {
-        any shelf.identify(list, known) returned identified {
+        any shelf.identify(list, known, _) returned identified {
           list.bytes == typed
             and identical(known, parsed)
             and identical(catalog, parsed)
@@ -45,6 +49,12 @@ fn main() -> u8 {
   claim every report.write(_, _, _, _) returned text { result != 0 or io.printed() == text.bytes }
 
   options = cli.read<Options>("shelfgaps") catch e { return cli.report(e) }
+  unwanted = if options.ignore is some(list) {
+    remarks.parse(list) else return complain(2, "--ignore has a remark with no letter or digit")
+  } else {
+    List<remarks.Remark>()
+  }
+
   listing = io.read_text(options.bibliography.path()) catch e { return complain(2, "{e}") }
   typed = io.reader_or_stdin(options.shelf.path()).read_all() catch e { return complain(2, "{e}") }
   shelf_list = typed.utf8() else return complain(2, "the shelf list isn't UTF-8")
@@ -57,7 +67,8 @@ fn main() -> u8 {
     return 1
   }
 
-  output = report.write(catalog, shelf.identify(shelf_list, catalog), options.books, options.checks)
+  entries = shelf.identify(shelf_list, catalog, unwanted)
+  output = report.write(catalog, entries, options.books, options.checks)
   io.with_stdout(print => print(output)) catch e {
     return complain(3, "the report is incomplete: {e.text()}")
   }

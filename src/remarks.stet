@@ -1,6 +1,7 @@
 // The remarks that a bookseller asks to have ignored, like "tatty" or "film tie-in".
 import text_search
 import unicode
+import ./catalog { Edition }
 import ./tokens
 
 pub type Remark {
@@ -73,6 +74,10 @@ fn Worded.new(text: Str) -> Worded {
 pub fn found_in(text: Str, remarks: [Remark]) -> List<Remark> {
   worded = Worded(text)
   remarks.filter(remark => not remark.places_in(worded).is_empty())
+}
+
+pub fn Remark.is_in_name_of(self, edition: Edition) -> Bool {
+  [edition.title, edition.publisher].any(text => not @places_in(Worded(text)).is_empty())
 }
 
 // The positions of the words at which the remark starts.

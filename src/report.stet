@@ -6,6 +6,7 @@ import ./checks { Check, Stakes }
 import ./findings { Findings }
 import ./names
 import ./ownership { Status }
+import ./remarks { Remark }
 import ./shelf { Candidate, Entry, Reply }
 
 // There's only a section TO CHECK if `max_checks` is given.
@@ -167,7 +168,12 @@ fn entry_lines(entry: Entry, works: [Work]) -> List<Text> {
     lines.push("    {verb} {names.heading(candidate.edition.value)}{caveat(candidate)}")
   }
 
+  if not entry.ignored.is_empty() { lines.push(ignored_row(entry.ignored)) }
   lines
+}
+
+fn ignored_row(ignored: [Remark]) -> Text {
+  "    ignored: {Set.of(ignored.map(remark => remark.name)).keys().join(", ")}"
 }
 
 fn reply_row(reply: Reply, works: [Work]) -> Text {

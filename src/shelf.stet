@@ -7,7 +7,10 @@ import ./lines { Line }
 import ./names
 import ./ownership { Book }
 import ./profiles { Guess, Match, Profile, Typed }
+import ./remarks { Remark }
 import ./tokens { Token }
+
+part ignoring
 
 // An edition that a line could mean, and the clues that speak against it. If the line is in doubt,
 // this is a copy of the edition without the works that she has answered that it lacks.
@@ -25,6 +28,7 @@ pub data Entry {
   volume: Clue? = none,         // which of those this is, if they can be told apart
   candidates: List<Candidate>,
   reply: Reply? = none,
+  ignored: List<Remark> = [],  // the line was read without these
 }
 
 // An answer that counts, and the line of the book that it's about.
@@ -69,7 +73,7 @@ pub fn Entry.book(self) -> Book {
   Book { line: @line.number, editions, is_sure: @is_sure() }
 }
 
-pub fn identify(file: Str, catalog: Catalog) -> List<Entry> {
+pub fn identify(file: Str, catalog: Catalog, unwanted: [Remark] = []) -> List<Entry> {
   // No line is dropped, and none is made up.
   claim every line in lines.meaningful(file) {
     any entry in result { entry.line == line }
@@ -92,11 +96,12 @@ pub fn identify(file: Str, catalog: Catalog) -> List<Entry> {
   name = Name(catalog.author)
   cut = catalog.cut_works()
   passages(lines.meaningful(file))
-    .flat_map(passage => identify_passage(passage, editions, name, catalog, cut))
+    .flat_map(passage => identify_passage(passage, unwanted, editions, name, catalog, cut))
 }
 
 fn identify_passage(
   passage: Passage,
+  unwanted: [Remark],
   editions: [Profile],
   name: Name,
   catalog: Catalog,
@@ -112,11 +117,19 @@ fn identify_passage(
     }
   }
 
-  books = if passage.book is some(line) { identify_line(line, editions, name) } else { [] }
+  line = passage.book else return answered([], passage.answers, catalog, cut)
+  as_typed = answered(identify_line(line, editions, name), passage.answers, catalog, cut)
+  ignorable = ignorable_on(line, as_typed, unwanted)
+  if ignorable.is_empty() { return as_typed }
+  answered(identify_without(line, ignorable, editions, name), passage.answers, catalog, cut)
+}
+
+// The books of one line, and then an entry for each of the lines below it.
+fn answered(books: [Entry], below: [Line], catalog: Catalog, cut: Set<WorkId>) -> List<Entry> {
   if books is [book] and not book.lists_volumes {
-    with_answers(book, passage.answers, catalog, cut)
+    with_answers(book, below, catalog, cut)
   } else {
-    books + passage.answers.map(line => Entry { line, candidates: [] })
+    books + below.map(line => Entry { line, candidates: [] })
   }
 }
 
@@ -262,6 +275,14 @@ fn identify_line(line: Line, editions: [Profile], name: Name) -> List<Entry> {
   if text.strip_prefix("=") is some(heading) {
     return [Entry { line, candidates: named_exactly(heading, editions) }]
   }
+
+  identify_loosely(line, text, editions, name)
+}
+
+// `text` is what's to be read of the line.
+fn identify_loosely(line: Line, text: Str, editions: [Profile], name: Name) -> List<Entry> {
+  claim not result.is_empty()
+    and every entry in result { entry.line == line and entry.reply is none }
 
   // A heading is no book, even if it happens to spell a title like "Ada" or "March".
   if name.is_whole_line(text) { return [Entry { line, candidates: [] }] }

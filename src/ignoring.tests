@@ -1,0 +1,100 @@
+import ./bibliography
+import ./report
+
+const shop = """
+  author: Ada Marsh
+  work: Frost Fair
+  work: Low Water
+  work: The Salt Road
+  work: The Hollow Year
+  work: Harbour Lights
+  edition: Winter Tales | 1958 | New English Library
+    contains: Frost Fair
+  edition: Winter Tales | 1960 | Ace
+    contains: Low Water
+  edition: Ada | 1961 | Ace
+    contains: Low Water
+  edition: Seven | 1962 | Ace
+    contains: Low Water
+  edition: The Hollow Year | 1969 | Gollancz
+    contains: The Hollow Year
+  edition: The Hollow Year | 1970 | Digit
+    contains: The Hollow Year [abridged]
+  edition: The Salt Road, Volume One | 1971 | Pan
+    contains: The Salt Road [part 1 of 2]
+  edition: The Salt Road, Volume Two: Torn Sails | 1972 | Pan
+    contains: The Salt Road [part 2 of 2]
+  edition: Harbour Lights | 1977 | Faber
+    contains: Harbour Lights
+  """
+
+fn report_ignoring(list: Str, shelf_list: Str, listing: Str = shop) -> Text {
+  known = bibliography.parse(listing)
+  unwanted = remarks.parse(list) else panic("a remark has no word")
+  report.write(known, identify(shelf_list, known, unwanted), 5, 5)
+}
+
+// What SHELF says below the lines that it quotes, with each edition cut down to its year.
+fn shown(list: Str, shelf_list: Str) -> Text {
+  output = report_ignoring(list, shelf_list)
+  section = (output.cut_text("SHELF\n").1 else panic("no shelf")).cut_text("\n\n").0
+  section.lines()
+    .filter(row => row.starts_with("   "))
+    .map(row => match row.split_text(" | ") {
+      [start, year, _] => if start.contains("in doubt") { "{year}?" } else { copy year }
+      else => copy row.trim()
+    })
+    .join("; ")
+}
+
+test "a remark may stand inside a title, a publisher or a list of volumes" {
+  expect shown("tatty", "Winter tatty Tales, New (tatty) English") == "1958; ignored: tatty"
+  expect shown("tatty", "Salt Road {each("vols 1 (tatty) & 2", "vol tatty 1-2", "tatty I-II")}")
+    == "1971; ignored: tatty; 1972; ignored: tatty"
+}
+
+test "a number in a remark is no volume" {
+  expect shown("2 pages torn", "Salt Road vol 1, 2 pages torn") == "1971; ignored: 2 pages torn"
+}
+
+test "a count, a price or a guess beside a remark still puts the line in doubt" {
+  expect shown("tatty", "Salt Road {each("(2, tatty)", "tatty 2/-", "2 tatty copies", "tatty?")}")
+    == "1971?; 1972?; ignored: tatty"
+}
+
+test "a word that marks a guess may be ignored" {
+  expect shown("probably", "Winter Tales, probably Ace") == "1960; ignored: probably"
+}
+
+test "a list's number is no remark, and isn't taken for a title or a volume" {
+  expect shown("tatty, 7", "7. tatty") == "not recognized; ignored: tatty"
+  expect shown("sold", "(sold) 2. Salt Road") == "1971; 1972; ignored: sold"
+}
+
+test "the author's name with a remark is still a heading" {
+  expect shown("top shelf", "Ada Marsh (top shelf)") == "not recognized; ignored: top shelf"
+}
+
+test "a remark stays for any edition that's shown, even a doubtful one" {
+  expect shown("library", "Winter Tales, library") == "1958; 1960"
+  expect shown("ace", "Winter Tales, Ace, 1958") == "1958?; 1960?"
+  expect shown("torn", "Salt Road vols 1-2, torn") == "1971?; 1972?; 1972"
+  expect shown("torn", "Harbour Lights, torn") == "1977; ignored: torn"
+}
+
+test "an edition that her answer rules out keeps no remark on the line" {
+  expect shown("library", "Winter Tales, library\nhas: Low Water")
+    == "1960; ignored: library; line 1 has Low Water"
+}
+
+test "a longer remark is ignored though a word of it is the title's" {
+  expect shown("winter, winter sale", "Winter Tales, Ace, winter sale")
+    == "1960; ignored: winter sale"
+}
+
+test "nothing is ignored in an answer or a = line, and ignoring makes neither" {
+  expect shown("tatty, low", "Ada\nhas: Low Water\nhas: Low Water, tatty")
+    == "1961; line 1 has Low Water; not recognized"
+  expect shown("tatty", "3. = Ada | 1961 | Ace, tatty") == "not recognized"
+  expect shown("tatty", "Ada\ntatty lacks: Low Water") == "1961; not recognized; ignored: tatty"
+}
