@@ -347,6 +347,18 @@ fn may_be_count(tokens: [Token], is_volume: fn(Unclear) -> Bool) -> Bool {
     or after.any(token => token.text is "copies" | "paperbacks" | "hardbacks")
 }
 
+// The numbers on a shelf line that nothing beside them makes a count, a price or a year.
+pub fn bare_numbers(text: Str) -> Set<Int> {
+  line = tokenize(text)
+  var numbers = Set<Int>()
+  for at, token in line {
+    number = volume_number(token) else continue
+    if not may_be_count(line[at..], unclear => unclear is :lone(_)) { numbers.add(number) }
+  }
+
+  numbers
+}
+
 // As in "vol 1 (2)", "vol 1/2" or "vol 1, 2.50", whose punctuation isn't a list's.
 fn is_aside(tokens: [Token]) -> Bool {
   if not has_list_marks(tokens[0]) { return true }

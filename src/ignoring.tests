@@ -98,3 +98,48 @@ test "nothing is ignored in an answer or a = line, and ignoring makes neither" {
   expect shown("tatty", "3. = Ada | 1961 | Ace, tatty") == "not recognized"
   expect shown("tatty", "Ada\ntatty lacks: Low Water") == "1961; not recognized; ignored: tatty"
 }
+
+test "a remark stays if the line would lose its word of an abridgment or a part" {
+  remark = each("abridged", "Condensed", "abr.", "vol 1", "part one only", "1 of 2")
+  title = each("Harbour Lights", "Hollow Year", "Harbour", "Harbour Lights, 1999")
+  list = "{title}, tatty ({remark})\n{each("", "has: Harbour Lights", "has: The Hollow Year")}"
+  expect report_ignoring("{remark}, tatty", list) == report_ignoring("tatty", list)
+}
+
+test "an abridgment isn't made whole by two remarks together, a new denial or an answer" {
+  expect shown("abridged, condensed, tatty", "Harbour Lights, abridged, condensed, tatty")
+    == "1977?; ignored: abridged, tatty"
+  expect shown("tatty", "Harbour Lights, not tatty abridged") == "1977?"
+  expect shown("abridged", "Salt Road vol 1, abridged") == "1971?"
+  expect report_ignoring("abridged", "Ghosts, abridged\nhas: Harbour Lights")
+    .contains("Harbour Lights: perhaps whole on line 2")
+}
+
+test "a word of an abridgment or a volume is ignored where that makes nothing whole" {
+  expect shown("abridged", "Hollow Year, Digit, abridged") == "1970; ignored: abridged"
+  expect shown("not abridged", "Hollow Year, not abridged") == "1969; 1970; ignored: not abridged"
+  expect shown("vol 1", "Salt Road vol 1") == "1971; 1972; ignored: vol 1"
+  expect shown("shelf no 3", "Harbour Lights, shelf no 3") == "1977; ignored: shelf no 3"
+}
+
+test "a count isn't left to pass for a volume" {
+  line = "Salt Road{each(" vol 1,", "")} {each("2 copies", "2 signed copies", "x2", "2 ed.")}"
+  expect report_ignoring("copies, signed copies, x, ed", line) == report_ignoring("tatty", line)
+}
+
+test "a count is ignored as a whole, and a volume isn't taken for one" {
+  expect shown("copies, 2 copies", "Salt Road vol 1, 2 copies") == "1971; ignored: copies, 2 copies"
+  expect shown("reading copy", "Salt Road vol 1 reading copy") == "1971; ignored: reading copy"
+  expect shown("copies", "Salt Road vols 1 & 2 signed copies")
+    == "1971; ignored: copies; 1972; ignored: copies"
+}
+
+test "a listed volume isn't ignored" {
+  expect shown(each("2", "vol 2", "1"), "Salt Road vol 1, vol 2") == "1971; 1972"
+  expect shown("£2", "Salt Road vols 1-2, £2") == "1971; ignored: £2; 1972; ignored: £2"
+}
+
+test "what's left of the author's name isn't taken for a title" {
+  expect shown("marsh", "Ada Marsh") == "not recognized"
+  expect shown("ada", "Ada Marsh") == "not recognized; ignored: ada"
+}
