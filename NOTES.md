@@ -5,7 +5,8 @@
   shown as ignored, in these cases:
   - The line would no longer say "abridged", and could be an edition with nothing abridged.
   - It would no longer give a volume or a part, and could be a book of one whole work. A number after
-    "no" or "#" doesn't count here, since it may be a shelf mark.
+    "no" or "#" doesn't count here, since it may be a shelf mark, and nor does one that starts a remark
+    like "2 pages torn". But "first half foxed" stays, as "first half" does.
   - The remark is only a number or a volume, and is one of several that the line lists.
   - A count or a price would be left as a bare number, as "copies" would leave "vol 1, 2 copies", and
     the line could be a part of a novel.

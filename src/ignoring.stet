@@ -44,28 +44,36 @@ fn identify_without(
   }
 }
 
+// A list's number may come after a remark, as in "(sold) 12. Winter Tales".
+fn text_without(line: Line, ignored: [Remark]) -> Text {
+  text = without_list_number(line.text)
+  rest = remarks.struck_from(text, ignored)
+  if text == line.text { copy without_list_number(rest) } else { rest }
+}
+
 // If the line can't safely be `shown` without all of these, the first that it can't do without.
 fn first_needed(line: Line, ignored: [Remark], shown: [Frozen<Edition>], name: Name) -> Size? {
-  text = without_list_number(line.text)
-  if not overstates(text, text_without(line, ignored), shown, name) { return none }
+  if not overstates(line, ignored, shown, name) { return none }
   for at in 0..ignored.size {
-    if overstates(text, text_without(line, ignored[..=at]), shown, name) { return at }
+    if overstates(line, ignored[..=at], shown, name) { return at }
   }
 
   none
 }
 
-// Whether `rest` has lost what kept `text` from giving her too much of these editions. The rules on
-// abridgments, parts, counts and headings always hold, whatever is to be ignored.
-fn overstates(text: Str, rest: Str, shown: [Frozen<Edition>], name: Name) -> Bool {
-  (typed, left) = (clues.read(text), clues.read(rest))
-  hides_abridgment = typed.has(:abridged) and not left.has(:abridged)
-  hides_part = clues.volumes_in(typed).any(volume => volume.level is not :issue)
-    and clues.volumes_in(left).is_empty()
+// Whether the line, without these remarks, has lost what kept it from giving her too much of these
+// editions. The rules on abridgments, parts, counts and headings hold whatever is to be ignored.
+fn overstates(line: Line, ignored: [Remark], shown: [Frozen<Edition>], name: Name) -> Bool {
+  (text, rest) = (without_list_number(line.text), text_without(line, ignored))
+  hides_abridgment = clues.read(text).has(:abridged) and not clues.read(rest).has(:abridged)
+  volumes = likely_volumes(text)
+  hides_part = likely_volumes(rest).is_empty() and volumes.any(volume => {
+    volume.level is not :issue and not ignored.any(remark => is_count_of(remark, volume.number))
+  })
+
   bared = clues.bare_numbers(rest)
     .difference(clues.bare_numbers(text))
-    .filter(number => not clues.volumes_in(typed).any(volume => volume.number == number))
-
+    .filter(number => not volumes.any(volume => volume.number == number))
   shown.any(edition => {
     extents = edition.pieces.map(piece => piece.extent)
     name.is_whole_line(text)
@@ -75,9 +83,14 @@ fn overstates(text: Str, rest: Str, shown: [Frozen<Edition>], name: Name) -> Boo
   })
 }
 
-// A list's number may come after a remark, as in "(sold) 12. Winter Tales".
-fn text_without(line: Line, ignored: [Remark]) -> Text {
-  text = without_list_number(line.text)
-  rest = remarks.struck_from(text, ignored)
-  if text == line.text { copy without_list_number(rest) } else { rest }
+// "Book 1" is one, but "library book, 77" ends in a year.
+fn likely_volumes(text: Str) -> List<clues.Volume> {
+  found = clues.read_with(tokens.tokenize(text), unclear => unclear is :opening(_) | :lone(_))
+  clues.volumes_in(found)
+}
+
+// As "2 pages torn" is, even where it follows "Pan Books".
+fn is_count_of(remark: Remark, number: Int) -> Bool {
+  words = clues.words(remark.name)
+  words.first() == "{number}" and not words[1..].all(word => clues.is_filler(word))
 }

@@ -1,4 +1,6 @@
+import random
 import ./bibliography
+import ./collectors { Printings }
 import ./report
 
 const shop = """
@@ -55,6 +57,12 @@ test "a remark may stand inside a title, a publisher or a list of volumes" {
 
 test "a number in a remark is no volume" {
   expect shown("2 pages torn", "Salt Road vol 1, 2 pages torn") == "1971; ignored: 2 pages torn"
+  expect shown("2 pages torn", "Harbour Lights, Faber Books, 2 pages torn")
+    == "1977; ignored: 2 pages torn"
+}
+
+test "a year after a remark that ends in \"book\" is no volume" {
+  expect shown("library book", "Harbour Lights, library book, 77") == "1977; ignored: library book"
 }
 
 test "a count, a price or a guess beside a remark still puts the line in doubt" {
@@ -100,7 +108,7 @@ test "nothing is ignored in an answer or a = line, and ignoring makes neither" {
 }
 
 test "a remark stays if the line would lose its word of an abridgment or a part" {
-  remark = each("abridged", "Condensed", "abr.", "vol 1", "part one only", "1 of 2")
+  remark = each("abridged", "Condensed", "abr.", "vol 1", "part one only", "Book 1", "1 of 2")
   title = each("Harbour Lights", "Hollow Year", "Harbour", "Harbour Lights, 1999")
   list = "{title}, tatty ({remark})\n{each("", "has: Harbour Lights", "has: The Hollow Year")}"
   expect report_ignoring("{remark}, tatty", list) == report_ignoring("tatty", list)
@@ -142,4 +150,69 @@ test "a listed volume isn't ignored" {
 test "what's left of the author's name isn't taken for a title" {
   expect shown("marsh", "Ada Marsh") == "not recognized"
   expect shown("ada", "Ada Marsh") == "not recognized; ignored: ada"
+}
+
+// `typed` is how she writes it. No drawn edition has one of these in its title or publisher.
+table Note | given: Str     | typed: Str {
+  one_word | "tatty"        | "TATTY"
+  hyphened | "Film tie-in"  | "film tie in"
+  accented | "crème stain"  | "Creme-stain"
+  numbered | "2 pages torn" | "2 pages torn"
+  priced   | "£1"           | "£1"
+  asked    | "foxed?"       | "foxed?"
+}
+
+// A note, and where and how she puts it on a line.
+data Jotting { note: Note, place: u8, setting: Setting }
+
+table Setting | pattern: Str {
+  bare        | " @ "
+  bracketed   | " (@) "
+  quoted      | " “@” "
+}
+
+type Jottings = List<Jotting> where it.size <= 3
+
+// Each goes at an end of the line, or in place of one of its own spaces.
+fn jotted(line: Str, jottings: [Jotting]) -> Text {
+  var words = line.split(' ').map(word => copy word) + [""]
+  for jotting in jottings {
+    edit word = words[Int(jotting.place) % words.size]
+    word = jotting.setting.pattern.replace("@", jotting.note.typed) + word
+  }
+
+  words.join(" ").trim()
+}
+
+test "a report without her remarks is the report on the list that she'd have typed without them" (
+  drawn: Printings,
+  first: Jottings,
+  second: Jottings,
+  seed: u64,
+) {
+  set_time_limit(120s)
+  printings = collectors.with_namesakes(drawn)
+  listing = collectors.listing_of(printings)
+  known = bibliography.parse(listing)
+  var rng = random.new(seed), clean = List<Text>(), typed = List<Text>()
+  for jottings in [first, second] {
+    line = printings[rng.below(printings.size)].loose_line(edit rng)
+    book = line.trim_prefix("12. ").cut_text("//").0.trim()
+    answer = "{["has", "lacks"][rng.below(2)]}: Work {rng.below(6)}"
+    clean.extend([copy book, answer])
+    typed.extend([jotted(book, jottings), answer])
+  }
+
+  var expected = report.write(known, identify(clean.join("\n"), known), 5, 5)
+  for (at, jottings) in [(0, first), (2, second)] {
+    expected = expected.replace("  {at + 1}: {clean[at]}\n", "  {at + 1}: {typed[at]}\n")
+    notes = Note.all.filter(note => jottings.any(jotting => jotting.note == note))
+    if not notes.is_empty() {
+      row = "      ignored: {notes.map(note => note.given).join(", ")}\n"
+      expected = expected.replace_first("  {at + 2}: ", "{row}  {at + 2}: ")
+    }
+  }
+
+  list = Note.all.map(note => note.given).join(",")
+  expect report_ignoring(list, typed.join("\n"), listing) == expected
 }

@@ -54,3 +54,9 @@ sed -n 's/^work:/has:/p' books >> answered
 grep -qxF 'Of 6,500 works: 6,000 owned, 500 might be owned, 0 lacking.' settled
 [ "$(grep -c '^      is Tales of .* | 1953 | Faber$' settled)" = 334 ]
 [ "$(tail -n 1 settled)" = '  (none)' ]
+
+# She remarks on every book, and the bookseller has a thousand other remarks to ignore as well.
+sed 's/$/, tatty (spine cracked)/' shelf > remarked
+"$PROGRAM" books remarked --ignore "$(seq -f 'lot %g,' 1000) spine cracked, tatty" > struck
+[ "$(grep -cxF '      ignored: spine cracked, tatty' struck)" = 1167 ]
+sed -e '/^      ignored: /d' -e 's/, tatty (spine cracked)$//' struck | diff few -
