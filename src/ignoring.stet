@@ -4,13 +4,18 @@ part of shelf
 // The unwanted remarks that a book's line has, except for those that may name its book. `as_typed`
 // is what the report would show for it if none were ignored.
 fn ignorable_on(line: Line, as_typed: [Entry], unwanted: [Remark]) -> List<Remark> {
-  text = without_list_number(line.text)
-  if text.starts_with("=") { return [] }
+  claim every remark in result { remarks_on(line, unwanted).has(remark) }
+
+  if without_list_number(line.text).starts_with("=") { return [] }
   shown = editions_of(as_typed)
   listed = clues.volumes_in(as_typed.filter_map(entry => entry.volume)).map(volume => volume.number)
-  remarks.found_in(text, unwanted).filter(remark => {
+  remarks_on(line, unwanted).filter(remark => {
     not shown.any(edition => remark.is_in_name_of(edition.value)) and not is_one_of(listed, remark)
   })
+}
+
+fn remarks_on(line: Line, unwanted: [Remark]) -> List<Remark> {
+  remarks.found_in(without_list_number(line.text), unwanted)
 }
 
 fn editions_of(books: [Entry]) -> List<Frozen<Edition>> {
@@ -35,8 +40,22 @@ fn identify_without(
   editions: [Profile],
   name: Name,
 ) -> List<Entry> {
+  // Each book records just the remarks that its line was read without.
+  claim result.size > 0 and every at, entry in result {
+    books = identify_loosely(line, text_without(line, entry.ignored), editions, name)
+    books.size == result.size and identical(entry, Entry { ..books[at], ignored: entry.ignored })
+  }
+
+  claim every entry in result {
+    entry.line == line
+      and entry.reply is none
+      and every remark in entry.ignored { ignorable.has(remark) }
+  }
+
   var ignored = copy ignorable
   loop {
+    invariant every remark in ignored { ignorable.has(remark) }
+
     books = identify_loosely(line, text_without(line, ignored), editions, name)
     needed = first_needed(line, ignored, editions_of(books), name)
       else return books.map(book => Entry { ..book, ignored })

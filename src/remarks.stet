@@ -39,6 +39,16 @@ fn Remark.is_same_as(self, other: Remark) -> Bool {
   @words == other.words and (has_same_marks or not (@is_price or other.is_price))
 }
 
+// Each name is given once.
+pub fn names_of(remarks: [Remark]) -> List<Text> {
+  claim every remark in remarks { result.has(remark.name) }
+  claim every name in result {
+    any remark in remarks { remark.name == name }
+  }
+
+  Set.of(remarks.map(remark => remark.name)).keys()
+}
+
 // Text in lower case with no accents.
 data Worded {
   words: List<Text>,

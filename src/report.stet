@@ -120,7 +120,8 @@ fn shelf_rows(entries: [Entry], works: [Work]) -> List<Text> {
   rows
 }
 
-// The row at `at` quotes the entry's line, and the next ones say how it was read.
+// The row at `at` quotes the entry's line, and the next ones say how it was read and what was
+// ignored.
 spec fn accounts_for(entry: Entry, works: [Work], rows: [Text], at: Int) -> Bool {
   0 <= at
     and at + max(entry.candidates.size, 1) < rows.size
@@ -131,6 +132,8 @@ spec fn accounts_for(entry: Entry, works: [Work], rows: [Text], at: Int) -> Bool
     and every k, candidate in entry.candidates {
       names_candidate(rows[at + 1 + k], entry, candidate)
     }
+    and (entry.ignored.size == 0
+      or rows.get(at + 1 + max(entry.candidates.size, 1)) == ignored_row(entry.ignored))
 }
 
 spec fn names_candidate(row: Str, entry: Entry, candidate: Candidate) -> Bool {
@@ -172,9 +175,7 @@ fn entry_lines(entry: Entry, works: [Work]) -> List<Text> {
   lines
 }
 
-fn ignored_row(ignored: [Remark]) -> Text {
-  "    ignored: {Set.of(ignored.map(remark => remark.name)).keys().join(", ")}"
-}
+fn ignored_row(ignored: [Remark]) -> Text { "    ignored: {remarks.names_of(ignored).join(", ")}" }
 
 fn reply_row(reply: Reply, works: [Work]) -> Text {
   verb = if reply.answer.is_there { "has" } else { "lacks" }

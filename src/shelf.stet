@@ -117,6 +117,18 @@ fn identify_passage(
     }
   }
 
+  // Only a book's line has remarks ignored, and only those that were asked for and are on it.
+  claim every entry in result {
+    every remark in entry.ignored {
+      passage.book is some(line) and entry.line == line and remarks_on(line, unwanted).has(remark)
+    }
+  }
+
+  // A line with none of the remarks on it is read, with its answers, as if there were none.
+  claim if passage.book is some(line) and remarks_on(line, unwanted).size == 0 {
+    identical(result, answered(identify_line(line, editions, name), passage.answers, catalog, cut))
+  }
+
   line = passage.book else return answered([], passage.answers, catalog, cut)
   as_typed = answered(identify_line(line, editions, name), passage.answers, catalog, cut)
   ignorable = ignorable_on(line, as_typed, unwanted)
@@ -126,6 +138,23 @@ fn identify_passage(
 
 // The books of one line, and then an entry for each of the lines below it.
 fn answered(books: [Entry], below: [Line], catalog: Catalog, cut: Set<WorkId>) -> List<Entry> {
+  claim result.size == books.size + below.size
+  claim every at, book in books {
+    result[at].line == book.line
+      and result[at].reply == book.reply
+      and result[at].ignored == book.ignored
+  }
+
+  claim every at, line in below {
+    entry = result[books.size + at]
+    entry.line == line
+      and entry.candidates.size == 0
+      and entry.ignored.size == 0
+      and if entry.reply is some(reply) {
+        reply.gives is not :whole or not cut.has(reply.answer.work)
+      }
+  }
+
   if books is [book] and not book.lists_volumes {
     with_answers(book, below, catalog, cut)
   } else {
@@ -174,10 +203,12 @@ fn with_answers(book: Entry, below: [Line], catalog: Catalog, cut: Set<WorkId>) 
   claim result.size == below.size + 1
     and result[0].line == book.line
     and result[0].reply == book.reply
+    and result[0].ignored == book.ignored
   claim every at, line in below {
     entry = result[at + 1]
     entry.line == line
       and entry.candidates.size == 0
+      and entry.ignored.size == 0
       and if entry.reply is some(reply) {
         reply.gives is not :whole or not cut.has(reply.answer.work)
       }
@@ -267,9 +298,12 @@ fn answer_on(line: Line, catalog: Catalog) -> Answer? {
   answers.parse(without_list_number(line.text), catalog)
 }
 
+spec fn is_as_typed(entry: Entry, line: Line) -> Bool {
+  entry.line == line and entry.reply is none and entry.ignored.size == 0
+}
+
 fn identify_line(line: Line, editions: [Profile], name: Name) -> List<Entry> {
-  claim not result.is_empty()
-    and every entry in result { entry.line == line and entry.reply is none }
+  claim not result.is_empty() and every entry in result { is_as_typed(entry, line) }
 
   text = without_list_number(line.text)
   if text.strip_prefix("=") is some(heading) {
@@ -281,8 +315,7 @@ fn identify_line(line: Line, editions: [Profile], name: Name) -> List<Entry> {
 
 // `text` is what's to be read of the line.
 fn identify_loosely(line: Line, text: Str, editions: [Profile], name: Name) -> List<Entry> {
-  claim not result.is_empty()
-    and every entry in result { entry.line == line and entry.reply is none }
+  claim not result.is_empty() and every entry in result { is_as_typed(entry, line) }
 
   // A heading is no book, even if it happens to spell a title like "Ada" or "March".
   if name.is_whole_line(text) { return [Entry { line, candidates: [] }] }
@@ -303,8 +336,7 @@ fn Entry.has_guess_mark(self) -> Bool {
 }
 
 fn books_on(line: Line, marked: [Token], guess: Guess?, editions: [Profile]) -> List<Entry> {
-  claim not result.is_empty()
-    and every entry in result { entry.line == line and entry.reply is none }
+  claim not result.is_empty() and every entry in result { is_as_typed(entry, line) }
 
   // Where names start is settled first, since it takes them to know what the line is about.
   plain = Typed(clues.read_plainly(marked), guess)
