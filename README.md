@@ -10,8 +10,9 @@ might own, and suggests a few in-stock books that would fill the gaps.
 
 The first run prints [examples/report.txt](examples/report.txt). `--books` is the most books to
 suggest, which is 5 by default. `--checks N` adds [what to ask her](#asking-and-answering) about up to
-N of her books. The exit code is 0 for a report, 1 for mistakes in the bibliography, 2 for a wrong
-command line or a file that can't be read, and 3 if the report couldn't be written.
+N of her books, and `--ignore` names [remarks to ignore](#ignoring-her-remarks). The exit code is 0 for
+a report, 1 for mistakes in the bibliography, 2 for a wrong command line or a file that can't be read,
+and 3 if the report couldn't be written.
 
 Both files are UTF-8 text. Blank lines are skipped, and `//` starts a note.
 
@@ -101,6 +102,30 @@ A line that starts with `=` names one edition exactly. The report says how it re
 | in doubt | a title fits, but something else doesn't | its contents might be owned |
 | not recognized | no title fits | nothing |
 
+## Ignoring her remarks
+
+A remark like "tatty" puts a good line in doubt. Name such remarks, with commas between them:
+
+    echo 'Winter Tales. New York: Ace, 1960 (tatty)' |
+      out/shelfgaps examples/bibliography.txt - --ignore "tatty, spine cracked, New York"
+
+The line is read as it would be without them, and the report says which it had:
+
+    SHELF
+      1: Winter Tales. New York: Ace, 1960 (tatty)
+          is Winter Tales | 1960 | Ace
+          ignored: tatty, New York
+
+- A line has a remark where its words stand together and in order, as whole words. Case, accents, and
+  the spaces or punctuation between them don't matter, but no slip is allowed. Remarks may overlap.
+- A remark stays on a line if it's in the title or publisher of an edition that the line is shown with
+  when `--ignore` isn't given. So ignoring "winter" leaves `Winter Tales` alone.
+- It also stays if the line could then pass off an abridgment or a part as the whole, turn a count into
+  a volume, lose a listed volume, or turn the author's name into a title. So ignoring "abridged" leaves
+  `Harbour Lights (abridged)` in doubt. [NOTES.md](NOTES.md) has the details.
+- Nothing is ignored in an answer, a `=` line or a `//` note.
+- A remark with no letter or digit in it is a wrong command line.
+
 ## Asking and answering
 
 What she might own is never suggested, so it pays to settle it. Ask what to check:
@@ -167,7 +192,8 @@ book of just that work:
   fill another gap. While there's room for all of a novel's volumes, it's only left a gap if she'd
   lack a volume that isn't in stock.
 - Each line that's found on the shelf list is quoted under SHELF with its number, and then has
-  "not recognized", the title of each edition that it could be, or the row for its answer.
+  "not recognized", the title of each edition that it could be, or the row for its answer. If it's
+  recorded as read without some remarks, the row that lists them comes next.
 
 These are proved too:
 
@@ -181,6 +207,10 @@ These are proved too:
 - A work that's chosen to look for is in one of a sure book's editions and not in another. Given to that
   step, either answer rules out an edition and leaves the book sure.
 - A `has:` never by itself makes a work certain if some edition has it abridged or in parts.
+- The step that ignores remarks records on each book just those that it read the line without, and
+  answers don't change that record. They're all remarks that were asked for and found on that line.
+- A line on which none of the remarks is found is read, with its answers, by the same steps that read it
+  with nothing to ignore.
 - If a mistake is found in the bibliography, no report is printed and the exit code is 1. A run that
   reads the bibliography and exits with 0 has printed the whole report, on all of the shelf list.
 
@@ -206,6 +236,8 @@ The proofs are about runs that finish, and don't rule out a crash or an endless 
 - Reading answers, finding the book that each is about, which of them count, and the wording of their
   rows. So is that `has:` does give her a work, and only perhaps if her own line calls it abridged or a
   part. Drawn collectors give true answers, and the report is compared with their real books.
+- Reading `--ignore`, finding its remarks on a line, striking them out, which of them stay, and the
+  wording of their row. Drawn lines with remarks put in have to give the report that they give without.
 - The rest of TO CHECK: what's at stake, the order, the limit, the most even work and the wording. It's
   compared with a plain reading of the other sections, and each "look for" is answered both ways.
 - That a novel is only under MIGHT OWN if her volumes really could add up to it, which is compared

@@ -2146,3 +2146,16 @@ test "a remark can't send escapes to the terminal" with scenarios {
       .contains("ignored: a\u{fffd}\u{fffd}b\n")
   })
 }
+
+test "README.md's line is read without its remarks" with scenarios {
+  with_tool(() => {
+    line = "Winter Tales. New York: Ace, 1960 (tatty)"
+    expect run_command("books - --ignore 'tatty, spine cracked, New York'", input: line).stdout
+      .contains("""
+        SHELF
+          1: {line}
+              is Winter Tales | 1960 | Ace
+              ignored: tatty, New York
+        """)
+  })
+}
