@@ -112,6 +112,8 @@ fn filled_up(
 
     spec before = search
     search.buy(book.value)
+
+    // Buying each chosen book brings the search up to date with it.
     proof buying_keeps_track(before, search, stock, held, gaps, chosen[..at], book)
   }
 
