@@ -173,46 +173,53 @@ its titles. Otherwise it says "find out its edition".
 
 ### Proved
 
-These are proved of the lines that the report prints, given the editions that each book could be,
-what each edition contains, and the ways in which each work has been split. That's after her answers,
-so a book in doubt is without the works that it lacks, and a `has:` that gives her a work counts as a
-book of just that work:
+Reading the two files is only tested, and the proofs start from what was read. So if a line is taken
+for the wrong edition or volume, a work can still be listed wrongly. Check the readings under SHELF
+before buying. [REVIEWS.md](REVIEWS.md) lists some lines that have been misread.
 
-- A work under OWNED is all there, whichever of those editions the books turn out to be. A work is
-  listed there if one book is sure to have it whole, or if each part of one split has such a book.
+A book is *sure* if SHELF says "is" or "could be". Here her books are those that SHELF shows, after her
+answers: a book in doubt is without the works that it `lacks:`, and a `has:` that gives her a work counts
+as a book of just that work.
+
+These are proved of the report:
+
+- A work under OWNED is all there, whichever of the editions shown her books turn out to be. A work is
+  listed there if one book is sure to have it whole, or if each part of one split is sure to be in some
+  book.
 - A work is only complete if it's there whole, or in every part of one split. No number of
   abridgments and copies of a single part makes it so.
-- No choice of those editions gives her a work under LACKING, whole or in volumes that add up.
+- No choice of the editions shown gives her a work under LACKING, whole or in volumes that add up.
 - A work is only under MIGHT OWN if one of those editions has it whole, or has a part of it. Every
-  work is under one of the three titles.
-- Each book that's chosen for her is listed under SUGGESTED, and is in stock. Leaving out any one of
-  them would leave open a gap that they fill together. The gaps are just the works under LACKING,
-  and the books are added to what she certainly has.
+  work is under OWNED, MIGHT OWN or LACKING.
+- Each book that's chosen for her is listed under SUGGESTED, and is in stock. Together with what she
+  certainly has, those books fill some gaps, which are works under LACKING. Leaving out any one book
+  would leave one of those gaps open.
 - The suggestions keep to their limit. While there's room for another, no one book in stock would
   fill another gap. While there's room for all of a novel's volumes, it's only left a gap if she'd
   lack a volume that isn't in stock.
-- Each line that's found on the shelf list is quoted under SHELF with its number, and then has
-  "not recognized", the title of each edition that it could be, or the row for its answer. If it's
-  recorded as read without some remarks, the row that lists them comes next.
-
-These are proved too:
-
-- An omnibus has all that's in the editions that it includes, at any depth, and nothing from any
-  other. This starts from the editions that its `includes` lines were found to name.
-- An edition that's found to have a line's title, and to fit all of its clues exactly, is never
-  ruled out by another. A book isn't sure if one of its editions lacks the title or has a misfit.
-- The step that rules out editions keeps each one that a book's answers are true of, and doesn't then
-  put the book in doubt. If the book is still sure, it was before, and each edition that's left agrees
-  with every answer. A book in doubt loses just the works that it's said to lack.
-- A work that's chosen to look for is in one of a sure book's editions and not in another. Given to that
-  step, either answer rules out an edition and leaves the book sure.
+- Each line that's found on the shelf list is quoted under SHELF with its number. Below it is "not
+  recognized", the title of each edition that it could be, or the row for its answer.
 - A `has:` never by itself makes a work certain if some edition has it abridged or in parts.
-- The step that ignores remarks records on each book just those that it read the line without, and
-  answers don't change that record. They're all remarks that were asked for and found on that line.
-- A line on which none of the remarks is found is read, with its answers, by the same steps that read it
-  with nothing to ignore.
 - If a mistake is found in the bibliography, no report is printed and the exit code is 1. A run that
   reads the bibliography and exits with 0 has printed the whole report, on all of the shelf list.
+
+These are each proved of one step. That the step is given the right input, and that its result reaches
+the report, is only tested:
+
+- An omnibus has all that's in the editions that it includes, at any depth, and nothing from any
+  other.
+- An edition that has a line's title, and fits the rest of the line exactly, is never ruled out by
+  another edition. A book isn't sure if the line gives only part of the title of one of its editions, or
+  has something that doesn't fit one.
+- True answers never rule out the edition that she has, or put her book in doubt. Answers never make a
+  book in doubt sure, and each edition that's left for a sure book agrees with all of them. A book in
+  doubt loses just the works that it's said to lack.
+- A work to "look for" is in one of a sure book's editions and not in another. Either answer about it
+  rules out an edition, and leaves the book sure.
+- Only remarks that were asked for and found on a line are ignored there. Those that it's read without
+  are recorded, and a line with such a record has an `ignored:` row. That the row names each of them is
+  only tested.
+- A line on which none of the remarks is found is read, with its answers, as it is without `--ignore`.
 
 The proofs are about runs that finish, and don't rule out a crash or an endless loop.
 
