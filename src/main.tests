@@ -2159,3 +2159,105 @@ test "README.md's line is read without its remarks" with scenarios {
         """)
   })
 }
+
+const from_victor_gollancz = """
+  author: Ada Marsh
+  work: The Hollow Year
+  work: Harbour Lights
+  work: Frost Fair
+  edition: The Hollow Year | 1969 | Victor Gollancz
+    contains: The Hollow Year
+  edition: The Hollow Year | 1972 | Digit
+    contains: The Hollow Year [abridged]
+  edition: Harbour Lights | 1977 | Victor Gollancz
+    contains: Harbour Lights
+  edition: Frost Fair | 1966 | New English Library
+    contains: Frost Fair
+  """
+
+test "VG is no publisher, though NEL is" with scenarios {
+  expect_report(
+    from_victor_gollancz,
+    """
+      Hollow Year pbk, VG
+      Harbour Lights, Gollancz
+      Frost Fair, NEL
+      """,
+    """
+      Of 3 works by Ada Marsh: 2 owned, 1 might be owned, 0 lacking.
+
+      SHELF
+        1: Hollow Year pbk, VG
+            in doubt, perhaps The Hollow Year | 1969 | Victor Gollancz (doesn't fit: vg)
+            in doubt, perhaps The Hollow Year | 1972 | Digit (doesn't fit: vg)
+        2: Harbour Lights, Gollancz
+            is Harbour Lights | 1977 | Victor Gollancz
+        3: Frost Fair, NEL
+            is Frost Fair | 1966 | New English Library
+
+      OWNED
+        Harbour Lights: whole on line 2
+        Frost Fair: whole on line 3
+
+      MIGHT OWN
+        The Hollow Year: perhaps whole on line 1; perhaps abridged on line 1
+
+      LACKING
+        (none)
+
+      SUGGESTED
+        (none)
+      """,
+  )
+}
+
+const from_new_english_library = """
+  author: Ada Marsh
+  work: The Hollow Year
+  work: Harbour Lights
+  work: Frost Fair
+  edition: The Hollow Year | 1969 | New English Library
+    contains: The Hollow Year
+  edition: The Hollow Year | 1972 | Digit
+    contains: The Hollow Year [abridged]
+  edition: Harbour Lights | 1977 | New English Library
+    contains: Harbour Lights
+  edition: Frost Fair | 1966 | New English Library
+    contains: Frost Fair
+  """
+
+test "a new edition isn't from New English Library" with scenarios {
+  expect_report(
+    from_new_english_library,
+    """
+      Hollow Year, new edition
+      Harbour Lights, New English
+      Frost Fair (New English Library)
+      """,
+    """
+      Of 3 works by Ada Marsh: 2 owned, 1 might be owned, 0 lacking.
+
+      SHELF
+        1: Hollow Year, new edition
+            in doubt, perhaps The Hollow Year | 1969 | New English Library (doesn't fit: new)
+            in doubt, perhaps The Hollow Year | 1972 | Digit (doesn't fit: new)
+        2: Harbour Lights, New English
+            is Harbour Lights | 1977 | New English Library
+        3: Frost Fair (New English Library)
+            is Frost Fair | 1966 | New English Library
+
+      OWNED
+        Harbour Lights: whole on line 2
+        Frost Fair: whole on line 3
+
+      MIGHT OWN
+        The Hollow Year: perhaps whole on line 1; perhaps abridged on line 1
+
+      LACKING
+        (none)
+
+      SUGGESTED
+        (none)
+      """,
+  )
+}
