@@ -1397,3 +1397,72 @@ test "a title's final numeral isn't taken for its publisher's initial" {
   expect identified("HENRY V (GOLANCZ)\nHenry V, V. Gollancz\nHenry, Gollancz", listing)
     == "1972; 1972; 1972?"
 }
+
+// A whole novel from this publisher, and an abridgment of it from another.
+fn whole_from(publisher: Str) -> Catalog {
+  bibliography.parse("""
+    author: Ada Marsh
+    work: The Hollow Year
+    edition: The Hollow Year | 1969 | {publisher}
+    contains: The Hollow Year
+    edition: The Hollow Year | 1972 | Digit
+    contains: The Hollow Year [abridged]
+    """)
+}
+
+const publishers: List<Text> = [
+  "Victor Gollancz",
+  "V. Gollancz",
+  "Faber & Faber",
+  "Nelson Foster",
+  "W. H. Allen",
+  "New English Library",
+  "New Directions",
+  "The New Press",
+  "Brave New Books",
+  "Ace (new impression)",
+]
+
+test "a remark says the same of a book whoever published it" {
+  publisher = publishers[each(0..publishers.size)]
+  (named, other) = (whole_from(publisher), whole_from("Zzyzx"))
+  var notes: List<Text> = ["new", "new edition", "as new", "new, signed", "v. good", "V.G.", "w dj"]
+  for first in "fnvw".chars {
+    for second in "abcdefghijklmnopqrstuvwxyz".chars { notes.push("{first}{second}") }
+  }
+
+  for note in notes {
+    for line in ["Hollow Year pbk, {note}", "({note}) Hollow Year"] {
+      expect (publisher, line, doubts(line, named)) == (publisher, line, doubts(line, other))
+    }
+  }
+}
+
+test "a publisher is given by its name, a word of it, or three initials" {
+  (publisher, forms) = each(
+    ("Victor Gollancz", "Victor|Gollancz"),
+    ("V. Gollancz", "Gollancz|Gollancz, V.|V. Golancz"),
+    ("W. H. Allen", "Allen|WHA|H. Allen"),
+    ("New English Library", "NEL|English|New English|New Englsh"),
+    ("The New Press", "New Press"),
+    ("Brave New Books", "Brave|BNB|New Books"),
+    ("H&S", "H & S"),
+  )
+
+  for form in forms.split('|').list() + [publisher] {
+    expect (form, novel_status("Hollow Year, {form}", whole_from(publisher))) == (form, :owned)
+  }
+}
+
+test "a title or an author may have the word New too" {
+  listing = listing_of(["Tales Old and New: Ghosts | 1970 | New English Library"])
+  expect identified("Tales Old and New\nGhosts, new", listing) == "1970; 1970"
+  expect identified("Tales, New", one_book("Ada New", "Tales").replace("Pan", "New Press"))
+    == "1990"
+}
+
+test "the author's name gives no book with a scrap of its publisher" {
+  (publisher, scrap) = each(("New English Library", "new"), ("Victor Gollancz", "VG"))
+  listing = listing_of(["Ada Marsh: Early Novels | 1972 | {publisher}"])
+  expect identified("Ada Marsh, {scrap}\nAda Marsh, {scrap}?", listing) == "?; ?"
+}
