@@ -75,6 +75,8 @@
   Marsh: Early Novels". A word like "Books" isn't the publisher, and an undated edition has no year
   for this.
 - A story's title that's just the author's name counts as the name when it's a subtitle too.
+- One or two initials that are in a publisher's name, like the V of "V. Gollancz", only fit if the line
+  has another word of it, so "v. good" is a remark. A "New" that ends the name never fits.
 - If the year points to one edition and the publisher to another, the line is in doubt between both.
 - Giving only a few words of a title puts a line in doubt, and so does "2 vols" without saying which.
 - A guess may have only a few words of a title, as in "Winter (Ace?)". A remark, or a publisher that

@@ -75,6 +75,9 @@ Novels", or all of the title:
 - On any other line, the name says nothing for that book. `Ada Marsh` and `Ada Marsh, Low Tide` aren't
   recognized, and `Ada Marsh novels` is in doubt, just as `novels` is.
 
+A publisher may be given by any word of its name, or by three or more initials, as in `NEL`. But `VG`
+is a remark, and "New" only fits with the name's next word, as in `New English`.
+
 A year may be all four digits or the last two, as in `2007`, `'07` or `07`. A lone `7` is no year.
 
 A line may list several volumes, as in `vol. 1-3`, `part 1, 2` or `vols I & II`, and each of them

@@ -21,8 +21,11 @@ fn Byline.new(edition: Edition, main: [Text], titles: [List<Text>], names: [List
   is_volume = is_name(title_words, names) and title.any(clue => clue is :volume(_))
 
   // "Ada Marsh books" doesn't give the publisher "Pan Books".
-  telling = publisher_words(edition)
-    .filter(word => not is_filler(word) and not names.any(name => name.has(word)))
+  weak = weak_words(edition.publisher)
+  telling = publisher_words(edition).filter(word => {
+    not is_filler(word) and not weak.has(word) and not names.any(name => name.has(word))
+  })
+
   Byline {
     titles: run_together(titles),
     full_titles,

@@ -5,7 +5,7 @@ import ./clues { Clue, Volume, is_filler }
 import ./tokens { Token }
 import ./typos
 
-part bylines, guesses, numbering, ranges, sequels
+part bylines, guesses, numbering, publishers, ranges, sequels
 
 // What a collector might type for an edition. Titles have their words run together, so that
 // "Night Fall" is "Nightfall".
@@ -17,6 +17,7 @@ pub type Profile {
   imprint: List<Char>,          // the first two words of the publisher
   title_words: List<Text>,
   other_words: List<Text>,  // from the publisher, the author and the year
+  weak_words: List<Text>,   // those of the publisher's that don't give it by themselves
   padded: List<Text>,       // numbers like 07 in the title or the publisher
   volumes: List<Int>,
   labeled: List<Volume>,  // those that the title calls a volume, a part or the like
@@ -69,6 +70,7 @@ fn Profile.new(edition: Frozen<Edition>, catalog: Catalog) -> Profile {
     imprint: clues.words(edition.publisher).first_items(2).join("").char_list(),
     title_words,
     other_words: other_words(edition.value, catalog.author) + names.map(name => name.join("")),
+    weak_words: weak_words(edition.publisher),
     padded: (title + clues.read(edition.publisher)).filter_map(clue => copy try clue.padded()),
     volumes: if is_numbered { volumes } else { part_numbers },
     labeled,
@@ -157,12 +159,6 @@ fn run_together(titles: [List<Text>]) -> List<List<Char>> {
 fn other_words(edition: Edition, author_name: Str) -> List<Text> {
   author_words = clues.words(author_name)
   publisher_words(edition) + year_words(edition) + author_words + initials(author_words)
-}
-
-fn publisher_words(edition: Edition) -> List<Text> {
-  var words = clues.words(edition.publisher)
-  if words.size > 1 { words.push(initials(words).join("")) }  // as in "NEL"
-  words
 }
 
 fn year_words(edition: Edition) -> List<Text> {
@@ -367,6 +363,7 @@ fn Profile.fit(self, typed: Typed, at: Size) -> Fit {
   if @could_be_missing_year(clue) { return :exact }
 
   is_right = match clue {
+    :word(_) if @is_stray_word(typed, at) => false
     :word(word) | :year_or_count(word) => return @word_fit(@word_in(clue) else word)
     :name(word) => return if @word_fit(word) is :misspelled { :misspelled } else { :exact }
     :price(_) | :bracketed(_) => clues.read(@edition.title).has(clue)
