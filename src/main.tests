@@ -2261,3 +2261,80 @@ test "a new edition isn't from New English Library" with scenarios {
       """,
   )
 }
+
+const two_sets = """
+  author: Ada Marsh
+  work: The Salt Road
+  work: Long Tide
+  edition: The Salt Road, Volumes 1-2 | 1961 | Gollancz
+    contains: The Salt Road
+  edition: Long Tide | 1980 | Pan
+    contains: Long Tide [part 1 of 2]
+    contains: Long Tide [part 2 of 2]
+  """
+
+test "one volume of a set is in doubt" with scenarios {
+  expect_report(
+    two_sets,
+    """
+      Salt Road vol 1 only
+      Long Tide vol 2, Pan
+      """,
+    """
+      Of 2 works by Ada Marsh: 0 owned, 2 might be owned, 0 lacking.
+
+      SHELF
+        1: Salt Road vol 1 only
+            in doubt, perhaps The Salt Road, Volumes 1-2 | 1961 | Gollancz (doesn't fit: volume 1)
+        2: Long Tide vol 2, Pan
+            in doubt, perhaps Long Tide | 1980 | Pan (doesn't fit: volume 2)
+
+      OWNED
+        (none)
+
+      MIGHT OWN
+        The Salt Road: perhaps whole on line 1
+        Long Tide: perhaps part 1 of 2 on line 2; perhaps part 2 of 2 on line 2
+
+      LACKING
+        (none)
+
+      SUGGESTED
+        (none)
+      """,
+  )
+}
+
+test "a set is sure if the line gives all of its volumes, or none" with scenarios {
+  expect_report(
+    two_sets,
+    """
+      Salt Road vols 1-2, Gollancz
+      Long Tide, Pan
+      """,
+    """
+      Of 2 works by Ada Marsh: 2 owned, 0 might be owned, 0 lacking.
+
+      SHELF
+        1: Salt Road vols 1-2, Gollancz [volume 1]
+            is The Salt Road, Volumes 1-2 | 1961 | Gollancz
+        1: Salt Road vols 1-2, Gollancz [volume 2]
+            is The Salt Road, Volumes 1-2 | 1961 | Gollancz
+        2: Long Tide, Pan
+            is Long Tide | 1980 | Pan
+
+      OWNED
+        The Salt Road: whole on line 1
+        Long Tide: part 1 of 2 on line 2; part 2 of 2 on line 2
+
+      MIGHT OWN
+        (none)
+
+      LACKING
+        (none)
+
+      SUGGESTED
+        (none)
+      """,
+  )
+}
