@@ -1466,3 +1466,104 @@ test "the author's name gives no book with a scrap of its publisher" {
   listing = listing_of(["Ada Marsh: Early Novels | 1972 | {publisher}"])
   expect identified("Ada Marsh, {scrap}\nAda Marsh, {scrap}?", listing) == "?; ?"
 }
+
+// Ways in which a bibliography may have three volumes as one edition, and the title that she types.
+table Boxed | printed: Str                     | typed: Str         | first: Int | is_cut: Bool {
+  ranged    | "Salt Road, Volumes 1-3"         | "Salt Road"        | 1          | false
+  listed    | "Salt Road (Books II, III & IV)" | "Salt Road"        | 2          | true
+  bare      | "Salt Road I-III"                | "Salt Raod"        | 1          | false
+  bare_late | "Salt Road II-IV"                | "Salt Road"        | 2          | true
+  plain     | "Salt Road"                      | "Salt Road"        | 1          | true
+  subtitled | "Works: Two Sisters"             | "Two Sisters"      | 1          | true
+  numbered  | "The Power of One"               | "The Power of One" | 1          | true
+  leading   | "Three Roads"                    | "3 Roads"          | 1          | true
+}
+
+fn Boxed.listing(self) -> Text {
+  contents = if @is_cut {
+    [0, 1, 2].map(at => "contains: {@typed} [part {@first + at} of {@first + 2}]").join("\n")
+  } else {
+    "contains: {@typed}"
+  }
+
+  "work: {@typed}\nedition: {@printed} | 2002 | Two Continents\n{contents}\n"
+}
+
+// Whether the list surely gives her anything.
+fn gives_any(file: Str, catalog: Catalog, list: Str = "tatty") -> Bool {
+  unwanted = remarks.parse(list) else panic("a remark has no word")
+  identify(file, catalog, unwanted).any(entry => entry.book().is_sure)
+}
+
+test "some of a set's volumes never count as all of it, however they're given" {
+  set_time_limit(120s)
+  boxed = each(Boxed.all)
+  catalog = bibliography.parse(boxed.listing())
+  var phrases = List<Text>()
+  for a in boxed.first..boxed.first + 3 {
+    for form in ["vol @", "part @ only", "Book @", "@", "@ only"] {
+      phrases.extend(ways_to_write(a).map(way => form.replace("@", way)))
+    }
+
+    for b in a + 1..boxed.first + 3 {
+      phrases.extend(["vols {a} & {b}", "vol {b}, {a}", "{a} & {b}", "vol {a}, part {b}"])
+    }
+  }
+
+  for phrase in phrases {
+    // This spells the title, since a clue keeps no punctuation.
+    if boxed is :bare_late and phrase == "2 & 4" { continue }
+    for form in ["@ #", "@, Two Continents, #", "@ # '02"] {
+      line = form.replace("@", boxed.typed).replace("#", phrase)
+      expect (line, gives_any(line, catalog)) == (line, false)
+    }
+
+    // Neither an answer nor --ignore makes the novel whole.
+    line = "{boxed.typed} {phrase}"
+    expect (line, gives_any("{line}\nhas: {boxed.typed}", catalog)) == (line, false)
+    expect (line, gives_any(line, catalog, "{phrase}, tatty")) == (line, false)
+  }
+}
+
+test "a set is sure with all of its volumes or none, whatever other numbers its name has" {
+  boxed = each(Boxed.all)
+  catalog = bibliography.parse(boxed.listing())
+  var books: List<Text> = [boxed.printed, boxed.typed]
+  if boxed is not :bare_late {
+    books.push("{boxed.typed} vols {boxed.first}-{boxed.first + 2}")
+  }
+
+  for book in books {
+    for ending in ["", ", Two Continents", " 2 Continants", " 02", " (2002)"] {
+      line = book + ending
+      expect (line, identify(line, catalog).all(entry => entry.is_sure())) == (line, true)
+    }
+  }
+}
+
+test "a volume that could be a set's is in doubt, unless a year or a publisher rules the set out" {
+  listing =
+    editions + "\nedition: The Salt Road, Volumes 1-2 | 1965 | Faber\ncontains: The Salt Road"
+  catalog = bibliography.parse(listing)
+  expect doubts("Salt Road vol 1", catalog) == [(some(1962), []), (some(1965), ["volume 1"])]
+  expect doubts("Salt Road II, Faber", catalog) == [(some(1965), ["2"])]
+  expect identified("Salt Road vol 1, {each("Pan", "1962")}", listing) == "1962"
+  expect identified("Salt Road vols 1-2", listing) == "1962 1965; 1963 1965"
+}
+
+test "a volume that's numbered as one book is no set, though it has several parts" {
+  title = each("Road, Volume 2", "Road II", "Road (II)", "Road, Volume 2, Part 1")
+  contents = "contains: Road [part 1 of 4]\ncontains: Road [part 2 of 4]"
+  expect identified("Road vol 2", "work: Road\nedition: {title} | 1970 | Pan\n{contents}") == "1970"
+}
+
+test "a set of parts may have one volume's number" {
+  listing = listing_of(["Letters, Volume 1, Parts 1-2 | 1970 | Pan"])
+  expect identified("Letters vol 1\nLetters vol 1, part 1\nLetters vol 1, parts 1-2", listing)
+    == "1970; 1970?; 1970; 1970"
+}
+
+test "a shelf mark or a count of pages is no volume of a set, once it's ignored" {
+  remark = each("shelf no 1", "box 2", "2 pages torn")
+  expect gives_any("Salt Road, {remark}", bibliography.parse(Boxed.plain.listing()), remark)
+}
