@@ -4,10 +4,11 @@
 - **May `--ignore` overrule rules 2, 9, 10 and 15?** We say no. A remark stays on a line, and isn't
   shown as ignored, in these cases:
   - The line would no longer say "abridged", and could be an edition with nothing abridged.
-  - It would no longer give a volume or a part, and could be a book of one whole work. A number after
-    "no" or "#" doesn't count here, since it may be a shelf mark, and nor does one that starts a remark
+  - It would no longer give a volume or a part, and could be a set or a book of one whole work. A
+    number after "no" or "#" doesn't count here, since it may be a shelf mark, and nor does one that starts a remark
     like "2 pages torn". But "first half foxed" stays, as "first half" does.
-  - The remark is only a number or a volume, and is one of several that the line lists.
+  - The remark is only a number or a volume, and is one of several that the line lists, or gives one
+    volume of a set.
   - A count or a price would be left as a bare number, as "copies" would leave "vol 1, 2 copies", and
     the line could be a part of a novel.
   - The line is only the author's name, and what's left of it would be taken for a title.
@@ -39,6 +40,7 @@
 15. An answer never makes a known abridgment or part count as the whole work.
 16. Every remark that's ignored is shown under its line.
 17. A line with none of the bookseller's remarks on it is read just as it is without `--ignore`.
+18. Some of a set's volumes never count as all of it.
 
 ## Other rules
 - Volumes that complete a novel may be suggested together, though none adds it alone. They're marked
@@ -92,6 +94,10 @@
   title has that volume, or if they're below 50 and stand where a volume's would, as in "vols 1-12".
 - A shelf line has to give a book's title. The title of a story inside it isn't recognized.
 - A title with no word but "the", "a" or a volume number can only be given with `=`.
+- A set's volumes have to be on one line, under one word. So "vol 1, part 2" is in doubt for a set of
+  two, and so are "vol 1" and "vol 2" on lines of their own.
+- A bare number gives a set's volume, as in "Salt Road II", unless it's in the set's title or publisher,
+  or is its year. So "Salt Road 02" is all of a set from 2002. "Long Tide II-IV" is a set's title too.
 - A divided novel is only owned if each part of one split is certain. If the books would complete it
   by one split or another, depending on their editions, she might own it.
 - "Condensed" or "Abridged" is part of a title that starts with it, if nothing in the book is
@@ -157,7 +163,7 @@
   "perhaps whole on lines 1, 2", and the work is still at stake on line 1.
 - If "abridged" or "condensed" is on a line that isn't recognized, or doesn't fit one of its editions,
   every `has:` below it is only "perhaps whole". A volume's number that doesn't fit only does that for
-  a book of that one work, and the bare number in "Harbour Lights II" doesn't.
+  a book of that one work, and the bare number in "Harbour Lights II" doesn't, unless it's a set's.
 - An answer's own line is never under TO CHECK.
 - "look for" leaves out a title that differs from an earlier one only in case, accents or spacing.
 - An abridgment or a part is "known" even if only her line says so. Under "Harbour Lights (abridged)" or

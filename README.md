@@ -86,6 +86,11 @@ counts. A year, a count of copies or a price is no volume, so `vol 1, '71`, `vol
 three. `Volume 1, Part 2` is one book. Straight after a title, a rising range like `Long Tide II-IV`
 needs no "vols", so long as that title has every volume in it.
 
+A *set* is an edition whose title lists several volumes, like "The Salt Road, Volumes 1-2", or one with
+no volume number in its title that has several parts of one novel. A line that gives some of a set's
+volumes but not all, and could be that set, is in doubt. So `Salt Road vol 1` doesn't give her the
+novel. If she has a separate Volume One, its year or its publisher rules the set out.
+
 A single digit alone in brackets, as in `Salt Road (2)`, is never a volume, and nor is a number before
 "/-". Each puts the line in doubt as `£2` does, unless the edition's own title is written that way.
 `(vol 2)`, `(II)` and `Salt Road 2` are volumes.

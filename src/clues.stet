@@ -19,6 +19,12 @@ pub fn volumes_in(found: [Clue]) -> List<Volume> {
   found.filter_map(clue => if clue is :volume(volume) { volume } else { none })
 }
 
+// The volumes that are each a book, if there are several. "Volume 1, Part 2" is one book, and
+// "Volume 1, Parts 1-2" is two.
+pub fn listed_volumes(volumes: [Volume]) -> List<Volume> {
+  volumes.filter(volume => volumes.count(other => other.level == volume.level) > 1)
+}
+
 // A word is in lower case with no accents, and a small number is a word in digits. A short year, a
 // count of copies, a price or a part of the author's name is a word too, except that it can never
 // be a volume's number. A number like 07 keeps its zero here, but is spelled without it.

@@ -75,7 +75,10 @@ fn Profile.has_guess_word_at(self, typed: Typed, at: Size) -> Bool {
 
 // Whether the line is a guess, and has its only volume number at `at` with a question mark after.
 fn Typed.asks_number_at(self, at: Size) -> Bool {
-  if @guess is none or @is_from_list or @clues.get(at + 1) is not some(:question) { return false }
+  if @guess is none or not @listed.is_empty() or @clues.get(at + 1) is not some(:question) {
+    return false
+  }
+
   volumes = clues.volumes_in(@clues).size
   if @clues[at] is :volume(_) {
     volumes == 1

@@ -9,8 +9,11 @@ fn ignorable_on(line: Line, as_typed: [Entry], unwanted: [Remark]) -> List<Remar
   if without_list_number(line.text).starts_with("=") { return [] }
   shown = editions_of(as_typed)
   listed = clues.volumes_in(as_typed.filter_map(entry => entry.volume)).map(volume => volume.number)
+  too_few = as_typed.flat_map(book => book.candidates.flat_map(candidate => candidate.too_few))
   remarks_on(line, unwanted).filter(remark => {
-    not shown.any(edition => remark.is_in_name_of(edition.value)) and not is_one_of(listed, remark)
+    not shown.any(edition => remark.is_in_name_of(edition.value))
+      and not is_one_of(listed, remark)
+      and not is_volume_of_set(too_few, remark)
   })
 }
 
@@ -31,6 +34,12 @@ fn is_one_of(listed: [Int], remark: Remark) -> Bool {
   })
 
   not numbers.has(none) and listed.any(number => numbers.has(number))
+}
+
+// Whether the remark is no more than a bare number that gives one volume of a set, as "II only" is.
+fn is_volume_of_set(too_few: [Clue], remark: Remark) -> Bool {
+  words = clues.words(remark.name).filter(word => not clues.is_filler(word))
+  not words.is_empty() and words.all(word => too_few.has(:word(word)))
 }
 
 // Puts remarks back, one at a time, for as long as the line would claim too much without them.
@@ -57,7 +66,7 @@ fn identify_without(
     invariant every remark in ignored { ignorable.has(remark) }
 
     books = identify_loosely(line, text_without(line, ignored), editions, name)
-    needed = first_needed(line, ignored, editions_of(books), name)
+    needed = first_needed(line, ignored, editions_of(books), editions, name)
       else return books.map(book => Entry { ..book, ignored })
     _ = ignored.remove(needed)
   }
@@ -71,10 +80,16 @@ fn text_without(line: Line, ignored: [Remark]) -> Text {
 }
 
 // If the line can't safely be `shown` without all of these, the first that it can't do without.
-fn first_needed(line: Line, ignored: [Remark], shown: [Frozen<Edition>], name: Name) -> Size? {
-  if not overstates(line, ignored, shown, name) { return none }
+fn first_needed(
+  line: Line,
+  ignored: [Remark],
+  shown: [Frozen<Edition>],
+  editions: [Profile],
+  name: Name,
+) -> Size? {
+  if not overstates(line, ignored, shown, editions, name) { return none }
   for at in 0..ignored.size {
-    if overstates(line, ignored[..=at], shown, name) { return at }
+    if overstates(line, ignored[..=at], shown, editions, name) { return at }
   }
 
   none
@@ -82,13 +97,23 @@ fn first_needed(line: Line, ignored: [Remark], shown: [Frozen<Edition>], name: N
 
 // Whether the line, without these remarks, has lost what kept it from giving her too much of these
 // editions. The rules on abridgments, parts, counts and headings hold whatever is to be ignored.
-fn overstates(line: Line, ignored: [Remark], shown: [Frozen<Edition>], name: Name) -> Bool {
+fn overstates(
+  line: Line,
+  ignored: [Remark],
+  shown: [Frozen<Edition>],
+  editions: [Profile],
+  name: Name,
+) -> Bool {
   (text, rest) = (without_list_number(line.text), text_without(line, ignored))
   hides_abridgment = clues.read(text).has(:abridged) and not clues.read(rest).has(:abridged)
   volumes = likely_volumes(text)
   hides_part = likely_volumes(rest).is_empty() and volumes.any(volume => {
     volume.level is not :issue and not ignored.any(remark => is_count_of(remark, volume.number))
   })
+
+  if hides_part and editions.any(profile => profile.is_set() and shown.has(profile.edition)) {
+    return true
+  }
 
   bared = clues.bare_numbers(rest)
     .difference(clues.bare_numbers(text))

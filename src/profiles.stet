@@ -5,7 +5,7 @@ import ./clues { Clue, Volume, is_filler }
 import ./tokens { Token }
 import ./typos
 
-part bylines, guesses, numbering, publishers, ranges, sequels
+part bylines, guesses, numbering, publishers, ranges, sequels, sets
 
 // What a collector might type for an edition. Titles have their words run together, so that
 // "Night Fall" is "Nightfall".
@@ -23,6 +23,8 @@ pub type Profile {
   labeled: List<Volume>,  // those that the title calls a volume, a part or the like
   numbered_title: NumberedTitle?,
   needed_numbers: List<FinalNumber>,  // those that can't be left off
+  numbered_names: List<List<Char>>,
+  set: List<Int>,  // the volumes that it's made up of, if there are several
   totals: List<Int>,
   is_abridged: Bool,
   starts_with_remark: Bool,  // as "Condensed Novels" does, though nothing in it is abridged
@@ -76,6 +78,8 @@ fn Profile.new(edition: Frozen<Edition>, catalog: Catalog) -> Profile {
     labeled,
     numbered_title: none,
     needed_numbers: [],
+    numbered_names: [],
+    set: [],
     totals,
     is_abridged,
     starts_with_remark: title.first() is some(:abridged) and not is_abridged,
@@ -89,6 +93,9 @@ fn Profile.new(edition: Frozen<Edition>, catalog: Catalog) -> Profile {
   profile.titles = run_together(titles.filter(words => not is_byline(words, main.words, names)))
   profile.subtitles = run_together(subtitles.filter(words => not is_name(words, names)))
   profile.needed_numbers = profile.final_numbers(segments, work_titles, catalog)
+  profile.set = profile.set_in(main.words)
+  for number in profile.set { profile.volumes.push_unique(number) }  // all of "II-IV"
+  profile.numbered_names = profile.numbered_names_in(titles, segments)
   bylines = (titles + subtitles).filter(words => is_byline(words, main.words, names))
   if not bylines.is_empty() {
     profile.byline = Byline(edition.value, main.words, bylines, names)
@@ -171,10 +178,10 @@ fn initials(words: [Text]) -> List<Text> { words.map(word => "{word.char_list()[
 // A shelf line, prepared for comparing with many editions.
 pub type Typed {
   pub readonly clues: List<Clue>,
-  letters: List<Char>,  // all of the words, run together
-  starts: List<Size>,   // where each clue starts in `letters`, and then their end
-  guess: Guess?,        // there if the line is being read as one
-  is_from_list: Bool = false,
+  letters: List<Char>,      // all of the words, run together
+  starts: List<Size>,       // where each clue starts in `letters`, and then their end
+  guess: Guess?,            // there if the line is being read as one
+  listed: List<Clue> = [],  // all of the line's volumes, if `clues` are about one of several
 }
 
 pub fn Typed.new(take clues: List<Clue>, take guess: Guess? = none) -> Typed {
@@ -195,7 +202,7 @@ pub fn Typed.with_clues(self, take clues: List<Clue>) -> Typed { Typed(clues, @g
 // What the line says of one of the volumes that it lists.
 pub fn Typed.for_volume(self, volume: Clue, listed: [Clue]) -> Typed {
   own = @clues.filter(clue => clue == volume or not listed.has(clue))
-  Typed { ..@with_clues(own), is_from_list: true }
+  Typed { ..@with_clues(own), listed }
 }
 
 // The clues from `start` up to `end`, which spell a title.
@@ -251,8 +258,14 @@ fn Profile.has_other_ordinal(self, clue: Clue) -> Bool {
   not own.is_empty() and not own.has(typed)
 }
 
-// How an edition accounts for one clue, from worst to best.
-pub type Fit = misfit | misspelled | exact
+// How an edition accounts for one clue, and how good that is. A volume is `too_few` if it's one of
+// a set's, and the line doesn't give the rest. That's a doubt, but it doesn't rule the set out.
+pub table Fit | rank: Int {
+  misfit      | 0
+  misspelled  | 1
+  too_few     | 2
+  exact       | 2
+}
 
 // `has_title` is false if the line only has some of the title's words. `guessed` has the positions
 // in `fits` that rule no other edition out.
@@ -270,17 +283,18 @@ pub fn Profile.compare(self, typed: Typed) -> Match? {
     for run in [subtitle, byline] {
       if run is none { continue }
       for at, fit in @fits(typed, run) {
-        if Int(fit) > Int(fits[at]) { fits[at] = fit }
+        if fit.rank > fits[at].rank { fits[at] = fit }
       }
     }
 
+    fits = @with_set_checked(typed, fits)
     return Match { has_title: true, fits, guessed: @guessed_details(typed) }
   }
 
   name = @name_with_imprint(typed)
   if name is none and not @is_hinted_at(typed) { return none }
 
-  fits = @fits(typed, name)
+  fits = @with_set_checked(typed, @fits(typed, name))
   if typed.is_at_odds(fits) { return none }
   Match { has_title: false, fits, guessed: @guessed_details(typed) }
 }

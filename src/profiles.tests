@@ -10,7 +10,7 @@ fn compared(line: Str, heading: Str, extent: Str = "") -> Text {
   signs = found.fits.map(fit => match fit {
     :exact => "+"
     :misspelled => "~"
-    :misfit => "-"
+    :misfit | :too_few => "-"
   })
 
   "{signs.join("")}{if found.has_title { "" } else { " untitled" }}"

@@ -19,6 +19,7 @@ pub data Candidate {
   has_title: Bool = true,
   is_misspelled: Bool = false,
   misfits: List<Clue> = [],
+  too_few: List<Clue> = [],  // those of them that are only some of its volumes, if it's a set
 }
 
 // One book on the shelf, or one answer about a book. An answer has no candidates.
@@ -289,7 +290,8 @@ fn Entry.is_typed_as_cut(self, work: WorkId) -> Bool {
   if @candidates.is_empty() { return clues.read(@line.text).has(:abridged) }
   @candidates.any(candidate => {
     candidate.misfits.any(clue => {
-      clue is :abridged or (clue is :volume(_) and candidate.edition.works().keys() == [work])
+      gives_volume = clue is :volume(_) or candidate.too_few.has(clue)
+      clue is :abridged or (gives_volume and candidate.edition.works().keys() == [work])
     })
   })
 }
@@ -349,7 +351,7 @@ fn books_on(line: Line, marked: [Token], guess: Guess?, editions: [Profile]) -> 
   }))
 
   typed = settled.with_clues(without_title_questions(settled, editions))
-  listed = listed_volumes(typed.clues)
+  listed = clues.listed_volumes(clues.volumes_in(typed.clues))
   lists_volumes = not listed.is_empty()
 
   // With two lists, there's no telling which numbers go together.
@@ -362,13 +364,6 @@ fn books_on(line: Line, marked: [Token], guess: Guess?, editions: [Profile]) -> 
     candidates = best_matches(typed.for_volume(volume, volumes), editions)
     Entry { line, lists_volumes, volume, candidates }
   })
-}
-
-// The volumes that are each a book, if there are several. "Volume 1, Part 2" is one book, and
-// "Volume 1, Parts 1-2" is two.
-fn listed_volumes(found: [Clue]) -> List<clues.Volume> {
-  volumes = clues.volumes_in(found)
-  volumes.filter(volume => volumes.count(other => other.level == volume.level) > 1)
 }
 
 // Settles an unclear number by the editions that the line could be about.
@@ -463,8 +458,8 @@ fn rules_out(rival: Match, found: Match) -> Bool {
   if found.has_title and not rival.has_title { return false }
   var is_better = rival.has_title and not found.has_title
   for at, fit in found.fits {
-    if Int(rival.fits[at]) < Int(fit) { return false }
-    if Int(rival.fits[at]) > Int(fit) and not rival.guessed.has(at) { is_better = true }
+    if rival.fits[at].rank < fit.rank { return false }
+    if rival.fits[at].rank > fit.rank and not rival.guessed.has(at) { is_better = true }
   }
 
   is_better
@@ -472,13 +467,14 @@ fn rules_out(rival: Match, found: Match) -> Bool {
 
 fn candidate(edition: Frozen<Edition>, found: Match, typed: Typed) -> Candidate {
   claim identical(result.edition, edition) and result.has_title == found.has_title
-  claim (result.misfits.size == 0) == every fit in found.fits { fit is not :misfit }
+  claim (result.misfits.size == 0) == every fit in found.fits { fit is not :misfit | :too_few }
 
-  var misfits = List<Clue>()
+  var misfits = List<Clue>(), too_few = List<Clue>()
   for at, fit in found.fits {
-    if fit is :misfit { misfits.push(typed.clues[at]) }
+    if fit is :misfit | :too_few { misfits.push(typed.clues[at]) }
+    if fit is :too_few { too_few.push(typed.clues[at]) }
   }
 
   is_misspelled = found.fits.has(:misspelled)
-  Candidate { edition, has_title: found.has_title, is_misspelled, misfits }
+  Candidate { edition, has_title: found.has_title, is_misspelled, misfits, too_few }
 }

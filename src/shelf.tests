@@ -686,9 +686,17 @@ test "a line of an edition's true details is one sure book, which could be that 
     typed = List.filled_by(4, _ => printing.loose_line(edit rng))
     entries = identify(typed.join("\n"), catalog)
     expect entries.map(entry => entry.line.number) == [1, 2, 3, 4]
+
+    // Its volume, or a year like 02, may be one volume of another edition that's a set.
+    may_give_volume = printing.title is :volume_1 | :volume_2
+      or (printing.year is some(year) and 1 <= year % 100 <= 3)
     misread = entries.filter(entry => {
       headings = entry.candidates.map(candidate => names.heading(candidate.edition.value))
-      not entry.is_sure() or not headings.has(printing.heading())
+      not headings.has(printing.heading()) or entry.candidates.any(found => {
+        is_other = names.heading(found.edition.value) != printing.heading()
+        not found.has_title
+          or found.misfits != if may_give_volume and is_other { found.too_few } else { [] }
+      })
     })
 
     expect misread.map(entry => entry.line.text) == []
@@ -1528,12 +1536,8 @@ test "some of a set's volumes never count as all of it, however they're given" {
 test "a set is sure with all of its volumes or none, whatever other numbers its name has" {
   boxed = each(Boxed.all)
   catalog = bibliography.parse(boxed.listing())
-  var books: List<Text> = [boxed.printed, boxed.typed]
-  if boxed is not :bare_late {
-    books.push("{boxed.typed} vols {boxed.first}-{boxed.first + 2}")
-  }
-
-  for book in books {
+  in_full = "{boxed.typed} vols {boxed.first}-{boxed.first + 2}"
+  for book in [boxed.printed, boxed.typed, in_full] {
     for ending in ["", ", Two Continents", " 2 Continants", " 02", " (2002)"] {
       line = book + ending
       expect (line, identify(line, catalog).all(entry => entry.is_sure())) == (line, true)
@@ -1566,4 +1570,11 @@ test "a set of parts may have one volume's number" {
 test "a shelf mark or a count of pages is no volume of a set, once it's ignored" {
   remark = each("shelf no 1", "box 2", "2 pages torn")
   expect gives_any("Salt Road, {remark}", bibliography.parse(Boxed.plain.listing()), remark)
+}
+
+test "a bare 02 is a set's year if it can be, and otherwise one of its volumes" {
+  listing = listing_of(["Road | 2002 | Pan", "Road, Volumes 1-2 | {each("1965", "n.d.")} | Pan"])
+  expect doubts("Road (02)", bibliography.parse(listing)).map(((_, misfits)) => misfits)
+    == [[], ["2"]]
+  expect identified("Road 02", listing_of(["Road, Volumes 1-2 | 2002 | Pan"])) == "2002"
 }

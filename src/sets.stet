@@ -1,0 +1,92 @@
+// Editions that are several volumes, like "The Salt Road, Volumes 1-2". A line that gives only some
+// of them could be the set, but not all of it.
+part of profiles
+
+pub fn Profile.is_set(self) -> Bool { not @set.is_empty() }
+
+// The numbers of the volumes if the edition is a set, and otherwise none. `main` is what the title
+// has before its first pause.
+fn Profile.set_in(self, main: [Text]) -> List<Int> {
+  if not @labeled.is_empty() {
+    return clues.listed_volumes(@labeled).map(volume => volume.number)
+  }
+
+  var novels = Map<catalog.WorkId, List<Int>>()
+  for piece in @edition.pieces {
+    if piece.extent is :part(number, _) { novels.get_or_insert(piece.work, []).push_unique(number) }
+  }
+
+  parts = novels.values().filter(numbers => numbers.size > 1).join([])
+  if @numbered_title is none and final_range(@edition.title, main) is some(range) {
+    return if parts.is_empty() { range } else { parts }
+  }
+
+  has_number = @needed_numbers.any(last => last.number != @numbered_title?.number)
+  if has_number { [] } else { parts }
+}
+
+// The volumes in a title like "Long Tide II-IV" or "Long Tide II & III".
+fn final_range(title: Str, main: [Text]) -> List<Int>? {
+  last = try tokens.small_number(try main.last())
+  words = tokens.tokenize(title)
+  for at in 2..words.size {
+    if tokens.small_number(words[at].text) == last
+        and words[at - 1].text is "-" | "to" | "and"
+        and tokens.small_number(words[at - 2].text) is some(first)
+        and first < last {
+      return List.filled_by(last - first + 1, step => first + step)
+    }
+  }
+
+  none
+}
+
+// The edition's names that have a number which is no volume, like "Two Sisters" or "Four Square".
+fn Profile.numbered_names_in(self, titles: [List<Text>], segments: [Segment]) -> List<List<Char>> {
+  main = segments[0].words
+  ends_in_volume = main.size > 1 and ends_in_number(main) and @numbered_title is none
+  names = titles.filter(words => not (ends_in_volume and ends_in_number(words)))
+    + segments[1..].map(segment => segment.words).filter(words => words.size > 1)
+    + [clues.words(@edition.publisher), if @set.is_empty() { [] } else { copy main }]
+  (run_together(names) + @subtitles + [@imprint]).filter(name => name.any(c => c.is_digit()))
+}
+
+fn ends_in_number(words: [Text]) -> Bool { tokens.small_number(words.last() else "") is not none }
+
+// The bare number at `at`, unless it's this edition's year, or part of its title or publisher.
+fn Profile.bare_volume_at(self, typed: Typed, at: Size) -> Int? {
+  number = try bare_number(typed.clues[at])
+  is_in_name = @runs_spelling(typed, @numbered_names).any(run => run.start <= at < run.end)
+  if is_in_name or @is_year(typed.clues[at]) { none } else { number }
+}
+
+// The same fits, except that a set's volumes are too few unless the line gives them all.
+fn Profile.with_set_checked(self, typed: Typed, take fits: List<Fit>) -> List<Fit> {
+  claim result.size == fits.size
+
+  if @set.is_empty() { return fits }
+  given = List.filled_by(fits.size, at => {
+    if fits[at] is :exact { @set_volume_at(typed, at) } else { none }
+  })
+
+  // "Vol 1, part 2" is one book, so it takes one word to list them all.
+  known = given.filter_map(volume => volume) + clues.volumes_in(typed.listed)
+    .map(volume => Given { number: volume.number, level: volume.level })
+  has_all = known.any(first => @set.all(number => known.has(Given { number, level: first.level })))
+  List.filled_by(fits.size, at => if has_all or given[at] is none { fits[at] } else { :too_few })
+}
+
+// A bare number has no level.
+data Given { number: Int, level: clues.Level? }
+
+fn Profile.set_volume_at(self, typed: Typed, at: Size) -> Given? {
+  given = if typed.clues[at] is :volume(volume) {
+    // "Vol 1" is all of "Letters, Volume 1, Parts 1-2".
+    if @labeled.count(own => own.level == volume.level) == 1 { return none }
+    Given { number: volume.number, level: volume.level }
+  } else {
+    Given { number: try @bare_volume_at(typed, at), level: none }
+  }
+
+  if @set.has(given.number) { given } else { none }
+}
