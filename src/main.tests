@@ -2338,3 +2338,83 @@ test "a set is sure if the line gives all of its volumes, or none" with scenario
       """,
   )
 }
+
+const second_series = """
+  author: Ada Marsh
+  work: The Last Ferry
+  edition: Ghost Stories: Second Series | 1955 | Faber
+    contains: The Last Ferry
+    stock: 1
+  """
+
+test "the First Series isn't the Second" with scenarios {
+  expect_report(
+    second_series,
+    """
+      Ghost Stories: First Series
+      Ghost Stories 1st series
+      """,
+    """
+      Of 1 work by Ada Marsh: 0 owned, 1 might be owned, 0 lacking.
+
+      SHELF
+        1: Ghost Stories: First Series
+            in doubt, perhaps Ghost Stories: Second Series | 1955 | Faber (doesn't fit: first)
+        2: Ghost Stories 1st series
+            in doubt, perhaps Ghost Stories: Second Series | 1955 | Faber (doesn't fit: 1st)
+
+      OWNED
+        (none)
+
+      MIGHT OWN
+        The Last Ferry: perhaps whole on lines 1, 2
+
+      LACKING
+        (none)
+
+      SUGGESTED
+        (none)
+      """,
+  )
+}
+
+const both_series = """
+  author: Ada Marsh
+  work: The Last Ferry
+  edition: Ghost Stories: Second Series | 1955 | Faber
+    contains: The Last Ferry
+    stock: 1
+  work: Low Water
+  edition: Ghost Stories: First Series | 1950 | Faber
+    contains: Low Water
+  """
+
+test "the First Series is itself beside the Second" with scenarios {
+  expect_report(
+    both_series,
+    """
+      Ghost Stories: First Series
+      """,
+    """
+      Of 2 works by Ada Marsh: 1 owned, 0 might be owned, 1 lacking.
+
+      SHELF
+        1: Ghost Stories: First Series
+            is Ghost Stories: First Series | 1950 | Faber
+
+      OWNED
+        Low Water: whole on line 1
+
+      MIGHT OWN
+        (none)
+
+      LACKING
+        The Last Ferry
+
+      SUGGESTED
+        1. Ghost Stories: Second Series | 1955 | Faber
+            adds The Last Ferry
+        This fills 1 of 1 gap.
+      """,
+  )
+}
