@@ -1578,3 +1578,49 @@ test "a bare 02 is a set's year if it can be, and otherwise one of its volumes" 
     == [[], ["2"]]
   expect identified("Road 02", listing_of(["Road, Volumes 1-2 | 2002 | Pan"])) == "2002"
 }
+
+const ordinal_words = "First Second Third Fourth Fifth Sixth Seventh Eighth Ninth Tenth Eleventh"
+  + " Twelfth Thirteenth Fourteenth Fifteenth Sixteenth Seventeenth Eighteenth Nineteenth Twentieth"
+
+test "a book is only sure with its own ordinal, wherever its title has it" {
+  set_time_limit(120s)
+  (printed, typed) = each(
+    ("Ghosts: @ Series", "Ghosts: @ Series"),
+    ("Ghosts (@ Series)", "ghosts @ seires, second printing"),
+    ("Ghosts: Series the @", "Ghosts, series the @, signed"),
+    ("Charles the @: A Life", "Charles the @: A Life"),
+    ("The @ Book of Ghosts: Night Fears", "Night Fears, @ Book of Ghosts"),
+    ("Ghosts: The @ Ada Marsh Omnibus", "Ghosts, @ Omnibus"),
+    ("Ghosts and Other Tales, @ Series", "Ghosts, Pan, @ series"),
+    ("Ghosts (@ Edition)", "Ghosts, @ edition"),
+  )
+
+  for own in ordinal_words.words().list()[1..] + ["2nd", "12th"] {
+    title = printed.replace("@", own)
+    alone = listing_of(["{title} | 1955 | Pan"])
+    both = listing_of(["{title} | 1955 | Pan", "{printed.replace("@", "First")} | 1950 | Pan"])
+    for first in ["First", "1st"] {
+      line = typed.replace("@", first)
+      expect (title, line, gives_any(line, bibliography.parse(alone))) == (title, line, false)
+    }
+
+    expect (title, identified(printed.replace("@", "First"), both)) == (title, "1950")
+    expect (title, identified(title, both)) == (title, "1955")
+  }
+}
+
+test "a first edition may be of any series" {
+  title =
+    each("Ghosts: Second Series", "Ghosts: Series the Second", "Ghosts: Second Sight, Last Edition")
+  listing = listing_of(["{title} | 1955 | Pan"])
+  for remark in ["first edition", "1st ed.", "first printing", "Pan, 1st"] {
+    for line in ["Ghosts, {remark}", "{title}, {remark}", "{remark}: {title}"] {
+      expect (line, identified(line, listing)) == (line, "1955")
+    }
+  }
+}
+
+test "a title may have both a first and a second" {
+  title = each("Ghosts: First and Second Series", "Ghosts: First Love, Second Love")
+  expect identified(title, listing_of(["{title} | 1955 | Pan"])) == "1955"
+}
