@@ -89,6 +89,9 @@
   that could be either volume, and is otherwise clear, can't.
 - A title or a word of 5 to 11 letters may have one slip, and a longer one two. Numbers have to be
   right, and so do "first" to "twentieth". An exact spelling rules out a near one.
+- "First" stands in place of a title's ordinal if the words that follow that come next, as in "First
+  Series". If none do, as in "Series the Second", it's the word before that counts, unless "edition" or
+  "printing" comes next. So "Ghost Stories, 1st" fits any series.
 - A number in words or in Roman numerals is understood up to 49. Beyond that it's an ordinary word.
 - An undated edition fits any year, long or short. But two bare digits are a volume's number if the
   title has that volume, or if they're below 50 and stand where a volume's would, as in "vols 1-12".

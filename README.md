@@ -64,6 +64,9 @@ A final number with no word like "Volume" before it may only be left off if the 
 another title that's the same but for that number, or the same without it. So `Works` could be "Works
 I" or "Works II", but `Power` is only a few words of "The Power of One", and is in doubt.
 
+"First" or "1st" doesn't fit where it stands in place of a title's "second" to "twentieth". So `Ghost
+Stories: First Series` is in doubt for the Second Series, though `Ghost Stories, first edition` fits it.
+
 The author's name is no short title, and nor is the name without its first word or words, like "Conan
 Doyle" or "Doyle". Where it's all that a title has before its first pause, as in "Ada Marsh: Early
 Novels", or all of the title:

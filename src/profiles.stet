@@ -5,7 +5,7 @@ import ./clues { Clue, Volume, is_filler }
 import ./tokens { Token }
 import ./typos
 
-part bylines, guesses, numbering, publishers, ranges, sequels, sets
+part bylines, guesses, numbering, ordinals, publishers, ranges, sequels, sets
 
 // What a collector might type for an edition. Titles have their words run together, so that
 // "Night Fall" is "Nightfall".
@@ -377,7 +377,7 @@ fn Profile.fit(self, typed: Typed, at: Size) -> Fit {
   if @could_be_missing_year(clue) { return :exact }
 
   is_right = match clue {
-    :word(_) if @is_stray_word(typed, at) => false
+    :word(_) if @is_stray_word(typed, at) or @is_false_first(typed, at) => false
     :word(word) | :year_or_count(word) => return @word_fit(@word_in(clue) else word)
     :name(word) => return if @word_fit(word) is :misspelled { :misspelled } else { :exact }
     :price(_) | :bracketed(_) => clues.read(@edition.title).has(clue)
@@ -447,4 +447,9 @@ fn Profile.word_fit(self, word: Str) -> Fit {
   })
 
   if is_near { :misspelled } else { :misfit }
+}
+
+// Whether the clue is this word, allowing for spelling.
+fn spells(clue: Clue, known: Str) -> Bool {
+  clue.spelling() is some(word) and typos.count(word.char_list(), known.char_list()) is not none
 }

@@ -43,8 +43,3 @@ fn Profile.is_stray_word(self, typed: Typed, at: Size) -> Bool {
 
   true
 }
-
-// Whether the clue is this word, allowing for spelling.
-fn spells(clue: Clue, known: Str) -> Bool {
-  clue.spelling() is some(word) and typos.count(word.char_list(), known.char_list()) is not none
-}
