@@ -2418,3 +2418,57 @@ test "the First Series is itself beside the Second" with scenarios {
       """,
   )
 }
+
+const two_divided_novels = """
+  author: Ada Marsh
+  work: The Salt Road
+  work: Long Tide
+  edition: The Salt Road, Volume 1 | 1971 | Pan
+    contains: The Salt Road [part 1 of 2]
+  edition: The Salt Road, Volume 2 | 1971 | Pan
+    contains: The Salt Road [part 2 of 2]
+  edition: Long Tide, Volume 1 | 1980 | Pan
+    contains: Long Tide [part 1 of 3]
+  edition: Long Tide, Volume 2 | 1980 | Pan
+    contains: Long Tide [part 2 of 3]
+  edition: Long Tide, Volume 3 | 1980 | Pan
+    contains: Long Tide [part 3 of 3]
+  """
+
+test "a count after a volume isn't a lower volume" with scenarios {
+  expect_report(
+    two_divided_novels,
+    """
+      Salt Road vol 2, 1 signed
+      Long Tide vols 2-3, 1 signed
+      """,
+    """
+      Of 2 works by Ada Marsh: 0 owned, 0 might be owned, 2 lacking.
+
+      SHELF
+        1: Salt Road vol 2, 1 signed
+            in doubt, perhaps The Salt Road, Volume 2 | 1971 | Pan (doesn't fit: 1)
+        2: Long Tide vols 2-3, 1 signed [volume 2]
+            in doubt, perhaps Long Tide, Volume 2 | 1980 | Pan (doesn't fit: 1)
+        2: Long Tide vols 2-3, 1 signed [volume 3]
+            in doubt, perhaps Long Tide, Volume 3 | 1980 | Pan (doesn't fit: 1)
+
+      OWNED
+        (none)
+
+      MIGHT OWN
+        (none)
+
+      LACKING
+        The Salt Road: perhaps part 2 of 2 on line 1
+        Long Tide: perhaps part 2 of 3 on line 2; perhaps part 3 of 3 on line 2
+
+      SUGGESTED
+        This fills 0 of 2 gaps.
+        Not in stock in full:
+            The Salt Road
+            Long Tide
+      """,
+    "--ignore signed",
+  )
+}

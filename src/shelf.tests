@@ -1624,3 +1624,7 @@ test "a title may have both a first and a second" {
   title = each("Ghosts: First and Second Series", "Ghosts: First Love, Second Love")
   expect identified(title, listing_of(["{title} | 1955 | Pan"])) == "1955"
 }
+
+test "one signed copy of volume 2 isn't volume 1" {
+  expect novel_status("Salt Road vol 2, {each("1", "one")} signed", divided_novel(2)) == :lacking
+}
