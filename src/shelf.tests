@@ -1628,3 +1628,146 @@ test "a title may have both a first and a second" {
 test "one signed copy of volume 2 isn't volume 1" {
   expect novel_status("Salt Road vol 2, {each("1", "one")} signed", divided_novel(2)) == :lacking
 }
+
+// Three volumes of a novel or of a collection, from 1971 to 1973. Each work is a third or a story.
+fn three_volumes(title: Str, is_novel: Bool) -> Catalog {
+  entries = [1, 2, 3].map(n => {
+    contents = if is_novel { "Novel [part {n} of 3]" } else { "Story {n}\nwork: Story {n}" }
+    "edition: {title.replace("#", "{n}")} | {1970 + n} | New Pan\ncontains: {contents}\n"
+  })
+
+  bibliography.parse("author: Ada Marsh\nwork: Novel\n{entries.join("")}")
+}
+
+// The years of the editions that the line may be, and of those that it surely is.
+fn years_for(line: Str, catalog: Catalog, list: Str = "foxed") -> (Set<Int?>, Set<Int?>) {
+  entries = identify(line, catalog, remarks.parse(list) else panic("a remark has no word"))
+  [possible, sure] = [false, true].map(only_sure => {
+    counted =
+      entries.filter(entry => not only_sure or entry.is_sure() and entry.candidates.size == 1)
+    Set.of(counted.flat_map(entry => entry.candidates.map(found => found.edition.year)))
+  }) else panic("there are two")
+
+  (possible, sure)
+}
+
+fn years_of(volumes: [Int]) -> Set<Int?> { Set.of(volumes.map(n => some(1970 + n))) }
+
+test "a lower number with a remark after it is a count, which is no volume and leaves doubt" {
+  set_time_limit(120s)
+  (printed, title) = each(
+    ("Road, Volume #", "Road"),
+    ("Road #", "Road"),
+    ("The Power of One, Volume #", "The Power of One"),
+  )
+
+  catalog = three_volumes(printed, each(true, false))
+  books: List<(Str, List<Int>)> = [
+    ("vol 2", [2]),
+    ("vols 3", [3]),
+    ("part three", [3]),
+    ("II", [2]),
+    ("(second volume)", [2]),
+    ("vols 2-3", [2, 3]),
+    ("vol 2 & 3", [2, 3]),
+    ("vol 2, New Pan", [2]),
+  ]
+
+  for (book, volumes) in books {
+    for count in [", 1", ",1", "; one"] {
+      for remark in ["signed", "tatty", "pbk", "new", "unabridged", "of them foxed"] {
+        line = "{title} {book}{count} {remark}"
+        expect (line, years_for(line, catalog)) == (line, (years_of(volumes), Set()))
+      }
+    }
+  }
+}
+
+test "a lower number is a volume if no remark comes straight after it" {
+  catalog = three_volumes("Road, Volume #", true)
+  line = each(
+    "Road vols 2 & 1",
+    "Road vols 2 & 1 signed",
+    "Road vol 2, 1",
+    "Road vol 1, 2 signed",
+    "Road vol 2, vol 1 signed",
+    "Road v2, v. 1 signed",
+    "Road vol 2, 1, signed",
+    "Road vol 2, 1 Pan",
+    "Road vol 2, 1 New Pan",
+    "Road vol 2, 1 by Ada Marsh",
+    "Road vol 2, 1 of 3",
+    "Road vol 2, 1 to 2",
+    "vol 2, 1 Road",
+  )
+
+  expect years_for(line, catalog).1 == years_of([1, 2])
+  expect years_for("Road vol 2, 1 1971", catalog).1 == years_of([1])
+}
+
+test "a lower number may be a title's, a publisher's or a year" {
+  (title, line) = each(
+    ("Works, Volume 3: Two Fine Days", "Works vol 3, Two Fine Days"),
+    ("Works, Volume 3: Two Fine Days", "Works vol 3, Two Fine"),
+    ("Works, Volume 3", "Works III, Two Continents"),
+    ("Works, Volume 20", "Works vol 20, 12 pbk"),
+    ("The Power of One, Volume 2", "vol 2, The Power of One pbk"),
+  )
+
+  expect identified(line, listing_of(["{title} | 2012 | Two Continents"])) == "2012"
+}
+
+test "a title's own number is no volume that a count could follow" {
+  listing = listing_of([1, 2].map(n => "Catch-22, Volume {n} | {1970 + n} | Pan"))
+  expect identified("Catch-22, II signed", listing) == "1972"
+}
+
+test "a count doesn't make up a set" {
+  catalog = bibliography.parse(listing_of(["Road, Volumes 1-2 | 1970 | Pan"]))
+  expect not gives_any("Road {each("vol 2", "II")}, 1 signed", catalog, each("tatty", "signed"))
+}
+
+test "whichever remarks are ignored, a count never gives her a volume" {
+  set_time_limit(120s)
+  (printed, title) = each(
+    ("Road, Volume #", "Road"),
+    ("Road - #", "Road"),
+    ("Road #", "Road"),
+    ("Two Sisters, Volume #", "Two Sisters"),
+  )
+
+  catalog = three_volumes(printed, each(true, false))
+
+  // What she types, the volumes that she has, and the remarks that may be ignored.
+  samples: List<(Str, List<Int>, Str)> = [
+    ("vol 2, 1 signed", [2], "signed|vol 2|1 signed"),
+    ("vols 2-3, one tatty Pan", [2, 3], "tatty|one|pan"),
+    ("vols 2-3 1 signed", [2, 3], "signed"),
+    ("vol III, I signed", [3], "signed"),
+    ("vol 2, tatty, 1 signed", [2], "tatty|signed"),
+    ("vol 2, 2 copies, 1 tatty", [2], "tatty|copies|2 copies"),
+    ("vol 1, 2 copies, box 2", [1], "copies|box 2|box"),
+    ("vol 1, 2 signed copies", [1], "signed|copies|signed copies"),
+    ("vol 1 x2", [1], "x"),
+    ("2 copies, box 2", [], "copies|box 2"),
+    ("2 vols", [], "vols"),
+  ]
+
+  for (book, volumes, choices) in samples {
+    var lists: List<Text> = ["foxed"]
+    for remark in choices.split('|') { lists = lists + lists.map(list => "{list}, {remark}") }
+    for list in lists {
+      line = "{title} {book}"
+      extra = years_for(line, catalog, list).1.difference(years_of(volumes))
+      expect (line, list, extra.keys()) == (line, list, [])
+    }
+  }
+}
+
+test "a remark is still ignored beside a count that it leaves a count, or that's no volume" {
+  catalog = three_volumes("Road, Volume #", false)
+  expect years_for("Road vol 2, 1 signed", catalog, "signed, 1 signed").1 == years_of([2])
+  expect years_for("Road {each("vol 2", "II")}, 2 copies", catalog, "copies").1 == years_of([2])
+  unwanted = remarks.parse("tatty") else panic("it has a word")
+  expect identify("Road vol 2, 1 tatty signed", catalog, unwanted)[0].ignored == unwanted
+}
