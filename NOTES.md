@@ -9,8 +9,8 @@
     like "2 pages torn". But "first half foxed" stays, as "first half" does.
   - The remark is only a number or a volume, and is one of several that the line lists, or gives one
     volume of a set.
-  - A count or a price would be left as a bare number, as "copies" would leave "vol 1, 2 copies", and
-    the line could be a part of a novel.
+  - A count or a price would be left to give a volume that the line doesn't give otherwise, as
+    "copies" would leave "vol 1, 2 copies". That goes for a collection as much as for a novel.
   - The line is only the author's name, and what's left of it would be taken for a title.
 - **May a word like "probably" be ignored?** We say yes, and the line is then no guess. So ignoring it
   makes "Winter Tales, probably Ace" surely the Ace. That keeps rule 12 only if its "without it" means
@@ -41,6 +41,7 @@
 16. Every remark that's ignored is shown under its line.
 17. A line with none of the bookseller's remarks on it is read just as it is without `--ignore`.
 18. Some of a set's volumes never count as all of it.
+19. Ignoring a remark never turns a count into a volume.
 
 ## Other rules
 - Volumes that complete a novel may be suggested together, though none adds it alone. They're marked
@@ -115,6 +116,9 @@
   one that's first in the bibliography.
 - A year with an apostrophe, like '02, and a count, like "2 copies", "1 copy" or "x2", are never
   volumes, wherever they are on the line.
+- In "vol 2, 1 signed", any word is a remark but a year, or the book's title, publisher or author. So
+  "vol 2, 1 Pan" lists two volumes of a book from Pan, and one of any other. The count may also follow
+  a semicolon or a space, "vols 2", a bare "II" or another remark, as in "vol 2, tatty, 1 signed".
 - A range may be written with a dash, "--", "..", "~", "to" or "through".
 - A list with no word like "vols" has to start at 1, unless it's a range straight after a title that has
   all of its volumes. Even then, an edition that's called "Long Tide II-IV" is still given by that.
@@ -125,8 +129,8 @@
 - A title's own "(2)" may be typed as "[2]", and its own price in another currency.
 - After "vol 1" or "vols 1-2", a number in brackets, or after a slash, a colon or a point, isn't
   another volume, unless the whole list is written that way, as in "vols 1/2/3". Even so,
-  "vols (1) (2)" lists none. Nor is the last number in "vol 1, 2 ed." or "vols 2-3, 1 signed" a volume,
-  or one that starts the book's title or subtitle, as in "vol 1, Two Sisters".
+  "vols (1) (2)" lists none. Nor is the last number in "vol 1, 2 ed." a volume, or one
+  that starts the book's title or subtitle, as in "vol 1, Two Sisters".
 - A number that starts a title, a subtitle or a publisher in the bibliography is no volume after
   "Book", "Books", "Part", "No" or "V", so "Pan Books, Seven Keys" lists none. Nor does it continue a
   list, unless it follows "and" or "to", or has no space before it, as in "1-2". In the same way,

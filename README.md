@@ -89,6 +89,9 @@ counts. A year, a count of copies or a price is no volume, so `vol 1, '71`, `vol
 three. `Volume 1, Part 2` is one book. Straight after a title, a rising range like `Long Tide II-IV`
 needs no "vols", so long as that title has every volume in it.
 
+After a volume and a comma, a lower number with a remark straight after it is a count, and puts the
+line in doubt, as in `vol 2, 1 signed`. But `vols 2 & 1`, `vol 2, 1` and `vol 1, 2 signed` list two.
+
 A *set* is an edition whose title lists several volumes, like "The Salt Road, Volumes 1-2", or one with
 no volume number in its title that has several parts of one novel. A line that gives some of a set's
 volumes but not all, and could be that set, is in doubt. So `Salt Road vol 1` doesn't give her the

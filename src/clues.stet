@@ -33,6 +33,7 @@ pub type Clue =
   | year_or_count(Text)
   | price(Text)
   | bracketed(Text)  // a digit like "(2)"
+  | count(Text)      // the 1 of "vol 2, 1 signed", which only a shelf line has
   | name(Text)
   | guess(Text)  // a word like "maybe", which only a shelf line has
   | volume(Volume)
@@ -67,7 +68,7 @@ pub fn Clue.label(self) -> Text {
   match self {
     :word(word) | :year_or_count(word) | :price(word) | :bracketed(word) | :name(word) =>
       unpadded(word)
-    :guess(word) => word
+    :count(word) | :guess(word) => word
     :volume(Volume { number, total: some(total), .. }) => "volume {number} of {total}"
     :volume(volume) => "volume {volume.number}"
     :abridged => "abridged"
@@ -137,6 +138,7 @@ fn read_token(token: Token) -> Clue? {
       :year_or_count => :year_or_count(word_for(token.text))
       :price => :price(word_for(token.text))
       :bracketed => :bracketed(token.text)
+      :count => :count(word_for(token.text))
       :name => :name(word_for(token.text))
       :guess => :guess(token.text)
     }
@@ -353,16 +355,34 @@ fn may_be_count(tokens: [Token], is_volume: fn(Unclear) -> Bool) -> Bool {
     or after.any(token => token.text is "copies" | "paperbacks" | "hardbacks")
 }
 
-// The numbers on a shelf line that nothing beside them makes a count, a price or a year.
-pub fn bare_numbers(text: Str) -> Set<Int> {
-  line = tokenize(text)
-  var numbers = Set<Int>()
-  for at, token in line {
-    number = volume_number(token) else continue
-    if not may_be_count(line[at..], unclear => unclear is :lone(_)) { numbers.add(number) }
+// The same line, in which each number that's a count, a price or a year has the role of a count.
+pub fn with_all_counts(line: [Token]) -> List<Token> {
+  List.filled_by(line.size, at => {
+    is_count = small_number(line[at].text) is not none
+      and (line[at].role is :year_or_count | :price | :bracketed
+        or may_be_count(line[at..], unclear => unclear is :lone(_)))
+    Token { ..line[at], role: if is_count { :count } else { line[at].role } }
+  })
+}
+
+// The number at `at` and the clue straight after it, unless its neighbors make it a volume or part
+// of a phrase, as in "& 1 signed", "vol. 1 signed", "of One signed" and "1 to 2".
+pub fn possible_count(line: [Token], at: Size) -> (Int, Clue)? {
+  number = try volume_number(line[at])
+  previous = (try line.get(at - 1)).text
+  is_set_off = line[at].marks.trim() is not "" | "."
+    or previous == "-"
+    or (small_number(previous) is not none and not is_singular(previous))
+  if line[at].marks.is_empty() or previous is "and" | "to" or not is_set_off { return none }
+
+  for index, token in rest_of_phrase(line[at..]) {
+    is_label = token.text == "to" or is_singular(token.text) or is_plural(token.text)
+    is_before_number = small_number(line.get(at + index + 2)?.text else "") is not none
+    if token.text == "and" or (is_label and is_before_number) { return none }
+    if token.text != "by" and read_token(token) is some(clue) { return (number, clue) }
   }
 
-  numbers
+  none
 }
 
 // As in "vol 1 (2)", "vol 1/2" or "vol 1, 2.50", whose punctuation isn't a list's.

@@ -115,7 +115,7 @@ fn Profile.guessed_details(self, typed: Typed) -> List<Size> {
       :word(word) if tokens.small_number(word) is not none => not @has_word(word)
       :word(word) => tokens.is_digits(word) or @has_detail(word)
       :year_or_count(_) | :name(_) | :abridged | :unabridged => true
-      :price(_) | :bracketed(_) | :volume(_) | :guess(_) | :question => false
+      :price(_) | :bracketed(_) | :count(_) | :volume(_) | :guess(_) | :question => false
     }
   })
 }

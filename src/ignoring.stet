@@ -115,16 +115,50 @@ fn overstates(
     return true
   }
 
-  bared = clues.bare_numbers(rest)
-    .difference(clues.bare_numbers(text))
-    .filter(number => not volumes.any(volume => volume.number == number))
-  shown.any(edition => {
+  bares_count(line, ignored, shown, editions, name) or shown.any(edition => {
     extents = edition.pieces.map(piece => piece.extent)
     name.is_whole_line(text)
       or (hides_abridgment and not extents.has(:abridged))
       or (hides_part and extents is [:whole])
-      or extents.any(extent => extent is :part(number, _) and bared.has(number))
   })
+}
+
+// Whether a count or a price would be left to give a volume that the line doesn't give otherwise.
+fn bares_count(
+  line: Line,
+  ignored: [Remark],
+  shown: [Frozen<Edition>],
+  editions: [Profile],
+  name: Name,
+) -> Bool {
+  counts_in(marked_tokens(without_list_number(line.text), editions, name)).any(number => {
+    // A count may go altogether, as it does with "2 copies". The other remarks only uncover one.
+    with_number = ignored.filter(remark => {
+      tokens.tokenize(remark.name).any(token => tokens.small_number(token.text) == number)
+    })
+
+    before = marked_tokens(text_without(line, with_number), editions, name)
+    after = marked_tokens(text_without(line, ignored), editions, name)
+    is_bared = counts_in(after).count(n => n == number) < counts_in(before).count(n => n == number)
+    if not is_bared or lists(number, before) { return false }
+
+    lists(number, after) or editions.any(profile => {
+      profile.takes_as_volume(number)
+        and shown.has(profile.edition)
+        and profile.has_bare(number, after)
+        and not profile.has_bare(number, before)
+    })
+  })
+}
+
+fn counts_in(line: [Token]) -> List<Int> {
+  clues.with_all_counts(line)
+    .filter(token => token.role is :count)
+    .filter_map(token => tokens.small_number(token.text))
+}
+
+fn lists(number: Int, line: [Token]) -> Bool {
+  clues.volumes_in(clues.read_with(line, _ => true)).any(volume => volume.number == number)
 }
 
 // "Book 1" is one, but "library book, 77" ends in a year.

@@ -5,7 +5,7 @@ import ./clues { Clue, Volume, is_filler }
 import ./tokens { Token }
 import ./typos
 
-part bylines, guesses, numbering, ordinals, publishers, ranges, sequels, sets
+part bylines, counts, guesses, numbering, ordinals, publishers, ranges, sequels, sets
 
 // What a collector might type for an edition. Titles have their words run together, so that
 // "Night Fall" is "Nightfall".
@@ -381,6 +381,7 @@ fn Profile.fit(self, typed: Typed, at: Size) -> Fit {
     :word(word) | :year_or_count(word) => return @word_fit(@word_in(clue) else word)
     :name(word) => return if @word_fit(word) is :misspelled { :misspelled } else { :exact }
     :price(_) | :bracketed(_) => clues.read(@edition.title).has(clue)
+    :count(_) => false
     :volume(volume) => @fits_volume(volume, typed)
     :abridged => @is_abridged
     :unabridged => not @is_abridged

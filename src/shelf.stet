@@ -322,8 +322,7 @@ fn identify_loosely(line: Line, text: Str, editions: [Profile], name: Name) -> L
   // A heading is no book, even if it happens to spell a title like "Ada" or "March".
   if name.is_whole_line(text) { return [Entry { line, candidates: [] }] }
 
-  words = name.marked_in(tokens.with_guesses(tokens.tokenize(text)))
-  marked = profiles.with_labeled_ranges(words, editions)
+  marked = marked_tokens(text, editions, name)
   if marked.any(token => token.role is :guess or token.text == "?") {
     // It's no guess after all if each of its marks is the title's own.
     books = books_on(line, marked, Guess(marked, editions), editions)
@@ -331,6 +330,11 @@ fn identify_loosely(line: Line, text: Str, editions: [Profile], name: Name) -> L
   }
 
   books_on(line, marked, none, editions)
+}
+
+fn marked_tokens(text: Str, editions: [Profile], name: Name) -> List<Token> {
+  words = name.marked_in(tokens.with_guesses(tokens.tokenize(text)))
+  profiles.with_counts(profiles.with_labeled_ranges(words, editions), editions)
 }
 
 fn Entry.has_guess_mark(self) -> Bool {

@@ -277,7 +277,11 @@ test "each listed volume counts, whichever word comes before the list" {
     books = identify(line, catalog).map(entry => entry.book())
     parts = ownership.Holdings(books).certain
       .filter_map(piece => if piece.extent is :part(number, _) { number } else { none })
-    expect (line, books.size, parts) == (line, numbers.size, numbers)
+    if (list, ending) == ("2,1", " signed copy") {
+      expect (line, doubts(line, catalog)) == (line, [(some(1971), ["1"])])  // the 1 is a count
+    } else {
+      expect (line, books.size, parts) == (line, numbers.size, numbers)
+    }
   }
 }
 

@@ -10,7 +10,7 @@ pub data Token {
 }
 
 // What the text around a token says that it is. Only a plain number can be a volume's.
-pub type Role = plain | year_or_count | price | bracketed | name | guess
+pub type Role = plain | year_or_count | price | bracketed | count | name | guess
 
 pub fn tokenize(text: Str) -> List<Token> {
   var tokens = List<Token>(), marks = "", is_in_word = false, follows_letter = false

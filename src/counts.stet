@@ -1,0 +1,75 @@
+// Lines like "Salt Road vol 2, 1 signed", in which a number counts her copies with no word to say
+// so.
+part of profiles
+
+// Marks each number that's lower than the volume before it, and has a remark straight after it.
+pub fn with_counts(line: [Token], editions: [Profile]) -> List<Token> {
+  var marked = copy line
+  for at in 1..line.size {
+    if is_count_at(marked, at, editions) {
+      // Two digits may still be her book's year.
+      marked[at].role = if tokens.is_two_digits(line[at].text) { :year_or_count } else { :count }
+    }
+  }
+
+  marked
+}
+
+fn is_count_at(line: [Token], at: Size, editions: [Profile]) -> Bool {
+  (number, next) = clues.possible_count(line, at) else return false
+  typed = Typed(clues.read_plainly(line))
+  last_volume(line[..at], typed, editions) is some(volume)
+    and number < volume
+    and not starts_name(line[at..], typed, editions)
+    and not starts_name(line[at + 1..], typed, editions)
+    and match next {
+      :word(word) => is_remark(word, "{number}{word}", typed, editions)
+      else => next is :abridged | :unabridged
+    }
+}
+
+// The last volume in `start`, which is the start of `line`.
+fn last_volume(start: [Token], line: Typed, editions: [Profile]) -> Int? {
+  before = Typed(clues.read_with(start, unclear => unclear is :opening(_) | :lone(_)))
+  for at, clue in reverse before.clues {
+    if clue is :volume(volume) { return volume.number }
+    number = bare_number(clue) else continue
+    is_volume = editions.any(profile => {
+      profile.takes_as_volume(number)
+        and profile.bare_volume_at(before, at) is not none
+        and profile.compare(line) is not none
+    })
+
+    if is_volume { return number }
+  }
+
+  none
+}
+
+// Whether `rest`, which is the end of `line`, starts with a title or a publisher.
+fn starts_name(rest: [Token], line: Typed, editions: [Profile]) -> Bool {
+  typed = Typed(clues.read_plainly(rest))
+  editions.any(profile => profile.has_name_starting(typed, line))
+}
+
+// Any word is a remark but a year, or one of the book's own. `pair` has the number before it too.
+fn is_remark(word: Str, pair: Str, line: Typed, editions: [Profile]) -> Bool {
+  not tokens.is_digits(word) and not editions.any(profile => {
+    is_detail =
+      not is_filler(word) and not profile.weak_words.has(word) and profile.has_detail(word)
+    (is_detail or profile.has_word_pair(pair)) and profile.compare(line) is not none
+  })
+}
+
+// Whether a bare number could say which volume or part this edition is.
+pub fn Profile.takes_as_volume(self, number: Int) -> Bool {
+  @volumes.has(number)
+    or @title_words.last() == "{number}"
+    or @edition.pieces.any(piece => piece.extent is :part(own, _) and own == number)
+}
+
+// Whether the line has this bare number, other than as the edition's year or in one of its names.
+pub fn Profile.has_bare(self, number: Int, line: [Token]) -> Bool {
+  typed = Typed(clues.read_plainly(clues.with_all_counts(line)))
+  typed.positions().any(at => @bare_volume_at(typed, at) == number)
+}
