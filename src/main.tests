@@ -2472,3 +2472,13 @@ test "a count after a volume isn't a lower volume" with scenarios {
     "--ignore signed",
   )
 }
+
+test "probably can't be ignored" with scenarios {
+  with_tool(() => {
+    line = "Hollow Year, probably Gollancz\n"
+    expect run_command("books - --ignore 'tatty, probably'", input: line) == CommandResult {
+      exit_code: 2,
+      stderr: "shelfgaps: --ignore can't have \"probably\", which changes what a line means\n",
+    }
+  })
+}
