@@ -216,3 +216,29 @@ test "a report without her remarks is the report on the list that she'd have typ
   list = Note.all.map(note => note.given).join(",")
   expect report_ignoring(list, typed.join("\n"), listing) == expected
 }
+
+test "no choice of a line's doubts and denials to ignore makes it sure" {
+  set_time_limit(120s)
+  known = bibliography.parse(shop)
+  (line, doubts) = each(
+    ("Hollow Year, probably Gollancz", "probably"),
+    ("Hollow Year, PERHAPS the Gollancz", "Perhaps the"),
+    ("Hollow Year (maybe a Gollancz)", "maybe a"),
+    ("Hollow Year, Gollancz, possibly?", "possibly?"),
+    ("Hollow Year, I think probably Gollancz", "I think probably"),
+    ("Winter Tales, not the Ace", "not the"),
+    ("Salt Road vol 1, vol 2 missing", "missing"),
+  )
+
+  words = doubts.words().list()
+  var lists: List<Text> = [words.join(", ")]
+  for start in 0..words.size {
+    for end in start + 1..=words.size { lists.push(words[start..end].join(" ")) }
+  }
+
+  // A list that's refused gives no report.
+  for list in lists {
+    unwanted = remarks.parse(list) else continue
+    expect (list, identify(line, known, unwanted).all(entry => entry.is_sure())) == (list, false)
+  }
+}

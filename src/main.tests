@@ -2482,3 +2482,21 @@ test "probably can't be ignored" with scenarios {
     }
   })
 }
+
+test "a remark of nothing but doubts and denials is a wrong command line" with scenarios {
+  with_tool(() => {
+    word = each("maybe", "Perhaps", "possibly?", "(PROBABLY)", "I", "think", "nöt", "missing")
+    remark = each(word, "I think {word}", "not-{word}")
+    outcome = run_command("books - --ignore 'tatty, {remark} ,torn'", input: "Late Stories\n")
+    expect (outcome.exit_code, outcome.stdout) == (2, "")
+    expect outcome.stderr.contains("\"{remark}\"")
+  })
+}
+
+test "a longer remark with a doubt or a denial in it is ignored" with scenarios {
+  with_tool(() => {
+    remark = each("Probably a book club", "dj missing", "not price-clipped", "I lent it")
+    expect run_command("books - --ignore '{remark}'", input: "Late Stories, {remark}").stdout
+      .contains("is Late Stories | 1983 | Faber\n      ignored: {remark}\n")
+  })
+}
