@@ -1,20 +1,8 @@
 # Notes
 
 ## Open questions about the spec
-- **May `--ignore` overrule rules 2, 9, 10 and 15?** We say no. A remark stays on a line, and isn't
-  shown as ignored, in these cases:
-  - The line would no longer say "abridged", and could be an edition with nothing abridged.
-  - It would no longer give a volume or a part, and could be a set or a book of one whole work. A
-    number after "no" or "#" doesn't count here, since it may be a shelf mark, and nor does one that starts a remark
-    like "2 pages torn". But "first half foxed" stays, as "first half" does.
-  - The remark is only a number or a volume, and is one of several that the line lists, or gives one
-    volume of a set.
-  - A count or a price would be left to give a volume that the line doesn't give otherwise, as
-    "copies" would leave "vol 1, 2 copies". That goes for a collection as much as for a novel.
-  - The line is only the author's name, and what's left of it would be taken for a title.
-- **May a word like "probably" be ignored?** We say yes, and the line is then no guess. So ignoring it
-  makes "Winter Tales, probably Ace" surely the Ace. That keeps rule 12 only if its "without it" means
-  without the mark.
+- **Is "Salt Road 02" all of a set from 2002, or its volume 2?** Rules 11 and 18 clash here. We keep
+  rule 11, so it's the year, and the set is hers.
 
 ## Rules that must always hold
 1. I'm only told that I own a work if I have it whichever editions my books turn out to be.
@@ -42,6 +30,7 @@
 17. A line with none of the bookseller's remarks on it is read just as it is without `--ignore`.
 18. Some of a set's volumes never count as all of it.
 19. Ignoring a remark never turns a count into a volume.
+20. Ignoring only the mark of my guess never makes it certain.
 
 ## Other rules
 - Volumes that complete a novel may be suggested together, though none adds it alone. They're marked
@@ -101,7 +90,7 @@
 - A set's volumes have to be on one line, under one word. So "vol 1, part 2" is in doubt for a set of
   two, and so are "vol 1" and "vol 2" on lines of their own.
 - A bare number gives a set's volume, as in "Salt Road II", unless it's in the set's title or publisher,
-  or is its year. So "Salt Road 02" is all of a set from 2002. "Long Tide II-IV" is a set's title too.
+  or is its year. "Long Tide II-IV" is a set's title too.
 - A divided novel is only owned if each part of one split is certain. If the books would complete it
   by one split or another, depending on their editions, she might own it.
 - "Condensed" or "Abridged" is part of a title that starts with it, if nothing in the book is
@@ -177,6 +166,19 @@
   "Harbour Lights vol 1", `has: Harbour Lights` is only "perhaps whole".
 - "look for" may name a work that has both a `has:` and a `lacks:` under that book. She answers it by
   taking out the wrong one, since a third answer isn't recognized either.
+- `--ignore` doesn't overrule rules 2, 9, 10, 15 or 18 to 20. A remark stays on a line, and isn't shown
+  as ignored, in these cases:
+  - The line would no longer say "abridged", and could be an edition with nothing abridged.
+  - It would no longer give a volume or a part, and could be a set or a book of one whole work. A
+    number after "no" or "#" doesn't count here, since it may be a shelf mark, and nor does one that
+    starts a remark like "2 pages torn". But "first half foxed" stays, as "first half" does.
+  - The remark is only a number or a volume, and is one of several that the line lists, or gives one
+    volume of a set.
+  - A count or a price would be left to give a volume that the line doesn't give otherwise, as
+    "copies" would leave "vol 1, 2 copies". That goes for a collection as much as for a novel.
+  - The line is only the author's name, and what's left of it would be taken for a title.
+  - The remark only adds "the", "a", "an", "and" or "of" to words that can't be ignored, as "probably
+    the" and "not a" do.
 - A remark's words are cut as a title's are, so "Tom's" is one word and "box2" is two. But "the" and
   "and" count, "&" is punctuation, and "2" isn't "two". Words aren't run together, so "tiein" isn't
   "tie-in".

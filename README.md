@@ -138,7 +138,9 @@ The line is read as it would be without them, and the report says which it had:
   a volume, lose a listed volume, or turn the author's name into a title. So ignoring "abridged" leaves
   `Harbour Lights (abridged)` in doubt. [NOTES.md](NOTES.md) has the details.
 - Nothing is ignored in an answer, a `=` line or a `//` note.
-- A remark with no letter or digit in it is a wrong command line.
+- A remark with no letter or digit in it is a wrong command line. So is one whose words are all among
+  "maybe", "perhaps", "possibly", "probably", "I", "think", "not" and "missing", since a line would say
+  more without them. "Probably a book club" and "dj missing" may be ignored.
 
 ## Asking and answering
 

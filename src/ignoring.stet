@@ -1,8 +1,8 @@
 // Reads a book's line without the remarks that the bookseller asks to have ignored.
 part of shelf
 
-// The unwanted remarks that a book's line has, except for those that may name its book. `as_typed`
-// is what the report would show for it if none were ignored.
+// The unwanted remarks that a book's line has, except for those that may name its book, give its
+// volume or only qualify it. `as_typed` is what the report would show for it if none were ignored.
 fn ignorable_on(line: Line, as_typed: [Entry], unwanted: [Remark]) -> List<Remark> {
   claim every remark in result { remarks_on(line, unwanted).has(remark) }
 
@@ -12,6 +12,7 @@ fn ignorable_on(line: Line, as_typed: [Entry], unwanted: [Remark]) -> List<Remar
   too_few = as_typed.flat_map(book => book.candidates.flat_map(candidate => candidate.too_few))
   remarks_on(line, unwanted).filter(remark => {
     not shown.any(edition => remark.is_in_name_of(edition.value))
+      and not remark.is_mere_qualifier()
       and not is_one_of(listed, remark)
       and not is_volume_of_set(too_few, remark)
   })

@@ -32,7 +32,7 @@ const shop = """
 
 fn report_ignoring(list: Str, shelf_list: Str, listing: Str = shop) -> Text {
   known = bibliography.parse(listing)
-  unwanted = remarks.parse(list) else panic("a remark has no word")
+  unwanted = remarks.parse(list)
   report.write(known, identify(shelf_list, known, unwanted), 5, 5)
 }
 
@@ -70,8 +70,10 @@ test "a count, a price or a guess beside a remark still puts the line in doubt" 
     == "1971?; 1972?; ignored: tatty"
 }
 
-test "a word that marks a guess may be ignored" {
-  expect shown("probably", "Winter Tales, probably Ace") == "1960; ignored: probably"
+test "a guess that's about a remark is ignored with it, but one about the book stays" {
+  expect shown("probably foxed", "Winter Tales, Ace, probably foxed")
+    == "1960; ignored: probably foxed"
+  expect shown("probably the", "Winter Tales, probably the Ace") == "1958?; 1960?"
 }
 
 test "a list's number is no remark, and isn't taken for a title or a volume" {
@@ -238,7 +240,7 @@ test "no choice of a line's doubts and denials to ignore makes it sure" {
 
   // A list that's refused gives no report.
   for list in lists {
-    unwanted = remarks.parse(list) else continue
+    unwanted = remarks.parse(list) catch :only_qualifies(_) { continue }
     expect (list, identify(line, known, unwanted).all(entry => entry.is_sure())) == (list, false)
   }
 }

@@ -50,7 +50,7 @@ fn main() -> u8 {
 
   options = cli.read<Options>("shelfgaps") catch e { return cli.report(e) }
   unwanted = if options.ignore is some(list) {
-    remarks.parse(list) else return complain(2, "--ignore has a remark with no letter or digit")
+    remarks.parse(list) catch refusal { return complain(2, "--ignore {refusal.message()}") }
   } else {
     List<remarks.Remark>()
   }

@@ -2,6 +2,7 @@
 import text_search
 import unicode
 import ./catalog { Edition }
+import ./clues
 import ./tokens
 
 pub type Remark {
@@ -12,12 +13,33 @@ pub type Remark {
   is_price: Bool,
 }
 
-// Reads remarks with commas between them. Returns none if one has no letter or digit.
-pub fn parse(list: Str) -> List<Remark>? {
+pub type Refusal = no_word | only_qualifies(written: Text)
+
+pub fn Refusal.message(self) -> Text {
+  match self {
+    :no_word => "has a remark with no letter or digit"
+    :only_qualifies(written) => "can't have \"{written}\", which changes what a line means"
+  }
+}
+
+// A word of a doubt or a denial, without which a line would say more than she did.
+fn is_qualifier(word: Str) -> Bool {
+  word is "maybe" | "perhaps" | "possibly" | "probably" | "i" | "think" | "not" | "missing"
+}
+
+// Whether the remark adds nothing to a qualifier but words that never matter, as in "probably the".
+pub fn Remark.is_mere_qualifier(self) -> Bool {
+  @words.any(word => is_qualifier(word))
+    and @words.all(word => is_qualifier(word) or clues.read(word).is_empty())
+}
+
+// Reads remarks with commas between them.
+pub fn parse(list: Str) -> List<Remark> {
   var remarks = List<Remark>()
   for written in list.split(',').map(each => unicode.trim(each)) {
     text = Worded(written)
-    if text.words.is_empty() { return none }
+    if text.words.is_empty() { fail Refusal.no_word }
+    if text.words.all(word => is_qualifier(word)) { fail Refusal.only_qualifies(written) }
     remark = Remark {
       name: written,
       words: text.words,

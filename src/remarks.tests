@@ -1,16 +1,16 @@
-fn listed(list: Str) -> List<Remark> { parse(list) else panic("a remark has no word") }
-
 fn names_in(text: Str, list: Str) -> List<Text> {
-  found_in(text, listed(list)).map(remark => remark.name)
+  found_in(text, parse(list)).map(remark => remark.name)
 }
 
 test "each remark needs a letter or a digit" {
-  expect parse(each("", " ", "tatty,", ",tatty", "tatty, ,torn", "?", "tatty, &", "£", "'")) is none
-  expect parse(each("7", "é", "потёртый", "(a)")) is not none
+  expect parse(
+    each("", " ", "tatty,", ",tatty", "tatty, ,torn", "?", "tatty, &", "£", "'")
+  ) fails :no_word
+  expect parse(each("7", "é", "потёртый", "(a)")).size == 1
 }
 
 test "a remark is named as it was first written, without the spaces around it" {
-  expect listed(" new  york\u{a0},Café, NEW-YORK").map(remark => remark.name)
+  expect parse(" new  york\u{a0},Café, NEW-YORK").map(remark => remark.name)
     == ["new  york", "Café", "new  york"]
 }
 
@@ -44,7 +44,7 @@ test "a price is only found with its sign" {
 
 // Spaces before punctuation make no difference to a reading, so they're left out here.
 fn struck(text: Str, list: Str = "tatty, spine cracked") -> Text {
-  var rest = struck_from(text, listed(list))
+  var rest = struck_from(text, parse(list))
   for mark in [",", ".", ":", ")", "?"] { rest = rest.replace(" {mark}", mark) }
   rest
 }
@@ -94,7 +94,7 @@ test "any text can have any remarks struck out, and keeps its other words" (
   text: Text,
   list: Text,
 ) {
-  remarks = parse(list) else listed("a")
+  remarks = parse(list) catch _ { parse("a") }
   words = Worded(text).words
   left = Worded(struck_from(text, remarks)).words
   expect left.all(word => words.has(word))

@@ -1501,9 +1501,9 @@ fn Boxed.listing(self) -> Text {
   "work: {@typed}\nedition: {@printed} | 2002 | Two Continents\n{contents}\n"
 }
 
-// Whether the list surely gives her anything.
+// Whether the list surely gives her anything. It doesn't if a remark like "I" is refused.
 fn gives_any(file: Str, catalog: Catalog, list: Str = "tatty") -> Bool {
-  unwanted = remarks.parse(list) else panic("a remark has no word")
+  unwanted = remarks.parse(list) catch :only_qualifies(_) { return false }
   identify(file, catalog, unwanted).any(entry => entry.book().is_sure)
 }
 
@@ -1645,7 +1645,7 @@ fn three_volumes(title: Str, is_novel: Bool) -> Catalog {
 
 // The years of the editions that the line may be, and of those that it surely is.
 fn years_for(line: Str, catalog: Catalog, list: Str = "foxed") -> (Set<Int?>, Set<Int?>) {
-  entries = identify(line, catalog, remarks.parse(list) else panic("a remark has no word"))
+  entries = identify(line, catalog, remarks.parse(list))
   [possible, sure] = [false, true].map(only_sure => {
     counted =
       entries.filter(entry => not only_sure or entry.is_sure() and entry.candidates.size == 1)
@@ -1772,6 +1772,6 @@ test "a remark is still ignored beside a count that it leaves a count, or that's
   catalog = three_volumes("Road, Volume #", false)
   expect years_for("Road vol 2, 1 signed", catalog, "signed, 1 signed").1 == years_of([2])
   expect years_for("Road {each("vol 2", "II")}, 2 copies", catalog, "copies").1 == years_of([2])
-  unwanted = remarks.parse("tatty") else panic("it has a word")
+  unwanted = remarks.parse("tatty")
   expect identify("Road vol 2, 1 tatty signed", catalog, unwanted)[0].ignored == unwanted
 }
