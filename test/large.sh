@@ -60,3 +60,9 @@ sed 's/$/, tatty (spine cracked)/' shelf > remarked
 "$PROGRAM" books remarked --ignore "$(seq -f 'lot %g,' 1000) spine cracked, tatty" > struck
 [ "$(grep -cxF '      ignored: spine cracked, tatty' struck)" = 1167 ]
 sed -e '/^      ignored: /d' -e 's/, tatty (spine cracked)$//' struck | diff few -
+
+# A count after each novel's volume stays a count, so no novel is completed.
+sed 's/vol I$/vol II, 1 signed/' shelf > counted
+"$PROGRAM" books counted --ignore signed > doubted
+grep -qxF 'Of 6,500 works: 3,334 owned, 668 might be owned, 2,498 lacking.' doubted
+[ "$(grep -c "Volume 2 | 1960 | Pan (doesn't fit: 1)$" doubted)" = 500 ]
