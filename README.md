@@ -185,13 +185,50 @@ TO CHECK quotes up to N lines, those with most at stake first, and gives the num
 book that could be several editions, it names the work at stake that divides them most evenly, by all of
 its titles. Otherwise it says "find out its edition".
 
+## Limits
+
+These lines are misread. Most can put a work under OWNED wrongly, and the rest can have her buy a book
+that she has. A remark is always safe after `//`, and a `=` line is always read exactly.
+
+| She writes | It's taken for | She can write |
+|-|-|-|
+| `vol 1, copy 2 of 2`, `signed copy no. 2` | volume 2 | `vol 1 // copy 2 of 2` |
+| `Salt Road, 2 ed.` | volume 2 | `Salt Road, 2nd ed` |
+| `Salt Road, 1 signed`, `the one with the jacket` | volume 1 | `Salt Road // 1 signed` |
+| `one-volume edition`, `two-volume set`, `I lent it to Tom` | that one volume, in doubt | it after `//` |
+| `$.69`, `69¢` | the year 1969 | `$0.69` |
+| `2/6` | volume 2, in doubt | `2s 6d` |
+| `vol 1 - vol 3`, `v1-v3` | volumes 1 and 3 | `vols 1-3` |
+| `first and second volume` | volume 2 alone | `vols 1 & 2` |
+| `vol 1 or 2` | volume 1, in doubt | `vol 1?` |
+| `#2 Salt Road`, `60 Winter Tales` in a numbered list | a volume or a year | `2. Salt Road`, `60. Winter Tales` |
+| `second copy`, `second-hand` | a publisher's "(second printing)" | it after `//` |
+| `cover worn`, `Harbour Lights II` | a publisher like Dover or Two Roads | `// cover worn`, `vol II` |
+| `reprint, first published 1969` | the 1969 edition | the year of her own copy |
+| `not the Ace`, `vol 2 missing` | that very book, in doubt | what she does have |
+| `dust jacket only` | the book | `//` before the whole line |
+| `Collected Stories`, `Galaxy, July 1953`, if the bibliography lacks it | a slip for "Uncollected Stories" or "Galaxy, June 1953" | `//` before the line, until the book is added |
+| `has:` under `(excerpt)`, or under a `vol 1` that isn't recognized | the whole work | no answer there |
+| `- lacks: Frost Fair` | the book Frost Fair, in doubt | `lacks: Frost Fair` |
+
+`--ignore` can leave a number that's then misread, so put these after `//` instead:
+
+- Ignoring "£1" leaves the year 69 of `£1.69`, and ignoring "shillings" leaves volume 2 of `2 shillings`.
+- Ignoring "tatty" leaves volume 1 of `the tatty one`, and a range of `vol 1 - tatty 3`.
+- Ignoring "II" makes `Harbour Lights II` the whole novel. `Harbour Lights vol II` is safe from that.
+
+In the bibliography, only `[abridged]` or `[part 1 of 2]` on a `contains:` line says that a work is cut.
+"(Abridged)" in an edition's title doesn't, and nor does "(abridged)" or "[Part One]" in an `also:`.
+
+A thousand lines that each have a list of volumes, a guess and an ignored remark can take a minute.
+
 ## What's proved, and what's only tested
 
 ### Proved
 
 Reading the two files is only tested, and the proofs start from what was read. So if a line is taken
 for the wrong edition or volume, a work can still be listed wrongly. Check the readings under SHELF
-before buying. [REVIEWS.md](REVIEWS.md) lists some lines that have been misread.
+before buying. [Limits](#limits) lists the lines that are known to be misread.
 
 A book is *sure* if SHELF says "is" or "could be". Here her books are those that SHELF shows, after her
 answers: a book in doubt is without the works that it `lacks:`, and a `has:` that gives her a work counts
@@ -253,7 +290,9 @@ The proofs are about runs that finish, and don't rule out a crash or an endless 
 - Finding a line's title and fitting its clues, which includes subtitles, the author's name, short
   years, guesses, final numbers, ranges, and telling volumes from years, counts of copies, prices and
   names. Loose lines are made from the true details of drawn editions, and each has to be a sure book
-  that could be its edition.
+  that could be its edition, unless its number could be one volume of a set.
+- That a remark isn't taken for a publisher, "first" for a later ordinal, or a count for a volume, and
+  that some of a set's volumes never count as all of it. Each is tried in many ways of writing it.
 - That a guess keeps each edition that its line allows without the mark, or without what's guessed.
   Drawn guesses are compared with both of those lines.
 - Reading answers, finding the book that each is about, which of them count, and the wording of their
@@ -261,6 +300,8 @@ The proofs are about runs that finish, and don't rule out a crash or an endless 
   part. Drawn collectors give true answers, and the report is compared with their real books.
 - Reading `--ignore`, finding its remarks on a line, striking them out, which of them stay, and the
   wording of their row. Drawn lines with remarks put in have to give the report that they give without.
+  Lines with counts and guesses are read with each choice of their remarks ignored, which may never turn
+  a count into a volume, or make a guess certain.
 - The rest of TO CHECK: what's at stake, the order, the limit, the most even work and the wording. It's
   compared with a plain reading of the other sections, and each "look for" is answered both ways.
 - That a novel is only under MIGHT OWN if her volumes really could add up to it, which is compared
