@@ -1,14 +1,17 @@
 // Lines like "Long Tide II-IV", in which a range lists volumes with no word to say so.
 part of profiles
 
-// Puts "vols" before a rising range that comes straight after a title with every volume in it.
+// Puts "vols" before a rising range that comes straight after a title with every volume in it, and
+// before two volumes that would pass for a set's range.
 pub fn with_labeled_ranges(line: [Token], editions: [Profile]) -> List<Token> {
   var labeled = List<Token>()
   for at, token in line {
-    if clues.rising_range(line[at..]) is some((first, last))
-        and (line.get(at - 1)?.text else "") is not "vol" | "vols" | "volume" | "volumes"
-        and is_range_of_title(clues.read_plainly(labeled), first, last, editions)
-        and not ends_at_name(line, at, editions) {
+    has_label = (line.get(at - 1)?.text else "") is "vol" | "vols" | "volume" | "volumes"
+    is_range = not has_label
+      and clues.rising_range(line[at..]) is some((first, last))
+      and is_range_of_title(clues.read_plainly(labeled), first, last, editions)
+      and not ends_at_name(line, at, editions)
+    if is_range or (not has_label and gives_only_ends(line, at, editions)) {
       labeled.push(Token { text: "vols", marks: token.marks })
       labeled.push(Token { ..token, marks: " " })
     } else {

@@ -34,6 +34,7 @@ fn final_range(title: Str, main: [Text]) -> List<Int>? {
         and words[at - 1].text is "-" | "to" | "and"
         and tokens.small_number(words[at - 2].text) is some(first)
         and first < last {
+      if words[at - 1].text == "and" { return [first, last] }
       return List.filled_by(last - first + 1, step => first + step)
     }
   }
@@ -89,4 +90,18 @@ fn Profile.set_volume_at(self, typed: Typed, at: Size) -> Given? {
   }
 
   if @set.has(given.number) { given } else { none }
+}
+
+// Whether "II & IV" or "II, IV" starts at `at`, and would spell a title like "Long Tide II-IV".
+fn gives_only_ends(line: [Token], at: Size, editions: [Profile]) -> Bool {
+  [from, next, ..] = line[at..] else return false
+  first = tokens.small_number(from.text) else return false
+  if next.text != "and" and not next.marks.contains(",") { return false }
+  end = if next.text == "and" { at + 2 } else { at + 1 }
+  last = tokens.small_number(line.get(end)?.text else "") else return false
+  first + 1 < last and editions.any(profile => {
+    profile.set.has(first + 1)
+      and find_run(profile.title_words, ["{first}", "{last}"]) is not none
+      and profile.title_ending(Typed(clues.read_plainly(line[..=end]))) is not none
+  })
 }

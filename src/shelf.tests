@@ -1518,13 +1518,17 @@ test "some of a set's volumes never count as all of it, however they're given" {
     }
 
     for b in a + 1..boxed.first + 3 {
-      phrases.extend(["vols {a} & {b}", "vol {b}, {a}", "{a} & {b}", "vol {a}, part {b}"])
+      phrases.extend([
+        "vols {a} & {b}",
+        "vol {b}, {a}",
+        "{a} & {b}",
+        "{a}, {b}",
+        "vol {a}, part {b}",
+      ])
     }
   }
 
   for phrase in phrases {
-    // This spells the title, since a clue keeps no punctuation.
-    if boxed is :bare_late and phrase == "2 & 4" { continue }
     for form in ["@ #", "@, Two Continents, #", "@ # '02"] {
       line = form.replace("@", boxed.typed).replace("#", phrase)
       expect (line, gives_any(line, catalog)) == (line, false)
@@ -1774,4 +1778,9 @@ test "a remark is still ignored beside a count that it leaves a count, or that's
   expect years_for("Road {each("vol 2", "II")}, 2 copies", catalog, "copies").1 == years_of([2])
   unwanted = remarks.parse("tatty")
   expect identify("Road vol 2, 1 tatty signed", catalog, unwanted)[0].ignored == unwanted
+}
+
+test "a set's title may list two volumes that aren't a range" {
+  listing = listing_of(["Works II & IV | 1970 | Pan"])
+  expect identified("Works II & IV\nWorks 2, 4", listing) == "1970; 1970"
 }
