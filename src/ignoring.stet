@@ -39,8 +39,8 @@ fn is_one_of(listed: [Int], remark: Remark) -> Bool {
 
 // Whether the remark is no more than a bare number that gives one volume of a set, as "II only" is.
 fn is_volume_of_set(too_few: [Clue], remark: Remark) -> Bool {
-  words = clues.words(remark.name).filter(word => not clues.is_filler(word))
-  not words.is_empty() and words.all(word => too_few.has(:word(word)))
+  said = clues.read(remark.name).filter(clue => not (clue is :word(word) and clues.is_filler(word)))
+  not said.is_empty() and said.all(clue => clue is :word(_) and too_few.has(clue))
 }
 
 // Puts remarks back, one at a time, for as long as the line would claim too much without them.
@@ -141,9 +141,9 @@ fn bares_count(
     before = marked_tokens(text_without(line, with_number), editions, name)
     after = marked_tokens(text_without(line, ignored), editions, name)
     is_bared = counts_in(after).count(n => n == number) < counts_in(before).count(n => n == number)
-    if not is_bared or lists(number, before) { return false }
+    if not is_bared or lists(number, before, editions) { return false }
 
-    lists(number, after) or editions.any(profile => {
+    lists(number, after, editions) or editions.any(profile => {
       profile.takes_as_volume(number)
         and shown.has(profile.edition)
         and profile.has_bare(number, after)
@@ -158,8 +158,14 @@ fn counts_in(line: [Token]) -> List<Int> {
     .filter_map(token => tokens.small_number(token.text))
 }
 
-fn lists(number: Int, line: [Token]) -> Bool {
-  clues.volumes_in(clues.read_with(line, _ => true)).any(volume => volume.number == number)
+// Whether the line may list this volume. A number that starts a title or a publisher is none.
+fn lists(number: Int, line: [Token], editions: [Profile]) -> Bool {
+  plain = Typed(clues.read_plainly(line))
+  found = clues.read_with(line, unclear => {
+    unclear is not :opening(_) or is_volume(unclear, plain, editions)
+  })
+
+  clues.volumes_in(found).any(volume => volume.number == number)
 }
 
 // "Book 1" is one, but "library book, 77" ends in a year.

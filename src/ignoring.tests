@@ -244,3 +244,20 @@ test "no choice of a line's doubts and denials to ignore makes it sure" {
     expect (list, identify(line, known, unwanted).all(entry => entry.is_sure())) == (list, false)
   }
 }
+
+test "a remark is ignored inside a name whose number passed for a volume or a count" {
+  listing = """
+    work: A
+    edition: I, Robot | 1950 | V. Gollancz
+    contains: A [part 1 of 2]
+    contains: A [part 2 of 2]
+    edition: Works, Volume 3 | 1951 | Two Continents
+    contains: A
+    """
+
+  (remark, line) =
+    each(("£1", "Golancz I, “£1” Robot"), ("tatty", "Works vol 3, Two tatty Continents"))
+  [entry] =
+    identify(line, bibliography.parse(listing), remarks.parse(remark)) else panic("one book")
+  expect entry.is_sure() and entry.ignored.size == 1
+}
