@@ -62,8 +62,12 @@ fn reading_of(number: Int, output: Str) -> List<Text> {
 }
 
 fn Collection.editions_on(self, number: Int, output: Str) -> List<Printing> {
-  reading = reading_of(number, output)
-  @printings.filter(book => reading.any(row => "{row} ".contains(" {book.heading()} ")))
+  var reading = reading_of(number, output)
+  for caveat in [" (doesn't fit", " (only part", " (allowing"] {
+    reading = reading.map(row => copy row.cut_text(caveat).0)
+  }
+
+  @printings.filter(book => reading.any(row => row.ends_with(" {book.heading()}")))
 }
 
 fn row_for(work: Int, title: Str, output: Str) -> Text? {
