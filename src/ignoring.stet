@@ -133,12 +133,14 @@ fn bares_count(
   name: Name,
 ) -> Bool {
   counts_in(marked_tokens(without_list_number(line.text), editions, name)).any(number => {
-    // A count may go altogether, as it does with "2 copies". The other remarks only uncover one.
-    with_number = ignored.filter(remark => {
-      tokens.tokenize(remark.name).any(token => tokens.small_number(token.text) == number)
+    // A count may go altogether, as it does with "2 copies", and "2 pages torn" is no volume for a
+    // count to follow. It's the other remarks that can uncover one.
+    harmless = ignored.filter(remark => {
+      numbers = tokens.tokenize(remark.name).filter_map(token => tokens.small_number(token.text))
+      numbers.any(own => own == number or is_count_of(remark, own))
     })
 
-    before = marked_tokens(text_without(line, with_number), editions, name)
+    before = marked_tokens(text_without(line, harmless), editions, name)
     after = marked_tokens(text_without(line, ignored), editions, name)
     is_bared = counts_in(after).count(n => n == number) < counts_in(before).count(n => n == number)
     if not is_bared or lists(number, before, editions) { return false }
