@@ -107,10 +107,8 @@ fn overstates(
 ) -> Bool {
   (text, rest) = (without_list_number(line.text), text_without(line, ignored))
   hides_abridgment = clues.read(text).has(:abridged) and not clues.read(rest).has(:abridged)
-  volumes = likely_volumes(text)
-  hides_part = likely_volumes(rest).is_empty() and volumes.any(volume => {
-    volume.level is not :issue and not ignored.any(remark => is_count_of(remark, volume.number))
-  })
+  volumes = likely_volumes(text_without(line, ignored.filter(remark => is_count(remark))))
+  hides_part = likely_volumes(rest).is_empty() and volumes.any(volume => volume.level is not :issue)
 
   if hides_part and editions.any(profile => profile.is_set() and shown.has(profile.edition)) {
     return true
@@ -137,7 +135,7 @@ fn bares_count(
     // count to follow. It's the other remarks that can uncover one.
     harmless = ignored.filter(remark => {
       numbers = tokens.tokenize(remark.name).filter_map(token => tokens.small_number(token.text))
-      numbers.any(own => own == number or is_count_of(remark, own))
+      numbers.has(number) or is_count(remark)
     })
 
     before = marked_tokens(text_without(line, harmless), editions, name)
@@ -177,7 +175,8 @@ fn likely_volumes(text: Str) -> List<clues.Volume> {
 }
 
 // As "2 pages torn" is, even where it follows "Pan Books".
-fn is_count_of(remark: Remark, number: Int) -> Bool {
+fn is_count(remark: Remark) -> Bool {
   words = clues.words(remark.name)
-  words.first() == "{number}" and not words[1..].all(word => clues.is_filler(word))
+  tokens.small_number(words.first() else "") is not none
+    and not words[1..].all(word => clues.is_filler(word))
 }

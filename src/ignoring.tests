@@ -59,6 +59,8 @@ test "a number in a remark is no volume" {
   expect shown("2 pages torn", "Salt Road vol 1, 2 pages torn") == "1971; ignored: 2 pages torn"
   expect shown("2 pages torn", "Salt Road vol. (2 pages torn) 1 signed copy")
     == "1971; ignored: 2 pages torn"
+  expect shown("2 pages torn", "Harbour Lights, Faber Books, 02 2 pages torn")
+    == "1977?; ignored: 2 pages torn"
   expect shown("2 pages torn", "Harbour Lights, Faber Books, 2 pages torn")
     == "1977; ignored: 2 pages torn"
 }
