@@ -158,13 +158,9 @@ fn counts_in(line: [Token]) -> List<Int> {
     .filter_map(token => tokens.small_number(token.text))
 }
 
-// Whether the line may list this volume. A number that starts a title or a publisher is none.
 fn lists(number: Int, line: [Token], editions: [Profile]) -> Bool {
   plain = Typed(clues.read_plainly(line))
-  found = clues.read_with(line, unclear => {
-    unclear is not :opening(_) or is_volume(unclear, plain, editions)
-  })
-
+  found = clues.read_with(line, unclear => is_volume(unclear, plain, editions))
   clues.volumes_in(found).any(volume => volume.number == number)
 }
 

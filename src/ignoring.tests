@@ -265,3 +265,8 @@ test "a remark is ignored inside a name whose number passed for a volume or a co
     identify(line, bibliography.parse(listing), remarks.parse(remark)) else panic("one book")
   expect entry.is_sure() and entry.ignored.size == 1
 }
+
+test "a year that passed for a count is left to be the year" {
+  known = bibliography.parse("work: A\nedition: Summer of '42 | 2010 | Ace\ncontains: A")
+  expect identify("Summer of 42, Ace Books, 10 foxed", known, remarks.parse("foxed"))[0].is_sure()
+}
