@@ -113,7 +113,7 @@ A line that starts with `=` names one edition exactly. The report says how it re
 |-|-|-|
 | is | one edition fits | all of its contents |
 | could be | several fit | what they all have is owned, and the rest might be |
-| in doubt | a title fits, but something else doesn't | its contents might be owned |
+| in doubt | only part of a title is given, or something else doesn't fit | its contents might be owned |
 | not recognized | no title fits | nothing |
 
 ## Ignoring her remarks
@@ -196,6 +196,7 @@ that she has. A remark is always safe after `//`, and a `=` line is always read 
 | `Salt Road, 2 ed.` | volume 2 | `Salt Road, 2nd ed` |
 | `Salt Road, 1 signed`, `the one with the jacket` | volume 1 | `Salt Road // 1 signed` |
 | `one-volume edition`, `two-volume set`, `I lent it to Tom` | that one volume, in doubt | it after `//` |
+| `Salt Road 02`, for volume 2 of a set from 2002 | the year, and so the whole set | `Salt Road vol 2` |
 | `$.69`, `69¢` | the year 1969 | `$0.69` |
 | `2/6` | volume 2, in doubt | `2s 6d` |
 | `vol 1 - vol 3`, `v1-v3` | volumes 1 and 3 | `vols 1-3` |
