@@ -2500,3 +2500,323 @@ test "a longer remark with a doubt or a denial in it is ignored" with scenarios 
       .contains("is Late Stories | 1983 | Faber\n      ignored: {remark}\n")
   })
 }
+
+test "an omnibus has all that's in another omnibus that it includes" with scenarios {
+  expect_report(
+    """
+      author: Ada Marsh
+      work: Frost Fair
+      work: A Lamp for the Drowned
+        also: Sea Light
+      work: Low Water
+      work: The Last Ferry
+      edition: Winter Tales | 1960 | Ace
+        contains: Frost Fair
+        contains: Sea Light
+      edition: Early Stories | 1975 | Pan
+        includes: Winter Tales | 1960 | Ace
+      edition: The Big Omnibus | n.d. | Penguin
+        includes: Early Stories | 1975 | Pan
+        contains: Low Water
+      edition: Last Things | 1983 | Faber
+        contains: A Lamp for the Drowned
+        contains: The Last Ferry
+        stock: 1
+      """,
+    "12. Big Omnibus, 1991\n",
+    """
+      Of 4 works by Ada Marsh: 3 owned, 0 might be owned, 1 lacking.
+
+      SHELF
+        1: 12. Big Omnibus, 1991
+            is The Big Omnibus | n.d. | Penguin
+
+      OWNED
+        Frost Fair: whole on line 1
+        A Lamp for the Drowned: whole on line 1
+        Low Water: whole on line 1
+
+      MIGHT OWN
+        (none)
+
+      LACKING
+        The Last Ferry
+
+      SUGGESTED
+        1. Last Things | 1983 | Faber
+            adds The Last Ferry
+            repeats A Lamp for the Drowned
+        This fills 1 of 1 gap.
+      """,
+  )
+}
+
+test "a book that could be either volume leaves both to be suggested" with scenarios {
+  expect_report(
+    """
+      author: Ada Marsh
+      work: The Salt Road
+      work: Frost Fair
+      edition: The Salt Road, Volume One | 1971 | Pan
+        contains: The Salt Road [part 1 of 2]
+        stock: 1
+      edition: The Salt Road, Volume Two | 1971 | Pan
+        contains: The Salt Road [part 2 of 2]
+        stock: 1
+      edition: Winter Tales | 1960 | Ace
+        contains: Frost Fair
+        stock: 1
+      """,
+    "Salt Road, Pan\n",
+    """
+      Of 2 works by Ada Marsh: 0 owned, 0 might be owned, 2 lacking.
+
+      SHELF
+        1: Salt Road, Pan
+            could be The Salt Road, Volume One | 1971 | Pan
+            could be The Salt Road, Volume Two | 1971 | Pan
+
+      OWNED
+        (none)
+
+      MIGHT OWN
+        (none)
+
+      LACKING
+        The Salt Road: perhaps part 1 of 2 on line 1; perhaps part 2 of 2 on line 1
+        Frost Fair
+
+      SUGGESTED
+        1. Winter Tales | 1960 | Ace
+            adds Frost Fair
+        2. The Salt Road, Volume One | 1971 | Pan
+            adds The Salt Road [part 1 of 2], if bought with the other parts suggested here (check line 1 first, which may have this part)
+        3. The Salt Road, Volume Two | 1971 | Pan
+            adds The Salt Road [part 2 of 2], if bought with the other parts suggested here (check line 1 first, which may have this part)
+        This fills 2 of 2 gaps.
+      """,
+  )
+}
+
+test "each volume of a novel takes up one of --books" with scenarios {
+  expect_report(
+    """
+      author: Ada Marsh
+      work: The Salt Road
+      work: Frost Fair
+      edition: The Salt Road, Volume One | 1971 | Pan
+        contains: The Salt Road [part 1 of 2]
+        stock: 1
+      edition: The Salt Road, Volume Two | 1971 | Pan
+        contains: The Salt Road [part 2 of 2]
+        stock: 1
+      edition: Winter Tales | 1960 | Ace
+        contains: Frost Fair
+        stock: 1
+      """,
+    "// nothing yet\n",
+    """
+      Of 2 works by Ada Marsh: 0 owned, 0 might be owned, 2 lacking.
+
+      SHELF
+        (none)
+
+      OWNED
+        (none)
+
+      MIGHT OWN
+        (none)
+
+      LACKING
+        The Salt Road
+        Frost Fair
+
+      SUGGESTED
+        1. Winter Tales | 1960 | Ace
+            adds Frost Fair
+        This fills 1 of 2 gaps.
+        In stock, but needing more books:
+            The Salt Road
+      """,
+    "--books 2",
+  )
+}
+
+test "halves of splits that are named apart don't add up" with scenarios {
+  expect_report(
+    """
+      author: Ada Marsh
+      work: The Salt Road
+      edition: The Salt Road, Volume One | 1971 | Pan
+        contains: The Salt Road [part 1 of 2, pan]
+      edition: The Salt Road, Volume Two | 1971 | Pan
+        contains: The Salt Road [part 2 of 2, pan]
+        stock: 1
+      edition: The Salt Road, Volume One | 1965 | Ace
+        contains: The Salt Road [part 1 of 2, ace]
+      edition: The Salt Road, Volume Two | 1965 | Ace
+        contains: The Salt Road [part 2 of 2, ace]
+      """,
+    "Salt Road vol 1, Pan\nSalt Road vol 2, Ace\n",
+    """
+      Of 1 work by Ada Marsh: 0 owned, 0 might be owned, 1 lacking.
+
+      SHELF
+        1: Salt Road vol 1, Pan
+            is The Salt Road, Volume One | 1971 | Pan
+        2: Salt Road vol 2, Ace
+            is The Salt Road, Volume Two | 1965 | Ace
+
+      OWNED
+        (none)
+
+      MIGHT OWN
+        (none)
+
+      LACKING
+        The Salt Road: part 1 of 2 (pan) on line 1; part 2 of 2 (ace) on line 2
+
+      SUGGESTED
+        1. The Salt Road, Volume Two | 1971 | Pan
+            adds The Salt Road [part 2 of 2 (pan)], which completes it
+        This fills 1 of 1 gap.
+      """,
+  )
+}
+
+test "contents that name no work are a mistake on their own line" with scenarios {
+  with_tool(() => {
+    write_file(
+      "books.txt",
+      """
+        author: Ada Marsh
+        work: Frost Fair
+        edition: Winter Tales | 1960 | Ace
+          contains: Frost Fare
+        """,
+    )
+    outcome = run_command("books.txt -", input: "Winter Tales\n")
+    expect (outcome.exit_code, outcome.stdout) == (1, "")
+    expect outcome.stderr.contains("books.txt:4")
+  })
+}
+
+test "neither Four Square nor £4 is a fourth volume" with scenarios {
+  expect_report(
+    """
+      author: Ada Marsh
+      work: The Long Tide
+      edition: The Long Tide, Volume 1 | 1971 | Four Square
+        contains: The Long Tide [part 1 of 4]
+      edition: The Long Tide, Volume 2 | 1971 | Four Square
+        contains: The Long Tide [part 2 of 4]
+      edition: The Long Tide, Volume 3 | 1971 | Four Square
+        contains: The Long Tide [part 3 of 4]
+      edition: The Long Tide, Volume 4 | 1971 | Four Square
+        contains: The Long Tide [part 4 of 4]
+        stock: 1
+      """,
+    "Long Tide vols 1-3, Four Square\nLong Tide vol 3, £4\n",
+    """
+      Of 1 work by Ada Marsh: 0 owned, 0 might be owned, 1 lacking.
+
+      SHELF
+        1: Long Tide vols 1-3, Four Square [volume 1]
+            is The Long Tide, Volume 1 | 1971 | Four Square
+        1: Long Tide vols 1-3, Four Square [volume 2]
+            is The Long Tide, Volume 2 | 1971 | Four Square
+        1: Long Tide vols 1-3, Four Square [volume 3]
+            is The Long Tide, Volume 3 | 1971 | Four Square
+        2: Long Tide vol 3, £4
+            in doubt, perhaps The Long Tide, Volume 3 | 1971 | Four Square (doesn't fit: 4)
+
+      OWNED
+        (none)
+
+      MIGHT OWN
+        (none)
+
+      LACKING
+        The Long Tide: part 1 of 4 on line 1; part 2 of 4 on line 1; part 3 of 4 on line 1; perhaps part 3 of 4 on line 2
+
+      SUGGESTED
+        1. The Long Tide, Volume 4 | 1971 | Four Square
+            adds The Long Tide [part 4 of 4], which completes it
+        This fills 1 of 1 gap.
+      """,
+  )
+}
+
+test "02 is the year of a set from 2002, and II is only one of its volumes" with scenarios {
+  expect_report(
+    """
+      author: Ada Marsh
+      work: The Salt Road
+      edition: The Salt Road, Volumes 1-2 | 2002 | Gollancz
+        contains: The Salt Road [part 1 of 2]
+        contains: The Salt Road [part 2 of 2]
+      """,
+    "Salt Road 02\nSalt Road II\n",
+    """
+      Of 1 work by Ada Marsh: 1 owned, 0 might be owned, 0 lacking.
+
+      SHELF
+        1: Salt Road 02
+            is The Salt Road, Volumes 1-2 | 2002 | Gollancz
+        2: Salt Road II
+            in doubt, perhaps The Salt Road, Volumes 1-2 | 2002 | Gollancz (doesn't fit: 2)
+
+      OWNED
+        The Salt Road: part 1 of 2 on line 1; part 2 of 2 on line 1
+
+      MIGHT OWN
+        (none)
+
+      LACKING
+        (none)
+
+      SUGGESTED
+        (none)
+      """,
+  )
+}
+
+test "a book that's not abridged is the whole novel, and a title may start with Condensed"
+    with scenarios {
+  expect_report(
+    """
+      author: Ada Marsh
+      work: The Hollow Year
+      work: Frost Fair
+      edition: The Hollow Year | 1969 | Gollancz
+        contains: The Hollow Year
+      edition: The Hollow Year | 1972 | Digit
+        contains: The Hollow Year [abridged]
+      edition: Condensed Novels | 1980 | Faber
+        contains: Frost Fair
+      """,
+    "Hollow Year (not abridged)\nCondensed Novels\n",
+    """
+      Of 2 works by Ada Marsh: 2 owned, 0 might be owned, 0 lacking.
+
+      SHELF
+        1: Hollow Year (not abridged)
+            is The Hollow Year | 1969 | Gollancz
+        2: Condensed Novels
+            is Condensed Novels | 1980 | Faber
+
+      OWNED
+        The Hollow Year: whole on line 1
+        Frost Fair: whole on line 2
+
+      MIGHT OWN
+        (none)
+
+      LACKING
+        (none)
+
+      SUGGESTED
+        (none)
+      """,
+  )
+}
