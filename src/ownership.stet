@@ -1,6 +1,6 @@
 // What a collector has, given the editions that each of her books could be.
 import ./catalog { Edition, Piece, Split, Work, is_complete }
-import ./volumes
+import ./coverage
 
 part proofs/ownership
 
@@ -174,21 +174,21 @@ fn could_have_every_part(books: [Book], work: Work, split: Split) -> Bool {
     if every number in 1..=split.count {
       shelf_has(books, guess, Piece { work: work.id, extent: :part(number, split) })
     } {
-      volumes.gives_all(holders, split.count, reading_of(books, guess, work, split))
+      coverage.gives_all(holders, split.count, reading_of(books, guess, work, split))
     }
   } by {
     guess_is_a_reading(books, holders, guess, work, split)
   }
 
-  volumes.could_hold_all(holders, split.count)
+  coverage.could_hold_all(holders, split.count)
 }
 
 // The parts of one split that the book may have together.
-fn Book.choices(self, work: Work, split: Split) -> volumes.Choices {
+fn Book.choices(self, work: Work, split: Split) -> coverage.Choices {
   claim stands_for(result, self, work, split)
   claim result.size == 0 or may_have_some(self, work)
 
-  var choices = volumes.Choices(), pooled = Set<Int>()
+  var choices = coverage.Choices(), pooled = Set<Int>()
   for at, edition in @editions {
     invariant every earlier in @editions[..at] {
       if @is_sure {

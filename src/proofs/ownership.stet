@@ -25,7 +25,7 @@ spec fn has_no_part(edition: Edition, work: Work, split: Split) -> Bool {
 }
 
 // Whatever the book turns out to be, one of the choices has all of its parts.
-spec fn stands_for(choices: volumes.Choices, book: Book, work: Work, split: Split) -> Bool {
+spec fn stands_for(choices: coverage.Choices, book: Book, work: Work, split: Split) -> Bool {
   every edition in book.editions {
     has_no_part(edition.value, work, split) or any parts in choices {
       has_parts_of(parts, edition.value, work, split)
@@ -60,8 +60,8 @@ spec fn numbers_in(book: Book, pick: Int?, work: Work, split: Split, last: Int) 
   }
 }
 
-spec fn reading_of(books: [Book], guess: Guess, work: Work, split: Split) -> volumes.Reading {
-  volumes.Reading {
+spec fn reading_of(books: [Book], guess: Guess, work: Work, split: Split) -> coverage.Reading {
+  coverage.Reading {
     parts: range_list(0, books.size).map(at => if 0 <= at < books.size {
       numbers_in(books[at], guess.picks.get(at), work, split, split.count)
     } else {
@@ -71,19 +71,19 @@ spec fn reading_of(books: [Book], guess: Guess, work: Work, split: Split) -> vol
 }
 
 proof fn pick_is_offered(
-  choices: volumes.Choices,
+  choices: coverage.Choices,
   book: Book,
   pick: Int?,
   work: Work,
   split: Split,
 ) {
   require stands_for(choices, book, work, split)
-  claim volumes.offers(choices, numbers_in(book, pick, work, split, split.count))
+  claim coverage.offers(choices, numbers_in(book, pick, work, split, split.count))
 }
 
 proof fn guess_is_a_reading(
   books: [Book],
-  holders: [volumes.Choices],
+  holders: [coverage.Choices],
   guess: Guess,
   work: Work,
   split: Split,
@@ -94,11 +94,11 @@ proof fn guess_is_a_reading(
     shelf_has(books, guess, Piece { work: work.id, extent: :part(number, split) })
   }
 
-  claim volumes.gives_all(holders, split.count, reading_of(books, guess, work, split))
+  claim coverage.gives_all(holders, split.count, reading_of(books, guess, work, split))
 
   spec reading = reading_of(books, guess, work, split)
 
-  prove every at, book in books { volumes.offers(holders[at], reading.parts[at]) } by {
+  prove every at, book in books { coverage.offers(holders[at], reading.parts[at]) } by {
     pick_is_offered(holders[at], book, guess.picks.get(at), work, split)
   }
 }

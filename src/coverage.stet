@@ -2,7 +2,7 @@
 // enough that each part could be there, since a book that's either volume one or two isn't both.
 import graph
 
-part proofs/volumes
+part proofs/coverage
 
 // For each edition that a book could be, the numbers of the parts that it prints.
 pub type Choices = List<Set<Int>>

@@ -1,5 +1,5 @@
 // Why no choice of editions has more parts than `most_parts_held` says.
-part of volumes
+part of coverage
 
 spec fn scarce(parts: Set<Int>, plentiful: Set<Int>) -> [Int] {
   parts.keys().filter(number => not plentiful.has(number))
