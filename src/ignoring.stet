@@ -165,7 +165,7 @@ fn lists(number: Int, line: [Token], editions: [Profile]) -> Bool {
 }
 
 // "Book 1" is one, but "library book, 77" ends in a year.
-fn likely_volumes(text: Str) -> List<clues.Volume> {
+fn likely_volumes(text: Str) -> List<Volume> {
   found = clues.read_with(tokens.tokenize(text), unclear => unclear is :opening(_) | :lone(_))
   clues.volumes_in(found)
 }

@@ -1,9 +1,10 @@
 // How well one edition accounts for the clues on a shelf line.
 import ./author
 import ./catalog { Catalog, Edition }
-import ./clues { Clue, Volume, is_filler }
+import ./clues { Clue, is_filler }
 import ./tokens { Token }
 import ./typos
+import ./volumes { Volume }
 
 part bylines, counts, guesses, numbering, ordinals, publishers, ranges, sequels, sets
 

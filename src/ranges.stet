@@ -8,7 +8,7 @@ pub fn with_labeled_ranges(line: [Token], editions: [Profile]) -> List<Token> {
   for at, token in line {
     has_label = (line.get(at - 1)?.text else "") is "vol" | "vols" | "volume" | "volumes"
     is_range = not has_label
-      and clues.rising_range(line[at..]) is some((first, last))
+      and volumes.rising_range(line[at..]) is some((first, last))
       and is_range_of_title(clues.read_plainly(labeled), first, last, editions)
       and not ends_at_name(line, at, editions)
     if is_range or (not has_label and gives_only_ends(line, at, editions)) {

@@ -7,9 +7,7 @@ pub fn Profile.is_set(self) -> Bool { not @set.is_empty() }
 // The numbers of the volumes if the edition is a set, and otherwise none. `main` is what the title
 // has before its first pause.
 fn Profile.set_in(self, main: [Text]) -> List<Int> {
-  if not @labeled.is_empty() {
-    return clues.listed_volumes(@labeled).map(volume => volume.number)
-  }
+  if not @labeled.is_empty() { return volumes.listed(@labeled).map(volume => volume.number) }
 
   var novels = Map<catalog.WorkId, List<Int>>()
   for piece in @edition.pieces {
@@ -78,7 +76,7 @@ fn Profile.with_set_checked(self, typed: Typed, take fits: List<Fit>) -> List<Fi
 }
 
 // A bare number has no level.
-data Given { number: Int, level: clues.Level? }
+data Given { number: Int, level: volumes.Level? }
 
 fn Profile.set_volume_at(self, typed: Typed, at: Size) -> Given? {
   given = if typed.clues[at] is :volume(volume) {

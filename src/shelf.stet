@@ -2,13 +2,14 @@
 import ./answers { Answer, are_true_of }
 import ./author { Name }
 import ./catalog { Catalog, Edition, Piece, WorkId }
-import ./clues { Clue, Unclear }
+import ./clues { Clue }
 import ./lines { Line }
 import ./names
 import ./ownership { Book }
 import ./profiles { Guess, Match, Profile, Typed }
 import ./remarks { Remark }
 import ./tokens { Token }
+import ./volumes { Unclear, Volume }
 
 part ignoring
 
@@ -355,7 +356,7 @@ fn books_on(line: Line, marked: [Token], guess: Guess?, editions: [Profile]) -> 
   }))
 
   typed = settled.with_clues(without_title_questions(settled, editions))
-  listed = clues.listed_volumes(clues.volumes_in(typed.clues))
+  listed = volumes.listed(clues.volumes_in(typed.clues))
   lists_volumes = not listed.is_empty()
 
   // With two lists, there's no telling which numbers go together.
@@ -374,13 +375,13 @@ fn books_on(line: Line, marked: [Token], guess: Guess?, editions: [Profile]) -> 
 fn is_volume(unclear: Unclear, typed: Typed, editions: [Profile]) -> Bool {
   match unclear {
     :stray(number) => editions.any(profile => {
-      profile.has_volume(clues.Volume { number }) and profile.compare(typed) is not none
+      profile.has_volume(Volume { number }) and profile.compare(typed) is not none
     })
     :expected(number) => is_volume(:stray(number), typed, editions) or not editions.any(profile => {
       profile.has_short_year(number) and profile.compare(typed) is not none
     })
     :after_word(word, number) => editions.any(profile => {
-      profile.has_volume(clues.Volume { number })
+      profile.has_volume(Volume { number })
         and not profile.has_word(word)
         and profile.compare(typed) is not none
     })

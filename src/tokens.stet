@@ -79,6 +79,16 @@ pub fn phrases(tokens: [Token]) -> List<List<Token>> {
   found
 }
 
+// The words that follow the first token, up to a number or any punctuation but an initial's.
+pub fn rest_of_phrase(tokens: [Token]) -> [Token] {
+  after = tokens[1..]
+  end = after.find_where(token => {
+    token.marks.trim() is not "" | "." or token.text == "-" or small_number(token.text) is not none
+  })
+
+  after[..end else after.size]
+}
+
 // Makes one token of "twenty one" or "twenty-one".
 fn with_compounds(tokens: [Token]) -> List<Token> {
   var joined = List<Token>(), at = 0
