@@ -61,14 +61,14 @@ pub fn Clue.label(self) -> Text {
   }
 }
 
-// Reads a title or a name. In one of those, a number goes with any word that follows it.
-pub fn read(text: Str) -> List<Clue> {
-  read_with(tokenize(text), unclear => unclear is not :before_word(_))
-}
+// Reads a title or a name.
+pub fn read(text: Str) -> List<Clue> { read_by(:printed, tokenize(text)) }
 
 // Reads a shelf line as far as that can be done without knowing the editions.
-pub fn read_plainly(tokens: [Token]) -> List<Clue> {
-  read_with(tokens, unclear => unclear is :lone(_))
+pub fn read_plainly(tokens: [Token]) -> List<Clue> { read_by(:plain, tokens) }
+
+pub fn read_by(policy: volumes.Policy, tokens: [Token]) -> List<Clue> {
+  read_with(tokens, unclear => volumes.is_volume_by(policy, unclear))
 }
 
 pub fn read_with(tokens: [Token], is_volume: fn(Unclear) -> Bool) -> List<Clue> {
@@ -153,7 +153,7 @@ pub fn with_all_counts(line: [Token]) -> List<Token> {
   List.filled_by(line.size, at => {
     is_count = small_number(line[at].text) is not none
       and (line[at].role is :year_or_count | :price | :bracketed
-        or may_be_count(line[at..], unclear => unclear is :lone(_)))
+        or may_be_count(line[at..], unclear => volumes.is_volume_by(:plain, unclear)))
     Token { ..line[at], role: if is_count { :count } else { line[at].role } }
   })
 }

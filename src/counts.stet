@@ -17,11 +17,11 @@ pub fn with_counts(line: [Token], editions: [Profile]) -> List<Token> {
 
 fn is_count_at(line: [Token], at: Size, editions: [Profile]) -> Bool {
   (number, next) = clues.possible_count(line, at) else return false
-  typed = Typed(clues.read_plainly(line))
+  typed = Typed.plain(line)
   last_volume(line[..at], typed, editions) is some(volume)
     and number < volume
-    and not starts_name(line[at..], typed, editions)
-    and not starts_name(line[at + 1..], typed, editions)
+    and not typed.has_name_at(Typed.plain(line[at..]), editions)
+    and not typed.has_name_at(Typed.plain(line[at + 1..]), editions)
     and match next {
       :word(word) => is_remark(word, "{number}{word}", typed, editions)
       else => next is :abridged | :unabridged
@@ -30,14 +30,12 @@ fn is_count_at(line: [Token], at: Size, editions: [Profile]) -> Bool {
 
 // The last volume in `start`, which is the start of `line`.
 fn last_volume(start: [Token], line: Typed, editions: [Profile]) -> Int? {
-  before = Typed(clues.read_with(start, unclear => unclear is :opening(_) | :lone(_)))
+  before = Typed(clues.read_by(:likely, start))
   for at, clue in reverse before.clues {
     if clue is :volume(volume) { return volume.number }
     number = bare_number(clue) else continue
-    is_volume = editions.any(profile => {
-      profile.takes_as_volume(number)
-        and profile.bare_volume_at(before, at) is not none
-        and profile.compare(line) is not none
+    is_volume = line.could_be_any(editions, profile => {
+      profile.takes_as_volume(number) and profile.bare_volume_at(before, at) is not none
     })
 
     if is_volume { return number }
@@ -46,18 +44,12 @@ fn last_volume(start: [Token], line: Typed, editions: [Profile]) -> Int? {
   none
 }
 
-// Whether `rest`, which is the end of `line`, starts with a title or a publisher.
-fn starts_name(rest: [Token], line: Typed, editions: [Profile]) -> Bool {
-  typed = Typed(clues.read_plainly(rest))
-  editions.any(profile => profile.has_name_starting(typed, line))
-}
-
 // Any word is a remark but a year, or one of the book's own. `pair` has the number before it too.
 fn is_remark(word: Str, pair: Str, line: Typed, editions: [Profile]) -> Bool {
-  not tokens.is_digits(word) and not editions.any(profile => {
+  not tokens.is_digits(word) and not line.could_be_any(editions, profile => {
     is_detail =
       not is_filler(word) and not profile.weak_words.has(word) and profile.has_detail(word)
-    (is_detail or profile.has_word_pair(pair)) and profile.compare(line) is not none
+    is_detail or profile.has_word_pair(pair)
   })
 }
 
@@ -70,6 +62,6 @@ pub fn Profile.takes_as_volume(self, number: Int) -> Bool {
 
 // Whether the line has this bare number, other than as the edition's year or in one of its names.
 pub fn Profile.has_bare(self, number: Int, line: [Token]) -> Bool {
-  typed = Typed(clues.read_plainly(clues.with_all_counts(line)))
+  typed = Typed.plain(clues.with_all_counts(line))
   typed.positions().any(at => @bare_volume_at(typed, at) == number)
 }

@@ -9,7 +9,7 @@ pub type Guess {
 }
 
 pub fn Guess.new(line: [Token], editions: [Profile]) -> Guess {
-  typed = Typed(clues.read_plainly(line))
+  typed = Typed.plain(line)
   imprints = typed.positions()
     .filter(at => editions.any(profile => profile.has_imprint_at(typed, at)))
     .map(at => typed.clues[at])
@@ -21,7 +21,7 @@ pub fn Guess.new(line: [Token], editions: [Profile]) -> Guess {
 fn asides_in(line: [Token], typed: Typed, editions: [Profile]) -> List<Clue> {
   var asides = typed.clues.filter(clue => {
     is_known_detail(clue, editions) and not editions.any(profile => {
-      clue is :word(word) and profile.is_telling(word) and profile.compare(typed)?.has_title == true
+      clue is :word(word) and profile.is_telling(word) and typed.gives_title_of(profile)
     })
   })
 

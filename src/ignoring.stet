@@ -159,15 +159,13 @@ fn counts_in(line: [Token]) -> List<Int> {
 }
 
 fn lists(number: Int, line: [Token], editions: [Profile]) -> Bool {
-  plain = Typed(clues.read_plainly(line))
+  plain = Typed.plain(line)
   found = clues.read_with(line, unclear => is_volume(unclear, plain, editions))
   clues.volumes_in(found).any(volume => volume.number == number)
 }
 
-// "Book 1" is one, but "library book, 77" ends in a year.
 fn likely_volumes(text: Str) -> List<Volume> {
-  found = clues.read_with(tokens.tokenize(text), unclear => unclear is :opening(_) | :lone(_))
-  clues.volumes_in(found)
+  clues.volumes_in(clues.read_by(:likely, tokens.tokenize(text)))
 }
 
 // As "2 pages torn" is, even where it follows "Pan Books".

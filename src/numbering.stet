@@ -37,9 +37,7 @@ fn Profile.fits_volume(self, volume: Volume, typed: Typed) -> Bool {
   has_number and @has_total(volume) and @has_level(volume, typed)
 }
 
-pub fn Profile.has_volume(self, volume: Volume) -> Bool {
-  @has_total(volume) and @volumes.has(volume.number)
-}
+pub fn Profile.has_volume(self, number: Int) -> Bool { @volumes.has(number) }
 
 // If a line has "Volume 1, Part 2", each of its words takes the title's number for that word. So
 // there's none left for the part in "Volume 1, Part 1", unless the book is one.

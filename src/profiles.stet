@@ -195,6 +195,8 @@ pub fn Typed.new(take clues: List<Clue>, take guess: Guess? = none) -> Typed {
   Typed { clues, letters, starts, guess }
 }
 
+pub fn Typed.plain(line: [Token]) -> Typed { Typed(clues.read_plainly(line)) }
+
 fn Typed.positions(self) -> List<Size> { List.filled_by(@clues.size, at => at) }
 
 // Another reading of the same line.
@@ -298,6 +300,16 @@ pub fn Profile.compare(self, typed: Typed) -> Match? {
   fits = @with_set_checked(typed, @fits(typed, name))
   if typed.is_at_odds(fits) { return none }
   Match { has_title: false, fits, guessed: @guessed_details(typed) }
+}
+
+// Whether the line could be about an edition that passes the test. That's tried first, since it's
+// far cheaper than comparing.
+pub fn Typed.could_be_any(self, editions: [Profile], passes: fn(Profile) -> Bool) -> Bool {
+  editions.any(profile => passes(profile) and profile.compare(self) is not none)
+}
+
+pub fn Typed.gives_title_of(self, profile: Profile) -> Bool {
+  profile.compare(self)?.has_title == true
 }
 
 // Whether the line has a word of the title that couldn't be said of any book.
@@ -413,11 +425,13 @@ pub fn Profile.has_word_pair(self, pair: Str) -> Bool {
   false
 }
 
-// Whether `rest`, which is the end of `line`, starts with a title of this edition or its publisher.
-pub fn Profile.has_name_starting(self, rest: Typed, line: Typed) -> Bool {
-  @titles.any(name => @opens(name, rest, line))
-    or @subtitles.any(name => @opens(name, rest, line))
-    or @opens(@imprint, rest, line)
+// Whether `rest`, which is the end of this line, starts with any edition's title or publisher.
+pub fn Typed.has_name_at(self, rest: Typed, editions: [Profile]) -> Bool {
+  editions.any(profile => {
+    profile.titles.any(name => profile.opens(name, rest, self))
+      or profile.subtitles.any(name => profile.opens(name, rest, self))
+      or profile.opens(profile.imprint, rest, self)
+  })
 }
 
 fn Profile.opens(self, name: List<Char>, rest: Typed, line: Typed) -> Bool {

@@ -63,5 +63,5 @@ fn Profile.volumes_after(self, typed: Typed) -> List<Int> {
 // Whether what seems to be a range at `at` is as in "II - Four Square".
 fn ends_at_name(line: [Token], at: Size, editions: [Profile]) -> Bool {
   if line[at + 1].text != "-" or line[at + 2].marks.is_empty() { return false }
-  starts_name(line[at + 2..], Typed(clues.read_plainly(line)), editions)
+  Typed.plain(line).has_name_at(Typed.plain(line[at + 2..]), editions)
 }

@@ -100,6 +100,6 @@ fn gives_only_ends(line: [Token], at: Size, editions: [Profile]) -> Bool {
   first + 1 < last and editions.any(profile => {
     profile.set.has(first + 1)
       and find_run(profile.title_words, ["{first}", "{last}"]) is not none
-      and profile.title_ending(Typed(clues.read_plainly(line[..=end]))) is not none
+      and profile.title_ending(Typed.plain(line[..=end])) is not none
   })
 }

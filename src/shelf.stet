@@ -345,17 +345,7 @@ fn Entry.has_guess_mark(self) -> Bool {
 fn books_on(line: Line, marked: [Token], guess: Guess?, editions: [Profile]) -> List<Entry> {
   claim not result.is_empty() and every entry in result { is_as_typed(entry, line) }
 
-  // Where names start is settled first, since it takes them to know what the line is about.
-  plain = Typed(clues.read_plainly(marked), guess)
-  cautious = plain.with_clues(clues.read_with(marked, unclear => {
-    unclear is :lone(_) or (unclear is :opening(_) and is_volume(unclear, plain, editions))
-  }))
-
-  settled = plain.with_clues(clues.read_with(marked, unclear => {
-    is_volume(unclear, if unclear is :opening(_) { plain } else { cautious }, editions)
-  }))
-
-  typed = settled.with_clues(without_title_questions(settled, editions))
+  typed = without_title_questions(with_numbers_settled(marked, guess, editions), editions)
   listed = volumes.listed(clues.volumes_in(typed.clues))
   lists_volumes = not listed.is_empty()
 
@@ -364,60 +354,70 @@ fn books_on(line: Line, marked: [Token], guess: Guess?, editions: [Profile]) -> 
     return [Entry { line, lists_volumes, candidates: best_matches(typed, editions) }]
   }
 
-  volumes = listed.map(volume => Clue.volume(volume))
-  volumes.map(volume => {
-    candidates = best_matches(typed.for_volume(volume, volumes), editions)
+  all = listed.map(volume => Clue.volume(volume))
+  all.map(volume => {
+    candidates = best_matches(typed.for_volume(volume, all), editions)
     Entry { line, lists_volumes, volume, candidates }
   })
 }
 
-// Settles an unclear number by the editions that the line could be about.
-fn is_volume(unclear: Unclear, typed: Typed, editions: [Profile]) -> Bool {
-  match unclear {
-    :stray(number) => editions.any(profile => {
-      profile.has_volume(Volume { number }) and profile.compare(typed) is not none
-    })
-    :expected(number) => is_volume(:stray(number), typed, editions) or not editions.any(profile => {
-      profile.has_short_year(number) and profile.compare(typed) is not none
-    })
-    :after_word(word, number) => editions.any(profile => {
-      profile.has_volume(Volume { number })
-        and not profile.has_word(word)
-        and profile.compare(typed) is not none
-    })
-      or not editions.any(profile => {
-        profile.has_short_year(number)
-          and profile.has_word(word)
-          and profile.compare(typed) is not none
-      })
-    :before_word(pair) => not editions.any(profile => {
-      profile.has_word_pair(pair) and profile.compare(typed) is not none
-    })
-    :lone(number) => editions.any(profile => {
-      profile.has_word("{number}") and profile.compare(typed) is not none
-    })
-    :bare_one => not editions.any(profile => {
-      profile.is_telling("1") and profile.compare(typed) is not none
-    })
-    :opening(text) => {
-      rest = Typed(clues.read_with(tokens.tokenize(text), inner => inner is :opening(_) | :lone(_)))
-      not editions.any(profile => profile.has_name_starting(rest, typed))
+// An unclear number is settled by the editions that the line could be about, but which those are
+// depends on how its numbers are read. So the line is read in rounds. The first takes nothing
+// unclear for a volume, and is enough to tell where names start. The other numbers have to wait
+// until that's known, since "Book 2" is a volume only if no name starts at the 2.
+fn with_numbers_settled(marked: [Token], guess: Guess?, editions: [Profile]) -> Typed {
+  first_look = Typed(clues.read_plainly(marked), guess)
+  with_names = with_names_settled(marked, first_look, editions)
+  first_look.with_clues(clues.read_with(marked, unclear => {
+    is_volume(unclear, if unclear is :opening(_) { first_look } else { with_names }, editions)
+  }))
+}
+
+// The same plain reading, except that it only leaves a number to a name that some edition has.
+fn with_names_settled(marked: [Token], first_look: Typed, editions: [Profile]) -> Typed {
+  first_look.with_clues(clues.read_with(marked, unclear => {
+    if unclear is :opening(_) {
+      is_volume(unclear, first_look, editions)
+    } else {
+      volumes.is_volume_by(:plain, unclear)
     }
+  }))
+}
+
+// Settles an unclear number by the editions that the line could be about.
+fn is_volume(unclear: Unclear, line: Typed, editions: [Profile]) -> Bool {
+  match unclear {
+    :stray(number) => line.could_be_any(editions, profile => profile.has_volume(number))
+    :expected(number) => is_volume(:stray(number), line, editions)
+      or not line.could_be_any(editions, profile => profile.has_short_year(number))
+    :after_word(word, number) => line.could_be_any(
+      editions,
+      profile => profile.has_volume(number) and not profile.has_word(word),
+    )
+      or not line.could_be_any(
+        editions,
+        profile => profile.has_short_year(number) and profile.has_word(word),
+      )
+    :before_word(pair) => not line.could_be_any(editions, profile => profile.has_word_pair(pair))
+    :lone(number) => line.could_be_any(editions, profile => profile.has_word("{number}"))
+    :bare_one => not line.could_be_any(editions, profile => profile.is_telling("1"))
+    :opening(rest) =>
+      not line.has_name_at(Typed(clues.read_by(:likely, tokens.tokenize(rest))), editions)
   }
 }
 
 // A title's question mark is only punctuation, and says nothing against a printing without it.
-fn without_title_questions(typed: Typed, editions: [Profile]) -> List<Clue> {
+fn without_title_questions(typed: Typed, editions: [Profile]) -> Typed {
   var kept = List<Clue>()
   for at, clue in typed.clues {
     is_in_title = clue is :question and editions.any(profile => {
-      profile.has_question_at(typed, at) and profile.compare(typed)?.has_title == true
+      profile.has_question_at(typed, at) and typed.gives_title_of(profile)
     })
 
     if not is_in_title { kept.push(clue) }
   }
 
-  kept
+  typed.with_clues(kept)
 }
 
 // Drops the "12." or "12)" of a numbered list.

@@ -7,7 +7,7 @@
 //   numbered   "1 of 3"
 //
 // A list grows by one `Step` at a time. Where the text alone can't tell whether a number is a
-// volume's, the grammar asks its caller's `is_volume`.
+// volume's, the grammar asks its caller's `is_volume`, which goes by a `Policy` or by the editions.
 import unicode
 import ./clues
 import ./tokens { Token, is_digits, is_padded, is_two_digits, ordinal, small_number }
@@ -45,6 +45,26 @@ pub type Unclear =
   | opening(Text)  // the rest of a line, which may start with a name, as in "vol 3, Four Square"
   | lone(Int)  // two digits by themselves, which are a year unless they're as in "Works 12"
   | bare_one  // perhaps a title's word, since no list follows it in "One - '72"
+
+// Ways to settle an unclear number without knowing the editions.
+pub type Policy =
+  // For the bibliography, whose titles have no years or publishers mixed in. There a number that
+  // has a word after it starts a subtitle.
+  | printed
+  // For a first look at a shelf line, which may take nothing for a volume that could be a year or
+  // a name. Two digits by themselves stay an ordinary number, which an edition can fit either way.
+  | plain
+  // For finding the volumes that she likely means, without asking whether a name starts with their
+  // number. "Book 1" is one, though "library book, 77" still ends in a year.
+  | likely
+
+pub table is_volume_by(policy: Policy, unclear: Unclear) -> Bool {
+  :printed | :before_word(_) => false
+  :printed | _               => true
+  _        | :lone(_)        => true
+  :likely  | :opening(_)     => true
+  _        | _               => false
+}
 
 // The volumes that some tokens start with, and how many tokens they take.
 pub data Mention { numbers: List<Int>, size: Size, level: Level = :volume, total: Int? = none }
