@@ -74,8 +74,9 @@ fn Profile.has_full_title(self, typed: Typed) -> Bool {
   // A long name allows for many slips, but "Ada Marsh, NEL" isn't "Ada Marsh: A Novel", and a year
   // is no volume.
   stretches = own.split_where(clue => {
-    word = @word_in(clue) else return false
-    not @title_words.has(word) and (is_filler(word) or byline.is_publisher(word) or @is_year(clue))
+    word = @words.spelling_of(clue) else return false
+    not @words.title.has(word)
+      and (is_filler(word) or byline.is_publisher(word) or @words.is_year(clue))
   })
 
   for found in stretches {
@@ -95,10 +96,6 @@ fn Profile.name_with_imprint(self, typed: Typed) -> Run? {
   byline = try @byline
   name = try @find_title(typed, byline.names)
   rest = Typed(typed.clues[..name.start] + typed.clues[name.end..])
-  has_year = rest.clues.any(clue => @is_year(clue))
+  has_year = rest.clues.any(clue => @words.is_year(clue))
   if has_year or @find_title(rest, byline.publishers) is not none { name } else { none }
-}
-
-fn Profile.is_year(self, clue: Clue) -> Bool {
-  (clue.padded() else clue.spelling()) is some(word) and year_words(@edition.value).has(word)
 }

@@ -48,20 +48,7 @@ fn last_volume(start: [Token], line: Typed, editions: [Profile]) -> Int? {
 fn is_remark(word: Str, pair: Str, line: Typed, editions: [Profile]) -> Bool {
   not tokens.is_digits(word) and not line.could_be_any(editions, profile => {
     is_detail =
-      not is_filler(word) and not profile.weak_words.has(word) and profile.has_detail(word)
-    is_detail or profile.has_word_pair(pair)
+      not is_filler(word) and not profile.words.weak.has(word) and profile.words.has_detail(word)
+    is_detail or profile.words.has_pair(pair)
   })
-}
-
-// Whether a bare number could say which volume or part this edition is.
-pub fn Profile.takes_as_volume(self, number: Int) -> Bool {
-  @volumes.has(number)
-    or @title_words.last() == "{number}"
-    or @edition.pieces.any(piece => piece.extent is :part(own, _) and own == number)
-}
-
-// Whether the line has this bare number, other than as the edition's year or in one of its names.
-pub fn Profile.has_bare(self, number: Int, line: [Token]) -> Bool {
-  typed = Typed.plain(clues.with_all_counts(line))
-  typed.positions().any(at => @bare_volume_at(typed, at) == number)
 }

@@ -21,7 +21,7 @@ pub fn Guess.new(line: [Token], editions: [Profile]) -> Guess {
 fn asides_in(line: [Token], typed: Typed, editions: [Profile]) -> List<Clue> {
   var asides = typed.clues.filter(clue => {
     is_known_detail(clue, editions) and not editions.any(profile => {
-      clue is :word(word) and profile.is_telling(word) and typed.gives_title_of(profile)
+      clue is :word(word) and profile.words.is_telling(word) and typed.gives_title_of(profile)
     })
   })
 
@@ -40,17 +40,12 @@ fn asides_in(line: [Token], typed: Typed, editions: [Profile]) -> List<Clue> {
 
 // Whether one of these words is from one of these titles.
 fn hints(found: [Clue], editions: [Profile]) -> Bool {
-  found.any(clue => clue is :word(word) and editions.any(profile => profile.is_telling(word)))
+  found.any(clue => clue is :word(word) and editions.any(profile => profile.words.is_telling(word)))
 }
 
 fn is_known_detail(clue: Clue, editions: [Profile]) -> Bool {
-  clue is :word(word) and (is_filler(word) or editions.any(profile => profile.has_detail(word)))
-}
-
-// Whether this is a word of the publisher, the author or the year, allowing for spelling.
-fn Profile.has_detail(self, word: Str) -> Bool {
-  letters = word.char_list()
-  @other_words.any(known => typos.count(letters, known.char_list()) is not none)
+  clue is :word(word)
+    and (is_filler(word) or editions.any(profile => profile.words.has_detail(word)))
 }
 
 // Whether the clue at `at` is a number that starts this edition's publisher.
@@ -63,11 +58,11 @@ fn Profile.has_imprint_at(self, typed: Typed, at: Size) -> Bool {
 // nothing else of the title on the line, the word may be all that she gave of it.
 fn Profile.has_guess_word_at(self, typed: Typed, at: Size) -> Bool {
   word = typed.clues[at].spelling() else return false
-  title = @title_words.join("")
+  title = @words.title.join("")
   if not title.contains(word) { return false }
 
   is_alone = not typed.clues[..at].has(typed.clues[at])
-    and not typed.clues.any(clue => clue is :word(other) and @is_telling(other))
+    and not typed.clues.any(clue => clue is :word(other) and @words.is_telling(other))
   (typed.clues.get(at + 1)?.spelling() is some(next) and title.contains(word + next))
     or (typed.clues.get(at - 1)?.spelling() is some(last) and title.ends_with(last + word))
     or is_alone
@@ -113,7 +108,7 @@ fn Profile.guessed_details(self, typed: Typed) -> List<Size> {
     clue = typed.clues[at]
     typed.asks_number_at(at) or guess.imprints.has(clue) or match clue {
       :word(word) if tokens.small_number(word) is not none => not @has_word(word)
-      :word(word) => tokens.is_digits(word) or @has_detail(word)
+      :word(word) => tokens.is_digits(word) or @words.has_detail(word)
       :year_or_count(_) | :name(_) | :abridged | :unabridged => true
       :price(_) | :bracketed(_) | :count(_) | :volume(_) | :guess(_) | :question => false
     }

@@ -146,8 +146,8 @@ fn bares_count(
     lists(number, after, editions) or editions.any(profile => {
       profile.takes_as_volume(number)
         and shown.has(profile.edition)
-        and profile.has_bare(number, after)
-        and not profile.has_bare(number, before)
+        and profile.has_bare_volume(number, after)
+        and not profile.has_bare_volume(number, before)
     })
   })
 }

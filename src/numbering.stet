@@ -23,7 +23,7 @@ fn Profile.fit_after_numbered_title(self, typed: Typed, at: Size) -> Fit? {
   number = try bare_number(typed.clues[at])
   if @find_title(typed, [title.letters])?.end != at { return none }
   if title.volumes.has(number) { return :exact }
-  if number == title.number and not @other_words.has("{number}") { :misfit } else { none }
+  if number == title.number and not @words.details.has("{number}") { :misfit } else { none }
 }
 
 fn Profile.fits_volume(self, volume: Volume, typed: Typed) -> Bool {
@@ -62,7 +62,7 @@ fn Profile.has_total(self, volume: Volume) -> Bool {
 // "£2 Sisters" spells "Two Sisters", but only by accident.
 fn Profile.is_false_number(self, clue: Clue) -> Bool {
   passes_for_volume = clue is :year_or_count(word)
-    and not @other_words.has(word)
+    and not @words.details.has(word)
     and not @could_be_missing_year(clue)
     and @volumes.any(number => "{number}" == clue.label())
   (passes_for_volume or clue is :price(_) | :bracketed(_))
@@ -75,9 +75,41 @@ fn Profile.is_own_number(self, clue: Clue, typed: Typed) -> Bool {
   is_repeated = typed.clues.has(:word("{number}"))
     or typed.clues.any(other => other is :volume(volume) and volume.number == number)
   if clue.padded() is not none and is_repeated { return false }
-  @volumes.has(number) or @title_words.last() == "{number}"
+  @volumes.has(number) or @words.title.last() == "{number}"
 }
 
 fn bare_number(clue: Clue) -> Int? {
   if clue is :word(word) { tokens.small_number(word) } else { none }
 }
+
+// Whether a bare number could say which volume or part this edition is.
+pub fn Profile.takes_as_volume(self, number: Int) -> Bool {
+  @volumes.has(number)
+    or @words.title.last() == "{number}"
+    or @edition.pieces.any(piece => piece.extent is :part(own, _) and own == number)
+}
+
+// The bare number at `at`, unless it's this edition's year, or part of its title or publisher.
+fn Profile.bare_volume_at(self, typed: Typed, at: Size) -> Int? {
+  number = try bare_number(typed.clues[at])
+  is_in_name = @runs_spelling(typed, @numbered_names).any(run => run.start <= at < run.end)
+  if is_in_name or @words.is_year(typed.clues[at]) { none } else { number }
+}
+
+// Whether the line has this bare number, other than as the edition's year or in one of its names.
+pub fn Profile.has_bare_volume(self, number: Int, line: [Token]) -> Bool {
+  typed = Typed.plain(clues.with_all_counts(line))
+  typed.positions().any(at => @bare_volume_at(typed, at) == number)
+}
+
+// The edition's names that have a number which is no volume, like "Two Sisters" or "Four Square".
+fn Profile.numbered_names_in(self, titles: [List<Text>], segments: [Segment]) -> List<List<Char>> {
+  main = segments[0].words
+  ends_in_volume = main.size > 1 and ends_in_number(main) and @numbered_title is none
+  names = titles.filter(words => not (ends_in_volume and ends_in_number(words)))
+    + segments[1..].map(segment => segment.words).filter(words => words.size > 1)
+    + [clues.words(@edition.publisher), if @set.is_empty() { [] } else { copy main }]
+  (run_together(names) + @subtitles + [@imprint]).filter(name => name.any(c => c.is_digit()))
+}
+
+fn ends_in_number(words: [Text]) -> Bool { tokens.small_number(words.last() else "") is not none }

@@ -8,14 +8,18 @@ data Place { before: Text?, after: List<Text> }
 // Whether the clue at `at` is a "first" that the line has in place of the title's own ordinal.
 fn Profile.is_false_first(self, typed: Typed, at: Size) -> Bool {
   if typed.clues[at].spelling() is not some("first" | "1st") { return false }
-  if not @title_words.any(word => is_later_ordinal(word)) { return false }
+  if not @words.title.any(word => is_later_ordinal(word)) { return false }
 
   var before: Text? = none
   for segment in title_segments(@edition.title) {
     for index, word in segment.words {
       // She may leave out words like the author's name, as in "Second Omnibus".
       rest = segment.words[index + 1..]
-      place = Place { before, after: rest.first_items(1) + rest.filter(next => @is_telling(next)) }
+      place = Place {
+        before,
+        after: rest.first_items(1) + rest.filter(next => @words.is_telling(next)),
+      }
+
       if is_later_ordinal(word)
           and place.is_taken_by(typed, at)
           and not typed.positions().any(own => {

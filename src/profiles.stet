@@ -6,7 +6,7 @@ import ./tokens { Token }
 import ./typos
 import ./volumes { Volume }
 
-part bylines, counts, guesses, numbering, ordinals, publishers, ranges, sequels, sets
+part bylines, counts, guesses, numbering, ordinals, publishers, ranges, sequels, sets, vocabulary
 
 // What a collector might type for an edition. Titles have their words run together, so that
 // "Night Fall" is "Nightfall".
@@ -16,10 +16,7 @@ pub type Profile {
   subtitles: List<List<Char>>,  // these do too, and a line may have one beside a short title
   byline: Byline?,              // there if one of those would have been the author's name
   imprint: List<Char>,          // the first two words of the publisher
-  title_words: List<Text>,
-  other_words: List<Text>,  // from the publisher, the author and the year
-  weak_words: List<Text>,   // those of the publisher's that don't give it by themselves
-  padded: List<Text>,       // numbers like 07 in the title or the publisher
+  pub readonly words: Vocabulary,
   volumes: List<Int>,
   labeled: List<Volume>,  // those that the title calls a volume, a part or the like
   numbered_title: NumberedTitle?,
@@ -45,7 +42,7 @@ fn Profile.new(edition: Frozen<Edition>, catalog: Catalog) -> Profile {
     }
   }
 
-  title_words = clues.words(edition.title)
+  vocabulary = Vocabulary(edition.value, catalog)
   var work_titles = List<List<Text>>()
   for piece in edition.pieces {
     if piece.extent is :whole { continue }
@@ -56,7 +53,7 @@ fn Profile.new(edition: Frozen<Edition>, catalog: Catalog) -> Profile {
 
     // "Salt Road" may be all that she types for "The Shorter Salt Road".
     work_title = clues.words(catalog.works[piece.work].title)
-    if find_run(title_words, work_title) is not none { work_titles.push(work_title) }
+    if find_run(vocabulary.title, work_title) is not none { work_titles.push(work_title) }
   }
 
   titles.extend(work_titles)
@@ -64,17 +61,14 @@ fn Profile.new(edition: Frozen<Edition>, catalog: Catalog) -> Profile {
   // A title's own volume number is the one on the spine.
   is_numbered = not volumes.is_empty()
   is_abridged = edition.pieces.any(piece => piece.extent is :abridged)
-  names = author.Name(catalog.author).forms_with(edition.title)
+  names = vocabulary.names
   var profile = Profile {
     edition,
     titles: [],
     subtitles: [],
     byline: none,
     imprint: clues.words(edition.publisher).first_items(2).join("").char_list(),
-    title_words,
-    other_words: other_words(edition.value, catalog.author) + names.map(name => name.join("")),
-    weak_words: weak_words(edition.publisher),
-    padded: (title + clues.read(edition.publisher)).filter_map(clue => copy try clue.padded()),
+    words: vocabulary,
     volumes: if is_numbered { volumes } else { part_numbers },
     labeled,
     numbered_title: none,
@@ -141,7 +135,7 @@ fn Profile.is_subtitle(self, segment: Segment, catalog: Catalog) -> Bool {
 
   // "(Penguin)", "(First Edition)" and "(II)" could be said of any book. So could "Dust" or
   // "Seven", unless this one is named after its story.
-  words.any(word => @is_telling(word) and tokens.small_number(word) is none)
+  words.any(word => @words.is_telling(word) and tokens.small_number(word) is none)
     or @edition.pieces.any(piece => clues.words(catalog.works[piece.work].title) == words)
 }
 
@@ -163,18 +157,6 @@ fn run_together(titles: [List<Text>]) -> List<List<Char>> {
   Set.of(titles.filter(words => not words.is_empty()).map(words => words.join("").char_list()))
     .keys()
 }
-
-fn other_words(edition: Edition, author_name: Str) -> List<Text> {
-  author_words = clues.words(author_name)
-  publisher_words(edition) + year_words(edition) + author_words + initials(author_words)
-}
-
-fn year_words(edition: Edition) -> List<Text> {
-  year = edition.year else return []
-  [year.zero_pad(4), (year % 100).zero_pad(2)]
-}
-
-fn initials(words: [Text]) -> List<Text> { words.map(word => "{word.char_list()[0]}") }
 
 // A shelf line, prepared for comparing with many editions.
 pub type Typed {
@@ -246,7 +228,7 @@ fn Profile.runs_spelling(self, typed: Typed, titles: [List<Char>]) -> List<Run> 
         if slips > 0 and typed.clues[start..end].any(clue => @has_other_ordinal(clue)) { continue }
 
         // '07 doesn't spell "Seven".
-        if @short_year(typed.clues[start]) is none { runs.push(Run { start, end, slips }) }
+        if @words.short_year(typed.clues[start]) is none { runs.push(Run { start, end, slips }) }
       }
     }
   }
@@ -257,7 +239,7 @@ fn Profile.runs_spelling(self, typed: Typed, titles: [List<Char>]) -> List<Run> 
 // "Fifth" is no slip for "Sixth", just as 5 is none for 6.
 fn Profile.has_other_ordinal(self, clue: Clue) -> Bool {
   typed = tokens.ordinal(clue.spelling() else "") else return false
-  own = @title_words.filter_map(word => tokens.ordinal(word))
+  own = @words.title.filter_map(word => tokens.ordinal(word))
   not own.is_empty() and not own.has(typed)
 }
 
@@ -312,31 +294,21 @@ pub fn Typed.gives_title_of(self, profile: Profile) -> Bool {
   profile.compare(self)?.has_title == true
 }
 
-// Whether the line has a word of the title that couldn't be said of any book.
+// Whether the line has a telling word of the title.
 fn Profile.is_hinted_at(self, typed: Typed) -> Bool {
   for at, clue in typed.clues {
     is_hint = match clue {
       :name(_) => false
       :guess(_) => @has_guess_word_at(typed, at)
-      else => @word_in(clue) is some(word) and @is_telling(word) and not @is_false_number(clue)
+      else => @words.spelling_of(clue) is some(word)
+        and @words.is_telling(word)
+        and not @is_false_number(clue)
     }
 
     if is_hint { return true }
   }
 
   false
-}
-
-// A number like 07 is a year and no 7, unless this edition has it written that way too.
-fn Profile.short_year(self, clue: Clue) -> Str? {
-  digits = try clue.padded()
-  if @padded.has(digits) { none } else { digits }
-}
-
-fn Profile.word_in(self, clue: Clue) -> Str? { @short_year(clue) else clue.spelling() }
-
-pub fn Profile.is_telling(self, word: Str) -> Bool {
-  @title_words.has(word) and not is_filler(word) and not @other_words.has(word)
 }
 
 fn Profile.fits(self, typed: Typed, title: Run?) -> List<Fit> {
@@ -347,7 +319,7 @@ fn Profile.fits(self, typed: Typed, title: Run?) -> List<Fit> {
     if title is some(run) {
       if run.start <= at < run.end {
         word = clue.spelling() else return :exact
-        is_right = run.slips == 0 or @title_words.has(word)
+        is_right = run.slips == 0 or @words.title.has(word)
         return if is_right { :exact } else { :misspelled }
       }
 
@@ -391,8 +363,8 @@ fn Profile.fit(self, typed: Typed, at: Size) -> Fit {
 
   is_right = match clue {
     :word(_) if @is_stray_word(typed, at) or @is_false_first(typed, at) => false
-    :word(word) | :year_or_count(word) => return @word_fit(@word_in(clue) else word)
-    :name(word) => return if @word_fit(word) is :misspelled { :misspelled } else { :exact }
+    :word(word) | :year_or_count(word) => return @words.fit(@words.spelling_of(clue) else word)
+    :name(word) => return if @words.fit(word) is :misspelled { :misspelled } else { :exact }
     :price(_) | :bracketed(_) => clues.read(@edition.title).has(clue)
     :count(_) => false
     :volume(volume) => @fits_volume(volume, typed)
@@ -412,17 +384,6 @@ fn Profile.could_be_missing_year(self, clue: Clue) -> Bool {
     :year_or_count(word) => tokens.is_two_digits(word)
     else => false
   }
-}
-
-// Whether the title has these two words in a row, allowing for spelling. They're run together.
-pub fn Profile.has_word_pair(self, pair: Str) -> Bool {
-  for at in 1..@title_words.size {
-    if not pair.starts_with(@title_words[at - 1]) { continue }
-    known = @title_words[at - 1] + @title_words[at]
-    if typos.count(pair.char_list(), known.char_list()) is not none { return true }
-  }
-
-  false
 }
 
 // Whether `rest`, which is the end of this line, starts with any edition's title or publisher.
@@ -446,26 +407,10 @@ fn Profile.opens(self, name: List<Char>, rest: Typed, line: Typed) -> Bool {
 
 // Whether the title has this word, or a volume has it for its number.
 pub fn Profile.has_word(self, word: Str) -> Bool {
-  @title_words.has(word) or @volumes.any(number => "{number}" == word)
+  @words.title.has(word) or @volumes.any(number => "{number}" == word)
 }
 
 // With an undated edition, a low number is likelier to be a volume's, as in "vols 1-12".
 pub fn Profile.has_short_year(self, number: Int) -> Bool {
   if @edition.year is some(year) { year % 100 == number } else { 50 <= number <= 99 }
-}
-
-fn Profile.word_fit(self, word: Str) -> Fit {
-  if is_filler(word) or @title_words.has(word) or @other_words.has(word) { return :exact }
-
-  letters = word.char_list()
-  is_near = (@title_words + @other_words).any(known => {
-    typos.count(letters, known.char_list()) is not none
-  })
-
-  if is_near { :misspelled } else { :misfit }
-}
-
-// Whether the clue is this word, allowing for spelling.
-fn spells(clue: Clue, known: Str) -> Bool {
-  clue.spelling() is some(word) and typos.count(word.char_list(), known.char_list()) is not none
 }

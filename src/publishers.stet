@@ -24,15 +24,15 @@ fn weak_words(publisher: Str) -> List<Text> {
 // needs the name's next word straight after it, and an initial needs any word that isn't weak.
 fn Profile.is_stray_word(self, typed: Typed, at: Size) -> Bool {
   word = typed.clues[at].spelling() else return false
-  if not @weak_words.has(word) or @title_words.has(word) { return false }
+  if not @words.weak.has(word) or @words.title.has(word) { return false }
   name = clues.words(@edition.publisher)
-  if @other_words.count(known => known == word) > name.count(known => known == word) {
+  if @words.details.count(known => known == word) > name.count(known => known == word) {
     return false
   }
 
   if word != "new" {
     return not name.any(known => {
-      not @weak_words.has(known) and typed.clues.any(clue => spells(clue, known))
+      not @words.weak.has(known) and typed.clues.any(clue => spells(clue, known))
     })
   }
 

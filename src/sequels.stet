@@ -78,8 +78,8 @@ fn Profile.gives_number(self, typed: Typed, at: Size, number: Int) -> Bool {
 
   if clue.spelling() != "{number}" { return false }
   if typed.guess is some(guess) and guess.imprints.has(clue) { return false }
-  if @short_year(clue) is not none {
-    return clue is :word(_) and not @is_year(clue) and typed.guess is none
+  if @words.short_year(clue) is not none {
+    return clue is :word(_) and not @words.is_year(clue) and typed.guess is none
   }
 
   match clue {

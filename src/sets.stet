@@ -40,25 +40,6 @@ fn final_range(title: Str, main: [Text]) -> List<Int>? {
   none
 }
 
-// The edition's names that have a number which is no volume, like "Two Sisters" or "Four Square".
-fn Profile.numbered_names_in(self, titles: [List<Text>], segments: [Segment]) -> List<List<Char>> {
-  main = segments[0].words
-  ends_in_volume = main.size > 1 and ends_in_number(main) and @numbered_title is none
-  names = titles.filter(words => not (ends_in_volume and ends_in_number(words)))
-    + segments[1..].map(segment => segment.words).filter(words => words.size > 1)
-    + [clues.words(@edition.publisher), if @set.is_empty() { [] } else { copy main }]
-  (run_together(names) + @subtitles + [@imprint]).filter(name => name.any(c => c.is_digit()))
-}
-
-fn ends_in_number(words: [Text]) -> Bool { tokens.small_number(words.last() else "") is not none }
-
-// The bare number at `at`, unless it's this edition's year, or part of its title or publisher.
-fn Profile.bare_volume_at(self, typed: Typed, at: Size) -> Int? {
-  number = try bare_number(typed.clues[at])
-  is_in_name = @runs_spelling(typed, @numbered_names).any(run => run.start <= at < run.end)
-  if is_in_name or @is_year(typed.clues[at]) { none } else { number }
-}
-
 // The same fits, except that a set's volumes are too few unless the line gives them all.
 fn Profile.with_set_checked(self, typed: Typed, take fits: List<Fit>) -> List<Fit> {
   claim result.size == fits.size
@@ -99,7 +80,7 @@ fn gives_only_ends(line: [Token], at: Size, editions: [Profile]) -> Bool {
   last = tokens.small_number(line.get(end)?.text else "") else return false
   first + 1 < last and editions.any(profile => {
     profile.set.has(first + 1)
-      and find_run(profile.title_words, ["{first}", "{last}"]) is not none
+      and find_run(profile.words.title, ["{first}", "{last}"]) is not none
       and profile.title_ending(Typed.plain(line[..=end])) is not none
   })
 }

@@ -398,9 +398,9 @@ fn is_volume(unclear: Unclear, line: Typed, editions: [Profile]) -> Bool {
         editions,
         profile => profile.has_short_year(number) and profile.has_word(word),
       )
-    :before_word(pair) => not line.could_be_any(editions, profile => profile.has_word_pair(pair))
+    :before_word(pair) => not line.could_be_any(editions, profile => profile.words.has_pair(pair))
     :lone(number) => line.could_be_any(editions, profile => profile.has_word("{number}"))
-    :bare_one => not line.could_be_any(editions, profile => profile.is_telling("1"))
+    :bare_one => not line.could_be_any(editions, profile => profile.words.is_telling("1"))
     :opening(rest) =>
       not line.has_name_at(Typed(clues.read_by(:likely, tokens.tokenize(rest))), editions)
   }
