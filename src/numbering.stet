@@ -5,16 +5,29 @@ part of profiles
 // only `volumes` are left to fit the line's.
 data NumberedTitle { letters: List<Char>, number: Int, volumes: List<Int> }
 
-// `main` is what the title has before its first pause. Its last number may still be a volume's, as
-// in "Works II, vol 2", unless it ends a work's title or the title has a volume number besides.
-fn Profile.numbered_title_in(self, main: [Text], parts: [Int], catalog: Catalog) -> NumberedTitle? {
-  [_, .., last] = main else return none
-  number = try tokens.small_number(last)
-  is_a_work = @edition.pieces.any(piece => clues.words(catalog.works[piece.work].title) == main)
-  if @labeled.is_empty() and not is_a_work { return none }
+// The last number before a title's first pause may still be a volume's, as in "Works II, vol 2",
+// unless it ends a work's title or the title has a volume number besides.
+fn numbered_title_of(
+  title: Title,
+  parts: [Int],
+  edition: Edition,
+  catalog: Catalog,
+) -> NumberedTitle? {
+  main = main_words(title.segments)
+  number = try last_number(main)
+  labeled = title.labeled.map(volume => volume.number)
+  if labeled.is_empty() and not names_a_work(main, edition, catalog) { return none }
 
-  volumes = if @labeled.is_empty() { copy parts } else { @labeled.map(volume => volume.number) }
+  volumes = if labeled.is_empty() { copy parts } else { labeled }
   NumberedTitle { letters: main.join("").char_list(), number, volumes }
+}
+
+// A title's own volume number is the one on the spine, so the `parts` that the edition prints only
+// count if it has none.
+fn Title.volumes_or(self, parts: [Int]) -> List<Int> {
+  var own = @labeled.map(volume => volume.number)
+  if last_number(main_words(@segments)) is some(number) { own.push(number) }
+  if own.is_empty() { copy parts } else { own }
 }
 
 // How a bare number fits, if it comes straight after a title like "The Power of One".
@@ -45,10 +58,10 @@ fn Profile.has_level(self, volume: Volume, typed: Typed) -> Bool {
   others =
     clues.volumes_in(typed.clues).map(other => other.level).filter(level => level != volume.level)
   if others.is_empty() { return true }
-  own = @labeled.filter(known => known.level == volume.level)
+  own = @title.labeled.filter(known => known.level == volume.level)
   if not own.is_empty() { return own.any(known => known.number == volume.number) }
 
-  is_taken = @labeled.any(known => known.number == volume.number and others.has(known.level))
+  is_taken = @title.labeled.any(known => known.number == volume.number and others.has(known.level))
   not is_taken
     or @edition.pieces.any(piece => piece.extent is :part(number, _) and number == volume.number)
 }
@@ -65,8 +78,7 @@ fn Profile.is_false_number(self, clue: Clue) -> Bool {
     and not @words.details.has(word)
     and not @could_be_missing_year(clue)
     and @volumes.any(number => "{number}" == clue.label())
-  (passes_for_volume or clue is :price(_) | :bracketed(_))
-    and not clues.read(@edition.title).has(clue)
+  (passes_for_volume or clue is :price(_) | :bracketed(_)) and not @title.clues.has(clue)
 }
 
 // Whether a bare number is this edition's. The 02 in "Works II 02" can only be a year.
@@ -103,13 +115,19 @@ pub fn Profile.has_bare_volume(self, number: Int, line: [Token]) -> Bool {
 }
 
 // The edition's names that have a number which is no volume, like "Two Sisters" or "Four Square".
-fn Profile.numbered_names_in(self, titles: [List<Text>], segments: [Segment]) -> List<List<Char>> {
-  main = segments[0].words
-  ends_in_volume = main.size > 1 and ends_in_number(main) and @numbered_title is none
-  names = titles.filter(words => not (ends_in_volume and ends_in_number(words)))
-    + segments[1..].map(segment => segment.words).filter(words => words.size > 1)
-    + [clues.words(@edition.publisher), if @set.is_empty() { [] } else { copy main }]
-  (run_together(names) + @subtitles + [@imprint]).filter(name => name.any(c => c.is_digit()))
+fn numbered_names_of(
+  title: Title,
+  numbered_title: NumberedTitle?,
+  set: [Int],
+  publisher: Str,
+  imprint: List<Char>,
+) -> List<List<Char>> {
+  [main, ..] = title.segments else return []
+  ends_in_volume = last_number(main.words) is not none and numbered_title is none
+  names = title.shortenings.filter(words => not (ends_in_volume and ends_in_number(words)))
+    + title.segments[1..].map(segment => segment.words).filter(words => words.size > 1)
+    + [clues.words(publisher), if set.is_empty() { [] } else { main.words }]
+  (run_together(names) + title.subtitles + [imprint]).filter(name => name.any(c => c.is_digit()))
 }
 
 fn ends_in_number(words: [Text]) -> Bool { tokens.small_number(words.last() else "") is not none }

@@ -11,7 +11,7 @@ fn Profile.is_false_first(self, typed: Typed, at: Size) -> Bool {
   if not @words.title.any(word => is_later_ordinal(word)) { return false }
 
   var before: Text? = none
-  for segment in title_segments(@edition.title) {
+  for segment in @title.segments {
     for index, word in segment.words {
       // She may leave out words like the author's name, as in "Second Omnibus".
       rest = segment.words[index + 1..]
@@ -51,4 +51,11 @@ fn Place.is_taken_by(self, typed: Typed, at: Size) -> Bool {
 fn is_later_ordinal(word: Str) -> Bool {
   (tokens.ordinal(word) is some(number) and number > 1)
     or (word.strip_suffix("th") is some(digits) and tokens.is_digits(digits))
+}
+
+// "Fifth" is no slip for "Sixth", just as 5 is none for 6.
+fn Profile.has_other_ordinal(self, clue: Clue) -> Bool {
+  typed = tokens.ordinal(clue.spelling() else "") else return false
+  own = @words.title.filter_map(word => tokens.ordinal(word))
+  not own.is_empty() and not own.has(typed)
 }

@@ -6,156 +6,77 @@ import ./tokens { Token }
 import ./typos
 import ./volumes { Volume }
 
-part bylines, counts, guesses, numbering, ordinals, publishers, ranges, sequels, sets, vocabulary
+part bylines
+part counts
+part guesses
+part numbering
+part ordinals
+part publishers
+part ranges
+part sequels
+part sets
+part titles
+part vocabulary
 
-// What a collector might type for an edition. Titles have their words run together, so that
-// "Night Fall" is "Nightfall".
+// What a collector might type for an edition.
 pub type Profile {
   pub readonly edition: Frozen<Edition>,
-  titles: List<List<Char>>,     // short titles, any of which names the edition
-  subtitles: List<List<Char>>,  // these do too, and a line may have one beside a short title
-  byline: Byline?,              // there if one of those would have been the author's name
-  imprint: List<Char>,          // the first two words of the publisher
   pub readonly words: Vocabulary,
-  volumes: List<Int>,
-  labeled: List<Volume>,  // those that the title calls a volume, a part or the like
+  title: Title,
+  imprint: List<Char>,  // the first two words of the publisher, run together
+  volumes: List<Int>,   // the numbers by which a line may give it as a volume
+  totals: List<Int>,    // how many parts each of its divided novels has
+  set: List<Int>,       // the volumes that it's made up of, if there are several
   numbered_title: NumberedTitle?,
-  needed_numbers: List<FinalNumber>,  // those that can't be left off
-  numbered_names: List<List<Char>>,
-  set: List<Int>,  // the volumes that it's made up of, if there are several
-  totals: List<Int>,
+  numbered_names: List<List<Char>>,   // those with a number that's no volume, like "Two Sisters"
+  needed_numbers: List<FinalNumber>,  // the title's final numbers that can't be left off
   is_abridged: Bool,
-  starts_with_remark: Bool,  // as "Condensed Novels" does, though nothing in it is abridged
 }
 
-fn Profile.new(edition: Frozen<Edition>, catalog: Catalog) -> Profile {
-  title = clues.read(edition.title)
-  segments = title_segments(edition.title)
-  var titles = List<List<Text>>(), part_numbers = List<Int>(), totals = List<Int>()
-  labeled = clues.volumes_in(title)
-  var volumes = labeled.map(volume => volume.number)
-  if segments.first() is some(Segment { words: main, .. }) {
-    titles = [main, without_author(main, clues.words(catalog.author))]
-    if main.size > 1 and tokens.small_number(main[main.size - 1]) is some(number) {
-      titles.push(main[..main.size - 1])
-      volumes.push(number)
-    }
-  }
+// All the titles are read first, since whether one's final number may be left off depends on the
+// others.
+pub fn of(catalog: Catalog) -> List<Profile> {
+  name = author.Name(catalog.author)
+  words = catalog.editions.map(edition => Vocabulary(edition.value, catalog.author, name))
+  titles = List.filled_by(words.size, at => Title(catalog.editions[at].value, words[at], catalog))
+  endings = endings_of(titles)
+  List.filled_by(words.size, at => {
+    Profile(catalog.editions[at], words[at], titles[at], endings, catalog)
+  })
+}
 
-  vocabulary = Vocabulary(edition.value, catalog)
-  var work_titles = List<List<Text>>()
-  for piece in edition.pieces {
-    if piece.extent is :whole { continue }
-    if piece.extent is :part(number, split) {
-      part_numbers.push(number)
-      totals.push(split.count)
-    }
+fn Profile.new(
+  edition: Frozen<Edition>,
+  take words: Vocabulary,
+  take title: Title,
+  endings: Endings,
+  catalog: Catalog,
+) -> Profile {
+  parts = edition.pieces.filter_map(piece => {
+    if piece.extent is :part(number, split) { some((number, split.count)) } else { none }
+  })
 
-    // "Salt Road" may be all that she types for "The Shorter Salt Road".
-    work_title = clues.words(catalog.works[piece.work].title)
-    if find_run(vocabulary.title, work_title) is not none { work_titles.push(work_title) }
-  }
-
-  titles.extend(work_titles)
-
-  // A title's own volume number is the one on the spine.
-  is_numbered = not volumes.is_empty()
-  is_abridged = edition.pieces.any(piece => piece.extent is :abridged)
-  names = vocabulary.names
-  var profile = Profile {
+  part_numbers = parts.map(((number, _)) => number)
+  imprint = clues.words(edition.publisher).first_items(2).join("").char_list()
+  numbered_title = numbered_title_of(title, part_numbers, edition.value, catalog)
+  set = set_of(title, numbered_title, edition.value)
+  Profile {
+    volumes: title.volumes_or(part_numbers) + set,  // the set has all of "II-IV"
+    totals: parts.map(((_, count)) => count),
+    numbered_names: numbered_names_of(title, numbered_title, set, edition.publisher, imprint),
+    needed_numbers: title.needed_numbers(endings),
+    is_abridged: has_abridgment(edition.value),
     edition,
-    titles: [],
-    subtitles: [],
-    byline: none,
-    imprint: clues.words(edition.publisher).first_items(2).join("").char_list(),
-    words: vocabulary,
-    volumes: if is_numbered { volumes } else { part_numbers },
-    labeled,
-    numbered_title: none,
-    needed_numbers: [],
-    numbered_names: [],
-    set: [],
-    totals,
-    is_abridged,
-    starts_with_remark: title.first() is some(:abridged) and not is_abridged,
+    words,
+    title,
+    imprint,
+    set,
+    numbered_title,
   }
-
-  [main, ..] = segments else return profile
-  profile.numbered_title = profile.numbered_title_in(main.words, part_numbers, catalog)
-  subtitles = segments[1..]
-    .filter(segment => profile.is_subtitle(segment, catalog))
-    .map(segment => segment.words)
-  profile.titles = run_together(titles.filter(words => not is_byline(words, main.words, names)))
-  profile.subtitles = run_together(subtitles.filter(words => not is_name(words, names)))
-  profile.needed_numbers = profile.final_numbers(segments, work_titles, catalog)
-  profile.set = profile.set_in(main.words)
-  for number in profile.set { profile.volumes.push_unique(number) }  // all of "II-IV"
-  profile.numbered_names = profile.numbered_names_in(titles, segments)
-  bylines = (titles + subtitles).filter(words => is_byline(words, main.words, names))
-  if not bylines.is_empty() {
-    profile.byline = Byline(edition.value, main.words, bylines, names)
-  }
-
-  profile
 }
 
-data Segment { words: List<Text> = [], follows_and_other: Bool = false }
-
-// Cuts a title wherever someone might stop typing it.
-fn title_segments(title: Str) -> List<Segment> {
-  var marked = title.lower_ascii(), segments = List<Segment>()
-  for pause in [":", ";", "(", "[", " - ", "–", "—", ", or "] {
-    marked = marked.replace(pause, ": ")
-  }
-
-  for phrase in marked.replace(" & other ", " and other ").split(':') {
-    for at, stretch in phrase.split_text(" and other ") {
-      segments.push(Segment { follows_and_other: at > 0 })
-      for clue in clues.read(stretch) {
-        match clue {
-          :word(_) | :year_or_count(_) | :price(_) | :bracketed(_) | :name(_) => {
-            segments[segments.size - 1].words.push(clue.label())
-          }
-          :volume(_) => segments.push(Segment {})
-          else => segments.push(Segment { follows_and_other: at > 0 })
-        }
-      }
-    }
-  }
-
-  segments.filter(segment => not segment.words.is_empty())
-}
-
-// Whether a segment that comes after the short title names the edition too.
-fn Profile.is_subtitle(self, segment: Segment, catalog: Catalog) -> Bool {
-  words = segment.words
-  if segment.follows_and_other or words is ["stories" | "tales" | "poems" | "novel"] {
-    return false
-  }
-
-  // "(Penguin)", "(First Edition)" and "(II)" could be said of any book. So could "Dust" or
-  // "Seven", unless this one is named after its story.
-  words.any(word => @words.is_telling(word) and tokens.small_number(word) is none)
-    or @edition.pieces.any(piece => clues.words(catalog.works[piece.work].title) == words)
-}
-
-// "The Collected Stories of Ada Marsh" is just "Collected Stories" on a list of Ada Marsh's books.
-fn without_author(title: [Text], name: [Text]) -> List<Text> {
-  at = find_run(title, name) else return copy title
-  title[..at] + title[at + name.size..]
-}
-
-fn find_run(words: [Text], run: [Text]) -> Size? {
-  for at in 0..=words.size - run.size {
-    if words[at..at + run.size] == run { return at }
-  }
-
-  none
-}
-
-fn run_together(titles: [List<Text>]) -> List<List<Char>> {
-  Set.of(titles.filter(words => not words.is_empty()).map(words => words.join("").char_list()))
-    .keys()
+fn has_abridgment(edition: Edition) -> Bool {
+  edition.pieces.any(piece => piece.extent is :abridged)
 }
 
 // A shelf line, prepared for comparing with many editions.
@@ -190,59 +111,6 @@ pub fn Typed.for_volume(self, volume: Clue, listed: [Clue]) -> Typed {
   Typed { ..@with_clues(own), listed }
 }
 
-// The clues from `start` up to `end`, which spell a title.
-data Run { start: Size, end: Size, slips: Int }
-
-// Finds the run of words that spells one of the titles best, and of those the longest.
-fn Profile.find_title(self, typed: Typed, titles: [List<Char>]) -> Run? {
-  @runs_spelling(typed, titles).min_by(run => run.rank())
-}
-
-// The same, but the author's name doesn't spell a title like "Ada" or "March".
-fn Profile.find_own_title(self, typed: Typed, titles: [List<Char>]) -> Run? {
-  @runs_spelling(typed, titles)
-    .filter(run => typed.clues[run.start..run.end].any(clue => clue is not :name(_)))
-    .min_by(run => run.rank())
-}
-
-fn Run.rank(self) -> (Int, Int) { (@slips, @start - @end) }
-
-// A remark that starts the title is read as one on the line too, and has to be there.
-fn Profile.find_short_title(self, typed: Typed) -> Run? {
-  var run = try @find_own_title(typed, @titles)
-  if @number_left_off(typed) is some(last) { run = try @find_own_title(typed, last.other_titles) }
-  if not @starts_with_remark { return run }
-  if typed.clues.get(run.start - 1) is not some(:abridged) { return none }
-  Run { ..run, start: run.start - 1 }
-}
-
-fn Profile.runs_spelling(self, typed: Typed, titles: [List<Char>]) -> List<Run> {
-  var runs = List<Run>()
-  for title in titles {
-    longest = title.size + typos.allowance(title.size)
-    for start in 0..typed.clues.size {
-      for end in start + 1..=typed.clues.size {
-        letters = typed.letters[typed.starts[start]..typed.starts[end]]
-        if typed.clues[end - 1].spelling() is none or letters.size > longest { break }
-        slips = typos.count(letters, title) else continue
-        if slips > 0 and typed.clues[start..end].any(clue => @has_other_ordinal(clue)) { continue }
-
-        // '07 doesn't spell "Seven".
-        if @words.short_year(typed.clues[start]) is none { runs.push(Run { start, end, slips }) }
-      }
-    }
-  }
-
-  runs
-}
-
-// "Fifth" is no slip for "Sixth", just as 5 is none for 6.
-fn Profile.has_other_ordinal(self, clue: Clue) -> Bool {
-  typed = tokens.ordinal(clue.spelling() else "") else return false
-  own = @words.title.filter_map(word => tokens.ordinal(word))
-  not own.is_empty() and not own.has(typed)
-}
-
 // How an edition accounts for one clue, and how good that is. A volume is `too_few` if it's one of
 // a set's, and the line doesn't give the rest. That's a doubt, but it doesn't rule the set out.
 pub table Fit | rank: Int {
@@ -261,8 +129,8 @@ pub fn Profile.compare(self, typed: Typed) -> Match? {
   claim if result is some(found) { found.fits.size == typed.clues.size }
 
   title = @find_short_title(typed)
-  subtitle = @find_own_title(typed, @subtitles)
-  byline = if @byline is some(known) { @find_title(typed, known.titles) } else { none }
+  subtitle = @find_own_title(typed, @title.subtitles)
+  byline = if @title.byline is some(known) { @find_title(typed, known.titles) } else { none }
   if title is not none or subtitle is not none or (byline is not none and @has_full_title(typed)) {
     var fits = @fits(typed, title else byline)
     for run in [subtitle, byline] {
@@ -342,8 +210,8 @@ pub fn Profile.has_question_at(self, typed: Typed, at: Size) -> Bool {
     return false
   }
 
-  title = clues.read(@edition.title)
-  short_titles = @titles + @subtitles
+  title = @title.clues
+  short_titles = @title.short + @title.subtitles
   for mark in 1..title.size {
     if title[mark] is not :question { continue }
     if title[mark - 1].label() == typed.clues[at - 1].label() { return true }
@@ -365,7 +233,7 @@ fn Profile.fit(self, typed: Typed, at: Size) -> Fit {
     :word(_) if @is_stray_word(typed, at) or @is_false_first(typed, at) => false
     :word(word) | :year_or_count(word) => return @words.fit(@words.spelling_of(clue) else word)
     :name(word) => return if @words.fit(word) is :misspelled { :misspelled } else { :exact }
-    :price(_) | :bracketed(_) => clues.read(@edition.title).has(clue)
+    :price(_) | :bracketed(_) => @title.clues.has(clue)
     :count(_) => false
     :volume(volume) => @fits_volume(volume, typed)
     :abridged => @is_abridged
@@ -384,25 +252,6 @@ fn Profile.could_be_missing_year(self, clue: Clue) -> Bool {
     :year_or_count(word) => tokens.is_two_digits(word)
     else => false
   }
-}
-
-// Whether `rest`, which is the end of this line, starts with any edition's title or publisher.
-pub fn Typed.has_name_at(self, rest: Typed, editions: [Profile]) -> Bool {
-  editions.any(profile => {
-    profile.titles.any(name => profile.opens(name, rest, self))
-      or profile.subtitles.any(name => profile.opens(name, rest, self))
-      or profile.opens(profile.imprint, rest, self)
-  })
-}
-
-fn Profile.opens(self, name: List<Char>, rest: Typed, line: Typed) -> Bool {
-  first = rest.letters[..rest.starts.get(1) else 0]
-  if first.is_empty() or not name.starts_with(first) { return false }
-  if not @runs_spelling(rest, [name]).any(run => run.start == 0) { return false }
-
-  // Any "book 7" spells the title "Seven", and any "2 books" spells "Books".
-  is_accident_prone = name.all(c => c.is_digit()) or name == "books".char_list()
-  not is_accident_prone or (@compare(line) is some(found) and not line.is_at_odds(found.fits))
 }
 
 // Whether the title has this word, or a volume has it for its number.

@@ -6,7 +6,7 @@ fn compared(line: Str, heading: Str, extent: Str = "") -> Text {
     "author: Ida Marsh\nwork: Salt Road\nedition: {heading}\ncontains: Salt Road {extent}"
   )
 
-  found = Profile(catalog.editions[0], catalog).compare(Typed(clues.read(line))) else return "no"
+  found = of(catalog)[0].compare(Typed(clues.read(line))) else return "no"
   signs = found.fits.map(fit => match fit {
     :exact => "+"
     :misspelled => "~"

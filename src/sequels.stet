@@ -8,51 +8,40 @@ data FinalNumber {
   other_titles: List<List<Char>>,  // those that don't need it, since they're a divided novel's
 }
 
-// Profiles of all the editions, each knowing whether its final number may be left off.
-pub fn of(catalog: Catalog) -> List<Profile> {
-  var editions = catalog.editions.map(edition => Profile(edition, catalog))
+// The final numbers that each title is found with, and none if it's found without one. A title's
+// key also says whether it starts with a remark, since "Condensed Novels" isn't "Novels".
+type Endings = Map<(Bool, List<Char>), Set<Int?>>
 
-  // The final numbers that each title is found with, and none if it's found without one.
-  var endings = Map<(Bool, List<Char>), Set<Int?>>()
-  for profile in editions {
-    for title in profile.titles + profile.subtitles {
-      number = profile.needed_numbers.first_where(last => last.stem == title)?.number
-      endings.get_or_insert((profile.starts_with_remark, title), Set()).add(number)
+fn endings_of(titles: [Title]) -> Endings {
+  var endings = Endings()
+  for title in titles {
+    for name in title.short + title.subtitles {
+      number = title.final_numbers.first_where(last => last.stem == name)?.number
+      endings.get_or_insert((title.starts_with_remark, name), Set()).add(number)
     }
   }
 
-  for edit profile in editions {
-    has_remark = profile.starts_with_remark
-    profile.needed_numbers.retain(last => {
-      not (endings.get((has_remark, last.stem)) is some(numbers) and numbers.size > 1)
-    })
-  }
+  endings
+}
 
-  editions
+// A final number may be left off if the rest of the title is found with some other ending.
+fn Title.needed_numbers(self, endings: Endings) -> List<FinalNumber> {
+  @final_numbers.filter(last => {
+    not (endings.get((@starts_with_remark, last.stem)) is some(numbers) and numbers.size > 1)
+  })
 }
 
 // The number that ends `main`, which is what the title has before its first pause, and one that's
-// all of the next segment, as in "Varna (II)".
-fn Profile.final_numbers(
-  self,
-  segments: [Segment],
-  work_titles: [List<Text>],
-  catalog: Catalog,
-) -> List<FinalNumber> {
+// all of `next`, as in "Varna (II)". `works` are the short titles that are a divided novel's.
+fn final_numbers(main: [Text], next: [Text], works: [List<Char>]) -> List<FinalNumber> {
   var found = List<FinalNumber>()
-  main = segments[0].words
-  works = run_together(work_titles).filter(title => @titles.has(title))
-  if main is [_, .., last] and tokens.small_number(last) is some(number) {
+  if last_number(main) is some(number) {
     stem = main[..main.size - 1].join("").char_list()
     other_titles = works.filter(title => title != main.join("").char_list())
     found.push(FinalNumber { number, stem, other_titles })
   }
 
-  if segments.get(1) is some(next)
-      and next.words is [only]
-      and tokens.small_number(only) is some(number)
-      and @labeled.is_empty()
-      and not @is_subtitle(next, catalog) {
+  if next is [only] and tokens.small_number(only) is some(number) {
     found.push(FinalNumber { number, stem: main.join("").char_list(), other_titles: works })
   }
 
@@ -86,6 +75,6 @@ fn Profile.gives_number(self, typed: Typed, at: Size, number: Int) -> Bool {
     // She may well leave out the initial of "V. Gollancz", so "Henry V, Gollancz" has its number.
     :word(_) => not @has_imprint_at(typed, at)
       or tokens.tokenize(@edition.publisher).first()?.text is some("i" | "v" | "x")
-    else => @is_false_number(clue) or clues.read(@edition.title).has(clue)
+    else => @is_false_number(clue) or @title.clues.has(clue)
   }
 }

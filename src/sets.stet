@@ -4,22 +4,24 @@ part of profiles
 
 pub fn Profile.is_set(self) -> Bool { not @set.is_empty() }
 
-// The numbers of the volumes if the edition is a set, and otherwise none. `main` is what the title
-// has before its first pause.
-fn Profile.set_in(self, main: [Text]) -> List<Int> {
-  if not @labeled.is_empty() { return volumes.listed(@labeled).map(volume => volume.number) }
+// The numbers of the volumes if the edition is a set, and otherwise none.
+fn set_of(title: Title, numbered_title: NumberedTitle?, edition: Edition) -> List<Int> {
+  [main, ..] = title.segments else return []
+  if not title.labeled.is_empty() {
+    return volumes.listed(title.labeled).map(volume => volume.number)
+  }
 
   var novels = Map<catalog.WorkId, List<Int>>()
-  for piece in @edition.pieces {
+  for piece in edition.pieces {
     if piece.extent is :part(number, _) { novels.get_or_insert(piece.work, []).push_unique(number) }
   }
 
   parts = novels.values().filter(numbers => numbers.size > 1).join([])
-  if @numbered_title is none and final_range(@edition.title, main) is some(range) {
+  if numbered_title is none and final_range(edition.title, main.words) is some(range) {
     return if parts.is_empty() { range } else { parts }
   }
 
-  has_number = @needed_numbers.any(last => last.number != @numbered_title?.number)
+  has_number = title.final_numbers.any(last => last.number != numbered_title?.number)
   if has_number { [] } else { parts }
 }
 
@@ -62,7 +64,7 @@ data Given { number: Int, level: volumes.Level? }
 fn Profile.set_volume_at(self, typed: Typed, at: Size) -> Given? {
   given = if typed.clues[at] is :volume(volume) {
     // "Vol 1" is all of "Letters, Volume 1, Parts 1-2".
-    if @labeled.count(own => own.level == volume.level) == 1 { return none }
+    if @title.labeled.count(own => own.level == volume.level) == 1 { return none }
     Given { number: volume.number, level: volume.level }
   } else {
     Given { number: try @bare_volume_at(typed, at), level: none }

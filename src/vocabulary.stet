@@ -10,9 +10,9 @@ pub type Vocabulary {
   padded: List<Text>,       // numbers like 07 in the title or the publisher
 }
 
-fn Vocabulary.new(edition: Edition, catalog: Catalog) -> Vocabulary {
-  author_words = clues.words(catalog.author)
-  names = author.Name(catalog.author).forms_with(edition.title)
+fn Vocabulary.new(edition: Edition, author_name: Str, name: author.Name) -> Vocabulary {
+  author_words = clues.words(author_name)
+  names = name.forms_with(edition.title)
   years: List<Text> = if edition.year is some(year) {
     [year.zero_pad(4), (year % 100).zero_pad(2)]
   } else {
@@ -26,7 +26,7 @@ fn Vocabulary.new(edition: Edition, catalog: Catalog) -> Vocabulary {
       + years
       + author_words
       + initials(author_words)
-      + names.map(name => name.join("")),
+      + names.map(form => form.join("")),
     weak: weak_words(edition.publisher),
     years,
     names,
