@@ -1,21 +1,21 @@
 // Turns loosely typed text into the clues that identify a book. Titles are read in the same way, so
 // that "Vol. II" on a shelf list meets "Volume Two" in a bibliography.
+import ./counts
 import ./tokens {
   Token, is_digits, is_padded, is_two_digits, rest_of_phrase, small_number, tokenize,
 }
-import ./volumes { Unclear, Volume, is_plural, is_singular, volume_number }
+import ./volumes { Unclear, Volume, volume_number }
 
-// A word is in lower case with no accents, and a small number is a word in digits. A short year, a
-// count of copies, a price or a part of the author's name is a word too, except that it can never
-// be a volume's number. A number like 07 keeps its zero here, but is spelled without it.
+// A word is in lower case with no accents, and a small number is a word in digits. A number like 07
+// keeps its zero here, but is spelled without it. Only a `word` can be a volume's bare number.
 pub type Clue =
   | word(Text)
-  | year_or_count(Text)
+  | non_volume(Text)  // a number that's no volume, but may be the year or a word of the title
+  | unrelated(Text)   // a number that fits no edition, like the 1 of "vol 2, 1 signed"
   | price(Text)
   | bracketed(Text)  // a digit like "(2)"
-  | count(Text)      // the 1 of "vol 2, 1 signed", which only a shelf line has
-  | name(Text)
-  | guess(Text)  // a word like "maybe", which only a shelf line has
+  | name(Text)       // part of the author's
+  | guess(Text)      // a word like "maybe", which only a shelf line has
   | volume(Volume)
   | abridged
   | unabridged
@@ -23,7 +23,7 @@ pub type Clue =
 
 pub fn Clue.spelling(self) -> Str? {
   match self {
-    :word(word) | :year_or_count(word) | :price(word) | :bracketed(word) | :name(word) =>
+    :word(word) | :non_volume(word) | :price(word) | :bracketed(word) | :name(word) =>
       unpadded(word)
     :guess(word) => if word == "i think" { "1think" } else { word }  // as a title spells it
     else => none
@@ -32,6 +32,11 @@ pub fn Clue.spelling(self) -> Str? {
 
 pub fn Clue.is_guess_mark(self) -> Bool { self is :guess(_) | :question }
 
+// A number with no word like "vol" before it, and nothing to say that it's no volume.
+pub fn Clue.bare_number(self) -> Int? {
+  if self is :word(word) { small_number(word) } else { none }
+}
+
 pub fn volumes_in(found: [Clue]) -> List<Volume> {
   found.filter_map(clue => if clue is :volume(volume) { volume } else { none })
 }
@@ -39,7 +44,7 @@ pub fn volumes_in(found: [Clue]) -> List<Volume> {
 // The two digits of a number like 07.
 pub fn Clue.padded(self) -> Str? {
   match self {
-    :word(word) | :year_or_count(word) if is_padded(word) => word
+    :word(word) | :non_volume(word) if is_padded(word) => word
     else => none
   }
 }
@@ -50,9 +55,9 @@ fn unpadded(word: Str) -> Str {
 
 pub fn Clue.label(self) -> Text {
   match self {
-    :word(word) | :year_or_count(word) | :price(word) | :bracketed(word) | :name(word) =>
+    :word(word) | :non_volume(word) | :price(word) | :bracketed(word) | :name(word) =>
       unpadded(word)
-    :count(word) | :guess(word) => word
+    :unrelated(word) | :guess(word) => word
     :volume(Volume { number, total: some(total), .. }) => "volume {number} of {total}"
     :volume(volume) => "volume {volume.number}"
     :abridged => "abridged"
@@ -87,7 +92,7 @@ pub fn read_with(tokens: [Token], is_volume: fn(Unclear) -> Bool) -> List<Clue> 
     } else {
       clue = read_token(tokens[at])
       if is_bare_year(tokens[at], is_volume) {
-        clues.push(:year_or_count(tokens[at].text))
+        clues.push(:non_volume(tokens[at].text))
       } else if clue is some(found) {
         clues.push(found)
       }
@@ -101,7 +106,7 @@ pub fn read_with(tokens: [Token], is_volume: fn(Unclear) -> Bool) -> List<Clue> 
 
 pub fn words(text: Str) -> List<Text> { read(text).filter_map(clue => copy try clue.spelling()) }
 
-fn read_token(token: Token) -> Clue? {
+pub fn read_token(token: Token) -> Clue? {
   match token.text {
     "the" | "a" | "an" | "and" | "of" | "-" | "×" => none
     "abridged" | "abridgment" | "abridgement" | "abr" | "condensed" => :abridged
@@ -109,10 +114,12 @@ fn read_token(token: Token) -> Clue? {
     "?" => :question
     else => match token.role {
       :plain => :word(word_for(token.text))
-      :year_or_count => :year_or_count(word_for(token.text))
+      :short_year => :non_volume(word_for(token.text))
+      :count(kind) if counts.may_fit_an_edition(kind, token.text) =>
+        :non_volume(word_for(token.text))
+      :count(_) | :hidden => :unrelated(word_for(token.text))
       :price => :price(word_for(token.text))
       :bracketed => :bracketed(token.text)
-      :count => :count(word_for(token.text))
       :name => :name(word_for(token.text))
       :guess => :guess(token.text)
     }
@@ -136,46 +143,6 @@ fn is_bare_year(token: Token, is_volume: fn(Unclear) -> Bool) -> Bool {
 
 pub fn word_for(token: Str) -> Text {
   if small_number(token) is some(number) and not is_padded(token) { "{number}" } else { copy token }
-}
-
-// As in "vol 1, 2 vols", "vol 1, 2 ed." or "vol 1 - 2 signed copies", but not "vol 1-2 signed
-// copies".
-pub fn may_be_count(tokens: [Token], is_volume: fn(Unclear) -> Bool) -> Bool {
-  if tokens[0].marks.is_empty() { return false }
-  after = rest_of_phrase(tokens)
-  volumes.says_how_many(tokens, is_volume)
-    or (after.first() is some(noun) and noun.text is "copy" | "ed" | "edn" | "edition")
-    or after.any(token => token.text is "copies" | "paperbacks" | "hardbacks")
-}
-
-// The same line, in which each number that's a count, a price or a year has the role of a count.
-pub fn with_all_counts(line: [Token]) -> List<Token> {
-  List.filled_by(line.size, at => {
-    is_count = small_number(line[at].text) is not none
-      and (line[at].role is :year_or_count | :price | :bracketed
-        or may_be_count(line[at..], unclear => volumes.is_volume_by(:plain, unclear)))
-    Token { ..line[at], role: if is_count { :count } else { line[at].role } }
-  })
-}
-
-// The number at `at` and the clue straight after it, unless its neighbors make it a volume or part
-// of a phrase, as in "& 1 signed", "vol. 1 signed", "of One signed" and "1 to 2".
-pub fn possible_count(line: [Token], at: Size) -> (Int, Clue)? {
-  number = try volume_number(line[at])
-  previous = (try line.get(at - 1)).text
-  is_set_off = line[at].marks.trim() is not "" | "."
-    or previous == "-"
-    or (small_number(previous) is not none and not is_singular(previous))
-  if line[at].marks.is_empty() or previous is "and" | "to" or not is_set_off { return none }
-
-  for index, token in rest_of_phrase(line[at..]) {
-    is_label = token.text == "to" or is_singular(token.text) or is_plural(token.text)
-    is_before_number = small_number(line.get(at + index + 2)?.text else "") is not none
-    if token.text == "and" or (is_label and is_before_number) { return none }
-    if token.text != "by" and read_token(token) is some(clue) { return (number, clue) }
-  }
-
-  none
 }
 
 pub fn next_word(tokens: [Token]) -> Text? {

@@ -26,7 +26,7 @@ fn asides_in(line: [Token], typed: Typed, editions: [Profile]) -> List<Clue> {
   })
 
   phrases = tokens.phrases(line).map(phrase => clues.read_plainly(phrase))
-  has_hint = hints(typed.clues.filter(clue => bare_number(clue) is none), editions)
+  has_hint = hints(typed.clues.filter(clue => clue.bare_number() is none), editions)
   for at, phrase in phrases {
     is_marked = phrase.any(clue => clue.is_guess_mark())
       or (phrases.get(at + 1) is some([only]) and only.is_guess_mark())
@@ -50,7 +50,7 @@ fn is_known_detail(clue: Clue, editions: [Profile]) -> Bool {
 
 // Whether the clue at `at` is a number that starts this edition's publisher.
 fn Profile.has_imprint_at(self, typed: Typed, at: Size) -> Bool {
-  bare_number(typed.clues[at]) is not none
+  typed.clues[at].bare_number() is not none
     and @runs_spelling(typed, [@imprint]).any(run => run.start == at and run.end > at + 1)
 }
 
@@ -78,7 +78,7 @@ fn Typed.asks_number_at(self, at: Size) -> Bool {
   if @clues[at] is :volume(_) {
     volumes == 1
   } else {
-    volumes == 0 and bare_number(@clues[at]) is not none
+    volumes == 0 and @clues[at].bare_number() is not none
   }
 }
 
@@ -109,8 +109,8 @@ fn Profile.guessed_details(self, typed: Typed) -> List<Size> {
     typed.asks_number_at(at) or guess.imprints.has(clue) or match clue {
       :word(word) if tokens.small_number(word) is not none => not @has_word(word)
       :word(word) => tokens.is_digits(word) or @words.has_detail(word)
-      :year_or_count(_) | :name(_) | :abridged | :unabridged => true
-      :price(_) | :bracketed(_) | :count(_) | :volume(_) | :guess(_) | :question => false
+      :non_volume(_) | :name(_) | :abridged | :unabridged => true
+      :price(_) | :bracketed(_) | :unrelated(_) | :volume(_) | :guess(_) | :question => false
     }
   })
 }

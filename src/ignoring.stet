@@ -107,7 +107,7 @@ fn overstates(
 ) -> Bool {
   (text, rest) = (without_list_number(line.text), text_without(line, ignored))
   hides_abridgment = clues.read(text).has(:abridged) and not clues.read(rest).has(:abridged)
-  volumes = likely_volumes(text_without(line, ignored.filter(remark => is_count(remark))))
+  volumes = likely_volumes(text_without(line, ignored.filter(remark => remark.has_own_number())))
   hides_part = likely_volumes(rest).is_empty() and volumes.any(volume => volume.level is not :issue)
 
   if hides_part and editions.any(profile => profile.is_set() and shown.has(profile.edition)) {
@@ -130,32 +130,46 @@ fn bares_count(
   editions: [Profile],
   name: Name,
 ) -> Bool {
-  counts_in(marked_tokens(without_list_number(line.text), editions, name)).any(number => {
+  non_volumes_in(marked_tokens(without_list_number(line.text), editions, name)).any(number => {
     // A count may go altogether, as it does with "2 copies", and "2 pages torn" is no volume for a
     // count to follow. It's the other remarks that can uncover one.
     harmless = ignored.filter(remark => {
       numbers = tokens.tokenize(remark.name).filter_map(token => tokens.small_number(token.text))
-      numbers.has(number) or is_count(remark)
+      numbers.has(number) or remark.has_own_number()
     })
 
     before = marked_tokens(text_without(line, harmless), editions, name)
     after = marked_tokens(text_without(line, ignored), editions, name)
-    is_bared = counts_in(after).count(n => n == number) < counts_in(before).count(n => n == number)
+    is_bared =
+      non_volumes_in(after).count(n => n == number) < non_volumes_in(before).count(n => n == number)
     if not is_bared or lists(number, before, editions) { return false }
 
     lists(number, after, editions) or editions.any(profile => {
       profile.takes_as_volume(number)
         and shown.has(profile.edition)
-        and profile.has_bare_volume(number, after)
-        and not profile.has_bare_volume(number, before)
+        and profile.has_bare_volume(Typed.plain(with_non_volumes_hidden(after)), number)
+        and not profile.has_bare_volume(Typed.plain(with_non_volumes_hidden(before)), number)
     })
   })
 }
 
-fn counts_in(line: [Token]) -> List<Int> {
-  clues.with_all_counts(line)
-    .filter(token => token.role is :count)
+// Whether the token at `at` is a number that's known to be a count, a price or a year.
+fn is_non_volume(line: [Token], at: Size) -> Bool {
+  tokens.small_number(line[at].text) is not none
+    and (line[at].role is :count(_) | :price | :bracketed | :short_year
+      or counts.is_likely(line[at..], unclear => volumes.is_volume_by(:plain, unclear)))
+}
+
+fn non_volumes_in(line: [Token]) -> List<Int> {
+  with_non_volumes_hidden(line)
+    .filter(token => token.role is :hidden)
     .filter_map(token => tokens.small_number(token.text))
+}
+
+fn with_non_volumes_hidden(line: [Token]) -> List<Token> {
+  List.filled_by(line.size, at => {
+    Token { ..line[at], role: if is_non_volume(line, at) { :hidden } else { line[at].role } }
+  })
 }
 
 fn lists(number: Int, line: [Token], editions: [Profile]) -> Bool {
@@ -166,11 +180,4 @@ fn lists(number: Int, line: [Token], editions: [Profile]) -> Bool {
 
 fn likely_volumes(text: Str) -> List<Volume> {
   clues.volumes_in(clues.read_by(:likely, tokens.tokenize(text)))
-}
-
-// As "2 pages torn" is, even where it follows "Pan Books".
-fn is_count(remark: Remark) -> Bool {
-  words = clues.words(remark.name)
-  tokens.small_number(words.first() else "") is not none
-    and not words[1..].all(word => clues.is_filler(word))
 }

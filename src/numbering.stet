@@ -33,7 +33,7 @@ fn Title.volumes_or(self, parts: [Int]) -> List<Int> {
 // How a bare number fits, if it comes straight after a title like "The Power of One".
 fn Profile.fit_after_numbered_title(self, typed: Typed, at: Size) -> Fit? {
   title = try @numbered_title
-  number = try bare_number(typed.clues[at])
+  number = try typed.clues[at].bare_number()
   if @find_title(typed, [title.letters])?.end != at { return none }
   if title.volumes.has(number) { return :exact }
   if number == title.number and not @words.details.has("{number}") { :misfit } else { none }
@@ -74,7 +74,7 @@ fn Profile.has_total(self, volume: Volume) -> Bool {
 // "Salt Road, 1 copy", "Salt Road '01" and "Salt Road (1)" all spell the title "Salt Road I", and
 // "£2 Sisters" spells "Two Sisters", but only by accident.
 fn Profile.is_false_number(self, clue: Clue) -> Bool {
-  passes_for_volume = clue is :year_or_count(word)
+  passes_for_volume = clue is :non_volume(word)
     and not @words.details.has(word)
     and not @could_be_missing_year(clue)
     and @volumes.any(number => "{number}" == clue.label())
@@ -83,15 +83,11 @@ fn Profile.is_false_number(self, clue: Clue) -> Bool {
 
 // Whether a bare number is this edition's. The 02 in "Works II 02" can only be a year.
 fn Profile.is_own_number(self, clue: Clue, typed: Typed) -> Bool {
-  number = bare_number(clue) else return false
+  number = clue.bare_number() else return false
   is_repeated = typed.clues.has(:word("{number}"))
     or typed.clues.any(other => other is :volume(volume) and volume.number == number)
   if clue.padded() is not none and is_repeated { return false }
   @volumes.has(number) or @words.title.last() == "{number}"
-}
-
-fn bare_number(clue: Clue) -> Int? {
-  if clue is :word(word) { tokens.small_number(word) } else { none }
 }
 
 // Whether a bare number could say which volume or part this edition is.
@@ -102,15 +98,13 @@ pub fn Profile.takes_as_volume(self, number: Int) -> Bool {
 }
 
 // The bare number at `at`, unless it's this edition's year, or part of its title or publisher.
-fn Profile.bare_volume_at(self, typed: Typed, at: Size) -> Int? {
-  number = try bare_number(typed.clues[at])
+pub fn Profile.bare_volume_at(self, typed: Typed, at: Size) -> Int? {
+  number = try typed.clues[at].bare_number()
   is_in_name = @runs_spelling(typed, @numbered_names).any(run => run.start <= at < run.end)
   if is_in_name or @words.is_year(typed.clues[at]) { none } else { number }
 }
 
-// Whether the line has this bare number, other than as the edition's year or in one of its names.
-pub fn Profile.has_bare_volume(self, number: Int, line: [Token]) -> Bool {
-  typed = Typed.plain(clues.with_all_counts(line))
+pub fn Profile.has_bare_volume(self, typed: Typed, number: Int) -> Bool {
   typed.positions().any(at => @bare_volume_at(typed, at) == number)
 }
 

@@ -7,7 +7,6 @@ import ./typos
 import ./volumes { Volume }
 
 part bylines
-part counts
 part guesses
 part numbering
 part ordinals
@@ -194,7 +193,7 @@ fn Profile.fits(self, typed: Typed, title: Run?) -> List<Fit> {
       // Bare numbers are only volumes if they come straight after the title.
       if at >= run.end and @is_own_number(clue, typed) {
         between = typed.clues[run.end..at]
-        if between.all(earlier => bare_number(earlier) is not none or earlier.is_guess_mark()) {
+        if between.all(earlier => earlier.bare_number() is not none or earlier.is_guess_mark()) {
           return :exact
         }
       }
@@ -231,10 +230,10 @@ fn Profile.fit(self, typed: Typed, at: Size) -> Fit {
 
   is_right = match clue {
     :word(_) if @is_stray_word(typed, at) or @is_false_first(typed, at) => false
-    :word(word) | :year_or_count(word) => return @words.fit(@words.spelling_of(clue) else word)
+    :word(word) | :non_volume(word) => return @words.fit(@words.spelling_of(clue) else word)
     :name(word) => return if @words.fit(word) is :misspelled { :misspelled } else { :exact }
     :price(_) | :bracketed(_) => @title.clues.has(clue)
-    :count(_) => false
+    :unrelated(_) => false
     :volume(volume) => @fits_volume(volume, typed)
     :abridged => @is_abridged
     :unabridged => not @is_abridged
@@ -249,7 +248,7 @@ fn Profile.fit(self, typed: Typed, at: Size) -> Fit {
 fn Profile.could_be_missing_year(self, clue: Clue) -> Bool {
   @edition.year is none and match clue {
     :word(word) => word.size == 4 and tokens.is_digits(word)
-    :year_or_count(word) => tokens.is_two_digits(word)
+    :non_volume(word) => tokens.is_two_digits(word)
     else => false
   }
 }

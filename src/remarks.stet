@@ -33,6 +33,14 @@ pub fn Remark.is_mere_qualifier(self) -> Bool {
     and @words.all(word => is_qualifier(word) or clues.read(word).is_empty())
 }
 
+// Whether it starts with a number that's about the rest of the remark, as "2 pages torn" does. That
+// number is no volume, even where it follows "Pan Books".
+pub fn Remark.has_own_number(self) -> Bool {
+  words = clues.words(@name)
+  tokens.small_number(words.first() else "") is not none
+    and not words[1..].all(word => clues.is_filler(word))
+}
+
 // Reads remarks with commas between them.
 pub fn parse(list: Str) -> List<Remark> {
   var remarks = List<Remark>()

@@ -3,6 +3,7 @@ import ./answers { Answer, are_true_of }
 import ./author { Name }
 import ./catalog { Catalog, Edition, Piece, WorkId }
 import ./clues { Clue }
+import ./counts
 import ./lines { Line }
 import ./names
 import ./ownership { Book }
@@ -335,7 +336,7 @@ fn identify_loosely(line: Line, text: Str, editions: [Profile], name: Name) -> L
 
 fn marked_tokens(text: Str, editions: [Profile], name: Name) -> List<Token> {
   words = name.marked_in(tokens.with_guesses(tokens.tokenize(text)))
-  profiles.with_counts(profiles.with_labeled_ranges(words, editions), editions)
+  counts.with_implied(profiles.with_labeled_ranges(words, editions), editions)
 }
 
 fn Entry.has_guess_mark(self) -> Bool {

@@ -97,7 +97,7 @@ fn title_segments(title: Str) -> List<Segment> {
       segments.push(Segment { follows_and_other: at > 0 })
       for clue in clues.read(stretch) {
         match clue {
-          :word(_) | :year_or_count(_) | :price(_) | :bracketed(_) | :name(_) => {
+          :word(_) | :non_volume(_) | :price(_) | :bracketed(_) | :name(_) => {
             segments[segments.size - 1].words.push(clue.label())
           }
           :volume(_) => segments.push(Segment {})

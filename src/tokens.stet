@@ -1,6 +1,7 @@
 // Cuts loosely typed text into words, and says which of them are numbers, and of what kind.
 import text_search
 import unicode
+import ./counts
 
 // A word in lower case with no accents, or one of the few signs that mean something.
 pub data Token {
@@ -10,7 +11,15 @@ pub data Token {
 }
 
 // What the text around a token says that it is. Only a plain number can be a volume's.
-pub type Role = plain | year_or_count | price | bracketed | count | name | guess
+pub type Role =
+  | plain
+  | short_year  // as in '02
+  | count(counts.Kind)
+  | price
+  | bracketed  // a digit like "(2)"
+  | name       // part of the author's
+  | guess
+  | hidden  // a number that's been set aside, to see what the line says without it
 
 pub fn tokenize(text: Str) -> List<Token> {
   var tokens = List<Token>(), marks = "", is_in_word = false, follows_letter = false
@@ -37,7 +46,8 @@ pub fn tokenize(text: Str) -> List<Token> {
 
   tokens = with_plain_ranges(with_compounds(tokens))
   for at in 0..tokens.size {
-    if is_short_year(tokens[at]) or counts_copies(tokens, at) { tokens[at].role = :year_or_count }
+    if is_short_year(tokens[at]) { tokens[at].role = :short_year }
+    if counts.is_stated(tokens, at) { tokens[at].role = :count(:stated) }
     if is_bracketed_digit(tokens[at], tokens.get(at + 1)?.marks else marks) {
       tokens[at].role = :bracketed
     }
@@ -194,25 +204,6 @@ fn is_bracketed_digit(token: Token, after: Str) -> Bool {
     and unicode.trim(after).first_bytes(1) is ")" | "]"
 }
 
-// Whether this is the number in "2 copies", "one copy" or "2 x", or either half of "x2".
-fn counts_copies(tokens: [Token], at: Size) -> Bool {
-  if is_multiplier(tokens[at..]) or (at > 0 and is_multiplier(tokens[at - 1..])) { return true }
-  [count, noun, ..] = tokens[at..] else return false
-  noun.marks.is_blank() and match noun.text {
-    "copies" => quantity(count.text) is not none
-    "copy" => quantity(count.text) == 1
-    "x" | "×" => quantity(count.text) is not none and not is_multiplier(tokens[at + 1..])
-    else => false
-  }
-}
-
-// The number has one digit, since "X 71" and "X 07" are a volume and a year.
-fn is_multiplier(tokens: [Token]) -> Bool {
-  [times, count, ..] = tokens else return false
-  if times.text == "x" and not count.marks.is_empty() and is_padded(count.text) { return false }
-  times.text is "x" | "×" and count.marks.is_blank() and quantity(count.text) is some(1..=9)
-}
-
 const units = "one two three four five six seven eight nine"
 const teens = "ten eleven twelve thirteen fourteen fifteen sixteen seventeen eighteen nineteen"
 const tens = "twenty thirty forty"
@@ -248,7 +239,7 @@ pub fn ordinal(token: Str) -> Int? {
 }
 
 // Nobody counts copies in Roman numerals.
-fn quantity(token: Str) -> Int? {
+pub fn quantity(token: Str) -> Int? {
   if numerals.has(token) { none } else { small_number(token) }
 }
 

@@ -47,6 +47,11 @@ fn Vocabulary.has_detail(self, word: Str) -> Bool {
   @details.any(known => typos.count(letters, known.char_list()) is not none)
 }
 
+// The same, for a word that isn't as likely to be a remark, as "Books" and "New" are.
+pub fn Vocabulary.is_telling_detail(self, word: Str) -> Bool {
+  not is_filler(word) and not @weak.has(word) and @has_detail(word)
+}
+
 // Whether the title has these two words in a row, allowing for spelling. They're run together.
 pub fn Vocabulary.has_pair(self, pair: Str) -> Bool {
   for at in 1..@title.size {

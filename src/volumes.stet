@@ -10,6 +10,7 @@
 // volume's, the grammar asks its caller's `is_volume`, which goes by a `Policy` or by the editions.
 import unicode
 import ./clues
+import ./counts
 import ./tokens { Token, is_digits, is_padded, is_two_digits, ordinal, small_number }
 
 pub data Volume { number: Int, total: Int? = none, level: Level = :volume }
@@ -196,7 +197,10 @@ fn Step.continues_list(self, is_volume: fn(Unclear) -> Bool) -> Bool {
   if is_something_else { return false }
 
   // Unless the list has promised another number, she may well have gone on to something else.
-  @is_promised() or not (@is_count(is_volume) or @is_aside() or @starts_phrase(is_volume))
+  @is_promised()
+    or not (counts.is_likely_after(@list, @rest, is_volume)
+      or @is_aside()
+      or @starts_phrase(is_volume))
 }
 
 fn Step.previous(self) -> Str { @list[@list.size - 1].text }
@@ -234,15 +238,6 @@ fn Step.jumps_out(self, is_volume: fn(Unclear) -> Bool) -> Bool {
 
   is_short_range = @link == "-" and @rest[0].marks.is_empty() and @number <= 20
   not is_volume(if @is_promised() or is_short_range { :expected(@number) } else { :stray(@number) })
-}
-
-// As in "vol 1, 2 ed." or "vols 2-3, one signed".
-fn Step.is_count(self, is_volume: fn(Unclear) -> Bool) -> Bool {
-  clues.may_be_count(@rest, is_volume)
-    or (@list.size > 2
-      and @number < (small_number(@previous()) else 0)
-      and clues.next_word(@rest) is some(word)
-      and clues.is_filler(word))
 }
 
 // Whether its punctuation isn't a list's, as in "vol 1 (2)", "vol 1/2" or "vol 1, 2.50".
