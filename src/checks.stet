@@ -1,7 +1,7 @@
 // Chooses which of a collector's books to ask her about.
 import ./answers { Answer }
 import ./catalog { WorkId, has_any_of }
-import ./shelf { Entry }
+import ./entries { Entry }
 
 // By a line's number, the works that she might own and that it may have whole or in part.
 pub type Stakes = Map<Int, Set<WorkId>>

@@ -1,8 +1,8 @@
 // All that the report says of her works and of what to buy, before it's put into words.
 import ./basket { Gaps, would_own }
 import ./catalog { Catalog, Edition, Work }
+import ./entries { Entry }
 import ./ownership { Holdings, Status, always_has, may_have_some, never_has, plainly_has }
-import ./shelf { Entry }
 import ./suggestions { is_within_reach }
 
 // `works` and `statuses` are indexed by a work's id.

@@ -17,6 +17,13 @@ pub fn meaningful(file: Str) -> List<Line> {
   lines
 }
 
+// Drops the "12." or "12)" of a numbered list.
+pub fn without_list_number(text: Str) -> Str {
+  (first, some(rest)) = text.cut(' ') else return text
+  number = first.strip_suffix(".") else first.strip_suffix(")") else return text
+  if number.size <= 3 and number.parse_digits(10) is not none { rest.trim() } else { text }
+}
+
 test "lines keep their numbers, whatever ends them" {
   expect meaningful("\u{feff}a\r\n\n// note\r  b // note\n")
     == [Line { number: 1, text: "a" }, Line { number: 4, text: "b" }]

@@ -3,11 +3,11 @@ import printf
 import ./basket
 import ./catalog { Catalog, Edition, Extent, Piece, Work }
 import ./checks { Check, Stakes }
+import ./entries { Candidate, Entry, Reply }
 import ./findings { Findings }
 import ./names
 import ./ownership { Status }
 import ./remarks { Remark }
-import ./shelf { Candidate, Entry, Reply }
 
 // There's only a section TO CHECK if `max_checks` is given.
 pub fn write(

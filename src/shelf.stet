@@ -1,80 +1,18 @@
 // Identifies the books on a collector's shelf list.
-import ./answers { Answer, are_true_of }
+import ./answers
 import ./author { Name }
-import ./catalog { Catalog, Edition, Piece, WorkId }
+import ./catalog { Catalog, Edition, WorkId }
 import ./clues { Clue }
 import ./counts
-import ./lines { Line }
+import ./entries { Candidate, Entry, answered }
+import ./lines { Line, without_list_number }
 import ./names
-import ./ownership { Book }
 import ./profiles { Guess, Match, Profile, Typed }
 import ./remarks { Remark }
 import ./tokens { Token }
 import ./volumes { Unclear, Volume }
 
 part ignoring
-
-// An edition that a line could mean, and the clues that speak against it. If the line is in doubt,
-// this is a copy of the edition without the works that she has answered that it lacks.
-pub data Candidate {
-  edition: Frozen<Edition>,
-  has_title: Bool = true,
-  is_misspelled: Bool = false,
-  misfits: List<Clue> = [],
-  too_few: List<Clue> = [],  // those of them that are only some of its volumes, if it's a set
-}
-
-// One book on the shelf, or one answer about a book. An answer has no candidates.
-pub data Entry {
-  line: Line,
-  lists_volumes: Bool = false,  // the line lists several
-  volume: Clue? = none,         // which of those this is, if they can be told apart
-  candidates: List<Candidate>,
-  reply: Reply? = none,
-  ignored: List<Remark> = [],  // the line was read without these
-}
-
-// An answer that counts, and the line of the book that it's about.
-pub data Reply { book_line: Int, answer: Answer, gives: Yield }
-
-// How much of its work an answer gives her by itself, apart from the book's editions.
-pub type Yield = nothing | perhaps_whole | whole
-
-pub fn Entry.is_recognized(self) -> Bool { not @candidates.is_empty() or @reply is not none }
-
-pub fn Entry.is_sure(self) -> Bool {
-  not @candidates.is_empty()
-    and @candidates.all(candidate => candidate.has_title and candidate.misfits.is_empty())
-}
-
-// An answer that gives her a work counts as a book with just that in it, on the answer's own line.
-pub fn Entry.book(self) -> Book {
-  claim @reply is not none
-    or (result.editions.size == @candidates.size
-      and every at, candidate in @candidates { identical(result.editions[at], candidate.edition) })
-
-  // A few words of a title, or a clue that doesn't fit, make nothing certain.
-  claim @reply is not none
-    or result.is_sure
-      == (@candidates.size > 0
-        and every candidate in @candidates { candidate.has_title and candidate.misfits.size == 0 })
-
-  // An answer gives her no work but its own, and that's only certain if it's given whole.
-  claim if @reply is some(reply) and @candidates.size == 0 {
-    result.is_sure == (reply.gives is :whole) and every edition in result.editions {
-      every piece in edition.pieces { piece.work == reply.answer.work }
-    }
-  }
-
-  if @reply is some(reply) and reply.gives is not :nothing {
-    pieces = Set.of([Piece { work: reply.answer.work, extent: :whole }])
-    edition = Frozen.of(Edition { title: @line.text, pieces })
-    return Book { line: @line.number, editions: [edition], is_sure: reply.gives is :whole }
-  }
-
-  editions = @candidates.map(candidate => candidate.edition)
-  Book { line: @line.number, editions, is_sure: @is_sure() }
-}
 
 pub fn identify(file: Str, catalog: Catalog, unwanted: [Remark] = []) -> List<Entry> {
   // No line is dropped, and none is made up.
@@ -139,32 +77,6 @@ fn identify_passage(
   answered(identify_without(line, ignorable, editions, name), passage.answers, catalog, cut)
 }
 
-// The books of one line, and then an entry for each of the lines below it.
-fn answered(books: [Entry], below: [Line], catalog: Catalog, cut: Set<WorkId>) -> List<Entry> {
-  claim result.size == books.size + below.size
-  claim every at, book in books {
-    result[at].line == book.line
-      and result[at].reply == book.reply
-      and result[at].ignored == book.ignored
-  }
-
-  claim every at, line in below {
-    entry = result[books.size + at]
-    entry.line == line
-      and entry.candidates.size == 0
-      and entry.ignored.size == 0
-      and if entry.reply is some(reply) {
-        reply.gives is not :whole or not cut.has(reply.answer.work)
-      }
-  }
-
-  if books is [book] and not book.lists_volumes {
-    with_answers(book, below, catalog, cut)
-  } else {
-    books + below.map(line => Entry { line, candidates: [] })
-  }
-}
-
 // A book's line, and the answers below it. Those at the top of the list have no book.
 data Passage { book: Line? = none, answers: List<Line> = [] }
 
@@ -199,107 +111,6 @@ fn passages(typed: [Line]) -> List<Passage> {
   }
 
   found + [passage]
-}
-
-// The book, and then an entry for each of the lines below it.
-fn with_answers(book: Entry, below: [Line], catalog: Catalog, cut: Set<WorkId>) -> List<Entry> {
-  claim result.size == below.size + 1
-    and result[0].line == book.line
-    and result[0].reply == book.reply
-    and result[0].ignored == book.ignored
-  claim every at, line in below {
-    entry = result[at + 1]
-    entry.line == line
-      and entry.candidates.size == 0
-      and entry.ignored.size == 0
-      and if entry.reply is some(reply) {
-        reply.gives is not :whole or not cut.has(reply.answer.work)
-      }
-  }
-
-  heeded = answers.undisputed(below.filter_map(line => answer_on(line, catalog)))
-  settled = book.narrowed_by(heeded).without_what_it_lacks(heeded)
-  [settled] + below.map(line => {
-    if answer_on(line, catalog) is some(answer) and heeded.has(answer) {
-      Entry { line, candidates: [], reply: settled.reply_for(answer, cut) }
-    } else {
-      Entry { line, candidates: [] }
-    }
-  })
-}
-
-// Rules out a sure book's editions that contradict the answers, or puts it in doubt if all do.
-pub fn Entry.narrowed_by(self, given: Set<Answer>) -> Entry {
-  // True answers never rule out the edition that she has, or put it in doubt.
-  claim every hers in @candidates {
-    if are_true_of(given, hers.edition.value) {
-      result.is_sure() == @is_sure() and any kept in result.candidates { identical(kept, hers) }
-    }
-  }
-
-  // A book is only sure if it was before, and then just as editions that agree with every answer.
-  claim if result.is_sure() {
-    @is_sure() and every kept in result.candidates {
-      are_true_of(given, kept.edition.value) and any known in @candidates { identical(kept, known) }
-    }
-  }
-
-  if given.is_empty() or not @is_sure() { return self }
-  left = @candidates.filter(candidate => answers.agree_with(given, candidate.edition.value))
-  if not left.is_empty() { return Entry { ..self, candidates: left } }
-  doubtful = @candidates.map(candidate => Candidate { ..candidate, misfits: [:word("contents")] })
-  Entry { ..self, candidates: doubtful }
-}
-
-// A book in doubt keeps all of its editions, but none of them gives her a work that it lacks.
-fn Entry.without_what_it_lacks(self, given: Set<Answer>) -> Entry {
-  claim if @is_sure() { identical(result, self) }
-  claim result.is_sure() == @is_sure() and result.candidates.size == @candidates.size
-  claim @is_sure() or every at, before in @candidates {
-    every piece: Piece {
-      result.candidates[at].edition.pieces.has(piece)
-        == (before.edition.pieces.has(piece)
-          and not given.has(Answer { work: piece.work, is_there: false }))
-    }
-  }
-
-  lacked = Set.of(given.filter(answer => not answer.is_there).map(answer => answer.work))
-  if lacked.is_empty() or @is_sure() { return self }
-  candidates = @candidates.map(candidate => {
-    Candidate { ..candidate, edition: Frozen.of(candidate.edition.without(lacked)) }
-  })
-
-  Entry { ..self, candidates }
-}
-
-// A sure book's editions say how much it has. In any other, a contents page may not say that a
-// work is abridged or in parts, so it's only whole if it isn't among those that have been `cut`.
-fn Entry.reply_for(self, answer: Answer, cut: Set<WorkId>) -> Reply {
-  gives: Yield = if @is_sure() or not answer.is_there {
-    :nothing
-  } else if cut.has(answer.work) or @is_typed_as_cut(answer.work) {
-    :perhaps_whole
-  } else {
-    :whole
-  }
-
-  Reply { book_line: @line.number, answer, gives }
-}
-
-// Her line may tell of an abridgment or a part that the bibliography lacks. A volume's number only
-// does so for a book of that one work, since a collection's volumes have whole stories.
-fn Entry.is_typed_as_cut(self, work: WorkId) -> Bool {
-  if @candidates.is_empty() { return clues.read(@line.text).has(:abridged) }
-  @candidates.any(candidate => {
-    candidate.misfits.any(clue => {
-      gives_volume = clue is :volume(_) or candidate.too_few.has(clue)
-      clue is :abridged or (gives_volume and candidate.edition.works().keys() == [work])
-    })
-  })
-}
-
-fn answer_on(line: Line, catalog: Catalog) -> Answer? {
-  answers.parse(without_list_number(line.text), catalog)
 }
 
 spec fn is_as_typed(entry: Entry, line: Line) -> Bool {
@@ -337,10 +148,6 @@ fn identify_loosely(line: Line, text: Str, editions: [Profile], name: Name) -> L
 fn marked_tokens(text: Str, editions: [Profile], name: Name) -> List<Token> {
   words = name.marked_in(tokens.with_guesses(tokens.tokenize(text)))
   counts.with_implied(profiles.with_labeled_ranges(words, editions), editions)
-}
-
-fn Entry.has_guess_mark(self) -> Bool {
-  @candidates.any(candidate => candidate.misfits.any(clue => clue.is_guess_mark()))
 }
 
 fn books_on(line: Line, marked: [Token], guess: Guess?, editions: [Profile]) -> List<Entry> {
@@ -419,13 +226,6 @@ fn without_title_questions(typed: Typed, editions: [Profile]) -> Typed {
   }
 
   typed.with_clues(kept)
-}
-
-// Drops the "12." or "12)" of a numbered list.
-fn without_list_number(text: Str) -> Str {
-  (first, some(rest)) = text.cut(' ') else return text
-  number = first.strip_suffix(".") else first.strip_suffix(")") else return text
-  if number.size <= 3 and number.parse_digits(10) is not none { rest.trim() } else { text }
 }
 
 fn named_exactly(heading: Str, editions: [Profile]) -> List<Candidate> {

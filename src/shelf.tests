@@ -1,5 +1,6 @@
 import random
 import ./bibliography
+import ./ownership
 import ./collectors { Printings }
 
 // Each edition has a year of its own, so that the tests can name it by that.
