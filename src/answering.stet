@@ -73,7 +73,7 @@ pub fn Entry.narrowed_by(self, given: Set<Answer>) -> Entry {
   if given.is_empty() or not @is_sure() { return self }
   left = @candidates.filter(candidate => answers.agree_with(given, candidate.edition.value))
   if not left.is_empty() { return Entry { ..self, candidates: left } }
-  doubtful = @candidates.map(candidate => Candidate { ..candidate, misfits: [:word("contents")] })
+  doubtful = @candidates.map(candidate => Candidate { ..candidate, misfits: [:contents] })
   Entry { ..self, candidates: doubtful }
 }
 
@@ -117,9 +117,10 @@ fn Entry.reply_for(self, answer: Answer, cut: Set<WorkId>) -> Reply {
 fn Entry.is_typed_as_cut(self, work: WorkId) -> Bool {
   if @candidates.is_empty() { return clues.read(@line.text).has(:abridged) }
   @candidates.any(candidate => {
-    candidate.misfits.any(clue => {
-      gives_volume = clue is :volume(_) or candidate.too_few.has(clue)
-      clue is :abridged or (gives_volume and candidate.edition.works().keys() == [work])
+    candidate.misfits.any(misfit => match misfit {
+      :clue(:abridged) => true
+      :clue(:volume(_)) | :too_few(_) => candidate.edition.works().keys() == [work]
+      :clue(_) | :contents => false
     })
   })
 }

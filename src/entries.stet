@@ -8,14 +8,25 @@ import ./remarks { Remark }
 
 part answering
 
-// An edition that a line could mean, and the clues that speak against it. If the line is in doubt,
+// An edition that a line could mean, and what speaks against it. If the line is in doubt,
 // this is a copy of the edition without the works that she has answered that it lacks.
 pub data Candidate {
   edition: Frozen<Edition>,
   has_title: Bool = true,
   is_misspelled: Bool = false,
-  misfits: List<Clue> = [],
-  too_few: List<Clue> = [],  // those of them that are only some of its volumes, if it's a set
+  misfits: List<Misfit> = [],
+}
+
+pub type Misfit =
+  | clue(Clue)
+  | too_few(Clue)  // one of a set's volumes, on a line that doesn't give the rest
+  | contents       // her answers, which are true of none of the line's editions
+
+pub fn Misfit.label(self) -> Text {
+  match self {
+    :clue(clue) | :too_few(clue) => clue.label()
+    :contents => "contents"
+  }
 }
 
 // One book on the shelf, or one answer about a book. An answer has no candidates.
@@ -42,7 +53,9 @@ pub fn Entry.is_sure(self) -> Bool {
 }
 
 pub fn Entry.has_guess_mark(self) -> Bool {
-  @candidates.any(candidate => candidate.misfits.any(clue => clue.is_guess_mark()))
+  @candidates.any(candidate => {
+    candidate.misfits.any(misfit => misfit is :clue(clue) and clue.is_guess_mark())
+  })
 }
 
 // An answer that gives her a work counts as a book with just that in it, on the answer's own line.

@@ -9,12 +9,12 @@ fn ignorable_on(line: Line, as_typed: [Entry], unwanted: [Remark]) -> List<Remar
   if without_list_number(line.text).starts_with("=") { return [] }
   shown = editions_of(as_typed)
   listed = clues.volumes_in(as_typed.filter_map(entry => entry.volume)).map(volume => volume.number)
-  too_few = as_typed.flat_map(book => book.candidates.flat_map(candidate => candidate.too_few))
+  misfits = as_typed.flat_map(book => book.candidates.flat_map(candidate => candidate.misfits))
   remarks_on(line, unwanted).filter(remark => {
     not shown.any(edition => remark.is_in_name_of(edition.value))
       and not remark.is_mere_qualifier()
       and not is_one_of(listed, remark)
-      and not is_volume_of_set(too_few, remark)
+      and not is_volume_of_set(misfits, remark)
   })
 }
 
@@ -38,9 +38,9 @@ fn is_one_of(listed: [Int], remark: Remark) -> Bool {
 }
 
 // Whether the remark is no more than a bare number that gives one volume of a set, as "II only" is.
-fn is_volume_of_set(too_few: [Clue], remark: Remark) -> Bool {
+fn is_volume_of_set(misfits: [Misfit], remark: Remark) -> Bool {
   said = clues.read(remark.name).filter(clue => not (clue is :word(word) and clues.is_filler(word)))
-  not said.is_empty() and said.all(clue => clue is :word(_) and too_few.has(clue))
+  not said.is_empty() and said.all(clue => clue is :word(_) and misfits.has(:too_few(clue)))
 }
 
 // Puts remarks back, one at a time, for as long as the line would claim too much without them.

@@ -184,7 +184,7 @@ fn reply_row(reply: Reply, works: [Work]) -> Text {
 
 fn caveat(candidate: Candidate) -> Text {
   if not candidate.misfits.is_empty() {
-    " (doesn't fit: {candidate.misfits.map(clue => clue.label()).join(" ")})"
+    " (doesn't fit: {candidate.misfits.map(misfit => misfit.label()).join(" ")})"
   } else if not candidate.has_title {
     " (only part of the title is given)"
   } else if candidate.is_misspelled {

@@ -4,7 +4,7 @@ import ./author { Name }
 import ./catalog { Catalog, Edition, WorkId }
 import ./clues { Clue }
 import ./counts
-import ./entries { Candidate, Entry, answered }
+import ./entries { Candidate, Entry, Misfit, answered }
 import ./lines { Line, without_list_number }
 import ./names
 import ./profiles { Guess, Match, Profile, Typed }
@@ -275,12 +275,12 @@ fn candidate(edition: Frozen<Edition>, found: Match, typed: Typed) -> Candidate 
   claim identical(result.edition, edition) and result.has_title == found.has_title
   claim (result.misfits.size == 0) == every fit in found.fits { fit is not :misfit | :too_few }
 
-  var misfits = List<Clue>(), too_few = List<Clue>()
+  var misfits = List<Misfit>()
   for at, fit in found.fits {
-    if fit is :misfit | :too_few { misfits.push(typed.clues[at]) }
-    if fit is :too_few { too_few.push(typed.clues[at]) }
+    if fit is :misfit { misfits.push(:clue(typed.clues[at])) }
+    if fit is :too_few { misfits.push(:too_few(typed.clues[at])) }
   }
 
   is_misspelled = found.fits.has(:misspelled)
-  Candidate { edition, has_title: found.has_title, is_misspelled, misfits, too_few }
+  Candidate { edition, has_title: found.has_title, is_misspelled, misfits }
 }

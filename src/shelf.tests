@@ -182,7 +182,7 @@ fn slips_in(name: Str) -> List<Text> {
 }
 
 // All that the report would say of the line's candidates, but for their titles.
-fn findings(line: Str, catalog: Catalog) -> List<(Int?, Bool, Bool, List<Clue>)> {
+fn findings(line: Str, catalog: Catalog) -> List<(Int?, Bool, Bool, List<Misfit>)> {
   identify(line, catalog)
     .flat_map(entry => entry.candidates)
     .map(found => (found.edition.year, found.has_title, found.is_misspelled, found.misfits))
@@ -422,7 +422,7 @@ test "the author's name with a book's year or publisher is only part of its titl
     catalog = bibliography.parse(listing_of(["{title} | 1972 | New English Library"]))
     for detail in ["1972", "'72", "NEL", "New English Library", "New Englsh pbk, 72"] {
       for line in ["Ada Marsh, {detail}", "{detail}: Marsh", "Marsh, Ada ({detail})"] {
-        expected = [(some(1972), false, detail.contains("Englsh"), List<Clue>())]
+        expected = [(some(1972), false, detail.contains("Englsh"), List<Misfit>())]
         expect (title, line, findings(line, catalog)) == (title, line, expected)
       }
     }
@@ -700,7 +700,9 @@ test "a line of an edition's true details is one sure book, which could be that 
       not headings.has(printing.heading()) or entry.candidates.any(found => {
         is_other = names.heading(found.edition.value) != printing.heading()
         not found.has_title
-          or found.misfits != if may_give_volume and is_other { found.too_few } else { [] }
+          or found.misfits.any(
+            misfit => not (may_give_volume and is_other and misfit is :too_few(_))
+          )
       })
     })
 
@@ -1178,7 +1180,8 @@ test "a guess's mark doesn't part a bare volume number from its title" {
 
 // The year of each candidate, and what the report says doesn't fit it.
 fn doubts(line: Str, catalog: Catalog) -> List<(Int?, List<Text>)> {
-  findings(line, catalog).map(((year, _, _, misfits)) => (year, misfits.map(clue => clue.label())))
+  findings(line, catalog)
+    .map(((year, _, _, misfits)) => (year, misfits.map(misfit => misfit.label())))
 }
 
 const counts_and_prices: List<Text> = [
