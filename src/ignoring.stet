@@ -44,15 +44,10 @@ fn is_volume_of_set(misfits: [Misfit], remark: Remark) -> Bool {
 }
 
 // Puts remarks back, one at a time, for as long as the line would claim too much without them.
-fn identify_without(
-  line: Line,
-  ignorable: [Remark],
-  editions: [Profile],
-  name: Name,
-) -> List<Entry> {
+fn identify_without(line: Line, ignorable: [Remark], reader: Reader) -> List<Entry> {
   // Each book records just the remarks that its line was read without.
   claim result.size > 0 and every at, entry in result {
-    books = identify_loosely(line, text_without(line, entry.ignored), editions, name)
+    books = reader.identify_loosely(line, text_without(line, entry.ignored))
     books.size == result.size and identical(entry, Entry { ..books[at], ignored: entry.ignored })
   }
 
@@ -66,8 +61,8 @@ fn identify_without(
   loop {
     invariant every remark in ignored { ignorable.has(remark) }
 
-    books = identify_loosely(line, text_without(line, ignored), editions, name)
-    needed = first_needed(line, ignored, editions_of(books), editions, name)
+    books = reader.identify_loosely(line, text_without(line, ignored))
+    needed = first_needed(line, ignored, editions_of(books), reader)
       else return books.map(book => Entry { ..book, ignored })
     _ = ignored.remove(needed)
   }
@@ -81,16 +76,10 @@ fn text_without(line: Line, ignored: [Remark]) -> Text {
 }
 
 // If the line can't safely be `shown` without all of these, the first that it can't do without.
-fn first_needed(
-  line: Line,
-  ignored: [Remark],
-  shown: [Frozen<Edition>],
-  editions: [Profile],
-  name: Name,
-) -> Size? {
-  if not overstates(line, ignored, shown, editions, name) { return none }
+fn first_needed(line: Line, ignored: [Remark], shown: [Frozen<Edition>], reader: Reader) -> Size? {
+  if not overstates(line, ignored, shown, reader) { return none }
   for at in 0..ignored.size {
-    if overstates(line, ignored[..=at], shown, editions, name) { return at }
+    if overstates(line, ignored[..=at], shown, reader) { return at }
   }
 
   none
@@ -98,39 +87,28 @@ fn first_needed(
 
 // Whether the line, without these remarks, has lost what kept it from giving her too much of these
 // editions. The rules on abridgments, parts, counts and headings hold whatever is to be ignored.
-fn overstates(
-  line: Line,
-  ignored: [Remark],
-  shown: [Frozen<Edition>],
-  editions: [Profile],
-  name: Name,
-) -> Bool {
+fn overstates(line: Line, ignored: [Remark], shown: [Frozen<Edition>], reader: Reader) -> Bool {
   (text, rest) = (without_list_number(line.text), text_without(line, ignored))
   hides_abridgment = clues.read(text).has(:abridged) and not clues.read(rest).has(:abridged)
   volumes = likely_volumes(text_without(line, ignored.filter(remark => remark.has_own_number())))
   hides_part = likely_volumes(rest).is_empty() and volumes.any(volume => volume.level is not :issue)
 
-  if hides_part and editions.any(profile => profile.is_set() and shown.has(profile.edition)) {
+  if hides_part
+      and reader.editions.any(profile => profile.is_set() and shown.has(profile.edition)) {
     return true
   }
 
-  bares_count(line, ignored, shown, editions, name) or shown.any(edition => {
+  bares_count(line, ignored, shown, reader) or shown.any(edition => {
     extents = edition.pieces.map(piece => piece.extent)
-    name.is_whole_line(text)
+    reader.author.is_whole_line(text)
       or (hides_abridgment and not extents.has(:abridged))
       or (hides_part and extents is [:whole])
   })
 }
 
 // Whether a count or a price would be left to give a volume that the line doesn't give otherwise.
-fn bares_count(
-  line: Line,
-  ignored: [Remark],
-  shown: [Frozen<Edition>],
-  editions: [Profile],
-  name: Name,
-) -> Bool {
-  non_volumes_in(marked_tokens(without_list_number(line.text), editions, name)).any(number => {
+fn bares_count(line: Line, ignored: [Remark], shown: [Frozen<Edition>], reader: Reader) -> Bool {
+  non_volumes_in(reader.marked_tokens(without_list_number(line.text))).any(number => {
     // A count may go altogether, as it does with "2 copies", and "2 pages torn" is no volume for a
     // count to follow. It's the other remarks that can uncover one.
     harmless = ignored.filter(remark => {
@@ -138,13 +116,13 @@ fn bares_count(
       numbers.has(number) or remark.has_own_number()
     })
 
-    before = marked_tokens(text_without(line, harmless), editions, name)
-    after = marked_tokens(text_without(line, ignored), editions, name)
+    before = reader.marked_tokens(text_without(line, harmless))
+    after = reader.marked_tokens(text_without(line, ignored))
     is_bared =
       non_volumes_in(after).count(n => n == number) < non_volumes_in(before).count(n => n == number)
-    if not is_bared or lists(number, before, editions) { return false }
+    if not is_bared or reader.finds_volume(number, before) { return false }
 
-    lists(number, after, editions) or editions.any(profile => {
+    reader.finds_volume(number, after) or reader.editions.any(profile => {
       profile.takes_as_volume(number)
         and shown.has(profile.edition)
         and profile.has_bare_volume(Typed.plain(with_non_volumes_hidden(after)), number)
@@ -170,12 +148,6 @@ fn with_non_volumes_hidden(line: [Token]) -> List<Token> {
   List.filled_by(line.size, at => {
     Token { ..line[at], role: if is_non_volume(line, at) { :hidden } else { line[at].role } }
   })
-}
-
-fn lists(number: Int, line: [Token], editions: [Profile]) -> Bool {
-  plain = Typed.plain(line)
-  found = clues.read_with(line, unclear => is_volume(unclear, plain, editions))
-  clues.volumes_in(found).any(volume => volume.number == number)
 }
 
 fn likely_volumes(text: Str) -> List<Volume> {

@@ -1,7 +1,8 @@
 import random
 import ./bibliography
-import ./ownership
 import ./collectors { Printings }
+import ./names
+import ./ownership
 
 // Each edition has a year of its own, so that the tests can name it by that.
 const editions = """
