@@ -47,6 +47,8 @@ pub fn Edition.works(self) -> Set<WorkId> {
   Set.of(@pieces.map(piece => piece.work))
 }
 
+pub fn Edition.has_abridgment(self) -> Bool { @pieces.any(piece => piece.extent is :abridged) }
+
 pub fn Edition.without(self, works: Set<WorkId>) -> Edition {
   claim every piece: Piece {
     result.pieces.has(piece) == (@pieces.has(piece) and not works.has(piece.work))

@@ -2,6 +2,7 @@ import random
 import ./bibliography
 import ./collectors { Printings }
 import ./report
+import ./shelf { identify }
 
 const shop = """
   author: Ada Marsh

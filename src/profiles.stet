@@ -64,7 +64,7 @@ fn Profile.new(
     totals: parts.map(((_, count)) => count),
     numbered_names: numbered_names_of(title, numbered_title, set, edition.publisher, imprint),
     needed_numbers: title.needed_numbers(endings),
-    is_abridged: has_abridgment(edition.value),
+    is_abridged: edition.has_abridgment(),
     edition,
     words,
     title,
@@ -72,10 +72,6 @@ fn Profile.new(
     set,
     numbered_title,
   }
-}
-
-fn has_abridgment(edition: Edition) -> Bool {
-  edition.pieces.any(piece => piece.extent is :abridged)
 }
 
 // A shelf line, prepared for comparing with many editions.

@@ -28,7 +28,7 @@ fn is_qualifier(word: Str) -> Bool {
 }
 
 // Whether the remark adds nothing to a qualifier but words that never matter, as in "probably the".
-pub fn Remark.is_mere_qualifier(self) -> Bool {
+pub fn Remark.only_qualifies(self) -> Bool {
   @words.any(word => is_qualifier(word))
     and @words.all(word => is_qualifier(word) or clues.read(word).is_empty())
 }
@@ -39,6 +39,10 @@ pub fn Remark.has_own_number(self) -> Bool {
   words = clues.words(@name)
   tokens.small_number(words.first() else "") is not none
     and not words[1..].all(word => clues.is_filler(word))
+}
+
+pub fn Remark.has_number(self, number: Int) -> Bool {
+  tokens.tokenize(@name).any(token => tokens.small_number(token.text) == number)
 }
 
 // Reads remarks with commas between them.

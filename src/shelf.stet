@@ -1,17 +1,11 @@
-// Identifies the books on a collector's shelf list.
+// Goes through a collector's shelf list, taking each book's line with the answers below it.
 import ./answers
-import ./catalog { Catalog, Edition, WorkId }
-import ./clues
-import ./counts
-import ./entries { Entry, Misfit, answered }
+import ./catalog { Catalog, WorkId }
+import ./entries { Entry, answered }
+import ./ignoring { identify_without, ignorable_on, remarks_on }
 import ./lines { Line, without_list_number }
-import ./profiles { Typed }
 import ./reading { Reader }
 import ./remarks { Remark }
-import ./tokens { Token }
-import ./volumes { Volume }
-
-part ignoring
 
 pub fn identify(file: Str, catalog: Catalog, unwanted: [Remark] = []) -> List<Entry> {
   // No line is dropped, and none is made up.

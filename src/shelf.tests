@@ -1,6 +1,8 @@
 import random
 import ./bibliography
+import ./clues
 import ./collectors { Printings }
+import ./entries { Misfit }
 import ./names
 import ./ownership
 

@@ -40,7 +40,7 @@ fn Title.new(edition: Edition, words: Vocabulary, catalog: Catalog) -> Title {
   }
 
   Title {
-    starts_with_remark: found.first() is some(:abridged) and not has_abridgment(edition),
+    starts_with_remark: found.first() is some(:abridged) and not edition.has_abridgment(),
     final_numbers: final_numbers(main, next, run_together(works).filter(work => short.has(work))),
     byline: if bylines.is_empty() { none } else { Byline(edition, main, bylines, words.names) },
     subtitles: run_together(subtitles.filter(phrase => not is_name(phrase, words.names))),
