@@ -66,7 +66,7 @@ fn spelled_out(found: [Clue]) -> List<Text> {
 
 // Whether a line that has the name goes on to give the rest of the title.
 fn Profile.has_full_title(self, typed: Typed) -> Bool {
-  byline = @title.byline else return false
+  byline = @byline else return false
   own = typed.clues.filter(clue => {
     if clue is :volume(volume) { @volumes.has(volume.number) } else { not @is_false_number(clue) }
   })
@@ -93,7 +93,7 @@ fn Profile.has_full_title(self, typed: Typed) -> Bool {
 
 // Finds the name, if the line also has the edition's year or publisher.
 fn Profile.name_with_imprint(self, typed: Typed) -> Run? {
-  byline = try @title.byline
+  byline = try @byline
   name = try @find_title(typed, byline.names)
   rest = Typed(typed.clues[..name.start] + typed.clues[name.end..])
   has_year = rest.clues.any(clue => @words.is_year(clue))

@@ -104,7 +104,9 @@ pub fn read_with(tokens: [Token], is_volume: fn(Unclear) -> Bool) -> List<Clue> 
   clues
 }
 
-pub fn words(text: Str) -> List<Text> { read(text).filter_map(clue => copy try clue.spelling()) }
+pub fn words(text: Str) -> List<Text> { spellings(read(text)) }
+
+pub fn spellings(found: [Clue]) -> List<Text> { found.filter_map(clue => copy try clue.spelling()) }
 
 pub fn read_token(token: Token) -> Clue? {
   match token.text {

@@ -58,10 +58,10 @@ fn Profile.has_level(self, volume: Volume, typed: Typed) -> Bool {
   others =
     clues.volumes_in(typed.clues).map(other => other.level).filter(level => level != volume.level)
   if others.is_empty() { return true }
-  own = @title.labeled.filter(known => known.level == volume.level)
+  own = @labeled.filter(known => known.level == volume.level)
   if not own.is_empty() { return own.any(known => known.number == volume.number) }
 
-  is_taken = @title.labeled.any(known => known.number == volume.number and others.has(known.level))
+  is_taken = @labeled.any(known => known.number == volume.number and others.has(known.level))
   not is_taken
     or @edition.pieces.any(piece => piece.extent is :part(number, _) and number == volume.number)
 }
@@ -78,7 +78,8 @@ fn Profile.is_false_number(self, clue: Clue) -> Bool {
     and not @words.details.has(word)
     and not @could_be_missing_year(clue)
     and @volumes.any(number => "{number}" == clue.label())
-  (passes_for_volume or clue is :price(_) | :bracketed(_)) and not @title.clues.has(clue)
+  (passes_for_volume or clue is :price(_) | :bracketed(_))
+    and not clues.read(@edition.title).has(clue)
 }
 
 // Whether a bare number is this edition's. The 02 in "Works II 02" can only be a year.

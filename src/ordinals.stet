@@ -11,7 +11,7 @@ fn Profile.is_false_first(self, typed: Typed, at: Size) -> Bool {
   if not @words.title.any(word => is_later_ordinal(word)) { return false }
 
   var before: Text? = none
-  for segment in @title.segments {
+  for segment in title_segments(@edition.title) {
     for index, word in segment.words {
       // She may leave out words like the author's name, as in "Second Omnibus".
       rest = segment.words[index + 1..]

@@ -17,37 +17,38 @@ part sets
 part titles
 part vocabulary
 
-// What a collector might type for an edition.
+// What a collector might type for an edition. Every line is compared with every profile, so one
+// keeps no more of its `Title` than that takes: a larger profile makes a long list slower.
 pub type Profile {
   pub readonly edition: Frozen<Edition>,
   pub readonly words: Vocabulary,
-  title: Title,
-  imprint: List<Char>,  // the first two words of the publisher, run together
-  volumes: List<Int>,   // the numbers by which a line may give it as a volume
-  totals: List<Int>,    // how many parts each of its divided novels has
-  set: List<Int>,       // the volumes that it's made up of, if there are several
+  titles: List<List<Char>>,     // short titles, any of which names the edition
+  subtitles: List<List<Char>>,  // these do too, and a line may have one beside a short title
+  byline: Byline?,              // there if one of those would have been the author's name
+  labeled: List<Volume>,        // the numbers that the title calls a volume, a part or the like
+  imprint: List<Char>,          // the first two words of the publisher, run together
+  volumes: List<Int>,           // the numbers by which a line may give it as a volume
+  totals: List<Int>,            // how many parts each of its divided novels has
+  set: List<Int>,               // the volumes that it's made up of, if there are several
   numbered_title: NumberedTitle?,
   numbered_names: List<List<Char>>,   // those with a number that's no volume, like "Two Sisters"
   needed_numbers: List<FinalNumber>,  // the title's final numbers that can't be left off
   is_abridged: Bool,
+  starts_with_remark: Bool,  // as "Condensed Novels" does, though nothing in it is abridged
 }
 
 // All the titles are read first, since whether one's final number may be left off depends on the
 // others.
 pub fn of(catalog: Catalog) -> List<Profile> {
   name = author.Name(catalog.author)
-  words = catalog.editions.map(edition => Vocabulary(edition.value, catalog.author, name))
-  titles = List.filled_by(words.size, at => Title(catalog.editions[at].value, words[at], catalog))
+  titles = catalog.editions.map(edition => Title(edition.value, name, catalog))
   endings = endings_of(titles)
-  List.filled_by(words.size, at => {
-    Profile(catalog.editions[at], words[at], titles[at], endings, catalog)
-  })
+  List.filled_by(titles.size, at => Profile(catalog.editions[at], titles[at], endings, catalog))
 }
 
 fn Profile.new(
   edition: Frozen<Edition>,
-  take words: Vocabulary,
-  take title: Title,
+  title: Title,
   endings: Endings,
   catalog: Catalog,
 ) -> Profile {
@@ -60,17 +61,21 @@ fn Profile.new(
   numbered_title = numbered_title_of(title, part_numbers, edition.value, catalog)
   set = set_of(title, numbered_title, edition.value)
   Profile {
+    edition,
+    words: title.words,
+    titles: title.short,
+    subtitles: title.subtitles,
+    byline: title.byline,
+    labeled: title.labeled,
+    imprint,
     volumes: title.volumes_or(part_numbers) + set,  // the set has all of "II-IV"
     totals: parts.map(((_, count)) => count),
+    set,
+    numbered_title,
     numbered_names: numbered_names_of(title, numbered_title, set, edition.publisher, imprint),
     needed_numbers: title.needed_numbers(endings),
     is_abridged: edition.has_abridgment(),
-    edition,
-    words,
-    title,
-    imprint,
-    set,
-    numbered_title,
+    starts_with_remark: title.starts_with_remark,
   }
 }
 
@@ -124,8 +129,8 @@ pub fn Profile.compare(self, typed: Typed) -> Match? {
   claim if result is some(found) { found.fits.size == typed.clues.size }
 
   title = @find_short_title(typed)
-  subtitle = @find_own_title(typed, @title.subtitles)
-  byline = if @title.byline is some(known) { @find_title(typed, known.titles) } else { none }
+  subtitle = @find_own_title(typed, @subtitles)
+  byline = if @byline is some(known) { @find_title(typed, known.titles) } else { none }
   if title is not none or subtitle is not none or (byline is not none and @has_full_title(typed)) {
     var fits = @fits(typed, title else byline)
     for run in [subtitle, byline] {
@@ -205,8 +210,8 @@ pub fn Profile.has_question_at(self, typed: Typed, at: Size) -> Bool {
     return false
   }
 
-  title = @title.clues
-  short_titles = @title.short + @title.subtitles
+  title = clues.read(@edition.title)
+  short_titles = @titles + @subtitles
   for mark in 1..title.size {
     if title[mark] is not :question { continue }
     if title[mark - 1].label() == typed.clues[at - 1].label() { return true }
@@ -228,7 +233,7 @@ fn Profile.fit(self, typed: Typed, at: Size) -> Fit {
     :word(_) if @is_stray_word(typed, at) or @is_false_first(typed, at) => false
     :word(word) | :non_volume(word) => return @words.fit(@words.spelling_of(clue) else word)
     :name(word) => return if @words.fit(word) is :misspelled { :misspelled } else { :exact }
-    :price(_) | :bracketed(_) => @title.clues.has(clue)
+    :price(_) | :bracketed(_) => clues.read(@edition.title).has(clue)
     :unrelated(_) => false
     :volume(volume) => @fits_volume(volume, typed)
     :abridged => @is_abridged

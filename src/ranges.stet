@@ -46,10 +46,7 @@ fn is_range_of_title(before: [Clue], first: Int, last: Int, editions: [Profile])
 
 // If the line ends with a title of this edition, where that starts and how many slips it has.
 fn Profile.title_ending(self, typed: Typed) -> (Size, Int)? {
-  names = @title.short
-    + @title.subtitles
-    + (@title.byline?.titles else [])
-    + [@words.title.join("").char_list()]
+  names = @titles + @subtitles + (@byline?.titles else []) + [@words.title.join("").char_list()]
   names
     .filter_map(name => @find_title(typed, [name]))
     .filter(run => run.end == typed.clues.size)

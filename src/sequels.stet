@@ -75,6 +75,6 @@ fn Profile.gives_number(self, typed: Typed, at: Size, number: Int) -> Bool {
     // She may well leave out the initial of "V. Gollancz", so "Henry V, Gollancz" has its number.
     :word(_) => not @has_imprint_at(typed, at)
       or tokens.tokenize(@edition.publisher).first()?.text is some("i" | "v" | "x")
-    else => @is_false_number(clue) or @title.clues.has(clue)
+    else => @is_false_number(clue) or clues.read(@edition.title).has(clue)
   }
 }

@@ -64,7 +64,7 @@ data Given { number: Int, level: volumes.Level? }
 fn Profile.set_volume_at(self, typed: Typed, at: Size) -> Given? {
   given = if typed.clues[at] is :volume(volume) {
     // "Vol 1" is all of "Letters, Volume 1, Parts 1-2".
-    if @title.labeled.count(own => own.level == volume.level) == 1 { return none }
+    if @labeled.count(own => own.level == volume.level) == 1 { return none }
     Given { number: volume.number, level: volume.level }
   } else {
     Given { number: try @bare_volume_at(typed, at), level: none }

@@ -1,34 +1,37 @@
 // The ways in which an edition's title may be shortened, and where a line spells one of them.
 part of profiles
 
-// What an edition's title says by itself, whatever the other editions are called. The shortened
-// titles have their words run together, so that "Night Fall" is "Nightfall".
+// What an edition's title says by itself, whatever the other editions are called. A `Profile` is
+// made from it, and explains the fields that the two share.
 data Title {
-  clues: List<Clue>,
+  words: Vocabulary,
   segments: List<Segment>,
-  labeled: List<Volume>,          // the numbers that it calls a volume, a part or the like
+  labeled: List<Volume>,
   shortenings: List<List<Text>>,  // what she may type for it, word by word
-  short: List<List<Char>>,        // those that aren't the author's name, and so name the edition
-  subtitles: List<List<Char>>,    // these do too, and a line may have one beside a short title
-  byline: Byline?,                // there if one of those would have been the author's name
+  short: List<List<Char>>,        // those that aren't the author's name, run together
+  subtitles: List<List<Char>>,
+  byline: Byline?,
   final_numbers: List<FinalNumber>,
-  starts_with_remark: Bool,  // as "Condensed Novels" does, though nothing in it is abridged
+  starts_with_remark: Bool,
 }
 
-fn Title.new(edition: Edition, words: Vocabulary, catalog: Catalog) -> Title {
+fn Title.new(edition: Edition, name: author.Name, catalog: Catalog) -> Title {
+  names = name.forms_with(edition.title)
   found = clues.read(edition.title)
+  author_words = clues.words(catalog.author)
+  words = Vocabulary(edition, found, author_words, names)
   labeled = clues.volumes_in(found)
   segments = title_segments(edition.title)
   main = main_words(segments)
   works = cut_works_named(edition, words, catalog)
-  shortenings = if main.is_empty() { [] } else { shortenings_of(main, catalog.author) + works }
+  shortenings = if main.is_empty() { [] } else { shortenings_of(main, author_words) + works }
   later = segments.last_items(max(segments.size - 1, 0))
   subtitles = later
     .filter(segment => segment.is_subtitle_of(edition, words, catalog))
     .map(segment => segment.words)
 
-  short = run_together(shortenings.filter(phrase => not is_byline(phrase, main, words.names)))
-  bylines = (shortenings + subtitles).filter(phrase => is_byline(phrase, main, words.names))
+  short = run_together(shortenings.filter(phrase => not is_byline(phrase, main, names)))
+  bylines = (shortenings + subtitles).filter(phrase => is_byline(phrase, main, names))
 
   // The "II" of "Varna (II)" is a final number, unless it's a subtitle or a volume is given too.
   next = if labeled.is_empty()
@@ -42,9 +45,9 @@ fn Title.new(edition: Edition, words: Vocabulary, catalog: Catalog) -> Title {
   Title {
     starts_with_remark: found.first() is some(:abridged) and not edition.has_abridgment(),
     final_numbers: final_numbers(main, next, run_together(works).filter(work => short.has(work))),
-    byline: if bylines.is_empty() { none } else { Byline(edition, main, bylines, words.names) },
-    subtitles: run_together(subtitles.filter(phrase => not is_name(phrase, words.names))),
-    clues: found,
+    byline: if bylines.is_empty() { none } else { Byline(edition, main, bylines, names) },
+    subtitles: run_together(subtitles.filter(phrase => not is_name(phrase, names))),
+    words,
     segments,
     labeled,
     shortenings,
@@ -63,8 +66,8 @@ fn last_number(phrase: [Text]) -> Int? {
 }
 
 // The title up to its first pause, and that without the author's name or without its last number.
-fn shortenings_of(main: [Text], author_name: Str) -> List<List<Text>> {
-  var phrases: List<List<Text>> = [copy main, without_author(main, clues.words(author_name))]
+fn shortenings_of(main: [Text], author_words: [Text]) -> List<List<Text>> {
+  var phrases: List<List<Text>> = [copy main, without_author(main, author_words)]
   if last_number(main) is not none { phrases.push(main[..main.size - 1]) }
   phrases
 }
@@ -134,6 +137,7 @@ fn find_run(words: [Text], run: [Text]) -> Size? {
   none
 }
 
+// A title is compared with its words run together, so that "Night Fall" is "Nightfall".
 fn run_together(titles: [List<Text>]) -> List<List<Char>> {
   Set.of(titles.filter(words => not words.is_empty()).map(words => words.join("").char_list()))
     .keys()
@@ -158,9 +162,9 @@ fn Run.rank(self) -> (Int, Int) { (@slips, @start - @end) }
 
 // A remark that starts the title is read as one on the line too, and has to be there.
 fn Profile.find_short_title(self, typed: Typed) -> Run? {
-  var run = try @find_own_title(typed, @title.short)
+  var run = try @find_own_title(typed, @titles)
   if @number_left_off(typed) is some(last) { run = try @find_own_title(typed, last.other_titles) }
-  if not @title.starts_with_remark { return run }
+  if not @starts_with_remark { return run }
   if typed.clues.get(run.start - 1) is not some(:abridged) { return none }
   Run { ..run, start: run.start - 1 }
 }
@@ -188,8 +192,8 @@ fn Profile.runs_spelling(self, typed: Typed, titles: [List<Char>]) -> List<Run> 
 // Whether `rest`, which is the end of this line, starts with any edition's title or publisher.
 pub fn Typed.has_name_at(self, rest: Typed, editions: [Profile]) -> Bool {
   editions.any(profile => {
-    profile.title.short.any(name => profile.opens(name, rest, self))
-      or profile.title.subtitles.any(name => profile.opens(name, rest, self))
+    profile.titles.any(name => profile.opens(name, rest, self))
+      or profile.subtitles.any(name => profile.opens(name, rest, self))
       or profile.opens(profile.imprint, rest, self)
   })
 }

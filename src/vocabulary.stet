@@ -3,25 +3,28 @@ part of profiles
 
 pub type Vocabulary {
   title: List<Text>,
-  details: List<Text>,      // from the publisher, the author and the year
-  weak: List<Text>,         // those of the publisher's that don't give it by themselves
-  years: List<Text>,        // the year in four digits and in two, unless it's undated
-  names: List<List<Text>>,  // the forms of the author's name, with any that the title has
-  padded: List<Text>,       // numbers like 07 in the title or the publisher
+  details: List<Text>,  // from the publisher, the author and the year
+  weak: List<Text>,     // those of the publisher's that don't give it by themselves
+  years: List<Text>,    // the year in four digits and in two, unless it's undated
+  padded: List<Text>,   // numbers like 07 in the title or the publisher
 }
 
-fn Vocabulary.new(edition: Edition, author_name: Str, name: author.Name) -> Vocabulary {
-  author_words = clues.words(author_name)
-  names = name.forms_with(edition.title)
+// `names` are the forms of the author's name, with any that this title has.
+fn Vocabulary.new(
+  edition: Edition,
+  title: [Clue],
+  author_words: [Text],
+  names: [List<Text>],
+) -> Vocabulary {
   years: List<Text> = if edition.year is some(year) {
     [year.zero_pad(4), (year % 100).zero_pad(2)]
   } else {
     []
   }
 
-  printed = clues.read(edition.title) + clues.read(edition.publisher)
+  printed = title + clues.read(edition.publisher)
   Vocabulary {
-    title: clues.words(edition.title),
+    title: clues.spellings(title),
     details: publisher_words(edition)
       + years
       + author_words
@@ -29,7 +32,6 @@ fn Vocabulary.new(edition: Edition, author_name: Str, name: author.Name) -> Voca
       + names.map(form => form.join("")),
     weak: weak_words(edition.publisher),
     years,
-    names,
     padded: printed.filter_map(clue => copy try clue.padded()),
   }
 }
@@ -42,10 +44,7 @@ pub fn Vocabulary.is_telling(self, word: Str) -> Bool {
 }
 
 // Whether this is a word of the publisher, the author or the year, allowing for spelling.
-fn Vocabulary.has_detail(self, word: Str) -> Bool {
-  letters = word.char_list()
-  @details.any(known => typos.count(letters, known.char_list()) is not none)
-}
+fn Vocabulary.has_detail(self, word: Str) -> Bool { is_near_any(word, @details) }
 
 // The same, for a word that isn't as likely to be a remark, as "Books" and "New" are.
 pub fn Vocabulary.is_telling_detail(self, word: Str) -> Bool {
@@ -77,10 +76,12 @@ fn Vocabulary.spelling_of(self, clue: Clue) -> Str? { @short_year(clue) else clu
 
 fn Vocabulary.fit(self, word: Str) -> Fit {
   if is_filler(word) or @title.has(word) or @details.has(word) { return :exact }
+  if is_near_any(word, @title) or @has_detail(word) { :misspelled } else { :misfit }
+}
 
+fn is_near_any(word: Str, words: [Text]) -> Bool {
   letters = word.char_list()
-  is_near = (@title + @details).any(known => typos.count(letters, known.char_list()) is not none)
-  if is_near { :misspelled } else { :misfit }
+  words.any(known => typos.count(letters, known.char_list()) is not none)
 }
 
 // Whether the clue is this word, allowing for spelling.
