@@ -2,12 +2,12 @@ import random
 import ./bibliography
 import ./clues
 import ./collectors { Printings }
-import ./entries { Misfit }
 import ./names
+import ./outcomes { Finding, identified, outcome }
 import ./ownership
 
 // Each edition has a year of its own, so that the tests can name it by that.
-const editions = """
+const shop = """
   author: Ada Marsh
   work: Story
   work: The Salt Road
@@ -33,64 +33,54 @@ const editions = """
     contains: The Salt Road [abridged]
   """
 
-// Gives the years of each book's candidates, followed by "?" if it isn't sure.
-fn identified(file: Str, listing: Str = editions) -> Text {
-  identify(file, bibliography.parse(listing))
-    .map(entry => {
-      years = entry.candidates.map(candidate => "{candidate.edition.year else 0}").join(" ")
-      if entry.is_sure() { years } else { "{years}?" }
-    })
-    .join("; ")
-}
-
 test "a year or a publisher narrows a title down" {
-  expect identified("winter tales") == "1951 1952 1953"
-  expect identified("Winter Tales (Ace)") == "1952 1953"
-  expect identified("Winter Tales, Ace, second printing") == "1953"
-  expect identified("MARSH - winter tales - golancz hb") == "1951"
-  expect identified("Teh Winter Tales, Gollancz (ex-library)") == "1951"
-  expect identified("- Wintre Tales '52 // from Tom") == "1952"
+  expect identified("winter tales", shop) == "1951 1952 1953"
+  expect identified("Winter Tales (Ace)", shop) == "1952 1953"
+  expect identified("Winter Tales, Ace, second printing", shop) == "1953"
+  expect identified("MARSH - winter tales - golancz hb", shop) == "1951"
+  expect identified("Teh Winter Tales, Gollancz (ex-library)", shop) == "1951"
+  expect identified("- Wintre Tales '52 // from Tom", shop) == "1952"
 }
 
 test "a title isn't taken for a longer, a shorter or a similar one" {
-  expect identified("More Winter Tales") == "1954"
-  expect identified("Mroe Winter Tales") == "1954"
-  expect identified("Light Tales") == "1956"
-  expect identified("Fight Tales") == "1955 1956"
+  expect identified("More Winter Tales", shop) == "1954"
+  expect identified("Mroe Winter Tales", shop) == "1954"
+  expect identified("Light Tales", shop) == "1956"
+  expect identified("Fight Tales", shop) == "1955 1956"
 }
 
 test "clues that disagree leave the book in doubt" {
-  expect identified("Winter Tales, Gollancz, 1952") == "1951 1952?"
-  expect identified("Winter Tales, 1999") == "1951 1952 1953?"
-  expect identified("Winter Tales, 1954") == "1951 1952 1953 1954?"
-  expect identified("Light Tales, 1955") == "1955 1956?"
-  expect identified("Return to Night Tales") == "1955?"
-  expect identified("Night") == "1955?"
-  expect identified("Moby-Dick\n...") == "?; ?"
+  expect identified("Winter Tales, Gollancz, 1952", shop) == "1951 1952?"
+  expect identified("Winter Tales, 1999", shop) == "1951 1952 1953?"
+  expect identified("Winter Tales, 1954", shop) == "1951 1952 1953 1954?"
+  expect identified("Light Tales, 1955", shop) == "1955 1956?"
+  expect identified("Return to Night Tales", shop) == "1955?"
+  expect identified("Night", shop) == "1955?"
+  expect identified("Moby-Dick\n...", shop) == "?; ?"
 }
 
 test "a novel's bare title could be a volume or an abridgment of it" {
-  expect identified("The Salt Road") == "1961 1962 1963 1964"
-  expect identified("Salt Road, Pan") == "1962 1963"
-  expect identified("Salt Road (abridged)") == "1964"
-  expect identified("Salt Road II") == "1963"
-  expect identified("Salt Road vol 1, Gollancz") == "1961 1962?"
+  expect identified("The Salt Road", shop) == "1961 1962 1963 1964"
+  expect identified("Salt Road, Pan", shop) == "1962 1963"
+  expect identified("Salt Road (abridged)", shop) == "1964"
+  expect identified("Salt Road II", shop) == "1963"
+  expect identified("Salt Road vol 1, Gollancz", shop) == "1961 1962?"
 }
 
 test "a line may list several volumes" {
-  expect identified("Salt Road vols 1 & 2, Pan") == "1962; 1963"
-  expect identified("Salt Road I & II") == "1962; 1963"
-  expect identified("Salt Road 1-2") == "1962; 1963"
-  expect identified("Salt Road 1/2") == "1962 1963?"
-  expect identified("Salt Road, Pan, 2 vols") == "1962 1963?"
+  expect identified("Salt Road vols 1 & 2, Pan", shop) == "1962; 1963"
+  expect identified("Salt Road I & II", shop) == "1962; 1963"
+  expect identified("Salt Road 1-2", shop) == "1962; 1963"
+  expect identified("Salt Road 1/2", shop) == "1962 1963?"
+  expect identified("Salt Road, Pan, 2 vols", shop) == "1962 1963?"
 }
 
 test "a list's numbers aren't volumes" {
-  expect identified("1. Salt Road, Pan\n2) Salt Road, Pan") == "1962 1963; 1962 1963"
+  expect identified("1. Salt Road, Pan\n2) Salt Road, Pan", shop) == "1962 1963; 1962 1963"
 }
 
 test "a year at the start of a line isn't a list's number" {
-  expect identified("1952. Winter Tales\n1999) Winter Tales") == "1952; 1951 1952 1953?"
+  expect identified("1952. Winter Tales\n1999) Winter Tales", shop) == "1952; 1951 1952 1953?"
 }
 
 test "a collection is abridged if anything in it is" {
@@ -99,8 +89,8 @@ test "a collection is abridged if anything in it is" {
 }
 
 test "an equals sign names one edition exactly" {
-  expect identified("= the salt road | 1961 | gollancz") == "1961"
-  expect identified("= Salt Road | 1961 | Gollancz\n= Winter Tales") == "?; ?"
+  expect identified("= the salt road | 1961 | gollancz", shop) == "1961"
+  expect identified("= Salt Road | 1961 | Gollancz\n= Winter Tales", shop) == "?; ?"
 }
 
 table Phrase | text: Str {
@@ -118,7 +108,7 @@ test "a line that says it's a part or an abridgment is never surely the whole no
 ) {
   warning = each("vol 1", "part two", "1 of 2", "first half", "#2", "abridged", "abr.")
   line = (before.map(phrase => phrase.text) + [warning] + after.map(phrase => phrase.text))
-  for entry in identify(line.join(", "), bibliography.parse(editions)) {
+  for entry in identify(line.join(", "), bibliography.parse(shop)) {
     expect not entry.book().surely_has(catalog.Piece { work: 1, extent: :whole })
   }
 }
@@ -184,13 +174,6 @@ fn slips_in(name: Str) -> List<Text> {
   spellings
 }
 
-// All that the report would say of the line's candidates, but for their titles.
-fn findings(line: Str, catalog: Catalog) -> List<(Int?, Bool, Bool, List<Misfit>)> {
-  identify(line, catalog)
-    .flat_map(entry => entry.candidates)
-    .map(found => (found.edition.year, found.has_title, found.is_misspelled, found.misfits))
-}
-
 test "a line reads the same whether its name is the book's title or its subtitle" {
   set_time_limit(120s)
   name = each("Nightfall", "The Last Ferry", "Dust", "Seven")
@@ -203,14 +186,15 @@ test "a line reads the same whether its name is the book's title or its subtitle
   by_subtitle = bibliography.parse(subtitled)
   for spelling in slips_in(name) {
     line = spelling + remark
-    expect (line, findings(line, by_subtitle)) == (line, findings(line, by_title))
+    expect (line, outcome(line, by_subtitle).findings())
+      == (line, outcome(line, by_title).findings())
   }
 }
 
 test "a short year or a count of copies isn't the other volume" {
-  expect identified("Salt Road vol 1, Pan Books '02") == "1962?"
-  expect identified("Salt Road, Pan, 1 copy") == "1962 1963?"
-  expect identified("Pan: Salt Road, 1 copy") == "1962 1963?"
+  expect identified("Salt Road vol 1, Pan Books '02", shop) == "1962?"
+  expect identified("Salt Road, Pan, 1 copy", shop) == "1962 1963?"
+  expect identified("Pan: Salt Road, 1 copy", shop) == "1962 1963?"
 }
 
 // A novel in as many volumes as asked for, each titled with `label` and its number.
@@ -220,11 +204,6 @@ fn divided_novel(count: Int, label: Str = ", Volume") -> Catalog {
     contains: The Salt Road [part {index + 1} of {count}]
     """)
   bibliography.parse("author: Ida Marsh\nwork: The Salt Road\n{entries.join("\n")}")
-}
-
-fn novel_status(file: Str, catalog: Catalog) -> ownership.Status {
-  books = identify(file, catalog).map(entry => entry.book())
-  ownership.Holdings(books).status(catalog.works[0])
 }
 
 test "no year or count of copies supplies a missing volume" {
@@ -247,11 +226,11 @@ test "no year or count of copies supplies a missing volume" {
   for link in [" ", ", ", "-", " - ", " (", " & ", " to ", ", Pan Books, "] {
     for volume in ["vol 1", "vols 1", "part one", "I"] {
       line = "Salt Road {volume}{link}{figure}"
-      expect (line, novel_status(line, catalog)) == (line, :lacking)
+      expect (line, outcome(line, catalog).novel_status()) == (line, :lacking)
     }
 
     file = "Salt Road vol 1\nSalt Road{link}{figure}"
-    expect (file, novel_status(file, catalog)) != (file, :owned)
+    expect (file, outcome(file, catalog).novel_status()) != (file, :owned)
   }
 }
 
@@ -282,7 +261,8 @@ test "each listed volume counts, whichever word comes before the list" {
     parts = ownership.Holdings(books).certain
       .filter_map(piece => if piece.extent is :part(number, _) { number } else { none })
     if (list, ending) == ("2,1", " signed copy") {
-      expect (line, doubts(line, catalog)) == (line, [(some(1971), ["1"])])  // the 1 is a count
+      // the 1 is a count
+      expect (line, outcome(line, catalog).doubts()) == (line, [(some(1971), ["1"])])
     } else {
       expect (line, books.size, parts) == (line, numbers.size, numbers)
     }
@@ -314,7 +294,7 @@ test "other numbers after a volume's don't make a list" {
 
   catalog = divided_novel(2)
   expect identify("Salt Road vol 1{ending}", catalog).size == 1
-  expect novel_status("Salt Road vol 1{ending}", catalog) == :lacking
+  expect outcome("Salt Road vol 1{ending}", catalog).novel_status() == :lacking
 }
 
 test "a subtitle that starts with a number doesn't make a list" {
@@ -327,9 +307,10 @@ test "a subtitle that starts with a number doesn't make a list" {
 
 test "a range may run past the last volume, and a publisher's year is no volume" {
   catalog = divided_novel(2)
-  expect novel_status("Salt Road {each("vol I-V", "I-V", "vol 1-10", "vols 1-30")}", catalog)
+  expect outcome("Salt Road {each("vol I-V", "I-V", "vol 1-10", "vols 1-30")}", catalog)
+      .novel_status()
     == :owned
-  expect novel_status("Salt Road vol 1, Pan Books, 71", catalog) == :lacking
+  expect outcome("Salt Road vol 1, Pan Books, 71", catalog).novel_status() == :lacking
 }
 
 // Titles in which `name` is all that comes before the first pause.
@@ -413,7 +394,8 @@ test "the author's name says no more for a book than it would if the title had a
     for remark in remarks {
       for typed in ["Ada Marsh", "Marsh", "Ada Mrash"] {
         line = "{typed}, {remark}"
-        expect (title, line, findings(line, named)) == (title, line, findings(line, unnamed))
+        expect (title, line, outcome(line, named).findings())
+          == (title, line, outcome(line, unnamed).findings())
       }
     }
   }
@@ -425,8 +407,9 @@ test "the author's name with a book's year or publisher is only part of its titl
     catalog = bibliography.parse(listing_of(["{title} | 1972 | New English Library"]))
     for detail in ["1972", "'72", "NEL", "New English Library", "New Englsh pbk, 72"] {
       for line in ["Ada Marsh, {detail}", "{detail}: Marsh", "Marsh, Ada ({detail})"] {
-        expected = [(some(1972), false, detail.contains("Englsh"), List<Misfit>())]
-        expect (title, line, findings(line, catalog)) == (title, line, expected)
+        is_misspelled = detail.contains("Englsh")
+        expected = [Finding { year: 1972, has_title: false, is_misspelled, misfits: [] }]
+        expect (title, line, outcome(line, catalog).findings()) == (title, line, expected)
       }
     }
   }
@@ -493,13 +476,13 @@ test "the last two digits of a year say just what all four do" {
 
   catalog = bibliography.parse(listing_of(headings))
   for line in lines.lines() {
-    expected = findings(line.replace("@", "{year}"), catalog)
+    expected = outcome(line.replace("@", "{year}"), catalog).findings()
     for apostrophe in ["'", "’", ""] {
       short = line.replace("@", apostrophe + (year % 100).zero_pad(2))
 
       // A bare 10 may be that volume.
       if second.ends_with("10") and short.ends_with(" 10") { continue }
-      expect (short, findings(short, catalog)) == (short, expected)
+      expect (short, outcome(short, catalog).findings()) == (short, expected)
     }
   }
 }
@@ -514,10 +497,10 @@ test "a short year says what a full one does when some editions are undated" {
   for line in [
     "Winter Tales @", "@, Winter Tales", "Winter, Pan @", "Road vols 1-2, @", "Works II @",
   ] {
-    expected = findings(line.replace("@", "{year}"), catalog)
+    expected = outcome(line.replace("@", "{year}"), catalog).findings()
     for apostrophe in ["'", ""] {
       short = line.replace("@", apostrophe + (year % 100).zero_pad(2))
-      expect (short, findings(short, catalog)) == (short, expected)
+      expect (short, outcome(short, catalog).findings()) == (short, expected)
     }
   }
 }
@@ -525,8 +508,9 @@ test "a short year says what a full one does when some editions are undated" {
 test "a volume's number is no year for the other undated volumes" {
   label = each(", Volume", "")
   catalog = bibliography.parse(listing_of([2, 12].map(n => "Works{label} {n} | n.d. | Pan")))
-  expect editions_for("Works {each("12", "XII")}", catalog) == [["Works{label} 12 | n.d. | Pan"]]
-  expect editions_for("Works 02", catalog) == [["Works{label} 2 | n.d. | Pan"]]
+  expect outcome("Works {each("12", "XII")}", catalog).headings()
+    == [["Works{label} 12 | n.d. | Pan"]]
+  expect outcome("Works 02", catalog).headings() == [["Works{label} 2 | n.d. | Pan"]]
   expect not identify("Works XIII", catalog)[0].is_sure()
 }
 
@@ -568,11 +552,13 @@ test "a number that may be the year or a volume never completes a novel" {
 
   catalog = bibliography.parse(listing)
   for ending in [" 02", " '02", ", Pan Books 02", ", 02 (Pan)"] {
-    expect (ending, novel_status("Salt Road vol 1{ending}", catalog)) == (ending, :lacking)
-    expect (ending, novel_status("Salt Road I\nSalt Road{ending}", catalog)) == (ending, :possible)
+    expect (ending, outcome("Salt Road vol 1{ending}", catalog).novel_status())
+      == (ending, :lacking)
+    expect (ending, outcome("Salt Road I\nSalt Road{ending}", catalog).novel_status())
+      == (ending, :possible)
   }
 
-  expect novel_status("Salt Road vols 01-02", catalog) == :owned
+  expect outcome("Salt Road vols 01-02", catalog).novel_status() == :owned
 }
 
 test "a short year after the author's name is no volume" {
@@ -591,10 +577,10 @@ test "a publisher that starts with a number never supplies a missing volume" {
     for typed in [publisher, publisher.trim_suffix(" Books"), publisher.replace("a", "o")] {
       some_volumes = if count == 2 { "vol 1" } else { "vols 1-{count - 1}" }
       line = "Salt Road {some_volumes}{link}{typed}"
-      expect (line, novel_status(line, catalog)) == (line, :lacking)
+      expect (line, outcome(line, catalog).novel_status()) == (line, :lacking)
 
       full_set = "Salt Road vols 1-{count}{link}{typed}"
-      expect (full_set, novel_status(full_set, catalog)) == (full_set, :owned)
+      expect (full_set, outcome(full_set, catalog).novel_status()) == (full_set, :owned)
     }
   }
 }
@@ -714,23 +700,17 @@ test "a line of an edition's true details is one sure book, which could be that 
 }
 
 test "a price after two volumes isn't the third" {
-  expect novel_status("Salt Road vols 1-2, £3", divided_novel(3)) == :lacking
+  expect outcome("Salt Road vols 1-2, £3", divided_novel(3)).novel_status() == :lacking
 }
 
 test "a price is neither a volume nor a year" {
-  expect identified("Salt Road, £2\nWinter Tales, $52") == "1961 1962 1963 1964?; 1951 1952 1953?"
+  expect identified("Salt Road, £2\nWinter Tales, $52", shop)
+    == "1961 1962 1963 1964?; 1951 1952 1953?"
 }
 
 test "a total or a remark after a list of volumes isn't one more" {
   list = each("1-2/3", "1-2 (3)", "1-2, 3 ed.", "2-3, one signed")
-  expect novel_status("Salt Road vols {list}", divided_novel(3)) == :lacking
-}
-
-// The editions that each book on the line could be.
-fn editions_for(line: Str, catalog: Catalog) -> List<List<Text>> {
-  identify(line, catalog).map(entry => {
-    entry.candidates.map(candidate => names.heading(candidate.edition.value))
-  })
+  expect outcome("Salt Road vols {list}", divided_novel(3)).novel_status() == :lacking
 }
 
 test "a price puts a line in doubt, and changes nothing about which books it could be" {
@@ -740,10 +720,10 @@ test "a price puts a line in doubt, and changes nothing about which books it cou
   catalog = bibliography.parse(listing_of(volumes + ["Road | 1950 | Pan Books"]))
   price = each("£3", "$ 2", "€1", "3€", "2 €", "£50", "£1.50", "$4.02", "4,50 €", "¥3")
   for book in ["", " vol 1", " vols 1", " vols 1-2", " I & II", " parts 2, 3", ", Pan Books"] {
-    expected = editions_for("Road{book}", catalog)
+    expected = outcome("Road{book}", catalog).headings()
     for link in [" ", ", ", " - ", " (", " & "] {
       for line in ["Road{book}{link}{price}", "{price}{link}Road{book}"] {
-        expect (line, editions_for(line, catalog)) == (line, expected)
+        expect (line, outcome(line, catalog).headings()) == (line, expected)
         expect (line, identify(line, catalog).any(entry => entry.is_sure())) == (line, false)
       }
     }
@@ -775,7 +755,7 @@ test "no aside adds to a list of volumes, however the list is written" {
 
 test "a list may have any punctuation that it keeps to" {
   list = each("1/2/3", "1. 2. 3.", "(I) (II) (III)", "1; 2; 3", "3, 2, 1", "2, 3, 1 Pan")
-  expect novel_status("Salt Road vols {list}", divided_novel(3)) == :owned
+  expect outcome("Salt Road vols {list}", divided_novel(3)).novel_status() == :owned
 }
 
 // A bibliography of this author, with one book of this title.
@@ -824,8 +804,8 @@ test "a heading that has the author's name doesn't spell a title with it" {
 
 test "the author's initial is no volume" {
   catalog = divided_novel(2)
-  expect novel_status("Salt Road, I. Marsh\nSalt Road vol 2", catalog) == :possible
-  expect novel_status("Marsh, I. - Salt Road vols 1-2", catalog) == :owned
+  expect outcome("Salt Road, I. Marsh\nSalt Road vol 2", catalog).novel_status() == :possible
+  expect outcome("Marsh, I. - Salt Road vols 1-2", catalog).novel_status() == :owned
 }
 
 test "adding the author's name to a line changes nothing about its books" {
@@ -851,7 +831,8 @@ test "adding the author's name to a line changes nothing about its books" {
       for line in ["{book}, {form}", "{book} by {form}", "{book} ({form})", "{form} - {book}"] {
         // This is the name itself, turned round.
         if (book, form) == ("Ida", "Marsh") and not line.contains(" by ") { continue }
-        expect (line, editions_for(line, catalog)) == (line, editions_for(book, catalog))
+        expect (line, outcome(line, catalog).headings())
+          == (line, outcome(book, catalog).headings())
         expect (line, identify(line, catalog).map(entry => entry.is_sure())) == (line, expected)
       }
     }
@@ -859,9 +840,9 @@ test "adding the author's name to a line changes nothing about its books" {
 }
 
 test "a numeral that's plainly a volume's stays one beside the surname" {
-  expect novel_status("Salt Road vol I. Marsh\nSalt Road II", divided_novel(2)) == :owned
-  expect novel_status("Salt Road, Marsh, I & II", divided_novel(2)) == :owned
-  expect novel_status("Salt Road vols II & I. Marsh", divided_novel(2)) == :owned
+  expect outcome("Salt Road vol I. Marsh\nSalt Road II", divided_novel(2)).novel_status() == :owned
+  expect outcome("Salt Road, Marsh, I & II", divided_novel(2)).novel_status() == :owned
+  expect outcome("Salt Road vols II & I. Marsh", divided_novel(2)).novel_status() == :owned
 }
 
 test "a short year fits an undated edition" {
@@ -908,16 +889,17 @@ test "a line reads the same whether or not titles and the line have the title's 
   // Only a title in full shows whose mark it is.
   if typed == "Goes There@" and other_mark == "" { return }
   for form in ["#", "#, Dell", "Shasta: #", "# (Dell?)", "# 1948?", "? #", "Shasta? #", "# tatty"] {
-    expected = findings(form.replace("#", typed).replace("@", ""), plain)
+    expected = outcome(form.replace("#", typed).replace("@", ""), plain).findings()
     line = form.replace("#", typed).replace("@", "?")
-    expect (line, findings(line, asking)) == (line, expected)
+    expect (line, outcome(line, asking).findings()) == (line, expected)
   }
 }
 
 test "the number that ends a title doesn't stand in for a volume's" {
   whole =
     "work: R\nedition: The Power of One | 1989 | Pan\ncontains: R".replace("R", "The Power of One")
-  expect novel_status("The Power of One, part 1 of 2", bibliography.parse(whole)) == :possible
+  expect outcome("The Power of One, part 1 of 2", bibliography.parse(whole)).novel_status()
+    == :possible
 
   listing = listing_of([1, 2].map(n => "The Power of One, Volume {n} | {1990 + n} | Pan"))
   expect identified("The Power of One, Volume 1", listing) == "1991"
@@ -947,7 +929,7 @@ test "a title's last number is still a volume's if the line gives it as one" {
 }
 
 test "part 2 of volume 1 isn't both volumes" {
-  expect novel_status("Salt Road, Volume 1, Part 2", divided_novel(2)) == :possible
+  expect outcome("Salt Road, Volume 1, Part 2", divided_novel(2)).novel_status() == :possible
 }
 
 test "a title with a volume and a part names one book" {
@@ -965,12 +947,12 @@ test "numbers under two different words name one book between them" {
 
   catalog = bibliography.parse(listing_of(titles.map(title => "{title} | 1990 | Pan")))
   for title in titles {
-    expect editions_for(title, catalog) == [["{title} | 1990 | Pan"]]
-    expect (title, novel_status(title.replace("Letters", "Salt Road"), divided_novel(2)))
+    expect outcome(title, catalog).headings() == [["{title} | 1990 | Pan"]]
+    expect (title, outcome(title.replace("Letters", "Salt Road"), divided_novel(2)).novel_status())
       != (title, :owned)
   }
 
-  listed = editions_for("Letters, {outer} 2, {inner} 1-3", catalog)
+  listed = outcome("Letters, {outer} 2, {inner} 1-3", catalog).headings()
   expect listed == titles[3..6].map(title => List.filled(1, "{title} | 1990 | Pan"))
 
   // It would be a guess to pair these up, and most pairs would be wrong.
@@ -981,7 +963,7 @@ test "numbers under two different words name one book between them" {
 test "a series' number doesn't stand in for a part's" {
   listing = listing_of(["Salt Road, Book 1 | 1990 | Pan"])
   expect identified("Salt Road, Book 1, Part 1", listing) == "1990?"
-  expect identified("Salt Road, vol 1, part 1") == "1962"
+  expect identified("Salt Road, vol 1, part 1", shop) == "1962"
 }
 
 test "volume XXI is volume 21, and no slip for XXII" {
@@ -1038,7 +1020,7 @@ test "no ordinal is a slip for another" {
 }
 
 test "a range with dots or two hyphens keeps its middle volume" {
-  expect novel_status("Salt Road vols 1{each("..", "--")}3", divided_novel(3)) == :owned
+  expect outcome("Salt Road vols 1{each("..", "--")}3", divided_novel(3)).novel_status() == :owned
 }
 
 test "a range lists the same volumes, whatever joins its ends" {
@@ -1046,16 +1028,16 @@ test "a range lists the same volumes, whatever joins its ends" {
   (usual, others) =
     each(("-", "--|---|..|...|…|~|‐|−"), (" - ", " -- | ~ | ... "), (" to ", " through | thru "))
   for form in ["vols 1@4", "vol 2@5, Pan", "I@IV", "parts 1, 3@5", "vol 1@'71", "vol 1@2 copies"] {
-    expected = editions_for("Salt Road {form}".replace("@", usual), catalog)
+    expected = outcome("Salt Road {form}".replace("@", usual), catalog).headings()
     for link in others.split('|') {
       line = "Salt Road {form}".replace("@", link)
-      expect (line, editions_for(line, catalog)) == (line, expected)
+      expect (line, outcome(line, catalog).headings()) == (line, expected)
     }
   }
 }
 
 test "a book that's not abridged isn't the abridgment" {
-  expect identified("Salt Road (not abridged)") == "1961 1962 1963"
+  expect identified("Salt Road (not abridged)", shop) == "1961 1962 1963"
 }
 
 // Ways to mark the @ as a guess.
@@ -1081,8 +1063,8 @@ test "a guess keeps each edition that the line allows without its mark, or witho
       detail = details[rng.below(details.size)]
       link = [", ", " - ", " ("][rng.below(3)]
       line = known + link + guess_marks[rng.below(guess_marks.size)].replace("@", detail)
-      allowed = editions_for("{known}\n{known}{link}{detail}", catalog).join([])
-      kept = editions_for(line, catalog).join([])
+      allowed = outcome("{known}\n{known}{link}{detail}", catalog).headings().join([])
+      kept = outcome(line, catalog).headings().join([])
       lost = allowed.filter(heading => not kept.has(heading))
       expect lost.map(heading => "{line} loses {heading}") == []
       expect (line, identify(line, catalog).any(entry => entry.is_sure())) == (line, false)
@@ -1110,7 +1092,7 @@ test "a guess is in doubt for just the editions that its title and its volume co
   for mark in guess_marks {
     for detail in ["Ace", "1999", "'99", "Corgi", "tatty"] {
       line = "{book} ({mark.replace("@", detail)})"
-      expect (line, identified(line)) == (line, years)
+      expect (line, identified(line, shop)) == (line, years)
     }
   }
 }
@@ -1133,7 +1115,7 @@ test "a volume's number is only a guess if it's the only one, and is followed by
 }
 
 test "the I of \"I think\" is no volume, and nor is the start of a guessed publisher" {
-  expect identified("Salt Road{each(" ", ", ", " (", ", Pan Book ")}I think")
+  expect identified("Salt Road{each(" ", ", ", " (", ", Pan Book ")}I think", shop)
     == "1961 1962 1963 1964?"
   listing = listing_of(["Works I | 1971 | Pan", "Works II | 1972 | Pan", "X | 1973 | Two Cities"])
   expect identified("Works I think\nWorks Two Cities?", listing) == "1971 1972?; 1971 1972?"
@@ -1178,13 +1160,7 @@ test "a guessed year after a dash doesn't turn a title's word into a volume" {
 }
 
 test "a guess's mark doesn't part a bare volume number from its title" {
-  expect identified("Salt Road, maybe II\nSalt Road 1, maybe 2") == "1963?; 1962 1963?"
-}
-
-// The year of each candidate, and what the report says doesn't fit it.
-fn doubts(line: Str, catalog: Catalog) -> List<(Int?, List<Text>)> {
-  findings(line, catalog)
-    .map(((year, _, _, misfits)) => (year, misfits.map(misfit => misfit.label())))
+  expect identified("Salt Road, maybe II\nSalt Road 1, maybe 2", shop) == "1963?; 1962 1963?"
 }
 
 const counts_and_prices: List<Text> = [
@@ -1202,7 +1178,7 @@ test "a digit in brackets or a price in shillings reads just as a price in pound
       pounds = form.replace("@", "£{digit}")
       for figure in counts_and_prices {
         line = form.replace("@", figure.replace("#", digit))
-        expect (line, doubts(line, catalog)) == (line, doubts(pounds, catalog))
+        expect (line, outcome(line, catalog).doubts()) == (line, outcome(pounds, catalog).doubts())
       }
     }
   }
@@ -1225,7 +1201,7 @@ test "no count or price completes a novel, wherever it stands and however the vo
     if title == "Road (2)" and figure is "(#)" | "[#]" | "( # )" { continue }
     for form in ["Road @", "Road vol @", "Road @ of 2", "Road 1-@", "@ Sisters", "@ Roads"] {
       file = "Setting Out\n{form.replace("@", figure.replace("#", "2"))}"
-      expect (file, novel_status(file, catalog)) != (file, :owned)
+      expect (file, outcome(file, catalog).novel_status()) != (file, :owned)
     }
   }
 }
@@ -1237,13 +1213,13 @@ test "a title may have a digit in brackets, or shillings, of its own" {
 }
 
 test "digits that each have their own brackets are no list of volumes" {
-  expect novel_status("Salt Road vols (1) (2) (3)", divided_novel(3)) == :possible
+  expect outcome("Salt Road vols (1) (2) (3)", divided_novel(3)).novel_status() == :possible
 }
 
 test "other numbers in brackets are still volumes and years" {
-  expect identified("Salt Road {each("(vol 2)", "(II)", "[two]", "(2, Pan)", "(#2)", "2")}")
+  expect identified("Salt Road {each("(vol 2)", "(II)", "[two]", "(2, Pan)", "(#2)", "2")}", shop)
     == "1963"
-  expect identified("Winter Tales (52)\nWinter Tales ['52]") == "1952; 1952"
+  expect identified("Winter Tales (52)\nWinter Tales ['52]", shop) == "1952; 1952"
 }
 
 test "a title with no fellow is never certain without its final number, whatever else the line has" {
@@ -1337,11 +1313,11 @@ test "each ending of the author's name counts just as its last word does" {
   for title in titles_headed_by("@") + ["Essays: @", first] {
     by_ending = bibliography.parse(one_book(author, title.replace("@", ending)))
     by_last = bibliography.parse(one_book(author, title.replace("@", last)))
-    expect (title, findings("{ending}\n{last}\n{author}", by_ending)) == (title, [])
+    expect (title, outcome("{ending}\n{last}\n{author}", by_ending).findings()) == (title, [])
     for form in ["@ books", "@, Pan", "1990, @", "@, Low Tide", "@: Stories", "@ II", title] {
       line = form.replace("@", ending)
-      expected = findings(form.replace("@", last), by_last)
-      expect (title, line, findings(line, by_ending)) == (title, line, expected)
+      expected = outcome(form.replace("@", last), by_last).findings()
+      expect (title, line, outcome(line, by_ending).findings()) == (title, line, expected)
     }
   }
 }
@@ -1366,8 +1342,8 @@ test "a rising range straight after a title that has its volumes reads as it wou
   ] {
     for form in ["@ #", "Pan: @ (#)", "@, #, tatty", "@ #?", "@, maybe #"] {
       line = form.replace("@", title).replace("#", range)
-      expected = editions_for(form.replace("@", title).replace("#", "vols {range}"), catalog)
-      expect (line, editions_for(line, catalog)) == (line, expected)
+      expected = outcome(form.replace("@", title).replace("#", "vols {range}"), catalog).headings()
+      expect (line, outcome(line, catalog).headings()) == (line, expected)
       expect (line, expected.size >= 2) == (line, true)
     }
   }
@@ -1452,7 +1428,8 @@ test "a remark says the same of a book whoever published it" {
 
   for note in notes {
     for line in ["Hollow Year pbk, {note}", "({note}) Hollow Year"] {
-      expect (publisher, line, doubts(line, named)) == (publisher, line, doubts(line, other))
+      expect (publisher, line, outcome(line, named).doubts())
+        == (publisher, line, outcome(line, other).doubts())
     }
   }
 }
@@ -1469,7 +1446,8 @@ test "a publisher is given by its name, a word of it, or three initials" {
   )
 
   for form in forms.split('|').list() + [publisher] {
-    expect (form, novel_status("Hollow Year, {form}", whole_from(publisher))) == (form, :owned)
+    expect (form, outcome("Hollow Year, {form}", whole_from(publisher)).novel_status())
+      == (form, :owned)
   }
 }
 
@@ -1508,12 +1486,6 @@ fn Boxed.listing(self) -> Text {
   "work: {@typed}\nedition: {@printed} | 2002 | Two Continents\n{contents}\n"
 }
 
-// Whether the list surely gives her anything. It doesn't if a remark like "I" is refused.
-fn gives_any(file: Str, catalog: Catalog, list: Str = "tatty") -> Bool {
-  unwanted = remarks.parse(list) catch :only_qualifies(_) { return false }
-  identify(file, catalog, unwanted).any(entry => entry.book().is_sure)
-}
-
 test "some of a set's volumes never count as all of it, however they're given" {
   set_time_limit(120s)
   boxed = each(Boxed.all)
@@ -1538,13 +1510,19 @@ test "some of a set's volumes never count as all of it, however they're given" {
   for phrase in phrases {
     for form in ["@ #", "@, Two Continents, #", "@ # '02"] {
       line = form.replace("@", boxed.typed).replace("#", phrase)
-      expect (line, gives_any(line, catalog)) == (line, false)
+      expect (line, outcome(line, catalog).gives_any()) == (line, false)
     }
 
     // Neither an answer nor --ignore makes the novel whole.
     line = "{boxed.typed} {phrase}"
-    expect (line, gives_any("{line}\nhas: {boxed.typed}", catalog)) == (line, false)
-    expect (line, gives_any(line, catalog, "{phrase}, tatty")) == (line, false)
+    expect (line, outcome("{line}\nhas: {boxed.typed}", catalog).gives_any()) == (line, false)
+
+    // A remark like "I" is refused, and then there's no report at all.
+    ignoring = outcome(line, catalog, ignore: "{phrase}, tatty") catch :only_qualifies(_) {
+      continue
+    }
+
+    expect (line, ignoring.gives_any()) == (line, false)
   }
 }
 
@@ -1561,11 +1539,11 @@ test "a set is sure with all of its volumes or none, whatever other numbers its 
 }
 
 test "a volume that could be a set's is in doubt, unless a year or a publisher rules the set out" {
-  listing =
-    editions + "\nedition: The Salt Road, Volumes 1-2 | 1965 | Faber\ncontains: The Salt Road"
+  listing = shop + "\nedition: The Salt Road, Volumes 1-2 | 1965 | Faber\ncontains: The Salt Road"
   catalog = bibliography.parse(listing)
-  expect doubts("Salt Road vol 1", catalog) == [(some(1962), []), (some(1965), ["volume 1"])]
-  expect doubts("Salt Road II, Faber", catalog) == [(some(1965), ["2"])]
+  expect outcome("Salt Road vol 1", catalog).doubts()
+    == [(some(1962), []), (some(1965), ["volume 1"])]
+  expect outcome("Salt Road II, Faber", catalog).doubts() == [(some(1965), ["2"])]
   expect identified("Salt Road vol 1, {each("Pan", "1962")}", listing) == "1962"
   expect identified("Salt Road vols 1-2", listing) == "1962 1965; 1963 1965"
 }
@@ -1584,12 +1562,13 @@ test "a set of parts may have one volume's number" {
 
 test "a shelf mark or a count of pages is no volume of a set, once it's ignored" {
   remark = each("shelf no 1", "box 2", "2 pages torn")
-  expect gives_any("Salt Road, {remark}", bibliography.parse(Boxed.plain.listing()), remark)
+  expect outcome("Salt Road, {remark}", bibliography.parse(Boxed.plain.listing()), ignore: remark)
+    .gives_any()
 }
 
 test "a bare 02 is a set's year if it can be, and otherwise one of its volumes" {
   listing = listing_of(["Road | 2002 | Pan", "Road, Volumes 1-2 | {each("1965", "n.d.")} | Pan"])
-  expect doubts("Road (02)", bibliography.parse(listing)).map(((_, misfits)) => misfits)
+  expect outcome("Road (02)", bibliography.parse(listing)).doubts().map(((_, misfits)) => misfits)
     == [[], ["2"]]
   expect identified("Road 02", listing_of(["Road, Volumes 1-2 | 2002 | Pan"])) == "2002"
 }
@@ -1616,7 +1595,8 @@ test "a book is only sure with its own ordinal, wherever its title has it" {
     both = listing_of(["{title} | 1955 | Pan", "{printed.replace("@", "First")} | 1950 | Pan"])
     for first in ["First", "1st"] {
       line = typed.replace("@", first)
-      expect (title, line, gives_any(line, bibliography.parse(alone))) == (title, line, false)
+      expect (title, line, outcome(line, bibliography.parse(alone)).gives_any())
+        == (title, line, false)
     }
 
     expect (title, identified(printed.replace("@", "First"), both)) == (title, "1950")
@@ -1641,7 +1621,8 @@ test "a title may have both a first and a second" {
 }
 
 test "one signed copy of volume 2 isn't volume 1" {
-  expect novel_status("Salt Road vol 2, {each("1", "one")} signed", divided_novel(2)) == :lacking
+  expect outcome("Salt Road vol 2, {each("1", "one")} signed", divided_novel(2)).novel_status()
+    == :lacking
 }
 
 // Three volumes of a novel or of a collection, from 1971 to 1973. Each work is a third or a story.
@@ -1652,18 +1633,6 @@ fn three_volumes(title: Str, is_novel: Bool) -> Catalog {
   })
 
   bibliography.parse("author: Ada Marsh\nwork: Novel\n{entries.join("")}")
-}
-
-// The years of the editions that the line may be, and of those that it surely is.
-fn years_for(line: Str, catalog: Catalog, list: Str = "foxed") -> (Set<Int?>, Set<Int?>) {
-  entries = identify(line, catalog, remarks.parse(list))
-  [possible, sure] = [false, true].map(only_sure => {
-    counted =
-      entries.filter(entry => not only_sure or entry.is_sure() and entry.candidates.size == 1)
-    Set.of(counted.flat_map(entry => entry.candidates.map(found => found.edition.year)))
-  }) else panic("there are two")
-
-  (possible, sure)
 }
 
 fn years_of(volumes: [Int]) -> Set<Int?> { Set.of(volumes.map(n => some(1970 + n))) }
@@ -1690,10 +1659,15 @@ test "a lower number with a remark after it is a count, which is no volume and l
 
   for (book, volumes) in books {
     for count in [", 1", ",1", "; one"] {
+      doubted = volumes.map(n => "{1970 + n}?").join("; ")
       for remark in ["signed", "tatty", "pbk", "new", "unabridged", "of them foxed"] {
         line = "{title} {book}{count} {remark}"
-        expect (line, years_for(line, catalog)) == (line, (years_of(volumes), Set()))
+        expect (line, outcome(line, catalog).years()) == (line, doubted)
       }
+
+      shortened = "{title} {book}{count} of them foxed"
+      expect (shortened, outcome(shortened, catalog, ignore: "foxed").years())
+        == (shortened, doubted)
     }
   }
 }
@@ -1716,8 +1690,8 @@ test "a lower number is a volume if no remark comes straight after it" {
     "vol 2, 1 Road",
   )
 
-  expect years_for(line, catalog).1 == years_of([1, 2])
-  expect years_for("Road vol 2, 1 1971", catalog).1 == years_of([1])
+  expect outcome(line, catalog).certain_years() == years_of([1, 2])
+  expect outcome("Road vol 2, 1 1971", catalog).certain_years() == years_of([1])
 }
 
 test "a lower number may be a title's, a publisher's or a year" {
@@ -1739,7 +1713,11 @@ test "a title's own number is no volume that a count could follow" {
 
 test "a count doesn't make up a set" {
   catalog = bibliography.parse(listing_of(["Road, Volumes 1-2 | 1970 | Pan"]))
-  expect not gives_any("Road {each("vol 2", "II")}, 1 signed", catalog, each("tatty", "signed"))
+  expect not outcome(
+    "Road {each("vol 2", "II")}, 1 signed",
+    catalog,
+    ignore: each("tatty", "signed"),
+  ).gives_any()
 }
 
 test "whichever remarks are ignored, a count never gives her a volume" {
@@ -1769,20 +1747,26 @@ test "whichever remarks are ignored, a count never gives her a volume" {
   ]
 
   for (book, volumes, choices) in samples {
-    var lists: List<Text> = ["foxed"]
-    for remark in choices.split('|') { lists = lists + lists.map(list => "{list}, {remark}") }
-    for list in lists {
+    var subsets: List<List<Str>> = [[]]
+    for remark in choices.split('|') {
+      subsets = subsets + subsets.map(earlier => earlier + [remark])
+    }
+
+    for subset in subsets {
       line = "{title} {book}"
-      extra = years_for(line, catalog, list).1.difference(years_of(volumes))
-      expect (line, list, extra.keys()) == (line, list, [])
+      list = if subset.is_empty() { none } else { some(subset.join(", ")) }
+      extra = outcome(line, catalog, ignore: list).certain_years().difference(years_of(volumes))
+      expect (line, subset, extra.keys()) == (line, subset, [])
     }
   }
 }
 
 test "a remark is still ignored beside a count that it leaves a count, or that's no volume" {
   catalog = three_volumes("Road, Volume #", false)
-  expect years_for("Road vol 2, 1 signed", catalog, "signed, 1 signed").1 == years_of([2])
-  expect years_for("Road {each("vol 2", "II")}, 2 copies", catalog, "copies").1 == years_of([2])
+  expect outcome("Road vol 2, 1 signed", catalog, ignore: "signed, 1 signed").certain_years()
+    == years_of([2])
+  expect outcome("Road {each("vol 2", "II")}, 2 copies", catalog, ignore: "copies").certain_years()
+    == years_of([2])
   unwanted = remarks.parse("tatty")
   expect identify("Road vol 2, 1 tatty signed", catalog, unwanted)[0].ignored == unwanted
 }
