@@ -1,6 +1,4 @@
-import ./bibliography
-import ./report
-import ./shelf
+import ./reports { readings_in, report_on }
 
 const listing = """
   author: Ada Marsh
@@ -33,17 +31,7 @@ const listing = """
     contains: Harbour Lights
   """
 
-fn report_for(shelf_list: Str) -> Text {
-  known = bibliography.parse(listing)
-  report.write(known, shelf.identify(shelf_list, known), 5)
-}
-
-// What SHELF says below each line that it quotes.
-fn readings(shelf_list: Str) -> List<Text> {
-  output = report_for(shelf_list)
-  section = (output.cut_text("SHELF\n").1 else panic("no shelf")).cut_text("\n\n").0
-  section.lines().filter(row => row.starts_with("   ")).map(row => copy row.trim())
-}
+fn readings(shelf_list: Str) -> List<Text> { readings_in(report_on(shelf_list, listing)) }
 
 fn last_reading(shelf_list: Str) -> Text { readings(shelf_list).last() else panic("no lines") }
 
@@ -66,10 +54,10 @@ test "an answer is about the nearest book's line, past blanks, notes and other a
 
 // The answers are quoted and warned of, and the report is otherwise that of the book alone.
 fn expect_ignored(book: Str, below: [Str]) {
-  output = report_for("{book}\n{below.join("\n")}")
+  output = report_on("{book}\n{below.join("\n")}", listing)
   expect readings("{book}\n{below.join("\n")}") == readings(book) + below.map(_ => "not recognized")
   expect output.contains(" {below.size + 1}. Check before buying.")
-  alone = report_for(book)
+  alone = report_on(book, listing)
   expect output.cut_text("OWNED").1 == alone.cut_text("OWNED").1
 }
 
@@ -81,7 +69,7 @@ test "an answer that names no work changes nothing" {
 test "nor does one with no book above it" {
   expect readings("has: Harbour Lights\nHarbour Lights")
     == ["not recognized", "is Harbour Lights | 1977 | Faber"]
-  expect report_for("has: Harbour Lights").starts_with("""
+  expect report_on("has: Harbour Lights", listing).starts_with("""
     Of 8 works by Ada Marsh: 0 owned, 0 might be owned, 8 lacking.
     Not recognized, so not counted: line 1.
     """)
@@ -115,14 +103,14 @@ test "an answer rules out the editions that contradict it" {
   expect readings("Winter Tales\n{answer}")[0] == "is Winter Tales | 1960 | Ace"
   expect readings("Wniter Tales\n{answer}")[0]
     == "is Winter Tales | 1960 | Ace (allowing for spelling)"
-  expect report_for("Winter Tales\n{answer}").contains("The Ninth Stair: whole on line 1\n")
+  expect report_on("Winter Tales\n{answer}", listing).contains("The Ninth Stair: whole on line 1\n")
 }
 
 test "an abridgment or a part is enough for an edition to have a work" {
   (book, title) = each(("Hollow Year", "The Hollow Year"), ("Salt Road", "The Salt Road"))
-  output = report_for("{book}\nhas: {title}")
+  output = report_on("{book}\nhas: {title}", listing)
   expect readings("{book}\nhas: {title}")[..2] == readings(book)
-  expect output.cut_text("OWNED").1 == report_for(book).cut_text("OWNED").1
+  expect output.cut_text("OWNED").1 == report_on(book, listing).cut_text("OWNED").1
 }
 
 test "answers that leave no edition put the line in doubt for all of them" {
@@ -143,7 +131,8 @@ test "answers don't change how a line in doubt is shown" {
 
 // The title of the section that a work is under, and what its row says.
 fn standing(title: Str, shelf_list: Str) -> Text {
-  (before, some(after)) = report_for(shelf_list).cut_text("\n  {title}") else panic("no such work")
+  (before, some(after)) =
+    report_on(shelf_list, listing).cut_text("\n  {title}") else panic("no such work")
   section = before.lines().last_where(row => not row.starts_with(" ")) else panic("no section")
   "{section}{after.cut('\n').0}"
 }

@@ -1,10 +1,8 @@
 // Drawn collectors answer questions about their books, and these tests read the printed reports.
 import random
-import ./bibliography
 import ./collectors { Printing, Printings }
-import ./report
+import ./reports { items_under, report_on, rows_under }
 import ./samples { SmallId }
-import ./shelf
 
 type Wording = loose | bare | exact | doubtful | unknown
 type Asked = List<SmallId> where it.size <= 3
@@ -42,23 +40,13 @@ fn collection(drawn: Printings, copies: Copies, seed: u64) -> Collection {
 }
 
 fn Collection.report(self, limit: Size = 9) -> Text {
-  known = bibliography.parse(collectors.listing_of(@printings))
-  report.write(known, shelf.identify(@typed.join("\n"), known), 5, limit)
-}
-
-fn rows_under(title: Str, output: Str) -> List<Text> {
-  section = (output.cut_text("\n\n{title}\n").1 else panic("no such section")).cut_text("\n\n").0
-  section.lines().map(row => copy row[2..])
+  report_on(@typed.join("\n"), collectors.listing_of(@printings), checks: limit)
 }
 
 // What SHELF says below the line with this number.
 fn reading_of(number: Int, output: Str) -> List<Text> {
-  rows = rows_under("SHELF", output)
-  at = rows.find_where(row => row.starts_with("{number}: ")) else panic("the line isn't quoted")
-  below = rows[at + 1..]
-  below[..below.find_where(row => not row.starts_with(" ")) else below.size].map(
-    row => copy row.trim()
-  )
+  items_under("SHELF", output).first_where(item => item.row.starts_with("{number}: "))?.below
+    else panic("the line isn't quoted")
 }
 
 fn Collection.editions_on(self, number: Int, output: Str) -> List<Printing> {
@@ -98,7 +86,7 @@ test "true answers keep her edition, and the report stays true of her books" (
   }
 }
 
-// The ticket's rule 5, read off the rows under MIGHT OWN.
+// The works at stake on a line, read off the rows under MIGHT OWN.
 fn at_stake_on(number: Int, output: Str) -> List<Int> {
   [0, 1, 2, 3].filter(work => {
     row = row_for(work, "MIGHT OWN", output) else return false
@@ -109,7 +97,7 @@ fn at_stake_on(number: Int, output: Str) -> List<Int> {
   })
 }
 
-// The ticket's rule 6.
+// The work at stake that divides a sure line's editions most evenly, and then the first of those.
 fn Collection.question_for(self, number: Int, output: Str) -> Int? {
   if not reading_of(number, output)[0].starts_with("could be") { return none }
   editions = @editions_on(number, output)

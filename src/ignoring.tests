@@ -1,7 +1,7 @@
 import random
 import ./bibliography
 import ./collectors { Printings }
-import ./report
+import ./reports { readings_in, report_on }
 import ./shelf { identify }
 
 const shop = """
@@ -31,21 +31,12 @@ const shop = """
     contains: Harbour Lights
   """
 
-fn report_ignoring(list: Str, shelf_list: Str, listing: Str = shop) -> Text {
-  known = bibliography.parse(listing)
-  unwanted = remarks.parse(list)
-  report.write(known, identify(shelf_list, known, unwanted), 5, 5)
-}
-
 // What SHELF says below the lines that it quotes, with each edition cut down to its year.
 fn shown(list: Str, shelf_list: Str) -> Text {
-  output = report_ignoring(list, shelf_list)
-  section = (output.cut_text("SHELF\n").1 else panic("no shelf")).cut_text("\n\n").0
-  section.lines()
-    .filter(row => row.starts_with("   "))
+  readings_in(report_on(shelf_list, shop, ignore: list))
     .map(row => match row.split_text(" | ") {
       [start, year, _] => if start.contains("in doubt") { "{year}?" } else { copy year }
-      else => copy row.trim()
+      else => row
     })
     .join("; ")
 }
@@ -118,7 +109,8 @@ test "a remark stays if the line would lose its word of an abridgment or a part"
   remark = each("abridged", "Condensed", "abr.", "vol 1", "part one only", "Book 1", "1 of 2")
   title = each("Harbour Lights", "Hollow Year", "Harbour", "Harbour Lights, 1999")
   list = "{title}, tatty ({remark})\n{each("", "has: Harbour Lights", "has: The Hollow Year")}"
-  expect report_ignoring("{remark}, tatty", list) == report_ignoring("tatty", list)
+  expect report_on(list, shop, ignore: "{remark}, tatty", checks: 5)
+    == report_on(list, shop, ignore: "tatty", checks: 5)
 }
 
 test "an abridgment isn't made whole by two remarks together, a new denial or an answer" {
@@ -126,7 +118,7 @@ test "an abridgment isn't made whole by two remarks together, a new denial or an
     == "1977?; ignored: abridged, tatty"
   expect shown("tatty", "Harbour Lights, not tatty abridged") == "1977?"
   expect shown("abridged", "Salt Road vol 1, abridged") == "1971?"
-  expect report_ignoring("abridged", "Ghosts, abridged\nhas: Harbour Lights")
+  expect report_on("Ghosts, abridged\nhas: Harbour Lights", shop, ignore: "abridged", checks: 5)
     .contains("Harbour Lights: perhaps whole on line 2")
 }
 
@@ -139,7 +131,8 @@ test "a word of an abridgment or a volume is ignored where that makes nothing wh
 
 test "a count isn't left to pass for a volume" {
   line = "Salt Road{each(" vol 1,", "")} {each("2 copies", "2 signed copies", "x2", "2 ed.")}"
-  expect report_ignoring("copies, signed copies, x, ed", line) == report_ignoring("tatty", line)
+  expect report_on(line, shop, ignore: "copies, signed copies, x, ed", checks: 5)
+    == report_on(line, shop, ignore: "tatty", checks: 5)
 }
 
 test "a count is ignored as a whole, and a volume isn't taken for one" {
@@ -200,7 +193,6 @@ test "a report without her remarks is the report on the list that she'd have typ
   set_time_limit(120s)
   printings = collectors.with_namesakes(drawn)
   listing = collectors.listing_of(printings)
-  known = bibliography.parse(listing)
   var rng = random.new(seed), clean = List<Text>(), typed = List<Text>()
   for jottings in [first, second] {
     line = printings[rng.below(printings.size)].loose_line(edit rng)
@@ -210,7 +202,7 @@ test "a report without her remarks is the report on the list that she'd have typ
     typed.extend([jotted(book, jottings), answer])
   }
 
-  var expected = report.write(known, identify(clean.join("\n"), known), 5, 5)
+  var expected = report_on(clean.join("\n"), listing, checks: 5)
   for (at, jottings) in [(0, first), (2, second)] {
     expected = expected.replace("  {at + 1}: {clean[at]}\n", "  {at + 1}: {typed[at]}\n")
     notes = Note.all.filter(note => jottings.any(jotting => jotting.note == note))
@@ -221,7 +213,7 @@ test "a report without her remarks is the report on the list that she'd have typ
   }
 
   list = Note.all.map(note => note.given).join(",")
-  expect report_ignoring(list, typed.join("\n"), listing) == expected
+  expect report_on(typed.join("\n"), listing, ignore: list, checks: 5) == expected
 }
 
 test "no choice of a line's doubts and denials to ignore makes it sure" {

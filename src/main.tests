@@ -2,6 +2,7 @@
 import random
 import server/scenarios { CommandResult, run_command, start_command, write_file }
 import ./collectors { Printing, Printings }
+import ./reports { items_under, report_on }
 import ./samples { Portion, Printed }
 
 const example_bibliography: [u8] = embed "../examples/bibliography.txt"
@@ -13,7 +14,7 @@ fn with_tool(scene: fn()) {
   scenarios.run(main, autostart: false, files: files, scene)
 }
 
-fn report_for(shelf_list: Str) -> Text { run_command("books -", input: shelf_list).stdout }
+fn printed_for(shelf_list: Str) -> Text { run_command("books -", input: shelf_list).stdout }
 
 test "the example gives its report" with scenarios {
   with_tool(() => {
@@ -23,7 +24,7 @@ test "the example gives its report" with scenarios {
 
 test "an omnibus, a retitled collection and a set of volumes are seen through" with scenarios {
   with_tool(() => {
-    output = report_for("Marsh Omnibus\nGlass Orchard\nSalt Road vols 1-2")
+    output = printed_for("Marsh Omnibus\nGlass Orchard\nSalt Road vols 1-2")
     expect output.contains("""
       OWNED
         The Glass Orchard: whole on line 2
@@ -44,7 +45,7 @@ test "an omnibus, a retitled collection and a set of volumes are seen through" w
 
 test "a line in doubt says why, and makes nothing certain" with scenarios {
   with_tool(() => {
-    output = report_for("Harbour Lights, 1999\nLate")
+    output = printed_for("Harbour Lights, 1999\nLate")
     expect output.starts_with("Of 12 works by Ada Marsh: 0 owned, 3 might be owned, 9 lacking.")
     expect output.contains("in doubt, perhaps Harbour Lights | 1977 | Faber (doesn't fit: 1999)")
     expect output.contains("Late Stories | 1983 | Faber (only part of the title is given)")
@@ -53,8 +54,8 @@ test "a line in doubt says why, and makes nothing certain" with scenarios {
 
 test "what she might own isn't a reason to buy a book" with scenarios {
   with_tool(() => {
-    expect not report_for("Winter Tales").contains(". The Glass Orchard and Other Stories")
-    expect report_for("Winter Tales, Ace").contains("""
+    expect not printed_for("Winter Tales").contains(". The Glass Orchard and Other Stories")
+    expect printed_for("Winter Tales, Ace").contains("""
         2. The Glass Orchard and Other Stories | 1974 | Penguin
             adds Mrs Pym's Comet
             repeats The Glass Orchard
@@ -65,7 +66,7 @@ test "what she might own isn't a reason to buy a book" with scenarios {
 
 test "volumes are suggested together, with a warning if she may have one" with scenarios {
   with_tool(() => {
-    output = report_for("Salt Road, Pan")
+    output = printed_for("Salt Road, Pan")
     expect output.contains("The Salt Road: perhaps part 1 of 2 on line 1; perhaps part 2 of 2")
     expect output.contains(
       "adds The Salt Road [part {each(1, 2)} of 2], if bought with the other parts suggested here"
@@ -91,13 +92,13 @@ test "--books limits the suggestions, and the report says what's left" with scen
 
 test "an empty shelf lacks everything" with scenarios {
   with_tool(() => {
-    expect report_for("").contains("0 owned, 0 might be owned, 12 lacking")
+    expect printed_for("").contains("0 owned, 0 might be owned, 12 lacking")
   })
 }
 
 test "a shelf list can't send escapes to the terminal" with scenarios {
   with_tool(() => {
-    expect report_for("a\u{1b}[2Jb").contains("1: a\u{fffd}[2Jb")
+    expect printed_for("a\u{1b}[2Jb").contains("1: a\u{fffd}[2Jb")
   })
 }
 
@@ -810,7 +811,7 @@ const mixed_volumes = """
 test "an abridgment, or a part that she has, is never what a book adds" with scenarios {
   with_tool(() => {
     write_file("books", mixed_volumes)
-    expect report_for("Road I").contains("""
+    expect printed_for("Road I").contains("""
         1. Sampler | 1973 | Pan
             adds Road [part 2 of 3], if bought with the other parts suggested here
             also has Road [part 1 of 3]
@@ -825,28 +826,20 @@ test "a novel is in stock if the volumes that she lacks are" with scenarios {
     write_file("books", mixed_volumes.replace("2 of 3]\n  stock: 1", "2 of 3]"))
     expect run_command("books - --books 0", input: each("Sampler", "Road I\nSampler")).stdout
       .ends_with("In stock, but needing more books:\n      Road\n")
-    expect report_for("Road I").ends_with("Not in stock in full:\n      Road\n")
+    expect printed_for("Road I").ends_with("Not in stock in full:\n      Road\n")
   })
 }
 
 test "a work that she has whole isn't also listed by its parts" with scenarios {
   with_tool(() => {
     write_file("books", mixed_volumes)
-    expect report_for("Sampler\nRoad, Ace").contains("OWNED\n  Road: whole on line 2\n")
+    expect printed_for("Sampler\nRoad, Ace").contains("OWNED\n  Road: whole on line 2\n")
   })
 }
 
-// The rows under a title of the report, without those that are indented below them.
-fn rows_under(title: Str, output: Str) -> List<Text> {
-  section = (output.cut_text("\n\n{title}\n").1 else panic("no such section")).cut_text("\n\n").0
-  section.lines()
-    .filter(row => not row.starts_with("   ") and row != "  (none)")
-    .map(row => copy row.trim())
-}
-
 fn works_under(title: Str, output: Str) -> List<Int> {
-  rows_under(title, output).map(row => {
-    row.trim_prefix("Work ").cut(':').0.to_int() else panic("the row isn't a work")
+  items_under(title, output).map(item => {
+    item.row.trim_prefix("Work ").cut(':').0.to_int() else panic("the row isn't a work")
   })
 }
 
@@ -876,7 +869,8 @@ test "the printed report is true of the books that she really has" (
     write_file("books", collectors.listing_of(printings))
     output = run_command("books - --books 12", input: (typed + ["Moby-Dick"]).join("\n")).stdout
     quoted = List.filled_by(typed.size, at => "{at + 1}: {typed[at].cut_text("//").0.trim()}")
-    expect rows_under("SHELF", output) == quoted + ["{typed.size + 1}: Moby-Dick"]
+    expect items_under("SHELF", output).map(item => item.row)
+      == quoted + ["{typed.size + 1}: Moby-Dick"]
     expect output.contains("Not recognized, so not counted: line {typed.size + 1}.")
 
     owned = works_under("OWNED", output)
@@ -890,8 +884,8 @@ test "the printed report is true of the books that she really has" (
     readable = readable_in(hers)
     expect owned.all(work => readable.has(work)) and lacking.all(work => not readable.has(work))
 
-    bought = rows_under("SUGGESTED", output).filter_map(row => {
-      copy try printings.first_where(book => row.cut_text(". ").1 == book.heading())
+    bought = items_under("SUGGESTED", output).filter_map(item => {
+      copy try printings.first_where(book => item.row.cut_text(". ").1 == book.heading())
     })
 
     gained = readable_in(hers + bought).filter(work => lacking.has(work))
@@ -927,7 +921,7 @@ test "a part of another split isn't said to complete a novel" with scenarios {
           stock: 1
         """,
     )
-    expect report_for("Road I").contains("""
+    expect printed_for("Road I").contains("""
         1. Sampler | 1972 | Pan
             adds Road [part 2 of 2], which completes it
             also has Road [part 1 of 3]
@@ -937,7 +931,7 @@ test "a part of another split isn't said to complete a novel" with scenarios {
 
 test "a book that may be whole isn't said to be abridged" with scenarios {
   with_tool(() => {
-    expect report_for("The Hollow Year")
+    expect printed_for("The Hollow Year")
       .contains("The Hollow Year: perhaps whole on line 1; perhaps abridged on line 1\n")
   })
 }
@@ -950,17 +944,13 @@ fn edition_of(heading: Str, portions: [Portion], stock: Int) -> Text {
 
 type Portions = List<Portion> where 1 <= it.size <= 3
 
-fn report_on(listing: Str, shelf_list: Str) -> Text {
-  catalog = bibliography.parse("work: Work 0\n{listing}")
-  report.write(catalog, shelf.identify(shelf_list, catalog), 5)
-}
-
 test "what a book is said to have, with no perhaps, is in each edition that it could be" (
   first: Portions,
   second: Portions,
 ) {
   listing = edition_of("Tales | 1960 | Ace", first, 0) + edition_of("Tales | 1961 | Ace", second, 0)
-  notes = report_on(listing, "Tales").cut_text("Work 0: ").1 else panic("the work has no notes")
+  notes = report_on("Tales", "work: Work 0\n{listing}").cut_text("Work 0: ").1
+    else panic("the work has no notes")
   for note in notes.cut('\n').0.split_text("; ") {
     if note.starts_with("perhaps") { continue }
     label = note.trim_suffix(" on line 1")
@@ -981,7 +971,8 @@ test "she needs every part that a suggestion is said to add" (
     + edition_of("First | 1961 | Ace", first, 1)
     + edition_of("Second | 1962 | Ace", second, 1)
   var book = List<Portion>(), all = copy hers
-  rows = report_on(listing, "Tales").cut_text("SUGGESTED\n").1 else panic("no suggestions")
+  rows = report_on("Tales", "work: Work 0\n{listing}").cut_text("SUGGESTED\n").1
+    else panic("no suggestions")
   if rows.contains(". First") { all.extend(first) }
   if rows.contains(". Second") { all.extend(second) }
   for row in rows.lines() {
@@ -1589,7 +1580,7 @@ test "--checks takes a whole number from 0" with scenarios {
 fn checks_for(shelf_list: Str, limit: Int) -> Text {
   output = run_command("books - --checks {limit}", input: shelf_list).stdout
   (before, some(section)) = output.cut_text("\nTO CHECK\n") else panic("no such section")
-  expect before == report_for(shelf_list)
+  expect before == printed_for(shelf_list)
   section
 }
 
@@ -1783,7 +1774,7 @@ test "README.md's round of asking and answering settles the example" with scenar
       == "  1: winter tales\n      look for Mrs Pym's Comet (2 works at stake)\n"
 
     answered = asked.replace("winter tales\n", "winter tales\n  lacks: Mrs Pym's Comet\n")
-    output = report_for(answered)
+    output = printed_for(answered)
     expect output.contains("""
       SHELF
         1: winter tales
