@@ -1,20 +1,32 @@
-// These tests run the real main on a simulated machine.
+// The command line, run on a simulated machine. The tests of each subject use the helpers here to
+// run it too.
 import random
 import server/scenarios { CommandResult, run_command, start_command, write_file }
 import ./collectors { Printing, Printings }
+import ./listings { early_novels, two_volumes, with_contents }
 import ./reports { items_under, report_on }
 import ./samples { Portion, Printed }
 
 const example_bibliography: [u8] = embed "../examples/bibliography.txt"
-const example_shelf: [u8] = embed "../examples/shelf.txt"
+pub const example_shelf: [u8] = embed "../examples/shelf.txt"
 const example_report: [u8] = embed "../examples/report.txt"
 
-fn with_tool(scene: fn()) {
+// The machine has the example's two files, as "books" and "shelf".
+pub fn with_tool(scene: fn()) {
   files = [("books", example_bibliography), ("shelf", example_shelf)]
   scenarios.run(main, autostart: false, files: files, scene)
 }
 
-fn printed_for(shelf_list: Str) -> Text { run_command("books -", input: shelf_list).stdout }
+pub fn printed_for(shelf_list: Str) -> Text { run_command("books -", input: shelf_list).stdout }
+
+// Runs the program on this bibliography and shelf list, and compares all that it prints.
+pub fn expect_report(books: Str, shelf_list: Str, expected: Str, options: Str = "") {
+  with_tool(() => {
+    write_file("books", books)
+    expect run_command("books - {options}", input: shelf_list)
+      == CommandResult { stdout: "{expected}\n" }
+  })
+}
 
 test "the example gives its report" with scenarios {
   with_tool(() => {
@@ -150,14 +162,6 @@ test "a reader that goes away ends the tool with 141" with scenarios {
   })
 }
 
-fn expect_report(books: Str, shelf_list: Str, expected: Str, options: Str = "") {
-  with_tool(() => {
-    write_file("books", books)
-    expect run_command("books - {options}", input: shelf_list)
-      == CommandResult { stdout: "{expected}\n" }
-  })
-}
-
 const two_collections = """
   author: Ada Marsh
   work: The Glass Orchard
@@ -198,7 +202,7 @@ test "one common word leaves a book in doubt" with scenarios {
   )
 }
 
-const subtitled = """
+const with_subtitles = """
   author: Ada Marsh
   work: Nightfall
   work: Low Water
@@ -218,7 +222,7 @@ const subtitled = """
 
 test "a subtitle may be misspelled or spaced out" with scenarios {
   expect_report(
-    subtitled,
+    with_subtitles,
     "Nightfal\nNight Fall\n",
     """
       Of 4 works by Ada Marsh: 1 owned, 2 might be owned, 1 lacking.
@@ -251,7 +255,7 @@ test "a subtitle may be misspelled or spaced out" with scenarios {
 
 test "a subtitle with a year that fits no edition is in doubt" with scenarios {
   expect_report(
-    subtitled,
+    with_subtitles,
     "Nightfall, Gollancz, 1993\n",
     """
       Of 4 works by Ada Marsh: 0 owned, 2 might be owned, 2 lacking.
@@ -283,7 +287,7 @@ test "a subtitle with a year that fits no edition is in doubt" with scenarios {
 
 test "a subtitle's publisher and a title's year leave both in doubt" with scenarios {
   expect_report(
-    subtitled,
+    with_subtitles,
     "Nightfall, Gollancz, 1972\n",
     """
       Of 4 works by Ada Marsh: 0 owned, 3 might be owned, 1 lacking.
@@ -314,7 +318,7 @@ test "a subtitle's publisher and a title's year leave both in doubt" with scenar
 
 test "a subtitle is in doubt with a remark, and sure with its publisher" with scenarios {
   expect_report(
-    subtitled,
+    with_subtitles,
     "The Last Ferry (tatty)\nNightfal, Gollancz\n",
     """
       Of 4 works by Ada Marsh: 2 owned, 1 might be owned, 1 lacking.
@@ -342,17 +346,6 @@ test "a subtitle is in doubt with a remark, and sure with its publisher" with sc
       """,
   )
 }
-
-const two_volumes = """
-  author: Ada Marsh
-  work: The Salt Road
-  edition: The Salt Road, Volume One | 1971 | Pan
-    contains: The Salt Road [part 1 of 2]
-    stock: 1
-  edition: The Salt Road, Volume Two | 1971 | Pan
-    contains: The Salt Road [part 2 of 2]
-    stock: 1
-  """
 
 test "a range after vol. gives both volumes" with scenarios {
   expect_report(
@@ -439,20 +432,6 @@ test "a year or a count of copies after vol 1 is no volume" with scenarios {
       """,
   )
 }
-
-const early_novels = """
-  author: Ada Marsh
-  work: The Salt Road
-  work: The Hollow Year
-  work: Frost Fair
-  edition: Ada Marsh: Early Novels | 2007 | Faber
-    contains: The Salt Road
-    contains: The Hollow Year
-    stock: 1
-  edition: Winter Tales | 1960 | Ace
-    contains: Frost Fair
-    stock: 1
-  """
 
 test "a heading with the author's name is no book" with scenarios {
   expect_report(
@@ -1312,34 +1291,6 @@ test "a range straight after a title keeps its middle" with scenarios {
       """,
   )
 }
-
-const with_contents = """
-  author: Ada Marsh
-  work: The Glass Orchard
-  work: A Lamp for the Drowned
-    also: Sea Light
-  work: Mrs Pym's Comet
-  work: The Ninth Stair
-  work: The Last Ferry
-  work: The Hollow Year
-  edition: Winter Tales | 1958 | Gollancz
-    contains: The Glass Orchard
-    contains: A Lamp for the Drowned
-    contains: Mrs Pym's Comet
-  edition: Winter Tales | 1960 | Ace
-    contains: The Glass Orchard
-    contains: Sea Light
-    contains: The Ninth Stair
-  edition: Late Stories | 1983 | Faber
-    contains: Mrs Pym's Comet
-    contains: The Last Ferry
-    stock: 1
-  edition: The Hollow Year | 1969 | Gollancz
-    contains: The Hollow Year
-    stock: 1
-  edition: The Hollow Year | 1972 | Digit
-    contains: The Hollow Year [abridged]
-  """
 
 test "answers that fit no edition settle just their own works" with scenarios {
   expect_report(

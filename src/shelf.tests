@@ -2,85 +2,59 @@ import random
 import ./bibliography
 import ./clues
 import ./collectors { Printings }
+import ./listings { assorted, divided_novel, listing_of, one_book, ways_to_write }
 import ./names
 import ./outcomes { Finding, identified, outcome }
 import ./ownership
 
-// Each edition has a year of its own, so that the tests can name it by that.
-const shop = """
-  author: Ada Marsh
-  work: Story
-  work: The Salt Road
-  edition: Winter Tales | 1951 | Gollancz
-    contains: Story
-  edition: Winter Tales | 1952 | Ace
-    contains: Story
-  edition: Winter Tales | 1953 | Ace (second printing)
-    contains: Story
-  edition: More Winter Tales | 1954 | Ace
-    contains: Story
-  edition: Night Tales | 1955 | Ace
-    contains: Story
-  edition: Light Tales | 1956 | Ace
-    contains: Story
-  edition: The Salt Road | 1961 | Gollancz
-    contains: The Salt Road
-  edition: The Salt Road, Volume One | 1962 | Pan
-    contains: The Salt Road [part 1 of 2]
-  edition: The Salt Road, Volume Two | 1963 | Pan
-    contains: The Salt Road [part 2 of 2]
-  edition: The Salt Road | 1964 | Digit
-    contains: The Salt Road [abridged]
-  """
-
 test "a year or a publisher narrows a title down" {
-  expect identified("winter tales", shop) == "1951 1952 1953"
-  expect identified("Winter Tales (Ace)", shop) == "1952 1953"
-  expect identified("Winter Tales, Ace, second printing", shop) == "1953"
-  expect identified("MARSH - winter tales - golancz hb", shop) == "1951"
-  expect identified("Teh Winter Tales, Gollancz (ex-library)", shop) == "1951"
-  expect identified("- Wintre Tales '52 // from Tom", shop) == "1952"
+  expect identified("winter tales", assorted) == "1951 1952 1953"
+  expect identified("Winter Tales (Ace)", assorted) == "1952 1953"
+  expect identified("Winter Tales, Ace, second printing", assorted) == "1953"
+  expect identified("MARSH - winter tales - golancz hb", assorted) == "1951"
+  expect identified("Teh Winter Tales, Gollancz (ex-library)", assorted) == "1951"
+  expect identified("- Wintre Tales '52 // from Tom", assorted) == "1952"
 }
 
 test "a title isn't taken for a longer, a shorter or a similar one" {
-  expect identified("More Winter Tales", shop) == "1954"
-  expect identified("Mroe Winter Tales", shop) == "1954"
-  expect identified("Light Tales", shop) == "1956"
-  expect identified("Fight Tales", shop) == "1955 1956"
+  expect identified("More Winter Tales", assorted) == "1954"
+  expect identified("Mroe Winter Tales", assorted) == "1954"
+  expect identified("Light Tales", assorted) == "1956"
+  expect identified("Fight Tales", assorted) == "1955 1956"
 }
 
 test "clues that disagree leave the book in doubt" {
-  expect identified("Winter Tales, Gollancz, 1952", shop) == "1951 1952?"
-  expect identified("Winter Tales, 1999", shop) == "1951 1952 1953?"
-  expect identified("Winter Tales, 1954", shop) == "1951 1952 1953 1954?"
-  expect identified("Light Tales, 1955", shop) == "1955 1956?"
-  expect identified("Return to Night Tales", shop) == "1955?"
-  expect identified("Night", shop) == "1955?"
-  expect identified("Moby-Dick\n...", shop) == "?; ?"
+  expect identified("Winter Tales, Gollancz, 1952", assorted) == "1951 1952?"
+  expect identified("Winter Tales, 1999", assorted) == "1951 1952 1953?"
+  expect identified("Winter Tales, 1954", assorted) == "1951 1952 1953 1954?"
+  expect identified("Light Tales, 1955", assorted) == "1955 1956?"
+  expect identified("Return to Night Tales", assorted) == "1955?"
+  expect identified("Night", assorted) == "1955?"
+  expect identified("Moby-Dick\n...", assorted) == "?; ?"
 }
 
 test "a novel's bare title could be a volume or an abridgment of it" {
-  expect identified("The Salt Road", shop) == "1961 1962 1963 1964"
-  expect identified("Salt Road, Pan", shop) == "1962 1963"
-  expect identified("Salt Road (abridged)", shop) == "1964"
-  expect identified("Salt Road II", shop) == "1963"
-  expect identified("Salt Road vol 1, Gollancz", shop) == "1961 1962?"
+  expect identified("The Salt Road", assorted) == "1961 1962 1963 1964"
+  expect identified("Salt Road, Pan", assorted) == "1962 1963"
+  expect identified("Salt Road (abridged)", assorted) == "1964"
+  expect identified("Salt Road II", assorted) == "1963"
+  expect identified("Salt Road vol 1, Gollancz", assorted) == "1961 1962?"
 }
 
 test "a line may list several volumes" {
-  expect identified("Salt Road vols 1 & 2, Pan", shop) == "1962; 1963"
-  expect identified("Salt Road I & II", shop) == "1962; 1963"
-  expect identified("Salt Road 1-2", shop) == "1962; 1963"
-  expect identified("Salt Road 1/2", shop) == "1962 1963?"
-  expect identified("Salt Road, Pan, 2 vols", shop) == "1962 1963?"
+  expect identified("Salt Road vols 1 & 2, Pan", assorted) == "1962; 1963"
+  expect identified("Salt Road I & II", assorted) == "1962; 1963"
+  expect identified("Salt Road 1-2", assorted) == "1962; 1963"
+  expect identified("Salt Road 1/2", assorted) == "1962 1963?"
+  expect identified("Salt Road, Pan, 2 vols", assorted) == "1962 1963?"
 }
 
 test "a list's numbers aren't volumes" {
-  expect identified("1. Salt Road, Pan\n2) Salt Road, Pan", shop) == "1962 1963; 1962 1963"
+  expect identified("1. Salt Road, Pan\n2) Salt Road, Pan", assorted) == "1962 1963; 1962 1963"
 }
 
 test "a year at the start of a line isn't a list's number" {
-  expect identified("1952. Winter Tales\n1999) Winter Tales", shop) == "1952; 1951 1952 1953?"
+  expect identified("1952. Winter Tales\n1999) Winter Tales", assorted) == "1952; 1951 1952 1953?"
 }
 
 test "a collection is abridged if anything in it is" {
@@ -89,8 +63,8 @@ test "a collection is abridged if anything in it is" {
 }
 
 test "an equals sign names one edition exactly" {
-  expect identified("= the salt road | 1961 | gollancz", shop) == "1961"
-  expect identified("= Salt Road | 1961 | Gollancz\n= Winter Tales", shop) == "?; ?"
+  expect identified("= the salt road | 1961 | gollancz", assorted) == "1961"
+  expect identified("= Salt Road | 1961 | Gollancz\n= Winter Tales", assorted) == "?; ?"
 }
 
 table Phrase | text: Str {
@@ -108,15 +82,9 @@ test "a line that says it's a part or an abridgment is never surely the whole no
 ) {
   warning = each("vol 1", "part two", "1 of 2", "first half", "#2", "abridged", "abr.")
   line = (before.map(phrase => phrase.text) + [warning] + after.map(phrase => phrase.text))
-  for entry in identify(line.join(", "), bibliography.parse(shop)) {
+  for entry in identify(line.join(", "), bibliography.parse(assorted)) {
     expect not entry.book().surely_has(catalog.Piece { work: 1, extent: :whole })
   }
-}
-
-// A bibliography in which each of these editions has the same story.
-fn listing_of(headings: [Text], story: Str = "Story") -> Text {
-  entries = headings.map(heading => "edition: {heading}\ncontains: {story}\n")
-  "author: Ada Marsh\nwork: {story}\n{entries.join("")}"
 }
 
 // Each stretch of the title that lacks a word of "Glass Orchard".
@@ -192,18 +160,9 @@ test "a line reads the same whether its name is the book's title or its subtitle
 }
 
 test "a short year or a count of copies isn't the other volume" {
-  expect identified("Salt Road vol 1, Pan Books '02", shop) == "1962?"
-  expect identified("Salt Road, Pan, 1 copy", shop) == "1962 1963?"
-  expect identified("Pan: Salt Road, 1 copy", shop) == "1962 1963?"
-}
-
-// A novel in as many volumes as asked for, each titled with `label` and its number.
-fn divided_novel(count: Int, label: Str = ", Volume") -> Catalog {
-  entries = List.filled_by(count, index => """
-    edition: The Salt Road{label} {index + 1} | 1971 | Pan
-    contains: The Salt Road [part {index + 1} of {count}]
-    """)
-  bibliography.parse("author: Ida Marsh\nwork: The Salt Road\n{entries.join("\n")}")
+  expect identified("Salt Road vol 1, Pan Books '02", assorted) == "1962?"
+  expect identified("Salt Road, Pan, 1 copy", assorted) == "1962 1963?"
+  expect identified("Pan: Salt Road, 1 copy", assorted) == "1962 1963?"
 }
 
 test "no year or count of copies supplies a missing volume" {
@@ -704,7 +663,7 @@ test "a price after two volumes isn't the third" {
 }
 
 test "a price is neither a volume nor a year" {
-  expect identified("Salt Road, £2\nWinter Tales, $52", shop)
+  expect identified("Salt Road, £2\nWinter Tales, $52", assorted)
     == "1961 1962 1963 1964?; 1951 1952 1953?"
 }
 
@@ -756,11 +715,6 @@ test "no aside adds to a list of volumes, however the list is written" {
 test "a list may have any punctuation that it keeps to" {
   list = each("1/2/3", "1. 2. 3.", "(I) (II) (III)", "1; 2; 3", "3, 2, 1", "2, 3, 1 Pan")
   expect outcome("Salt Road vols {list}", divided_novel(3)).novel_status() == :owned
-}
-
-// A bibliography of this author, with one book of this title.
-fn one_book(author: Str, title: Str) -> Text {
-  "author: {author}\nwork: Story\nedition: {title} | 1990 | Pan\ncontains: Story"
 }
 
 test "a surname is no book, even if it isn't just the last word of the name" {
@@ -963,7 +917,7 @@ test "numbers under two different words name one book between them" {
 test "a series' number doesn't stand in for a part's" {
   listing = listing_of(["Salt Road, Book 1 | 1990 | Pan"])
   expect identified("Salt Road, Book 1, Part 1", listing) == "1990?"
-  expect identified("Salt Road, vol 1, part 1", shop) == "1962"
+  expect identified("Salt Road, vol 1, part 1", assorted) == "1962"
 }
 
 test "volume XXI is volume 21, and no slip for XXII" {
@@ -979,19 +933,6 @@ test "volume twenty one isn't volumes 20 and 1" {
 test "the fifth book is no slip for the sixth" {
   expect identified("The Fifth Ghost Book", listing_of(["The Sixth Ghost Book | 1970 | Pan"]))
     == "?"
-}
-
-// The number in digits, in Roman numerals and in words.
-fn ways_to_write(number: Int) -> List<Text> {
-  (tens, units) = (number / 10, number % 10)
-  roman = ["", "X", "XX", "XXX", "XL"][tens]
-    + ["", "I", "II", "III", "IV", "V", "VI", "VII", "VIII", "IX"][units]
-  unit = ["", "One", "Two", "Three", "Four", "Five", "Six", "Seven", "Eight", "Nine"][units]
-  ten = ["", "", "Twenty", "Thirty", "Forty"][tens]
-  var ways: List<Text> = ["{number}", roman]
-  if tens >= 2 and units == 0 { ways.push(ten) }
-  if tens >= 2 and units > 0 { ways.extend(["{ten} {unit}", "{ten}-{unit}"]) }
-  ways
 }
 
 test "a volume is found by its number and by no other, however each is written" {
@@ -1037,7 +978,7 @@ test "a range lists the same volumes, whatever joins its ends" {
 }
 
 test "a book that's not abridged isn't the abridgment" {
-  expect identified("Salt Road (not abridged)", shop) == "1961 1962 1963"
+  expect identified("Salt Road (not abridged)", assorted) == "1961 1962 1963"
 }
 
 // Ways to mark the @ as a guess.
@@ -1092,7 +1033,7 @@ test "a guess is in doubt for just the editions that its title and its volume co
   for mark in guess_marks {
     for detail in ["Ace", "1999", "'99", "Corgi", "tatty"] {
       line = "{book} ({mark.replace("@", detail)})"
-      expect (line, identified(line, shop)) == (line, years)
+      expect (line, identified(line, assorted)) == (line, years)
     }
   }
 }
@@ -1115,7 +1056,7 @@ test "a volume's number is only a guess if it's the only one, and is followed by
 }
 
 test "the I of \"I think\" is no volume, and nor is the start of a guessed publisher" {
-  expect identified("Salt Road{each(" ", ", ", " (", ", Pan Book ")}I think", shop)
+  expect identified("Salt Road{each(" ", ", ", " (", ", Pan Book ")}I think", assorted)
     == "1961 1962 1963 1964?"
   listing = listing_of(["Works I | 1971 | Pan", "Works II | 1972 | Pan", "X | 1973 | Two Cities"])
   expect identified("Works I think\nWorks Two Cities?", listing) == "1971 1972?; 1971 1972?"
@@ -1160,7 +1101,7 @@ test "a guessed year after a dash doesn't turn a title's word into a volume" {
 }
 
 test "a guess's mark doesn't part a bare volume number from its title" {
-  expect identified("Salt Road, maybe II\nSalt Road 1, maybe 2", shop) == "1963?; 1962 1963?"
+  expect identified("Salt Road, maybe II\nSalt Road 1, maybe 2", assorted) == "1963?; 1962 1963?"
 }
 
 const counts_and_prices: List<Text> = [
@@ -1217,9 +1158,11 @@ test "digits that each have their own brackets are no list of volumes" {
 }
 
 test "other numbers in brackets are still volumes and years" {
-  expect identified("Salt Road {each("(vol 2)", "(II)", "[two]", "(2, Pan)", "(#2)", "2")}", shop)
-    == "1963"
-  expect identified("Winter Tales (52)\nWinter Tales ['52]", shop) == "1952; 1952"
+  expect identified(
+    "Salt Road {each("(vol 2)", "(II)", "[two]", "(2, Pan)", "(#2)", "2")}",
+    assorted,
+  ) == "1963"
+  expect identified("Winter Tales (52)\nWinter Tales ['52]", assorted) == "1952; 1952"
 }
 
 test "a title with no fellow is never certain without its final number, whatever else the line has" {
@@ -1539,7 +1482,8 @@ test "a set is sure with all of its volumes or none, whatever other numbers its 
 }
 
 test "a volume that could be a set's is in doubt, unless a year or a publisher rules the set out" {
-  listing = shop + "\nedition: The Salt Road, Volumes 1-2 | 1965 | Faber\ncontains: The Salt Road"
+  listing =
+    assorted + "\nedition: The Salt Road, Volumes 1-2 | 1965 | Faber\ncontains: The Salt Road"
   catalog = bibliography.parse(listing)
   expect outcome("Salt Road vol 1", catalog).doubts()
     == [(some(1962), []), (some(1965), ["volume 1"])]
