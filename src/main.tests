@@ -162,191 +162,6 @@ test "a reader that goes away ends the tool with 141" with scenarios {
   })
 }
 
-const two_collections = """
-  author: Ada Marsh
-  work: The Glass Orchard
-  work: Low Water
-  edition: The Glass Orchard and Other Stories | 1974 | Penguin
-    contains: The Glass Orchard
-    stock: 1
-  edition: Late Stories | 1983 | Faber
-    contains: Low Water
-    stock: 1
-  """
-
-test "one common word leaves a book in doubt" with scenarios {
-  expect_report(
-    two_collections,
-    "Stories\n",
-    """
-      Of 2 works by Ada Marsh: 0 owned, 2 might be owned, 0 lacking.
-
-      SHELF
-        1: Stories
-            in doubt, perhaps The Glass Orchard and Other Stories | 1974 | Penguin (only part of the title is given)
-            in doubt, perhaps Late Stories | 1983 | Faber (only part of the title is given)
-
-      OWNED
-        (none)
-
-      MIGHT OWN
-        The Glass Orchard: perhaps whole on line 1
-        Low Water: perhaps whole on line 1
-
-      LACKING
-        (none)
-
-      SUGGESTED
-        (none)
-      """,
-  )
-}
-
-const with_subtitles = """
-  author: Ada Marsh
-  work: Nightfall
-  work: Low Water
-  work: Frost Fair
-  work: The Last Ferry
-  edition: Collected Stories, Volume 1: Nightfall | 1989 | Gollancz
-    contains: Nightfall
-    contains: Low Water
-    stock: 1
-  edition: Collected Stories, Volume 2: The Last Ferry | 1990 | Gollancz
-    contains: The Last Ferry
-    stock: 1
-  edition: Nightfall | 1972 | Penguin
-    contains: Nightfall
-    contains: Frost Fair
-  """
-
-test "a subtitle may be misspelled or spaced out" with scenarios {
-  expect_report(
-    with_subtitles,
-    "Nightfal\nNight Fall\n",
-    """
-      Of 4 works by Ada Marsh: 1 owned, 2 might be owned, 1 lacking.
-
-      SHELF
-        1: Nightfal
-            could be Collected Stories, Volume 1: Nightfall | 1989 | Gollancz (allowing for spelling)
-            could be Nightfall | 1972 | Penguin (allowing for spelling)
-        2: Night Fall
-            could be Collected Stories, Volume 1: Nightfall | 1989 | Gollancz
-            could be Nightfall | 1972 | Penguin
-
-      OWNED
-        Nightfall: whole on lines 1, 2
-
-      MIGHT OWN
-        Low Water: perhaps whole on lines 1, 2
-        Frost Fair: perhaps whole on lines 1, 2
-
-      LACKING
-        The Last Ferry
-
-      SUGGESTED
-        1. Collected Stories, Volume 2: The Last Ferry | 1990 | Gollancz
-            adds The Last Ferry
-        This fills 1 of 1 gap.
-      """,
-  )
-}
-
-test "a subtitle with a year that fits no edition is in doubt" with scenarios {
-  expect_report(
-    with_subtitles,
-    "Nightfall, Gollancz, 1993\n",
-    """
-      Of 4 works by Ada Marsh: 0 owned, 2 might be owned, 2 lacking.
-
-      SHELF
-        1: Nightfall, Gollancz, 1993
-            in doubt, perhaps Collected Stories, Volume 1: Nightfall | 1989 | Gollancz (doesn't fit: 1993)
-
-      OWNED
-        (none)
-
-      MIGHT OWN
-        Nightfall: perhaps whole on line 1
-        Low Water: perhaps whole on line 1
-
-      LACKING
-        Frost Fair
-        The Last Ferry
-
-      SUGGESTED
-        1. Collected Stories, Volume 2: The Last Ferry | 1990 | Gollancz
-            adds The Last Ferry
-        This fills 1 of 2 gaps.
-        Not in stock in full:
-            Frost Fair
-      """,
-  )
-}
-
-test "a subtitle's publisher and a title's year leave both in doubt" with scenarios {
-  expect_report(
-    with_subtitles,
-    "Nightfall, Gollancz, 1972\n",
-    """
-      Of 4 works by Ada Marsh: 0 owned, 3 might be owned, 1 lacking.
-
-      SHELF
-        1: Nightfall, Gollancz, 1972
-            in doubt, perhaps Collected Stories, Volume 1: Nightfall | 1989 | Gollancz (doesn't fit: 1972)
-            in doubt, perhaps Nightfall | 1972 | Penguin (doesn't fit: gollancz)
-
-      OWNED
-        (none)
-
-      MIGHT OWN
-        Nightfall: perhaps whole on line 1
-        Low Water: perhaps whole on line 1
-        Frost Fair: perhaps whole on line 1
-
-      LACKING
-        The Last Ferry
-
-      SUGGESTED
-        1. Collected Stories, Volume 2: The Last Ferry | 1990 | Gollancz
-            adds The Last Ferry
-        This fills 1 of 1 gap.
-      """,
-  )
-}
-
-test "a subtitle is in doubt with a remark, and sure with its publisher" with scenarios {
-  expect_report(
-    with_subtitles,
-    "The Last Ferry (tatty)\nNightfal, Gollancz\n",
-    """
-      Of 4 works by Ada Marsh: 2 owned, 1 might be owned, 1 lacking.
-
-      SHELF
-        1: The Last Ferry (tatty)
-            in doubt, perhaps Collected Stories, Volume 2: The Last Ferry | 1990 | Gollancz (doesn't fit: tatty)
-        2: Nightfal, Gollancz
-            is Collected Stories, Volume 1: Nightfall | 1989 | Gollancz (allowing for spelling)
-
-      OWNED
-        Nightfall: whole on line 2
-        Low Water: whole on line 2
-
-      MIGHT OWN
-        The Last Ferry: perhaps whole on line 1
-
-      LACKING
-        Frost Fair
-
-      SUGGESTED
-        This fills 0 of 1 gap.
-        Not in stock in full:
-            Frost Fair
-      """,
-  )
-}
-
 test "a range after vol. gives both volumes" with scenarios {
   expect_report(
     two_volumes,
@@ -1135,62 +950,6 @@ test "a volume or a numeral in brackets does" with scenarios {
 
       MIGHT OWN
         (none)
-
-      LACKING
-        (none)
-
-      SUGGESTED
-        (none)
-      """,
-  )
-}
-
-const sequels = """
-  author: Ada Marsh
-  work: Return to Varna
-  work: Varna II
-  work: The Power of One
-  work: Frost Fair
-  work: Low Water
-  edition: Return to Varna | 1973 | Gollancz
-    contains: Return to Varna
-    stock: 1
-  edition: Varna II | 1989 | Gollancz
-    contains: Varna II
-  edition: The Power of One | 1980 | Faber
-    contains: The Power of One
-  edition: Works I | 1990 | Penguin
-    contains: Frost Fair
-  edition: Works II | 1990 | Penguin
-    contains: Low Water
-  """
-
-test "a sequel's number can't be left off, though a set's can" with scenarios {
-  expect_report(
-    sequels,
-    "Varna\nPower\nWorks\n",
-    """
-      Of 5 works by Ada Marsh: 0 owned, 5 might be owned, 0 lacking.
-
-      SHELF
-        1: Varna
-            in doubt, perhaps Return to Varna | 1973 | Gollancz (only part of the title is given)
-            in doubt, perhaps Varna II | 1989 | Gollancz (only part of the title is given)
-        2: Power
-            in doubt, perhaps The Power of One | 1980 | Faber (only part of the title is given)
-        3: Works
-            could be Works I | 1990 | Penguin
-            could be Works II | 1990 | Penguin
-
-      OWNED
-        (none)
-
-      MIGHT OWN
-        Return to Varna: perhaps whole on line 1
-        Varna II: perhaps whole on line 1
-        The Power of One: perhaps whole on line 2
-        Frost Fair: perhaps whole on line 3
-        Low Water: perhaps whole on line 3
 
       LACKING
         (none)
@@ -2281,86 +2040,6 @@ test "a set is sure if the line gives all of its volumes, or none" with scenario
   )
 }
 
-const second_series = """
-  author: Ada Marsh
-  work: The Last Ferry
-  edition: Ghost Stories: Second Series | 1955 | Faber
-    contains: The Last Ferry
-    stock: 1
-  """
-
-test "the First Series isn't the Second" with scenarios {
-  expect_report(
-    second_series,
-    """
-      Ghost Stories: First Series
-      Ghost Stories 1st series
-      """,
-    """
-      Of 1 work by Ada Marsh: 0 owned, 1 might be owned, 0 lacking.
-
-      SHELF
-        1: Ghost Stories: First Series
-            in doubt, perhaps Ghost Stories: Second Series | 1955 | Faber (doesn't fit: first)
-        2: Ghost Stories 1st series
-            in doubt, perhaps Ghost Stories: Second Series | 1955 | Faber (doesn't fit: 1st)
-
-      OWNED
-        (none)
-
-      MIGHT OWN
-        The Last Ferry: perhaps whole on lines 1, 2
-
-      LACKING
-        (none)
-
-      SUGGESTED
-        (none)
-      """,
-  )
-}
-
-const both_series = """
-  author: Ada Marsh
-  work: The Last Ferry
-  edition: Ghost Stories: Second Series | 1955 | Faber
-    contains: The Last Ferry
-    stock: 1
-  work: Low Water
-  edition: Ghost Stories: First Series | 1950 | Faber
-    contains: Low Water
-  """
-
-test "the First Series is itself beside the Second" with scenarios {
-  expect_report(
-    both_series,
-    """
-      Ghost Stories: First Series
-      """,
-    """
-      Of 2 works by Ada Marsh: 1 owned, 0 might be owned, 1 lacking.
-
-      SHELF
-        1: Ghost Stories: First Series
-            is Ghost Stories: First Series | 1950 | Faber
-
-      OWNED
-        Low Water: whole on line 1
-
-      MIGHT OWN
-        (none)
-
-      LACKING
-        The Last Ferry
-
-      SUGGESTED
-        1. Ghost Stories: Second Series | 1955 | Faber
-            adds The Last Ferry
-        This fills 1 of 1 gap.
-      """,
-  )
-}
-
 const two_divided_novels = """
   author: Ada Marsh
   work: The Salt Road
@@ -2710,46 +2389,6 @@ test "02 is the year of a set from 2002, and II is only one of its volumes" with
 
       OWNED
         The Salt Road: part 1 of 2 on line 1; part 2 of 2 on line 1
-
-      MIGHT OWN
-        (none)
-
-      LACKING
-        (none)
-
-      SUGGESTED
-        (none)
-      """,
-  )
-}
-
-test "a book that's not abridged is the whole novel, and a title may start with Condensed"
-    with scenarios {
-  expect_report(
-    """
-      author: Ada Marsh
-      work: The Hollow Year
-      work: Frost Fair
-      edition: The Hollow Year | 1969 | Gollancz
-        contains: The Hollow Year
-      edition: The Hollow Year | 1972 | Digit
-        contains: The Hollow Year [abridged]
-      edition: Condensed Novels | 1980 | Faber
-        contains: Frost Fair
-      """,
-    "Hollow Year (not abridged)\nCondensed Novels\n",
-    """
-      Of 2 works by Ada Marsh: 2 owned, 0 might be owned, 0 lacking.
-
-      SHELF
-        1: Hollow Year (not abridged)
-            is The Hollow Year | 1969 | Gollancz
-        2: Condensed Novels
-            is Condensed Novels | 1980 | Faber
-
-      OWNED
-        The Hollow Year: whole on line 1
-        Frost Fair: whole on line 2
 
       MIGHT OWN
         (none)

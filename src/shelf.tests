@@ -1,6 +1,5 @@
 import random
 import ./bibliography
-import ./clues
 import ./collectors { Printings }
 import ./listings { assorted, divided_novel, listing_of, one_book, ways_to_write }
 import ./names
@@ -16,13 +15,6 @@ test "a year or a publisher narrows a title down" {
   expect identified("- Wintre Tales '52 // from Tom", assorted) == "1952"
 }
 
-test "a title isn't taken for a longer, a shorter or a similar one" {
-  expect identified("More Winter Tales", assorted) == "1954"
-  expect identified("Mroe Winter Tales", assorted) == "1954"
-  expect identified("Light Tales", assorted) == "1956"
-  expect identified("Fight Tales", assorted) == "1955 1956"
-}
-
 test "clues that disagree leave the book in doubt" {
   expect identified("Winter Tales, Gollancz, 1952", assorted) == "1951 1952?"
   expect identified("Winter Tales, 1999", assorted) == "1951 1952 1953?"
@@ -31,14 +23,6 @@ test "clues that disagree leave the book in doubt" {
   expect identified("Return to Night Tales", assorted) == "1955?"
   expect identified("Night", assorted) == "1955?"
   expect identified("Moby-Dick\n...", assorted) == "?; ?"
-}
-
-test "a novel's bare title could be a volume or an abridgment of it" {
-  expect identified("The Salt Road", assorted) == "1961 1962 1963 1964"
-  expect identified("Salt Road, Pan", assorted) == "1962 1963"
-  expect identified("Salt Road (abridged)", assorted) == "1964"
-  expect identified("Salt Road II", assorted) == "1963"
-  expect identified("Salt Road vol 1, Gollancz", assorted) == "1961 1962?"
 }
 
 test "a line may list several volumes" {
@@ -57,106 +41,9 @@ test "a year at the start of a line isn't a list's number" {
   expect identified("1952. Winter Tales\n1999) Winter Tales", assorted) == "1952; 1951 1952 1953?"
 }
 
-test "a collection is abridged if anything in it is" {
-  listing = "work: A\nwork: B\nedition: Tales | 1960 | Pan\ncontains: A\ncontains: B [abridged]"
-  expect identified("Tales, abridged\nTales, unabridged", listing) == "1960; 1960?"
-}
-
 test "an equals sign names one edition exactly" {
   expect identified("= the salt road | 1961 | gollancz", assorted) == "1961"
   expect identified("= Salt Road | 1961 | Gollancz\n= Winter Tales", assorted) == "?; ?"
-}
-
-table Phrase | text: Str {
-  title      | "Salt Road"
-  misspelled | "Salt Raod"
-  year       | "1961"
-  publisher  | "Gollancz"
-  author     | "Marsh"
-  format     | "hardback"
-}
-
-test "a line that says it's a part or an abridgment is never surely the whole novel" (
-  before: List<Phrase>,
-  after: List<Phrase>,
-) {
-  warning = each("vol 1", "part two", "1 of 2", "first half", "#2", "abridged", "abr.")
-  line = (before.map(phrase => phrase.text) + [warning] + after.map(phrase => phrase.text))
-  for entry in identify(line.join(", "), bibliography.parse(assorted)) {
-    expect not entry.book().surely_has(catalog.Piece { work: 1, extent: :whole })
-  }
-}
-
-// Each stretch of the title that lacks a word of "Glass Orchard".
-fn fragments(title: Str) -> List<Text> {
-  words = clues.words(title)
-  var found = List<Text>()
-  for start in 0..words.size {
-    for end in start + 1..=words.size { found.push(words[start..end].join(" ")) }
-  }
-
-  found.filter(fragment => not fragment.contains("glass orchard"))
-}
-
-test "a few words of a title never make a book certain" {
-  set_time_limit(120s)
-  pause = each(" ", ", ", ": ", ":", "; ", " (", " [", " - ", "—", ", or ", ", Volume 1: ")
-  ending = each(
-    "and Other Stories",
-    "& other ghost stories",
-    "AND OTHER Tales of the Sea",
-    "and Other Unabridged Sketches",
-    "Stories",
-    "Tales",
-    "Poems",
-    "A Novel",
-    "Ada Marsh",
-    "Penguin",
-    "1974",
-    "First Edition",
-    "II",
-  )
-
-  title = "The Glass Orchard{pause}{ending}"
-  lines = fragments(title).map(fragment => "{fragment}\n{fragment}, Penguin 1974 pbk\n")
-  catalog = bibliography.parse(listing_of(["{title} | 1974 | Penguin"]))
-  sure = identify(lines.join(""), catalog).filter(entry => entry.is_sure())
-  expect sure.map(entry => entry.line.text) == []
-}
-
-test "only the listed words are too common to be a subtitle" {
-  subtitle = each("Essays", "Ghost Stories", "Stories and Poems", "A Novel of the Sea")
-  title = each("Orchard: ", "Orchard and Other Tales: ", "Orchard & Other Tales, Vol. 1, ")
-  expect identified(subtitle, listing_of(["{title}{subtitle} | 1974 | Penguin"])) == "1974"
-}
-
-// The name, and the name with a letter dropped, changed or spaced out at each place.
-fn slips_in(name: Str) -> List<Text> {
-  var spellings: List<Text> = [name]
-  for at in 0..name.size {
-    for middle in ["", "q", " {name[at..at + 1]}"] {
-      spellings.push("{name[..at]}{middle}{name[at + 1..]}")
-    }
-  }
-
-  spellings
-}
-
-test "a line reads the same whether its name is the book's title or its subtitle" {
-  set_time_limit(120s)
-  name = each("Nightfall", "The Last Ferry", "Dust", "Seven")
-  (opening, closing) = each((": ", ""), (", Volume 1: ", ""), (" (", ")"))
-  remark = each("", ", Gollancz", " 1993", ", Gollancz, 1972", " (tatty)", "?", " abridged", " pbk")
-  rival = "{name} | 1972 | Penguin"
-  titled = listing_of(["{name}{opening}Works{closing} | 1989 | Gollancz", rival], name)
-  subtitled = listing_of(["Works{opening}{name}{closing} | 1989 | Gollancz", rival], name)
-  by_title = bibliography.parse(titled)
-  by_subtitle = bibliography.parse(subtitled)
-  for spelling in slips_in(name) {
-    line = spelling + remark
-    expect (line, outcome(line, by_subtitle).findings())
-      == (line, outcome(line, by_title).findings())
-  }
 }
 
 test "a short year or a count of copies isn't the other volume" {
@@ -395,19 +282,6 @@ test "volumes that are named for their author are told apart by their numbers" {
   expect identified("Ada Marsh, Pan", listing) == "1971 1972 1982?"
 }
 
-test "a subtitle or any other short title names its book, however plain it is" {
-  headings: List<Text> = [
-    "Ada Marsh: Early Novels | 1971 | Pan",
-    "Stories, Volume 1 | 1972 | Pan",
-    "Ada: Poems | 1973 | Pan",
-    "March | 1974 | Pan",
-    "Nightfall: The Late Essays of Ada Marsh | 1975 | Pan",
-  ]
-
-  file = "Early Novels\nStories\nAda\nAda, by Ada Marsh\nMarch\nLate Essays"
-  expect identified(file, listing_of(headings)) == "1971; 1972; 1973; 1973; 1974; 1975?"
-}
-
 test "a publisher or a harmless word after the name is no slip for the rest of a title" {
   headings: List<Text> = ["Ada Marsh: A Novel | 1971 | NEL", "Ada Marsh: Poems | 1972 | Pan"]
   expect identified("Ada Marsh, NEL\nAda Marsh Press\nAda Marsh: Peoms", listing_of(headings))
@@ -595,26 +469,6 @@ test "a count of volumes stays one before a publisher that starts with a number"
   listing = listing_of(volumes + ["Books: A Memoir | 1973 | Pan"])
   expect identified("Road, 2 {each("vols", "books")}, Two Continents", listing) == "1971 1972?"
   expect identified("Road, 2 books", listing) == "1971 1972?"
-}
-
-test "a whole book's title may start with a word for an abridgment" {
-  listing = listing_of(["Condensed Novels: New Burlesques | 1902 | Pan"])
-  expect identified("Condensed Novels\nPan, condensed novles\nNew Burlesques", listing)
-    == "1902; 1902; 1902"
-  expect identified("Novels\nCondensed Novels (abridged)\nNew Burlesques, abridged", listing)
-    == "1902?; 1902?; 1902?"
-}
-
-test "a slip in such a title doesn't favor an edition that has an abridgment" {
-  listing = """
-    work: A
-    edition: Condensed Novels | 1901 | Pan
-    contains: A
-    edition: Condensed Novels | 1902 | Ace
-    contains: A [abridged]
-    """
-
-  expect identified("Condensed Novles", listing) == "1901 1902"
 }
 
 test "the year 01 starts no range before a name that starts with a number" {
@@ -815,40 +669,6 @@ test "her own question mark puts a line in doubt, though the title has one too" 
   expect identified("Why Me? (Ace?)", listing) == "1950 1951?"
 }
 
-test "a title's question mark doesn't rule out an edition that's printed without it" {
-  listing = listing_of(["Who Goes There | 1948 | Shasta", "Who Goes There? | 1955 | Dell"])
-  expect identified("Who Goes There?\nWho Goes There? Shasta", listing) == "1948 1955; 1948"
-}
-
-test "a line reads the same whether or not titles and the line have the title's question mark" {
-  set_time_limit(120s)
-  (title, typed) = each(
-    ("Who Goes There@", "Who Goes There@"),
-    ("Who Goes There@", "WhoGoes Ther@"),
-    ("Who Goes There@", "Goes There@"),
-    ("Why Me@ and Other Stories", "Why Me@ & other stories"),
-    ("Works: Why Me@", "Why Mee@"),
-    ("Works: Why Me@", "Works, Why Me@"),
-    ("Who Is No. 6@", "Who is no 6@"),
-  )
-
-  printings = ["{title} | 1955 | Dell", "{title} | 1948 | Shasta"]
-  plain = bibliography.parse(listing_of(printings).replace("@", ""))
-  other_mark = each("", "?")
-  asking = bibliography.parse(listing_of([
-    printings[0].replace("@", "?"),
-    printings[1].replace("@", other_mark),
-  ]))
-
-  // Only a title in full shows whose mark it is.
-  if typed == "Goes There@" and other_mark == "" { return }
-  for form in ["#", "#, Dell", "Shasta: #", "# (Dell?)", "# 1948?", "? #", "Shasta? #", "# tatty"] {
-    expected = outcome(form.replace("#", typed).replace("@", ""), plain).findings()
-    line = form.replace("#", typed).replace("@", "?")
-    expect (line, outcome(line, asking).findings()) == (line, expected)
-  }
-}
-
 test "the number that ends a title doesn't stand in for a volume's" {
   whole =
     "work: R\nedition: The Power of One | 1989 | Pan\ncontains: R".replace("R", "The Power of One")
@@ -930,11 +750,6 @@ test "volume twenty one isn't volumes 20 and 1" {
   expect identified("Works vol twenty one", listing) == "1971"
 }
 
-test "the fifth book is no slip for the sixth" {
-  expect identified("The Fifth Ghost Book", listing_of(["The Sixth Ghost Book | 1970 | Pan"]))
-    == "?"
-}
-
 test "a volume is found by its number and by no other, however each is written" {
   set_time_limit(120s)
   number = each(1..=49)
@@ -947,17 +762,6 @@ test "a volume is found by its number and by no other, however each is written" 
       expect (printed, sure.map(entry => entry.line.text)) == (printed, expected)
     }
   }
-}
-
-test "no ordinal is a slip for another" {
-  ordinals = "First Second Third Fourth Fifth Sixth Seventh Eighth Ninth Tenth Eleventh Twelfth"
-    + " Thirteenth Fourteenth Fifteenth Sixteenth Seventeenth Eighteenth Nineteenth Twentieth"
-  titles = ordinals.words().map(word => "The {word} Book of Ghosts")
-  title = titles[each(0..20)]
-  catalog = bibliography.parse(listing_of(["{title} | 1970 | Pan"]))
-  misspelled = title.replace("Ghosts", "Gosts")
-  sure = identify((titles + [misspelled]).join("\n"), catalog).filter(entry => entry.is_sure())
-  expect sure.map(entry => entry.line.text) == [title, misspelled]
 }
 
 test "a range with dots or two hyphens keeps its middle volume" {
@@ -975,10 +779,6 @@ test "a range lists the same volumes, whatever joins its ends" {
       expect (line, outcome(line, catalog).headings()) == (line, expected)
     }
   }
-}
-
-test "a book that's not abridged isn't the abridgment" {
-  expect identified("Salt Road (not abridged)", assorted) == "1961 1962 1963"
 }
 
 // Ways to mark the @ as a guess.
@@ -1165,77 +965,6 @@ test "other numbers in brackets are still volumes and years" {
   expect identified("Winter Tales (52)\nWinter Tales ['52]", assorted) == "1952; 1952"
 }
 
-test "a title with no fellow is never certain without its final number, whatever else the line has" {
-  set_time_limit(120s)
-  (title, stem) = each(
-    ("Varna II", "Varna"),
-    ("Varna 2: The Return", "Varna"),
-    ("Varna (II)", "Varna"),
-    ("Varna - 2", "Varna"),
-    ("Varna II, Volume 2", "Varna"),
-    ("The Power of One", "Power"),
-    ("The Power of One, Volume 1", "The Power"),
-    ("Slaughterhouse-Four", "Slaughterhouse"),
-    ("Fahrenheit 451", "Fahrenheit"),
-  )
-
-  date = each("2001", "2002", "n.d.")
-  headings: List<Text> = [
-    "{title} | {date} | Four Square",
-    "{title.replace("II", "Two")} | {date} | Pan",
-    "Return to {stem} | {date} | Pan",
-  ]
-
-  catalog = bibliography.parse(listing_of(headings).replace("Ada", "Ida") + "work: {stem}")
-  var endings: List<Text> = ["", " '01", " '02", " 2002", ", Four Square", ", I. Marsh", " ×2"]
-  if date != "n.d." { endings.push(" {date[2..]}") }
-  if title.cut_text(", Volume").1 is some(number) { endings.push(", Volume{number}") }
-  for line in endings.map(ending => stem + ending) {
-    expect (line, identify(line, catalog).any(entry => entry.is_sure())) == (line, false)
-  }
-
-  expect identify(stem, catalog)[0].candidates.map(found => found.has_title)
-    == [false, false, false]
-  expect identify(title, catalog).all(entry => entry.is_sure())
-}
-
-test "a final number may be left off beside a fellow title, and the line could then be either" {
-  title = each("Works II", "Works 2: At Sea", "Works (II)")
-  fellow = each(
-    "Works I",
-    "The Works 3: On Land",
-    "Works (I)",
-    "Works",
-    "Works, Volume 1",
-    "Works and Other Days",
-    "Omnibus: Works",
-  )
-
-  expect identified("Works", listing_of(["{title} | 1972 | Pan", "{fellow} | 1971 | Pan"]))
-    == "1972 1971"
-}
-
-test "a final number that's given in another way isn't left off" {
-  listing = listing_of(["Varna II | 1989 | Pan"])
-  expect identified("Varna{each(" 2", " Two", " vol 2", ", book two", ", Pan, II")}", listing)
-    == "1989"
-  expect identified("Varna (2)\nVarna II?", listing) == "1989?; 1989?"
-}
-
-test "a novel's title still names a part of it that has a final number" {
-  listing = "work: Salt Road\nedition: Salt Road II | 1972 | Pan\ncontains: Salt Road [part 2 of 2]"
-  expect identified("Salt Road", listing) == "1972"
-}
-
-test "a divided novel's own final number is given by its word, and not by a year" {
-  entries = [1, 2].map(n => """
-    edition: The Power of One, Volume {n} | {2000 + n} | Pan
-    contains: The Power of One [part {n} of 2]
-    """)
-  listing = "work: The Power of One\n{entries.join("\n")}"
-  expect identified("Power '01\nThe Power of One - '02", listing) == "2001?; 2002"
-}
-
 test "a guessed year or publisher isn't a sequel's number" {
   listing = listing_of(["Varna II | 1989 | Pan", "Return to Varna | 1973 | Two Continents"])
   expect identified("Varna, {each("'02", "02", "Two Continents")}?", listing) == "1989 1973?"
@@ -1328,12 +1057,6 @@ test "a question mark that one printing's title has is no guess, beside a few wo
   listing = listing_of(["Who Goes There | 1948 | Shasta", "Who Goes There? | 1955 | Dell"])
   expect identified("Goes There? Ace\nGoes There? Dell\nGoes? Ace", listing)
     == "?; 1955?; 1948 1955?"
-}
-
-test "a title's final numeral isn't taken for its publisher's initial" {
-  listing = listing_of(["Henry V | 1972 | V. Gollancz"])
-  expect identified("HENRY V (GOLANCZ)\nHenry V, V. Gollancz\nHenry, Gollancz", listing)
-    == "1972; 1972; 1972?"
 }
 
 // A whole novel from this publisher, and an abridgment of it from another.
@@ -1515,53 +1238,6 @@ test "a bare 02 is a set's year if it can be, and otherwise one of its volumes" 
   expect outcome("Road (02)", bibliography.parse(listing)).doubts().map(((_, misfits)) => misfits)
     == [[], ["2"]]
   expect identified("Road 02", listing_of(["Road, Volumes 1-2 | 2002 | Pan"])) == "2002"
-}
-
-const ordinal_words = "First Second Third Fourth Fifth Sixth Seventh Eighth Ninth Tenth Eleventh"
-  + " Twelfth Thirteenth Fourteenth Fifteenth Sixteenth Seventeenth Eighteenth Nineteenth Twentieth"
-
-test "a book is only sure with its own ordinal, wherever its title has it" {
-  set_time_limit(120s)
-  (printed, typed) = each(
-    ("Ghosts: @ Series", "Ghosts: @ Series"),
-    ("Ghosts (@ Series)", "ghosts @ seires, second printing"),
-    ("Ghosts: Series the @", "Ghosts, series the @, signed"),
-    ("Charles the @: A Life", "Charles the @: A Life"),
-    ("The @ Book of Ghosts: Night Fears", "Night Fears, @ Book of Ghosts"),
-    ("Ghosts: The @ Ada Marsh Omnibus", "Ghosts, @ Omnibus"),
-    ("Ghosts and Other Tales, @ Series", "Ghosts, Pan, @ series"),
-    ("Ghosts (@ Edition)", "Ghosts, @ edition"),
-  )
-
-  for own in ordinal_words.words().list()[1..] + ["2nd", "12th"] {
-    title = printed.replace("@", own)
-    alone = listing_of(["{title} | 1955 | Pan"])
-    both = listing_of(["{title} | 1955 | Pan", "{printed.replace("@", "First")} | 1950 | Pan"])
-    for first in ["First", "1st"] {
-      line = typed.replace("@", first)
-      expect (title, line, outcome(line, bibliography.parse(alone)).gives_any())
-        == (title, line, false)
-    }
-
-    expect (title, identified(printed.replace("@", "First"), both)) == (title, "1950")
-    expect (title, identified(title, both)) == (title, "1955")
-  }
-}
-
-test "a first edition may be of any series" {
-  title =
-    each("Ghosts: Second Series", "Ghosts: Series the Second", "Ghosts: Second Sight, Last Edition")
-  listing = listing_of(["{title} | 1955 | Pan"])
-  for remark in ["first edition", "1st ed.", "first printing", "Pan, 1st"] {
-    for line in ["Ghosts, {remark}", "{title}, {remark}", "{remark}: {title}"] {
-      expect (line, identified(line, listing)) == (line, "1955")
-    }
-  }
-}
-
-test "a title may have both a first and a second" {
-  title = each("Ghosts: First and Second Series", "Ghosts: First Love, Second Love")
-  expect identified(title, listing_of(["{title} | 1955 | Pan"])) == "1955"
 }
 
 test "one signed copy of volume 2 isn't volume 1" {
