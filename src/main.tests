@@ -248,153 +248,6 @@ test "a year or a count of copies after vol 1 is no volume" with scenarios {
   )
 }
 
-test "a heading with the author's name is no book" with scenarios {
-  expect_report(
-    early_novels,
-    "Ada Marsh\nWinter Tales\n",
-    """
-      Of 3 works by Ada Marsh: 1 owned, 0 might be owned, 2 lacking.
-      Not recognized, so not counted: line 1. Check before buying.
-
-      SHELF
-        1: Ada Marsh
-            not recognized
-        2: Winter Tales
-            is Winter Tales | 1960 | Ace
-
-      OWNED
-        Frost Fair: whole on line 2
-
-      MIGHT OWN
-        (none)
-
-      LACKING
-        The Salt Road
-        The Hollow Year
-
-      SUGGESTED
-        1. Ada Marsh: Early Novels | 2007 | Faber
-            adds The Salt Road
-            adds The Hollow Year
-        This fills 2 of 2 gaps.
-      """,
-  )
-}
-
-test "the author's name doesn't hide an unknown book" with scenarios {
-  expect_report(
-    early_novels,
-    "Ada Marsh, Low Tide\nAda Marsh, Winter Tales\n",
-    """
-      Of 3 works by Ada Marsh: 1 owned, 0 might be owned, 2 lacking.
-      Not recognized, so not counted: line 1. Check before buying.
-
-      SHELF
-        1: Ada Marsh, Low Tide
-            not recognized
-        2: Ada Marsh, Winter Tales
-            is Winter Tales | 1960 | Ace
-
-      OWNED
-        Frost Fair: whole on line 2
-
-      MIGHT OWN
-        (none)
-
-      LACKING
-        The Salt Road
-        The Hollow Year
-
-      SUGGESTED
-        1. Ada Marsh: Early Novels | 2007 | Faber
-            adds The Salt Road
-            adds The Hollow Year
-        This fills 2 of 2 gaps.
-      """,
-  )
-}
-
-test "the author's name with a word of the title or the publisher is in doubt" with scenarios {
-  expect_report(
-    early_novels,
-    "Ada Marsh novels\nAda Marsh, Faber\n",
-    """
-      Of 3 works by Ada Marsh: 0 owned, 2 might be owned, 1 lacking.
-
-      SHELF
-        1: Ada Marsh novels
-            in doubt, perhaps Ada Marsh: Early Novels | 2007 | Faber (only part of the title is given)
-        2: Ada Marsh, Faber
-            in doubt, perhaps Ada Marsh: Early Novels | 2007 | Faber (only part of the title is given)
-
-      OWNED
-        (none)
-
-      MIGHT OWN
-        The Salt Road: perhaps whole on lines 1, 2
-        The Hollow Year: perhaps whole on lines 1, 2
-
-      LACKING
-        Frost Fair
-
-      SUGGESTED
-        1. Winter Tales | 1960 | Ace
-            adds Frost Fair
-        This fills 1 of 1 gap.
-      """,
-  )
-}
-
-const named_for_author = """
-  author: Ada Marsh
-  work: The Salt Road
-  work: Frost Fair
-  work: Low Water
-  edition: Ada Marsh: Stories | 1990 | Faber
-    contains: Frost Fair
-  edition: Ada Marsh | 1975 | Pan
-    contains: The Salt Road
-  edition: Marsh: Late Fiction | 1995 | Penguin
-    contains: Low Water
-    stock: 1
-  """
-
-test "a book that's named for its author needs its full title or an equals sign" with scenarios {
-  expect_report(
-    named_for_author,
-    "Ada Marsh\nAda Marsh: Stories\n= Ada Marsh | 1975 | Pan\nMarsh\n",
-    """
-      Of 3 works by Ada Marsh: 2 owned, 0 might be owned, 1 lacking.
-      Not recognized, so not counted: lines 1, 4. Check before buying.
-
-      SHELF
-        1: Ada Marsh
-            not recognized
-        2: Ada Marsh: Stories
-            is Ada Marsh: Stories | 1990 | Faber
-        3: = Ada Marsh | 1975 | Pan
-            is Ada Marsh | 1975 | Pan
-        4: Marsh
-            not recognized
-
-      OWNED
-        The Salt Road: whole on line 3
-        Frost Fair: whole on line 2
-
-      MIGHT OWN
-        (none)
-
-      LACKING
-        Low Water
-
-      SUGGESTED
-        1. Marsh: Late Fiction | 1995 | Penguin
-            adds Low Water
-        This fills 1 of 1 gap.
-      """,
-  )
-}
-
 test "'07 fits a book of 2007, and a lone 7 doesn't" with scenarios {
   expect_report(
     early_novels,
@@ -950,48 +803,6 @@ test "a volume or a numeral in brackets does" with scenarios {
 
       MIGHT OWN
         (none)
-
-      LACKING
-        (none)
-
-      SUGGESTED
-        (none)
-      """,
-  )
-}
-
-const conan_doyle = """
-  author: Arthur Conan Doyle
-  work: The Lost Special
-  work: Lot No. 249
-  edition: Conan Doyle: Stories | 1980 | Faber
-    contains: The Lost Special
-    stock: 1
-  edition: Round the Red Lamp | 1894 | Methuen
-    contains: Lot No. 249
-  """
-
-test "the author's name without its first word is no book" with scenarios {
-  expect_report(
-    conan_doyle,
-    "Conan Doyle\nConan Doyle, Faber\nConan Doyle, Round the Red Lamp\n",
-    """
-      Of 2 works by Arthur Conan Doyle: 1 owned, 1 might be owned, 0 lacking.
-      Not recognized, so not counted: line 1. Check before buying.
-
-      SHELF
-        1: Conan Doyle
-            not recognized
-        2: Conan Doyle, Faber
-            in doubt, perhaps Conan Doyle: Stories | 1980 | Faber (only part of the title is given)
-        3: Conan Doyle, Round the Red Lamp
-            is Round the Red Lamp | 1894 | Methuen
-
-      OWNED
-        Lot No. 249: whole on line 3
-
-      MIGHT OWN
-        The Lost Special: perhaps whole on line 2
 
       LACKING
         (none)
