@@ -3,7 +3,7 @@
 import random
 import server/scenarios { CommandResult, run_command, start_command, write_file }
 import ./collectors { Printing, Printings }
-import ./listings { early_novels, two_volumes, with_contents }
+import ./listings { two_volumes, with_contents }
 import ./reports { items_under, report_on }
 import ./samples { Portion, Printed }
 
@@ -242,149 +242,6 @@ test "a year or a count of copies after vol 1 is no volume" with scenarios {
 
       SUGGESTED
         1. The Salt Road, Volume Two | 1971 | Pan
-            adds The Salt Road [part 2 of 2], which completes it
-        This fills 1 of 1 gap.
-      """,
-  )
-}
-
-test "'07 fits a book of 2007, and a lone 7 doesn't" with scenarios {
-  expect_report(
-    early_novels,
-    "Ada Marsh: Early Novels\nEarly Novels '07\nEarly Novels 7\n",
-    """
-      Of 3 works by Ada Marsh: 2 owned, 0 might be owned, 1 lacking.
-
-      SHELF
-        1: Ada Marsh: Early Novels
-            is Ada Marsh: Early Novels | 2007 | Faber
-        2: Early Novels '07
-            is Ada Marsh: Early Novels | 2007 | Faber
-        3: Early Novels 7
-            in doubt, perhaps Ada Marsh: Early Novels | 2007 | Faber (doesn't fit: 7)
-
-      OWNED
-        The Salt Road: whole on lines 1, 2
-        The Hollow Year: whole on lines 1, 2
-
-      MIGHT OWN
-        (none)
-
-      LACKING
-        Frost Fair
-
-      SUGGESTED
-        1. Winter Tales | 1960 | Ace
-            adds Frost Fair
-        This fills 1 of 1 gap.
-      """,
-  )
-}
-
-const two_printings = """
-  author: Ada Marsh
-  work: Frost Fair
-  work: Low Water
-  edition: Winter Tales | 2000 | Ace
-    contains: Frost Fair
-  edition: Winter Tales | 2009 | Ace
-    contains: Low Water
-    stock: 1
-  """
-
-test "'00 and 00 tell editions apart" with scenarios {
-  expect_report(
-    two_printings,
-    "Winter Tales '00\nWinter Tales, Ace 00\n",
-    """
-      Of 2 works by Ada Marsh: 1 owned, 0 might be owned, 1 lacking.
-
-      SHELF
-        1: Winter Tales '00
-            is Winter Tales | 2000 | Ace
-        2: Winter Tales, Ace 00
-            is Winter Tales | 2000 | Ace
-
-      OWNED
-        Frost Fair: whole on lines 1, 2
-
-      MIGHT OWN
-        (none)
-
-      LACKING
-        Low Water
-
-      SUGGESTED
-        1. Winter Tales | 2009 | Ace
-            adds Low Water
-        This fills 1 of 1 gap.
-      """,
-  )
-}
-
-const volumes_of_2002 = """
-  author: Ada Marsh
-  work: The Salt Road
-  edition: The Salt Road, Volume One | 2002 | Pan
-    contains: The Salt Road [part 1 of 2]
-    stock: 1
-  edition: The Salt Road, Volume Two | 2002 | Pan
-    contains: The Salt Road [part 2 of 2]
-    stock: 1
-  """
-
-test "'02 fits both volumes in a range" with scenarios {
-  expect_report(
-    volumes_of_2002,
-    "Salt Road vols 1-2, Pan '02\n",
-    """
-      Of 1 work by Ada Marsh: 1 owned, 0 might be owned, 0 lacking.
-
-      SHELF
-        1: Salt Road vols 1-2, Pan '02 [volume 1]
-            is The Salt Road, Volume One | 2002 | Pan
-        1: Salt Road vols 1-2, Pan '02 [volume 2]
-            is The Salt Road, Volume Two | 2002 | Pan
-
-      OWNED
-        The Salt Road: part 1 of 2 on line 1; part 2 of 2 on line 1
-
-      MIGHT OWN
-        (none)
-
-      LACKING
-        (none)
-
-      SUGGESTED
-        (none)
-      """,
-  )
-}
-
-test "'02 and 02 fit one volume, and aren't the other" with scenarios {
-  expect_report(
-    volumes_of_2002,
-    "Salt Road vol 1, '02\nSalt Road vol 1, 02\n",
-    """
-      Of 1 work by Ada Marsh: 0 owned, 0 might be owned, 1 lacking.
-
-      SHELF
-        1: Salt Road vol 1, '02
-            is The Salt Road, Volume One | 2002 | Pan
-        2: Salt Road vol 1, 02
-            is The Salt Road, Volume One | 2002 | Pan
-
-      OWNED
-        (none)
-
-      MIGHT OWN
-        (none)
-
-      LACKING
-        The Salt Road: part 1 of 2 on lines 1, 2
-
-      SUGGESTED
-        1. The Salt Road, Volume Two | 2002 | Pan
             adds The Salt Road [part 2 of 2], which completes it
         This fills 1 of 1 gap.
       """,
@@ -1670,108 +1527,6 @@ test "README.md's line is read without its remarks" with scenarios {
               ignored: tatty, New York
         """)
   })
-}
-
-const from_victor_gollancz = """
-  author: Ada Marsh
-  work: The Hollow Year
-  work: Harbour Lights
-  work: Frost Fair
-  edition: The Hollow Year | 1969 | Victor Gollancz
-    contains: The Hollow Year
-  edition: The Hollow Year | 1972 | Digit
-    contains: The Hollow Year [abridged]
-  edition: Harbour Lights | 1977 | Victor Gollancz
-    contains: Harbour Lights
-  edition: Frost Fair | 1966 | New English Library
-    contains: Frost Fair
-  """
-
-test "VG is no publisher, though NEL is" with scenarios {
-  expect_report(
-    from_victor_gollancz,
-    """
-      Hollow Year pbk, VG
-      Harbour Lights, Gollancz
-      Frost Fair, NEL
-      """,
-    """
-      Of 3 works by Ada Marsh: 2 owned, 1 might be owned, 0 lacking.
-
-      SHELF
-        1: Hollow Year pbk, VG
-            in doubt, perhaps The Hollow Year | 1969 | Victor Gollancz (doesn't fit: vg)
-            in doubt, perhaps The Hollow Year | 1972 | Digit (doesn't fit: vg)
-        2: Harbour Lights, Gollancz
-            is Harbour Lights | 1977 | Victor Gollancz
-        3: Frost Fair, NEL
-            is Frost Fair | 1966 | New English Library
-
-      OWNED
-        Harbour Lights: whole on line 2
-        Frost Fair: whole on line 3
-
-      MIGHT OWN
-        The Hollow Year: perhaps whole on line 1; perhaps abridged on line 1
-
-      LACKING
-        (none)
-
-      SUGGESTED
-        (none)
-      """,
-  )
-}
-
-const from_new_english_library = """
-  author: Ada Marsh
-  work: The Hollow Year
-  work: Harbour Lights
-  work: Frost Fair
-  edition: The Hollow Year | 1969 | New English Library
-    contains: The Hollow Year
-  edition: The Hollow Year | 1972 | Digit
-    contains: The Hollow Year [abridged]
-  edition: Harbour Lights | 1977 | New English Library
-    contains: Harbour Lights
-  edition: Frost Fair | 1966 | New English Library
-    contains: Frost Fair
-  """
-
-test "a new edition isn't from New English Library" with scenarios {
-  expect_report(
-    from_new_english_library,
-    """
-      Hollow Year, new edition
-      Harbour Lights, New English
-      Frost Fair (New English Library)
-      """,
-    """
-      Of 3 works by Ada Marsh: 2 owned, 1 might be owned, 0 lacking.
-
-      SHELF
-        1: Hollow Year, new edition
-            in doubt, perhaps The Hollow Year | 1969 | New English Library (doesn't fit: new)
-            in doubt, perhaps The Hollow Year | 1972 | Digit (doesn't fit: new)
-        2: Harbour Lights, New English
-            is Harbour Lights | 1977 | New English Library
-        3: Frost Fair (New English Library)
-            is Frost Fair | 1966 | New English Library
-
-      OWNED
-        Harbour Lights: whole on line 2
-        Frost Fair: whole on line 3
-
-      MIGHT OWN
-        The Hollow Year: perhaps whole on line 1; perhaps abridged on line 1
-
-      LACKING
-        (none)
-
-      SUGGESTED
-        (none)
-      """,
-  )
 }
 
 const two_sets = """

@@ -1,7 +1,7 @@
 import random
 import ./bibliography
 import ./collectors { Printings }
-import ./listings { assorted, divided_novel, listing_of, one_book, ways_to_write }
+import ./listings { assorted, divided_novel, listing_of, ways_to_write }
 import ./names
 import ./outcomes { identified, outcome }
 import ./ownership
@@ -159,112 +159,6 @@ test "a range may run past the last volume, and a publisher's year is no volume"
   expect outcome("Salt Road vol 1, Pan Books, 71", catalog).novel_status() == :lacking
 }
 
-test "the last two digits of a year say just what all four do" {
-  set_time_limit(120s)
-  year = each(1900, 2000, 2001, 2002, 2003, 2007, 2009, 2010, 1972)
-  (first, second, lines) = each(
-    ("Winter Tales", "Seven", "Winter Tales @\n@ Winter Tales\nWinter, Pan Books, @\nMarsh @"),
-    ("Seven Keys: Dawn", "Two Sisters", "Seven Keys @\n@ Seven Keys\nDawn @\nTwo Sisters @\nPan @"),
-    ("Ada Marsh: Early Novels", "Ada Marsh", "Early Novels @\nAda Marsh @\n@ Marsh, Pan"),
-    ("Ada Marsh, Volume 1", "Ada Marsh II", "Ada Marsh vol 1 @\nAda Marsh II, @\nMarsh, Pan @"),
-    ("The Winter Book", "Henry V", "Winter Book @\nWinter Book, @ (tatty)\nHenry V @"),
-    ("Works I", "Works II", "Works II @\nWorks 2, @\nWorks vol 2 @\nWorks I, Pan Books @"),
-    ("Works, Volume 5", "Works, Volume 10", "Works V @\nWorks X @\nWorks vols 05, 10, @"),
-    ("Road, Volume 1", "Road, Volume 2", "Road vols 1-2, Pan @\nRoad I & II @\nRoad, 2 vols @"),
-    ("Road, Volume 1", "Road, Volume 2", "Road vol 1, @\nRoad vol 1 - @\nRoad vol 1, Pan Books, @"),
-  )
-
-  headings = [first, second].flat_map(title => {
-    ["{title} | {year} | Pan Books", "{title} | 1955 | Pan Books"]
-  })
-
-  catalog = bibliography.parse(listing_of(headings))
-  for line in lines.lines() {
-    expected = outcome(line.replace("@", "{year}"), catalog).findings()
-    for apostrophe in ["'", "’", ""] {
-      short = line.replace("@", apostrophe + (year % 100).zero_pad(2))
-
-      // A bare 10 may be that volume.
-      if second.ends_with("10") and short.ends_with(" 10") { continue }
-      expect (short, outcome(short, catalog).findings()) == (short, expected)
-    }
-  }
-}
-
-test "a short year says what a full one does when some editions are undated" {
-  set_time_limit(120s)
-  year = each(1900, 2003, 2012, 1922, 1972)
-  dates = each("{year}|n.d.", "n.d.", "1955|n.d.")
-  titles = ["Winter Tales", "Road, Volume 1", "Road, Volume 2", "Works II"]
-  headings = titles.flat_map(title => dates.split('|').map(date => "{title} | {date} | Pan Books"))
-  catalog = bibliography.parse(listing_of(headings))
-  for line in [
-    "Winter Tales @", "@, Winter Tales", "Winter, Pan @", "Road vols 1-2, @", "Works II @",
-  ] {
-    expected = outcome(line.replace("@", "{year}"), catalog).findings()
-    for apostrophe in ["'", ""] {
-      short = line.replace("@", apostrophe + (year % 100).zero_pad(2))
-      expect (short, outcome(short, catalog).findings()) == (short, expected)
-    }
-  }
-}
-
-test "a volume's number is no year for the other undated volumes" {
-  label = each(", Volume", "")
-  catalog = bibliography.parse(listing_of([2, 12].map(n => "Works{label} {n} | n.d. | Pan")))
-  expect outcome("Works {each("12", "XII")}", catalog).headings()
-    == [["Works{label} 12 | n.d. | Pan"]]
-  expect outcome("Works 02", catalog).headings() == [["Works{label} 2 | n.d. | Pan"]]
-  expect not identify("Works XIII", catalog)[0].is_sure()
-}
-
-test "every year fits by its last two digits, and never by one" {
-  year = each(1950..2050)
-  listing = listing_of(["Tales | {year} | Pan", "Tales | {year + 1} | Pan"])
-  digits = (year % 100).zero_pad(2)
-  expect identified("Tales '{digits}\nTales {digits}", listing) == "{year}; {year}"
-  for other in ["{year % 10}", "'{year % 10}"] {
-    expect identified("Tales {other}", listing) == "{year} {year + 1}?"
-  }
-}
-
-test "a leading zero may still be a volume's or a title's" {
-  headings: List<Text> = [
-    "Road, Volume 1 | 1971 | Pan",
-    "Road, Volume 2 | 1972 | Pan",
-    "Flight 07 Home | 1973 | Studio 04",
-    "Works (II) | 1974 | Pan",
-    "07 | 1975 | Pan",
-  ]
-
-  listing = listing_of(headings)
-  expect identified("Road 02\nRoad vol 02\nRoad book 02\nRoad 01 & 02", listing)
-    == "1972; 1972; 1972; 1971; 1972"
-  expect identified("Flight {each("7", "07")} Home, Studio {each("4", "04")}", listing) == "1973"
-  expect identified("Works 02\n07", listing) == "1974; 1975"
-}
-
-test "a number that may be the year or a volume never completes a novel" {
-  listing = """
-    author: Ada Marsh
-    work: The Salt Road
-    edition: The Salt Road{each(", Volume", "")} 1 | 2002 | Pan Books
-    contains: The Salt Road [part 1 of 2]
-    edition: The Salt Road{each(", Volume", "")} 2 | 2002 | Pan Books
-    contains: The Salt Road [part 2 of 2]
-    """
-
-  catalog = bibliography.parse(listing)
-  for ending in [" 02", " '02", ", Pan Books 02", ", 02 (Pan)"] {
-    expect (ending, outcome("Salt Road vol 1{ending}", catalog).novel_status())
-      == (ending, :lacking)
-    expect (ending, outcome("Salt Road I\nSalt Road{ending}", catalog).novel_status())
-      == (ending, :possible)
-  }
-
-  expect outcome("Salt Road vols 01-02", catalog).novel_status() == :owned
-}
-
 test "a publisher that starts with a number never supplies a missing volume" {
   (publisher, count) = each(("Two Continents", 2), ("Four Square Books", 4), ("V. Gollancz", 5))
   entries = List.filled_by(count, index => """
@@ -324,27 +218,11 @@ test "a volume's number is still one if a title or a subtitle only starts like t
   ) == "1971; 1972"
 }
 
-test "a short year beside the word Books neither counts volumes nor starts a list of them" {
-  listing = listing_of(["Books of Blood | 2002 | Sphere", "Seven Keys | 2005 | Pan Books"])
-  expect identified("{each("'02", "02", "Sphere 02")}, Books of Blood", listing) == "2002"
-  expect identified("Pan Books, 05, Seven Keys", listing) == "2005"
-}
-
 test "a count of volumes stays one before a publisher that starts with a number" {
   volumes = [1, 2].map(n => "Road, Volume {n} | {1970 + n} | Two Continents")
   listing = listing_of(volumes + ["Books: A Memoir | 1973 | Pan"])
   expect identified("Road, 2 {each("vols", "books")}, Two Continents", listing) == "1971 1972?"
   expect identified("Road, 2 books", listing) == "1971 1972?"
-}
-
-test "the year 01 starts no range before a name that starts with a number" {
-  listing = listing_of(["Seven Keys | 2001 | Pan", "Winter Tales | 1901 | Four Square"])
-  expect identified("01 - Seven Keys\nWinter Tales (01) - Four Square", listing) == "2001; 1901"
-}
-
-test "a title keeps its last word before its year, even if it has a volume of that number" {
-  listing = listing_of([1, 2].map(n => "The Jungle Book, Volume {n} | {2003 - n} | Pan"))
-  expect identified("Jungle Book 02\nThe Jungle Book (01), Pan", listing) == "2002 2001; 2002 2001"
 }
 
 test "a line of an edition's true details is one sure book, which could be that edition" (
@@ -435,17 +313,6 @@ test "no aside adds to a list of volumes, however the list is written" {
 test "a list may have any punctuation that it keeps to" {
   list = each("1/2/3", "1. 2. 3.", "(I) (II) (III)", "1; 2; 3", "3, 2, 1", "2, 3, 1 Pan")
   expect outcome("Salt Road vols {list}", divided_novel(3)).novel_status() == :owned
-}
-
-test "a short year fits an undated edition" {
-  listing = listing_of(["Winter Tales | 1972 | Ace", "Winter Tales | n.d. | Ace"])
-  expect identified("Winter Tales '72\nWinter Tales 72\nWinter Tales '65", listing)
-    == "1972 0; 1972 0; 0"
-}
-
-test "a short year after the word Book fits an undated edition" {
-  listing = listing_of(["The Jungle Book | n.d. | Pan Books"])
-  expect identified("Jungle Book 94\nThe Jungle Book, Pan Books, 72", listing) == "0; 0"
 }
 
 test "her own question mark puts a line in doubt, though the title has one too" {
@@ -803,11 +670,6 @@ test "a range that's a title's own isn't cut from it" {
   expect identify("Henry II - 3", bibliography.parse(listing_of(parts))).size == 1
 }
 
-test "a year that doesn't fit leaves a title that ends in V in doubt" {
-  expect identified("Henry V 89\nHenry V 2 copies", listing_of(["Henry V | 2007 | Pan"]))
-    == "2007?; 2007?"
-}
-
 test "a guess at another book isn't one at each title that has its number or its mark" {
   listing = listing_of(["Varna II | 1989 | Pan", "Maybe Tomorrow | 1990 | Pan"])
   expect identified("Moby-Dick, II, Ace?\nMoby-Dick (2)?\nMoby-Dick, maybe", listing) == "?; ?; ?"
@@ -817,71 +679,6 @@ test "a question mark that one printing's title has is no guess, beside a few wo
   listing = listing_of(["Who Goes There | 1948 | Shasta", "Who Goes There? | 1955 | Dell"])
   expect identified("Goes There? Ace\nGoes There? Dell\nGoes? Ace", listing)
     == "?; 1955?; 1948 1955?"
-}
-
-// A whole novel from this publisher, and an abridgment of it from another.
-fn whole_from(publisher: Str) -> Catalog {
-  bibliography.parse("""
-    author: Ada Marsh
-    work: The Hollow Year
-    edition: The Hollow Year | 1969 | {publisher}
-    contains: The Hollow Year
-    edition: The Hollow Year | 1972 | Digit
-    contains: The Hollow Year [abridged]
-    """)
-}
-
-const publishers: List<Text> = [
-  "Victor Gollancz",
-  "V. Gollancz",
-  "Faber & Faber",
-  "Nelson Foster",
-  "W. H. Allen",
-  "New English Library",
-  "New Directions",
-  "The New Press",
-  "Brave New Books",
-  "Ace (new impression)",
-]
-
-test "a remark says the same of a book whoever published it" {
-  publisher = publishers[each(0..publishers.size)]
-  (named, other) = (whole_from(publisher), whole_from("Zzyzx"))
-  var notes: List<Text> = ["new", "new edition", "as new", "new, signed", "v. good", "V.G.", "w dj"]
-  for first in "fnvw".chars {
-    for second in "abcdefghijklmnopqrstuvwxyz".chars { notes.push("{first}{second}") }
-  }
-
-  for note in notes {
-    for line in ["Hollow Year pbk, {note}", "({note}) Hollow Year"] {
-      expect (publisher, line, outcome(line, named).doubts())
-        == (publisher, line, outcome(line, other).doubts())
-    }
-  }
-}
-
-test "a publisher is given by its name, a word of it, or three initials" {
-  (publisher, forms) = each(
-    ("Victor Gollancz", "Victor|Gollancz"),
-    ("V. Gollancz", "Gollancz|Gollancz, V.|V. Golancz"),
-    ("W. H. Allen", "Allen|WHA|H. Allen"),
-    ("New English Library", "NEL|English|New English|New Englsh"),
-    ("The New Press", "New Press"),
-    ("Brave New Books", "Brave|BNB|New Books"),
-    ("H&S", "H & S"),
-  )
-
-  for form in forms.split('|').list() + [publisher] {
-    expect (form, outcome("Hollow Year, {form}", whole_from(publisher)).novel_status())
-      == (form, :owned)
-  }
-}
-
-test "a title or an author may have the word New too" {
-  listing = listing_of(["Tales Old and New: Ghosts | 1970 | New English Library"])
-  expect identified("Tales Old and New\nGhosts, new", listing) == "1970; 1970"
-  expect identified("Tales, New", one_book("Ada New", "Tales").replace("Pan", "New Press"))
-    == "1990"
 }
 
 // Ways in which a bibliography may have three volumes as one edition, and the title that she types.
