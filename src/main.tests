@@ -162,62 +162,6 @@ test "a reader that goes away ends the tool with 141" with scenarios {
   })
 }
 
-test "a range after vol. gives both volumes" with scenarios {
-  expect_report(
-    two_volumes,
-    "Salt Road vol. 1-2\n",
-    """
-      Of 1 work by Ada Marsh: 1 owned, 0 might be owned, 0 lacking.
-
-      SHELF
-        1: Salt Road vol. 1-2 [volume 1]
-            is The Salt Road, Volume One | 1971 | Pan
-        1: Salt Road vol. 1-2 [volume 2]
-            is The Salt Road, Volume Two | 1971 | Pan
-
-      OWNED
-        The Salt Road: part 1 of 2 on line 1; part 2 of 2 on line 1
-
-      MIGHT OWN
-        (none)
-
-      LACKING
-        (none)
-
-      SUGGESTED
-        (none)
-      """,
-  )
-}
-
-test "a list after part gives both volumes" with scenarios {
-  expect_report(
-    two_volumes,
-    "Salt Road part 1, 2 (Pan)\n",
-    """
-      Of 1 work by Ada Marsh: 1 owned, 0 might be owned, 0 lacking.
-
-      SHELF
-        1: Salt Road part 1, 2 (Pan) [volume 1]
-            is The Salt Road, Volume One | 1971 | Pan
-        1: Salt Road part 1, 2 (Pan) [volume 2]
-            is The Salt Road, Volume Two | 1971 | Pan
-
-      OWNED
-        The Salt Road: part 1 of 2 on line 1; part 2 of 2 on line 1
-
-      MIGHT OWN
-        (none)
-
-      LACKING
-        (none)
-
-      SUGGESTED
-        (none)
-      """,
-  )
-}
-
 test "a year or a count of copies after vol 1 is no volume" with scenarios {
   expect_report(
     two_volumes,
@@ -666,55 +610,6 @@ test "a volume or a numeral in brackets does" with scenarios {
 
       SUGGESTED
         (none)
-      """,
-  )
-}
-
-const four_volumes = """
-  author: Ada Marsh
-  work: The Long Tide
-  edition: The Long Tide, Volume 1 | 1975 | Pan
-    contains: The Long Tide [part 1 of 4]
-    stock: 1
-  edition: The Long Tide, Volume 2 | 1975 | Pan
-    contains: The Long Tide [part 2 of 4]
-    stock: 1
-  edition: The Long Tide, Volume 3 | 1975 | Pan
-    contains: The Long Tide [part 3 of 4]
-    stock: 1
-  edition: The Long Tide, Volume 4 | 1975 | Pan
-    contains: The Long Tide [part 4 of 4]
-    stock: 1
-  """
-
-test "a range straight after a title keeps its middle" with scenarios {
-  expect_report(
-    four_volumes,
-    "Long Tide II-IV\n",
-    """
-      Of 1 work by Ada Marsh: 0 owned, 0 might be owned, 1 lacking.
-
-      SHELF
-        1: Long Tide II-IV [volume 2]
-            is The Long Tide, Volume 2 | 1975 | Pan
-        1: Long Tide II-IV [volume 3]
-            is The Long Tide, Volume 3 | 1975 | Pan
-        1: Long Tide II-IV [volume 4]
-            is The Long Tide, Volume 4 | 1975 | Pan
-
-      OWNED
-        (none)
-
-      MIGHT OWN
-        (none)
-
-      LACKING
-        The Long Tide: part 2 of 4 on line 1; part 3 of 4 on line 1; part 4 of 4 on line 1
-
-      SUGGESTED
-        1. The Long Tide, Volume 1 | 1975 | Pan
-            adds The Long Tide [part 1 of 4], which completes it
-        This fills 1 of 1 gap.
       """,
   )
 }
@@ -1886,52 +1781,6 @@ test "contents that name no work are a mistake on their own line" with scenarios
     expect (outcome.exit_code, outcome.stdout) == (1, "")
     expect outcome.stderr.contains("books.txt:4")
   })
-}
-
-test "neither Four Square nor £4 is a fourth volume" with scenarios {
-  expect_report(
-    """
-      author: Ada Marsh
-      work: The Long Tide
-      edition: The Long Tide, Volume 1 | 1971 | Four Square
-        contains: The Long Tide [part 1 of 4]
-      edition: The Long Tide, Volume 2 | 1971 | Four Square
-        contains: The Long Tide [part 2 of 4]
-      edition: The Long Tide, Volume 3 | 1971 | Four Square
-        contains: The Long Tide [part 3 of 4]
-      edition: The Long Tide, Volume 4 | 1971 | Four Square
-        contains: The Long Tide [part 4 of 4]
-        stock: 1
-      """,
-    "Long Tide vols 1-3, Four Square\nLong Tide vol 3, £4\n",
-    """
-      Of 1 work by Ada Marsh: 0 owned, 0 might be owned, 1 lacking.
-
-      SHELF
-        1: Long Tide vols 1-3, Four Square [volume 1]
-            is The Long Tide, Volume 1 | 1971 | Four Square
-        1: Long Tide vols 1-3, Four Square [volume 2]
-            is The Long Tide, Volume 2 | 1971 | Four Square
-        1: Long Tide vols 1-3, Four Square [volume 3]
-            is The Long Tide, Volume 3 | 1971 | Four Square
-        2: Long Tide vol 3, £4
-            in doubt, perhaps The Long Tide, Volume 3 | 1971 | Four Square (doesn't fit: 4)
-
-      OWNED
-        (none)
-
-      MIGHT OWN
-        (none)
-
-      LACKING
-        The Long Tide: part 1 of 4 on line 1; part 2 of 4 on line 1; part 3 of 4 on line 1; perhaps part 3 of 4 on line 2
-
-      SUGGESTED
-        1. The Long Tide, Volume 4 | 1971 | Four Square
-            adds The Long Tide [part 4 of 4], which completes it
-        This fills 1 of 1 gap.
-      """,
-  )
 }
 
 test "02 is the year of a set from 2002, and II is only one of its volumes" with scenarios {

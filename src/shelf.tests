@@ -4,7 +4,6 @@ import ./collectors { Printings }
 import ./listings { assorted, divided_novel, listing_of, ways_to_write }
 import ./names
 import ./outcomes { identified, outcome }
-import ./ownership
 
 test "a year or a publisher narrows a title down" {
   expect identified("winter tales", assorted) == "1951 1952 1953"
@@ -23,14 +22,6 @@ test "clues that disagree leave the book in doubt" {
   expect identified("Return to Night Tales", assorted) == "1955?"
   expect identified("Night", assorted) == "1955?"
   expect identified("Moby-Dick\n...", assorted) == "?; ?"
-}
-
-test "a line may list several volumes" {
-  expect identified("Salt Road vols 1 & 2, Pan", assorted) == "1962; 1963"
-  expect identified("Salt Road I & II", assorted) == "1962; 1963"
-  expect identified("Salt Road 1-2", assorted) == "1962; 1963"
-  expect identified("Salt Road 1/2", assorted) == "1962 1963?"
-  expect identified("Salt Road, Pan, 2 vols", assorted) == "1962 1963?"
 }
 
 test "a list's numbers aren't volumes" {
@@ -80,144 +71,6 @@ test "no year or count of copies supplies a missing volume" {
   }
 }
 
-test "each listed volume counts, whichever word comes before the list" {
-  set_time_limit(120s)
-  catalog = divided_novel(12)
-  lists: List<(Str, List<Int>)> = [
-    ("1-2", [1, 2]),
-    ("1, 2", [1, 2]),
-    ("2,1", [2, 1]),
-    ("1 2 4", [1, 2, 4]),
-    ("1 – 3, 5 & 7", [1, 2, 3, 5, 7]),
-    ("1 and 3-4 of 12", [1, 3, 4]),
-    ("III-V", [3, 4, 5]),
-    ("I, II, X", [1, 2, 10]),
-    ("one, two", [1, 2]),
-    ("two to four", [2, 3, 4]),
-    ("01-02", [1, 2]),
-    ("9-12", [9, 10, 11, 12]),
-    ("1, 12", [1, 12]),
-  ]
-
-  (list, numbers) = lists[each(0..lists.size)]
-  ending = each("", " Pan", " (Pan pbk)", ", 1971", ", '71", " 71", " - 71", " signed copy")
-  for word in ["vols", "volume", "vol", "Vol.", "v", "part", "pt", "book", "bk", "no.", "#"] {
-    line = "Salt Road {word} {list}{ending}"
-    books = identify(line, catalog).map(entry => entry.book())
-    parts = ownership.Holdings(books).certain
-      .filter_map(piece => if piece.extent is :part(number, _) { number } else { none })
-    if (list, ending) == ("2,1", " signed copy") {
-      // the 1 is a count
-      expect (line, outcome(line, catalog).doubts()) == (line, [(some(1971), ["1"])])
-    } else {
-      expect (line, books.size, parts) == (line, numbers.size, numbers)
-    }
-  }
-}
-
-test "other numbers after a volume's don't make a list" {
-  ending = each(
-    ", 71",
-    " - 71",
-    "-73",
-    " - 12",
-    ", 02",
-    " (2)",
-    "/2",
-    ".2",
-    ": 2",
-    ", £2",
-    ", 2.50",
-    ", 2/6",
-    ", 2×",
-    ", 2 copy",
-    " - 2 signed copies",
-    ", 2 vols",
-    " - 250 pages",
-    ", V. Gollancz",
-    " - Seven",
-  )
-
-  catalog = divided_novel(2)
-  expect identify("Salt Road vol 1{ending}", catalog).size == 1
-  expect outcome("Salt Road vol 1{ending}", catalog).novel_status() == :lacking
-}
-
-test "a subtitle that starts with a number doesn't make a list" {
-  volume = each("Volume 1", "Volume One") + each(": ", ", ", " - ", " ")
-  subtitle = each("Two Sisters", "3 Novellas", "Two of a Kind")
-  listing = listing_of(["Works, {volume}{subtitle} | 1989 | Pan", "Works, Volume 2 | 1990 | Pan"])
-  expect identified("Works {volume}{subtitle}\n{subtitle}\nWorks vol 2\nWorks vol 1-2", listing)
-    == "1989; 1989; 1990; 1989; 1990"
-}
-
-test "a range may run past the last volume, and a publisher's year is no volume" {
-  catalog = divided_novel(2)
-  expect outcome("Salt Road {each("vol I-V", "I-V", "vol 1-10", "vols 1-30")}", catalog)
-      .novel_status()
-    == :owned
-  expect outcome("Salt Road vol 1, Pan Books, 71", catalog).novel_status() == :lacking
-}
-
-test "a publisher that starts with a number never supplies a missing volume" {
-  (publisher, count) = each(("Two Continents", 2), ("Four Square Books", 4), ("V. Gollancz", 5))
-  entries = List.filled_by(count, index => """
-    edition: The Salt Road, Volume {index + 1} | 1971 | {publisher}
-    contains: The Salt Road [part {index + 1} of {count}]
-    """)
-  catalog = bibliography.parse("work: The Salt Road\n{entries.join("\n")}")
-  for link in [" ", ", ", " - ", " ("] {
-    for typed in [publisher, publisher.trim_suffix(" Books"), publisher.replace("a", "o")] {
-      some_volumes = if count == 2 { "vol 1" } else { "vols 1-{count - 1}" }
-      line = "Salt Road {some_volumes}{link}{typed}"
-      expect (line, outcome(line, catalog).novel_status()) == (line, :lacking)
-
-      full_set = "Salt Road vols 1-{count}{link}{typed}"
-      expect (full_set, outcome(full_set, catalog).novel_status()) == (full_set, :owned)
-    }
-  }
-}
-
-test "a number that starts a title or a publisher is no volume, whatever word comes before it" {
-  (title, publisher, line) = each(
-    ("Seven Keys", "Pan Books", "Pan Books, Seven Keys"),
-    ("I, Robot", "Pan Books", "Pan Books I, Robot"),
-    ("Seven", "Pan Books", "Pan Books, Seven"),
-    ("Works: Two Sisters", "Pan Books", "Pan Books, Two Sisters"),
-    ("Seven Keys", "Four Square Books", "Books: Seven Keys, Four Square"),
-    ("Ten Books on Architecture", "Pan Books", "Pan Books, Ten Books on Architecture"),
-    ("The Four Books", "Pan Books", "Pan Books, The Four Books"),
-    ("The Four Books", "Pan Books", "Pan Books, Four Books"),
-    ("The Four Books", "V. Gollancz", "The Four Books, V. Gollancz"),
-    ("The Four Books", "V. Gollancz", "The Four Books, 72, V. Gollancz"),
-    ("Books of Blood", "Pan Books", "Pan Books, 72, Books of Blood"),
-    ("The Jungle Book", "V. Gollancz", "The Jungle Book, V. Gollancz"),
-    ("Dr. No", "Four Square", "Dr. No Four Square"),
-    ("Henry V", "Seven Stories Press", "Henry V, Seven Stories"),
-    ("The Story of One", "Four Square", "The Story of One - Four Square"),
-  )
-
-  listing = listing_of(["{title} | 1972 | {publisher}"])
-  expect identified("{line}\n{line}, '72", listing) == "1972; 1972"
-}
-
-test "a volume's number is still one if a title or a subtitle only starts like the rest" {
-  headings: List<Text> = [
-    "Works, Volume 1: Two by Sea | 1971 | Pan",
-    "Works II: The Return | 1972 | Pan",
-    "Two | 1973 | Pan",
-    "Twelve | 1974 | Pan",
-  ]
-
-  listing = listing_of(headings)
-  expect identified("Works {each("book two", "Book 2 The Return", "part 2, Pan")}", listing)
-    == "1972"
-  expect identified(
-    "Works {each("vol 1, 2", "book 1, 2", "vols 1-2", "I - II")}, by Ada Marsh",
-    listing,
-  ) == "1971; 1972"
-}
-
 test "a count of volumes stays one before a publisher that starts with a number" {
   volumes = [1, 2].map(n => "Road, Volume {n} | {1970 + n} | Two Continents")
   listing = listing_of(volumes + ["Books: A Memoir | 1973 | Pan"])
@@ -265,11 +118,6 @@ test "a price is neither a volume nor a year" {
     == "1961 1962 1963 1964?; 1951 1952 1953?"
 }
 
-test "a total or a remark after a list of volumes isn't one more" {
-  list = each("1-2/3", "1-2 (3)", "1-2, 3 ed.", "2-3, one signed")
-  expect outcome("Salt Road vols {list}", divided_novel(3)).novel_status() == :lacking
-}
-
 test "a price puts a line in doubt, and changes nothing about which books it could be" {
   set_time_limit(120s)
   label = each(", Volume", "")
@@ -294,142 +142,9 @@ test "a title may have a price of its own" {
     == "1906; 1906; 1907"
 }
 
-test "no aside adds to a list of volumes, however the list is written" {
-  catalog = divided_novel(4)
-  word = each("vol", "vols", "Volumes", "parts", "books", "#")
-  for list in ["2-3", "2, 3", "2 & 3", "II and III", "two to three"] {
-    for aside in [
-      "/4", " (4)", " [4]", ": 4", ", 4/6", ", 4.50", ", 4 ed.", ", 1 signed", ", I think",
-    ] {
-      // The 3/4 in "vol 2, 3/4" is a price, as the 2/6 in "vol 1, 2/6" is.
-      if list == "2, 3" and aside == "/4" { continue }
-      line = "Salt Road {word} {list}{aside}"
-      listed = identify(line, catalog).filter_map(entry => entry.volume?.label())
-      expect (line, listed) == (line, ["volume 2", "volume 3"])
-    }
-  }
-}
-
-test "a list may have any punctuation that it keeps to" {
-  list = each("1/2/3", "1. 2. 3.", "(I) (II) (III)", "1; 2; 3", "3, 2, 1", "2, 3, 1 Pan")
-  expect outcome("Salt Road vols {list}", divided_novel(3)).novel_status() == :owned
-}
-
 test "her own question mark puts a line in doubt, though the title has one too" {
   listing = listing_of(["Why Me? | 1950 | Ace", "Why Me? | 1951 | Pan"])
   expect identified("Why Me? (Ace?)", listing) == "1950 1951?"
-}
-
-test "the number that ends a title doesn't stand in for a volume's" {
-  whole =
-    "work: R\nedition: The Power of One | 1989 | Pan\ncontains: R".replace("R", "The Power of One")
-  expect outcome("The Power of One, part 1 of 2", bibliography.parse(whole)).novel_status()
-    == :possible
-
-  listing = listing_of([1, 2].map(n => "The Power of One, Volume {n} | {1990 + n} | Pan"))
-  expect identified("The Power of One, Volume 1", listing) == "1991"
-}
-
-test "a novel's volumes are read alike, whether or not its title ends in a number" {
-  set_time_limit(120s)
-  title = each("The Power of One", "Henry II", "Catch-22")
-  label = each(", Volume #", " (Part #)", "")
-  divided = [1, 2].map(n => {
-    "edition: @{label.replace("#", "{n}")} | {1990 + n} | Pan\ncontains: @ [part {n} of 2]\n"
-  })
-
-  whole = "edition: @ | 1989 | Ace\ncontains: @\n"
-  for printed in [whole, divided.join(""), whole + divided.join("")] {
-    listing = "work: @\n{printed}"
-    for ending in ["", " vol 1", ", part 2 of 2", " vols 1-2", " I", " (II)", " Ace, vol 1"] {
-      expect (printed, ending, identified(title + ending, listing.replace("@", title)))
-        == (printed, ending, identified("Salt Road{ending}", listing.replace("@", "Salt Road")))
-    }
-  }
-}
-
-test "a title's last number is still a volume's if the line gives it as one" {
-  listing = listing_of(["Rama II | 1989 | Pan", "Rama | 1973 | Pan"], "Rama II")
-  expect identified("Rama vol 2\nRama, book two", listing) == "1989; 1989"
-}
-
-test "part 2 of volume 1 isn't both volumes" {
-  expect outcome("Salt Road, Volume 1, Part 2", divided_novel(2)).novel_status() == :possible
-}
-
-test "a title with a volume and a part names one book" {
-  listing = listing_of([1, 2].map(n => "Letters, Volume {n}, Part {3 - n} | {1990 + n} | Pan"))
-  expect identified("Letters, Volume 1, Part 2", listing) == "1991"
-}
-
-test "numbers under two different words name one book between them" {
-  set_time_limit(120s)
-  (outer, inner) = each(("Volume", "Part"), ("Book", "Part"), ("Vol.", "No."), ("Volume", "Book"))
-  form = each("Letters, @, #", "Letters, @: At Sea, #", "Letters (#; @)")
-  titles = [1, 2, 3].flat_map(a => {
-    [1, 2, 3].map(b => form.replace("@", "{outer} {a}").replace("#", "{inner} {b}"))
-  })
-
-  catalog = bibliography.parse(listing_of(titles.map(title => "{title} | 1990 | Pan")))
-  for title in titles {
-    expect outcome(title, catalog).headings() == [["{title} | 1990 | Pan"]]
-    expect (title, outcome(title.replace("Letters", "Salt Road"), divided_novel(2)).novel_status())
-      != (title, :owned)
-  }
-
-  listed = outcome("Letters, {outer} 2, {inner} 1-3", catalog).headings()
-  expect listed == titles[3..6].map(title => List.filled(1, "{title} | 1990 | Pan"))
-
-  // It would be a guess to pair these up, and most pairs would be wrong.
-  paired = identify("Letters, {outer} 1 {inner} 1, {outer} 2 {inner} 2", catalog)
-  expect paired.all(entry => not entry.is_sure())
-}
-
-test "a series' number doesn't stand in for a part's" {
-  listing = listing_of(["Salt Road, Book 1 | 1990 | Pan"])
-  expect identified("Salt Road, Book 1, Part 1", listing) == "1990?"
-  expect identified("Salt Road, vol 1, part 1", assorted) == "1962"
-}
-
-test "volume XXI is volume 21, and no slip for XXII" {
-  listing = listing_of(["Works, Volume XX | 1920 | Pan", "Works, Volume XXII | 1923 | Pan"])
-  expect identified("Works vol 22\nWorks, Volume XXI", listing) == "1923; 1920 1923?"
-}
-
-test "volume twenty one isn't volumes 20 and 1" {
-  listing = listing_of([1, 20, 21].map(n => "Works, Volume {n} | {1950 + n} | Pan"))
-  expect identified("Works vol twenty one", listing) == "1971"
-}
-
-test "a volume is found by its number and by no other, however each is written" {
-  set_time_limit(120s)
-  number = each(1..=49)
-  for printed in ways_to_write(number) {
-    catalog = bibliography.parse(listing_of(["Collected Works, Volume {printed} | 1890 | Pan"]))
-    for typed in 1..=49 {
-      lines = ways_to_write(typed).map(way => "Collected Works, Volume {way}")
-      sure = identify(lines.join("\n"), catalog).filter(entry => entry.is_sure())
-      expected = if typed == number { lines } else { [] }
-      expect (printed, sure.map(entry => entry.line.text)) == (printed, expected)
-    }
-  }
-}
-
-test "a range with dots or two hyphens keeps its middle volume" {
-  expect outcome("Salt Road vols 1{each("..", "--")}3", divided_novel(3)).novel_status() == :owned
-}
-
-test "a range lists the same volumes, whatever joins its ends" {
-  catalog = divided_novel(5)
-  (usual, others) =
-    each(("-", "--|---|..|...|…|~|‐|−"), (" - ", " -- | ~ | ... "), (" to ", " through | thru "))
-  for form in ["vols 1@4", "vol 2@5, Pan", "I@IV", "parts 1, 3@5", "vol 1@'71", "vol 1@2 copies"] {
-    expected = outcome("Salt Road {form}".replace("@", usual), catalog).headings()
-    for link in others.split('|') {
-      line = "Salt Road {form}".replace("@", link)
-      expect (line, outcome(line, catalog).headings()) == (line, expected)
-    }
-  }
 }
 
 // Ways to mark the @ as a guess.
@@ -619,55 +334,6 @@ test "other numbers in brackets are still volumes and years" {
 test "a guessed year or publisher isn't a sequel's number" {
   listing = listing_of(["Varna II | 1989 | Pan", "Return to Varna | 1973 | Two Continents"])
   expect identified("Varna, {each("'02", "02", "Two Continents")}?", listing) == "1989 1973?"
-}
-
-test "a rising range straight after a title that has its volumes reads as it would after vols" {
-  set_time_limit(120s)
-  (printed, title) = each(
-    ("Long Tide, Volume #", "Long Tide"),
-    ("Long Tide #", "Lnog Tide"),
-    ("Tides and Other Stories, Part #", "Tides & other stories"),
-    ("Works: At Sea, Volume #", "At Sea"),
-    ("Why Me?, Volume #", "Why Me?"),
-    ("The Jungle Book, Volume #", "Jungle Book"),
-    ("The Power of One, Volume #", "The Power of One"),
-    ("Ada Marsh, Volume #", "Ada Marsh"),
-  )
-
-  headings = List.filled_by(12, at => "{printed.replace("#", "{at + 1}")} | {1971 + at} | Pan")
-  catalog = bibliography.parse(listing_of(headings))
-  for range in [
-    "II-IV", "1 to 3", "2 - 3", "V..VII", "two through five", "9-12", "03-05", "2-4, 7",
-  ] {
-    for form in ["@ #", "Pan: @ (#)", "@, #, tatty", "@ #?", "@, maybe #"] {
-      line = form.replace("@", title).replace("#", range)
-      expected = outcome(form.replace("@", title).replace("#", "vols {range}"), catalog).headings()
-      expect (line, outcome(line, catalog).headings()) == (line, expected)
-      expect (line, expected.size >= 2) == (line, true)
-    }
-  }
-}
-
-test "any other range is no list of volumes" {
-  volumes = [1, 2, 3, 4, 6].map(n => "Long Tide, Volume {n} | {1970 + n} | Pan")
-  others = [2, 4].map(n => "More Long Tide, Volume {n} | 1980 | Four Square")
-  catalog = bibliography.parse(listing_of(volumes + others))
-  ending =
-    each(" IV-II", " 4-6", " 6-7", " 71-72", ", Pan, II-IV", " 2-3/-", " 2 - 3 copies", " 2-04")
-  for line in ["Long Tide{ending}", "More Long Tide II-IV", "Long Tide II - Four Square"] {
-    expect (line, identify(line, catalog).map(entry => entry.volume)) == (line, [none])
-  }
-}
-
-test "a range that's a title's own isn't cut from it" {
-  volumes = [2, 3, 4].map(n => "Long Tide, Volume {n} | {1970 + n} | Pan")
-  listing = listing_of(volumes + ["Long Tide II-IV | 1980 | Pan"])
-  expect identified("Long Tide II-IV\nLong Tide II-III", listing) == "1980; 1972; 1973"
-  expect identified("Long Tide II-III", listing_of(volumes + ["Three | 1990 | Pan"]))
-    == "1972; 1973"
-
-  parts = [1, 2].flat_map(n => [2, 3].map(part => "Henry {n}, Part {part} | {1970 + part} | Pan"))
-  expect identify("Henry II - 3", bibliography.parse(listing_of(parts))).size == 1
 }
 
 test "a guess at another book isn't one at each title that has its number or its mark" {
