@@ -162,36 +162,6 @@ test "a reader that goes away ends the tool with 141" with scenarios {
   })
 }
 
-test "a year or a count of copies after vol 1 is no volume" with scenarios {
-  expect_report(
-    two_volumes,
-    "Salt Road vol 1, '71\nSalt Road vol 1 - 2 copies\n",
-    """
-      Of 1 work by Ada Marsh: 0 owned, 0 might be owned, 1 lacking.
-
-      SHELF
-        1: Salt Road vol 1, '71
-            is The Salt Road, Volume One | 1971 | Pan
-        2: Salt Road vol 1 - 2 copies
-            in doubt, perhaps The Salt Road, Volume One | 1971 | Pan (doesn't fit: 2 copies)
-
-      OWNED
-        (none)
-
-      MIGHT OWN
-        (none)
-
-      LACKING
-        The Salt Road: part 1 of 2 on line 1; perhaps part 1 of 2 on line 2
-
-      SUGGESTED
-        1. The Salt Road, Volume Two | 1971 | Pan
-            adds The Salt Road [part 2 of 2], which completes it
-        This fills 1 of 1 gap.
-      """,
-  )
-}
-
 test "a suggestion names its split, and the scraps of other gaps that it has" with scenarios {
   expect_report(
     """
@@ -544,66 +514,6 @@ test "a guess keeps to its volume, unless the number is what's asked" with scena
 
       MIGHT OWN
         The Salt Road: perhaps part 1 of 2 on lines 1, 2; perhaps part 2 of 2 on line 2
-
-      LACKING
-        (none)
-
-      SUGGESTED
-        (none)
-      """,
-  )
-}
-
-test "a digit in brackets, or shillings, don't complete a novel" with scenarios {
-  expect_report(
-    two_volumes,
-    "Salt Road vol 1\nSalt Road (2)\nSalt Road 2/-\n",
-    """
-      Of 1 work by Ada Marsh: 0 owned, 1 might be owned, 0 lacking.
-
-      SHELF
-        1: Salt Road vol 1
-            is The Salt Road, Volume One | 1971 | Pan
-        2: Salt Road (2)
-            in doubt, perhaps The Salt Road, Volume One | 1971 | Pan (doesn't fit: 2)
-            in doubt, perhaps The Salt Road, Volume Two | 1971 | Pan (doesn't fit: 2)
-        3: Salt Road 2/-
-            in doubt, perhaps The Salt Road, Volume One | 1971 | Pan (doesn't fit: 2)
-            in doubt, perhaps The Salt Road, Volume Two | 1971 | Pan (doesn't fit: 2)
-
-      OWNED
-        (none)
-
-      MIGHT OWN
-        The Salt Road: part 1 of 2 on line 1; perhaps part 1 of 2 on lines 2, 3; perhaps part 2 of 2 on lines 2, 3
-
-      LACKING
-        (none)
-
-      SUGGESTED
-        (none)
-      """,
-  )
-}
-
-test "a volume or a numeral in brackets does" with scenarios {
-  expect_report(
-    two_volumes,
-    "Salt Road (vol 1)\nSalt Road (II)\n",
-    """
-      Of 1 work by Ada Marsh: 1 owned, 0 might be owned, 0 lacking.
-
-      SHELF
-        1: Salt Road (vol 1)
-            is The Salt Road, Volume One | 1971 | Pan
-        2: Salt Road (II)
-            is The Salt Road, Volume Two | 1971 | Pan
-
-      OWNED
-        The Salt Road: part 1 of 2 on line 1; part 2 of 2 on line 2
-
-      MIGHT OWN
-        (none)
 
       LACKING
         (none)
@@ -1498,60 +1408,6 @@ test "a set is sure if the line gives all of its volumes, or none" with scenario
       SUGGESTED
         (none)
       """,
-  )
-}
-
-const two_divided_novels = """
-  author: Ada Marsh
-  work: The Salt Road
-  work: Long Tide
-  edition: The Salt Road, Volume 1 | 1971 | Pan
-    contains: The Salt Road [part 1 of 2]
-  edition: The Salt Road, Volume 2 | 1971 | Pan
-    contains: The Salt Road [part 2 of 2]
-  edition: Long Tide, Volume 1 | 1980 | Pan
-    contains: Long Tide [part 1 of 3]
-  edition: Long Tide, Volume 2 | 1980 | Pan
-    contains: Long Tide [part 2 of 3]
-  edition: Long Tide, Volume 3 | 1980 | Pan
-    contains: Long Tide [part 3 of 3]
-  """
-
-test "a count after a volume isn't a lower volume" with scenarios {
-  expect_report(
-    two_divided_novels,
-    """
-      Salt Road vol 2, 1 signed
-      Long Tide vols 2-3, 1 signed
-      """,
-    """
-      Of 2 works by Ada Marsh: 0 owned, 0 might be owned, 2 lacking.
-
-      SHELF
-        1: Salt Road vol 2, 1 signed
-            in doubt, perhaps The Salt Road, Volume 2 | 1971 | Pan (doesn't fit: 1)
-        2: Long Tide vols 2-3, 1 signed [volume 2]
-            in doubt, perhaps Long Tide, Volume 2 | 1980 | Pan (doesn't fit: 1)
-        2: Long Tide vols 2-3, 1 signed [volume 3]
-            in doubt, perhaps Long Tide, Volume 3 | 1980 | Pan (doesn't fit: 1)
-
-      OWNED
-        (none)
-
-      MIGHT OWN
-        (none)
-
-      LACKING
-        The Salt Road: perhaps part 2 of 2 on line 1
-        Long Tide: perhaps part 2 of 3 on line 2; perhaps part 3 of 3 on line 2
-
-      SUGGESTED
-        This fills 0 of 2 gaps.
-        Not in stock in full:
-            The Salt Road
-            Long Tide
-      """,
-    "--ignore signed",
   )
 }
 

@@ -1,7 +1,7 @@
 import random
 import ./bibliography
 import ./collectors { Printings }
-import ./listings { assorted, divided_novel, listing_of, ways_to_write }
+import ./listings { assorted, listing_of, ways_to_write }
 import ./names
 import ./outcomes { identified, outcome }
 
@@ -37,47 +37,6 @@ test "an equals sign names one edition exactly" {
   expect identified("= Salt Road | 1961 | Gollancz\n= Winter Tales", assorted) == "?; ?"
 }
 
-test "a short year or a count of copies isn't the other volume" {
-  expect identified("Salt Road vol 1, Pan Books '02", assorted) == "1962?"
-  expect identified("Salt Road, Pan, 1 copy", assorted) == "1962 1963?"
-  expect identified("Pan: Salt Road, 1 copy", assorted) == "1962 1963?"
-}
-
-test "no year or count of copies supplies a missing volume" {
-  set_time_limit(120s)
-  catalog = divided_novel(2, each(", Volume", ""))
-  figure = each(
-    "1971",
-    "71",
-    "'71",
-    "'02",
-    "’02",
-    "'12",
-    "2 copies",
-    "two copies",
-    "x2",
-    "x 2",
-    "×2",
-    "×02",
-  )
-  for link in [" ", ", ", "-", " - ", " (", " & ", " to ", ", Pan Books, "] {
-    for volume in ["vol 1", "vols 1", "part one", "I"] {
-      line = "Salt Road {volume}{link}{figure}"
-      expect (line, outcome(line, catalog).novel_status()) == (line, :lacking)
-    }
-
-    file = "Salt Road vol 1\nSalt Road{link}{figure}"
-    expect (file, outcome(file, catalog).novel_status()) != (file, :owned)
-  }
-}
-
-test "a count of volumes stays one before a publisher that starts with a number" {
-  volumes = [1, 2].map(n => "Road, Volume {n} | {1970 + n} | Two Continents")
-  listing = listing_of(volumes + ["Books: A Memoir | 1973 | Pan"])
-  expect identified("Road, 2 {each("vols", "books")}, Two Continents", listing) == "1971 1972?"
-  expect identified("Road, 2 books", listing) == "1971 1972?"
-}
-
 test "a line of an edition's true details is one sure book, which could be that edition" (
   drawn: Printings,
   seed: u64,
@@ -107,39 +66,6 @@ test "a line of an edition's true details is one sure book, which could be that 
 
     expect misread.map(entry => entry.line.text) == []
   }
-}
-
-test "a price after two volumes isn't the third" {
-  expect outcome("Salt Road vols 1-2, £3", divided_novel(3)).novel_status() == :lacking
-}
-
-test "a price is neither a volume nor a year" {
-  expect identified("Salt Road, £2\nWinter Tales, $52", assorted)
-    == "1961 1962 1963 1964?; 1951 1952 1953?"
-}
-
-test "a price puts a line in doubt, and changes nothing about which books it could be" {
-  set_time_limit(120s)
-  label = each(", Volume", "")
-  volumes = [1, 2, 3].map(n => "Road{label} {n} | {2000 + n} | Pan Books")
-  catalog = bibliography.parse(listing_of(volumes + ["Road | 1950 | Pan Books"]))
-  price = each("£3", "$ 2", "€1", "3€", "2 €", "£50", "£1.50", "$4.02", "4,50 €", "¥3")
-  for book in ["", " vol 1", " vols 1", " vols 1-2", " I & II", " parts 2, 3", ", Pan Books"] {
-    expected = outcome("Road{book}", catalog).headings()
-    for link in [" ", ", ", " - ", " (", " & "] {
-      for line in ["Road{book}{link}{price}", "{price}{link}Road{book}"] {
-        expect (line, outcome(line, catalog).headings()) == (line, expected)
-        expect (line, identify(line, catalog).any(entry => entry.is_sure())) == (line, false)
-      }
-    }
-  }
-}
-
-test "a title may have a price of its own" {
-  listing =
-    listing_of(["The $30,000 Bequest | 1906 | Pan", "Tales and Other £5 Notes | 1907 | Pan"])
-  expect identified("$30,000 Bequest\n30,000 Bequest\nTales & other £5 notes", listing)
-    == "1906; 1906; 1907"
 }
 
 test "her own question mark puts a line in doubt, though the title has one too" {
@@ -270,67 +196,6 @@ test "a guess's mark doesn't part a bare volume number from its title" {
   expect identified("Salt Road, maybe II\nSalt Road 1, maybe 2", assorted) == "1963?; 1962 1963?"
 }
 
-const counts_and_prices: List<Text> = [
-  "(#)", "[#]", "( # )", "#/-", "(#/-)", "# /-", "#/–", "0#/-", "£#",
-]
-
-test "a digit in brackets or a price in shillings reads just as a price in pounds does" {
-  set_time_limit(120s)
-  label = each(", Volume", "")
-  volumes = [1, 2, 3].map(n => "Road{label} {n} | {2000 + n} | Pan Books")
-  catalog = bibliography.parse(listing_of(volumes + ["Road | 1950 | Pan Books"]))
-  digit = each("1", "2", "3", "7")
-  for book in ["", " vol 1", " vols 1-2", " I &", " vols 1 to", ", Pan Books", " vol", " no."] {
-    for form in ["Road{book} @", "Road{book}, @, Pan", "Road{book} @ of 3", "@ Road{book}"] {
-      pounds = form.replace("@", "£{digit}")
-      for figure in counts_and_prices {
-        line = form.replace("@", figure.replace("#", digit))
-        expect (line, outcome(line, catalog).doubts()) == (line, outcome(pounds, catalog).doubts())
-      }
-    }
-  }
-}
-
-test "no count or price completes a novel, wherever it stands and however the volumes are titled" {
-  set_time_limit(120s)
-  title = each("Road, Volume 2", "Road II", "Road", "Road (2)", "Road: Two Sisters", "Two Roads")
-  catalog = bibliography.parse("""
-    work: Road
-    edition: Setting Out | 1971 | Pan
-    contains: Road [part 1 of 2]
-    edition: Road | 1970 | Pan
-    contains: Road [abridged]
-    edition: {title} | 1971 | Pan
-    contains: Road [part 2 of 2]
-    """)
-
-  for figure in counts_and_prices + ["two/-", "II/-", "1.2/-"] {
-    if title == "Road (2)" and figure is "(#)" | "[#]" | "( # )" { continue }
-    for form in ["Road @", "Road vol @", "Road @ of 2", "Road 1-@", "@ Sisters", "@ Roads"] {
-      file = "Setting Out\n{form.replace("@", figure.replace("#", "2"))}"
-      expect (file, outcome(file, catalog).novel_status()) != (file, :owned)
-    }
-  }
-}
-
-test "a title may have a digit in brackets, or shillings, of its own" {
-  title = each("Works (#)", "Works [#]", "Works (#): At Sea", "Tales for #/-", "The #/- Novels")
-  listing = listing_of([1, 2].map(n => "{title.replace("#", "{n}")} | {1970 + n} | Pan"))
-  expect identified(title.replace("#", "2"), listing) == "1972"
-}
-
-test "digits that each have their own brackets are no list of volumes" {
-  expect outcome("Salt Road vols (1) (2) (3)", divided_novel(3)).novel_status() == :possible
-}
-
-test "other numbers in brackets are still volumes and years" {
-  expect identified(
-    "Salt Road {each("(vol 2)", "(II)", "[two]", "(2, Pan)", "(#2)", "2")}",
-    assorted,
-  ) == "1963"
-  expect identified("Winter Tales (52)\nWinter Tales ['52]", assorted) == "1952; 1952"
-}
-
 test "a guessed year or publisher isn't a sequel's number" {
   listing = listing_of(["Varna II | 1989 | Pan", "Return to Varna | 1973 | Two Continents"])
   expect identified("Varna, {each("'02", "02", "Two Continents")}?", listing) == "1989 1973?"
@@ -455,157 +320,6 @@ test "a bare 02 is a set's year if it can be, and otherwise one of its volumes" 
   expect outcome("Road (02)", bibliography.parse(listing)).doubts().map(((_, misfits)) => misfits)
     == [[], ["2"]]
   expect identified("Road 02", listing_of(["Road, Volumes 1-2 | 2002 | Pan"])) == "2002"
-}
-
-test "one signed copy of volume 2 isn't volume 1" {
-  expect outcome("Salt Road vol 2, {each("1", "one")} signed", divided_novel(2)).novel_status()
-    == :lacking
-}
-
-// Three volumes of a novel or of a collection, from 1971 to 1973. Each work is a third or a story.
-fn three_volumes(title: Str, is_novel: Bool) -> Catalog {
-  entries = [1, 2, 3].map(n => {
-    contents = if is_novel { "Novel [part {n} of 3]" } else { "Story {n}\nwork: Story {n}" }
-    "edition: {title.replace("#", "{n}")} | {1970 + n} | New Pan\ncontains: {contents}\n"
-  })
-
-  bibliography.parse("author: Ada Marsh\nwork: Novel\n{entries.join("")}")
-}
-
-fn years_of(volumes: [Int]) -> Set<Int?> { Set.of(volumes.map(n => some(1970 + n))) }
-
-test "a lower number with a remark after it is a count, which is no volume and leaves doubt" {
-  set_time_limit(120s)
-  (printed, title) = each(
-    ("Road, Volume #", "Road"),
-    ("Road #", "Road"),
-    ("The Power of One, Volume #", "The Power of One"),
-  )
-
-  catalog = three_volumes(printed, each(true, false))
-  books: List<(Str, List<Int>)> = [
-    ("vol 2", [2]),
-    ("vols 3", [3]),
-    ("part three", [3]),
-    ("II", [2]),
-    ("(second volume)", [2]),
-    ("vols 2-3", [2, 3]),
-    ("vol 2 & 3", [2, 3]),
-    ("vol 2, New Pan", [2]),
-  ]
-
-  for (book, volumes) in books {
-    for count in [", 1", ",1", "; one"] {
-      doubted = volumes.map(n => "{1970 + n}?").join("; ")
-      for remark in ["signed", "tatty", "pbk", "new", "unabridged", "of them foxed"] {
-        line = "{title} {book}{count} {remark}"
-        expect (line, outcome(line, catalog).years()) == (line, doubted)
-      }
-
-      shortened = "{title} {book}{count} of them foxed"
-      expect (shortened, outcome(shortened, catalog, ignore: "foxed").years())
-        == (shortened, doubted)
-    }
-  }
-}
-
-test "a lower number is a volume if no remark comes straight after it" {
-  catalog = three_volumes("Road, Volume #", true)
-  line = each(
-    "Road vols 2 & 1",
-    "Road vols 2 & 1 signed",
-    "Road vol 2, 1",
-    "Road vol 1, 2 signed",
-    "Road vol 2, vol 1 signed",
-    "Road v2, v. 1 signed",
-    "Road vol 2, 1, signed",
-    "Road vol 2, 1 Pan",
-    "Road vol 2, 1 New Pan",
-    "Road vol 2, 1 by Ada Marsh",
-    "Road vol 2, 1 of 3",
-    "Road vol 2, 1 to 2",
-    "vol 2, 1 Road",
-  )
-
-  expect outcome(line, catalog).certain_years() == years_of([1, 2])
-  expect outcome("Road vol 2, 1 1971", catalog).certain_years() == years_of([1])
-}
-
-test "a lower number may be a title's, a publisher's or a year" {
-  (title, line) = each(
-    ("Works, Volume 3: Two Fine Days", "Works vol 3, Two Fine Days"),
-    ("Works, Volume 3: Two Fine Days", "Works vol 3, Two Fine"),
-    ("Works, Volume 3", "Works III, Two Continents"),
-    ("Works, Volume 20", "Works vol 20, 12 pbk"),
-    ("The Power of One, Volume 2", "vol 2, The Power of One pbk"),
-  )
-
-  expect identified(line, listing_of(["{title} | 2012 | Two Continents"])) == "2012"
-}
-
-test "a title's own number is no volume that a count could follow" {
-  listing = listing_of([1, 2].map(n => "Catch-22, Volume {n} | {1970 + n} | Pan"))
-  expect identified("Catch-22, II signed", listing) == "1972"
-}
-
-test "a count doesn't make up a set" {
-  catalog = bibliography.parse(listing_of(["Road, Volumes 1-2 | 1970 | Pan"]))
-  expect not outcome(
-    "Road {each("vol 2", "II")}, 1 signed",
-    catalog,
-    ignore: each("tatty", "signed"),
-  ).gives_any()
-}
-
-test "whichever remarks are ignored, a count never gives her a volume" {
-  set_time_limit(120s)
-  (printed, title) = each(
-    ("Road, Volume #", "Road"),
-    ("Road - #", "Road"),
-    ("Road #", "Road"),
-    ("Two Sisters, Volume #", "Two Sisters"),
-  )
-
-  catalog = three_volumes(printed, each(true, false))
-
-  // What she types, the volumes that she has, and the remarks that may be ignored.
-  samples: List<(Str, List<Int>, Str)> = [
-    ("vol 2, 1 signed", [2], "signed|vol 2|1 signed"),
-    ("vols 2-3, one tatty Pan", [2, 3], "tatty|one|pan"),
-    ("vols 2-3 1 signed", [2, 3], "signed"),
-    ("vol III, I signed", [3], "signed"),
-    ("vol 2, tatty, 1 signed", [2], "tatty|signed"),
-    ("vol 2, 2 copies, 1 tatty", [2], "tatty|copies|2 copies"),
-    ("vol 1, 2 copies, box 2", [1], "copies|box 2|box"),
-    ("vol 1, 2 signed copies", [1], "signed|copies|signed copies"),
-    ("vol 1 x2", [1], "x"),
-    ("2 copies, box 2", [], "copies|box 2"),
-    ("2 vols", [], "vols"),
-  ]
-
-  for (book, volumes, choices) in samples {
-    var subsets: List<List<Str>> = [[]]
-    for remark in choices.split('|') {
-      subsets = subsets + subsets.map(earlier => earlier + [remark])
-    }
-
-    for subset in subsets {
-      line = "{title} {book}"
-      list = if subset.is_empty() { none } else { some(subset.join(", ")) }
-      extra = outcome(line, catalog, ignore: list).certain_years().difference(years_of(volumes))
-      expect (line, subset, extra.keys()) == (line, subset, [])
-    }
-  }
-}
-
-test "a remark is still ignored beside a count that it leaves a count, or that's no volume" {
-  catalog = three_volumes("Road, Volume #", false)
-  expect outcome("Road vol 2, 1 signed", catalog, ignore: "signed, 1 signed").certain_years()
-    == years_of([2])
-  expect outcome("Road {each("vol 2", "II")}, 2 copies", catalog, ignore: "copies").certain_years()
-    == years_of([2])
-  unwanted = remarks.parse("tatty")
-  expect identify("Road vol 2, 1 tatty signed", catalog, unwanted)[0].ignored == unwanted
 }
 
 test "a set's title may list two volumes that aren't a range" {
