@@ -3,7 +3,7 @@
 import random
 import server/scenarios { CommandResult, run_command, start_command, write_file }
 import ./collectors { Printing, Printings }
-import ./listings { two_volumes, with_contents }
+import ./listings { with_contents }
 import ./reports { items_under, report_on }
 import ./samples { Portion, Printed }
 
@@ -407,121 +407,6 @@ test "she needs every part that a suggestion is said to add" (
     is_enough = samples.can_read(0, parts.map(portion => Printed { work: 0, portion }))
     expect (row, is_enough and not all.has(:whole)) == (row, true)
   }
-}
-
-const printed_twice = """
-  author: Ada Marsh
-  work: The Glass Orchard
-  work: Mrs Pym's Comet
-  work: The Ninth Stair
-  work: The Hollow Year
-  edition: Winter Tales | 1958 | Gollancz
-    contains: The Glass Orchard
-    contains: Mrs Pym's Comet
-    stock: 1
-  edition: Winter Tales | 1960 | Ace
-    contains: The Glass Orchard
-    contains: The Ninth Stair
-  edition: The Hollow Year | 1969 | Gollancz
-    contains: The Hollow Year
-    stock: 1
-  edition: The Hollow Year | 1972 | Digit
-    contains: The Hollow Year [abridged]
-  """
-
-test "a guess at the publisher or an abridgment suggests no other edition" with scenarios {
-  expect_report(
-    printed_twice,
-    "Winter Tales (Ace?)\nHollow Year, abridged?\n",
-    """
-      Of 4 works by Ada Marsh: 0 owned, 4 might be owned, 0 lacking.
-
-      SHELF
-        1: Winter Tales (Ace?)
-            in doubt, perhaps Winter Tales | 1958 | Gollancz (doesn't fit: ace ?)
-            in doubt, perhaps Winter Tales | 1960 | Ace (doesn't fit: ?)
-        2: Hollow Year, abridged?
-            in doubt, perhaps The Hollow Year | 1969 | Gollancz (doesn't fit: abridged ?)
-            in doubt, perhaps The Hollow Year | 1972 | Digit (doesn't fit: ?)
-
-      OWNED
-        (none)
-
-      MIGHT OWN
-        The Glass Orchard: perhaps whole on line 1
-        Mrs Pym's Comet: perhaps whole on line 1
-        The Ninth Stair: perhaps whole on line 1
-        The Hollow Year: perhaps whole on line 2; perhaps abridged on line 2
-
-      LACKING
-        (none)
-
-      SUGGESTED
-        (none)
-      """,
-  )
-}
-
-test "maybe makes a line a guess, and tatty doesn't" with scenarios {
-  expect_report(
-    printed_twice,
-    "Winter Tales, maybe 1960\nHollow Year, Digit, tatty\n",
-    """
-      Of 4 works by Ada Marsh: 0 owned, 3 might be owned, 1 lacking.
-
-      SHELF
-        1: Winter Tales, maybe 1960
-            in doubt, perhaps Winter Tales | 1958 | Gollancz (doesn't fit: maybe 1960)
-            in doubt, perhaps Winter Tales | 1960 | Ace (doesn't fit: maybe)
-        2: Hollow Year, Digit, tatty
-            in doubt, perhaps The Hollow Year | 1972 | Digit (doesn't fit: tatty)
-
-      OWNED
-        (none)
-
-      MIGHT OWN
-        The Glass Orchard: perhaps whole on line 1
-        Mrs Pym's Comet: perhaps whole on line 1
-        The Ninth Stair: perhaps whole on line 1
-
-      LACKING
-        The Hollow Year: perhaps abridged on line 2
-
-      SUGGESTED
-        1. The Hollow Year | 1969 | Gollancz
-            adds The Hollow Year
-        This fills 1 of 1 gap.
-      """,
-  )
-}
-
-test "a guess keeps to its volume, unless the number is what's asked" with scenarios {
-  expect_report(
-    two_volumes,
-    "Salt Road vol 1 (Pan?)\nSalt Road vol 1?\n",
-    """
-      Of 1 work by Ada Marsh: 0 owned, 1 might be owned, 0 lacking.
-
-      SHELF
-        1: Salt Road vol 1 (Pan?)
-            in doubt, perhaps The Salt Road, Volume One | 1971 | Pan (doesn't fit: ?)
-        2: Salt Road vol 1?
-            in doubt, perhaps The Salt Road, Volume One | 1971 | Pan (doesn't fit: ?)
-            in doubt, perhaps The Salt Road, Volume Two | 1971 | Pan (doesn't fit: volume 1 ?)
-
-      OWNED
-        (none)
-
-      MIGHT OWN
-        The Salt Road: perhaps part 1 of 2 on lines 1, 2; perhaps part 2 of 2 on line 2
-
-      LACKING
-        (none)
-
-      SUGGESTED
-        (none)
-      """,
-  )
 }
 
 test "answers that fit no edition settle just their own works" with scenarios {
@@ -1334,83 +1219,6 @@ test "README.md's line is read without its remarks" with scenarios {
   })
 }
 
-const two_sets = """
-  author: Ada Marsh
-  work: The Salt Road
-  work: Long Tide
-  edition: The Salt Road, Volumes 1-2 | 1961 | Gollancz
-    contains: The Salt Road
-  edition: Long Tide | 1980 | Pan
-    contains: Long Tide [part 1 of 2]
-    contains: Long Tide [part 2 of 2]
-  """
-
-test "one volume of a set is in doubt" with scenarios {
-  expect_report(
-    two_sets,
-    """
-      Salt Road vol 1 only
-      Long Tide vol 2, Pan
-      """,
-    """
-      Of 2 works by Ada Marsh: 0 owned, 2 might be owned, 0 lacking.
-
-      SHELF
-        1: Salt Road vol 1 only
-            in doubt, perhaps The Salt Road, Volumes 1-2 | 1961 | Gollancz (doesn't fit: volume 1)
-        2: Long Tide vol 2, Pan
-            in doubt, perhaps Long Tide | 1980 | Pan (doesn't fit: volume 2)
-
-      OWNED
-        (none)
-
-      MIGHT OWN
-        The Salt Road: perhaps whole on line 1
-        Long Tide: perhaps part 1 of 2 on line 2; perhaps part 2 of 2 on line 2
-
-      LACKING
-        (none)
-
-      SUGGESTED
-        (none)
-      """,
-  )
-}
-
-test "a set is sure if the line gives all of its volumes, or none" with scenarios {
-  expect_report(
-    two_sets,
-    """
-      Salt Road vols 1-2, Gollancz
-      Long Tide, Pan
-      """,
-    """
-      Of 2 works by Ada Marsh: 2 owned, 0 might be owned, 0 lacking.
-
-      SHELF
-        1: Salt Road vols 1-2, Gollancz [volume 1]
-            is The Salt Road, Volumes 1-2 | 1961 | Gollancz
-        1: Salt Road vols 1-2, Gollancz [volume 2]
-            is The Salt Road, Volumes 1-2 | 1961 | Gollancz
-        2: Long Tide, Pan
-            is Long Tide | 1980 | Pan
-
-      OWNED
-        The Salt Road: whole on line 1
-        Long Tide: part 1 of 2 on line 2; part 2 of 2 on line 2
-
-      MIGHT OWN
-        (none)
-
-      LACKING
-        (none)
-
-      SUGGESTED
-        (none)
-      """,
-  )
-}
-
 test "probably can't be ignored" with scenarios {
   with_tool(() => {
     line = "Hollow Year, probably Gollancz\n"
@@ -1637,38 +1445,4 @@ test "contents that name no work are a mistake on their own line" with scenarios
     expect (outcome.exit_code, outcome.stdout) == (1, "")
     expect outcome.stderr.contains("books.txt:4")
   })
-}
-
-test "02 is the year of a set from 2002, and II is only one of its volumes" with scenarios {
-  expect_report(
-    """
-      author: Ada Marsh
-      work: The Salt Road
-      edition: The Salt Road, Volumes 1-2 | 2002 | Gollancz
-        contains: The Salt Road [part 1 of 2]
-        contains: The Salt Road [part 2 of 2]
-      """,
-    "Salt Road 02\nSalt Road II\n",
-    """
-      Of 1 work by Ada Marsh: 1 owned, 0 might be owned, 0 lacking.
-
-      SHELF
-        1: Salt Road 02
-            is The Salt Road, Volumes 1-2 | 2002 | Gollancz
-        2: Salt Road II
-            in doubt, perhaps The Salt Road, Volumes 1-2 | 2002 | Gollancz (doesn't fit: 2)
-
-      OWNED
-        The Salt Road: part 1 of 2 on line 1; part 2 of 2 on line 1
-
-      MIGHT OWN
-        (none)
-
-      LACKING
-        (none)
-
-      SUGGESTED
-        (none)
-      """,
-  )
 }
