@@ -1,3 +1,6 @@
+import server/scenarios
+import ./listings { with_contents }
+import ./main { expect_report }
 import ./reports { readings_in, report_on }
 
 const listing = """
@@ -174,4 +177,233 @@ test "an answer doesn't make whole what her own line calls an abridgment or a pa
 test "a collection's volume, or an unabridged book, has its works whole" {
   book = each("Winter Tales vol 1", "Ghost Stories, not abridged", "Harbour Lights vol 1")
   expect standing("The Ninth Stair", "{book}\nhas: The Ninth Stair") == "OWNED: whole on line 2"
+}
+
+test "answers that fit no edition settle just their own works" with scenarios {
+  expect_report(
+    with_contents,
+    "Winter Tales, Ace\n  has: Mrs Pym's Comet\n  lacks: Sea Light\n",
+    """
+      Of 6 works by Ada Marsh: 1 owned, 2 might be owned, 3 lacking.
+
+      SHELF
+        1: Winter Tales, Ace
+            in doubt, perhaps Winter Tales | 1960 | Ace (doesn't fit: contents)
+        2: has: Mrs Pym's Comet
+            line 1 has Mrs Pym's Comet
+        3: lacks: Sea Light
+            line 1 lacks A Lamp for the Drowned
+
+      OWNED
+        Mrs Pym's Comet: whole on line 2
+
+      MIGHT OWN
+        The Glass Orchard: perhaps whole on line 1
+        The Ninth Stair: perhaps whole on line 1
+
+      LACKING
+        A Lamp for the Drowned
+        The Last Ferry
+        The Hollow Year
+
+      SUGGESTED
+        1. The Hollow Year | 1969 | Gollancz
+            adds The Hollow Year
+        2. Late Stories | 1983 | Faber
+            adds The Last Ferry
+            repeats Mrs Pym's Comet
+        This fills 2 of 3 gaps.
+        Not in stock in full:
+            A Lamp for the Drowned
+      """,
+  )
+}
+
+test "an answer picks an edition, but can't tell an abridgment from the whole" with scenarios {
+  expect_report(
+    with_contents,
+    "winter tales\n  has: the ninth stair\nHollow Year\n  Has: The Hollow Year\n",
+    """
+      Of 6 works by Ada Marsh: 3 owned, 1 might be owned, 2 lacking.
+
+      SHELF
+        1: winter tales
+            is Winter Tales | 1960 | Ace
+        2: has: the ninth stair
+            line 1 has The Ninth Stair
+        3: Hollow Year
+            could be The Hollow Year | 1969 | Gollancz
+            could be The Hollow Year | 1972 | Digit
+        4: Has: The Hollow Year
+            line 3 has The Hollow Year
+
+      OWNED
+        The Glass Orchard: whole on line 1
+        A Lamp for the Drowned: whole on line 1
+        The Ninth Stair: whole on line 1
+
+      MIGHT OWN
+        The Hollow Year: perhaps whole on line 3; perhaps abridged on line 3
+
+      LACKING
+        Mrs Pym's Comet
+        The Last Ferry
+
+      SUGGESTED
+        1. Late Stories | 1983 | Faber
+            adds Mrs Pym's Comet
+            adds The Last Ferry
+        This fills 2 of 2 gaps.
+
+      TO CHECK
+        3: Hollow Year
+            find out its edition (1 work at stake)
+      """,
+    "--checks 5",
+  )
+}
+
+test "an anthology's stories are hers, and aren't at stake" with scenarios {
+  expect_report(
+    with_contents,
+    "Best Ghost Stories\n  has: The Last Ferry\n  has: The Hollow Year\n",
+    """
+      Of 6 works by Ada Marsh: 1 owned, 1 might be owned, 4 lacking.
+      Not recognized, so not counted: line 1. Check before buying.
+
+      SHELF
+        1: Best Ghost Stories
+            not recognized
+        2: has: The Last Ferry
+            line 1 has The Last Ferry
+        3: has: The Hollow Year
+            line 1 has The Hollow Year
+
+      OWNED
+        The Last Ferry: whole on line 2
+
+      MIGHT OWN
+        The Hollow Year: perhaps whole on line 3
+
+      LACKING
+        The Glass Orchard
+        A Lamp for the Drowned
+        Mrs Pym's Comet
+        The Ninth Stair
+
+      SUGGESTED
+        1. Late Stories | 1983 | Faber
+            adds Mrs Pym's Comet
+            repeats The Last Ferry
+        This fills 1 of 4 gaps.
+        Not in stock in full:
+            The Glass Orchard
+            A Lamp for the Drowned
+            The Ninth Stair
+
+      TO CHECK
+        (none)
+      """,
+    "--checks 5",
+  )
+}
+
+test "answers that aren't recognized are warned of, and leave the book to check" with scenarios {
+  expect_report(
+    with_contents,
+    "has: The Last Ferry\nwinter tales\n  has: The Ninth Stair\n  lacks: The Ninth Stair\n  has: Mrs Pym's Comet?\n",
+    """
+      Of 6 works by Ada Marsh: 2 owned, 2 might be owned, 2 lacking.
+      Not recognized, so not counted: lines 1, 3, 4, 5. Check before buying.
+
+      SHELF
+        1: has: The Last Ferry
+            not recognized
+        2: winter tales
+            could be Winter Tales | 1958 | Gollancz
+            could be Winter Tales | 1960 | Ace
+        3: has: The Ninth Stair
+            not recognized
+        4: lacks: The Ninth Stair
+            not recognized
+        5: has: Mrs Pym's Comet?
+            not recognized
+
+      OWNED
+        The Glass Orchard: whole on line 2
+        A Lamp for the Drowned: whole on line 2
+
+      MIGHT OWN
+        Mrs Pym's Comet: perhaps whole on line 2
+        The Ninth Stair: perhaps whole on line 2
+
+      LACKING
+        The Last Ferry
+        The Hollow Year
+
+      SUGGESTED
+        1. The Hollow Year | 1969 | Gollancz
+            adds The Hollow Year
+        2. Late Stories | 1983 | Faber
+            adds The Last Ferry
+            may repeat Mrs Pym's Comet
+        This fills 2 of 2 gaps.
+
+      TO CHECK
+        Also worth checking: line 2.
+      """,
+    "--checks 0",
+  )
+}
+
+const second_volume_has_a_story = """
+  author: Ada Marsh
+  work: The Salt Road
+  work: Low Water
+  edition: The Salt Road, Volume One | 1971 | Pan
+    contains: The Salt Road [part 1 of 2]
+  edition: The Salt Road, Volume Two | 1971 | Pan
+    contains: The Salt Road [part 2 of 2]
+    contains: Low Water
+  """
+
+test "a line of several volumes takes no answer, and is asked about once" with scenarios {
+  expect_report(
+    second_volume_has_a_story,
+    "Salt Road vols 1-2, tatty\n  has: Low Water\nSalt Road, Pan\n  lacks: Low Water\n",
+    """
+      Of 2 works by Ada Marsh: 0 owned, 2 might be owned, 0 lacking.
+      Not recognized, so not counted: line 2. Check before buying.
+
+      SHELF
+        1: Salt Road vols 1-2, tatty [volume 1]
+            in doubt, perhaps The Salt Road, Volume One | 1971 | Pan (doesn't fit: tatty)
+        1: Salt Road vols 1-2, tatty [volume 2]
+            in doubt, perhaps The Salt Road, Volume Two | 1971 | Pan (doesn't fit: tatty)
+        2: has: Low Water
+            not recognized
+        3: Salt Road, Pan
+            is The Salt Road, Volume One | 1971 | Pan
+        4: lacks: Low Water
+            line 3 lacks Low Water
+
+      OWNED
+        (none)
+
+      MIGHT OWN
+        The Salt Road: perhaps part 1 of 2 on line 1; perhaps part 2 of 2 on line 1; part 1 of 2 on line 3
+        Low Water: perhaps whole on line 1
+
+      LACKING
+        (none)
+
+      SUGGESTED
+        (none)
+
+      TO CHECK
+        1: Salt Road vols 1-2, tatty
+            find out its edition (2 works at stake)
+      """,
+    "--checks 5",
+  )
 }

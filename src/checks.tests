@@ -1,6 +1,9 @@
 // Drawn collectors answer questions about their books, and these tests read the printed reports.
 import random
+import server/scenarios { run_command, write_file }
 import ./collectors { Printing, Printings }
+import ./listings { with_contents }
+import ./main { example_shelf, expect_report, printed_for, with_tool }
 import ./reports { items_under, report_on, rows_under }
 import ./samples { SmallId }
 
@@ -166,4 +169,222 @@ test "either answer to a \"look for\" rules out an edition and leaves one" (
       expect reading.size < reading_of(number, output).size
     }
   }
+}
+
+test "--checks takes a whole number from 0" with scenarios {
+  with_tool(() => {
+    result = run_command("books shelf --checks{each("", "=", "=-1", " -1", " 1.5", " two")}")
+    expect result.exit_code == 2 and result.stdout == ""
+  })
+}
+
+fn checks_for(shelf_list: Str, limit: Int) -> Text {
+  output = run_command("books - --checks {limit}", input: shelf_list).stdout
+  (before, some(section)) = output.cut_text("\nTO CHECK\n") else panic("no such section")
+  expect before == printed_for(shelf_list)
+  section
+}
+
+test "lines are asked about by their stakes, and those left over keep the list's order"
+    with scenarios {
+  with_tool(() => {
+    expect checks_for("Harbour\nLate\nFrost\nWinter", 2) == """
+        4: Winter
+            find out its edition (4 works at stake)
+        3: Frost
+            find out its edition (3 works at stake)
+        Also worth checking: lines 1, 2.
+
+      """
+  })
+}
+
+test "nothing is at stake in an abridgment, a certain part, or a work owned or lacking"
+    with scenarios {
+  with_tool(() => {
+    expect checks_for("Caravan of Doom, tatty\nSalt Road vol 1\nSalt Road vol 2, tatty", 0)
+      == "  Also worth checking: line 3.\n"
+    expect checks_for("Harbour\nHarbour Lights\nSalt Road, Pan", each(0, 5)) == "  (none)\n"
+  })
+}
+
+test "she's asked to look for a work only in a book that could be several" with scenarios {
+  expect_report(
+    with_contents,
+    "Hollow Year\nwinter tales\nLate Stories, tatty\n",
+    """
+      Of 6 works by Ada Marsh: 2 owned, 4 might be owned, 0 lacking.
+
+      SHELF
+        1: Hollow Year
+            could be The Hollow Year | 1969 | Gollancz
+            could be The Hollow Year | 1972 | Digit
+        2: winter tales
+            could be Winter Tales | 1958 | Gollancz
+            could be Winter Tales | 1960 | Ace
+        3: Late Stories, tatty
+            in doubt, perhaps Late Stories | 1983 | Faber (doesn't fit: tatty)
+
+      OWNED
+        The Glass Orchard: whole on line 2
+        A Lamp for the Drowned: whole on line 2
+
+      MIGHT OWN
+        Mrs Pym's Comet: perhaps whole on lines 2, 3
+        The Ninth Stair: perhaps whole on line 2
+        The Last Ferry: perhaps whole on line 3
+        The Hollow Year: perhaps whole on line 1; perhaps abridged on line 1
+
+      LACKING
+        (none)
+
+      SUGGESTED
+        (none)
+
+      TO CHECK
+        2: winter tales
+            look for Mrs Pym's Comet (2 works at stake)
+        3: Late Stories, tatty
+            find out its edition (2 works at stake)
+        Also worth checking: line 1.
+      """,
+    "--checks 2",
+  )
+}
+
+const four_sea_tales = """
+  author: Ada Marsh
+  work: Frost Fair
+  work: A Lamp for the Drowned
+    also: Sea Light
+  work: Low Water
+  work: The Ninth Stair
+  edition: Sea Tales | 1958 | Gollancz
+    contains: Frost Fair
+    contains: A Lamp for the Drowned
+  edition: Sea Tales | 1960 | Ace
+    contains: Sea Light
+    contains: Low Water
+  edition: Sea Tales | 1966 | Pan
+    contains: Low Water
+  edition: Sea Tales | 1974 | Penguin
+    contains: The Ninth Stair
+  """
+
+test "she's asked for the work that divides the editions most evenly" with scenarios {
+  expect_report(
+    four_sea_tales,
+    "Sea Tales\n",
+    """
+      Of 4 works by Ada Marsh: 0 owned, 4 might be owned, 0 lacking.
+
+      SHELF
+        1: Sea Tales
+            could be Sea Tales | 1958 | Gollancz
+            could be Sea Tales | 1960 | Ace
+            could be Sea Tales | 1966 | Pan
+            could be Sea Tales | 1974 | Penguin
+
+      OWNED
+        (none)
+
+      MIGHT OWN
+        Frost Fair: perhaps whole on line 1
+        A Lamp for the Drowned: perhaps whole on line 1
+        Low Water: perhaps whole on line 1
+        The Ninth Stair: perhaps whole on line 1
+
+      LACKING
+        (none)
+
+      SUGGESTED
+        (none)
+
+      TO CHECK
+        1: Sea Tales
+            look for A Lamp for the Drowned / Sea Light (4 works at stake)
+      """,
+    "--checks 1",
+  )
+}
+
+test "her answer leads to the next question" with scenarios {
+  expect_report(
+    four_sea_tales,
+    "Sea Tales\nlacks: Sea Light\n",
+    """
+      Of 4 works by Ada Marsh: 0 owned, 2 might be owned, 2 lacking.
+
+      SHELF
+        1: Sea Tales
+            could be Sea Tales | 1966 | Pan
+            could be Sea Tales | 1974 | Penguin
+        2: lacks: Sea Light
+            line 1 lacks A Lamp for the Drowned
+
+      OWNED
+        (none)
+
+      MIGHT OWN
+        Low Water: perhaps whole on line 1
+        The Ninth Stair: perhaps whole on line 1
+
+      LACKING
+        Frost Fair
+        A Lamp for the Drowned
+
+      SUGGESTED
+        This fills 0 of 2 gaps.
+        Not in stock in full:
+            Frost Fair
+            A Lamp for the Drowned
+
+      TO CHECK
+        1: Sea Tales
+            look for Low Water (2 works at stake)
+      """,
+    "--checks 1",
+  )
+}
+
+test "a work to look for is given by each of its titles, once" with scenarios {
+  with_tool(() => {
+    more = "also: Sea Light\nalso: SEA LIGHT\nalso: Lamplight\nalso: a lamp for the drowned"
+    write_file("books", four_sea_tales.replace("also: Sea Light", more))
+    expect checks_for("Sea Tales", 1)
+      .ends_with("look for A Lamp for the Drowned / Sea Light / Lamplight (4 works at stake)\n")
+  })
+}
+
+test "she isn't asked to look for a work that's owned, or in a line of several volumes"
+    with scenarios {
+  with_tool(() => {
+    expect checks_for("Winter Tales\nGlass Orchard", 1)
+      == "  1: Winter Tales\n      look for The Ninth Stair (1 work at stake)\n"
+
+    write_file("books", four_sea_tales.replace("Sea Tales", "Sea Tales, Volume 1"))
+    expect checks_for("Sea Tales vols 1-2", 5)
+      == "  1: Sea Tales vols 1-2\n      find out its edition (4 works at stake)\n"
+  })
+}
+
+test "README.md's round of asking and answering settles the example" with scenarios {
+  with_tool(() => {
+    asked = example_shelf.utf8_lossy()
+    expect checks_for(asked, 3)
+      == "  1: winter tales\n      look for Mrs Pym's Comet (2 works at stake)\n"
+
+    answered = asked.replace("winter tales\n", "winter tales\n  lacks: Mrs Pym's Comet\n")
+    output = printed_for(answered)
+    expect output.contains("""
+      SHELF
+        1: winter tales
+            is Winter Tales | 1960 | Ace
+        2: lacks: Mrs Pym's Comet
+            line 1 lacks Mrs Pym's Comet
+      """)
+    expect output.contains("The Ninth Stair: whole on line 1")
+    expect output.contains("adds Mrs Pym's Comet")
+    expect checks_for(answered, 3) == "  (none)\n"
+  })
 }

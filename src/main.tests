@@ -3,7 +3,6 @@
 import random
 import server/scenarios { CommandResult, run_command, start_command, write_file }
 import ./collectors { Printing, Printings }
-import ./listings { with_contents }
 import ./reports { items_under, report_on }
 import ./samples { Portion, Printed }
 
@@ -407,453 +406,6 @@ test "she needs every part that a suggestion is said to add" (
     is_enough = samples.can_read(0, parts.map(portion => Printed { work: 0, portion }))
     expect (row, is_enough and not all.has(:whole)) == (row, true)
   }
-}
-
-test "answers that fit no edition settle just their own works" with scenarios {
-  expect_report(
-    with_contents,
-    "Winter Tales, Ace\n  has: Mrs Pym's Comet\n  lacks: Sea Light\n",
-    """
-      Of 6 works by Ada Marsh: 1 owned, 2 might be owned, 3 lacking.
-
-      SHELF
-        1: Winter Tales, Ace
-            in doubt, perhaps Winter Tales | 1960 | Ace (doesn't fit: contents)
-        2: has: Mrs Pym's Comet
-            line 1 has Mrs Pym's Comet
-        3: lacks: Sea Light
-            line 1 lacks A Lamp for the Drowned
-
-      OWNED
-        Mrs Pym's Comet: whole on line 2
-
-      MIGHT OWN
-        The Glass Orchard: perhaps whole on line 1
-        The Ninth Stair: perhaps whole on line 1
-
-      LACKING
-        A Lamp for the Drowned
-        The Last Ferry
-        The Hollow Year
-
-      SUGGESTED
-        1. The Hollow Year | 1969 | Gollancz
-            adds The Hollow Year
-        2. Late Stories | 1983 | Faber
-            adds The Last Ferry
-            repeats Mrs Pym's Comet
-        This fills 2 of 3 gaps.
-        Not in stock in full:
-            A Lamp for the Drowned
-      """,
-  )
-}
-
-test "an answer picks an edition, but can't tell an abridgment from the whole" with scenarios {
-  expect_report(
-    with_contents,
-    "winter tales\n  has: the ninth stair\nHollow Year\n  Has: The Hollow Year\n",
-    """
-      Of 6 works by Ada Marsh: 3 owned, 1 might be owned, 2 lacking.
-
-      SHELF
-        1: winter tales
-            is Winter Tales | 1960 | Ace
-        2: has: the ninth stair
-            line 1 has The Ninth Stair
-        3: Hollow Year
-            could be The Hollow Year | 1969 | Gollancz
-            could be The Hollow Year | 1972 | Digit
-        4: Has: The Hollow Year
-            line 3 has The Hollow Year
-
-      OWNED
-        The Glass Orchard: whole on line 1
-        A Lamp for the Drowned: whole on line 1
-        The Ninth Stair: whole on line 1
-
-      MIGHT OWN
-        The Hollow Year: perhaps whole on line 3; perhaps abridged on line 3
-
-      LACKING
-        Mrs Pym's Comet
-        The Last Ferry
-
-      SUGGESTED
-        1. Late Stories | 1983 | Faber
-            adds Mrs Pym's Comet
-            adds The Last Ferry
-        This fills 2 of 2 gaps.
-
-      TO CHECK
-        3: Hollow Year
-            find out its edition (1 work at stake)
-      """,
-    "--checks 5",
-  )
-}
-
-test "an anthology's stories are hers, and aren't at stake" with scenarios {
-  expect_report(
-    with_contents,
-    "Best Ghost Stories\n  has: The Last Ferry\n  has: The Hollow Year\n",
-    """
-      Of 6 works by Ada Marsh: 1 owned, 1 might be owned, 4 lacking.
-      Not recognized, so not counted: line 1. Check before buying.
-
-      SHELF
-        1: Best Ghost Stories
-            not recognized
-        2: has: The Last Ferry
-            line 1 has The Last Ferry
-        3: has: The Hollow Year
-            line 1 has The Hollow Year
-
-      OWNED
-        The Last Ferry: whole on line 2
-
-      MIGHT OWN
-        The Hollow Year: perhaps whole on line 3
-
-      LACKING
-        The Glass Orchard
-        A Lamp for the Drowned
-        Mrs Pym's Comet
-        The Ninth Stair
-
-      SUGGESTED
-        1. Late Stories | 1983 | Faber
-            adds Mrs Pym's Comet
-            repeats The Last Ferry
-        This fills 1 of 4 gaps.
-        Not in stock in full:
-            The Glass Orchard
-            A Lamp for the Drowned
-            The Ninth Stair
-
-      TO CHECK
-        (none)
-      """,
-    "--checks 5",
-  )
-}
-
-test "answers that aren't recognized are warned of, and leave the book to check" with scenarios {
-  expect_report(
-    with_contents,
-    "has: The Last Ferry\nwinter tales\n  has: The Ninth Stair\n  lacks: The Ninth Stair\n  has: Mrs Pym's Comet?\n",
-    """
-      Of 6 works by Ada Marsh: 2 owned, 2 might be owned, 2 lacking.
-      Not recognized, so not counted: lines 1, 3, 4, 5. Check before buying.
-
-      SHELF
-        1: has: The Last Ferry
-            not recognized
-        2: winter tales
-            could be Winter Tales | 1958 | Gollancz
-            could be Winter Tales | 1960 | Ace
-        3: has: The Ninth Stair
-            not recognized
-        4: lacks: The Ninth Stair
-            not recognized
-        5: has: Mrs Pym's Comet?
-            not recognized
-
-      OWNED
-        The Glass Orchard: whole on line 2
-        A Lamp for the Drowned: whole on line 2
-
-      MIGHT OWN
-        Mrs Pym's Comet: perhaps whole on line 2
-        The Ninth Stair: perhaps whole on line 2
-
-      LACKING
-        The Last Ferry
-        The Hollow Year
-
-      SUGGESTED
-        1. The Hollow Year | 1969 | Gollancz
-            adds The Hollow Year
-        2. Late Stories | 1983 | Faber
-            adds The Last Ferry
-            may repeat Mrs Pym's Comet
-        This fills 2 of 2 gaps.
-
-      TO CHECK
-        Also worth checking: line 2.
-      """,
-    "--checks 0",
-  )
-}
-
-const second_volume_has_a_story = """
-  author: Ada Marsh
-  work: The Salt Road
-  work: Low Water
-  edition: The Salt Road, Volume One | 1971 | Pan
-    contains: The Salt Road [part 1 of 2]
-  edition: The Salt Road, Volume Two | 1971 | Pan
-    contains: The Salt Road [part 2 of 2]
-    contains: Low Water
-  """
-
-test "a line of several volumes takes no answer, and is asked about once" with scenarios {
-  expect_report(
-    second_volume_has_a_story,
-    "Salt Road vols 1-2, tatty\n  has: Low Water\nSalt Road, Pan\n  lacks: Low Water\n",
-    """
-      Of 2 works by Ada Marsh: 0 owned, 2 might be owned, 0 lacking.
-      Not recognized, so not counted: line 2. Check before buying.
-
-      SHELF
-        1: Salt Road vols 1-2, tatty [volume 1]
-            in doubt, perhaps The Salt Road, Volume One | 1971 | Pan (doesn't fit: tatty)
-        1: Salt Road vols 1-2, tatty [volume 2]
-            in doubt, perhaps The Salt Road, Volume Two | 1971 | Pan (doesn't fit: tatty)
-        2: has: Low Water
-            not recognized
-        3: Salt Road, Pan
-            is The Salt Road, Volume One | 1971 | Pan
-        4: lacks: Low Water
-            line 3 lacks Low Water
-
-      OWNED
-        (none)
-
-      MIGHT OWN
-        The Salt Road: perhaps part 1 of 2 on line 1; perhaps part 2 of 2 on line 1; part 1 of 2 on line 3
-        Low Water: perhaps whole on line 1
-
-      LACKING
-        (none)
-
-      SUGGESTED
-        (none)
-
-      TO CHECK
-        1: Salt Road vols 1-2, tatty
-            find out its edition (2 works at stake)
-      """,
-    "--checks 5",
-  )
-}
-
-test "--checks takes a whole number from 0" with scenarios {
-  with_tool(() => {
-    result = run_command("books shelf --checks{each("", "=", "=-1", " -1", " 1.5", " two")}")
-    expect result.exit_code == 2 and result.stdout == ""
-  })
-}
-
-fn checks_for(shelf_list: Str, limit: Int) -> Text {
-  output = run_command("books - --checks {limit}", input: shelf_list).stdout
-  (before, some(section)) = output.cut_text("\nTO CHECK\n") else panic("no such section")
-  expect before == printed_for(shelf_list)
-  section
-}
-
-test "lines are asked about by their stakes, and those left over keep the list's order"
-    with scenarios {
-  with_tool(() => {
-    expect checks_for("Harbour\nLate\nFrost\nWinter", 2) == """
-        4: Winter
-            find out its edition (4 works at stake)
-        3: Frost
-            find out its edition (3 works at stake)
-        Also worth checking: lines 1, 2.
-
-      """
-  })
-}
-
-test "nothing is at stake in an abridgment, a certain part, or a work owned or lacking"
-    with scenarios {
-  with_tool(() => {
-    expect checks_for("Caravan of Doom, tatty\nSalt Road vol 1\nSalt Road vol 2, tatty", 0)
-      == "  Also worth checking: line 3.\n"
-    expect checks_for("Harbour\nHarbour Lights\nSalt Road, Pan", each(0, 5)) == "  (none)\n"
-  })
-}
-
-test "she's asked to look for a work only in a book that could be several" with scenarios {
-  expect_report(
-    with_contents,
-    "Hollow Year\nwinter tales\nLate Stories, tatty\n",
-    """
-      Of 6 works by Ada Marsh: 2 owned, 4 might be owned, 0 lacking.
-
-      SHELF
-        1: Hollow Year
-            could be The Hollow Year | 1969 | Gollancz
-            could be The Hollow Year | 1972 | Digit
-        2: winter tales
-            could be Winter Tales | 1958 | Gollancz
-            could be Winter Tales | 1960 | Ace
-        3: Late Stories, tatty
-            in doubt, perhaps Late Stories | 1983 | Faber (doesn't fit: tatty)
-
-      OWNED
-        The Glass Orchard: whole on line 2
-        A Lamp for the Drowned: whole on line 2
-
-      MIGHT OWN
-        Mrs Pym's Comet: perhaps whole on lines 2, 3
-        The Ninth Stair: perhaps whole on line 2
-        The Last Ferry: perhaps whole on line 3
-        The Hollow Year: perhaps whole on line 1; perhaps abridged on line 1
-
-      LACKING
-        (none)
-
-      SUGGESTED
-        (none)
-
-      TO CHECK
-        2: winter tales
-            look for Mrs Pym's Comet (2 works at stake)
-        3: Late Stories, tatty
-            find out its edition (2 works at stake)
-        Also worth checking: line 1.
-      """,
-    "--checks 2",
-  )
-}
-
-const four_sea_tales = """
-  author: Ada Marsh
-  work: Frost Fair
-  work: A Lamp for the Drowned
-    also: Sea Light
-  work: Low Water
-  work: The Ninth Stair
-  edition: Sea Tales | 1958 | Gollancz
-    contains: Frost Fair
-    contains: A Lamp for the Drowned
-  edition: Sea Tales | 1960 | Ace
-    contains: Sea Light
-    contains: Low Water
-  edition: Sea Tales | 1966 | Pan
-    contains: Low Water
-  edition: Sea Tales | 1974 | Penguin
-    contains: The Ninth Stair
-  """
-
-test "she's asked for the work that divides the editions most evenly" with scenarios {
-  expect_report(
-    four_sea_tales,
-    "Sea Tales\n",
-    """
-      Of 4 works by Ada Marsh: 0 owned, 4 might be owned, 0 lacking.
-
-      SHELF
-        1: Sea Tales
-            could be Sea Tales | 1958 | Gollancz
-            could be Sea Tales | 1960 | Ace
-            could be Sea Tales | 1966 | Pan
-            could be Sea Tales | 1974 | Penguin
-
-      OWNED
-        (none)
-
-      MIGHT OWN
-        Frost Fair: perhaps whole on line 1
-        A Lamp for the Drowned: perhaps whole on line 1
-        Low Water: perhaps whole on line 1
-        The Ninth Stair: perhaps whole on line 1
-
-      LACKING
-        (none)
-
-      SUGGESTED
-        (none)
-
-      TO CHECK
-        1: Sea Tales
-            look for A Lamp for the Drowned / Sea Light (4 works at stake)
-      """,
-    "--checks 1",
-  )
-}
-
-test "her answer leads to the next question" with scenarios {
-  expect_report(
-    four_sea_tales,
-    "Sea Tales\nlacks: Sea Light\n",
-    """
-      Of 4 works by Ada Marsh: 0 owned, 2 might be owned, 2 lacking.
-
-      SHELF
-        1: Sea Tales
-            could be Sea Tales | 1966 | Pan
-            could be Sea Tales | 1974 | Penguin
-        2: lacks: Sea Light
-            line 1 lacks A Lamp for the Drowned
-
-      OWNED
-        (none)
-
-      MIGHT OWN
-        Low Water: perhaps whole on line 1
-        The Ninth Stair: perhaps whole on line 1
-
-      LACKING
-        Frost Fair
-        A Lamp for the Drowned
-
-      SUGGESTED
-        This fills 0 of 2 gaps.
-        Not in stock in full:
-            Frost Fair
-            A Lamp for the Drowned
-
-      TO CHECK
-        1: Sea Tales
-            look for Low Water (2 works at stake)
-      """,
-    "--checks 1",
-  )
-}
-
-test "a work to look for is given by each of its titles, once" with scenarios {
-  with_tool(() => {
-    more = "also: Sea Light\nalso: SEA LIGHT\nalso: Lamplight\nalso: a lamp for the drowned"
-    write_file("books", four_sea_tales.replace("also: Sea Light", more))
-    expect checks_for("Sea Tales", 1)
-      .ends_with("look for A Lamp for the Drowned / Sea Light / Lamplight (4 works at stake)\n")
-  })
-}
-
-test "she isn't asked to look for a work that's owned, or in a line of several volumes"
-    with scenarios {
-  with_tool(() => {
-    expect checks_for("Winter Tales\nGlass Orchard", 1)
-      == "  1: Winter Tales\n      look for The Ninth Stair (1 work at stake)\n"
-
-    write_file("books", four_sea_tales.replace("Sea Tales", "Sea Tales, Volume 1"))
-    expect checks_for("Sea Tales vols 1-2", 5)
-      == "  1: Sea Tales vols 1-2\n      find out its edition (4 works at stake)\n"
-  })
-}
-
-test "README.md's round of asking and answering settles the example" with scenarios {
-  with_tool(() => {
-    asked = example_shelf.utf8_lossy()
-    expect checks_for(asked, 3)
-      == "  1: winter tales\n      look for Mrs Pym's Comet (2 works at stake)\n"
-
-    answered = asked.replace("winter tales\n", "winter tales\n  lacks: Mrs Pym's Comet\n")
-    output = printed_for(answered)
-    expect output.contains("""
-      SHELF
-        1: winter tales
-            is Winter Tales | 1960 | Ace
-        2: lacks: Mrs Pym's Comet
-            line 1 lacks Mrs Pym's Comet
-      """)
-    expect output.contains("The Ninth Stair: whole on line 1")
-    expect output.contains("adds Mrs Pym's Comet")
-    expect checks_for(answered, 3) == "  (none)\n"
-  })
 }
 
 const with_torn_letters = """
