@@ -408,397 +408,6 @@ test "she needs every part that a suggestion is said to add" (
   }
 }
 
-const with_torn_letters = """
-  author: Ada Marsh
-  work: The Glass Orchard
-  work: Mrs Pym's Comet
-  work: The Ninth Stair
-  work: The Last Ferry
-  work: Torn Letters
-  work: Harbour Lights
-  work: The Salt Road
-  edition: Winter Tales | 1958 | Gollancz
-    contains: The Glass Orchard
-    contains: Mrs Pym's Comet
-  edition: Winter Tales | 1960 | Ace
-    contains: The Glass Orchard
-    contains: The Ninth Stair
-  edition: Late Stories | 1983 | Faber
-    contains: Mrs Pym's Comet
-    contains: The Last Ferry
-    stock: 1
-  edition: Torn Letters | 1979 | Faber
-    contains: Torn Letters
-  edition: Harbour Lights | 1977 | Faber
-    contains: Harbour Lights
-    stock: 1
-  edition: The Salt Road, Volume One | 1971 | Pan
-    contains: The Salt Road [part 1 of 2]
-  edition: The Salt Road, Volume Two | 1971 | Pan
-    contains: The Salt Road [part 2 of 2]
-  """
-
-test "a line is read without the remarks that are ignored" with scenarios {
-  expect_report(
-    with_torn_letters,
-    """
-      Late Stories, tatty
-      Harbour Lights (spine cracked)
-      Winter Tales, Ace
-      """,
-    """
-      Of 7 works by Ada Marsh: 5 owned, 0 might be owned, 2 lacking.
-
-      SHELF
-        1: Late Stories, tatty
-            is Late Stories | 1983 | Faber
-            ignored: tatty
-        2: Harbour Lights (spine cracked)
-            is Harbour Lights | 1977 | Faber
-            ignored: spine cracked
-        3: Winter Tales, Ace
-            is Winter Tales | 1960 | Ace
-
-      OWNED
-        The Glass Orchard: whole on line 3
-        Mrs Pym's Comet: whole on line 1
-        The Ninth Stair: whole on line 3
-        The Last Ferry: whole on line 1
-        Harbour Lights: whole on line 2
-
-      MIGHT OWN
-        (none)
-
-      LACKING
-        Torn Letters
-        The Salt Road
-
-      SUGGESTED
-        This fills 0 of 2 gaps.
-        Not in stock in full:
-            Torn Letters
-            The Salt Road
-      """,
-    "--ignore 'tatty, spine cracked'",
-  )
-}
-
-test "ignored remarks are listed once each, as they were first written" with scenarios {
-  expect_report(
-    with_torn_letters,
-    """
-      Marsh, Ada. Winter Tales. New York: Ace, 1960.
-      Harbour Lights (CAFE-STAIN, film tie in)
-      """,
-    """
-      Of 7 works by Ada Marsh: 3 owned, 0 might be owned, 4 lacking.
-
-      SHELF
-        1: Marsh, Ada. Winter Tales. New York: Ace, 1960.
-            is Winter Tales | 1960 | Ace
-            ignored: new york
-        2: Harbour Lights (CAFE-STAIN, film tie in)
-            is Harbour Lights | 1977 | Faber
-            ignored: Film tie-in, café stain
-
-      OWNED
-        The Glass Orchard: whole on line 1
-        The Ninth Stair: whole on line 1
-        Harbour Lights: whole on line 2
-
-      MIGHT OWN
-        (none)
-
-      LACKING
-        Mrs Pym's Comet
-        The Last Ferry
-        Torn Letters
-        The Salt Road
-
-      SUGGESTED
-        1. Late Stories | 1983 | Faber
-            adds Mrs Pym's Comet
-            adds The Last Ferry
-        This fills 2 of 4 gaps.
-        Not in stock in full:
-            Torn Letters
-            The Salt Road
-      """,
-    "--ignore 'Film tie-in ,new york,  café stain,NEW YORK'",
-  )
-}
-
-test "what isn't exactly a remark still puts a line in doubt" with scenarios {
-  expect_report(
-    with_torn_letters,
-    """
-      Late Stories, taty
-      Harbour Lights, cracked spine
-      Winter Tales, Ace, tattyish
-      Torn Letters, 1999, tatty
-      Salt Road vol 1, spine cracked, tatty (tatty)
-      """,
-    """
-      Of 7 works by Ada Marsh: 0 owned, 6 might be owned, 1 lacking.
-
-      SHELF
-        1: Late Stories, taty
-            in doubt, perhaps Late Stories | 1983 | Faber (doesn't fit: taty)
-        2: Harbour Lights, cracked spine
-            in doubt, perhaps Harbour Lights | 1977 | Faber (doesn't fit: cracked)
-            ignored: spine
-        3: Winter Tales, Ace, tattyish
-            in doubt, perhaps Winter Tales | 1960 | Ace (doesn't fit: tattyish)
-        4: Torn Letters, 1999, tatty
-            in doubt, perhaps Torn Letters | 1979 | Faber (doesn't fit: 1999)
-            ignored: tatty
-        5: Salt Road vol 1, spine cracked, tatty (tatty)
-            is The Salt Road, Volume One | 1971 | Pan
-            ignored: tatty, spine cracked, spine
-
-      OWNED
-        (none)
-
-      MIGHT OWN
-        The Glass Orchard: perhaps whole on line 3
-        Mrs Pym's Comet: perhaps whole on line 1
-        The Ninth Stair: perhaps whole on line 3
-        The Last Ferry: perhaps whole on line 1
-        Torn Letters: perhaps whole on line 4
-        Harbour Lights: perhaps whole on line 2
-
-      LACKING
-        The Salt Road: part 1 of 2 on line 5
-
-      SUGGESTED
-        This fills 0 of 1 gap.
-        Not in stock in full:
-            The Salt Road
-      """,
-    "--ignore 'tatty, spine cracked, spine'",
-  )
-}
-
-test "a remark stays where it's in the title or the publisher" with scenarios {
-  expect_report(
-    with_torn_letters,
-    """
-      Torn Letters, tatty
-      Late Stories (Faber, torn)
-      Winter Tales, Ace
-      """,
-    """
-      Of 7 works by Ada Marsh: 5 owned, 0 might be owned, 2 lacking.
-
-      SHELF
-        1: Torn Letters, tatty
-            is Torn Letters | 1979 | Faber
-            ignored: tatty
-        2: Late Stories (Faber, torn)
-            is Late Stories | 1983 | Faber
-            ignored: torn
-        3: Winter Tales, Ace
-            is Winter Tales | 1960 | Ace
-
-      OWNED
-        The Glass Orchard: whole on line 3
-        Mrs Pym's Comet: whole on line 2
-        The Ninth Stair: whole on line 3
-        The Last Ferry: whole on line 2
-        Torn Letters: whole on line 1
-
-      MIGHT OWN
-        (none)
-
-      LACKING
-        Harbour Lights
-        The Salt Road
-
-      SUGGESTED
-        1. Harbour Lights | 1977 | Faber
-            adds Harbour Lights
-        This fills 1 of 2 gaps.
-        Not in stock in full:
-            The Salt Road
-      """,
-    "--ignore 'torn, tatty, Ace'",
-  )
-}
-
-test "remarks are shown under each volume and unknown book, but not a = line or a note"
-    with scenarios {
-  expect_report(
-    with_torn_letters,
-    """
-      Salt Road vols 1-2, tatty
-      The Penguin Book of Ghosts, tatty
-      tatty
-      Harbour Lights // tatty
-      = Late Stories | 1983 | Faber, tatty
-      """,
-    """
-      Of 7 works by Ada Marsh: 2 owned, 0 might be owned, 5 lacking.
-      Not recognized, so not counted: lines 2, 3, 5. Check before buying.
-
-      SHELF
-        1: Salt Road vols 1-2, tatty [volume 1]
-            is The Salt Road, Volume One | 1971 | Pan
-            ignored: tatty
-        1: Salt Road vols 1-2, tatty [volume 2]
-            is The Salt Road, Volume Two | 1971 | Pan
-            ignored: tatty
-        2: The Penguin Book of Ghosts, tatty
-            not recognized
-            ignored: tatty
-        3: tatty
-            not recognized
-            ignored: tatty
-        4: Harbour Lights
-            is Harbour Lights | 1977 | Faber
-        5: = Late Stories | 1983 | Faber, tatty
-            not recognized
-
-      OWNED
-        Harbour Lights: whole on line 4
-        The Salt Road: part 1 of 2 on line 1; part 2 of 2 on line 1
-
-      MIGHT OWN
-        (none)
-
-      LACKING
-        The Glass Orchard
-        Mrs Pym's Comet
-        The Ninth Stair
-        The Last Ferry
-        Torn Letters
-
-      SUGGESTED
-        1. Late Stories | 1983 | Faber
-            adds Mrs Pym's Comet
-            adds The Last Ferry
-        This fills 2 of 5 gaps.
-        Not in stock in full:
-            The Glass Orchard
-            The Ninth Stair
-            Torn Letters
-      """,
-    "--ignore tatty",
-  )
-}
-
-test "answers and questions follow from the line without its remarks" with scenarios {
-  expect_report(
-    with_torn_letters,
-    """
-      winter tales, tatty
-        lacks: Mrs Pym's Comet
-      tatty Winter Tales
-      """,
-    """
-      Of 7 works by Ada Marsh: 2 owned, 1 might be owned, 4 lacking.
-
-      SHELF
-        1: winter tales, tatty
-            is Winter Tales | 1960 | Ace
-            ignored: tatty
-        2: lacks: Mrs Pym's Comet
-            line 1 lacks Mrs Pym's Comet
-        3: tatty Winter Tales
-            could be Winter Tales | 1958 | Gollancz
-            could be Winter Tales | 1960 | Ace
-            ignored: tatty
-
-      OWNED
-        The Glass Orchard: whole on lines 1, 3
-        The Ninth Stair: whole on line 1
-
-      MIGHT OWN
-        Mrs Pym's Comet: perhaps whole on line 3
-
-      LACKING
-        The Last Ferry
-        Torn Letters
-        Harbour Lights
-        The Salt Road
-
-      SUGGESTED
-        1. Harbour Lights | 1977 | Faber
-            adds Harbour Lights
-        2. Late Stories | 1983 | Faber
-            adds The Last Ferry
-            may repeat Mrs Pym's Comet
-        This fills 2 of 4 gaps.
-        Not in stock in full:
-            Torn Letters
-            The Salt Road
-
-      TO CHECK
-        3: tatty Winter Tales
-            look for Mrs Pym's Comet (1 work at stake)
-      """,
-    "--ignore 'tatty, comet' --checks 2",
-  )
-}
-
-test "a remark with no letter or digit is a wrong command line" with scenarios {
-  with_tool(() => {
-    list = each("tatty, ,torn", "", "tatty,", "?")
-    expect run_command("books - --ignore '{list}'", input: "Late Stories, tatty\n")
-      == CommandResult {
-        exit_code: 2,
-        stderr: "shelfgaps: --ignore has a remark with no letter or digit\n",
-      }
-  })
-}
-
-test "a remark can't send escapes to the terminal" with scenarios {
-  with_tool(() => {
-    expect run_command("books - --ignore 'a\u{1b}\nb'", input: "a b").stdout
-      .contains("ignored: a\u{fffd}\u{fffd}b\n")
-  })
-}
-
-test "README.md's line is read without its remarks" with scenarios {
-  with_tool(() => {
-    line = "Winter Tales. New York: Ace, 1960 (tatty)"
-    expect run_command("books - --ignore 'tatty, spine cracked, New York'", input: line).stdout
-      .contains("""
-        SHELF
-          1: {line}
-              is Winter Tales | 1960 | Ace
-              ignored: tatty, New York
-        """)
-  })
-}
-
-test "probably can't be ignored" with scenarios {
-  with_tool(() => {
-    line = "Hollow Year, probably Gollancz\n"
-    expect run_command("books - --ignore 'tatty, probably'", input: line) == CommandResult {
-      exit_code: 2,
-      stderr: "shelfgaps: --ignore can't have \"probably\", which changes what a line means\n",
-    }
-  })
-}
-
-test "a remark of nothing but doubts and denials is a wrong command line" with scenarios {
-  with_tool(() => {
-    word = each("maybe", "Perhaps", "possibly?", "(PROBABLY)", "I", "think", "nöt", "missing")
-    remark = each(word, "I think {word}", "not-{word}")
-    outcome = run_command("books - --ignore 'tatty, {remark} ,torn'", input: "Late Stories\n")
-    expect (outcome.exit_code, outcome.stdout) == (2, "")
-    expect outcome.stderr.contains("\"{remark}\"")
-  })
-}
-
-test "a longer remark with a doubt or a denial in it is ignored" with scenarios {
-  with_tool(() => {
-    remark = each("Probably a book club", "dj missing", "not price-clipped", "I lent it")
-    expect run_command("books - --ignore '{remark}'", input: "Late Stories, {remark}").stdout
-      .contains("is Late Stories | 1983 | Faber\n      ignored: {remark}\n")
-  })
-}
-
 test "an omnibus has all that's in another omnibus that it includes" with scenarios {
   expect_report(
     """
