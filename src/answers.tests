@@ -1,7 +1,7 @@
 import server/scenarios
 import ./listings { with_contents }
 import ./main { expect_report }
-import ./reports { readings_in, report_on }
+import ./printouts { readings_in, report_on }
 
 const listing = """
   author: Ada Marsh

@@ -1,10 +1,10 @@
-// Drawn collectors answer questions about their books, and these tests read the printed reports.
+// The section TO CHECK. In the first tests, drawn collectors answer questions about their books.
 import random
 import server/scenarios { run_command, write_file }
 import ./collectors { Printing, Printings }
 import ./listings { with_contents }
 import ./main { example_shelf, expect_report, printed_for, with_tool }
-import ./reports { items_under, report_on, rows_under }
+import ./printouts { items_under, report_on, rows_under }
 import ./samples { SmallId }
 
 type Wording = loose | bare | exact | doubtful | unknown

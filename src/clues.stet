@@ -37,10 +37,6 @@ pub fn Clue.bare_number(self) -> Int? {
   if self is :word(word) { small_number(word) } else { none }
 }
 
-pub fn volumes_in(found: [Clue]) -> List<Volume> {
-  found.filter_map(clue => if clue is :volume(volume) { volume } else { none })
-}
-
 // The two digits of a number like 07.
 pub fn Clue.padded(self) -> Str? {
   match self {
@@ -64,6 +60,10 @@ pub fn Clue.label(self) -> Text {
     :unabridged => "unabridged"
     :question => "?"
   }
+}
+
+pub fn volumes_in(found: [Clue]) -> List<Volume> {
+  found.filter_map(clue => if clue is :volume(volume) { volume } else { none })
 }
 
 // Reads a title or a name.
@@ -147,6 +147,7 @@ pub fn word_for(token: Str) -> Text {
   if small_number(token) is some(number) and not is_padded(token) { "{number}" } else { copy token }
 }
 
+// The first word after the first token, within its phrase.
 pub fn next_word(tokens: [Token]) -> Text? {
   for token in rest_of_phrase(tokens) {
     if read_token(token) is some(:word(word)) { return word }

@@ -3,7 +3,7 @@ import server/scenarios { CommandResult, run_command }
 import ./bibliography
 import ./collectors { Printings }
 import ./main { expect_report, with_tool }
-import ./reports { readings_in, report_on }
+import ./printouts { readings_in, report_on }
 import ./shelf { identify }
 
 const shop = """

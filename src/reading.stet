@@ -108,6 +108,7 @@ fn Reader.is_volume(self, unclear: Unclear, line: Typed) -> Bool {
     :before_word(pair) => not line.could_be_any(@editions, profile => profile.words.has_pair(pair))
     :lone(number) => line.could_be_any(@editions, profile => profile.has_word("{number}"))
     :bare_one => not line.could_be_any(@editions, profile => profile.words.is_telling("1"))
+    // The rest has to be read by a policy, since it can't ask the editions about names again.
     :opening(rest) =>
       not line.has_name_at(Typed(clues.read_by(:likely, tokens.tokenize(rest))), @editions)
   }

@@ -3,7 +3,7 @@ import random
 import server/scenarios { run_command, write_file }
 import ./collectors { Printing, Printings }
 import ./main { expect_report, printed_for, with_tool }
-import ./reports { items_under, report_on }
+import ./printouts { items_under, report_on }
 import ./samples { Portion, Printed }
 
 test "an omnibus, a retitled collection and a set of volumes are seen through" with scenarios {

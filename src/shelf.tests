@@ -1,3 +1,4 @@
+// How any line is identified. Each subject, like counts or guesses, has its own file of tests.
 import random
 import ./bibliography
 import ./collectors { Printings }
