@@ -1,22 +1,133 @@
 # Stories Missing From the Shelf
 
-`shelfgaps` compares a collector's shelf with an author's bibliography, story by story. It sees
-through omnibuses, retitled editions and novels split into volumes, lists what she owns, lacks or
-might own, and suggests a few in-stock books that would fill the gaps.
+`shelfgaps` is for a bookseller whose customer wants everything that one author wrote, and keeps buying
+stories that she already has. It compares her loosely typed shelf list with a bibliography, story by
+story, and sees through omnibuses, retitled editions and novels split into volumes. It then lists what
+she owns, might own and lacks, and suggests a few books in stock that would fill the gaps.
+
+It's proved that a work listed as owned is all there, whichever of the editions shown her books turn out
+to be, and that every suggested book is in stock and needed to fill a gap. Reading the two files, and so
+telling which editions a line means, is only tested. [The full list](#whats-proved-and-whats-only-tested)
+is below.
+
+## An example
+
+Build the program, and give it a bibliography and a shelf list:
 
     stet release -o out/shelfgaps
     out/shelfgaps examples/bibliography.txt examples/shelf.txt
+
+[This bibliography](examples/bibliography.txt) has the twelve works of an invented author, Ada Marsh, and
+the contents of each of her editions. The collector's shelf list has five books:
+
+    winter tales
+    Salt Road vol. I (Pan pbk)
+    The Hollow Year - Digit '72
+    Harbor Lights, Faber, 1977  // a present from Tom
+    The Moonstone
+
+The program prints this report:
+
+    Of 12 works by Ada Marsh: 3 owned, 2 might be owned, 7 lacking.
+    Not recognized, so not counted: line 5. Check before buying.
+
+    SHELF
+      1: winter tales
+          could be Winter Tales | 1958 | Gollancz
+          could be Winter Tales | 1960 | Ace
+      2: Salt Road vol. I (Pan pbk)
+          is The Salt Road, Volume One | 1971 | Pan
+      3: The Hollow Year - Digit '72
+          is The Hollow Year | 1972 | Digit
+      4: Harbor Lights, Faber, 1977
+          is Harbour Lights | 1977 | Faber (allowing for spelling)
+      5: The Moonstone
+          not recognized
+
+    OWNED
+      The Glass Orchard: whole on line 1
+      A Lamp for the Drowned: whole on line 1
+      Harbour Lights: whole on line 4
+
+    MIGHT OWN
+      Mrs Pym's Comet: perhaps whole on line 1
+      The Ninth Stair: perhaps whole on line 1
+
+    LACKING
+      Frost Fair
+      The Beekeeper's Widow
+      Low Water
+      An Inventory of Keys
+      The Last Ferry
+      The Salt Road: part 1 of 2 on line 2
+      The Hollow Year: abridged on line 3
+
+    SUGGESTED
+      1. The Ada Marsh Omnibus | 1990 | Penguin
+          adds An Inventory of Keys
+          adds Frost Fair
+          adds The Beekeeper's Widow
+          adds Low Water
+          adds The Hollow Year
+      2. The Salt Road, Volume Two | 1971 | Pan
+          adds The Salt Road [part 2 of 2], which completes it
+      This fills 6 of 7 gaps.
+      Not in stock in full:
+          The Last Ferry
+
+- **SHELF** says how each line was read, so check it before buying. Line 1 could be either of two
+  editions, and line 5 isn't in the bibliography.
+- **OWNED** has the works that she certainly has in full. Both editions of Winter Tales have The Glass
+  Orchard, so it's hers whichever she has.
+- **MIGHT OWN** has those that depend on which edition she has. They aren't suggested, since she may have
+  them already.
+- **LACKING** has the rest, which are the gaps. An abridgment or half a novel doesn't count as the whole,
+  so The Hollow Year and The Salt Road are here.
+- **SUGGESTED** has the books in stock to buy, and what each adds. It ends with the gaps that are left.
+
+## Running it
+
+The first argument is the bibliography. The second is the shelf list, or `-` to read that from standard
+input:
+
     echo 'Winter Tales (Ace)' | out/shelfgaps examples/bibliography.txt - --books 2
 
-The first run prints [examples/report.txt](examples/report.txt). `--books` is the most books to
-suggest, which is 5 by default. `--checks N` adds [what to ask her](#asking-and-answering) about up to
-N of her books, and `--ignore` names [remarks to ignore](#ignoring-her-remarks). The exit code is 0 for
-a report, 1 for mistakes in the bibliography, 2 for a wrong command line or a file that can't be read,
-and 3 if the report couldn't be written.
+- `--books N` suggests at most N books. Without it, the limit is 5.
+- `--checks N` adds [what to ask her](#asking-and-answering) about up to N of her books.
+- `--ignore REMARKS` reads her lines [without remarks](#ignoring-her-remarks) like "tatty".
+
+The exit code is 0 for a report, 1 for mistakes in the bibliography, 2 for a wrong command line or a file
+that can't be read, and 3 if the report couldn't be written.
 
 Both files are UTF-8 text. Blank lines are skipped, and `//` starts a note.
 
-## The bibliography
+## Writing the shelf list
+
+Put each book on a line of its own, with its title and perhaps a year, a publisher or its volumes, in any
+order. Case, accents, punctuation, small misspellings, the author's name and words like "paperback" don't
+matter. A question mark or a word like "maybe" marks a guess, and a line that starts with `=` names one
+edition exactly.
+
+    winter tales
+    Salt Road vols I & II (Pan pbk)
+    The Hollow Year - Digit '72  // a present from Tom
+    Winter Tales (Ace?)
+    = The Salt Road | 1961 | Gollancz
+
+SHELF says one of four things about each book:
+
+| It says | Because | What counts |
+|-|-|-|
+| is | one edition fits | all of its contents |
+| could be | several fit | what they all have is owned, and the rest might be |
+| in doubt | only part of a title is given, or something else doesn't fit | its contents might be owned |
+| not recognized | no title fits | nothing |
+
+If a line isn't read as she meant it, see [the limits](#limits) and [the fine print](#the-fine-print).
+
+## Writing the bibliography
+
+The bibliography lists the author's works, and then what's in each edition and whether it's in stock.
 
     author: Ada Marsh
 
@@ -38,109 +149,6 @@ Both files are UTF-8 text. Blank lines are skipped, and `//` starts a note.
 Entries can be in any order, and indentation is optional. If a novel was cut in two at different
 places, name the splits, as in `[part 1 of 2, Ace]`, so that their halves don't add up. If two
 printings differ, tell them apart by the publisher, as in `Ace (second printing)`.
-
-## The shelf list
-
-Each line that isn't an answer is one book: its title, and perhaps a year, a publisher or a volume, in
-any order. Case, accents, punctuation, small misspellings, the author's name and words like
-"paperback" don't matter.
-
-    winter tales
-    Salt Road vols I & II (Pan pbk)
-    The Hollow Year - Digit '72  // a present from Tom
-    = The Salt Road | 1961 | Gollancz
-
-A subtitle names a book just as its title does, with the same allowance for spelling and the same
-doubts. It's a later part of the title that follows a colon, a semicolon, a bracket, a dash, ", or",
-a question mark or a volume number, as "Nightfall" does in "Collected Stories, Volume 1: Nightfall".
-These are no subtitles, so they never make a book certain:
-
-- What follows "and other" or "& other".
-- Just "Stories", "Tales", "Poems" or "A Novel". That's the whole list, so "Essays" is a subtitle.
-- Just a number, the author, the edition's publisher or year, or words like "first edition", unless
-  that's the title of a work in the book.
-
-A final number with no word like "Volume" before it may only be left off if the bibliography has
-another title that's the same but for that number, or the same without it. So `Works` could be "Works
-I" or "Works II", but `Power` is only a few words of "The Power of One", and is in doubt.
-
-"First" or "1st" doesn't fit where it stands in place of a title's "second" to "twentieth". So `Ghost
-Stories: First Series` is in doubt for the Second Series, though `Ghost Stories, first edition` fits it.
-
-The author's name is no short title, and nor is the name without its first word or words, like "Conan
-Doyle" or "Doyle". Where it's all that a title has before its first pause, as in "Ada Marsh: Early
-Novels", or all of the title:
-
-- The subtitle or the title in full names the book, so `Ada Marsh: Stories` is the book of that title.
-- But a book whose whole title is the name can only be certain with `=`.
-- The name with the edition's year or publisher, and nothing that doesn't fit, is in doubt, as in
-  `Ada Marsh, Faber`.
-- On any other line, the name says nothing for that book. `Ada Marsh` and `Ada Marsh, Low Tide` aren't
-  recognized, and `Ada Marsh novels` is in doubt, just as `novels` is.
-
-A publisher may be given by any word of its name, or by three or more initials, as in `NEL`. But `VG`
-is a remark, and "New" only fits with the name's next word, as in `New English`.
-
-A year may be all four digits or the last two, as in `2007`, `'07` or `07`. A lone `7` is no year.
-
-A line may list several volumes, as in `vol. 1-3`, `part 1, 2` or `vols I & II`, and each of them
-counts. A year, a count of copies or a price is no volume, so `vol 1, '71`, `vol 1 - 2 copies` and
-`vol 1, £2` list one. Nor is the start of a title or a publisher, so `vols 1-3, Four Square` lists
-three. `Volume 1, Part 2` is one book. Straight after a title, a rising range like `Long Tide II-IV`
-needs no "vols", so long as that title has every volume in it.
-
-After a volume and a comma, a lower number with a remark straight after it is a count, and puts the
-line in doubt, as in `vol 2, 1 signed`. But `vols 2 & 1`, `vol 2, 1` and `vol 1, 2 signed` list two.
-
-A *set* is an edition whose title lists several volumes, like "The Salt Road, Volumes 1-2", or one with
-no volume number in its title that has several parts of one novel. A line that gives some of a set's
-volumes but not all, and could be that set, is in doubt. So `Salt Road vol 1` doesn't give her the
-novel. If she has a separate Volume One, its year or its publisher rules the set out.
-
-A single digit alone in brackets, as in `Salt Road (2)`, is never a volume, and nor is a number before
-"/-". Each puts the line in doubt as `£2` does, unless the edition's own title is written that way.
-`(vol 2)`, `(II)` and `Salt Road 2` are volumes.
-
-A line is a guess if it has a question mark, "maybe", "perhaps", "possibly", "probably" or "I think"
-that isn't the title's own. It's in doubt for every edition that its title could be, whatever its
-year, publisher or remarks say, so `Winter Tales (Ace?)` may be the Gollancz. A volume's number still
-rules editions out, unless it's the line's only one and the question mark is straight after it, as in
-`Salt Road vol 1?`.
-
-A line that starts with `=` names one edition exactly. The report says how it read each line:
-
-| It says | Because | What counts |
-|-|-|-|
-| is | one edition fits | all of its contents |
-| could be | several fit | what they all have is owned, and the rest might be |
-| in doubt | only part of a title is given, or something else doesn't fit | its contents might be owned |
-| not recognized | no title fits | nothing |
-
-## Ignoring her remarks
-
-A remark like "tatty" puts a good line in doubt. Name such remarks, with commas between them:
-
-    echo 'Winter Tales. New York: Ace, 1960 (tatty)' |
-      out/shelfgaps examples/bibliography.txt - --ignore "tatty, spine cracked, New York"
-
-The line is read as it would be without them, and the report says which it had:
-
-    SHELF
-      1: Winter Tales. New York: Ace, 1960 (tatty)
-          is Winter Tales | 1960 | Ace
-          ignored: tatty, New York
-
-- A line has a remark where its words stand together and in order, as whole words. Case, accents, and
-  the spaces or punctuation between them don't matter, but no slip is allowed. Remarks may overlap.
-- A remark stays on a line if it's in the title or publisher of an edition that the line is shown with
-  when `--ignore` isn't given. So ignoring "winter" leaves `Winter Tales` alone.
-- It also stays if the line could then pass off an abridgment or a part as the whole, turn a count into
-  a volume, lose a listed volume, or turn the author's name into a title. So ignoring "abridged" leaves
-  `Harbour Lights (abridged)` in doubt. [NOTES.md](NOTES.md) has the details.
-- Nothing is ignored in an answer, a `=` line or a `//` note.
-- A remark with no letter or digit in it is a wrong command line. So is one whose words are all among
-  "maybe", "perhaps", "possibly", "probably", "I", "think", "not" and "missing", since a line would say
-  more without them. "Probably a book club" and "dj missing" may be ignored.
 
 ## Asking and answering
 
@@ -185,6 +193,32 @@ TO CHECK quotes up to N lines, those with most at stake first, and gives the num
 book that could be several editions, it names the work at stake that divides them most evenly, by all of
 its titles. Otherwise it says "find out its edition".
 
+## Ignoring her remarks
+
+A remark like "tatty" puts a good line in doubt. Name such remarks, with commas between them:
+
+    echo 'Winter Tales. New York: Ace, 1960 (tatty)' |
+      out/shelfgaps examples/bibliography.txt - --ignore "tatty, spine cracked, New York"
+
+The line is read as it would be without them, and the report says which it had:
+
+    SHELF
+      1: Winter Tales. New York: Ace, 1960 (tatty)
+          is Winter Tales | 1960 | Ace
+          ignored: tatty, New York
+
+- A line has a remark where its words stand together and in order, as whole words. Case, accents, and
+  the spaces or punctuation between them don't matter, but no slip is allowed. Remarks may overlap.
+- A remark stays on a line if it's in the title or publisher of an edition that the line is shown with
+  when `--ignore` isn't given. So ignoring "winter" leaves `Winter Tales` alone.
+- It also stays if the line could then pass off an abridgment or a part as the whole, turn a count into
+  a volume, lose a listed volume, or turn the author's name into a title. So ignoring "abridged" leaves
+  `Harbour Lights (abridged)` in doubt. [NOTES.md](NOTES.md) has the details.
+- Nothing is ignored in an answer, a `=` line or a `//` note.
+- A remark with no letter or digit in it is a wrong command line. So is one whose words are all among
+  "maybe", "perhaps", "possibly", "probably", "I", "think", "not" and "missing", since a line would say
+  more without them. "Probably a book club" and "dj missing" may be ignored.
+
 ## Limits
 
 These lines are misread. Most can put a work under OWNED wrongly, and the rest can have her buy a book
@@ -221,6 +255,9 @@ that she has. A remark is always safe after `//`, and a `=` line is always read 
 In the bibliography, only `[abridged]` or `[part 1 of 2]` on a `contains:` line says that a work is cut.
 "(Abridged)" in an edition's title doesn't, and nor does "(abridged)" or "[Part One]" in an `also:`.
 
+A bibliography of 6,500 works in 4,000 editions, with a shelf of 1,200 books, takes a few seconds.
+It can take far longer if a serial of some 40 parts was bound in several different ways, and many
+lines don't say which issue they are. Giving the issues' numbers avoids that.
 A thousand lines that each have a list of volumes, a guess and an ignored remark can take a minute.
 
 ## What's proved, and what's only tested
@@ -316,6 +353,74 @@ The proofs are about runs that finish, and don't rule out a crash or an endless 
   adds or repeats, and the gaps that are left. Whole reports are compared with the real books of
   drawn collectors.
 
-A bibliography of 6,500 works in 4,000 editions, with a shelf of 1,200 books, takes a few seconds.
-It can take far longer if a serial of some 40 parts was bound in several different ways, and many
-lines don't say which issue they are. Giving the issues' numbers avoids that.
+## The fine print
+
+This says how a shelf line is read. [NOTES.md](NOTES.md) has the remaining rules, and those that must
+always hold.
+
+### Titles
+
+A subtitle names a book just as its title does, with the same allowance for spelling and the same
+doubts. It's a later part of the title that follows a colon, a semicolon, a bracket, a dash, ", or",
+a question mark or a volume number, as "Nightfall" does in "Collected Stories, Volume 1: Nightfall".
+These are no subtitles, so they never make a book certain:
+
+- What follows "and other" or "& other".
+- Just "Stories", "Tales", "Poems" or "A Novel". That's the whole list, so "Essays" is a subtitle.
+- Just a number, the author, the edition's publisher or year, or words like "first edition", unless
+  that's the title of a work in the book.
+
+A final number with no word like "Volume" before it may only be left off if the bibliography has
+another title that's the same but for that number, or the same without it. So `Works` could be "Works
+I" or "Works II", but `Power` is only a few words of "The Power of One", and is in doubt.
+
+"First" or "1st" doesn't fit where it stands in place of a title's "second" to "twentieth". So `Ghost
+Stories: First Series` is in doubt for the Second Series, though `Ghost Stories, first edition` fits it.
+
+### The author's name
+
+The author's name is no short title, and nor is the name without its first word or words, like "Conan
+Doyle" or "Doyle". Where it's all that a title has before its first pause, as in "Ada Marsh: Early
+Novels", or all of the title:
+
+- The subtitle or the title in full names the book, so `Ada Marsh: Stories` is the book of that title.
+- But a book whose whole title is the name can only be certain with `=`.
+- The name with the edition's year or publisher, and nothing that doesn't fit, is in doubt, as in
+  `Ada Marsh, Faber`.
+- On any other line, the name says nothing for that book. `Ada Marsh` and `Ada Marsh, Low Tide` aren't
+  recognized, and `Ada Marsh novels` is in doubt, just as `novels` is.
+
+### Publishers and years
+
+A publisher may be given by any word of its name, or by three or more initials, as in `NEL`. But `VG`
+is a remark, and "New" only fits with the name's next word, as in `New English`.
+
+A year may be all four digits or the last two, as in `2007`, `'07` or `07`. A lone `7` is no year.
+
+### Volumes, counts and sets
+
+A line may list several volumes, as in `vol. 1-3`, `part 1, 2` or `vols I & II`, and each of them
+counts. A year, a count of copies or a price is no volume, so `vol 1, '71`, `vol 1 - 2 copies` and
+`vol 1, £2` list one. Nor is the start of a title or a publisher, so `vols 1-3, Four Square` lists
+three. `Volume 1, Part 2` is one book. Straight after a title, a rising range like `Long Tide II-IV`
+needs no "vols", so long as that title has every volume in it.
+
+After a volume and a comma, a lower number with a remark straight after it is a count, and puts the
+line in doubt, as in `vol 2, 1 signed`. But `vols 2 & 1`, `vol 2, 1` and `vol 1, 2 signed` list two.
+
+A *set* is an edition whose title lists several volumes, like "The Salt Road, Volumes 1-2", or one with
+no volume number in its title that has several parts of one novel. A line that gives some of a set's
+volumes but not all, and could be that set, is in doubt. So `Salt Road vol 1` doesn't give her the
+novel. If she has a separate Volume One, its year or its publisher rules the set out.
+
+A single digit alone in brackets, as in `Salt Road (2)`, is never a volume, and nor is a number before
+"/-". Each puts the line in doubt as `£2` does, unless the edition's own title is written that way.
+`(vol 2)`, `(II)` and `Salt Road 2` are volumes.
+
+### Guesses
+
+A line is a guess if it has a question mark, "maybe", "perhaps", "possibly", "probably" or "I think"
+that isn't the title's own. It's in doubt for every edition that its title could be, whatever its
+year, publisher or remarks say, so `Winter Tales (Ace?)` may be the Gollancz. A volume's number still
+rules editions out, unless it's the line's only one and the question mark is straight after it, as in
+`Salt Road vol 1?`.

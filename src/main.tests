@@ -5,6 +5,7 @@ import server/scenarios { CommandResult, run_command, start_command, write_file 
 const example_bibliography: [u8] = embed "../examples/bibliography.txt"
 pub const example_shelf: [u8] = embed "../examples/shelf.txt"
 const example_report: [u8] = embed "../examples/report.txt"
+const readme: [u8] = embed "../README.md"
 
 // The machine has the example's two files, as "books" and "shelf".
 pub fn with_tool(scene: fn()) {
@@ -27,6 +28,13 @@ test "the example gives its report" with scenarios {
   with_tool(() => {
     expect run_command("books shelf") == CommandResult { stdout: example_report.utf8_lossy() }
   })
+}
+
+test "README.md shows the example's shelf list and report as they are" {
+  for file in [example_shelf, example_report] {
+    rows = file.utf8_lossy().lines().map(row => if row.is_empty() { "" } else { "    {row}" })
+    expect readme.contains(rows.join("\n"))
+  }
 }
 
 test "--books limits the suggestions, and the report says what's left" with scenarios {
